@@ -46,6 +46,8 @@ pub type Family {
   ids: Map<Text, PersonId> = Map(),  // The keys come from `unicode.name_key`.
 }
 
+pub fn Family.new() -> Family { Family {} }
+
 pub fn Family.find(self, name: Str) -> PersonId {
   @ids.get(unicode.name_key(name)) else fail FamilyError.unknown_person(name)
 }

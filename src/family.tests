@@ -4,7 +4,7 @@ fn day(number: Int) -> Date {
 
 // Henry is 0, Mary is 1, and their daughter Anne is 2.
 fn household() -> Family {
-  var family = Family {}
+  var family = Family()
   _ = family.record_birth(day(1), "Henry", :male, [])
   _ = family.record_birth(day(2), "Mary", :female, [])
   _ = family.record_birth(day(3), "Anne", :female, ["Henry", "Mary"])
