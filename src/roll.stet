@@ -1,0 +1,102 @@
+// Reads a roll: the text in which a scribe enters events, one to a line. README.md has the format.
+import time { Date }
+import ./family { Sex }
+import ./register { Event, Grant, Occurrence, Register }
+import ./terms { Rule }
+
+pub data RollError { line: Int, reason: Text }
+
+RollError is Shown {
+  fn text(self) -> Text { "line {@line}: {@reason}" }
+}
+
+type BadLine { reason: Text }
+
+// Reads the roll and replays it, as `register.replay` does.
+pub fn replay(text: Str, until: Date? = none) -> Register {
+  var events = List<Event>(), line_numbers = List<Int>()
+  for index, line in text.lines() {
+    parsed = parse_line(line) catch e { fail RollError { line: index + 1, reason: e.reason } }
+    if parsed is some(event) {
+      events.push(event)
+      line_numbers.push(index + 1)
+    }
+  }
+
+  register.replay(events, until) catch e {
+    fail RollError { line: line_numbers[e.position], reason: e.reason }
+  }
+}
+
+// Returns none for a line that's blank or only a comment.
+fn parse_line(line: Str) -> Event? {
+  words = split_words(line)
+  first = try words.first()
+  date = Date.parse(first) else fail BadLine { reason: "{first} isn't a date such as 1815-06-18" }
+  Event { date, occurrence: parse_occurrence(words[1..]) }
+}
+
+fn parse_occurrence(words: [Str]) -> Occurrence {
+  match words {
+    ["birth", name, sex] => :birth(name, parse_sex(sex), [])
+    ["birth", name, sex, "to", parent] => :birth(name, parse_sex(sex), [parent])
+    ["birth", name, sex, "to", one, "and", other] => :birth(name, parse_sex(sex), [one, other])
+    ["birth", ..] => fail expected("birth NAME SEX [to PARENT [and PARENT]]")
+    ["adoption", name, "by", parent] => :adoption(name, [parent])
+    ["adoption", name, "by", one, "and", other] => :adoption(name, [one, other])
+    ["adoption", ..] => fail expected("adoption NAME by PARENT [and PARENT]")
+    ["death", name] => :death(name)
+    ["death", ..] => fail expected("death NAME")
+    ["creation", title, "for", founder, rule] =>
+      :creation(Grant { title, founder, rule: parse_rule(rule) })
+    ["creation", title, "for", founder, rule, "with-adopted"] =>
+      :creation(Grant { title, founder, rule: parse_rule(rule), admits_adopted: true })
+    ["creation", ..] => fail expected("creation TITLE for FOUNDER RULE [with-adopted]")
+    ["renunciation", name, "of", title] => :renunciation(name, title)
+    ["renunciation", ..] => fail expected("renunciation NAME of TITLE")
+    else => fail expected("birth, adoption, death, creation or renunciation after the date")
+  }
+}
+
+fn expected(form: Str) -> BadLine { BadLine { reason: "expected {form}" } }
+
+fn parse_sex(word: Str) -> Sex {
+  Sex.from_name(word) else fail expected("male or female, but found {word}")
+}
+
+fn parse_rule(word: Str) -> Rule {
+  Rule.all.first_where(rule => rule.word == word)
+    else fail expected("one of {Rule.all.map(rule => rule.word).join(", ")}, but found {word}")
+}
+
+const blanks = ascii_set(" \t")
+
+// Splits a line at blanks, as far as any comment. Double quotes make one word of several.
+fn split_words(line: Str) -> List<Str> {
+  var words = List<Str>(), rest = line.trim_start()
+  while not rest.is_empty() and not rest.starts_with("#") {
+    (word, after) = cut_word(rest)
+
+    // Names are printed, and one of these could forge a line of the report.
+    if word.chars.any(c => c.is_unsafe_to_print()) {
+      fail BadLine { reason: "there's a control character in a word" }
+    }
+
+    words.push(word)
+    rest = after.trim_start()
+  }
+
+  words
+}
+
+// Returns the first word, without its quotes, and the text after it.
+fn cut_word(text: Str) -> (Str, Str) {
+  quoted = text.strip_prefix(`"`) else {
+    end = text.find_in(blanks) else text.size
+    return (text[..end], text[end..])
+  }
+
+  (word, some(after)) = quoted.cut('"') else fail expected("a closing quote")
+  if word.is_blank() { fail expected("a name between the quotes") }
+  (word, after)
+}

@@ -1,0 +1,53 @@
+fn occurrence(words: Str) -> Occurrence? { parse_line("1815-06-18 {words}")?.occurrence }
+
+test occurrence {
+  "birth Henry male"                     => :birth("Henry", :male, [])
+  "birth\tAnne  female to Henry # late"  => :birth("Anne", :female, ["Henry"])
+  `birth "Anne #2" female to to and and` => :birth("Anne #2", :female, ["to", "and"])
+  "adoption Tom by Anne"                 => :adoption("Tom", ["Anne"])
+  "adoption Tom by Anne and Zoë"         => :adoption("Tom", ["Anne", "Zoë"])
+  "death O'Neill"                        => :death("O'Neill")
+  `renunciation Tom of "Earl of Ash"`    => :renunciation("Tom", "Earl of Ash")
+}
+
+expect occurrence("creation Ash for Henry males-only")
+  == :creation(Grant { title: "Ash", founder: "Henry", rule: :males_only })
+
+expect occurrence("creation Ash for Henry sons-first with-adopted")
+  == :creation(Grant { title: "Ash", founder: "Henry", rule: :sons_first, admits_adopted: true })
+
+fn complaint(text: Str) -> Text {
+  _ = replay(text) catch e { return "{e}" }
+  "accepted"
+}
+
+test complaint {
+  ""                              => "accepted"
+  "\u{feff}# A roll\r\n  \r\n"    => "accepted"
+  "\n1815-02-30 death Tom"        => "line 2: 1815-02-30 isn't a date such as 1815-06-18"
+  "1815-06-18 death Tom Grey"     => "line 1: expected death NAME"
+  "1815-06-18 birth Tom boy"      => "line 1: expected male or female, but found boy"
+  "1815-06-18 adoption Tom"       => "line 1: expected adoption NAME by PARENT [and PARENT]"
+  "1815-06-18 renunciation Tom"   => "line 1: expected renunciation NAME of TITLE"
+  `1815-06-18 death "Tom`         => "line 1: expected a closing quote"
+  `1815-06-18 death " "`          => "line 1: expected a name between the quotes"
+  "1815-06-18 death Tom\u{1b}[2J" => "line 1: there's a control character in a word"
+}
+
+test "a line that can't be read is told what to write" {
+  expect complaint("1815-06-18").ends_with("creation or renunciation after the date")
+  expect complaint("1815-06-18 birth Tom").ends_with("birth NAME SEX [to PARENT [and PARENT]]")
+  expect complaint("1815-06-18 creation Ash").ends_with("for FOUNDER RULE [with-adopted]")
+  expect complaint("1815-06-18 creation Ash for Tom salic").contains("eldest-first, sons-first")
+}
+
+test "a refused event is reported at its own line, wherever its date puts it" {
+  text = """
+    1850-01-01 birth Anne female to Mary
+
+    # Mary's dates
+    1800-01-01 birth Mary female
+    1840-01-01 death Mary
+    """
+  expect complaint(text) == "line 1: Mary is dead by then"
+}
