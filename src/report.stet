@@ -1,5 +1,5 @@
 // Writes up a title for a scribe to read.
-import ./family { Family }
+import ./family { Family, PersonId }
 import ./title { Status, Title }
 
 pub fn describe(family: Family, title: Title) -> Text {
@@ -27,6 +27,7 @@ fn status_text(family: Family, title: Title) -> Text {
   latest = title.history.last() else panic("a title's history begins with its creation")
   match title.status {
     :held(holder) => "Held by {family.people[holder].name} since {latest.date}"
+    :suspended(co_heirs) => "Suspended since {latest.date}, now among {names(family, co_heirs)}"
     :extinct => "Extinct since {latest.date}"
   }
 }
@@ -38,6 +39,7 @@ fn history_rows(family: Family, title: Title) -> List<Text> {
 fn passing_text(family: Family, status: Status) -> Text {
   match status {
     :held(holder) => family.people[holder].name
+    :suspended(co_heirs) => "(suspended among {names(family, co_heirs)})"
     :extinct => "(extinct)"
   }
 }
@@ -46,4 +48,9 @@ fn line_rows(family: Family, title: Title) -> List<Text> {
   var rows = List<Text>()
   for index, heir in title.line(family) { rows.push("{index + 1}. {family.people[heir].name}") }
   rows
+}
+
+// Names may have commas in them, so these are joined by semicolons.
+fn names(family: Family, people: [PersonId]) -> Text {
+  people.map(person => family.people[person].name).join("; ")
 }

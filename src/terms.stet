@@ -1,10 +1,11 @@
 // A title's terms: where it starts, who may inherit it, and which child comes first.
 import ./family { Family, PersonId, Sex }
 
-pub table Rule | word: Str      | admits_women: Bool | prefers_sons: Bool {
-  eldest_first | "eldest-first" | true               | false
-  sons_first   | "sons-first"   | true               | true
-  males_only   | "males-only"   | false              | true
+pub table Rule    | word: Str         | admits_women: Bool | prefers_sons: Bool | shares: Bool {
+  eldest_first    | "eldest-first"    | true               | false              | false
+  sons_first      | "sons-first"      | true               | true               | false
+  males_only      | "males-only"      | false              | true               | false
+  daughters_share | "daughters-share" | true               | true               | true
 }
 
 // The founder is qualified whatever the rule, so a woman may found a title that passes only to men.
@@ -16,6 +17,9 @@ pub fn Rule.priority(self, sex: Sex) -> Int {
 }
 
 pub fn Rule.admits(self, sex: Sex) -> Bool { @admits_women or sex == :male }
+
+// Says whether siblings of this sex inherit together, and not one after another.
+pub fn Rule.is_shared_by(self, sex: Sex) -> Bool { @shares and sex == :female }
 
 // Returns the children that the title can pass to or through, in the order of their claims.
 pub fn Terms.ranked_children(self, family: Family, parent: PersonId) -> List<PersonId> {

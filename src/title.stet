@@ -2,9 +2,10 @@
 import time { Date }
 import ./descent
 import ./family { Family, PersonId }
+import ./routes
 import ./terms { Terms }
 
-pub type Status = held(PersonId) | extinct
+pub type Status = held(PersonId) | suspended(co_heirs: List<PersonId>) | extinct
 
 // A title's status from this date on.
 pub data Passing { date: Date, status: Status }
@@ -13,7 +14,10 @@ pub type Title {
   pub readonly name: Text,
   pub readonly terms: Terms,
   pub readonly status: Status,
-  pub readonly history: List<Passing>,  // The first is the creation, and the last has `status`.
+
+  // This begins with the creation. A suspension has one entry, with the co-heirs that it began
+  // with.
+  pub readonly history: List<Passing>,
   pub readonly renunciations: Map<PersonId, Date> = Map(),
 }
 
@@ -31,10 +35,30 @@ pub fn Title.is_available(self, family: Family, person: PersonId) -> Bool {
   family.people[person].is_alive() and not @renunciations.has(person)
 }
 
-// Returns everyone but the holder who could inherit, nearest first.
+fn Title.could_succeed(self, family: Family, person: PersonId) -> Bool {
+  @is_available(family, person) and @holder() != person
+}
+
+// Returns everyone but the holder who could inherit, nearest first. The branches of sisters who
+// share are listed by age.
 pub fn Title.line(self, family: Family) -> List<PersonId> {
   descent.branches(family, @terms, [@terms.founder])
-    .filter(person => @is_available(family, person) and @holder() != person)
+    .filter(person => @could_succeed(family, person))
+}
+
+// Returns those that the title would fall to if it were vacant: the first in line, and any
+// co-heirs.
+pub fn Title.heirs(self, family: Family) -> List<PersonId> {
+  line = @line(family)
+  [first, ..] = line else return []
+  if not @terms.rule.shares { return [first] }
+
+  to_heirs = @routes_to_heirs(family)
+  [first] + line[1..].filter(person => routes.ends_at(to_heirs, person))
+}
+
+fn Title.routes_to_heirs(self, family: Family) -> routes.Routes {
+  routes.follow(family, @terms, person => @could_succeed(family, person))
 }
 
 pub fn Title.record_renunciation(edit self, family: Family, date: Date, person: PersonId) {
@@ -44,7 +68,13 @@ pub fn Title.record_renunciation(edit self, family: Family, date: Date, person: 
 
 // Call this when someone has died or renounced the title.
 pub fn Title.note_departure(edit self, family: Family, date: Date, person: PersonId) {
-  if @holder() == person { @fill_vacancy(family, date) }
+  had_a_stake = match @status {
+    :held(holder) => holder == person
+    :suspended(co_heirs) => co_heirs.has(person)
+    :extinct => false
+  }
+
+  if had_a_stake { @fill_vacancy(family, date) }
 }
 
 // Call this when a child has been born to `parents`, or adopted by them.
@@ -56,7 +86,14 @@ pub fn Title.note_arrival(edit self, family: Family, date: Date, parents: [Perso
 }
 
 fn Title.fill_vacancy(edit self, family: Family, date: Date) {
-  status: Status = if @line(family).first() is some(heir) { :held(heir) } else { :extinct }
-  if status != @status { @history.push(Passing { date, status }) }
+  heirs = @heirs(family)
+  status: Status = match heirs {
+    [] => :extinct
+    [heir] => :held(heir)
+    else => :suspended(heirs)
+  }
+
+  stays_suspended = status is :suspended(_) and @status is :suspended(_)
+  if status != @status and not stays_suspended { @history.push(Passing { date, status }) }
   @status = status
 }

@@ -1,0 +1,65 @@
+import ./register { Register }
+import ./roll
+
+// Henry holds Ash, and has three daughters.
+const barony = """
+  1700-01-01 birth Henry male
+  1720-01-01 creation Ash for Henry daughters-share
+  1721-01-01 birth Anne female to Henry
+  1722-01-01 birth Beth female to Henry
+  1723-01-01 birth Cora female to Henry
+  """
+
+// Replays the barony, and then these events, which are all on one day.
+fn after(events: [Str]) -> Register {
+  roll.replay(barony + events.map(event => "\n1750-01-01 {event}").join(""))
+}
+
+fn status_after(events: [Str]) -> Text {
+  state = after(events)
+  match state.titles[0].status {
+    :held(holder) => "held by {state.family.people[holder].name}"
+    :suspended(co_heirs) => co_heirs.map(heir => state.family.people[heir].name).join(" = ")
+    :extinct => "extinct"
+  }
+}
+
+test "a title is suspended among daughters, unless a son's branch lives" {
+  expect status_after(["death Henry"]) == "Anne = Beth = Cora"
+  expect status_after(["birth Dan male to Henry", "death Henry"]) == "held by Dan"
+  expect status_after([
+    "birth Dan male to Henry",
+    "birth Eve female to Dan",
+    "death Dan",
+    "death Henry",
+  ]) == "held by Eve"
+}
+
+test "a co-heir's share goes to her own heir, and the suspension is one entry in the history" {
+  events = ["death Henry", "birth Dora female to Anne", "birth Ed male to Anne", "death Anne"]
+  expect status_after(events) == "Ed = Beth = Cora"
+  expect after(events).titles[0].history.map(passing => passing.status)
+    == [:held(0), :suspended([1, 2, 3])]
+}
+
+test "a suspension ends when one heir is left, or a nearer one is born" {
+  expect status_after(["death Henry", "death Anne", "renunciation Cora of Ash"]) == "held by Beth"
+  expect status_after(["death Henry", "birth Dan male to Henry"]) == "held by Dan"
+}
+
+test "a suspension ends when every share meets in one person" {
+  events = [
+    "birth Dan male to Anne",
+    "birth Eve female to Beth",
+    "birth Twice male to Dan and Eve",
+    "death Henry",
+    "death Anne",
+    "death Beth",
+    "death Cora",
+    "death Dan",
+    "death Eve",
+  ]
+
+  expect status_after(events[..events.size - 1]) == "Twice = Eve"
+  expect status_after(events) == "held by Twice"
+}
