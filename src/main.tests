@@ -60,6 +60,33 @@ test "a report can be for one title, on an earlier day" with scenarios {
   })
 }
 
+test "a suspended title shows each co-heir's share" with scenarios {
+  barony = """
+    1700-01-01 birth Henry male
+    1720-01-01 creation Ash for Henry daughters-share
+    1721-01-01 birth Anne female to Henry
+    1722-01-01 birth Beth female to Henry
+    1745-01-01 birth Cora female to Anne
+    1746-01-01 birth Dora female to Anne
+    1747-01-01 birth Ed male to Beth
+    1750-01-01 death Henry
+    1760-01-01 death Anne
+    """
+  expected = """
+    Ash (daughters-share)
+      Suspended since 1750-01-01, now among Cora; Dora; Beth
+      History:
+        1720-01-01 Henry
+        1750-01-01 (suspended among Anne; Beth)
+      Line of succession:
+        1. Cora (co-heir to 1/4)
+        2. Dora (co-heir to 1/4)
+        3. Beth (co-heir to 1/2)
+        4. Ed
+    """
+  with_tool(() => { expect run_command("", input: barony) == printed(expected) })
+}
+
 test "a bad roll exits with 1, and a bad request with 2" with scenarios {
   with_tool(() => {
     expect run_command("", input: "1800-01-01 death Tom")

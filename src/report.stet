@@ -45,8 +45,14 @@ fn passing_text(family: Family, status: Status) -> Text {
 }
 
 fn line_rows(family: Family, title: Title) -> List<Text> {
+  shares = title.shares(family)
   var rows = List<Text>()
-  for index, heir in title.line(family) { rows.push("{index + 1}. {family.people[heir].name}") }
+  for index, heir in title.line(family) {
+    var row = "{index + 1}. {family.people[heir].name}"
+    if shares.size > 1 and shares.get(heir) is some(share) { row.add(" (co-heir to {share})") }
+    rows.push(row)
+  }
+
   rows
 }
 

@@ -3,6 +3,7 @@ import time { Date }
 import ./descent
 import ./family { Family, PersonId }
 import ./routes
+import ./shares { Share }
 import ./terms { Terms }
 
 pub type Status = held(PersonId) | suspended(co_heirs: List<PersonId>) | extinct
@@ -55,6 +56,11 @@ pub fn Title.heirs(self, family: Family) -> List<PersonId> {
 
   to_heirs = @routes_to_heirs(family)
   [first] + line[1..].filter(person => routes.ends_at(to_heirs, person))
+}
+
+// Returns the part of the title that each of its `heirs` stands to get.
+pub fn Title.shares(self, family: Family) -> Map<PersonId, Share> {
+  shares.of_heirs(@routes_to_heirs(family))
 }
 
 fn Title.routes_to_heirs(self, family: Family) -> routes.Routes {
