@@ -30,6 +30,10 @@ test "each title is reported, from a file or from standard input" with scenarios
         1750-01-01 Ben
         1760-01-01 (extinct)
       Line of succession: nobody
+      Passed over:
+        Henry: died on 1750-01-01
+        Anne: a woman, and only men inherit
+        Ben: died on 1760-01-01
 
     Baron Elm (eldest-first, with-adopted)
       Held by Anne since 1750-01-01
@@ -37,6 +41,8 @@ test "each title is reported, from a file or from standard input" with scenarios
         1720-01-01 Henry
         1750-01-01 Anne
       Line of succession: nobody
+      Passed over:
+        Henry: died on 1750-01-01
     """
   with_tool(() => {
     expect run_command("roll") == printed(expected)
@@ -53,6 +59,7 @@ test "a report can be for one title, on an earlier day" with scenarios {
       Line of succession:
         1. Anne
         2. Ben
+      Passed over: nobody
     """
   with_tool(() => {
     expect run_command(`roll --on 1749-12-31 --title "baron elm"`) == printed(expected)
@@ -83,8 +90,46 @@ test "a suspended title shows each co-heir's share" with scenarios {
         2. Dora (co-heir to 1/4)
         3. Beth (co-heir to 1/2)
         4. Ed
+      Passed over:
+        Henry: died on 1750-01-01
+        Anne: died on 1760-01-01
     """
   with_tool(() => { expect run_command("", input: barony) == printed(expected) })
+}
+
+test "each reason is put in words" with scenarios {
+  earldom = """
+    1700-01-01 birth Henry male
+    1720-01-01 creation Ash for Henry sons-first
+    1721-01-01 birth Anne female to Henry
+    1722-01-01 birth Ben male to Henry
+    1723-01-01 birth Carl male to Henry
+    1745-01-01 birth Dan male to Anne
+    1745-01-01 birth Ward male
+    1746-01-01 adoption Ward by Ben
+    1749-01-01 renunciation Ben of Ash
+    1750-01-01 death Henry
+    1751-01-01 birth Late female to Ben
+    """
+  expected = """
+    Ash (sons-first)
+      Held by Carl since 1750-01-01
+      History:
+        1720-01-01 Henry
+        1750-01-01 Carl
+      Line of succession:
+        1. Late
+        2. Anne
+        3. Dan
+      Passed over:
+        Henry: died on 1750-01-01
+        Anne: a daughter, and sons come first
+        Dan: claims through Anne, a daughter, and sons come first
+        Ben: renounced on 1749-01-01
+        Ward: an adopted child, and those don't inherit
+        Late: came nearer by a birth or an adoption after the title had passed
+    """
+  with_tool(() => { expect run_command("", input: earldom) == printed(expected) })
 }
 
 test "a bad roll exits with 1, and a bad request with 2" with scenarios {

@@ -1,5 +1,6 @@
 // Writes up a title for a scribe to read.
 import ./family { Family, PersonId }
+import ./passed_over { PassedOver }
 import ./title { Status, Title }
 
 pub fn describe(family: Family, title: Title) -> Text {
@@ -7,6 +8,7 @@ pub fn describe(family: Family, title: Title) -> Text {
   text.add("  {status_text(family, title)}\n")
   text.add(section("History", history_rows(family, title)))
   text.add(section("Line of succession", line_rows(family, title)))
+  text.add(section("Passed over", passed_over_rows(family, title)))
   text
 }
 
@@ -54,6 +56,27 @@ fn line_rows(family: Family, title: Title) -> List<Text> {
   }
 
   rows
+}
+
+fn passed_over_rows(family: Family, title: Title) -> List<Text> {
+  passed_over.explain(family, title)
+    .map(relative => "{family.people[relative.person].name}: {reason_text(family, relative)}")
+}
+
+fn reason_text(family: Family, relative: PassedOver) -> Text {
+  match relative.reason {
+    :died(date) => "died on {date}"
+    :renounced(date) => "renounced on {date}"
+    :came_later => "came nearer by a birth or an adoption after the title had passed"
+    :woman(at) => "{claiming(family, relative, at)}a woman, and only men inherit"
+    :adopted(at) => "{claiming(family, relative, at)}an adopted child, and those don't inherit"
+    :sons_come_first(at) => "{claiming(family, relative, at)}a daughter, and sons come first"
+  }
+}
+
+// Begins a reason that's about `at`, who is either the relative or an ancestor.
+fn claiming(family: Family, relative: PassedOver, at: PersonId) -> Text {
+  if at == relative.person { "" } else { "claims through {family.people[at].name}, " }
 }
 
 // Names may have commas in them, so these are joined by semicolons.

@@ -31,6 +31,15 @@ pub fn Title.holder(self) -> PersonId? {
   if @status is :held(holder) { holder } else { none }
 }
 
+// Returns those that the title has fallen to: its holder, its co-heirs, or nobody.
+pub fn Title.takers(self) -> List<PersonId> {
+  match @status {
+    :held(holder) => [holder]
+    :suspended(co_heirs) => co_heirs
+    :extinct => []
+  }
+}
+
 // Says whether the person could take the title, if their descent qualifies them.
 pub fn Title.is_available(self, family: Family, person: PersonId) -> Bool {
   family.people[person].is_alive() and not @renunciations.has(person)

@@ -1,0 +1,80 @@
+import ./roll
+
+// Henry (0) holds Ash. His children are Anne (1), Ben (2) and Carl (3), and then come the events,
+// which are all on one day.
+fn reasons(terms: Str, events: [Str]) -> Text {
+  house = """
+    1700-01-01 birth Henry male
+    1720-01-01 creation Ash for Henry {terms}
+    1721-01-01 birth Anne female to Henry
+    1722-01-01 birth Ben male to Henry
+    1723-01-01 birth Carl male to Henry
+    """
+  state = roll.replay(house + events.map(event => "\n1750-01-01 {event}").join(""))
+  explain(state.family, state.titles[0])
+    .map(relative => "{state.family.people[relative.person].name} {brief(relative.reason)}")
+    .join(", ")
+}
+
+fn brief(reason: Reason) -> Text {
+  match reason {
+    :died(_) => "died"
+    :renounced(_) => "renounced"
+    else => "{reason}"
+  }
+}
+
+test "nobody is nearer than the founder, and juniors aren't passed over" {
+  expect reasons("eldest-first", []) == ""
+  expect reasons("eldest-first", ["death Henry"]) == "Henry died"
+}
+
+test "an elder sister's branch is passed over as the rule says" {
+  events = ["birth Dan male to Anne", "death Henry"]
+  expect reasons("sons-first", events)
+    == "Henry died, Anne sons_come_first(1), Dan sons_come_first(1)"
+  expect reasons("males-only", events) == "Henry died, Anne woman(1), Dan woman(1)"
+}
+
+test "younger brothers' branches are accounted for when a sister inherits" {
+  events = [
+    "birth Ward male",
+    "adoption Ward by Ben",
+    "renunciation Ben of Ash",
+    "death Ben",
+    "death Carl",
+    "death Henry",
+    "birth Late male to Carl",
+  ]
+
+  expect reasons("sons-first", events)
+    == "Henry died, Ben renounced, Ward adopted(4), Carl died, Late came_later"
+}
+
+test "someone with two descents is judged by the better one" {
+  events = ["birth Twice male to Anne and Ben", "death Twice", "death Ben", "death Henry"]
+  expect reasons("males-only", events) == "Henry died, Anne woman(1), Twice died, Ben died"
+}
+
+test "co-heirs and those behind them aren't passed over, but a sister whose share lapsed is" {
+  events = [
+    "birth Dora female to Henry",
+    "birth Eve female to Henry",
+    "birth Fred male to Anne",
+    "death Ben",
+    "death Carl",
+    "death Eve",
+    "death Henry",
+  ]
+
+  expect reasons("daughters-share", events) == "Henry died, Ben died, Carl died, Eve died"
+}
+
+test "an extinct title accounts for every descendant" {
+  expect reasons("males-only", [
+    "birth Dora female to Carl",
+    "death Ben",
+    "death Carl",
+    "death Henry",
+  ]) == "Henry died, Anne woman(1), Ben died, Carl died, Dora woman(4)"
+}
