@@ -1,0 +1,269 @@
+// Compares the register with a slow model, on random families that intermarry and adopt a lot. The
+// model lists every chain of descent, and reconsiders every title after every event. It shares no
+// logic with the code, and has to stay that way.
+import random
+import time { Date }
+import ./family { Sex }
+import ./passed_over { PassedOver }
+import ./register { Event, Grant, Occurrence, Register }
+import ./terms { Rule }
+import ./title { Title }
+
+data Link { parent: Int, child: Int, is_adoption: Bool }
+
+data Dignity {
+  rule: Rule,
+  admits_adopted: Bool,
+  founder: Int,
+  takers: List<Int>,
+  renounced: Map<Int, Date> = Map(),
+  has_grown: Bool = false,  // Someone has been born or adopted since the takers were chosen.
+}
+
+// People are numbered in order of birth.
+data Model {
+  is_male: List<Bool> = [],
+  died: Map<Int, Date> = Map(),
+  links: List<Link> = [],
+  dignities: List<Dignity> = [],
+}
+
+// A chain of descent, from an ancestor down.
+type Chain = List<Int>
+
+fn end(chain: Chain) -> Int { chain[chain.size - 1] }
+
+fn Model.chains(self, start: Int, allows: fn(Link) -> Bool) -> List<Chain> {
+  var chains: List<Chain> = [[start]], done = 0
+  while done < chains.size {
+    chain = copy chains[done]
+    for link in @links {
+      if link.parent == end(chain) and allows(link) { chains.push(chain + [link.child]) }
+    }
+
+    done += 1
+  }
+
+  chains
+}
+
+fn Model.seniority(self, dignity: Dignity, person: Int) -> (Bool, Int) {
+  (dignity.rule != :eldest_first and not @is_male[person], person)
+}
+
+// Returns the chains that the terms allow, best first.
+fn Model.lawful_chains(self, dignity: Dignity) -> List<Chain> {
+  @chains(
+    dignity.founder,
+    link => (dignity.admits_adopted or not link.is_adoption)
+      and (dignity.rule != :males_only or @is_male[link.child]),
+  ).sorted_by(chain => chain.map(person => @seniority(dignity, person)))
+}
+
+fn Model.is_free(self, dignity: Dignity, person: Int) -> Bool {
+  not @died.has(person) and not dignity.renounced.has(person) and dignity.takers != [person]
+}
+
+fn without_repeats(people: [Int]) -> List<Int> { Set.of(people).keys() }
+
+fn Model.line(self, dignity: Dignity) -> List<Int> {
+  without_repeats(@lawful_chains(dignity).map(end)).filter(person => @is_free(dignity, person))
+}
+
+fn Model.share_alike(self, dignity: Dignity, one: Int, other: Int) -> Bool {
+  dignity.rule == :daughters_share and not @is_male[one] and not @is_male[other]
+}
+
+// Says whether `one` shuts `other` out, at the place where they part.
+fn Model.beats(self, dignity: Dignity, one: Chain, other: Chain) -> Bool {
+  for at in 0..min(one.size, other.size) {
+    if one[at] == other[at] { continue }
+    return not @share_alike(dignity, one[at], other[at])
+      and @seniority(dignity, one[at]) < @seniority(dignity, other[at])
+  }
+
+  one.size < other.size
+}
+
+// Returns the chains to `candidates` that no other such chain beats.
+fn Model.winners(self, dignity: Dignity, candidates: [Int]) -> List<Chain> {
+  chains = @lawful_chains(dignity).filter(chain => candidates.has(end(chain)))
+  chains.filter(chain => not chains.any(other => @beats(dignity, other, chain)))
+}
+
+fn Model.heirs(self, dignity: Dignity) -> List<Int> {
+  line = @line(dignity)
+  ends = @winners(dignity, line).map(end)
+  line.filter(person => ends.has(person))
+}
+
+fn share_text(winners: [Chain], heir: Int) -> Text {
+  var numerator = 0, denominator = 1
+  for chain in winners.filter(each => end(each) == heir) {
+    var ways = 1
+    for at in 1..chain.size {
+      siblings = winners.filter(other => other.size > at and other[..at] == chain[..at])
+      ways *= without_repeats(siblings.map(other => other[at])).size
+    }
+
+    (top, bottom) = (numerator * ways + denominator, denominator * ways)
+    numerator = top / top.gcd(bottom)
+    denominator = bottom / top.gcd(bottom)
+  }
+
+  "{numerator}/{denominator}"
+}
+
+fn Model.settle(edit self) {
+  for position in 0..@dignities.size {
+    dignity = copy @dignities[position]
+    if dignity.takers is [holder] and not @died.has(holder) and not dignity.renounced.has(holder) {
+      continue
+    }
+
+    @dignities[position].takers = @heirs(dignity)
+    @dignities[position].has_grown = false
+  }
+}
+
+fn Model.nearer_relatives(self, dignity: Dignity) -> List<Int> {
+  if dignity.takers.is_empty() {
+    return without_repeats(@chains(dignity.founder, _ => true).map(end))
+  }
+
+  winners = @winners(dignity, dignity.takers)
+  on_the_way = winners.flat_map(chain => chain)
+  var nearer = on_the_way.filter(person => not dignity.takers.has(person))
+  for chain in winners {
+    for at in 1..chain.size {
+      for link in @links {
+        (sibling, chosen) = (link.child, chain[at])
+        if link.parent != chain[at - 1] or on_the_way.has(sibling) { continue }
+        if sibling < chosen
+            or @seniority(dignity, sibling) < @seniority(dignity, chosen)
+            or @share_alike(dignity, sibling, chosen) {
+          nearer.append(@chains(sibling, next => not on_the_way.has(next.child)).map(end))
+        }
+      }
+    }
+  }
+
+  without_repeats(nearer)
+}
+
+fn Model.is_true(self, dignity: Dignity, relative: PassedOver) -> Bool {
+  person = relative.person
+  winners = @winners(dignity, dignity.takers)
+  is_shut_out = @lawful_chains(dignity)
+    .all(chain => end(chain) != person or winners.any(winner => @beats(dignity, winner, chain)))
+
+  match relative.reason {
+    :died(date) => not is_shut_out and @died.get(person) == date
+    :renounced(date) => not is_shut_out and dignity.renounced.get(person) == date
+    :came_later => not is_shut_out and dignity.has_grown and @line(dignity).has(person)
+    :woman(at) =>
+      is_shut_out and @descends(person, at) and not @is_male[at] and dignity.rule == :males_only
+    :sons_come_first(at) => is_shut_out
+      and @descends(person, at)
+      and not @is_male[at]
+      and dignity.rule is :sons_first | :daughters_share
+    :adopted(at) => is_shut_out
+      and @descends(person, at)
+      and not dignity.admits_adopted
+      and @links.any(link => link.child == at and link.is_adoption)
+  }
+}
+
+fn Model.descends(self, person: Int, ancestor: Int) -> Bool {
+  @chains(ancestor, _ => true).any(chain => end(chain) == person)
+}
+
+// Makes up an event, and records it in the model. Returns none if it picked an impossible one.
+fn Model.invent(edit self, edit rng: random.Rng, date: Date) -> Occurrence? {
+  population = @is_male.size
+  person = rng.below(population)
+  is_dead = @died.has(person)
+  match rng.below(10) {
+    0..=4 => {
+      parents = without_repeats(
+        List.filled_by(rng.below(4).clamp(0, 2), _ => rng.below(population))
+      ).filter(parent => @is_male[parent] or not @died.has(parent))
+      @is_male.push(rng.below(5) < 2)
+      for parent in parents {
+        @add_link(Link { parent, child: population, is_adoption: false })
+      }
+
+      sex: Sex = if @is_male[population] { :male } else { :female }
+      :birth("p{population}", sex, parents.map(parent => "p{parent}"))
+    }
+    5 => {
+      parent = rng.below(population)
+      is_parent = @links.any(link => link.parent == parent and link.child == person)
+      if is_dead or @died.has(parent) or parent >= person or is_parent { return none }
+      @add_link(Link { parent, child: person, is_adoption: true })
+      :adoption("p{person}", ["p{parent}"])
+    }
+    6 | 7 => {
+      // Deaths favor the old, so that titles fall vacant.
+      eldest = try List.filled_by(population, id => id).find_where(id => not @died.has(id))
+      dying = if is_dead or rng.below(2) == 0 { eldest } else { person }
+      @died[dying] = date
+      :death("p{dying}")
+    }
+    else => {
+      position = rng.below(@dignities.size)
+      edit dignity = @dignities[position]
+      leaving = rng.choice(dignity.takers + [person]) else person
+      if @died.has(leaving) or dignity.renounced.has(leaving) { return none }
+      dignity.renounced[leaving] = date
+      :renunciation("p{leaving}", "t{position}")
+    }
+  }
+}
+
+fn Model.add_link(edit self, link: Link) {
+  @links.push(link)
+  for edit dignity in @dignities { dignity.has_grown = true }
+}
+
+fn expect_agreement(model: Model, dignity: Dignity, state: Register, title: Title) {
+  expect title.takers() == dignity.takers
+  expect (title.status is :held(_)) == (dignity.takers.size == 1)
+  expect title.line(state.family) == model.line(dignity)
+
+  heirs = model.heirs(dignity)
+  winners = model.winners(dignity, heirs)
+  shares = title.shares(state.family)
+  expect title.heirs(state.family) == heirs and shares.size == heirs.size
+  for heir in heirs { expect "{shares[heir]}" == share_text(winners, heir) }
+
+  relatives = passed_over.explain(state.family, title)
+  expect relatives.map(relative => relative.person).sorted()
+    == model.nearer_relatives(dignity).sorted()
+  for relative in relatives { expect model.is_true(dignity, relative) }
+}
+
+test "every title agrees with the model after every event" (seed: u64) {
+  set_time_limit(120s)
+  var rng = random.new(seed), state = Register(), model = Model { is_male: [rng.below(2) == 0] }
+  var date = Date.of(1700, 1, 1) else panic("that's a date")
+  sex: Sex = if model.is_male[0] { :male } else { :female }
+  state.apply(Event { date, occurrence: :birth("p0", sex, []) })
+  for rule in Rule.all {
+    for admits_adopted in [false, true] {
+      grant = Grant { title: "t{model.dignities.size}", founder: "p0", rule, admits_adopted }
+      state.apply(Event { date, occurrence: :creation(grant) })
+      model.dignities.push(Dignity { rule, admits_adopted, founder: 0, takers: [0] })
+    }
+  }
+
+  for _ in 0..45 {
+    date = date.plus_days(1) else panic("that's a date")
+    occurrence = model.invent(edit rng, date) else continue
+    model.settle()
+    state.apply(Event { date, occurrence })
+    for position, dignity in model.dignities {
+      expect_agreement(model, dignity, state, state.titles[position])
+    }
+  }
+}
