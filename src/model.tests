@@ -227,8 +227,8 @@ fn Model.add_link(edit self, link: Link) {
 }
 
 fn expect_agreement(model: Model, dignity: Dignity, state: Register, title: Title) {
-  expect title.takers() == dignity.takers
-  expect (title.status is :held(_)) == (dignity.takers.size == 1)
+  expect title.takers(state.family) == dignity.takers
+  expect (title.holder is not none) == (dignity.takers.size == 1)
   expect title.line(state.family) == model.line(dignity)
 
   heirs = model.heirs(dignity)

@@ -25,7 +25,7 @@ pub data PassedOver { person: PersonId, reason: Reason }
 // Returns each nearer relative once, branch by branch and eldest first.
 pub fn explain(family: Family, title: Title) -> List<PassedOver> {
   terms = title.terms
-  takers = Set.of(title.takers())
+  takers = Set.of(title.takers(family))
   to_takers = routes.follow(family, terms, person => takers.has(person))
   ahead = ranked_ahead(family, terms, to_takers)
 

@@ -26,8 +26,8 @@ fn terms_text(title: Title) -> Text {
 }
 
 fn status_text(family: Family, title: Title) -> Text {
-  latest = title.history.last() else panic("a title's history begins with its creation")
-  match title.status {
+  latest = title.latest_passing()
+  match title.status(family) {
     :held(holder) => "Held by {family.people[holder].name} since {latest.date}"
     :suspended(co_heirs) => "Suspended since {latest.date}, now among {names(family, co_heirs)}"
     :extinct => "Extinct since {latest.date}"

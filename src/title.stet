@@ -14,30 +14,31 @@ pub data Passing { date: Date, status: Status }
 pub type Title {
   pub readonly name: Text,
   pub readonly terms: Terms,
-  pub readonly status: Status,
-
-  // This begins with the creation. A suspension has one entry, with the co-heirs that it began
-  // with.
-  pub readonly history: List<Passing>,
+  pub readonly holder: PersonId?,
   pub readonly renunciations: Map<PersonId, Date> = Map(),
+
+  // This begins with the creation. A suspension has one entry, with its first co-heirs.
+  pub readonly history: List<Passing>,
+
+  // The co-heirs that the last search found, less those who have since died or renounced. While two
+  // are left, no other death can end the suspension, which saves a search for each one.
+  known_co_heirs: Set<PersonId> = Set(),
 }
 
 pub fn Title.new(date: Date, name: Str, terms: Terms) -> Title {
-  status = Status.held(terms.founder)
-  Title { name, terms, status, history: [Passing { date, status }] }
+  creation = Passing { date, status: :held(terms.founder) }
+  Title { name, terms, holder: terms.founder, history: [creation] }
 }
 
-pub fn Title.holder(self) -> PersonId? {
-  if @status is :held(holder) { holder } else { none }
+pub fn Title.status(self, family: Family) -> Status {
+  if @holder is some(holder) { return :held(holder) }
+  heirs = @heirs(family)
+  if heirs.is_empty() { :extinct } else { :suspended(heirs) }
 }
 
 // Returns those that the title has fallen to: its holder, its co-heirs, or nobody.
-pub fn Title.takers(self) -> List<PersonId> {
-  match @status {
-    :held(holder) => [holder]
-    :suspended(co_heirs) => co_heirs
-    :extinct => []
-  }
+pub fn Title.takers(self, family: Family) -> List<PersonId> {
+  if @holder is some(holder) { [holder] } else { @heirs(family) }
 }
 
 // Says whether the person could take the title, if their descent qualifies them.
@@ -46,7 +47,7 @@ pub fn Title.is_available(self, family: Family, person: PersonId) -> Bool {
 }
 
 fn Title.could_succeed(self, family: Family, person: PersonId) -> Bool {
-  @is_available(family, person) and @holder() != person
+  @is_available(family, person) and @holder != person
 }
 
 // Returns everyone but the holder who could inherit, nearest first. The branches of sisters who
@@ -83,19 +84,14 @@ pub fn Title.record_renunciation(edit self, family: Family, date: Date, person: 
 
 // Call this when someone has died or renounced the title.
 pub fn Title.note_departure(edit self, family: Family, date: Date, person: PersonId) {
-  had_a_stake = match @status {
-    :held(holder) => holder == person
-    :suspended(co_heirs) => co_heirs.has(person)
-    :extinct => false
-  }
-
-  if had_a_stake { @fill_vacancy(family, date) }
+  was_co_heir = @known_co_heirs.swap_remove(person)
+  if @holder == person or was_co_heir and @known_co_heirs.size < 2 { @fill_vacancy(family, date) }
 }
 
 // Call this when a child has been born to `parents`, or adopted by them.
 pub fn Title.note_arrival(edit self, family: Family, date: Date, parents: [PersonId]) {
   // A child stands behind any parent who could take the title, and so can't change who gets it.
-  if @holder() is none and parents.any(parent => not @is_available(family, parent)) {
+  if @holder is none and parents.any(parent => not @is_available(family, parent)) {
     @fill_vacancy(family, date)
   }
 }
@@ -108,7 +104,14 @@ fn Title.fill_vacancy(edit self, family: Family, date: Date) {
     else => :suspended(heirs)
   }
 
-  stays_suspended = status is :suspended(_) and @status is :suspended(_)
-  if status != @status and not stays_suspended { @history.push(Passing { date, status }) }
-  @status = status
+  @holder = if status is :held(heir) { heir } else { none }
+  @known_co_heirs = if status is :suspended(_) { Set.of(heirs) } else { Set() }
+
+  previous = @latest_passing().status
+  stays_suspended = status is :suspended(_) and previous is :suspended(_)
+  if status != previous and not stays_suspended { @history.push(Passing { date, status }) }
+}
+
+pub fn Title.latest_passing(self) -> read Passing {
+  @history.last() else panic("a title's history begins with its creation")
 }

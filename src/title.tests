@@ -17,7 +17,7 @@ fn after(events: [Str]) -> Register {
 
 fn status_after(events: [Str]) -> Text {
   state = after(events)
-  match state.titles[0].status {
+  match state.titles[0].status(state.family) {
     :held(holder) => "held by {state.family.people[holder].name}"
     :suspended(co_heirs) => co_heirs.map(heir => state.family.people[heir].name).join(" = ")
     :extinct => "extinct"
@@ -62,4 +62,12 @@ test "a suspension ends when every share meets in one person" {
 
   expect status_after(events[..events.size - 1]) == "Twice = Eve"
   expect status_after(events) == "held by Twice"
+}
+
+test "co-heirs are listed in the order of the line, even after an adoption has changed it" {
+  state = roll.replay(
+    barony.replace("daughters-share", "daughters-share with-adopted")
+      + "\n1750-01-01 death Henry\n1751-01-01 adoption Cora by Anne"
+  )
+  expect state.titles[0].status(state.family) == :suspended([1, 3, 2])
 }
