@@ -4,7 +4,6 @@
 // are everyone on the way, and the whole branch of any sibling of theirs who is older, has a higher
 // priority or would have shared. If the title is extinct, they're all of the founder's descendants.
 import time { Date }
-import ./descent
 import ./family { Family, PersonId }
 import ./routes { Routes }
 import ./terms { Terms }
@@ -27,7 +26,7 @@ pub fn explain(family: Family, title: Title) -> List<PassedOver> {
   terms = title.terms
   takers = Set.of(title.takers(family))
   to_takers = routes.follow(family, terms, person => takers.has(person))
-  ahead = ranked_ahead(family, terms, to_takers)
+  ahead = routes.ranked_ahead(family, terms, to_takers)
 
   // Each person waits with whatever stands in the way of the descent by which they were found.
   var waiting: List<(PersonId, Reason?)> = [(terms.founder, none)]
@@ -44,22 +43,6 @@ pub fn explain(family: Family, title: Title) -> List<PassedOver> {
   }
 
   relatives
-}
-
-// Returns those whose descent gives them as good a claim as the takers', or a better one.
-fn ranked_ahead(family: Family, terms: Terms, to_takers: Routes) -> Set<PersonId> {
-  var heads: List<PersonId> = if to_takers.is_empty() { [terms.founder] } else { [] }
-  for person, next in to_takers {
-    chosen = next.first() else continue
-    ranked = terms.ranked_children(family, person)
-    if terms.rule.is_shared_by(family.people[chosen].sex) {
-      heads.append(ranked.filter(child => not to_takers.has(child)))
-    } else {
-      heads.extend(ranked[..ranked.find(chosen) else panic("a route goes to a ranked child")])
-    }
-  }
-
-  Set.of(to_takers.keys() + descent.branches(family, terms, heads))
 }
 
 // Returns the children to account for, by age. Off the routes, that's all of them.

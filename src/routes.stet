@@ -40,3 +40,23 @@ pub fn follow(family: Family, terms: Terms, can_take: fn(PersonId) -> Bool) -> R
 pub fn ends_at(routes: Routes, person: PersonId) -> Bool {
   routes.get(person) is some(next) and next.is_empty()
 }
+
+// Returns those who would have come before the routes' heirs, or shared with them: everyone on the
+// way, and the branches that were tried and had nobody to take the title.
+pub fn ranked_ahead(family: Family, terms: Terms, routes: Routes) -> Set<PersonId> {
+  var ahead = Set<PersonId>()
+  var heads: List<PersonId> = if routes.is_empty() { [terms.founder] } else { [] }
+  for person, next in routes {
+    chosen = next.first() else continue
+    ahead.add(person)
+    ranked = terms.ranked_children(family, person)
+    if terms.rule.is_shared_by(family.people[chosen].sex) {
+      heads.append(ranked.filter(child => not routes.has(child)))
+    } else {
+      heads.extend(ranked[..ranked.find(chosen) else panic("a route goes to a ranked child")])
+    }
+  }
+
+  ahead.extend(descent.branches(family, terms, heads))
+  ahead
+}

@@ -20,9 +20,11 @@ pub type Title {
   // This begins with the creation. A suspension has one entry, with its first co-heirs.
   pub readonly history: List<Passing>,
 
-  // The co-heirs that the last search found, less those who have since died or renounced. While two
-  // are left, no other death can end the suspension, which saves a search for each one.
+  // While there's no holder, these save searching the family after most events. The first is the
+  // co-heirs that the last search found, less those who have since died or renounced. While two are
+  // left, the suspension goes on, unless someone in the second gets a child.
   known_co_heirs: Set<PersonId> = Set(),
+  known_ahead: Set<PersonId> = Set(),
 }
 
 pub fn Title.new(date: Date, name: Str, terms: Terms) -> Title {
@@ -90,10 +92,7 @@ pub fn Title.note_departure(edit self, family: Family, date: Date, person: Perso
 
 // Call this when a child has been born to `parents`, or adopted by them.
 pub fn Title.note_arrival(edit self, family: Family, date: Date, parents: [PersonId]) {
-  // A child stands behind any parent who could take the title, and so can't change who gets it.
-  if @holder is none and parents.any(parent => not @is_available(family, parent)) {
-    @fill_vacancy(family, date)
-  }
+  if parents.any(parent => @known_ahead.has(parent)) { @fill_vacancy(family, date) }
 }
 
 fn Title.fill_vacancy(edit self, family: Family, date: Date) {
@@ -105,7 +104,13 @@ fn Title.fill_vacancy(edit self, family: Family, date: Date) {
   }
 
   @holder = if status is :held(heir) { heir } else { none }
-  @known_co_heirs = if status is :suspended(_) { Set.of(heirs) } else { Set() }
+  if @holder is none {
+    @known_co_heirs = Set.of(heirs)
+    @known_ahead = routes.ranked_ahead(family, @terms, @routes_to_heirs(family))
+  } else {
+    @known_co_heirs = Set()
+    @known_ahead = Set()
+  }
 
   previous = @latest_passing().status
   stays_suspended = status is :suspended(_) and previous is :suspended(_)
