@@ -8,18 +8,33 @@ pub type PersonId = Size
 
 pub type Sex = male | female
 
-pub data Person {
-  name: Text,
-  sex: Sex,
-  died: Date? = none,
-  born_children: List<PersonId> = [],
-  adopted_children: List<PersonId> = [],
+pub type Person {
+  pub readonly name: Text,
+  pub readonly sex: Sex,
+  pub readonly died: Date? = none,
+  pub readonly children: List<PersonId> = [],
+  pub readonly adopted: List<PersonId> = [],  // Those of `children` that this person adopted.
 }
+  // The children are in order of age.
+  claim every later in 0..@children.size {
+    every earlier in 0..later { @children[earlier] <= @children[later] }
+  }
 
 pub fn Person.is_alive(self) -> Bool { @died is none }
 
-// Returns the children by birth, and then those by adoption.
-pub fn Person.children(self) -> List<PersonId> { @born_children + @adopted_children }
+fn Person.add_child(edit self, child: PersonId, is_adopted: Bool) {
+  claim @sex == old @sex and @died == old @died
+  claim every id: PersonId {
+    @children.has(id) == (id == child or (old @children).has(id))
+  }
+
+  claim every id: PersonId {
+    if id != child { @adopted.has(id) == (old @adopted).has(id) }
+  }
+
+  @children.insert(@children.partition_point(other => other < child), child)
+  if is_adopted { @adopted.push(child) }
+}
 
 pub type FamilyError =
   | unknown_person(Text)
@@ -45,6 +60,25 @@ pub type Family {
   pub readonly people: List<Person> = [],
   ids: Map<Text, PersonId> = Map(),  // The keys come from `unicode.name_key`.
 }
+  // Every child is younger than their parent, so nobody is their own ancestor.
+  claim every parent, person in @people {
+    every child in person.children { parent < child < @people.size }
+  }
+  claim every _, id in @ids { id < @people.size }
+
+// Nobody has left the family or lost a child since `earlier`.
+pub spec fn Family.keeps_descents_of(self, earlier: Family) -> Bool {
+  earlier.people.size <= @people.size and every id, was in earlier.people {
+    @people[id].sex == was.sex and every child in was.children {
+      @people[id].children.has(child) and @people[id].adopted.has(child) == was.adopted.has(child)
+    }
+  }
+}
+
+pub spec fn Family.has_same_deaths_as(self, earlier: Family) -> Bool {
+  earlier.people.size <= @people.size
+    and every id, was in earlier.people { @people[id].died == was.died }
+}
 
 pub fn Family.new() -> Family { Family {} }
 
@@ -66,6 +100,9 @@ pub fn Family.record_birth(
   sex: Sex,
   parent_names: [Text],
 ) -> List<PersonId> {
+  claim @keeps_descents_of(old self) and @has_same_deaths_as(old self)
+  claim if fails { identical(self, old self) }
+
   key = unicode.name_key(name)
   if @ids.has(key) { fail FamilyError.name_is_taken(name) }
 
@@ -80,7 +117,7 @@ pub fn Family.record_birth(
   child = @people.size
   @people.push(Person { name, sex })
   @ids[key] = child
-  for parent in parents { @people[parent].born_children.push(child) }
+  for parent in parents { @people[parent].add_child(child, is_adopted: false) }
 
   parents
 }
@@ -93,26 +130,44 @@ fn can_have_child(parent: Person, date: Date) -> Bool {
 
 // Returns the adopters' ids.
 pub fn Family.record_adoption(edit self, name: Str, parent_names: [Text]) -> List<PersonId> {
+  claim @keeps_descents_of(old self) and @has_same_deaths_as(old self)
+  claim if fails { identical(self, old self) }
+
   child = @find_living(name)
 
   var parents = List<PersonId>()
   for parent_name in parent_names {
+    invariant every id in parents { id < child and not @people[id].children.has(child) }
+
     parent = @find_living(parent_name)
     if parent >= child { fail FamilyError.adopter_is_not_older(parent_name, name) }
-    if parents.has(parent) or @people[parent].children().has(child) {
+    if parents.has(parent) or @people[parent].children.has(child) {
       fail FamilyError.already_a_parent(parent_name, name)
     }
 
     parents.push(parent)
   }
 
-  for parent in parents { @people[parent].adopted_children.push(child) }
+  for parent in parents {
+    invariant @keeps_descents_of(old self)
+
+    @people[parent].add_child(child, is_adopted: true)
+  }
 
   parents
 }
 
 // Returns the id of the person who died.
 pub fn Family.record_death(edit self, date: Date, name: Str) -> PersonId {
+  claim @keeps_descents_of(old self)
+  claim if succeeds {
+    every id, was in (old self).people {
+      @people[id].died == if id == result { date } else { was.died }
+    }
+  }
+
+  claim if fails { identical(self, old self) }
+
   id = @find_living(name)
   @people[id].died = date
   id

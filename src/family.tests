@@ -15,8 +15,8 @@ test "a child belongs to each parent, by birth or by adoption" {
   var family = household()
   _ = family.record_birth(day(4), "Tom", :male, [])
   expect family.record_adoption("Tom", ["Mary"]) == [1]
-  expect family.people[0].children() == [2]
-  expect family.people[1].born_children == [2] and family.people[1].adopted_children == [3]
+  expect family.people[0].children == [2]
+  expect family.people[1].children == [2, 3] and family.people[1].adopted == [3]
 }
 
 test "a name is the same in any case, and however its accents were typed" {

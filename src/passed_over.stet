@@ -52,21 +52,21 @@ fn nearer_children(
   to_takers: Routes,
   parent: PersonId,
 ) -> List<PersonId> {
-  children = family.people[parent].children().sorted()
+  children = family.people[parent].children
   chosen = to_takers.get(parent)?.first() else return children
   sex = family.people[chosen].sex
   if terms.rule.is_shared_by(sex) { return children }
 
   children.filter(
     child => child <= chosen
-      or terms.rule.priority(family.people[child].sex) < terms.rule.priority(sex)
+      or terms.rule.defers(sex) and not terms.rule.defers(family.people[child].sex)
   )
 }
 
 // Returns what keeps the title from ever passing from this parent to this child.
 fn bar(family: Family, terms: Terms, parent: PersonId, child: PersonId) -> Reason? {
   if not terms.rule.admits(family.people[child].sex) { return :woman(child) }
-  if not terms.admits_adopted and family.people[parent].adopted_children.has(child) {
+  if not terms.admits_adopted and family.people[parent].adopted.has(child) {
     return :adopted(child)
   }
 

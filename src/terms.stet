@@ -11,21 +11,57 @@ pub table Rule    | word: Str         | admits_women: Bool | prefers_sons: Bool 
 // The founder is qualified whatever the rule, so a woman may found a title that passes only to men.
 pub data Terms { founder: PersonId, rule: Rule, admits_adopted: Bool = false }
 
-// Among siblings, a lower priority comes first, and age decides between equals.
-pub fn Rule.priority(self, sex: Sex) -> Int {
-  if @prefers_sons and sex == :female { 1 } else { 0 }
-}
+// Says whether a child of this sex comes after every brother, whatever their ages.
+pub fn Rule.defers(self, sex: Sex) -> Bool { @prefers_sons and sex == :female }
 
 pub fn Rule.admits(self, sex: Sex) -> Bool { @admits_women or sex == :male }
 
 // Says whether siblings of this sex inherit together, and not one after another.
 pub fn Rule.is_shared_by(self, sex: Sex) -> Bool { @shares and sex == :female }
 
+// The spec functions below give the rules for claims to use. They don't read the table's columns,
+// so that a slip there can't go unnoticed.
+
+// The terms let the title pass from this parent to this child, or through the child.
+pub spec fn Terms.passes(self, family: Family, parent: PersonId, child: PersonId) -> Bool {
+  parent < child < family.people.size
+    and family.people[parent].children.has(child)
+    and (@admits_adopted or not family.people[parent].adopted.has(child))
+    and (@rule != :males_only or family.people[child].sex == :male)
+}
+
+pub spec fn Terms.qualifies(self, family: Family, person: PersonId) -> Bool {
+  decreases person
+
+  person == @founder or any parent in 0..person {
+    @passes(family, parent, person) and @qualifies(family, parent)
+  }
+}
+
+spec fn Terms.follows_brothers(self, family: Family, child: PersonId) -> Bool {
+  @rule != :eldest_first and child < family.people.size and family.people[child].sex == :female
+}
+
+// The children that the title can pass to: by age, except that a rule may put daughters last.
+pub spec fn Terms.ranking(self, family: Family, parent: PersonId) -> [PersonId] {
+  claim every child: PersonId { result.has(child) == @passes(family, parent, child) }
+
+  if parent >= family.people.size { return [] }
+  admitted = family.people[parent].children.filter(child => @passes(family, parent, child))
+  admitted.filter(child => not @follows_brothers(family, child))
+    + admitted.filter(child => @follows_brothers(family, child))
+}
+
 // Returns the children that the title can pass to or through, in the order of their claims.
 pub fn Terms.ranked_children(self, family: Family, parent: PersonId) -> List<PersonId> {
-  var children = copy family.people[parent].born_children
-  if @admits_adopted { children.extend(family.people[parent].adopted_children) }
-  children.retain(child => @rule.admits(family.people[child].sex))
-  children.sort_by(child => (@rule.priority(family.people[child].sex), child))
-  children
+  claim result == @ranking(family, parent)
+
+  person = family.people[parent]
+  admitted = person.children.filter(
+    child => @rule.admits(family.people[child].sex)
+      and (@admits_adopted or not person.adopted.has(child))
+  )
+
+  admitted.filter(child => not @rule.defers(family.people[child].sex))
+    + admitted.filter(child => @rule.defers(family.people[child].sex))
 }
