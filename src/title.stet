@@ -52,9 +52,34 @@ fn Title.could_succeed(self, family: Family, person: PersonId) -> Bool {
   @is_available(family, person) and @holder != person
 }
 
+// The person is alive, is qualified under the terms, and hasn't renounced the title.
+pub spec fn Title.is_open_to(self, family: Family, person: PersonId) -> Bool {
+  @is_free(family, person) and @terms.qualifies(family, person)
+}
+
+spec fn Title.is_free(self, family: Family, person: PersonId) -> Bool {
+  person < family.people.size
+    and family.people[person].died is none
+    and not @renunciations.has(person)
+}
+
+// The founder's descendants, a whole branch at a time, and each at the first of their places.
+spec fn Title.order_of_descent(self, family: Family) -> [PersonId] {
+  descent.first_places(descent.whole_branch(family, @terms, @terms.founder))
+}
+
 // Returns everyone but the holder who could inherit, nearest first. The branches of sisters who
 // share are listed by age.
 pub fn Title.line(self, family: Family) -> List<PersonId> {
+  claim result
+    == @order_of_descent(family).filter(person => @is_free(family, person) and @holder != person)
+  claim every person: PersonId { result.count_of(person) <= 1 }
+  claim every person: PersonId {
+    result.has(person) == (@is_open_to(family, person) and @holder != person)
+  } by {
+    descent.founders_branch(family, @terms, person)
+  }
+
   descent.branches(family, @terms, [@terms.founder])
     .filter(person => @could_succeed(family, person))
 }
