@@ -40,6 +40,8 @@ pub type Register {
   pub readonly latest: Date? = none,
   title_positions: Map<Text, Size> = Map(),  // The keys come from `unicode.name_key`.
 }
+  // Every holder is alive, is qualified under the title's terms, and hasn't renounced it.
+  claim every title in @titles { title.is_rightly_held(@family) }
 
 pub fn Register.new() -> Register { Register { family: Family() } }
 
@@ -48,33 +50,69 @@ pub fn Register.find_title(self, name: Str) -> Size {
   @title_positions.get(unicode.name_key(name)) else fail RegisterError.unknown_title(name)
 }
 
+// Every title that `earlier` had keeps its terms, and has stayed or passed as they say.
+spec fn Register.follows_from(self, earlier: Register) -> Bool {
+  earlier.titles.size <= @titles.size and every position, was in earlier.titles {
+    @titles[position].terms == was.terms
+      and @titles[position].has_passed_rightly(@family, was.holder)
+  }
+}
+
 // Records an event, and fills any vacancy that it makes. An event that's refused, with a
 // FamilyError or a RegisterError, changes nothing.
 pub fn Register.apply(edit self, event: Event) {
+  claim if succeeds { @follows_from(old self) } else { identical(self, old self) }
+
   date = event.date
   if @latest is some(latest) and date < latest { fail RegisterError.out_of_order(latest) }
 
   match event.occurrence {
-    :birth(name, sex, parent_names) => {
-      parents = @family.record_birth(date, name, sex, parent_names)
-      for edit title in @titles { title.note_arrival(@family, date, parents) }
-    }
-    :adoption(name, parent_names) => {
-      parents = @family.record_adoption(name, parent_names)
-      for edit title in @titles { title.note_arrival(@family, date, parents) }
-    }
-    :death(name) => {
-      person = @family.record_death(date, name)
-      for edit title in @titles { title.note_departure(@family, date, person) }
-    }
-    :creation(grant) => @create(date, grant)
-    :renunciation(name, title) => @renounce(date, name, title)
+    :birth(name, sex, parents) => @record_birth(date, name, sex, parents)
+    :adoption(name, parents) => @record_adoption(date, name, parents)
+    :death(name) => @record_death(date, name)
+    :creation(grant) => @record_creation(date, grant)
+    :renunciation(name, title) => @record_renunciation(date, name, title)
   }
 
   @latest = date
 }
 
-fn Register.create(edit self, date: Date, grant: Grant) {
+fn Register.record_birth(edit self, date: Date, name: Str, sex: Sex, parent_names: [Text]) {
+  claim if succeeds { @follows_from(old self) } else { identical(self, old self) }
+
+  parents = @family.record_birth(date, name, sex, parent_names)
+  proof holders_stay_qualified(@titles, old @family, @family)
+  for edit title in @titles { title.note_arrival(@family, date, parents) }
+}
+
+fn Register.record_adoption(edit self, date: Date, name: Str, parent_names: [Text]) {
+  claim if succeeds { @follows_from(old self) } else { identical(self, old self) }
+
+  parents = @family.record_adoption(name, parent_names)
+  proof holders_stay_qualified(@titles, old @family, @family)
+  for edit title in @titles { title.note_arrival(@family, date, parents) }
+}
+
+fn Register.record_death(edit self, date: Date, name: Str) {
+  claim if succeeds { @follows_from(old self) } else { identical(self, old self) }
+
+  person = @family.record_death(date, name)
+  proof holders_stay_qualified(@titles, old @family, @family)
+  for edit title in @titles { title.note_departure(@family, date, person) }
+}
+
+proof fn holders_stay_qualified(titles: [Title], earlier: Family, later: Family) {
+  require later.keeps_descents_of(earlier), every title in titles { title.is_rightly_held(earlier) }
+  claim every title in titles {
+    if title.holder is some(holder) { title.terms.qualifies(later, holder) }
+  } by {
+    if title.holder is some(holder) { terms.stays_qualified(title.terms, earlier, later, holder) }
+  }
+}
+
+fn Register.record_creation(edit self, date: Date, grant: Grant) {
+  claim if succeeds { @follows_from(old self) } else { identical(self, old self) }
+
   key = unicode.name_key(grant.title)
   if @title_positions.has(key) { fail RegisterError.title_exists(grant.title) }
 
@@ -84,7 +122,9 @@ fn Register.create(edit self, date: Date, grant: Grant) {
   @titles.push(Title(date, grant.title, terms))
 }
 
-fn Register.renounce(edit self, date: Date, name: Str, title_name: Str) {
+fn Register.record_renunciation(edit self, date: Date, name: Str, title_name: Str) {
+  claim if succeeds { @follows_from(old self) } else { identical(self, old self) }
+
   person = @family.find_living(name)
   position = @find_title(title_name)
   if @titles[position].renunciations.has(person) {

@@ -65,3 +65,18 @@ pub fn Terms.ranked_children(self, family: Family, parent: PersonId) -> List<Per
   admitted.filter(child => not @rule.defers(family.people[child].sex))
     + admitted.filter(child => @rule.defers(family.people[child].sex))
 }
+
+// A family only grows, so whoever was qualified still is.
+pub proof fn stays_qualified(terms: Terms, earlier: Family, later: Family, person: PersonId) {
+  require later.keeps_descents_of(earlier), terms.qualifies(earlier, person)
+  claim terms.qualifies(later, person)
+  decreases person
+
+  prove every parent in 0..person {
+    if terms.passes(earlier, parent, person) and terms.qualifies(earlier, parent) {
+      terms.passes(later, parent, person) and terms.qualifies(later, parent)
+    }
+  } by {
+    stays_qualified(terms, earlier, later, parent)
+  }
+}

@@ -26,6 +26,7 @@ pub type Title {
   known_co_heirs: Set<PersonId> = Set(),
   known_ahead: Set<PersonId> = Set(),
 }
+  claim @holder is none or @known_co_heirs.is_empty() and @known_ahead.is_empty()
 
 pub fn Title.new(date: Date, name: Str, terms: Terms) -> Title {
   creation = Passing { date, status: :held(terms.founder) }
@@ -33,6 +34,14 @@ pub fn Title.new(date: Date, name: Str, terms: Terms) -> Title {
 }
 
 pub fn Title.status(self, family: Family) -> Status {
+  claim (result is :extinct)
+    == (@holder is none and every person: PersonId { not @is_open_to(family, person) })
+  claim if result is :suspended(co_heirs) {
+    every heir in co_heirs { @is_open_to(family, heir) }
+  }
+
+  claim if result is :held(holder) { @holder == holder } else { @holder is none }
+
   if @holder is some(holder) { return :held(holder) }
   heirs = @heirs(family)
   if heirs.is_empty() { :extinct } else { :suspended(heirs) }
@@ -87,6 +96,10 @@ pub fn Title.line(self, family: Family) -> List<PersonId> {
 // Returns those that the title would fall to if it were vacant: the first in line, and any
 // co-heirs.
 pub fn Title.heirs(self, family: Family) -> List<PersonId> {
+  claim result.first() == @line(family).first()
+  claim every heir in result { @line(family).has(heir) }
+  claim result.size <= 1 or @terms.rule == :daughters_share
+
   line = @line(family)
   [first, ..] = line else return []
   if not @terms.rule.shares { return [first] }
@@ -104,23 +117,61 @@ fn Title.routes_to_heirs(self, family: Family) -> routes.Routes {
   routes.follow(family, @terms, person => @could_succeed(family, person))
 }
 
+pub spec fn Title.is_rightly_held(self, family: Family) -> Bool {
+  if @holder is some(holder) { @is_open_to(family, holder) }
+}
+
+// What one event may do to a title that `previous` held, or that nobody did.
+pub spec fn Title.has_passed_rightly(self, family: Family, previous: PersonId?) -> Bool {
+  if previous is some(holder) and @is_free(family, holder) { return @holder == holder }
+
+  first = @order_of_descent(family).filter(person => @is_free(family, person)).first()
+  @holder == first or @holder is none and (previous is none or @terms.rule == :daughters_share)
+}
+
+// The holder, if there is one, has a good descent, and is free unless they're `leaving`.
+pub spec fn Title.awaits(self, family: Family, leaving: PersonId) -> Bool {
+  if @holder is some(holder) {
+    @terms.qualifies(family, holder) and @is_free(family, holder) == (holder != leaving)
+  }
+}
+
 pub fn Title.record_renunciation(edit self, family: Family, date: Date, person: PersonId) {
+  proved require @is_rightly_held(family)
+  claim @is_rightly_held(family) and @has_passed_rightly(family, old @holder)
+  claim @terms == old @terms
+  claim every id: PersonId {
+    @renunciations.has(id) == (id == person or (old @renunciations).has(id))
+  }
+
   @renunciations[person] = date
   @note_departure(family, date, person)
 }
 
 // Call this when someone has died or renounced the title.
 pub fn Title.note_departure(edit self, family: Family, date: Date, person: PersonId) {
+  proved require @awaits(family, person)
+  claim @is_rightly_held(family) and @has_passed_rightly(family, old @holder)
+  claim @terms == old @terms and identical(@renunciations, old @renunciations)
+
   was_co_heir = @known_co_heirs.swap_remove(person)
   if @holder == person or was_co_heir and @known_co_heirs.size < 2 { @fill_vacancy(family, date) }
 }
 
 // Call this when a child has been born to `parents`, or adopted by them.
 pub fn Title.note_arrival(edit self, family: Family, date: Date, parents: [PersonId]) {
+  proved require @is_rightly_held(family)
+  claim @is_rightly_held(family) and @has_passed_rightly(family, old @holder)
+  claim @terms == old @terms and identical(@renunciations, old @renunciations)
+
   if parents.any(parent => @known_ahead.has(parent)) { @fill_vacancy(family, date) }
 }
 
 fn Title.fill_vacancy(edit self, family: Family, date: Date) {
+  proved require if @holder is some(holder) { not @is_free(family, holder) }
+  claim @is_rightly_held(family) and @has_passed_rightly(family, old @holder)
+  claim @terms == old @terms and identical(@renunciations, old @renunciations)
+
   heirs = @heirs(family)
   status: Status = match heirs {
     [] => :extinct
@@ -128,13 +179,14 @@ fn Title.fill_vacancy(edit self, family: Family, date: Date) {
     else => :suspended(heirs)
   }
 
-  @holder = if status is :held(heir) { heir } else { none }
-  if @holder is none {
-    @known_co_heirs = Set.of(heirs)
-    @known_ahead = routes.ranked_ahead(family, @terms, @routes_to_heirs(family))
-  } else {
+  if status is :held(heir) {
+    @holder = heir
     @known_co_heirs = Set()
     @known_ahead = Set()
+  } else {
+    @holder = none
+    @known_co_heirs = Set.of(heirs)
+    @known_ahead = routes.ranked_ahead(family, @terms, @routes_to_heirs(family))
   }
 
   previous = @latest_passing().status
