@@ -45,11 +45,12 @@ pub fn branches(family: Family, terms: Terms, heads: [PersonId]) -> List<PersonI
   var waiting = heads.reversed()
   proof pending_after_push(family, terms, [], heads)
   while not waiting.is_empty() {
-    invariant is_listed.size == family.people.size
     invariant every id: PersonId { order.has(id) == (id < is_listed.size and is_listed[id]) }
     invariant first_places(order) == order
     invariant first_places(order + pending(family, terms, waiting))
       == first_places(whole_branches(family, terms, heads))
+
+    // This is why someone who is already listed can be skipped, along with their whole branch.
     invariant has_no_loose_ends(family, terms, order, waiting)
 
     spec stack = waiting

@@ -108,6 +108,9 @@ pub fn Family.record_birth(
 
   var parents = List<PersonId>()
   for parent_name in parent_names {
+    // The parents are already in the family, and so are older than the child.
+    invariant every id in parents { id < @people.size }
+
     parent = @find(parent_name)
     if parents.has(parent) { fail FamilyError.already_a_parent(parent_name, name) }
     if not can_have_child(@people[parent], date) { fail FamilyError.is_dead(parent_name) }
@@ -148,11 +151,7 @@ pub fn Family.record_adoption(edit self, name: Str, parent_names: [Text]) -> Lis
     parents.push(parent)
   }
 
-  for parent in parents {
-    invariant @keeps_descents_of(old self)
-
-    @people[parent].add_child(child, is_adopted: true)
-  }
+  for parent in parents { @people[parent].add_child(child, is_adopted: true) }
 
   parents
 }

@@ -41,15 +41,7 @@ proof fn branch_unfolds_through(family: Family, terms: Terms, person: PersonId, 
   claim branch_through(family, terms, person, count)
     == [person] + whole_branches(family, terms, children[..count])
 
-  if count > 0 {
-    branch_unfolds_through(family, terms, person, count - 1)
-    prove children[..count] == children[..count - 1] + [children[count - 1]]
-    flat_map_join(
-      children[..count - 1],
-      [children[count - 1]],
-      head => whole_branch(family, terms, head),
-    )
-  }
+  if count > 0 { branch_unfolds_through(family, terms, person, count - 1) }
 }
 
 proof fn pending_after_push(family: Family, terms: Terms, waiting: [PersonId], heads: [PersonId]) {
@@ -59,8 +51,6 @@ proof fn pending_after_push(family: Family, terms: Terms, waiting: [PersonId], h
   if heads.size > 0 {
     pending_after_push(family, terms, waiting, heads[1..])
     prove heads == [heads[0]] + heads[1..]
-    flat_map_join([heads[0]], heads[1..], head => whole_branch(family, terms, head))
-    prove waiting + heads.reversed() == (waiting + heads[1..].reversed()) + [heads[0]]
   }
 }
 
