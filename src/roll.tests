@@ -51,3 +51,21 @@ test "a refused event is reported at its own line, wherever its date puts it" {
     """
   expect complaint(text) == "line 1: Mary is dead by then"
 }
+
+test "an impossible event is refused in a scribe's words" {
+  start = """
+    1800-01-01 birth Mary female
+    1820-01-01 birth Tom male to Mary
+    1820-01-01 creation Ash for Mary sons-first
+    1830-01-01 renunciation Tom of Ash
+    """
+  (event, reason) = each(
+    ("birth tom male", "there's already someone named tom"),
+    ("adoption Tom by Mary", "Mary is already a parent of Tom"),
+    ("adoption Mary by Tom", "Tom has to be older than Mary to adopt them"),
+    ("creation Ash for Tom males-only", "there's already a title named Ash"),
+    ("renunciation Tom of Ash", "Tom has already renounced Ash"),
+  )
+
+  expect complaint("{start}\n1840-01-01 {event}") == "line 5: {reason}"
+}

@@ -1,0 +1,47 @@
+#!/bin/sh
+# Runs the built program, $PROGRAM, on pedigrees that are very wide, very deep and very inbred.
+set -eu
+
+expect_line() {
+  grep -qxF -- "$1" out || { echo "expected the line '$1', in:"; head -c 500 out; exit 1; }
+}
+
+# 50,000 sisters are co-heirs, and die one by one until the youngest is left.
+awk 'BEGIN {
+  print "1700-01-01 birth p0 male"
+  print "1700-01-01 creation Ash for p0 daughters-share"
+  for (i = 1; i <= 50000; i++) print "1720-01-01 birth p" i " female to p0"
+  print "1750-01-01 death p0"
+  for (i = 1; i < 50000; i++) print "1760-01-01 death p" i
+}' > roll
+"$PROGRAM" roll --on 1750-01-01 > out
+expect_line '    50000. p50000 (co-heir to 1/50000)'
+"$PROGRAM" roll > out
+expect_line '  Held by p50000 since 1760-01-01'
+
+# The founder outlives 99,999 generations.
+awk 'BEGIN {
+  print "1700-01-01 birth p0 male"
+  print "1700-01-01 creation Ash for p0 males-only"
+  for (i = 1; i <= 100000; i++) print "1720-01-01 birth p" i " male to p" (i - 1)
+  for (i = 99999; i >= 0; i--) print "1750-01-01 death p" i
+}' > roll
+"$PROGRAM" roll > out
+expect_line '  Held by p100000 since 1750-01-01'
+expect_line '    p99999: died on 1750-01-01'
+
+# Everyone is a child of both of the two born before, so the chains of descent are past counting.
+awk 'BEGIN {
+  print "1700-01-01 birth p0 female"
+  print "1700-01-01 creation Ash for p0 daughters-share with-adopted"
+  print "1700-01-01 birth p1 female to p0"
+  for (i = 2; i <= 1000; i++) {
+    print "1720-01-01 birth p" i " female to p" (i - 1)
+    print "1720-01-01 adoption p" i " by p" (i - 2)
+  }
+  for (i = 999; i >= 0; i--) print "1750-01-01 death p" i
+}' > roll
+"$PROGRAM" roll --on 1720-01-01 > out
+expect_line '    1000. p1000'
+"$PROGRAM" roll > out
+expect_line '  Held by p1000 since 1750-01-01'
