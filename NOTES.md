@@ -23,3 +23,23 @@ SPEC.md is silent on these, and each can change who holds a title. This is what 
    when there are no heirs.
 6. Nobody loses a title except by dying or renouncing it.
 7. Every nearer relative who was passed over is given a true reason.
+
+## Other rules
+- The founder is qualified whatever the rule, and has to be alive at the creation. Children born
+  before the creation count.
+- Someone with several descents is qualified if any one of them is, and gets the sum of the shares
+  that they bring. A suspension ends if all the shares meet in one person.
+- A daughter's share goes down her branch by the same rule, so it may divide again.
+- A line lists the branches of sisters who share by age, and marks each co-heir's share. While the
+  title is held, those are the shares that a vacancy would give.
+- A nearer relative is anyone on the way from the founder to the holder or a co-heir, or in the
+  branch of a sibling of one of these who is older, has a higher priority or would have shared. For
+  an extinct title, it's every descendant. The reasons are as of the report's date.
+- A history shows a suspension once, with the co-heirs that it began with.
+- A child may be born any time after the father's death, but not after the day of the mother's.
+- An adopter has to be older than the child, and not already their parent. Both have to be alive.
+- Legitimacy isn't recorded. To keep a child out of a parent's line, leave that parent off the birth.
+- Anyone alive may renounce a title that exists, once, even if they aren't in its line.
+- Names of people and titles match regardless of case. They can't hold control characters.
+- Dates are whole Gregorian dates, in the years 0000 to 9999.
+- A mistake anywhere in a roll stops the report, even if it's dated after `--on`.
