@@ -183,7 +183,7 @@ fn Model.invent(edit self, edit rng: random.Rng, date: Date) -> Occurrence? {
   population = @is_male.size
   person = rng.below(population)
   is_dead = @died.has(person)
-  match rng.below(10) {
+  match rng.below(11) {
     0..=4 => {
       parents = without_repeats(
         List.filled_by(rng.below(4).clamp(0, 2), _ => rng.below(population))
@@ -209,6 +209,13 @@ fn Model.invent(edit self, edit rng: random.Rng, date: Date) -> Occurrence? {
       dying = if is_dead or rng.below(2) == 0 { eldest } else { person }
       @died[dying] = date
       :death("p{dying}")
+    }
+    8 => {
+      if is_dead { return none }
+      (rule, admits_adopted) = (Rule.all[rng.below(Rule.all.size)], rng.below(2) == 0)
+      grant = Grant { title: "t{@dignities.size}", founder: "p{person}", rule, admits_adopted }
+      @dignities.push(Dignity { rule, admits_adopted, founder: person, takers: [person] })
+      :creation(grant)
     }
     else => {
       position = rng.below(@dignities.size)
@@ -257,11 +264,12 @@ test "every title agrees with the model after every event" (seed: u64) {
     }
   }
 
-  for _ in 0..45 {
+  for _ in 0..50 {
     date = date.plus_days(1) else panic("that's a date")
     occurrence = model.invent(edit rng, date) else continue
     model.settle()
     state.apply(Event { date, occurrence })
+    expect state.titles.size == model.dignities.size
     for position, dignity in model.dignities {
       expect_agreement(model, dignity, state, state.titles[position])
     }

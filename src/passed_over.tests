@@ -78,3 +78,18 @@ test "an extinct title accounts for every descendant" {
     "death Henry",
   ]) == "Henry died, Anne woman(1), Ben died, Carl died, Dora woman(4)"
 }
+
+test "a title's own founder and descendants are accounted for, and no other relatives" {
+  state = roll.replay("""
+    1700-01-01 birth Henry male
+    1721-01-01 birth Anne female to Henry
+    1722-01-01 birth Ben male to Henry
+    1745-01-01 birth Cora female to Ben
+    1746-01-01 birth Dan male to Ben
+    1750-01-01 creation Ash for Ben sons-first
+    1760-01-01 renunciation Ben of Ash
+    """)
+  expect explain(state.family, state.titles[0])
+      .map(relative => "{relative.person} {brief(relative.reason)}")
+    == ["2 renounced", "3 sons_come_first(3)"]
+}
