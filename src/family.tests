@@ -19,6 +19,14 @@ test "a child belongs to each parent, by birth or by adoption" {
   expect family.people[1].children == [2, 3] and family.people[1].adopted == [3]
 }
 
+test "a child with two adopters is adopted by both" {
+  var family = household()
+  _ = family.record_birth(day(4), "Tom", :male, [])
+  expect family.record_adoption("Tom", ["Mary", "Henry"]) == [1, 0]
+  expect family.people.map(person => person.children) == [[2, 3], [2, 3], [], []]
+  expect family.people.map(person => person.adopted) == [[3], [3], [], []]
+}
+
 test "a name is the same in any case, and however its accents were typed" {
   var family = household()
   _ = family.record_birth(day(4), "Zoë", :female, [])

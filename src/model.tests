@@ -183,7 +183,7 @@ fn Model.invent(edit self, edit rng: random.Rng, date: Date) -> Occurrence? {
   population = @is_male.size
   person = rng.below(population)
   is_dead = @died.has(person)
-  match rng.below(11) {
+  match rng.below(12) {
     0..=4 => {
       parents = without_repeats(
         List.filled_by(rng.below(4).clamp(0, 2), _ => rng.below(population))
@@ -196,12 +196,24 @@ fn Model.invent(edit self, edit rng: random.Rng, date: Date) -> Occurrence? {
       sex: Sex = if @is_male[population] { :male } else { :female }
       :birth("p{population}", sex, parents.map(parent => "p{parent}"))
     }
-    5 => {
-      parent = rng.below(population)
-      is_parent = @links.any(link => link.parent == parent and link.child == person)
-      if is_dead or @died.has(parent) or parent >= person or is_parent { return none }
-      @add_link(Link { parent, child: person, is_adoption: true })
-      :adoption("p{person}", ["p{parent}"])
+    5 | 9 => {
+      adopters = List
+        .filled_by(person, id => id)
+        .filter(
+          parent => not @died.has(parent)
+            and not @links.any(link => link.parent == parent and link.child == person)
+        )
+
+      // Only someone who has renounced a title that nobody holds can adopt an heir for it.
+      renouncers = adopters.filter(
+        parent => @dignities.any(each => each.takers.size != 1 and each.renounced.has(parent))
+      )
+      var parents = without_repeats(rng.sample(renouncers, 1) + rng.sample(adopters, 2))
+      parents.truncate(rng.below(4).clamp(1, 2))
+      rng.shuffle(edit parents)
+      if is_dead or parents.is_empty() { return none }
+      for parent in parents { @add_link(Link { parent, child: person, is_adoption: true }) }
+      :adoption("p{person}", parents.map(parent => "p{parent}"))
     }
     6 | 7 => {
       // Deaths favor the old, so that titles fall vacant.
@@ -264,7 +276,7 @@ test "every title agrees with the model after every event" (seed: u64) {
     }
   }
 
-  for _ in 0..50 {
+  for _ in 0..55 {
     date = date.plus_days(1) else panic("that's a date")
     occurrence = model.invent(edit rng, date) else continue
     model.settle()

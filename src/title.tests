@@ -71,3 +71,21 @@ test "co-heirs are listed in the order of the line, even after an adoption has c
   )
   expect state.titles[0].status(state.family) == :suspended([1, 3, 2])
 }
+
+test "a nearer heir ends a suspension, whichever of two parents they claim through" {
+  parents = each("Henry and Wife", "Wife and Henry")
+  is_born = each(true, false)
+  var events: List<Text> = ["birth Wife female", "renunciation Henry of Ash"]
+  if is_born {
+    events.push("birth Dan male to {parents}")
+  } else {
+    events.append(["birth Dan male", "adoption Dan by {parents}"])
+  }
+
+  state = roll.replay(
+    barony.replace("daughters-share", "daughters-share with-adopted")
+      + events.map(event => "\n1750-01-01 {event}").join("")
+  )
+  expect state.titles[0].history.map(passing => passing.status)
+    == [:held(0), :suspended([1, 2, 3]), :held(5)]
+}
