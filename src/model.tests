@@ -6,8 +6,9 @@ import time { Date }
 import ./family { Sex }
 import ./passed_over { PassedOver }
 import ./register { Event, Grant, Occurrence, Register }
+import ./roll
 import ./terms { Rule }
-import ./title { Title }
+import ./title { Passing, Status, Title }
 
 data Link { parent: Int, child: Int, is_adoption: Bool }
 
@@ -16,8 +17,28 @@ data Dignity {
   admits_adopted: Bool,
   founder: Int,
   takers: List<Int>,
+  past_takers: List<(Date, List<Int>)>,  // These are from the creation, and after every event.
   renounced: Map<Int, Date> = Map(),
   has_grown: Bool = false,  // Someone has been born or adopted since the takers were chosen.
+}
+
+fn Dignity.new(date: Date, founder: Int, rule: Rule, admits_adopted: Bool) -> Dignity {
+  Dignity { rule, admits_adopted, founder, takers: [founder], past_takers: [(date, [founder])] }
+}
+
+// Has the first day of each tenure, of each suspension and of each extinction.
+fn Dignity.history(self) -> List<Passing> {
+  var periods = copy @past_takers
+  periods.dedup_by(((_, takers)) => (min(takers.size, 2), if takers is [one] { one } else { 0 }))
+  periods.map(((date, takers)) => Passing { date, status: status_of(takers) })
+}
+
+fn status_of(takers: [Int]) -> Status {
+  match takers {
+    [] => :extinct
+    [holder] => :held(holder)
+    else => :suspended(takers.map(person => Size(person)))
+  }
 }
 
 // People are numbered in order of birth.
@@ -114,7 +135,7 @@ fn share_text(winners: [Chain], heir: Int) -> Text {
   "{numerator}/{denominator}"
 }
 
-fn Model.settle(edit self) {
+fn Model.settle(edit self, date: Date) {
   for position in 0..@dignities.size {
     dignity = copy @dignities[position]
     if dignity.takers is [holder] and not @died.has(holder) and not dignity.renounced.has(holder) {
@@ -124,6 +145,8 @@ fn Model.settle(edit self) {
     @dignities[position].takers = @heirs(dignity)
     @dignities[position].has_grown = false
   }
+
+  for edit dignity in @dignities { dignity.past_takers.push((date, dignity.takers)) }
 }
 
 fn Model.nearer_relatives(self, dignity: Dignity) -> List<Int> {
@@ -226,7 +249,7 @@ fn Model.invent(edit self, edit rng: random.Rng, date: Date) -> Occurrence? {
       if is_dead { return none }
       (rule, admits_adopted) = (Rule.all[rng.below(Rule.all.size)], rng.below(2) == 0)
       grant = Grant { title: "t{@dignities.size}", founder: "p{person}", rule, admits_adopted }
-      @dignities.push(Dignity { rule, admits_adopted, founder: person, takers: [person] })
+      @dignities.push(Dignity(date, person, rule, admits_adopted))
       :creation(grant)
     }
     else => {
@@ -248,6 +271,8 @@ fn Model.add_link(edit self, link: Link) {
 fn expect_agreement(model: Model, dignity: Dignity, state: Register, title: Title) {
   expect title.takers(state.family) == dignity.takers
   expect (title.holder is not none) == (dignity.takers.size == 1)
+  expect title.status(state.family) == status_of(dignity.takers)
+  expect title.history == dignity.history()
   expect title.line(state.family) == model.line(dignity)
 
   heirs = model.heirs(dignity)
@@ -262,28 +287,95 @@ fn expect_agreement(model: Model, dignity: Dignity, state: Register, title: Titl
   for relative in relatives { expect model.is_true(dignity, relative) }
 }
 
-test "every title agrees with the model after every event" (seed: u64) {
-  set_time_limit(120s)
-  var rng = random.new(seed), state = Register(), model = Model { is_male: [rng.below(2) == 0] }
-  var date = Date.of(1700, 1, 1) else panic("that's a date")
+fn expect_all_agree(model: Model, state: Register) {
+  expect state.family.people.size == model.is_male.size
+  expect state.titles.size == model.dignities.size
+  for position, dignity in model.dignities {
+    expect_agreement(model, dignity, state, state.titles[position])
+  }
+}
+
+// An event, and the model as it stood just afterward.
+data Step { event: Event, model: Model }
+
+const first_day = Date { year: 1700, month: 1, day: 1 }
+
+fn days_after(date: Date, days: Int) -> Date { date.plus_days(days) else panic("that's a date") }
+
+// The first person founds a title of each kind, and then anything may happen. About half of the
+// events are on the same day as the one before.
+fn random_story(edit rng: random.Rng) -> List<Step> {
+  var model = Model { is_male: [rng.below(2) == 0] }, date = first_day
   sex: Sex = if model.is_male[0] { :male } else { :female }
-  state.apply(Event { date, occurrence: :birth("p0", sex, []) })
+  var story: List<Step> = [Step { event: Event { date, occurrence: :birth("p0", sex, []) }, model }]
   for rule in Rule.all {
     for admits_adopted in [false, true] {
       grant = Grant { title: "t{model.dignities.size}", founder: "p0", rule, admits_adopted }
-      state.apply(Event { date, occurrence: :creation(grant) })
-      model.dignities.push(Dignity { rule, admits_adopted, founder: 0, takers: [0] })
+      model.dignities.push(Dignity(date, 0, rule, admits_adopted))
+      story.push(Step { event: Event { date, occurrence: :creation(grant) }, model })
     }
   }
 
   for _ in 0..55 {
-    date = date.plus_days(1) else panic("that's a date")
+    date = days_after(date, rng.below(2) * rng.between(1, 40))
     occurrence = model.invent(edit rng, date) else continue
-    model.settle()
-    state.apply(Event { date, occurrence })
-    expect state.titles.size == model.dignities.size
-    for position, dignity in model.dignities {
-      expect_agreement(model, dignity, state, state.titles[position])
+    model.settle(date)
+    story.push(Step { event: Event { date, occurrence }, model })
+  }
+
+  story
+}
+
+test "every title agrees with the model after every event" (seed: u64) {
+  set_time_limit(120s)
+  var rng = random.new(seed), state = Register()
+  for step in random_story(edit rng) {
+    state.apply(step.event)
+    expect_all_agree(step.model, state)
+  }
+}
+
+fn roll_line(event: Event) -> Text {
+  words: Text = match event.occurrence {
+    :birth(name, sex, []) => "birth {name} {sex}"
+    :birth(name, sex, parents) => "birth {name} {sex} to {parents.join(" and ")}"
+    :adoption(name, parents) => "adoption {name} by {parents.join(" and ")}"
+    :death(name) => "death {name}"
+    :creation(grant) => {
+      option = if grant.admits_adopted { " with-adopted" } else { "" }
+      "creation {grant.title} for {grant.founder} {grant.rule.name.replace("_", "-")}{option}"
+    }
+    :renunciation(name, title) => "renunciation {name} of {title}"
+  }
+
+  "{event.date} {words}"
+}
+
+// Puts the events in any order that keeps those of one day in theirs.
+fn jumbled(edit rng: random.Rng, events: [Event]) -> List<Event> {
+  var dates = events.map(event => event.date), left = copy events
+  rng.shuffle(edit dates)
+
+  var mixed = List<Event>()
+  for date in dates {
+    mixed.push(left.remove(left.find_where(event => event.date == date) else panic("one is left")))
+  }
+
+  mixed
+}
+
+test "a jumbled roll agrees with the model as of the end of any day" (seed: u64) {
+  set_time_limit(120s)
+  var rng = random.new(seed)
+  story = random_story(edit rng)
+  text = jumbled(edit rng, story.map(step => step.event)).map(roll_line).join("\n")
+  expect_all_agree(story[story.size - 1].model, roll.replay(text))
+
+  for step in rng.sample(story, 3) {
+    for offset in -1..=1 {
+      day = days_after(step.event.date, offset)
+      model = story.last_where(each => each.event.date <= day)?.model else Model {}
+      expect_all_agree(model, roll.replay(text, day))
     }
   }
 }
