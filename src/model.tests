@@ -379,3 +379,99 @@ test "a jumbled roll agrees with the model as of the end of any day" (seed: u64)
     }
   }
 }
+
+// Makes up an event without asking whether it could happen. It may name a person or a title that
+// doesn't exist yet. Also returns every true objection to it, in the words of a refusal.
+fn Model.invent_blindly(self, edit rng: random.Rng, date: Date) -> (Occurrence, List<Text>) {
+  (population, title_count) = (@is_male.size, @dignities.size)
+  person = if rng.below(3) == 0 { population } else { rng.below(population) }
+  position = if rng.below(3) == 0 { title_count } else { rng.below(title_count + 1) }
+  parents = List.filled_by(rng.between(1, 2), _ => rng.below(population + 1))
+  (name, title, parent_names) = ("P{person}", "T{position}", parents.map(parent => "P{parent}"))
+
+  var objections = List<Text>()
+  occurrence: Occurrence = match rng.below(5) {
+    0 => {
+      if person < population { objections.push("there's already someone named {name}") }
+      for parent in parents {
+        can_be_dead = @died.get(parent) is some(died) and (@is_male[parent] or died == date)
+        if not can_be_dead { objections.append(@absence(parent)) }
+      }
+
+      objections.append(@second_links(parents, person))
+      :birth(name, :female, parent_names)
+    }
+    1 => {
+      for id in parents + [person] { objections.append(@absence(id)) }
+      for parent in parents.filter(each => each >= person) {
+        objections.push("P{parent} has to be older than {name} to adopt them")
+      }
+
+      objections.append(@second_links(parents, person))
+      :adoption(name, parent_names)
+    }
+    2 => {
+      objections.append(@absence(person))
+      :death(name)
+    }
+    3 => {
+      objections.append(@absence(person))
+      if position < title_count { objections.push("there's already a title named {title}") }
+      :creation(Grant { title, founder: name, rule: :males_only })
+    }
+    else => {
+      objections.append(@absence(person))
+      if position == title_count {
+        objections.push("no title named {title} has been created by then")
+      } else if @dignities[position].renounced.has(person) {
+        objections.push("{name} has already renounced {title}")
+      }
+
+      :renunciation(name, title)
+    }
+  }
+
+  (occurrence, objections)
+}
+
+fn Model.absence(self, person: Int) -> List<Text> {
+  if person >= @is_male.size { return ["P{person} hasn't been born by then"] }
+  if @died.has(person) { ["P{person} is dead by then"] } else { [] }
+}
+
+fn Model.second_links(self, parents: [Int], child: Int) -> List<Text> {
+  parents
+    .filter(
+      parent => parents.count(other => other == parent) > 1
+        or @links.any(link => link.parent == parent and link.child == child)
+    )
+    .map(parent => "P{parent} is already a parent of P{child}")
+}
+
+fn refusal(edit state: Register, event: Event) -> Text? {
+  state.apply(event) catch e { return "{e}" }
+  none
+}
+
+test "an event is refused just when the model objects to it, and for a true reason" (seed: u64) {
+  set_time_limit(120s)
+  var rng = random.new(seed), state = Register()
+  for step in random_story(edit rng) {
+    state.apply(step.event)
+    latest = step.event.date
+    for offset in [-1, 0, 0, 1, 1] {
+      date = days_after(latest, offset)
+      (occurrence, objections) = step.model.invent_blindly(edit rng, date)
+      is_late = offset < 0
+
+      var trial = copy state
+      if refusal(edit trial, Event { date, occurrence }) is some(reason) {
+        expect objections.has(reason)
+          or is_late and reason == "the register has already reached {latest}"
+        expect trial == state
+      } else {
+        expect objections.is_empty() and not is_late
+      }
+    }
+  }
+}
