@@ -39,6 +39,7 @@ fn Person.add_child(edit self, child: PersonId, is_adopted: Bool) {
 pub type FamilyError =
   | unknown_person(Text)
   | name_is_taken(Text)
+  | unprintable_name
   | is_dead(Text)
   | already_a_parent(parent: Text, child: Text)
   | adopter_is_not_older(parent: Text, child: Text)
@@ -48,12 +49,16 @@ FamilyError is Shown {
     match self {
       :unknown_person(name) => "{name} hasn't been born by then"
       :name_is_taken(name) => "there's already someone named {name}"
+      :unprintable_name => "there's a control character in a name"
       :is_dead(name) => "{name} is dead by then"
       :already_a_parent(parent, child) => "{parent} is already a parent of {child}"
       :adopter_is_not_older(parent, child) => "{parent} has to be older than {child} to adopt them"
     }
   }
 }
+
+// Names are printed, and a control character in one could forge a line of a report.
+pub fn is_printable(name: Str) -> Bool { not name.chars.any(c => c.is_unsafe_to_print()) }
 
 // Each method that's refused leaves the family as it was.
 pub type Family {
@@ -102,6 +107,8 @@ pub fn Family.record_birth(
 ) -> List<PersonId> {
   claim @keeps_descents_of(old self) and @has_same_deaths_as(old self)
   claim if fails { identical(self, old self) }
+
+  if not is_printable(name) { fail FamilyError.unprintable_name }
 
   key = unicode.name_key(name)
   if @ids.has(key) { fail FamilyError.name_is_taken(name) }

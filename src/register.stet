@@ -2,7 +2,7 @@
 // down as they happen.
 import time { Date }
 import unicode
-import ./family { Family, Sex }
+import ./family { Family, FamilyError, Sex, is_printable }
 import ./terms { Rule, Terms }
 import ./title { Title }
 
@@ -112,6 +112,8 @@ proof fn holders_stay_qualified(titles: [Title], earlier: Family, later: Family)
 
 fn Register.record_creation(edit self, date: Date, grant: Grant) {
   claim if succeeds { @follows_from(old self) } else { identical(self, old self) }
+
+  if not is_printable(grant.title) { fail FamilyError.unprintable_name }
 
   key = unicode.name_key(grant.title)
   if @title_positions.has(key) { fail RegisterError.title_exists(grant.title) }

@@ -1,3 +1,4 @@
+import ./family { FamilyError }
 import ./title { Status }
 
 fn in_year(year: Int, take occurrence: Occurrence) -> Event {
@@ -89,5 +90,15 @@ test "an event that's refused changes nothing" {
   ) fails RegisterError.unknown_title("Elm")
   again = Grant { title: "ASH", founder: "Anne", rule: :sons_first }
   expect register.apply(in_year(1750, :creation(again))) fails RegisterError.title_exists("ASH")
+  expect register == before
+}
+
+test "a name that could forge a line of a report is refused, even if it's not from a roll" {
+  name = each("Tom\n  Held by Tom", "Tom\u{1b}[2J", "Tom\u{202e}")
+  before = replay(house(:sons_first))
+  var register = copy before
+  expect register.apply(in_year(1750, :birth(name, :male, []))) fails FamilyError.unprintable_name
+  grant = Grant { title: name, founder: "Anne", rule: :sons_first }
+  expect register.apply(in_year(1750, :creation(grant))) fails FamilyError.unprintable_name
   expect register == before
 }

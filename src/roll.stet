@@ -1,6 +1,6 @@
 // Reads a roll: the text in which a scribe enters events, one to a line. README.md has the format.
 import time { Date }
-import ./family { Sex }
+import ./family { Sex, is_printable }
 import ./register { Event, Grant, Occurrence, Register }
 import ./terms { Rule }
 
@@ -77,8 +77,8 @@ fn split_words(line: Str) -> List<Str> {
   while not rest.is_empty() and not rest.starts_with("#") {
     (word, after) = cut_word(rest)
 
-    // Names are printed, and one of these could forge a line of the report.
-    if word.chars.any(c => c.is_unsafe_to_print()) {
+    // Any word may be printed in a complaint, even if it isn't a name.
+    if not is_printable(word) {
       fail BadLine { reason: "there's a control character in a word" }
     }
 
