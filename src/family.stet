@@ -19,17 +19,18 @@ pub type Person {
   claim every later in 0..@children.size {
     every earlier in 0..later { @children[earlier] <= @children[later] }
   }
+  claim every child in @adopted { @children.has(child) }
 
 pub fn Person.is_alive(self) -> Bool { @died is none }
 
 fn Person.add_child(edit self, child: PersonId, is_adopted: Bool) {
-  claim @sex == old @sex and @died == old @died
+  claim @name == old @name and @sex == old @sex and @died == old @died
   claim every id: PersonId {
     @children.has(id) == (id == child or (old @children).has(id))
   }
 
   claim every id: PersonId {
-    if id != child { @adopted.has(id) == (old @adopted).has(id) }
+    @adopted.has(id) == (id == child and is_adopted or (old @adopted).has(id))
   }
 
   @children.insert(@children.partition_point(other => other < child), child)
@@ -69,12 +70,53 @@ pub type Family {
   claim every parent, person in @people {
     every child in person.children { parent < child < @people.size }
   }
-  claim every _, id in @ids { id < @people.size }
+  // A name finds the person who has it, and nobody else.
+  claim every key, id in @ids { id < @people.size and key_of(@people[id].name) == key }
+  claim every id, person in @people { key_of(person.name) is some(key) and @ids.get(key) == id }
+
+// This is optional only so that a type's claim can call it.
+fn key_of(name: Str) -> Text? { unicode.name_key(name) }
+
+pub spec fn is_same_name(one: Str, other: Str) -> Bool { key_of(one) == key_of(other) }
+
+pub spec fn Family.is_called(self, id: PersonId, name: Str) -> Bool {
+  id < @people.size and is_same_name(@people[id].name, name)
+}
+
+pub spec fn Family.is_among(self, id: PersonId, names: [Text]) -> Bool {
+  any name in names { @is_called(id, name) }
+}
+
+pub type Link = by_birth | by_adoption
+
+pub spec fn Family.link(self, parent: PersonId, child: PersonId) -> Link? {
+  if parent >= @people.size or not @people[parent].children.has(child) { return none }
+  if @people[parent].adopted.has(child) { :by_adoption } else { :by_birth }
+}
+
+// Since `earlier`, the child has gained this link to each parent named, and no other has changed.
+pub spec fn Family.has_new_links(
+  self,
+  earlier: Family,
+  parent_names: [Text],
+  child: PersonId,
+  link: Link,
+) -> Bool {
+  every parent: PersonId {
+    every other: PersonId {
+      if other == child and earlier.is_among(parent, parent_names) {
+        earlier.link(parent, other) is none and @link(parent, other) == link
+      } else {
+        @link(parent, other) == earlier.link(parent, other)
+      }
+    }
+  }
+}
 
 // Nobody has left the family or lost a child since `earlier`.
 pub spec fn Family.keeps_descents_of(self, earlier: Family) -> Bool {
   earlier.people.size <= @people.size and every id, was in earlier.people {
-    @people[id].sex == was.sex and every child in was.children {
+    @people[id].name == was.name and @people[id].sex == was.sex and every child in was.children {
       @people[id].children.has(child) and @people[id].adopted.has(child) == was.adopted.has(child)
     }
   }
@@ -88,13 +130,37 @@ pub spec fn Family.has_same_deaths_as(self, earlier: Family) -> Bool {
 pub fn Family.new() -> Family { Family {} }
 
 pub fn Family.find(self, name: Str) -> PersonId {
+  claim every id: PersonId { @is_called(id, name) == (succeeds and id == result) }
+
   @ids.get(unicode.name_key(name)) else fail FamilyError.unknown_person(name)
 }
 
 pub fn Family.find_living(self, name: Str) -> PersonId {
+  claim if succeeds {
+    every id: PersonId { @is_called(id, name) == (id == result) }
+  }
+
+  claim if succeeds { result < @people.size and @people[result].died is none }
+
   id = @find(name)
   if not @people[id].is_alive() { fail FamilyError.is_dead(name) }
   id
+}
+
+pub spec fn Family.is_after_birth(
+  self,
+  earlier: Family,
+  name: Str,
+  sex: Sex,
+  parent_names: [Text],
+) -> Bool {
+  child = earlier.people.size
+  @people.size == child + 1
+    and @people[child].name == name
+    and @people[child].sex == sex
+    and @people[child].died is none
+    and @has_same_deaths_as(earlier)
+    and @has_new_links(earlier, parent_names, child, :by_birth)
 }
 
 // Births have to be recorded in the order that they happened. Returns the parents' ids.
@@ -106,6 +172,11 @@ pub fn Family.record_birth(
   parent_names: [Text],
 ) -> List<PersonId> {
   claim @keeps_descents_of(old self) and @has_same_deaths_as(old self)
+  claim if succeeds {
+    @is_after_birth(old self, name, sex, parent_names)
+      and every id: PersonId { result.has(id) == (old self).is_among(id, parent_names) }
+  }
+
   claim if fails { identical(self, old self) }
 
   if not is_printable(name) { fail FamilyError.unprintable_name }
@@ -114,22 +185,61 @@ pub fn Family.record_birth(
   if @ids.has(key) { fail FamilyError.name_is_taken(name) }
 
   var parents = List<PersonId>()
-  for parent_name in parent_names {
+  for done, parent_name in parent_names {
+    invariant every id: PersonId { parents.has(id) == @is_among(id, parent_names[..done]) }
+
     // The parents are already in the family, and so are older than the child.
     invariant every id in parents { id < @people.size }
 
     parent = @find(parent_name)
     if parents.has(parent) { fail FamilyError.already_a_parent(parent_name, name) }
     if not can_have_child(@people[parent], date) { fail FamilyError.is_dead(parent_name) }
+    prove parent_names[..done + 1] == parent_names[..done] + [parent_name]
+    prove every id: PersonId { @is_called(id, parent_name) == (id == parent) }
     parents.push(parent)
   }
 
   child = @people.size
   @people.push(Person { name, sex })
   @ids[key] = child
-  for parent in parents { @people[parent].add_child(child, is_adopted: false) }
+  @add_links(parents, child, :by_birth)
 
   parents
+}
+
+fn Family.add_links(edit self, parents: [PersonId], child: PersonId, link: Link) {
+  proved require child < @people.size
+  proved require every parent in parents { parent < child and @link(parent, child) is none }
+  claim @people.size == (old @people).size and identical(@ids, old @ids)
+  claim @keeps_descents_of(old self) and @has_same_deaths_as(old self)
+  claim every parent: PersonId {
+    every other: PersonId {
+      @link(parent, other)
+        == if other == child and parents.has(parent) {
+          link
+        } else {
+          (old self).link(parent, other)
+        }
+    }
+  }
+
+  for done, parent in parents {
+    invariant @people.size == (old @people).size
+    invariant every id, was in old @people {
+      @people[id].name == was.name and @people[id].sex == was.sex and @people[id].died == was.died
+    }
+
+    invariant every id, was in old @people {
+      every other: PersonId {
+        is_new = other == child and parents[..done].has(id)
+        @people[id].children.has(other) == (is_new or was.children.has(other))
+          and @people[id].adopted.has(other)
+            == (is_new and link == :by_adoption or was.adopted.has(other))
+      }
+    }
+
+    @people[parent].add_child(child, is_adopted: link == :by_adoption)
+  }
 }
 
 // A child may be born after the father's death, or on the day of the mother's.
@@ -138,15 +248,34 @@ fn can_have_child(parent: Person, date: Date) -> Bool {
   parent.sex == :male or date <= died
 }
 
+pub spec fn Family.is_after_adoption(
+  self,
+  earlier: Family,
+  name: Str,
+  parent_names: [Text],
+) -> Bool {
+  @people.size == earlier.people.size
+    and @has_same_deaths_as(earlier)
+    and any child in 0..@people.size {
+      earlier.is_called(child, name) and @has_new_links(earlier, parent_names, child, :by_adoption)
+    }
+}
+
 // Returns the adopters' ids.
 pub fn Family.record_adoption(edit self, name: Str, parent_names: [Text]) -> List<PersonId> {
   claim @keeps_descents_of(old self) and @has_same_deaths_as(old self)
+  claim if succeeds {
+    @is_after_adoption(old self, name, parent_names)
+      and every id: PersonId { result.has(id) == (old self).is_among(id, parent_names) }
+  }
+
   claim if fails { identical(self, old self) }
 
   child = @find_living(name)
 
   var parents = List<PersonId>()
-  for parent_name in parent_names {
+  for done, parent_name in parent_names {
+    invariant every id: PersonId { parents.has(id) == @is_among(id, parent_names[..done]) }
     invariant every id in parents { id < child and not @people[id].children.has(child) }
 
     parent = @find_living(parent_name)
@@ -155,17 +284,28 @@ pub fn Family.record_adoption(edit self, name: Str, parent_names: [Text]) -> Lis
       fail FamilyError.already_a_parent(parent_name, name)
     }
 
+    prove parent_names[..done + 1] == parent_names[..done] + [parent_name]
+    prove every id: PersonId { @is_called(id, parent_name) == (id == parent) }
     parents.push(parent)
   }
 
-  for parent in parents { @people[parent].add_child(child, is_adopted: true) }
+  @add_links(parents, child, :by_adoption)
 
   parents
+}
+
+pub spec fn Family.is_after_death(self, earlier: Family, date: Date, name: Str) -> Bool {
+  @people.size == earlier.people.size and every id, was in earlier.people {
+    @people[id].died == (if earlier.is_called(id, name) { date } else { was.died })
+      and @people[id].children == was.children
+      and @people[id].adopted == was.adopted
+  }
 }
 
 // Returns the id of the person who died.
 pub fn Family.record_death(edit self, date: Date, name: Str) -> PersonId {
   claim @keeps_descents_of(old self)
+  claim if succeeds { @is_after_death(old self, date, name) }
   claim if succeeds {
     every id, was in (old self).people {
       @people[id].died == if id == result { date } else { was.died }
