@@ -75,7 +75,7 @@ pub type Family {
   claim every id, person in @people { key_of(person.name) is some(key) and @ids.get(key) == id }
 
 // This is optional only so that a type's claim can call it.
-fn key_of(name: Str) -> Text? { unicode.name_key(name) }
+pub fn key_of(name: Str) -> Text? { unicode.name_key(name) }
 
 pub spec fn is_same_name(one: Str, other: Str) -> Bool { key_of(one) == key_of(other) }
 

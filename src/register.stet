@@ -2,9 +2,9 @@
 // down as they happen.
 import time { Date }
 import unicode
-import ./family { Family, FamilyError, Sex, is_printable }
+import ./family { Family, FamilyError, PersonId, Sex, is_printable, is_same_name, key_of }
 import ./terms { Rule, Terms }
-import ./title { Title }
+import ./title { Passing, Title }
 
 pub data Grant { title: Text, founder: Text, rule: Rule, admits_adopted: Bool = false }
 
@@ -43,18 +43,92 @@ pub type Register {
   // Every holder is alive, is qualified under the title's terms, and hasn't renounced it.
   claim every title in @titles { title.is_rightly_held(@family) }
 
+  // A name finds the title that has it, and no other.
+  claim every key, position in @title_positions {
+    position < @titles.size and key_of(@titles[position].name) == key
+  }
+  claim every position, title in @titles {
+    key_of(title.name) is some(key) and @title_positions.get(key) == position
+  }
+
 pub fn Register.new() -> Register { Register { family: Family() } }
 
 // Returns the title's position in `titles`.
 pub fn Register.find_title(self, name: Str) -> Size {
+  claim every position, title in @titles {
+    is_same_name(title.name, name) == (succeeds and position == result)
+  }
+
   @title_positions.get(unicode.name_key(name)) else fail RegisterError.unknown_title(name)
 }
 
-// Every title that `earlier` had keeps its terms, and has stayed or passed as they say.
+// Nobody has changed name or sex since `earlier`. Every title that it had keeps its name and terms,
+// and has stayed or passed as they say.
 spec fn Register.follows_from(self, earlier: Register) -> Bool {
+  @family.keeps_descents_of(earlier.family)
+    and earlier.titles.size <= @titles.size
+    and every position, was in earlier.titles {
+      @titles[position].name == was.name
+        and @titles[position].terms == was.terms
+        and @titles[position].has_passed_rightly(@family, was.holder)
+    }
+}
+
+// Since `earlier`, no title has been created or renounced.
+spec fn Register.has_same_grants_as(self, earlier: Register) -> Bool {
+  @titles.size == earlier.titles.size and @has_same_renunciations_as(earlier)
+}
+
+spec fn Register.has_same_renunciations_as(self, earlier: Register) -> Bool {
   earlier.titles.size <= @titles.size and every position, was in earlier.titles {
-    @titles[position].terms == was.terms
-      and @titles[position].has_passed_rightly(@family, was.holder)
+    identical(@titles[position].renunciations, was.renunciations)
+  }
+}
+
+spec fn Register.is_after_creation(self, earlier: Register, date: Date, grant: Grant) -> Bool {
+  if @titles.size != earlier.titles.size + 1 { return false }
+
+  title = @titles[earlier.titles.size]
+  title.name == grant.title
+    and @family.is_called(title.terms.founder, grant.founder)
+    and title.terms.rule == grant.rule
+    and title.terms.admits_adopted == grant.admits_adopted
+    and title.holder == title.terms.founder
+    and title.history == [Passing { date, status: :held(title.terms.founder) }]
+    and title.renunciations.is_empty()
+    and @has_same_renunciations_as(earlier)
+    and identical(@family, earlier.family)
+}
+
+spec fn Register.is_after_renunciation(
+  self,
+  earlier: Register,
+  date: Date,
+  name: Str,
+  title_name: Str,
+) -> Bool {
+  identical(@family, earlier.family)
+    and @titles.size == earlier.titles.size
+    and every position, was in earlier.titles {
+      every id: PersonId {
+        is_named = is_same_name(was.name, title_name) and @family.is_called(id, name)
+        @titles[position].renunciations.get(id)
+          == if is_named { date } else { was.renunciations.get(id) }
+      }
+    }
+}
+
+// The facts are those that `earlier` had, with what the event says and no more.
+spec fn Register.has_recorded(self, earlier: Register, event: Event) -> Bool {
+  match event.occurrence {
+    :birth(name, sex, parents) =>
+      @family.is_after_birth(earlier.family, name, sex, parents) and @has_same_grants_as(earlier)
+    :adoption(name, parents) =>
+      @family.is_after_adoption(earlier.family, name, parents) and @has_same_grants_as(earlier)
+    :death(name) =>
+      @family.is_after_death(earlier.family, event.date, name) and @has_same_grants_as(earlier)
+    :creation(grant) => @is_after_creation(earlier, event.date, grant)
+    :renunciation(name, title) => @is_after_renunciation(earlier, event.date, name, title)
   }
 }
 
@@ -62,6 +136,7 @@ spec fn Register.follows_from(self, earlier: Register) -> Bool {
 // FamilyError or a RegisterError, changes nothing.
 pub fn Register.apply(edit self, event: Event) {
   claim if succeeds { @follows_from(old self) } else { identical(self, old self) }
+  claim if succeeds { @has_recorded(old self, event) }
 
   date = event.date
   if @latest is some(latest) and date < latest { fail RegisterError.out_of_order(latest) }
@@ -79,6 +154,9 @@ pub fn Register.apply(edit self, event: Event) {
 
 fn Register.record_birth(edit self, date: Date, name: Str, sex: Sex, parent_names: [Text]) {
   claim if succeeds { @follows_from(old self) } else { identical(self, old self) }
+  claim if succeeds {
+    @family.is_after_birth(old @family, name, sex, parent_names) and @has_same_grants_as(old self)
+  }
 
   parents = @family.record_birth(date, name, sex, parent_names)
   proof holders_stay_qualified(@titles, old @family, @family)
@@ -87,6 +165,9 @@ fn Register.record_birth(edit self, date: Date, name: Str, sex: Sex, parent_name
 
 fn Register.record_adoption(edit self, date: Date, name: Str, parent_names: [Text]) {
   claim if succeeds { @follows_from(old self) } else { identical(self, old self) }
+  claim if succeeds {
+    @family.is_after_adoption(old @family, name, parent_names) and @has_same_grants_as(old self)
+  }
 
   parents = @family.record_adoption(name, parent_names)
   proof holders_stay_qualified(@titles, old @family, @family)
@@ -95,6 +176,9 @@ fn Register.record_adoption(edit self, date: Date, name: Str, parent_names: [Tex
 
 fn Register.record_death(edit self, date: Date, name: Str) {
   claim if succeeds { @follows_from(old self) } else { identical(self, old self) }
+  claim if succeeds {
+    @family.is_after_death(old @family, date, name) and @has_same_grants_as(old self)
+  }
 
   person = @family.record_death(date, name)
   proof holders_stay_qualified(@titles, old @family, @family)
@@ -112,6 +196,7 @@ proof fn holders_stay_qualified(titles: [Title], earlier: Family, later: Family)
 
 fn Register.record_creation(edit self, date: Date, grant: Grant) {
   claim if succeeds { @follows_from(old self) } else { identical(self, old self) }
+  claim if succeeds { @is_after_creation(old self, date, grant) }
 
   if not is_printable(grant.title) { fail FamilyError.unprintable_name }
 
@@ -126,6 +211,7 @@ fn Register.record_creation(edit self, date: Date, grant: Grant) {
 
 fn Register.record_renunciation(edit self, date: Date, name: Str, title_name: Str) {
   claim if succeeds { @follows_from(old self) } else { identical(self, old self) }
+  claim if succeeds { @is_after_renunciation(old self, date, name, title_name) }
 
   person = @family.find_living(name)
   position = @find_title(title_name)

@@ -139,9 +139,9 @@ pub spec fn Title.awaits(self, family: Family, leaving: PersonId) -> Bool {
 pub fn Title.record_renunciation(edit self, family: Family, date: Date, person: PersonId) {
   proved require @is_rightly_held(family)
   claim @is_rightly_held(family) and @has_passed_rightly(family, old @holder)
-  claim @terms == old @terms
+  claim @name == old @name and @terms == old @terms
   claim every id: PersonId {
-    @renunciations.has(id) == (id == person or (old @renunciations).has(id))
+    @renunciations.get(id) == if id == person { date } else { (old @renunciations).get(id) }
   }
 
   @renunciations[person] = date
@@ -152,7 +152,9 @@ pub fn Title.record_renunciation(edit self, family: Family, date: Date, person: 
 pub fn Title.note_departure(edit self, family: Family, date: Date, person: PersonId) {
   proved require @awaits(family, person)
   claim @is_rightly_held(family) and @has_passed_rightly(family, old @holder)
-  claim @terms == old @terms and identical(@renunciations, old @renunciations)
+  claim @name == old @name
+    and @terms == old @terms
+    and identical(@renunciations, old @renunciations)
 
   was_co_heir = @known_co_heirs.swap_remove(person)
   if @holder == person or was_co_heir and @known_co_heirs.size < 2 { @fill_vacancy(family, date) }
@@ -162,7 +164,9 @@ pub fn Title.note_departure(edit self, family: Family, date: Date, person: Perso
 pub fn Title.note_arrival(edit self, family: Family, date: Date, parents: [PersonId]) {
   proved require @is_rightly_held(family)
   claim @is_rightly_held(family) and @has_passed_rightly(family, old @holder)
-  claim @terms == old @terms and identical(@renunciations, old @renunciations)
+  claim @name == old @name
+    and @terms == old @terms
+    and identical(@renunciations, old @renunciations)
 
   if parents.any(parent => @known_ahead.has(parent)) { @fill_vacancy(family, date) }
 }
@@ -170,7 +174,9 @@ pub fn Title.note_arrival(edit self, family: Family, date: Date, parents: [Perso
 fn Title.fill_vacancy(edit self, family: Family, date: Date) {
   proved require if @holder is some(holder) { not @is_free(family, holder) }
   claim @is_rightly_held(family) and @has_passed_rightly(family, old @holder)
-  claim @terms == old @terms and identical(@renunciations, old @renunciations)
+  claim @name == old @name
+    and @terms == old @terms
+    and identical(@renunciations, old @renunciations)
 
   heirs = @heirs(family)
   status: Status = match heirs {
