@@ -1,40 +1,218 @@
 // The routes by which a title comes down from its founder. There's one, unless it divides among
 // daughters.
+part proofs/routes
+
 import ./descent
 import ./family { Family, PersonId }
-import ./terms { Terms }
+import ./terms { Terms, ranking_is_ordered }
 
 // Maps everyone on a route to the children that the title goes on to, and an heir to no children.
 // Parents come before their children.
 pub type Routes = Map<PersonId, List<PersonId>>
 
+// Says whether someone could take the title if it came to them. Claims call it, so it can't panic.
+pub type CanTake = fn(PersonId) -> Bool
+
+// The person, or someone in their branch, can take the title.
+pub spec fn leads_to_taker(
+  family: Family,
+  terms: Terms,
+  can_take: CanTake,
+  person: PersonId,
+) -> Bool {
+  decreases max(family.people.size - person, 0)
+
+  person < family.people.size
+    and (can_take(person) or any child in person + 1..family.people.size {
+      terms.passes(family, person, child) and leads_to_taker(family, terms, can_take, child)
+    })
+}
+
+// If the title comes to the parent, then all or part of it goes on to this child.
+pub spec fn goes_on(
+  family: Family,
+  terms: Terms,
+  can_take: CanTake,
+  parent: PersonId,
+  child: PersonId,
+) -> Bool {
+  terms.passes(family, parent, child)
+    and not can_take(parent)
+    and leads_to_taker(family, terms, can_take, child)
+    and every sibling: PersonId {
+      if terms.passes(family, parent, sibling) and terms.outranks(family, sibling, child) {
+        not leads_to_taker(family, terms, can_take, sibling)
+      }
+    }
+}
+
+// All or part of the title comes down to the person, who takes it if they can.
+pub spec fn comes_to(family: Family, terms: Terms, can_take: CanTake, person: PersonId) -> Bool {
+  claim if result {
+    terms.qualifies(family, person) and leads_to_taker(family, terms, can_take, person)
+  }
+
+  decreases person
+
+  if person == terms.founder { return leads_to_taker(family, terms, can_take, person) }
+  any parent in 0..person {
+    comes_to(family, terms, can_take, parent) and goes_on(family, terms, can_take, parent, person)
+  }
+}
+
+// `next` is where the title goes after it has come to the person.
+pub spec fn is_step(
+  family: Family,
+  terms: Terms,
+  can_take: CanTake,
+  person: PersonId,
+  next: [PersonId],
+) -> Bool {
+  next.is_empty() == can_take(person) and every child: PersonId {
+    next.has(child) == goes_on(family, terms, can_take, person, child)
+  }
+}
+
+pub spec fn are_routes(family: Family, terms: Terms, can_take: CanTake, routes: Routes) -> Bool {
+  (every person: PersonId {
+    routes.has(person) == comes_to(family, terms, can_take, person)
+  }) and every person, next in routes { is_step(family, terms, can_take, person, next) }
+}
+
 // Follows the title down from the founder, and stops on each route at the first person who
 // `can_take` it. There are no routes if nobody can.
-pub fn follow(family: Family, terms: Terms, can_take: fn(PersonId) -> Bool) -> Routes {
-  by_age = descent.branches(family, terms, [terms.founder]).sorted()
+pub fn follow(family: Family, terms: Terms, can_take: CanTake) -> Routes {
+  claim are_routes(family, terms, can_take, result)
 
-  var has_taker = List.filled(family.people.size, false)
-  for person in reverse by_age {
-    has_taker[person] =
-      can_take(person) or terms.ranked_children(family, person).any(child => has_taker[child])
-  }
+  by_age = qualified_by_age(family, terms)
+  has_taker = mark_branches(family, terms, can_take, by_age)
 
   var routes = Routes(), is_reached = List.filled(family.people.size, false)
   is_reached[terms.founder] = has_taker[terms.founder]
-  for person in by_age {
-    if not is_reached[person] { continue }
-
-    var next = List<PersonId>()
-    if not can_take(person) {
-      next = terms.ranked_children(family, person).filter(child => has_taker[child])
-      if not terms.rule.is_shared_by(family.people[next[0]].sex) { next.truncate(1) }
+  prove terms.qualifies(family, terms.founder)
+  prove comes_to(family, terms, can_take, terms.founder) == has_taker[terms.founder]
+  for at, person in by_age {
+    invariant is_reached.size == family.people.size
+    invariant every id in 0..is_reached.size {
+      if is_reached[id] { comes_to(family, terms, can_take, id) }
     }
 
-    for child in next { is_reached[child] = true }
+    invariant if has_taker[terms.founder] { is_reached[terms.founder] }
+    invariant every id in by_age[..at] {
+      if comes_to(family, terms, can_take, id) { routes.has(id) }
+    }
+
+    invariant every id, next in routes {
+      comes_to(family, terms, can_take, id) and is_step(family, terms, can_take, id, next)
+    }
+
+    invariant every _, next in routes {
+      every child in next { child < is_reached.size and is_reached[child] }
+    }
+
+    prove every parent in 0..person {
+      if comes_to(family, terms, can_take, parent)
+          and goes_on(family, terms, can_take, parent, person) {
+        is_reached[person]
+      }
+    } by {
+      prove by_age.has(parent)
+      prove by_age[..at].has(parent)
+      prove routes.has(parent)
+      prove routes[parent].has(person)
+    }
+
+    prove is_reached[person] == comes_to(family, terms, can_take, person)
+    if not is_reached[person] { continue }
+
+    next = next_on_route(family, terms, can_take, has_taker, person)
+    prove every child in next { comes_to(family, terms, can_take, child) }
+    spec was_reached = is_reached
+    for done, child in next {
+      invariant is_reached.size == was_reached.size
+      invariant every id in 0..is_reached.size {
+        is_reached[id] == (was_reached[id] or next[..done].has(id))
+      }
+
+      is_reached[child] = true
+    }
+
     routes[person] = next
   }
 
   routes
+}
+
+fn qualified_by_age(family: Family, terms: Terms) -> List<PersonId> {
+  claim lists_qualified_by_age(family, terms, result)
+
+  listed = descent.branches(family, terms, [terms.founder])
+  prove every person: PersonId { listed.has(person) == terms.qualifies(family, person) } by {
+    descent.founders_branch(family, terms, person)
+  }
+
+  listed.sorted()
+}
+
+// Says of each qualified person whether they, or anyone in their branch, can take the title.
+fn mark_branches(
+  family: Family,
+  terms: Terms,
+  can_take: CanTake,
+  by_age: [PersonId],
+) -> List<Bool> {
+  proved require lists_qualified_by_age(family, terms, by_age)
+  claim marks_branches(family, terms, can_take, result)
+
+  var has_taker = List.filled(family.people.size, false)
+  for at, person in reverse by_age {
+    invariant has_taker.size == family.people.size
+    invariant every id in by_age[at..] {
+      id < has_taker.size and has_taker[id] == leads_to_taker(family, terms, can_take, id)
+    }
+
+    prove every child: PersonId {
+      if terms.passes(family, person, child) {
+        has_taker[child] == leads_to_taker(family, terms, can_take, child)
+      }
+    } by {
+      prove terms.qualifies(family, child)
+      prove by_age[at + 1..].has(child)
+    }
+
+    proof leads_by_ranking(family, terms, can_take, person)
+    has_taker[person] =
+      can_take(person) or terms.ranked_children(family, person).any(child => has_taker[child])
+    prove has_taker[person] == leads_to_taker(family, terms, can_take, person)
+  }
+
+  has_taker
+}
+
+fn next_on_route(
+  family: Family,
+  terms: Terms,
+  can_take: CanTake,
+  has_taker: [Bool],
+  person: PersonId,
+) -> List<PersonId> {
+  proved require marks_branches(family, terms, can_take, has_taker)
+  proved require comes_to(family, terms, can_take, person)
+  claim is_step(family, terms, can_take, person, result)
+
+  if can_take(person) { return [] }
+
+  prove every child in terms.ranking(family, person) {
+    has_taker[child] == leads_to_taker(family, terms, can_take, child)
+  } by {
+    prove terms.qualifies(family, child)
+  }
+
+  var next = terms.ranked_children(family, person).filter(child => has_taker[child])
+  prove next == leading_children(family, terms, can_take, person)
+  proof step_from(family, terms, can_take, person)
+  if not terms.rule.is_shared_by(family.people[next[0]].sex) { next.truncate(1) }
+  next
 }
 
 pub fn ends_at(routes: Routes, person: PersonId) -> Bool {

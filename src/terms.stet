@@ -42,6 +42,20 @@ spec fn Terms.follows_brothers(self, family: Family, child: PersonId) -> Bool {
   @rule != :eldest_first and child < family.people.size and family.people[child].sex == :female
 }
 
+pub spec fn Terms.is_sharer(self, family: Family, child: PersonId) -> Bool {
+  @rule == :daughters_share and @follows_brothers(family, child)
+}
+
+// Of two siblings, the branch of `one` has to be exhausted before that of `other` gets anything.
+// Sisters who share are equal, and neither outranks the other.
+pub spec fn Terms.outranks(self, family: Family, one: PersonId, other: PersonId) -> Bool {
+  if @follows_brothers(family, one) {
+    @follows_brothers(family, other) and @rule != :daughters_share and one < other
+  } else {
+    @follows_brothers(family, other) or one < other
+  }
+}
+
 // The children that the title can pass to: by age, except that a rule may put daughters last.
 pub spec fn Terms.ranking(self, family: Family, parent: PersonId) -> [PersonId] {
   claim every child: PersonId { result.has(child) == @passes(family, parent, child) }
@@ -78,5 +92,17 @@ pub proof fn stays_qualified(terms: Terms, earlier: Family, later: Family, perso
     }
   } by {
     stays_qualified(terms, earlier, later, parent)
+  }
+}
+
+// Each child in a ranking outranks those after them, unless they're sisters who share.
+pub proof fn ranking_is_ordered(terms: Terms, family: Family, parent: PersonId) {
+  spec ranked = terms.ranking(family, parent)
+  claim every later in 0..ranked.size {
+    every earlier in 0..later {
+      ranked[earlier] == ranked[later]
+        or terms.outranks(family, ranked[earlier], ranked[later])
+        or terms.is_sharer(family, ranked[earlier]) and terms.is_sharer(family, ranked[later])
+    }
   }
 }

@@ -54,7 +54,7 @@ pub fn Title.takers(self, family: Family) -> List<PersonId> {
 
 // Says whether the person could take the title, if their descent qualifies them.
 pub fn Title.is_available(self, family: Family, person: PersonId) -> Bool {
-  family.people[person].is_alive() and not @renunciations.has(person)
+  family.people.get(person) is some(found) and found.is_alive() and not @renunciations.has(person)
 }
 
 fn Title.could_succeed(self, family: Family, person: PersonId) -> Bool {
