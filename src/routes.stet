@@ -60,6 +60,11 @@ pub spec fn comes_to(family: Family, terms: Terms, can_take: CanTake, person: Pe
   }
 }
 
+// The title falls to the person, alone or with co-heirs.
+pub spec fn falls_to(family: Family, terms: Terms, can_take: CanTake, person: PersonId) -> Bool {
+  comes_to(family, terms, can_take, person) and can_take(person)
+}
+
 // `next` is where the title goes after it has come to the person.
 pub spec fn is_step(
   family: Family,
@@ -79,10 +84,17 @@ pub spec fn are_routes(family: Family, terms: Terms, can_take: CanTake, routes: 
   }) and every person, next in routes { is_step(family, terms, can_take, person, next) }
 }
 
+// The same, given a list of everyone who can take the title. A caller's proof can name a list, but
+// not the closure that its code passed.
+pub spec fn are_routes_to(family: Family, terms: Terms, takers: [Int], routes: Routes) -> Bool {
+  are_routes(family, terms, id => takers.has(id), routes)
+}
+
 // Follows the title down from the founder, and stops on each route at the first person who
 // `can_take` it. There are no routes if nobody can.
 pub fn follow(family: Family, terms: Terms, can_take: CanTake) -> Routes {
-  claim are_routes(family, terms, can_take, result)
+  spec takers = range_list(0, family.people.size).filter(id => can_take(id))
+  claim are_routes_to(family, terms, takers, result)
 
   by_age = qualified_by_age(family, terms)
   has_taker = mark_branches(family, terms, can_take, by_age)
@@ -140,6 +152,8 @@ pub fn follow(family: Family, terms: Terms, can_take: CanTake) -> Routes {
     routes[person] = next
   }
 
+  prove are_routes(family, terms, can_take, routes)
+  proof routes_to_listed(family, terms, can_take, takers, routes)
   routes
 }
 
@@ -237,4 +251,31 @@ pub fn ranked_ahead(family: Family, terms: Terms, routes: Routes) -> Set<PersonI
 
   ahead.extend(descent.branches(family, terms, heads))
   ahead
+}
+
+// The title falls to the first in order of descent who can take it. Unless daughters share, it
+// falls to nobody else.
+pub proof fn falls_to_first(family: Family, terms: Terms, can_take: CanTake) {
+  require every id: PersonId {
+    if can_take(id) { id < family.people.size }
+  }
+
+  spec branch = descent.whole_branch(family, terms, terms.founder)
+  spec first = descent.first_places(branch).filter(id => can_take(id)).first()
+  claim (first is not none) == leads_to_taker(family, terms, can_take, terms.founder)
+  claim if first is some(person) { falls_to(family, terms, can_take, person) }
+  claim every person: PersonId {
+    if terms.rule != :daughters_share and falls_to(family, terms, can_take, person) {
+      first == person
+    }
+  } by {
+    one_route(family, terms, can_take, person)
+    first_taker_unfolds(family, terms, can_take, person)
+  }
+
+  first_place_is_first(branch, can_take)
+  first_taker_unfolds(family, terms, can_take, terms.founder)
+  if first is not none {
+    first_taker_is_reached(family, terms, can_take, terms.founder)
+  }
 }

@@ -40,6 +40,10 @@ pub fn Title.status(self, family: Family) -> Status {
     every heir in co_heirs { @is_open_to(family, heir) }
   }
 
+  claim if result is :suspended(co_heirs) {
+    every person: PersonId { co_heirs.has(person) == @has_heir(family, person) }
+  }
+
   claim if result is :held(holder) { @holder == holder } else { @holder is none }
 
   if @holder is some(holder) { return :held(holder) }
@@ -93,14 +97,22 @@ pub fn Title.line(self, family: Family) -> List<PersonId> {
     .filter(person => @could_succeed(family, person))
 }
 
+// The title would fall to the person at the next vacancy, or has if it's vacant now.
+pub spec fn Title.has_heir(self, family: Family, person: PersonId) -> Bool {
+  routes.falls_to(family, @terms, id => @is_free(family, id) and @holder != id, person)
+}
+
 // Returns those that the title would fall to if it were vacant: the first in line, and any
 // co-heirs.
 pub fn Title.heirs(self, family: Family) -> List<PersonId> {
   claim result.first() == @line(family).first()
   claim every heir in result { @line(family).has(heir) }
   claim result.size <= 1 or @terms.rule == :daughters_share
+  claim every person: PersonId { result.has(person) == @has_heir(family, person) }
+  claim every person: PersonId { result.count_of(person) <= 1 }
 
   line = @line(family)
+  proof routes.falls_to_first(family, @terms, id => @is_free(family, id) and @holder != id)
   [first, ..] = line else return []
   if not @terms.rule.shares { return [first] }
 
@@ -114,7 +126,20 @@ pub fn Title.shares(self, family: Family) -> Map<PersonId, Share> {
 }
 
 fn Title.routes_to_heirs(self, family: Family) -> routes.Routes {
-  routes.follow(family, @terms, person => @could_succeed(family, person))
+  claim routes.are_routes(family, @terms, id => @is_free(family, id) and @holder != id, result)
+
+  spec takers =
+    range_list(0, family.people.size).filter(id => @is_free(family, id) and @holder != id)
+  found = routes.follow(family, @terms, person => @could_succeed(family, person))
+  prove routes.are_routes_to(family, @terms, takers, found)
+  proof routes.routes_to_listed(
+    family,
+    @terms,
+    id => @is_free(family, id) and @holder != id,
+    takers,
+    found,
+  )
+  found
 }
 
 pub spec fn Title.is_rightly_held(self, family: Family) -> Bool {

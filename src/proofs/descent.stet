@@ -26,7 +26,7 @@ spec fn has_no_loose_ends(
   }
 }
 
-proof fn branch_unfolds(family: Family, terms: Terms, person: PersonId) {
+pub proof fn branch_unfolds(family: Family, terms: Terms, person: PersonId) {
   claim whole_branch(family, terms, person)
     == [person] + whole_branches(family, terms, terms.ranking(family, person))
 

@@ -56,3 +56,218 @@ proof fn step_from(family: Family, terms: Terms, can_take: CanTake, parent: Pers
       or terms.is_sharer(family, child) and terms.is_sharer(family, leading[0])
   }
 }
+
+proof fn leads_to_more(
+  family: Family,
+  terms: Terms,
+  fewer: CanTake,
+  more: CanTake,
+  person: PersonId,
+) {
+  require every id in 0..family.people.size {
+    if fewer(id) { more(id) }
+  }
+
+  claim if leads_to_taker(family, terms, fewer, person) {
+    leads_to_taker(family, terms, more, person)
+  }
+
+  decreases max(family.people.size - person, 0)
+
+  prove every child in person + 1..family.people.size {
+    if leads_to_taker(family, terms, fewer, child) { leads_to_taker(family, terms, more, child) }
+  } by {
+    leads_to_more(family, terms, fewer, more, child)
+  }
+}
+
+spec fn first_of(people: [PersonId], can_take: CanTake) -> PersonId? {
+  people.filter(id => can_take(id)).first()
+}
+
+spec fn first_taker(family: Family, terms: Terms, can_take: CanTake, head: PersonId) -> PersonId? {
+  first_of(descent.whole_branch(family, terms, head), can_take)
+}
+
+proof fn first_of_joined(one: [PersonId], other: [PersonId], can_take: CanTake) {
+  claim first_of(one + other, can_take) == (first_of(one, can_take) else first_of(other, can_take))
+
+  filter_join(one, other, id => can_take(id))
+}
+
+proof fn first_place_is_first(people: [PersonId], can_take: CanTake) {
+  claim first_of(descent.first_places(people), can_take) == first_of(people, can_take)
+  decreases people.size
+
+  if people.last() is some(last) {
+    spec before = people[..people.size - 1]
+    first_place_is_first(before, can_take)
+    prove people == before + [last]
+    first_of_joined(before, [last], can_take)
+    first_of_joined(descent.first_places(before), [last], can_take)
+  }
+}
+
+proof fn first_of_branches(family: Family, terms: Terms, can_take: CanTake, heads: [PersonId]) {
+  require every head in heads {
+    (first_taker(family, terms, can_take, head) is not none)
+      == leads_to_taker(family, terms, can_take, head)
+  }
+
+  spec leading = heads.filter(head => leads_to_taker(family, terms, can_take, head))
+  claim first_of(descent.whole_branches(family, terms, heads), can_take)
+    == if leading.first() is some(head) { first_taker(family, terms, can_take, head) } else { none }
+
+  decreases heads.size
+
+  if heads.size > 0 {
+    first_of_branches(family, terms, can_take, heads[1..])
+    prove heads == [heads[0]] + heads[1..]
+    prove descent.whole_branches(family, terms, heads)
+      == descent.whole_branch(family, terms, heads[0])
+        + descent.whole_branches(family, terms, heads[1..])
+    first_of_joined(
+      descent.whole_branch(family, terms, heads[0]),
+      descent.whole_branches(family, terms, heads[1..]),
+      can_take,
+    )
+  }
+}
+
+// A branch's first taker is its head, or else the first taker of the leading child's branch.
+proof fn first_taker_unfolds(family: Family, terms: Terms, can_take: CanTake, head: PersonId) {
+  require every id: PersonId {
+    if can_take(id) { id < family.people.size }
+  }
+
+  spec first = first_taker(family, terms, can_take, head)
+  claim (first is not none) == leads_to_taker(family, terms, can_take, head)
+  claim if can_take(head) {
+    first == head
+  } else if leading_children(family, terms, can_take, head).first() is some(child) {
+    first == first_taker(family, terms, can_take, child)
+  }
+
+  decreases max(family.people.size - head, 0)
+
+  spec children = terms.ranking(family, head)
+  prove every child in children {
+    (first_taker(family, terms, can_take, child) is not none)
+      == leads_to_taker(family, terms, can_take, child)
+  } by {
+    prove terms.passes(family, head, child)
+    first_taker_unfolds(family, terms, can_take, child)
+  }
+
+  descent.branch_unfolds(family, terms, head)
+  first_of_branches(family, terms, can_take, children)
+  first_of_joined([head], descent.whole_branches(family, terms, children), can_take)
+  leads_by_ranking(family, terms, can_take, head)
+}
+
+proof fn first_taker_is_reached(family: Family, terms: Terms, can_take: CanTake, head: PersonId) {
+  require every id: PersonId {
+    if can_take(id) { id < family.people.size }
+  }
+
+  require comes_to(family, terms, can_take, head)
+  claim first_taker(family, terms, can_take, head) is some(person)
+    and falls_to(family, terms, can_take, person)
+  decreases max(family.people.size - head, 0)
+
+  first_taker_unfolds(family, terms, can_take, head)
+  if not can_take(head) {
+    step_from(family, terms, can_take, head)
+    spec child = leading_children(family, terms, can_take, head)[0]
+    prove goes_on(family, terms, can_take, head, child)
+    first_taker_is_reached(family, terms, can_take, child)
+  }
+}
+
+proof fn one_route(family: Family, terms: Terms, can_take: CanTake, person: PersonId) {
+  require every id: PersonId {
+    if can_take(id) { id < family.people.size }
+  }
+
+  require terms.rule != :daughters_share, comes_to(family, terms, can_take, person)
+  claim first_taker(family, terms, can_take, person)
+    == first_taker(family, terms, can_take, terms.founder)
+  decreases person
+
+  prove every parent in 0..person {
+    if comes_to(family, terms, can_take, parent)
+        and goes_on(family, terms, can_take, parent, person) {
+      first_taker(family, terms, can_take, person)
+        == first_taker(family, terms, can_take, terms.founder)
+    }
+  } by {
+    one_route(family, terms, can_take, parent)
+    first_taker_unfolds(family, terms, can_take, parent)
+    step_from(family, terms, can_take, parent)
+  }
+}
+
+// Anyone that the title comes to when more people can take it, it still comes to when fewer can,
+// if one of those is in their branch.
+pub proof fn with_fewer_takers(
+  family: Family,
+  terms: Terms,
+  fewer: CanTake,
+  more: CanTake,
+  person: PersonId,
+) {
+  require every id in 0..family.people.size {
+    if fewer(id) { more(id) }
+  }
+
+  claim if leads_to_taker(family, terms, fewer, person) and comes_to(family, terms, more, person) {
+    comes_to(family, terms, fewer, person)
+  }
+
+  decreases person
+
+  prove every id: PersonId {
+    if leads_to_taker(family, terms, fewer, id) { leads_to_taker(family, terms, more, id) }
+  } by {
+    leads_to_more(family, terms, fewer, more, id)
+  }
+
+  prove every parent in 0..person {
+    if leads_to_taker(family, terms, fewer, person)
+        and comes_to(family, terms, more, parent)
+        and goes_on(family, terms, more, parent, person) {
+      comes_to(family, terms, fewer, parent) and goes_on(family, terms, fewer, parent, person)
+    }
+  } by {
+    prove leads_to_taker(family, terms, fewer, parent)
+    with_fewer_takers(family, terms, fewer, more, parent)
+  }
+}
+
+// Two ways of saying who can take the title give the same routes.
+pub proof fn with_same_takers(family: Family, terms: Terms, one: CanTake, other: CanTake) {
+  require every id in 0..family.people.size { one(id) == other(id) }
+  claim every id: PersonId {
+    leads_to_taker(family, terms, one, id) == leads_to_taker(family, terms, other, id)
+      and comes_to(family, terms, one, id) == comes_to(family, terms, other, id)
+  } by {
+    leads_to_more(family, terms, one, other, id)
+    leads_to_more(family, terms, other, one, id)
+    with_fewer_takers(family, terms, one, other, id)
+    with_fewer_takers(family, terms, other, one, id)
+  }
+}
+
+// A list of those who can take the title stands in for a test of each person.
+pub proof fn routes_to_listed(
+  family: Family,
+  terms: Terms,
+  can_take: CanTake,
+  takers: [Int],
+  routes: Routes,
+) {
+  require every id in 0..family.people.size { can_take(id) == takers.has(id) }
+  claim are_routes_to(family, terms, takers, routes) == are_routes(family, terms, can_take, routes)
+
+  with_same_takers(family, terms, can_take, id => takers.has(id))
+}
