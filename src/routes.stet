@@ -233,24 +233,135 @@ pub fn ends_at(routes: Routes, person: PersonId) -> Bool {
   routes.get(person) is some(next) and next.is_empty()
 }
 
+spec fn is_on_the_way(routes: Routes, person: PersonId) -> Bool {
+  routes.get(person) is some(next) and not next.is_empty()
+}
+
+// A route goes through the parent, and this child's branch would have come first or had a share.
+spec fn is_tried(
+  family: Family,
+  terms: Terms,
+  routes: Routes,
+  parent: PersonId,
+  child: PersonId,
+) -> Bool {
+  next = routes.get(parent) else return false
+  chosen = next.first() else return false
+  terms.passes(family, parent, child)
+    and if terms.is_sharer(family, chosen) {
+      not routes.has(child)
+    } else {
+      terms.outranks(family, child, chosen)
+    }
+}
+
+spec fn heads_tried_branch(family: Family, terms: Terms, routes: Routes, head: PersonId) -> Bool {
+  routes.is_empty() and head == terms.founder
+    or any parent: PersonId { is_tried(family, terms, routes, parent, head) }
+}
+
+spec fn is_in_tried_branch(family: Family, terms: Terms, routes: Routes, person: PersonId) -> Bool {
+  any head: PersonId {
+    heads_tried_branch(family, terms, routes, head)
+      and descent.whole_branch(family, terms, head).has(person)
+  }
+}
+
+pub spec fn is_all_ahead(
+  family: Family,
+  terms: Terms,
+  routes: Routes,
+  ahead: Set<PersonId>,
+) -> Bool {
+  every id: PersonId {
+    ahead.has(id) == (is_on_the_way(routes, id) or is_in_tried_branch(family, terms, routes, id))
+  }
+}
+
+// The title would fall to the person even if everyone who isn't `ahead` could take it.
+pub spec fn is_sure_heir(
+  family: Family,
+  terms: Terms,
+  ahead: Set<PersonId>,
+  person: PersonId,
+) -> Bool {
+  falls_to(family, terms, id => not ahead.has(id), person)
+}
+
+// Everyone who is qualified is `ahead`.
+pub spec fn is_all_within(family: Family, terms: Terms, ahead: Set<PersonId>) -> Bool {
+  not leads_to_taker(family, terms, id => not ahead.has(id), terms.founder)
+}
+
 // Returns those who would have come before the routes' heirs, or shared with them: everyone on the
 // way, and the branches that were tried and had nobody to take the title.
 pub fn ranked_ahead(family: Family, terms: Terms, routes: Routes) -> Set<PersonId> {
+  claim is_all_ahead(family, terms, routes, result)
+
   var ahead = Set<PersonId>()
   var heads: List<PersonId> = if routes.is_empty() { [terms.founder] } else { [] }
   for person, next in routes {
+    invariant every id: PersonId {
+      ahead.has(id) == (not _rest.has(id) and is_on_the_way(routes, id))
+    }
+
+    invariant every head: PersonId {
+      heads.has(head)
+        == (routes.is_empty() and head == terms.founder or any parent: PersonId {
+          not _rest.has(parent) and is_tried(family, terms, routes, parent, head)
+        })
+    }
+
     chosen = next.first() else continue
     ahead.add(person)
-    ranked = terms.ranked_children(family, person)
-    if terms.rule.is_shared_by(family.people[chosen].sex) {
-      heads.append(ranked.filter(child => not routes.has(child)))
-    } else {
-      heads.extend(ranked[..ranked.find(chosen) else panic("a route goes to a ranked child")])
+    tried = tried_children(family, terms, routes, person, chosen)
+    prove every head: PersonId {
+      tried.has(head) == is_tried(family, terms, routes, person, head)
     }
+
+    heads.append(tried)
   }
 
-  ahead.extend(descent.branches(family, terms, heads))
+  prove every head: PersonId {
+    heads.has(head) == heads_tried_branch(family, terms, routes, head)
+  }
+
+  branches = descent.branches(family, terms, heads)
+  prove every id: PersonId {
+    branches.has(id) == is_in_tried_branch(family, terms, routes, id)
+  } by {
+    descent.branches_members(family, terms, heads, id)
+  }
+
+  ahead.extend(branches)
   ahead
+}
+
+// Returns the parent's children who were tried before `chosen`, or would have shared with her.
+fn tried_children(
+  family: Family,
+  terms: Terms,
+  routes: Routes,
+  parent: PersonId,
+  chosen: PersonId,
+) -> List<PersonId> {
+  claim every child: PersonId {
+    result.has(child)
+      == (terms.passes(family, parent, child)
+        and if terms.is_sharer(family, chosen) {
+          not routes.has(child)
+        } else {
+          terms.outranks(family, child, chosen)
+        })
+  }
+
+  ranked = terms.ranked_children(family, parent)
+  if terms.rule.is_shared_by(family.people[chosen].sex) {
+    return ranked.filter(child => not routes.has(child))
+  }
+
+  proof ranking_is_ordered(terms, family, parent)
+  ranked[..ranked.find(chosen) else panic("a route goes to a ranked child")]
 }
 
 // The title falls to the first in order of descent who can take it. Unless daughters share, it
@@ -278,4 +389,69 @@ pub proof fn falls_to_first(family: Family, terms: Terms, can_take: CanTake) {
   if first is not none {
     first_taker_is_reached(family, terms, can_take, terms.founder)
   }
+}
+
+// Nobody ahead can take the title. And it would come down the same routes even if everyone else
+// could, so only those who are ahead can stand in an heir's way.
+pub proof fn only_those_ahead_matter(
+  family: Family,
+  terms: Terms,
+  can_take: CanTake,
+  routes: Routes,
+  ahead: Set<PersonId>,
+) {
+  require every id: PersonId {
+    if can_take(id) { id < family.people.size }
+  }
+
+  require terms.founder < family.people.size
+  require are_routes(family, terms, can_take, routes), is_all_ahead(family, terms, routes, ahead)
+  claim every id in ahead { id < family.people.size and not can_take(id) }
+  claim every id: PersonId {
+    if falls_to(family, terms, can_take, id) { is_sure_heir(family, terms, ahead, id) }
+  }
+
+  claim leads_to_taker(family, terms, can_take, terms.founder)
+    or is_all_within(family, terms, ahead)
+
+  prove every id in ahead { id < family.people.size and not can_take(id) } by {
+    ahead_cannot_take(family, terms, can_take, routes, id)
+  }
+
+  prove every head: PersonId {
+    if heads_tried_branch(family, terms, routes, head) {
+      not leads_to_taker(family, terms, id => not ahead.has(id), head)
+    }
+  } by {
+    taker_in_branch(family, terms, id => not ahead.has(id), head)
+  }
+
+  prove every parent: PersonId {
+    every child: PersonId {
+      every sibling: PersonId {
+        if comes_to(family, terms, can_take, parent)
+            and goes_on(family, terms, can_take, parent, child)
+            and terms.passes(family, parent, sibling)
+            and terms.outranks(family, sibling, child) {
+          heads_tried_branch(family, terms, routes, sibling)
+        }
+      }
+    }
+  } by {
+    outranker_is_tried(family, terms, can_take, routes, parent, child, sibling)
+  }
+
+  prove every id: PersonId {
+    if comes_to(family, terms, can_take, id) and not can_take(id) { ahead.has(id) }
+  }
+
+  prove every person: PersonId {
+    if comes_to(family, terms, can_take, person) {
+      comes_to(family, terms, id => not ahead.has(id), person)
+    }
+  } by {
+    with_more_takers(family, terms, can_take, id => not ahead.has(id), person)
+  }
+
+  routes_start_at_founder(family, terms, can_take, routes)
 }

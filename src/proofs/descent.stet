@@ -71,7 +71,7 @@ spec fn child_above(family: Family, terms: Terms, head: PersonId, person: Person
   terms.ranking(family, head).first_where(child => whole_branch(family, terms, child).has(person))
 }
 
-proof fn branches_members(family: Family, terms: Terms, heads: [PersonId], person: PersonId) {
+pub proof fn branches_members(family: Family, terms: Terms, heads: [PersonId], person: PersonId) {
   claim whole_branches(family, terms, heads).has(person)
     == any head in heads { whole_branch(family, terms, head).has(person) }
 }
@@ -136,7 +136,7 @@ proof fn listing(family: Family, terms: Terms, order: [PersonId], waiting: [Pers
   pending_after_push(family, terms, rest, terms.ranking(family, top))
 }
 
-proof fn branch_is_qualified(family: Family, terms: Terms, head: PersonId, person: PersonId) {
+pub proof fn branch_is_qualified(family: Family, terms: Terms, head: PersonId, person: PersonId) {
   require terms.qualifies(family, head), whole_branch(family, terms, head).has(person)
   claim terms.qualifies(family, person)
   decreases max(family.people.size - head, 0)

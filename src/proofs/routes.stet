@@ -271,3 +271,157 @@ pub proof fn routes_to_listed(
 
   with_same_takers(family, terms, can_take, id => takers.has(id))
 }
+
+proof fn taker_in_branch(family: Family, terms: Terms, can_take: CanTake, head: PersonId) {
+  claim leads_to_taker(family, terms, can_take, head)
+    == any id in descent.whole_branch(family, terms, head) {
+      id < family.people.size and can_take(id)
+    }
+
+  with_same_takers(family, terms, can_take, id => id < family.people.size and can_take(id))
+  first_taker_unfolds(family, terms, id => id < family.people.size and can_take(id), head)
+}
+
+proof fn comes_through_founder(family: Family, terms: Terms, can_take: CanTake, person: PersonId) {
+  claim if comes_to(family, terms, can_take, person) {
+    leads_to_taker(family, terms, can_take, terms.founder)
+  }
+
+  decreases person
+
+  prove every parent in 0..person {
+    if comes_to(family, terms, can_take, parent) {
+      leads_to_taker(family, terms, can_take, terms.founder)
+    }
+  } by {
+    comes_through_founder(family, terms, can_take, parent)
+  }
+}
+
+proof fn routes_start_at_founder(family: Family, terms: Terms, can_take: CanTake, routes: Routes) {
+  require are_routes(family, terms, can_take, routes)
+  claim routes.is_empty() == not leads_to_taker(family, terms, can_take, terms.founder)
+
+  prove routes.has(terms.founder) == leads_to_taker(family, terms, can_take, terms.founder)
+
+  if not routes.is_empty() {
+    spec first = routes.keys()[0]
+    prove routes.has(first)
+    comes_through_founder(family, terms, can_take, first)
+  }
+}
+
+proof fn tried_has_no_taker(
+  family: Family,
+  terms: Terms,
+  can_take: CanTake,
+  routes: Routes,
+  parent: PersonId,
+  child: PersonId,
+) {
+  require are_routes(family, terms, can_take, routes),
+    is_tried(family, terms, routes, parent, child)
+  claim not leads_to_taker(family, terms, can_take, child)
+
+  spec chosen = routes[parent][0]
+  prove is_step(family, terms, can_take, parent, routes[parent])
+  prove routes[parent].has(chosen)
+  prove comes_to(family, terms, can_take, parent)
+    and goes_on(family, terms, can_take, parent, chosen)
+  if terms.is_sharer(family, chosen) {
+    prove not comes_to(family, terms, can_take, child)
+    prove not goes_on(family, terms, can_take, parent, child)
+  }
+}
+
+proof fn ahead_cannot_take(
+  family: Family,
+  terms: Terms,
+  can_take: CanTake,
+  routes: Routes,
+  person: PersonId,
+) {
+  require are_routes(family, terms, can_take, routes), terms.founder < family.people.size
+  require is_on_the_way(routes, person) or is_in_tried_branch(family, terms, routes, person)
+  claim person < family.people.size and not can_take(person)
+
+  routes_start_at_founder(family, terms, can_take, routes)
+  prove every head: PersonId {
+    if heads_tried_branch(family, terms, routes, head)
+        and descent.whole_branch(family, terms, head).has(person) {
+      person < family.people.size and not can_take(person)
+    }
+  } by {
+    prove every parent: PersonId {
+      if is_tried(family, terms, routes, parent, head) {
+        terms.qualifies(family, head) and not leads_to_taker(family, terms, can_take, head)
+      }
+    } by {
+      tried_has_no_taker(family, terms, can_take, routes, parent, head)
+      prove comes_to(family, terms, can_take, parent)
+    }
+
+    descent.branch_is_qualified(family, terms, head, person)
+    taker_in_branch(family, terms, can_take, head)
+  }
+}
+
+proof fn outranker_is_tried(
+  family: Family,
+  terms: Terms,
+  can_take: CanTake,
+  routes: Routes,
+  parent: PersonId,
+  child: PersonId,
+  sibling: PersonId,
+) {
+  require are_routes(family, terms, can_take, routes)
+  require comes_to(family, terms, can_take, parent), goes_on(family, terms, can_take, parent, child)
+  require terms.passes(family, parent, sibling), terms.outranks(family, sibling, child)
+  claim is_tried(family, terms, routes, parent, sibling)
+
+  prove routes.has(parent)
+  prove is_step(family, terms, can_take, parent, routes[parent])
+
+  spec chosen = routes[parent][0]
+  prove routes[parent].has(chosen)
+  prove goes_on(family, terms, can_take, parent, chosen)
+  prove not routes.has(sibling)
+}
+
+// More people can take the title, but none of them is on a route or in a branch that outranks one.
+proof fn with_more_takers(
+  family: Family,
+  terms: Terms,
+  fewer: CanTake,
+  more: CanTake,
+  person: PersonId,
+) {
+  require every id in 0..family.people.size {
+    if fewer(id) { more(id) }
+  }
+
+  require every parent: PersonId {
+    every child: PersonId {
+      if comes_to(family, terms, fewer, parent) and goes_on(family, terms, fewer, parent, child) {
+        not more(parent) and every sibling: PersonId {
+          if terms.passes(family, parent, sibling) and terms.outranks(family, sibling, child) {
+            not leads_to_taker(family, terms, more, sibling)
+          }
+        }
+      }
+    }
+  }
+
+  claim if comes_to(family, terms, fewer, person) { comes_to(family, terms, more, person) }
+  decreases person
+
+  leads_to_more(family, terms, fewer, more, person)
+  prove every parent in 0..person {
+    if comes_to(family, terms, fewer, parent) and goes_on(family, terms, fewer, parent, person) {
+      comes_to(family, terms, more, parent) and goes_on(family, terms, more, parent, person)
+    }
+  } by {
+    with_more_takers(family, terms, fewer, more, parent)
+  }
+}
