@@ -127,6 +127,19 @@ pub spec fn Family.has_same_deaths_as(self, earlier: Family) -> Bool {
     and every id, was in earlier.people { @people[id].died == was.died }
 }
 
+// Since `earlier`, only `parents` have gained a child, and only `dying` has died.
+pub spec fn Family.has_changed_only(
+  self,
+  earlier: Family,
+  parents: [PersonId],
+  dying: PersonId?,
+) -> Bool {
+  earlier.people.size <= @people.size and every id, was in earlier.people {
+    (@people[id].died is none) == (was.died is none and dying != id)
+      and (parents.has(id) or every child: PersonId { @link(id, child) == earlier.link(id, child) })
+  }
+}
+
 pub fn Family.new() -> Family { Family {} }
 
 pub fn Family.find(self, name: Str) -> PersonId {

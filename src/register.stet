@@ -4,7 +4,7 @@ import time { Date }
 import unicode
 import ./family { Family, FamilyError, PersonId, Sex, is_printable, is_same_name, key_of }
 import ./terms { Rule, Terms }
-import ./title { Passing, Title }
+import ./title { Passing, Title, awaits_change }
 
 pub data Grant { title: Text, founder: Text, rule: Rule, admits_adopted: Bool = false }
 
@@ -42,6 +42,12 @@ pub type Register {
 }
   // Every holder is alive, is qualified under the title's terms, and hasn't renounced it.
   claim every title in @titles { title.is_rightly_held(@family) }
+
+  // A title only goes without a holder if it has no heir, or has several equal ones.
+  claim every title in @titles { title.is_rightly_vacant(@family) }
+
+  // What each title remembers of its last search is still true.
+  claim every title in @titles { title.is_settled(@family) }
 
   // A name finds the title that has it, and no other.
   claim every key, position in @title_positions {
@@ -159,7 +165,7 @@ fn Register.record_birth(edit self, date: Date, name: Str, sex: Sex, parent_name
   }
 
   parents = @family.record_birth(date, name, sex, parent_names)
-  proof holders_stay_qualified(@titles, old @family, @family)
+  proof titles_await(@titles, old @family, @family, parents, none)
   for edit title in @titles { title.note_arrival(@family, date, parents) }
 }
 
@@ -170,7 +176,7 @@ fn Register.record_adoption(edit self, date: Date, name: Str, parent_names: [Tex
   }
 
   parents = @family.record_adoption(name, parent_names)
-  proof holders_stay_qualified(@titles, old @family, @family)
+  proof titles_await(@titles, old @family, @family, parents, none)
   for edit title in @titles { title.note_arrival(@family, date, parents) }
 }
 
@@ -181,16 +187,27 @@ fn Register.record_death(edit self, date: Date, name: Str) {
   }
 
   person = @family.record_death(date, name)
-  proof holders_stay_qualified(@titles, old @family, @family)
+  proof titles_await(@titles, old @family, @family, [], person)
   for edit title in @titles { title.note_departure(@family, date, person) }
 }
 
-proof fn holders_stay_qualified(titles: [Title], earlier: Family, later: Family) {
-  require later.keeps_descents_of(earlier), every title in titles { title.is_rightly_held(earlier) }
+proof fn titles_await(
+  titles: [Title],
+  earlier: Family,
+  later: Family,
+  parents: [PersonId],
+  dying: PersonId?,
+) {
+  require later.keeps_descents_of(earlier), later.has_changed_only(earlier, parents, dying)
+  require every title in titles { title.is_settled(earlier) }
   claim every title in titles {
-    if title.holder is some(holder) { title.terms.qualifies(later, holder) }
+    if dying is none {
+      title.awaits_child_of(later, parents)
+    } else {
+      not parents.is_empty() or title.awaits(later, dying)
+    }
   } by {
-    if title.holder is some(holder) { terms.stays_qualified(title.terms, earlier, later, holder) }
+    awaits_change(title, earlier, later, parents, dying)
   }
 }
 

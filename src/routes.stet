@@ -455,3 +455,46 @@ pub proof fn only_those_ahead_matter(
 
   routes_start_at_founder(family, terms, can_take, routes)
 }
+
+// The family has grown, but nobody who is ahead has gained a child that the title could pass to.
+pub proof fn heirs_stay_sure(earlier: Family, later: Family, terms: Terms, ahead: Set<PersonId>) {
+  require later.keeps_descents_of(earlier), terms.founder < earlier.people.size
+  require every parent in ahead {
+    every child: PersonId {
+      terms.passes(later, parent, child) == terms.passes(earlier, parent, child)
+    }
+  }
+
+  claim every id: PersonId {
+    if is_sure_heir(earlier, terms, ahead, id) { is_sure_heir(later, terms, ahead, id) }
+  } by {
+    routes_stay(earlier, later, terms, other => not ahead.has(other), id)
+  }
+
+  claim is_all_within(later, terms, ahead) == is_all_within(earlier, terms, ahead)
+
+  takers_stay(earlier, later, terms, id => not ahead.has(id), terms.founder)
+}
+
+// So long as nobody who is ahead can take the title, it falls to each sure heir who can.
+pub proof fn sure_heirs_inherit(
+  family: Family,
+  terms: Terms,
+  can_take: CanTake,
+  ahead: Set<PersonId>,
+) {
+  require every id in ahead { not can_take(id) }
+  claim every person: PersonId {
+    if is_sure_heir(family, terms, ahead, person) and can_take(person) {
+      falls_to(family, terms, can_take, person)
+    }
+  } by {
+    with_fewer_takers(family, terms, can_take, id => not ahead.has(id), person)
+  }
+
+  claim if is_all_within(family, terms, ahead) {
+    not leads_to_taker(family, terms, can_take, terms.founder)
+  }
+
+  leads_to_more(family, terms, can_take, id => not ahead.has(id), terms.founder)
+}

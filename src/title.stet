@@ -1,4 +1,6 @@
 // One title: who has it, who is in line for it, and how it passes at a vacancy.
+part proofs/title
+
 import time { Date }
 import ./descent
 import ./family { Family, PersonId }
@@ -146,24 +148,63 @@ pub spec fn Title.is_rightly_held(self, family: Family) -> Bool {
   if @holder is some(holder) { @is_open_to(family, holder) }
 }
 
-// What one event may do to a title that `previous` held, or that nobody did.
-pub spec fn Title.has_passed_rightly(self, family: Family, previous: PersonId?) -> Bool {
-  if previous is some(holder) and @is_free(family, holder) { return @holder == holder }
+// If nobody holds the title, then there's no heir, or there are at least two equal ones.
+pub spec fn Title.is_rightly_vacant(self, family: Family) -> Bool {
+  opaque
 
-  first = @order_of_descent(family).filter(person => @is_free(family, person)).first()
-  @holder == first or @holder is none and (previous is none or @terms.rule == :daughters_share)
+  @holder is not none
+    or (every person: PersonId { not @is_open_to(family, person) })
+    or @terms.rule == :daughters_share and any one: PersonId {
+      any other: PersonId {
+        one != other and @falls_to(family, one) and @falls_to(family, other)
+      }
+    }
 }
 
-// The holder, if there is one, has a good descent, and is free unless they're `leaving`.
-pub spec fn Title.awaits(self, family: Family, leaving: PersonId) -> Bool {
-  if @holder is some(holder) {
-    @terms.qualifies(family, holder) and @is_free(family, holder) == (holder != leaving)
-  }
+// If the title were filled afresh, this person would get all or part of it.
+pub spec fn Title.falls_to(self, family: Family, person: PersonId) -> Bool {
+  routes.falls_to(family, @terms, id => @is_free(family, id), person)
+}
+
+// What one event may do to a title that `previous` held, or that nobody did. A holder keeps it
+// while they can. Otherwise it goes to the first in line if they're its only heir, or to nobody.
+pub spec fn Title.has_passed_rightly(self, family: Family, previous: PersonId?) -> Bool {
+  if previous is some(holder) and @is_free(family, holder) { return @holder == holder }
+  if @holder is none { return @is_rightly_vacant(family) }
+
+  @holder == @order_of_descent(family).filter(person => @is_free(family, person)).first()
+    and every person: PersonId { @falls_to(family, person) == (@holder == person) }
+}
+
+// The title needs nothing done, except about `leaving`, who has just died or renounced it.
+pub spec fn Title.awaits(self, family: Family, leaving: PersonId?) -> Bool {
+  @terms.founder < family.people.size
+    and if @holder is some(holder) {
+      @terms.qualifies(family, holder) and @is_free(family, holder) == (leaving != holder)
+    } else {
+      (@known_co_heirs.size >= 2
+          or @known_co_heirs.is_empty() and routes.is_all_within(family, @terms, @known_ahead))
+        and (every heir in @known_co_heirs {
+          routes.is_sure_heir(family, @terms, @known_ahead, heir)
+            and (@is_free(family, heir) or leaving == heir)
+        })
+        and every id in @known_ahead { id < family.people.size and not @is_free(family, id) }
+    }
+}
+
+// The title has a rightful holder, or else `known_co_heirs` and `known_ahead` are right.
+pub spec fn Title.is_settled(self, family: Family) -> Bool { @awaits(family, none) }
+
+// The title needs nothing done, unless one of these new parents is ahead of its heirs.
+pub spec fn Title.awaits_child_of(self, family: Family, parents: [PersonId]) -> Bool {
+  @terms.founder < family.people.size
+    and (@is_settled(family) or any parent in parents { @known_ahead.has(parent) })
 }
 
 pub fn Title.record_renunciation(edit self, family: Family, date: Date, person: PersonId) {
-  proved require @is_rightly_held(family)
-  claim @is_rightly_held(family) and @has_passed_rightly(family, old @holder)
+  proved require @is_settled(family)
+  claim @is_rightly_held(family) and @is_rightly_vacant(family) and @is_settled(family)
+  claim @has_passed_rightly(family, old @holder)
   claim @name == old @name and @terms == old @terms
   claim every id: PersonId {
     @renunciations.get(id) == if id == person { date } else { (old @renunciations).get(id) }
@@ -176,34 +217,42 @@ pub fn Title.record_renunciation(edit self, family: Family, date: Date, person: 
 // Call this when someone has died or renounced the title.
 pub fn Title.note_departure(edit self, family: Family, date: Date, person: PersonId) {
   proved require @awaits(family, person)
-  claim @is_rightly_held(family) and @has_passed_rightly(family, old @holder)
+  claim @is_rightly_held(family) and @is_rightly_vacant(family) and @is_settled(family)
+  claim @has_passed_rightly(family, old @holder)
   claim @name == old @name
     and @terms == old @terms
     and identical(@renunciations, old @renunciations)
 
   was_co_heir = @known_co_heirs.swap_remove(person)
   if @holder == person or was_co_heir and @known_co_heirs.size < 2 { @fill_vacancy(family, date) }
+  proof settled_is_right(self, family)
 }
 
 // Call this when a child has been born to `parents`, or adopted by them.
 pub fn Title.note_arrival(edit self, family: Family, date: Date, parents: [PersonId]) {
-  proved require @is_rightly_held(family)
-  claim @is_rightly_held(family) and @has_passed_rightly(family, old @holder)
+  proved require @awaits_child_of(family, parents)
+  claim @is_rightly_held(family) and @is_rightly_vacant(family) and @is_settled(family)
+  claim @has_passed_rightly(family, old @holder)
   claim @name == old @name
     and @terms == old @terms
     and identical(@renunciations, old @renunciations)
 
   if parents.any(parent => @known_ahead.has(parent)) { @fill_vacancy(family, date) }
+  proof settled_is_right(self, family)
 }
 
 fn Title.fill_vacancy(edit self, family: Family, date: Date) {
+  proved require @terms.founder < family.people.size
   proved require if @holder is some(holder) { not @is_free(family, holder) }
-  claim @is_rightly_held(family) and @has_passed_rightly(family, old @holder)
+  claim @is_rightly_held(family) and @is_rightly_vacant(family) and @is_settled(family)
+  claim @has_passed_rightly(family, old @holder)
   claim @name == old @name
     and @terms == old @terms
     and identical(@renunciations, old @renunciations)
 
   heirs = @heirs(family)
+  proof heirs_at_vacancy(self, family)
+  prove every person: PersonId { heirs.has(person) == @falls_to(family, person) }
   status: Status = match heirs {
     [] => :extinct
     [heir] => :held(heir)
@@ -217,14 +266,59 @@ fn Title.fill_vacancy(edit self, family: Family, date: Date) {
   } else {
     @holder = none
     @known_co_heirs = Set.of(heirs)
-    @known_ahead = routes.ranked_ahead(family, @terms, @routes_to_heirs(family))
+    to_heirs = @routes_to_heirs(family)
+    ahead = routes.ranked_ahead(family, @terms, to_heirs)
+    proof search_is_right(self, family, to_heirs, ahead)
+    proof same_heirs(self, old self, family)
+    prove every heir in heirs {
+      @falls_to(family, heir) and routes.is_sure_heir(family, @terms, ahead, heir)
+    }
+
+    prove if heirs.is_empty() {
+      routes.is_all_within(family, @terms, ahead) and @known_co_heirs.is_empty()
+    }
+
+    prove if heirs.size >= 2 { heirs[0] != heirs[1] }
+    prove if heirs.size >= 2 {
+      @known_co_heirs.has(heirs[0]) and @known_co_heirs.has(heirs[1])
+    }
+
+    prove if heirs.size >= 2 { @known_co_heirs.size >= 2 }
+    @known_ahead = ahead
   }
 
   previous = @latest_passing().status
   stays_suspended = status is :suspended(_) and previous is :suspended(_)
   if status != previous and not stays_suspended { @history.push(Passing { date, status }) }
+  proof same_heirs(self, old self, family)
+  prove @is_settled(family)
+  proof settled_is_right(self, family)
 }
 
 pub fn Title.latest_passing(self) -> read Passing {
   @history.last() else panic("a title's history begins with its creation")
+}
+
+pub proof fn settled_is_right(title: Title, family: Family) {
+  require title.is_settled(family)
+  claim title.is_rightly_held(family) and title.is_rightly_vacant(family)
+
+  if title.holder is none {
+    routes.sure_heirs_inherit(
+      family,
+      title.terms,
+      id => title.is_free(family, id),
+      title.known_ahead,
+    )
+    routes.falls_to_first(family, title.terms, id => title.is_free(family, id))
+    if title.known_co_heirs.size >= 2 {
+      spec (one, other) = (title.known_co_heirs.keys()[0], title.known_co_heirs.keys()[1])
+      prove one != other and title.known_co_heirs.has(one) and title.known_co_heirs.has(other)
+      prove title.falls_to(family, one) and title.falls_to(family, other)
+    } else {
+      prove every person: PersonId { not title.is_open_to(family, person) } by {
+        descent.founders_branch(family, title.terms, person)
+      }
+    }
+  }
 }

@@ -425,3 +425,64 @@ proof fn with_more_takers(
     with_more_takers(family, terms, fewer, more, parent)
   }
 }
+
+// Anyone who has gained a child since `earlier` would take the title ahead of that child.
+spec fn grows_behind_takers(
+  earlier: Family,
+  later: Family,
+  terms: Terms,
+  can_take: CanTake,
+) -> Bool {
+  later.keeps_descents_of(earlier) and every parent in 0..earlier.people.size {
+    can_take(parent) or every child: PersonId {
+      terms.passes(later, parent, child) == terms.passes(earlier, parent, child)
+    }
+  }
+}
+
+proof fn takers_stay(
+  earlier: Family,
+  later: Family,
+  terms: Terms,
+  can_take: CanTake,
+  person: PersonId,
+) {
+  require grows_behind_takers(earlier, later, terms, can_take), person < earlier.people.size
+  claim leads_to_taker(later, terms, can_take, person)
+    == leads_to_taker(earlier, terms, can_take, person)
+  decreases max(earlier.people.size - person, 0)
+
+  prove every child in person + 1..earlier.people.size {
+    leads_to_taker(later, terms, can_take, child) == leads_to_taker(earlier, terms, can_take, child)
+  } by {
+    takers_stay(earlier, later, terms, can_take, child)
+  }
+}
+
+proof fn routes_stay(
+  earlier: Family,
+  later: Family,
+  terms: Terms,
+  can_take: CanTake,
+  person: PersonId,
+) {
+  require grows_behind_takers(earlier, later, terms, can_take),
+    comes_to(earlier, terms, can_take, person)
+  claim comes_to(later, terms, can_take, person)
+  decreases person
+
+  prove every id in 0..earlier.people.size {
+    leads_to_taker(later, terms, can_take, id) == leads_to_taker(earlier, terms, can_take, id)
+  } by {
+    takers_stay(earlier, later, terms, can_take, id)
+  }
+
+  prove every parent in 0..person {
+    if comes_to(earlier, terms, can_take, parent)
+        and goes_on(earlier, terms, can_take, parent, person) {
+      comes_to(later, terms, can_take, parent) and goes_on(later, terms, can_take, parent, person)
+    }
+  } by {
+    routes_stay(earlier, later, terms, can_take, parent)
+  }
+}
