@@ -46,6 +46,9 @@ pub type Register {
   // A title only goes without a holder if it has no heir, or has several equal ones.
   claim every title in @titles { title.is_rightly_vacant(@family) }
 
+  // The last entry in each history says how the title stands now.
+  claim every title in @titles { title.has_current_history(@family) }
+
   // What each title remembers of its last search is still true.
   claim every title in @titles { title.is_settled(@family) }
 
@@ -69,14 +72,15 @@ pub fn Register.find_title(self, name: Str) -> Size {
 }
 
 // Nobody has changed name or sex since `earlier`. Every title that it had keeps its name and terms,
-// and has stayed or passed as they say.
-spec fn Register.follows_from(self, earlier: Register) -> Bool {
+// has stayed or passed as they say, and has any change in its history under this date.
+spec fn Register.follows_from(self, earlier: Register, date: Date) -> Bool {
   @family.keeps_descents_of(earlier.family)
     and earlier.titles.size <= @titles.size
     and every position, was in earlier.titles {
       @titles[position].name == was.name
         and @titles[position].terms == was.terms
         and @titles[position].has_passed_rightly(@family, was.holder)
+        and @titles[position].continues_history(@family, was.history, date)
     }
 }
 
@@ -141,7 +145,7 @@ spec fn Register.has_recorded(self, earlier: Register, event: Event) -> Bool {
 // Records an event, and fills any vacancy that it makes. An event that's refused, with a
 // FamilyError or a RegisterError, changes nothing.
 pub fn Register.apply(edit self, event: Event) {
-  claim if succeeds { @follows_from(old self) } else { identical(self, old self) }
+  claim if succeeds { @follows_from(old self, event.date) } else { identical(self, old self) }
   claim if succeeds { @has_recorded(old self, event) }
 
   date = event.date
@@ -159,7 +163,7 @@ pub fn Register.apply(edit self, event: Event) {
 }
 
 fn Register.record_birth(edit self, date: Date, name: Str, sex: Sex, parent_names: [Text]) {
-  claim if succeeds { @follows_from(old self) } else { identical(self, old self) }
+  claim if succeeds { @follows_from(old self, date) } else { identical(self, old self) }
   claim if succeeds {
     @family.is_after_birth(old @family, name, sex, parent_names) and @has_same_grants_as(old self)
   }
@@ -170,7 +174,7 @@ fn Register.record_birth(edit self, date: Date, name: Str, sex: Sex, parent_name
 }
 
 fn Register.record_adoption(edit self, date: Date, name: Str, parent_names: [Text]) {
-  claim if succeeds { @follows_from(old self) } else { identical(self, old self) }
+  claim if succeeds { @follows_from(old self, date) } else { identical(self, old self) }
   claim if succeeds {
     @family.is_after_adoption(old @family, name, parent_names) and @has_same_grants_as(old self)
   }
@@ -181,7 +185,7 @@ fn Register.record_adoption(edit self, date: Date, name: Str, parent_names: [Tex
 }
 
 fn Register.record_death(edit self, date: Date, name: Str) {
-  claim if succeeds { @follows_from(old self) } else { identical(self, old self) }
+  claim if succeeds { @follows_from(old self, date) } else { identical(self, old self) }
   claim if succeeds {
     @family.is_after_death(old @family, date, name) and @has_same_grants_as(old self)
   }
@@ -212,7 +216,7 @@ proof fn titles_await(
 }
 
 fn Register.record_creation(edit self, date: Date, grant: Grant) {
-  claim if succeeds { @follows_from(old self) } else { identical(self, old self) }
+  claim if succeeds { @follows_from(old self, date) } else { identical(self, old self) }
   claim if succeeds { @is_after_creation(old self, date, grant) }
 
   if not is_printable(grant.title) { fail FamilyError.unprintable_name }
@@ -227,7 +231,7 @@ fn Register.record_creation(edit self, date: Date, grant: Grant) {
 }
 
 fn Register.record_renunciation(edit self, date: Date, name: Str, title_name: Str) {
-  claim if succeeds { @follows_from(old self) } else { identical(self, old self) }
+  claim if succeeds { @follows_from(old self, date) } else { identical(self, old self) }
   claim if succeeds { @is_after_renunciation(old self, date, name, title_name) }
 
   person = @family.find_living(name)

@@ -176,9 +176,50 @@ pub spec fn Title.has_passed_rightly(self, family: Family, previous: PersonId?) 
     and every person: PersonId { @falls_to(family, person) == (@holder == person) }
 }
 
+// The title has this holder, or is suspended among anyone, or is extinct, as the status says.
+spec fn Title.is_still(self, family: Family, status: Status) -> Bool {
+  is_extinct = every person: PersonId { not @is_open_to(family, person) }
+  match status {
+    :held(holder) => @holder == holder
+    :suspended(_) => @holder is none and not is_extinct
+    :extinct => @holder is none and is_extinct
+  }
+}
+
+pub spec fn Title.has_current_history(self, family: Family) -> Bool {
+  opaque
+
+  @history.last() is some(latest) and @is_still(family, latest.status)
+}
+
+// What an event on this date does to a history. If the last entry no longer holds, it adds one.
+pub spec fn Title.continues_history(self, family: Family, earlier: [Passing], date: Date) -> Bool {
+  if earlier.last() is some(previous) and @is_still(family, previous.status) {
+    return @history == earlier
+  }
+
+  latest = @history.last() else return false
+  @history[..@history.size - 1] == earlier
+    and latest.date == date
+    and if latest.status is :suspended(co_heirs) {
+      every person: PersonId { co_heirs.has(person) == @falls_to(family, person) }
+    }
+}
+
+// The last entry in the history agrees with the holder, or with what the last search found.
+spec fn Title.has_noted_search(self) -> Bool {
+  latest = @history.last() else return false
+  match latest.status {
+    :held(holder) => @holder == holder
+    :suspended(_) => @holder is none and not @known_co_heirs.is_empty()
+    :extinct => @holder is none and @known_co_heirs.is_empty()
+  }
+}
+
 // The title needs nothing done, except about `leaving`, who has just died or renounced it.
 pub spec fn Title.awaits(self, family: Family, leaving: PersonId?) -> Bool {
   @terms.founder < family.people.size
+    and @has_noted_search()
     and if @holder is some(holder) {
       @terms.qualifies(family, holder) and @is_free(family, holder) == (leaving != holder)
     } else {
@@ -205,6 +246,7 @@ pub fn Title.record_renunciation(edit self, family: Family, date: Date, person: 
   proved require @is_settled(family)
   claim @is_rightly_held(family) and @is_rightly_vacant(family) and @is_settled(family)
   claim @has_passed_rightly(family, old @holder)
+  claim @has_current_history(family) and @continues_history(family, old @history, date)
   claim @name == old @name and @terms == old @terms
   claim every id: PersonId {
     @renunciations.get(id) == if id == person { date } else { (old @renunciations).get(id) }
@@ -219,6 +261,7 @@ pub fn Title.note_departure(edit self, family: Family, date: Date, person: Perso
   proved require @awaits(family, person)
   claim @is_rightly_held(family) and @is_rightly_vacant(family) and @is_settled(family)
   claim @has_passed_rightly(family, old @holder)
+  claim @has_current_history(family) and @continues_history(family, old @history, date)
   claim @name == old @name
     and @terms == old @terms
     and identical(@renunciations, old @renunciations)
@@ -233,6 +276,7 @@ pub fn Title.note_arrival(edit self, family: Family, date: Date, parents: [Perso
   proved require @awaits_child_of(family, parents)
   claim @is_rightly_held(family) and @is_rightly_vacant(family) and @is_settled(family)
   claim @has_passed_rightly(family, old @holder)
+  claim @has_current_history(family) and @continues_history(family, old @history, date)
   claim @name == old @name
     and @terms == old @terms
     and identical(@renunciations, old @renunciations)
@@ -246,6 +290,7 @@ fn Title.fill_vacancy(edit self, family: Family, date: Date) {
   proved require if @holder is some(holder) { not @is_free(family, holder) }
   claim @is_rightly_held(family) and @is_rightly_vacant(family) and @is_settled(family)
   claim @has_passed_rightly(family, old @holder)
+  claim @has_current_history(family) and @continues_history(family, old @history, date)
   claim @name == old @name
     and @terms == old @terms
     and identical(@renunciations, old @renunciations)
@@ -302,6 +347,7 @@ pub fn Title.latest_passing(self) -> read Passing {
 pub proof fn settled_is_right(title: Title, family: Family) {
   require title.is_settled(family)
   claim title.is_rightly_held(family) and title.is_rightly_vacant(family)
+  claim title.has_current_history(family)
 
   if title.holder is none {
     routes.sure_heirs_inherit(
