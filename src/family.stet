@@ -94,6 +94,15 @@ pub spec fn Family.link(self, parent: PersonId, child: PersonId) -> Link? {
   if @people[parent].adopted.has(child) { :by_adoption } else { :by_birth }
 }
 
+// The person is the ancestor, or descends from them by births or adoptions.
+pub spec fn Family.is_in_branch(self, person: PersonId, ancestor: PersonId) -> Bool {
+  decreases person
+
+  person == ancestor or any parent in 0..person {
+    @link(parent, person) is not none and @is_in_branch(parent, ancestor)
+  }
+}
+
 // Since `earlier`, the child has gained this link to each parent named, and no other has changed.
 pub spec fn Family.has_new_links(
   self,

@@ -21,28 +21,110 @@ pub type Reason =
 
 pub data PassedOver { person: PersonId, reason: Reason }
 
+// What the reason says about the person is so.
+spec fn is_true_of(family: Family, title: Title, person: PersonId, reason: Reason) -> Bool {
+  rule = title.terms.rule
+  match reason {
+    :died(date) => person < family.people.size and family.people[person].died == date
+    :renounced(date) => title.renunciations.get(person) == date
+    :came_later => title.is_open_to(family, person)
+    :woman(at) => rule == :males_only and is_woman(family, at) and family.is_in_branch(person, at)
+    :sons_come_first(at) => rule is :sons_first | :daughters_share
+      and is_woman(family, at)
+      and family.is_in_branch(person, at)
+    :adopted(at) => not title.terms.admits_adopted
+      and (any parent in 0..at { family.link(parent, at) == :by_adoption })
+      and family.is_in_branch(person, at)
+  }
+}
+
+spec fn is_woman(family: Family, person: PersonId) -> Bool {
+  person < family.people.size and family.people[person].sex == :female
+}
+
+// The reason is true of the person, and is about their descent, so it's true of their children too.
+spec fn is_obstacle(family: Family, title: Title, person: PersonId, reason: Reason) -> Bool {
+  reason is :woman(_) | :sons_come_first(_) | :adopted(_)
+    and is_true_of(family, title, person, reason)
+}
+
 // Returns each nearer relative once, branch by branch and eldest first.
 pub fn explain(family: Family, title: Title) -> List<PassedOver> {
+  claim every relative in result { is_true_of(family, title, relative.person, relative.reason) }
+  claim every relative in result {
+    family.is_in_branch(relative.person, title.terms.founder)
+      and not title.is_taken_by(family, relative.person)
+  }
+
+  claim every later in 0..result.size {
+    every earlier in 0..later { result[earlier].person != result[later].person }
+  }
+
   terms = title.terms
   takers = Set.of(title.takers(family))
   to_takers = routes.follow(family, terms, person => takers.has(person))
   ahead = routes.ranked_ahead(family, terms, to_takers)
+  spec listed = range_list(0, family.people.size).filter(id => takers.has(id))
+  prove routes.are_routes_to(family, terms, listed, to_takers)
+  proof routes.routes_to_listed(family, terms, id => takers.has(id), listed, to_takers)
+  proof routes.ahead_are_qualified(family, terms, id => takers.has(id), to_takers, ahead)
 
   // Each person waits with whatever stands in the way of the descent by which they were found.
   var waiting: List<(PersonId, Reason?)> = [(terms.founder, none)]
   var relatives = List<PassedOver>(), seen = Set<PersonId>()
   while waiting.pop() is some((person, found_with)) {
+    invariant every entry in waiting { can_wait(family, title, takers, ahead, entry.0, entry.1) }
+    invariant every relative in relatives {
+      seen.has(relative.person)
+        and not takers.has(relative.person)
+        and family.is_in_branch(relative.person, terms.founder)
+        and is_true_of(family, title, relative.person, relative.reason)
+    }
+
+    invariant every later in 0..relatives.size {
+      every earlier in 0..later { relatives[earlier].person != relatives[later].person }
+    }
+
+    prove can_wait(family, title, takers, ahead, person, found_with)
     if takers.has(person) or not seen.add(person) { continue }
 
     obstacle = if ahead.has(person) { none } else { found_with }
     relatives.push(PassedOver { person, reason: obstacle else own_reason(family, title, person) })
     for child in reverse nearer_children(family, terms, to_takers, person) {
+      invariant every entry in waiting { can_wait(family, title, takers, ahead, entry.0, entry.1) }
+
       reason = bar(family, terms, person, child) else (obstacle else :sons_come_first(child))
+      prove person < child and family.link(person, child) is not none
+      prove family.is_in_branch(child, child) and family.is_in_branch(child, terms.founder)
+      prove if ahead.has(person)
+          and terms.passes(family, person, child)
+          and not ahead.has(child)
+          and not takers.has(child) {
+        is_woman(family, child) and terms.rule != :eldest_first
+      } by {
+        routes.child_is_behind(family, terms, id => takers.has(id), to_takers, ahead, person, child)
+      }
+
+      prove can_wait(family, title, takers, ahead, child, reason)
       waiting.push((child, reason))
     }
   }
 
   relatives
+}
+
+spec fn can_wait(
+  family: Family,
+  title: Title,
+  takers: Set<PersonId>,
+  ahead: Set<PersonId>,
+  person: PersonId,
+  found_with: Reason?,
+) -> Bool {
+  family.is_in_branch(person, title.terms.founder)
+    and (takers.has(person)
+      or ahead.has(person)
+      or found_with is some(reason) and is_obstacle(family, title, person, reason))
 }
 
 // Returns the children to account for, by age. Off the routes, that's all of them.

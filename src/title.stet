@@ -53,8 +53,14 @@ pub fn Title.status(self, family: Family) -> Status {
   if heirs.is_empty() { :extinct } else { :suspended(heirs) }
 }
 
+pub spec fn Title.is_taken_by(self, family: Family, person: PersonId) -> Bool {
+  if @holder is some(holder) { holder == person } else { @has_heir(family, person) }
+}
+
 // Returns those that the title has fallen to: its holder, its co-heirs, or nobody.
 pub fn Title.takers(self, family: Family) -> List<PersonId> {
+  claim every person: PersonId { result.has(person) == @is_taken_by(family, person) }
+
   if @holder is some(holder) { [holder] } else { @heirs(family) }
 }
 

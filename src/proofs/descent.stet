@@ -148,7 +148,7 @@ pub proof fn branch_is_qualified(family: Family, terms: Terms, head: PersonId, p
   }
 }
 
-proof fn branch_has_children(
+pub proof fn branch_has_children(
   family: Family,
   terms: Terms,
   head: PersonId,

@@ -486,3 +486,79 @@ proof fn routes_stay(
     routes_stay(earlier, later, terms, can_take, parent)
   }
 }
+
+// Those who are ahead are qualified, and include the founder unless the founder can take the title.
+pub proof fn ahead_are_qualified(
+  family: Family,
+  terms: Terms,
+  can_take: CanTake,
+  routes: Routes,
+  ahead: Set<PersonId>,
+) {
+  require are_routes(family, terms, can_take, routes), is_all_ahead(family, terms, routes, ahead)
+  claim can_take(terms.founder) or ahead.has(terms.founder)
+  claim every person in ahead { terms.qualifies(family, person) } by {
+    prove every head: PersonId {
+      if heads_tried_branch(family, terms, routes, head)
+          and descent.whole_branch(family, terms, head).has(person) {
+        terms.qualifies(family, person)
+      }
+    } by {
+      prove every parent: PersonId {
+        if is_tried(family, terms, routes, parent, head) { terms.qualifies(family, head) }
+      } by {
+        prove comes_to(family, terms, can_take, parent)
+      }
+
+      descent.branch_is_qualified(family, terms, head, person)
+    }
+  }
+
+  routes_start_at_founder(family, terms, can_take, routes)
+  descent.branch_unfolds(family, terms, terms.founder)
+  prove if routes.is_empty() { heads_tried_branch(family, terms, routes, terms.founder) }
+  prove if not routes.is_empty() { routes.has(terms.founder) }
+}
+
+// If a parent is ahead and a child isn't, then the title went on to a sibling who comes first.
+pub proof fn child_is_behind(
+  family: Family,
+  terms: Terms,
+  can_take: CanTake,
+  routes: Routes,
+  ahead: Set<PersonId>,
+  parent: PersonId,
+  child: PersonId,
+) {
+  require are_routes(family, terms, can_take, routes), is_all_ahead(family, terms, routes, ahead)
+  require ahead.has(parent),
+    terms.passes(family, parent, child),
+    not ahead.has(child),
+    not can_take(child)
+  claim routes.get(parent) is some(next)
+    and next.first() is some(chosen)
+    and not terms.is_sharer(family, chosen)
+    and terms.outranks(family, chosen, child)
+
+  prove every head: PersonId {
+    if heads_tried_branch(family, terms, routes, head)
+        and descent.whole_branch(family, terms, head).has(parent) {
+      ahead.has(child)
+    }
+  } by {
+    descent.branch_has_children(family, terms, head, parent, child)
+  }
+
+  prove is_on_the_way(routes, parent)
+  prove not routes.has(child)
+
+  descent.branch_unfolds(family, terms, child)
+  prove not heads_tried_branch(family, terms, routes, child)
+  prove not is_tried(family, terms, routes, parent, child)
+  spec chosen = routes[parent][0]
+  prove is_step(family, terms, can_take, parent, routes[parent])
+  prove routes[parent].has(chosen)
+  prove comes_to(family, terms, can_take, parent)
+    and goes_on(family, terms, can_take, parent, chosen)
+  prove comes_to(family, terms, can_take, chosen)
+}
