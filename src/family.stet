@@ -246,11 +246,6 @@ fn Family.add_links(edit self, parents: [PersonId], child: PersonId, link: Link)
   }
 
   for done, parent in parents {
-    invariant @people.size == (old @people).size
-    invariant every id, was in old @people {
-      @people[id].name == was.name and @people[id].sex == was.sex and @people[id].died == was.died
-    }
-
     invariant every id, was in old @people {
       every other: PersonId {
         is_new = other == child and parents[..done].has(id)
@@ -306,8 +301,6 @@ pub fn Family.record_adoption(edit self, name: Str, parent_names: [Text]) -> Lis
       fail FamilyError.already_a_parent(parent_name, name)
     }
 
-    prove parent_names[..done + 1] == parent_names[..done] + [parent_name]
-    prove every id: PersonId { @is_called(id, parent_name) == (id == parent) }
     parents.push(parent)
   }
 

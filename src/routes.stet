@@ -101,10 +101,7 @@ pub fn follow(family: Family, terms: Terms, can_take: CanTake) -> Routes {
 
   var routes = Routes(), is_reached = List.filled(family.people.size, false)
   is_reached[terms.founder] = has_taker[terms.founder]
-  prove terms.qualifies(family, terms.founder)
-  prove comes_to(family, terms, can_take, terms.founder) == has_taker[terms.founder]
   for at, person in by_age {
-    invariant is_reached.size == family.people.size
     invariant every id in 0..is_reached.size {
       if is_reached[id] { comes_to(family, terms, can_take, id) }
     }
@@ -129,7 +126,6 @@ pub fn follow(family: Family, terms: Terms, can_take: CanTake) -> Routes {
       }
     } by {
       prove by_age.has(parent)
-      prove by_age[..at].has(parent)
       prove routes.has(parent)
       prove routes[parent].has(person)
     }
@@ -141,7 +137,6 @@ pub fn follow(family: Family, terms: Terms, can_take: CanTake) -> Routes {
     prove every child in next { comes_to(family, terms, can_take, child) }
     spec was_reached = is_reached
     for done, child in next {
-      invariant is_reached.size == was_reached.size
       invariant every id in 0..is_reached.size {
         is_reached[id] == (was_reached[id] or next[..done].has(id))
       }
@@ -180,7 +175,6 @@ fn mark_branches(
 
   var has_taker = List.filled(family.people.size, false)
   for at, person in reverse by_age {
-    invariant has_taker.size == family.people.size
     invariant every id in by_age[at..] {
       id < has_taker.size and has_taker[id] == leads_to_taker(family, terms, can_take, id)
     }
@@ -191,13 +185,11 @@ fn mark_branches(
       }
     } by {
       prove terms.qualifies(family, child)
-      prove by_age[at + 1..].has(child)
     }
 
     proof leads_by_ranking(family, terms, can_take, person)
     has_taker[person] =
       can_take(person) or terms.ranked_children(family, person).any(child => has_taker[child])
-    prove has_taker[person] == leads_to_taker(family, terms, can_take, person)
   }
 
   has_taker
@@ -218,8 +210,6 @@ fn next_on_route(
 
   prove every child in terms.ranking(family, person) {
     has_taker[child] == leads_to_taker(family, terms, can_take, child)
-  } by {
-    prove terms.qualifies(family, child)
   }
 
   var next = terms.ranked_children(family, person).filter(child => has_taker[child])
@@ -315,9 +305,6 @@ pub fn ranked_ahead(family: Family, terms: Terms, routes: Routes) -> Set<PersonI
     chosen = next.first() else continue
     ahead.add(person)
     tried = tried_children(family, terms, routes, person, chosen)
-    prove every head: PersonId {
-      tried.has(head) == is_tried(family, terms, routes, person, head)
-    }
 
     heads.append(tried)
   }

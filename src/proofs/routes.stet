@@ -239,7 +239,6 @@ pub proof fn with_fewer_takers(
       comes_to(family, terms, fewer, parent) and goes_on(family, terms, fewer, parent, person)
     }
   } by {
-    prove leads_to_taker(family, terms, fewer, parent)
     with_fewer_takers(family, terms, fewer, more, parent)
   }
 }
@@ -302,11 +301,8 @@ proof fn routes_start_at_founder(family: Family, terms: Terms, can_take: CanTake
   require are_routes(family, terms, can_take, routes)
   claim routes.is_empty() == not leads_to_taker(family, terms, can_take, terms.founder)
 
-  prove routes.has(terms.founder) == leads_to_taker(family, terms, can_take, terms.founder)
-
   if not routes.is_empty() {
     spec first = routes.keys()[0]
-    prove routes.has(first)
     comes_through_founder(family, terms, can_take, first)
   }
 }
@@ -322,16 +318,6 @@ proof fn tried_has_no_taker(
   require are_routes(family, terms, can_take, routes),
     is_tried(family, terms, routes, parent, child)
   claim not leads_to_taker(family, terms, can_take, child)
-
-  spec chosen = routes[parent][0]
-  prove is_step(family, terms, can_take, parent, routes[parent])
-  prove routes[parent].has(chosen)
-  prove comes_to(family, terms, can_take, parent)
-    and goes_on(family, terms, can_take, parent, chosen)
-  if terms.is_sharer(family, chosen) {
-    prove not comes_to(family, terms, can_take, child)
-    prove not goes_on(family, terms, can_take, parent, child)
-  }
 }
 
 proof fn ahead_cannot_take(
@@ -345,7 +331,6 @@ proof fn ahead_cannot_take(
   require is_on_the_way(routes, person) or is_in_tried_branch(family, terms, routes, person)
   claim person < family.people.size and not can_take(person)
 
-  routes_start_at_founder(family, terms, can_take, routes)
   prove every head: PersonId {
     if heads_tried_branch(family, terms, routes, head)
         and descent.whole_branch(family, terms, head).has(person) {
@@ -358,7 +343,6 @@ proof fn ahead_cannot_take(
       }
     } by {
       tried_has_no_taker(family, terms, can_take, routes, parent, head)
-      prove comes_to(family, terms, can_take, parent)
     }
 
     descent.branch_is_qualified(family, terms, head, person)
@@ -379,14 +363,6 @@ proof fn outranker_is_tried(
   require comes_to(family, terms, can_take, parent), goes_on(family, terms, can_take, parent, child)
   require terms.passes(family, parent, sibling), terms.outranks(family, sibling, child)
   claim is_tried(family, terms, routes, parent, sibling)
-
-  prove routes.has(parent)
-  prove is_step(family, terms, can_take, parent, routes[parent])
-
-  spec chosen = routes[parent][0]
-  prove routes[parent].has(chosen)
-  prove goes_on(family, terms, can_take, parent, chosen)
-  prove not routes.has(sibling)
 }
 
 // More people can take the title, but none of them is on a route or in a branch that outranks one.
@@ -504,18 +480,11 @@ pub proof fn ahead_are_qualified(
         terms.qualifies(family, person)
       }
     } by {
-      prove every parent: PersonId {
-        if is_tried(family, terms, routes, parent, head) { terms.qualifies(family, head) }
-      } by {
-        prove comes_to(family, terms, can_take, parent)
-      }
-
       descent.branch_is_qualified(family, terms, head, person)
     }
   }
 
   routes_start_at_founder(family, terms, can_take, routes)
-  descent.branch_unfolds(family, terms, terms.founder)
   prove if routes.is_empty() { heads_tried_branch(family, terms, routes, terms.founder) }
   prove if not routes.is_empty() { routes.has(terms.founder) }
 }
@@ -549,16 +518,6 @@ pub proof fn child_is_behind(
     descent.branch_has_children(family, terms, head, parent, child)
   }
 
-  prove is_on_the_way(routes, parent)
-  prove not routes.has(child)
-
   descent.branch_unfolds(family, terms, child)
   prove not heads_tried_branch(family, terms, routes, child)
-  prove not is_tried(family, terms, routes, parent, child)
-  spec chosen = routes[parent][0]
-  prove is_step(family, terms, can_take, parent, routes[parent])
-  prove routes[parent].has(chosen)
-  prove comes_to(family, terms, can_take, parent)
-    and goes_on(family, terms, can_take, parent, chosen)
-  prove comes_to(family, terms, can_take, chosen)
 }

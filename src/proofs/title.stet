@@ -77,14 +77,6 @@ pub proof fn awaits_change(
   if title.holder is some(holder) {
     terms.stays_qualified(title.terms, earlier, later, holder)
   } else if not parents.any(parent => title.known_ahead.has(parent)) {
-    prove every parent in title.known_ahead {
-      every child: PersonId {
-        title.terms.passes(later, parent, child) == title.terms.passes(earlier, parent, child)
-      }
-    } by {
-      prove later.link(parent, child) == earlier.link(parent, child)
-    }
-
     routes.heirs_stay_sure(earlier, later, title.terms, title.known_ahead)
   }
 }
