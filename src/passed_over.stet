@@ -3,6 +3,8 @@
 // Follow the title down from its founder to the holder, or to each co-heir. The nearer relatives
 // are everyone on the way, and the whole branch of any sibling of theirs who is older, has a higher
 // priority or would have shared. If the title is extinct, they're all of the founder's descendants.
+part proofs/passed_over
+
 import time { Date }
 import ./family { Family, PersonId }
 import ./routes { Routes }
@@ -40,12 +42,6 @@ spec fn is_true_of(family: Family, title: Title, person: PersonId, reason: Reaso
 
 spec fn is_woman(family: Family, person: PersonId) -> Bool {
   person < family.people.size and family.people[person].sex == :female
-}
-
-// The reason is true of the person, and is about their descent, so it's true of their children too.
-spec fn is_obstacle(family: Family, title: Title, person: PersonId, reason: Reason) -> Bool {
-  reason is :woman(_) | :sons_come_first(_) | :adopted(_)
-    and is_true_of(family, title, person, reason)
 }
 
 // Returns each nearer relative once, branch by branch and eldest first.
@@ -111,20 +107,6 @@ pub fn explain(family: Family, title: Title) -> List<PassedOver> {
   }
 
   relatives
-}
-
-spec fn can_wait(
-  family: Family,
-  title: Title,
-  takers: Set<PersonId>,
-  ahead: Set<PersonId>,
-  person: PersonId,
-  found_with: Reason?,
-) -> Bool {
-  family.is_in_branch(person, title.terms.founder)
-    and (takers.has(person)
-      or ahead.has(person)
-      or found_with is some(reason) and is_obstacle(family, title, person, reason))
 }
 
 // Returns the children to account for, by age. Off the routes, that's all of them.

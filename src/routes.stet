@@ -1,6 +1,6 @@
 // The routes by which a title comes down from its founder. There's one, unless it divides among
 // daughters.
-part proofs/routes
+part proofs/ahead, proofs/routes
 
 import ./descent
 import ./family { Family, PersonId }
@@ -223,66 +223,6 @@ pub fn ends_at(routes: Routes, person: PersonId) -> Bool {
   routes.get(person) is some(next) and next.is_empty()
 }
 
-spec fn is_on_the_way(routes: Routes, person: PersonId) -> Bool {
-  routes.get(person) is some(next) and not next.is_empty()
-}
-
-// A route goes through the parent, and this child's branch would have come first or had a share.
-spec fn is_tried(
-  family: Family,
-  terms: Terms,
-  routes: Routes,
-  parent: PersonId,
-  child: PersonId,
-) -> Bool {
-  next = routes.get(parent) else return false
-  chosen = next.first() else return false
-  terms.passes(family, parent, child)
-    and if terms.is_sharer(family, chosen) {
-      not routes.has(child)
-    } else {
-      terms.outranks(family, child, chosen)
-    }
-}
-
-spec fn heads_tried_branch(family: Family, terms: Terms, routes: Routes, head: PersonId) -> Bool {
-  routes.is_empty() and head == terms.founder
-    or any parent: PersonId { is_tried(family, terms, routes, parent, head) }
-}
-
-spec fn is_in_tried_branch(family: Family, terms: Terms, routes: Routes, person: PersonId) -> Bool {
-  any head: PersonId {
-    heads_tried_branch(family, terms, routes, head)
-      and descent.whole_branch(family, terms, head).has(person)
-  }
-}
-
-pub spec fn is_all_ahead(
-  family: Family,
-  terms: Terms,
-  routes: Routes,
-  ahead: Set<PersonId>,
-) -> Bool {
-  every id: PersonId {
-    ahead.has(id) == (is_on_the_way(routes, id) or is_in_tried_branch(family, terms, routes, id))
-  }
-}
-
-// The title would fall to the person even if everyone who isn't `ahead` could take it.
-pub spec fn is_sure_heir(
-  family: Family,
-  terms: Terms,
-  ahead: Set<PersonId>,
-  person: PersonId,
-) -> Bool {
-  falls_to(family, terms, id => not ahead.has(id), person)
-}
-
-// Everyone who is qualified is `ahead`.
-pub spec fn is_all_within(family: Family, terms: Terms, ahead: Set<PersonId>) -> Bool {
-  not leads_to_taker(family, terms, id => not ahead.has(id), terms.founder)
-}
-
 // Returns those who would have come before the routes' heirs, or shared with them: everyone on the
 // way, and the branches that were tried and had nobody to take the title.
 pub fn ranked_ahead(family: Family, terms: Terms, routes: Routes) -> Set<PersonId> {
@@ -376,112 +316,4 @@ pub proof fn falls_to_first(family: Family, terms: Terms, can_take: CanTake) {
   if first is not none {
     first_taker_is_reached(family, terms, can_take, terms.founder)
   }
-}
-
-// Nobody ahead can take the title. And it would come down the same routes even if everyone else
-// could, so only those who are ahead can stand in an heir's way.
-pub proof fn only_those_ahead_matter(
-  family: Family,
-  terms: Terms,
-  can_take: CanTake,
-  routes: Routes,
-  ahead: Set<PersonId>,
-) {
-  require every id: PersonId {
-    if can_take(id) { id < family.people.size }
-  }
-
-  require terms.founder < family.people.size
-  require are_routes(family, terms, can_take, routes), is_all_ahead(family, terms, routes, ahead)
-  claim every id in ahead { id < family.people.size and not can_take(id) }
-  claim every id: PersonId {
-    if falls_to(family, terms, can_take, id) { is_sure_heir(family, terms, ahead, id) }
-  }
-
-  claim leads_to_taker(family, terms, can_take, terms.founder)
-    or is_all_within(family, terms, ahead)
-
-  prove every id in ahead { id < family.people.size and not can_take(id) } by {
-    ahead_cannot_take(family, terms, can_take, routes, id)
-  }
-
-  prove every head: PersonId {
-    if heads_tried_branch(family, terms, routes, head) {
-      not leads_to_taker(family, terms, id => not ahead.has(id), head)
-    }
-  } by {
-    taker_in_branch(family, terms, id => not ahead.has(id), head)
-  }
-
-  prove every parent: PersonId {
-    every child: PersonId {
-      every sibling: PersonId {
-        if comes_to(family, terms, can_take, parent)
-            and goes_on(family, terms, can_take, parent, child)
-            and terms.passes(family, parent, sibling)
-            and terms.outranks(family, sibling, child) {
-          heads_tried_branch(family, terms, routes, sibling)
-        }
-      }
-    }
-  } by {
-    outranker_is_tried(family, terms, can_take, routes, parent, child, sibling)
-  }
-
-  prove every id: PersonId {
-    if comes_to(family, terms, can_take, id) and not can_take(id) { ahead.has(id) }
-  }
-
-  prove every person: PersonId {
-    if comes_to(family, terms, can_take, person) {
-      comes_to(family, terms, id => not ahead.has(id), person)
-    }
-  } by {
-    with_more_takers(family, terms, can_take, id => not ahead.has(id), person)
-  }
-
-  routes_start_at_founder(family, terms, can_take, routes)
-}
-
-// The family has grown, but nobody who is ahead has gained a child that the title could pass to.
-pub proof fn heirs_stay_sure(earlier: Family, later: Family, terms: Terms, ahead: Set<PersonId>) {
-  require later.keeps_descents_of(earlier), terms.founder < earlier.people.size
-  require every parent in ahead {
-    every child: PersonId {
-      terms.passes(later, parent, child) == terms.passes(earlier, parent, child)
-    }
-  }
-
-  claim every id: PersonId {
-    if is_sure_heir(earlier, terms, ahead, id) { is_sure_heir(later, terms, ahead, id) }
-  } by {
-    routes_stay(earlier, later, terms, other => not ahead.has(other), id)
-  }
-
-  claim is_all_within(later, terms, ahead) == is_all_within(earlier, terms, ahead)
-
-  takers_stay(earlier, later, terms, id => not ahead.has(id), terms.founder)
-}
-
-// So long as nobody who is ahead can take the title, it falls to each sure heir who can.
-pub proof fn sure_heirs_inherit(
-  family: Family,
-  terms: Terms,
-  can_take: CanTake,
-  ahead: Set<PersonId>,
-) {
-  require every id in ahead { not can_take(id) }
-  claim every person: PersonId {
-    if is_sure_heir(family, terms, ahead, person) and can_take(person) {
-      falls_to(family, terms, can_take, person)
-    }
-  } by {
-    with_fewer_takers(family, terms, can_take, id => not ahead.has(id), person)
-  }
-
-  claim if is_all_within(family, terms, ahead) {
-    not leads_to_taker(family, terms, can_take, terms.founder)
-  }
-
-  leads_to_more(family, terms, can_take, id => not ahead.has(id), terms.founder)
 }

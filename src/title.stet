@@ -349,28 +349,3 @@ fn Title.fill_vacancy(edit self, family: Family, date: Date) {
 pub fn Title.latest_passing(self) -> read Passing {
   @history.last() else panic("a title's history begins with its creation")
 }
-
-pub proof fn settled_is_right(title: Title, family: Family) {
-  require title.is_settled(family)
-  claim title.is_rightly_held(family) and title.is_rightly_vacant(family)
-  claim title.has_current_history(family)
-
-  if title.holder is none {
-    routes.sure_heirs_inherit(
-      family,
-      title.terms,
-      id => title.is_free(family, id),
-      title.known_ahead,
-    )
-    routes.falls_to_first(family, title.terms, id => title.is_free(family, id))
-    if title.known_co_heirs.size >= 2 {
-      spec (one, other) = (title.known_co_heirs.keys()[0], title.known_co_heirs.keys()[1])
-      prove one != other and title.known_co_heirs.has(one) and title.known_co_heirs.has(other)
-      prove title.falls_to(family, one) and title.falls_to(family, other)
-    } else {
-      prove every person: PersonId { not title.is_open_to(family, person) } by {
-        descent.founders_branch(family, title.terms, person)
-      }
-    }
-  }
-}

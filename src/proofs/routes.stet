@@ -306,218 +306,3 @@ proof fn routes_start_at_founder(family: Family, terms: Terms, can_take: CanTake
     comes_through_founder(family, terms, can_take, first)
   }
 }
-
-proof fn tried_has_no_taker(
-  family: Family,
-  terms: Terms,
-  can_take: CanTake,
-  routes: Routes,
-  parent: PersonId,
-  child: PersonId,
-) {
-  require are_routes(family, terms, can_take, routes),
-    is_tried(family, terms, routes, parent, child)
-  claim not leads_to_taker(family, terms, can_take, child)
-}
-
-proof fn ahead_cannot_take(
-  family: Family,
-  terms: Terms,
-  can_take: CanTake,
-  routes: Routes,
-  person: PersonId,
-) {
-  require are_routes(family, terms, can_take, routes), terms.founder < family.people.size
-  require is_on_the_way(routes, person) or is_in_tried_branch(family, terms, routes, person)
-  claim person < family.people.size and not can_take(person)
-
-  prove every head: PersonId {
-    if heads_tried_branch(family, terms, routes, head)
-        and descent.whole_branch(family, terms, head).has(person) {
-      person < family.people.size and not can_take(person)
-    }
-  } by {
-    prove every parent: PersonId {
-      if is_tried(family, terms, routes, parent, head) {
-        terms.qualifies(family, head) and not leads_to_taker(family, terms, can_take, head)
-      }
-    } by {
-      tried_has_no_taker(family, terms, can_take, routes, parent, head)
-    }
-
-    descent.branch_is_qualified(family, terms, head, person)
-    taker_in_branch(family, terms, can_take, head)
-  }
-}
-
-proof fn outranker_is_tried(
-  family: Family,
-  terms: Terms,
-  can_take: CanTake,
-  routes: Routes,
-  parent: PersonId,
-  child: PersonId,
-  sibling: PersonId,
-) {
-  require are_routes(family, terms, can_take, routes)
-  require comes_to(family, terms, can_take, parent), goes_on(family, terms, can_take, parent, child)
-  require terms.passes(family, parent, sibling), terms.outranks(family, sibling, child)
-  claim is_tried(family, terms, routes, parent, sibling)
-}
-
-// More people can take the title, but none of them is on a route or in a branch that outranks one.
-proof fn with_more_takers(
-  family: Family,
-  terms: Terms,
-  fewer: CanTake,
-  more: CanTake,
-  person: PersonId,
-) {
-  require every id in 0..family.people.size {
-    if fewer(id) { more(id) }
-  }
-
-  require every parent: PersonId {
-    every child: PersonId {
-      if comes_to(family, terms, fewer, parent) and goes_on(family, terms, fewer, parent, child) {
-        not more(parent) and every sibling: PersonId {
-          if terms.passes(family, parent, sibling) and terms.outranks(family, sibling, child) {
-            not leads_to_taker(family, terms, more, sibling)
-          }
-        }
-      }
-    }
-  }
-
-  claim if comes_to(family, terms, fewer, person) { comes_to(family, terms, more, person) }
-  decreases person
-
-  leads_to_more(family, terms, fewer, more, person)
-  prove every parent in 0..person {
-    if comes_to(family, terms, fewer, parent) and goes_on(family, terms, fewer, parent, person) {
-      comes_to(family, terms, more, parent) and goes_on(family, terms, more, parent, person)
-    }
-  } by {
-    with_more_takers(family, terms, fewer, more, parent)
-  }
-}
-
-// Anyone who has gained a child since `earlier` would take the title ahead of that child.
-spec fn grows_behind_takers(
-  earlier: Family,
-  later: Family,
-  terms: Terms,
-  can_take: CanTake,
-) -> Bool {
-  later.keeps_descents_of(earlier) and every parent in 0..earlier.people.size {
-    can_take(parent) or every child: PersonId {
-      terms.passes(later, parent, child) == terms.passes(earlier, parent, child)
-    }
-  }
-}
-
-proof fn takers_stay(
-  earlier: Family,
-  later: Family,
-  terms: Terms,
-  can_take: CanTake,
-  person: PersonId,
-) {
-  require grows_behind_takers(earlier, later, terms, can_take), person < earlier.people.size
-  claim leads_to_taker(later, terms, can_take, person)
-    == leads_to_taker(earlier, terms, can_take, person)
-  decreases max(earlier.people.size - person, 0)
-
-  prove every child in person + 1..earlier.people.size {
-    leads_to_taker(later, terms, can_take, child) == leads_to_taker(earlier, terms, can_take, child)
-  } by {
-    takers_stay(earlier, later, terms, can_take, child)
-  }
-}
-
-proof fn routes_stay(
-  earlier: Family,
-  later: Family,
-  terms: Terms,
-  can_take: CanTake,
-  person: PersonId,
-) {
-  require grows_behind_takers(earlier, later, terms, can_take),
-    comes_to(earlier, terms, can_take, person)
-  claim comes_to(later, terms, can_take, person)
-  decreases person
-
-  prove every id in 0..earlier.people.size {
-    leads_to_taker(later, terms, can_take, id) == leads_to_taker(earlier, terms, can_take, id)
-  } by {
-    takers_stay(earlier, later, terms, can_take, id)
-  }
-
-  prove every parent in 0..person {
-    if comes_to(earlier, terms, can_take, parent)
-        and goes_on(earlier, terms, can_take, parent, person) {
-      comes_to(later, terms, can_take, parent) and goes_on(later, terms, can_take, parent, person)
-    }
-  } by {
-    routes_stay(earlier, later, terms, can_take, parent)
-  }
-}
-
-// Those who are ahead are qualified, and include the founder unless the founder can take the title.
-pub proof fn ahead_are_qualified(
-  family: Family,
-  terms: Terms,
-  can_take: CanTake,
-  routes: Routes,
-  ahead: Set<PersonId>,
-) {
-  require are_routes(family, terms, can_take, routes), is_all_ahead(family, terms, routes, ahead)
-  claim can_take(terms.founder) or ahead.has(terms.founder)
-  claim every person in ahead { terms.qualifies(family, person) } by {
-    prove every head: PersonId {
-      if heads_tried_branch(family, terms, routes, head)
-          and descent.whole_branch(family, terms, head).has(person) {
-        terms.qualifies(family, person)
-      }
-    } by {
-      descent.branch_is_qualified(family, terms, head, person)
-    }
-  }
-
-  routes_start_at_founder(family, terms, can_take, routes)
-  prove if routes.is_empty() { heads_tried_branch(family, terms, routes, terms.founder) }
-  prove if not routes.is_empty() { routes.has(terms.founder) }
-}
-
-// If a parent is ahead and a child isn't, then the title went on to a sibling who comes first.
-pub proof fn child_is_behind(
-  family: Family,
-  terms: Terms,
-  can_take: CanTake,
-  routes: Routes,
-  ahead: Set<PersonId>,
-  parent: PersonId,
-  child: PersonId,
-) {
-  require are_routes(family, terms, can_take, routes), is_all_ahead(family, terms, routes, ahead)
-  require ahead.has(parent),
-    terms.passes(family, parent, child),
-    not ahead.has(child),
-    not can_take(child)
-  claim routes.get(parent) is some(next)
-    and next.first() is some(chosen)
-    and not terms.is_sharer(family, chosen)
-    and terms.outranks(family, chosen, child)
-
-  prove every head: PersonId {
-    if heads_tried_branch(family, terms, routes, head)
-        and descent.whole_branch(family, terms, head).has(parent) {
-      ahead.has(child)
-    }
-  } by {
-    descent.branch_has_children(family, terms, head, parent, child)
-  }
-
-  descent.branch_unfolds(family, terms, child)
-  prove not heads_tried_branch(family, terms, routes, child)
-}

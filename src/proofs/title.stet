@@ -80,3 +80,29 @@ pub proof fn awaits_change(
     routes.heirs_stay_sure(earlier, later, title.terms, title.known_ahead)
   }
 }
+
+// What a title remembers is enough to show that it's rightly held or rightly vacant.
+pub proof fn settled_is_right(title: Title, family: Family) {
+  require title.is_settled(family)
+  claim title.is_rightly_held(family) and title.is_rightly_vacant(family)
+  claim title.has_current_history(family)
+
+  if title.holder is none {
+    routes.sure_heirs_inherit(
+      family,
+      title.terms,
+      id => title.is_free(family, id),
+      title.known_ahead,
+    )
+    routes.falls_to_first(family, title.terms, id => title.is_free(family, id))
+    if title.known_co_heirs.size >= 2 {
+      spec (one, other) = (title.known_co_heirs.keys()[0], title.known_co_heirs.keys()[1])
+      prove one != other and title.known_co_heirs.has(one) and title.known_co_heirs.has(other)
+      prove title.falls_to(family, one) and title.falls_to(family, other)
+    } else {
+      prove every person: PersonId { not title.is_open_to(family, person) } by {
+        descent.founders_branch(family, title.terms, person)
+      }
+    }
+  }
+}
