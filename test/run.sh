@@ -27,6 +27,12 @@ END
 expect_exit 0 "$PROGRAM" roll
 expect_text out 'Held by Anne since 1750-01-01'
 
+# Every write to /dev/full fails, as on a full disk.
+if [ -c /dev/full ]; then
+  expect_exit 3 sh -c '"$PROGRAM" roll > /dev/full'
+  expect_text err 'the output is incomplete'
+fi
+
 echo '1760-01-01 death Henry' >> roll
 expect_exit 1 "$PROGRAM" roll
 expect_text err 'line 5: Henry is dead by then'
