@@ -19,8 +19,8 @@ SPEC.md is silent on these, and each can change who holds a title. This is what 
 2. An elder branch is exhausted before a younger one of equal priority is considered.
 3. Nobody appears twice in a line, even when descended from the founder twice.
 4. Nobody who could inherit is left out of a line, and nobody who couldn't is in it.
-5. A vacant title goes to the first in line. It's suspended only among equal heirs, and extinct only
-   when there are no heirs.
+5. A vacant title goes to the first in line, unless it falls among equal heirs. It's suspended just
+   while it has several of those, and extinct just while it has no heirs.
 6. Nobody loses a title except by dying or renouncing it.
 7. Every nearer relative who was passed over is given a true reason.
 
@@ -38,6 +38,7 @@ SPEC.md is silent on these, and each can change who holds a title. This is what 
 - A history shows a suspension once, with the co-heirs that it began with.
 - A child may be born any time after the father's death, but not after the day of the mother's.
 - An adopter has to be older than the child, and not already their parent. Both have to be alive.
+- A roll names at most two parents in an event. A caller of the library may name any number.
 - Legitimacy isn't recorded. To keep a child out of a parent's line, leave that parent off the birth.
 - Anyone alive may renounce a title that exists, once, even if they aren't in its line.
 - Names of people and titles match regardless of case. They can't hold control characters.

@@ -73,23 +73,43 @@ fn print_titles(text: Str) {
 A Title also has `status`, `history`, `heirs` and `shares`, and `report.describe` writes it up.
 
 ## What's proved
-These hold for every family that a Register has recorded.
+These hold after any events that a Register has been given. They're about calls that return, and
+don't rule out a panic.
+- An event that's accepted is recorded as given, against the people and the title that it names. A
+  birth or an adoption makes just the links that it names, and of its own kind. An event that's
+  refused changes nothing.
 - A title has at most one holder, who is alive, is qualified under its terms and hasn't renounced it.
 - A line has exactly the living, qualified people who haven't renounced, apart from the holder.
 - Nobody is in a line twice. A line goes through each branch in full before the next, with children
   in the rule's order, and has each person at the first of their places.
-- A holder keeps the title until they die or renounce it. Whoever gains an existing title was first
-  in line. Except under `daughters-share`, the first in line gets it as soon as the holder is gone.
-- A title's status is extinct exactly when nobody holds it and nobody could. Every co-heir of a
-  suspended title is alive, is qualified and hasn't renounced it.
-- An event that's refused changes nothing.
+- A title's heirs are exactly those that it would fall to. It comes down from the founder, stops at
+  anyone who can take it, and enters a child's branch only if every branch that outranks it is
+  exhausted. Sisters who share don't outrank each other, and no other rule gives more than one heir.
+- A holder keeps the title until they die or renounce it. Otherwise, after every event, it's held by
+  its heir if it has just one, suspended among them if it has several, and extinct if it has none.
+  Whoever gains an existing title was first in line.
+- A history gains an entry, under the event's date, just when a title gets a new holder, becomes
+  suspended or becomes extinct. The entry names the holder or that moment's co-heirs, and earlier
+  entries never change.
+- Whoever is listed as passed over is the founder or a descendant, isn't the holder or a co-heir, and
+  is listed once. The facts in their reason are true: the date of a death or a renunciation, or that
+  they are, or descend from, a woman or an adopted child whom the terms bar or put later. Someone who
+  is said to have come later is alive, is qualified and hasn't renounced.
+
+The proofs begin at `Register.apply`, and end at the values that the library returns. They take
+people's ages from the order in which their births were recorded, and trust `unicode.name_key` to say
+which names are the same.
 
 ## What's only tested
-- Which people are co-heirs, their shares, when a suspension begins and ends, when an extinct title
-  revives, and who was passed over and why. These are compared with a slow, independent model after
-  every event of random families (src/model.tests).
-- Reading a roll, putting its events in order, recording each against the right people, refusing
-  impossible ones, a title's history, and the printed report.
+These are compared with a slow, independent model, on random families (src/model.tests).
+- Which events are refused, and why. The proofs would allow a register that refused them all.
+- The size of each co-heir's share.
+- That the passed-over list has every nearer relative and no others, that each reason is the one that
+  keeps them out, and that someone who is said to have come later did.
+- Reading a well-formed roll, putting its events in order, and stopping at the end of an earlier day.
+
+Examples test the mistakes in a roll, control characters in names, the order of the passed-over list,
+the printed report, and the command's options and exit codes. No rule is left to a check at run time.
 
 A roll of 10,000 people and 100 titles takes about a second, and one of 100,000 about 15 seconds.
 Each vacancy searches all of the founder's descendants, so the time grows with both.
