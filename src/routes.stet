@@ -125,12 +125,9 @@ pub fn follow(family: Family, terms: Terms, can_take: CanTake) -> Routes {
         is_reached[person]
       }
     } by {
-      prove by_age.has(parent)
-      prove routes.has(parent)
       prove routes[parent].has(person)
     }
 
-    prove is_reached[person] == comes_to(family, terms, can_take, person)
     if not is_reached[person] { continue }
 
     next = next_on_route(family, terms, can_take, has_taker, person)

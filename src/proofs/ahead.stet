@@ -347,7 +347,6 @@ pub proof fn ahead_are_qualified(
   }
 
   routes_start_at_founder(family, terms, can_take, routes)
-  prove if routes.is_empty() { heads_tried_branch(family, terms, routes, terms.founder) }
   prove if not routes.is_empty() { routes.has(terms.founder) }
 }
 
@@ -380,6 +379,5 @@ pub proof fn child_is_behind(
     descent.branch_has_children(family, terms, head, parent, child)
   }
 
-  descent.branch_unfolds(family, terms, child)
   prove not heads_tried_branch(family, terms, routes, child)
 }

@@ -126,11 +126,6 @@ proof fn first_of_branches(family: Family, terms: Terms, can_take: CanTake, head
     prove descent.whole_branches(family, terms, heads)
       == descent.whole_branch(family, terms, heads[0])
         + descent.whole_branches(family, terms, heads[1..])
-    first_of_joined(
-      descent.whole_branch(family, terms, heads[0]),
-      descent.whole_branches(family, terms, heads[1..]),
-      can_take,
-    )
   }
 }
 
@@ -155,7 +150,6 @@ proof fn first_taker_unfolds(family: Family, terms: Terms, can_take: CanTake, he
     (first_taker(family, terms, can_take, child) is not none)
       == leads_to_taker(family, terms, can_take, child)
   } by {
-    prove terms.passes(family, head, child)
     first_taker_unfolds(family, terms, can_take, child)
   }
 
@@ -179,7 +173,6 @@ proof fn first_taker_is_reached(family: Family, terms: Terms, can_take: CanTake,
   if not can_take(head) {
     step_from(family, terms, can_take, head)
     spec child = leading_children(family, terms, can_take, head)[0]
-    prove goes_on(family, terms, can_take, head, child)
     first_taker_is_reached(family, terms, can_take, child)
   }
 }
