@@ -132,6 +132,49 @@ test "each reason is put in words" with scenarios {
   with_tool(() => { expect run_command("", input: earldom) == printed(expected) })
 }
 
+test "an heir whose nearer descent is barred isn't told that he can't inherit" with scenarios {
+  earldom = """
+    1700-01-01 birth Henry male
+    1720-01-01 creation Ash for Henry males-only
+    1721-01-01 birth Anne female to Henry
+    1722-01-01 birth Al male to Henry
+    1723-01-01 birth Ben male to Henry
+    1724-01-01 birth Carl male to Henry
+    1745-01-01 birth Ward male to Ben
+    1746-01-01 adoption Ward by Al
+    1747-01-01 birth Dan male to Anne
+    1749-01-01 death Al
+    1750-01-01 death Henry
+    1752-01-01 birth Fred male to Carl
+    1770-01-01 birth Will male to Ward
+    1770-01-01 birth Gail female to Dan
+    1790-01-01 birth Twice male to Fred and Gail
+    """
+  expected = """
+    Ash (males-only)
+      Held by Ben since 1750-01-01
+      History:
+        1720-01-01 Henry
+        1750-01-01 Ben
+      Line of succession:
+        1. Ward
+        2. Will
+        3. Carl
+        4. Fred
+        5. Twice
+      Passed over:
+        Henry: died on 1750-01-01
+        Anne: a woman, and only men inherit
+        Dan: claims through Anne, a woman, and only men inherit
+        Gail: a woman, and only men inherit
+        Twice: ranks lower, since a nearer descent through Gail, a woman, doesn't count
+        Al: died on 1749-01-01
+        Ward: ranks lower, since a nearer descent by the adoption of Ward doesn't count
+        Will: ranks lower, since a nearer descent by the adoption of Ward doesn't count
+    """
+  with_tool(() => { expect run_command("", input: earldom) == printed(expected) })
+}
+
 test "a bad roll exits with 1, and a bad request with 2" with scenarios {
   with_tool(() => {
     expect run_command("", input: "1800-01-01 death Tom")
