@@ -180,6 +180,12 @@ fn Model.is_true(self, dignity: Dignity, relative: PassedOver) -> Bool {
   is_shut_out = @lawful_chains(dignity)
     .all(chain => end(chain) != person or winners.any(winner => @beats(dignity, winner, chain)))
 
+  // A bar is only the reason if no lawful descent gets around it.
+  qualified = @lawful_chains(dignity).map(end)
+  if relative.reason is :woman(at) | :adopted(at) and (qualified.has(person) or qualified.has(at)) {
+    return false
+  }
+
   match relative.reason {
     :died(date) => not is_shut_out and @died.get(person) == date
     :renounced(date) => not is_shut_out and dignity.renounced.get(person) == date

@@ -47,6 +47,14 @@ spec fn is_woman(family: Family, person: PersonId) -> Bool {
 // Returns each nearer relative once, branch by branch and eldest first.
 pub fn explain(family: Family, title: Title) -> List<PassedOver> {
   claim every relative in result { is_true_of(family, title, relative.person, relative.reason) }
+
+  // Nobody whom the terms qualify is told that they can't inherit.
+  claim every relative in result {
+    if relative.reason is :woman(_) | :adopted(_) {
+      not title.terms.qualifies(family, relative.person)
+    }
+  }
+
   claim every relative in result {
     family.is_in_branch(relative.person, title.terms.founder)
       and not title.is_taken_by(family, relative.person)
