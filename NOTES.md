@@ -22,7 +22,8 @@ SPEC.md is silent on these, and each can change who holds a title. This is what 
 5. A vacant title goes to the first in line, unless it falls among equal heirs. It's suspended just
    while it has several of those, and extinct just while it has no heirs.
 6. Nobody loses a title except by dying or renouncing it.
-7. Every nearer relative who was passed over is given a true reason.
+7. Every nearer relative who was passed over is given a true reason. Nobody who is qualified is told
+   that they can't inherit.
 
 ## Other rules
 - The founder is qualified whatever the rule, and has to be alive at the creation. Children born
@@ -35,6 +36,8 @@ SPEC.md is silent on these, and each can change who holds a title. This is what 
 - A nearer relative is anyone on the way from the founder to the holder or a co-heir, or in the
   branch of a sibling of one of these who is older, has a higher priority or would have shared. For
   an extinct title, it's every descendant. The reasons are as of the report's date.
+- Someone whose nearer descent is barred, and who is qualified by a later one, keeps that later place
+  in the line. They're also listed as passed over, as ranking lower.
 - A history shows a suspension once, with the co-heirs that it began with.
 - A child may be born any time after the father's death, but not after the day of the mother's.
 - An adopter has to be older than the child, and not already their parent. Both have to be alive.

@@ -69,6 +69,15 @@ pub fn branches(family: Family, terms: Terms, heads: [PersonId]) -> List<PersonI
   order
 }
 
+// Returns everyone whom the terms qualify, living or dead.
+pub fn qualified(family: Family, terms: Terms) -> List<PersonId> {
+  claim every person: PersonId { result.has(person) == terms.qualifies(family, person) } by {
+    founders_branch(family, terms, person)
+  }
+
+  branches(family, terms, [terms.founder])
+}
+
 // The founder's branch has everyone who is qualified, and nobody else.
 pub proof fn founders_branch(family: Family, terms: Terms, person: PersonId) {
   claim whole_branch(family, terms, terms.founder).has(person) == terms.qualifies(family, person)

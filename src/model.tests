@@ -4,7 +4,7 @@
 import random
 import time { Date }
 import ./family { Sex }
-import ./passed_over { PassedOver }
+import ./passed_over { Bar, PassedOver }
 import ./register { Event, Grant, Occurrence, Register }
 import ./roll
 import ./terms { Rule }
@@ -180,24 +180,32 @@ fn Model.is_true(self, dignity: Dignity, relative: PassedOver) -> Bool {
   is_shut_out = @lawful_chains(dignity)
     .all(chain => end(chain) != person or winners.any(winner => @beats(dignity, winner, chain)))
 
-  // A bar is only the reason if no lawful descent gets around it.
-  qualified = @lawful_chains(dignity).map(end)
-  if relative.reason is :woman(at) | :adopted(at) and (qualified.has(person) or qualified.has(at)) {
-    return false
-  }
-
   match relative.reason {
     :died(date) => not is_shut_out and @died.get(person) == date
     :renounced(date) => not is_shut_out and dignity.renounced.get(person) == date
     :came_later => not is_shut_out and dignity.has_grown and @line(dignity).has(person)
-    :woman(at) =>
-      is_shut_out and @descends(person, at) and not @is_male[at] and dignity.rule == :males_only
+    :barred(bar) => @has_bar(dignity, person, bar)
+      and not @is_qualified(dignity, person)
+      and bar is :woman(at) | :adopted(at)
+      and not @is_qualified(dignity, at)
+    :ranks_lower(bar) =>
+      is_shut_out and @has_bar(dignity, person, bar) and @is_qualified(dignity, person)
     :sons_come_first(at) => is_shut_out
+      and @is_qualified(dignity, person)
       and @descends(person, at)
       and not @is_male[at]
       and dignity.rule is :sons_first | :daughters_share
-    :adopted(at) => is_shut_out
-      and @descends(person, at)
+  }
+}
+
+fn Model.is_qualified(self, dignity: Dignity, person: Int) -> Bool {
+  @lawful_chains(dignity).any(chain => end(chain) == person)
+}
+
+fn Model.has_bar(self, dignity: Dignity, person: Int, bar: Bar) -> Bool {
+  match bar {
+    :woman(at) => @descends(person, at) and not @is_male[at] and dignity.rule == :males_only
+    :adopted(at) => @descends(person, at)
       and not dignity.admits_adopted
       and @links.any(link => link.child == at and link.is_adoption)
   }

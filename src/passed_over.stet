@@ -6,35 +6,47 @@
 part proofs/passed_over
 
 import time { Date }
+import ./descent
 import ./family { Family, PersonId }
 import ./routes { Routes }
 import ./terms { Terms }
 import ./title { Title }
 
-// The cases that hold an id name the person at whom the claim fails. That's either the relative or
-// an ancestor that they claim through.
+// Why the terms don't allow a descent. The id here, and in `sons_come_first`, is of the person at
+// whom the claim fails. That's either the relative or an ancestor that they claim through.
+pub type Bar = woman(PersonId) | adopted(PersonId)
+
 pub type Reason =
   | died(Date)
   | renounced(Date)
   | came_later  // A birth or an adoption put them ahead after the title had passed.
-  | woman(PersonId)
-  | adopted(PersonId)
+  | barred(Bar)
+  | ranks_lower(Bar)  // A nearer descent is barred, and another qualifies them but comes later.
   | sons_come_first(PersonId)
 
 pub data PassedOver { person: PersonId, reason: Reason }
 
 // What the reason says about the person is so.
 spec fn is_true_of(family: Family, title: Title, person: PersonId, reason: Reason) -> Bool {
-  rule = title.terms.rule
   match reason {
     :died(date) => person < family.people.size and family.people[person].died == date
     :renounced(date) => title.renunciations.get(person) == date
     :came_later => title.is_open_to(family, person)
-    :woman(at) => rule == :males_only and is_woman(family, at) and family.is_in_branch(person, at)
-    :sons_come_first(at) => rule is :sons_first | :daughters_share
+    :barred(bar) => is_in_descent(family, title.terms, person, bar)
+    :ranks_lower(bar) =>
+      is_in_descent(family, title.terms, person, bar) and title.terms.qualifies(family, person)
+    :sons_come_first(at) => title.terms.rule is :sons_first | :daughters_share
       and is_woman(family, at)
       and family.is_in_branch(person, at)
-    :adopted(at) => not title.terms.admits_adopted
+  }
+}
+
+// The terms have this bar, and the person is, or descends from, the one that it names.
+spec fn is_in_descent(family: Family, terms: Terms, person: PersonId, bar: Bar) -> Bool {
+  match bar {
+    :woman(at) =>
+      terms.rule == :males_only and is_woman(family, at) and family.is_in_branch(person, at)
+    :adopted(at) => not terms.admits_adopted
       and (any parent in 0..at { family.link(parent, at) == :by_adoption })
       and family.is_in_branch(person, at)
   }
@@ -50,9 +62,7 @@ pub fn explain(family: Family, title: Title) -> List<PassedOver> {
 
   // Nobody whom the terms qualify is told that they can't inherit.
   claim every relative in result {
-    if relative.reason is :woman(_) | :adopted(_) {
-      not title.terms.qualifies(family, relative.person)
-    }
+    if relative.reason is :barred(_) { not title.terms.qualifies(family, relative.person) }
   }
 
   claim every relative in result {
@@ -65,6 +75,7 @@ pub fn explain(family: Family, title: Title) -> List<PassedOver> {
   }
 
   terms = title.terms
+  qualified = Set.of(descent.qualified(family, terms))
   takers = Set.of(title.takers(family))
   to_takers = routes.follow(family, terms, person => takers.has(person))
   ahead = routes.ranked_ahead(family, terms, to_takers)
@@ -83,6 +94,7 @@ pub fn explain(family: Family, title: Title) -> List<PassedOver> {
         and not takers.has(relative.person)
         and family.is_in_branch(relative.person, terms.founder)
         and is_true_of(family, title, relative.person, relative.reason)
+        and if relative.reason is :barred(_) { not qualified.has(relative.person) }
     }
 
     invariant every later in 0..relatives.size {
@@ -93,11 +105,21 @@ pub fn explain(family: Family, title: Title) -> List<PassedOver> {
     if takers.has(person) or not seen.add(person) { continue }
 
     obstacle = if ahead.has(person) { none } else { found_with }
-    relatives.push(PassedOver { person, reason: obstacle else own_reason(family, title, person) })
+    reason: Reason = match obstacle {
+      none => own_reason(family, title, person)
+      some(:barred(bar)) if qualified.has(person) => :ranks_lower(bar)
+      some(other) => other
+    }
+
+    relatives.push(PassedOver { person, reason })
     for child in reverse nearer_children(family, terms, to_takers, person) {
       invariant every entry in waiting { can_wait(family, title, takers, ahead, entry.0, entry.1) }
 
-      reason = bar(family, terms, person, child) else (obstacle else :sons_come_first(child))
+      in_the_way: Reason = match find_bar(family, terms, person, child) {
+        some(bar) => :barred(bar)
+        none => obstacle else :sons_come_first(child)
+      }
+
       prove person < child and family.link(person, child) is not none
       prove family.is_in_branch(child, child) and family.is_in_branch(child, terms.founder)
       prove if ahead.has(person)
@@ -109,8 +131,8 @@ pub fn explain(family: Family, title: Title) -> List<PassedOver> {
         routes.child_is_behind(family, terms, id => takers.has(id), to_takers, ahead, person, child)
       }
 
-      prove can_wait(family, title, takers, ahead, child, reason)
-      waiting.push((child, reason))
+      prove can_wait(family, title, takers, ahead, child, in_the_way)
+      waiting.push((child, in_the_way))
     }
   }
 
@@ -136,7 +158,7 @@ fn nearer_children(
 }
 
 // Returns what keeps the title from ever passing from this parent to this child.
-fn bar(family: Family, terms: Terms, parent: PersonId, child: PersonId) -> Reason? {
+fn find_bar(family: Family, terms: Terms, parent: PersonId, child: PersonId) -> Bar? {
   if not terms.rule.admits(family.people[child].sex) { return :woman(child) }
   if not terms.admits_adopted and family.people[parent].adopted.has(child) {
     return :adopted(child)

@@ -20,6 +20,7 @@ fn brief(reason: Reason) -> Text {
   match reason {
     :died(_) => "died"
     :renounced(_) => "renounced"
+    :barred(bar) => "{bar}"
     else => "{reason}"
   }
 }

@@ -1,6 +1,6 @@
 // Writes up a title for a scribe to read.
 import ./family { Family, PersonId }
-import ./passed_over { PassedOver }
+import ./passed_over { Bar, PassedOver }
 import ./title { Status, Title }
 
 pub fn describe(family: Family, title: Title) -> Text {
@@ -68,9 +68,19 @@ fn reason_text(family: Family, relative: PassedOver) -> Text {
     :died(date) => "died on {date}"
     :renounced(date) => "renounced on {date}"
     :came_later => "came nearer by a birth or an adoption after the title had passed"
-    :woman(at) => "{claiming(family, relative, at)}a woman, and only men inherit"
-    :adopted(at) => "{claiming(family, relative, at)}an adopted child, and those don't inherit"
+    :barred(:woman(at)) => "{claiming(family, relative, at)}a woman, and only men inherit"
+    :barred(:adopted(at)) =>
+      "{claiming(family, relative, at)}an adopted child, and those don't inherit"
+    :ranks_lower(bar) =>
+      "ranks lower, since a nearer descent {barred_descent(family, bar)} doesn't count"
     :sons_come_first(at) => "{claiming(family, relative, at)}a daughter, and sons come first"
+  }
+}
+
+fn barred_descent(family: Family, bar: Bar) -> Text {
+  match bar {
+    :woman(at) => "through {family.people[at].name}, a woman,"
+    :adopted(at) => "by the adoption of {family.people[at].name}"
   }
 }
 

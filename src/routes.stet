@@ -152,12 +152,7 @@ pub fn follow(family: Family, terms: Terms, can_take: CanTake) -> Routes {
 fn qualified_by_age(family: Family, terms: Terms) -> List<PersonId> {
   claim lists_qualified_by_age(family, terms, result)
 
-  listed = descent.branches(family, terms, [terms.founder])
-  prove every person: PersonId { listed.has(person) == terms.qualifies(family, person) } by {
-    descent.founders_branch(family, terms, person)
-  }
-
-  listed.sorted()
+  descent.qualified(family, terms).sorted()
 }
 
 // Says of each qualified person whether they, or anyone in their branch, can take the title.

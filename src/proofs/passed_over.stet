@@ -3,8 +3,7 @@ part of passed_over
 
 // The reason is true of the person, and is about their descent, so it's true of their children too.
 spec fn is_obstacle(family: Family, title: Title, person: PersonId, reason: Reason) -> Bool {
-  reason is :woman(_) | :sons_come_first(_) | :adopted(_)
-    and is_true_of(family, title, person, reason)
+  reason is :barred(_) | :sons_come_first(_) and is_true_of(family, title, person, reason)
 }
 
 // The person descends from the founder, and has an obstacle unless they won't need one.
