@@ -57,6 +57,21 @@ test "someone with two descents is judged by the better one" {
   expect reasons("males-only", events) == "Henry died, Anne woman(1), Twice died, Ben died"
 }
 
+test "a daughter who held the title lost it by her own death or renunciation, and not to a son" {
+  (leaving, reason) = each(("death Anne", "died"), ("renunciation Anne of Ash", "renounced"))
+  events = [
+    "birth Dan male to Anne",
+    "death Ben",
+    "death Carl",
+    "death Henry",
+    "birth Late male to Henry",
+    leaving,
+  ]
+
+  expect reasons("sons-first", events)
+    == "Henry died, Anne {reason}, Dan sons_come_first(1), Ben died, Carl died"
+}
+
 test "co-heirs and those behind them aren't passed over, but a sister whose share lapsed is" {
   events = [
     "birth Dora female to Henry",
