@@ -177,8 +177,12 @@ fn Model.nearer_relatives(self, dignity: Dignity) -> List<Int> {
 fn Model.is_true(self, dignity: Dignity, relative: PassedOver) -> Bool {
   person = relative.person
   winners = @winners(dignity, dignity.takers)
-  is_shut_out = @lawful_chains(dignity)
-    .all(chain => end(chain) != person or winners.any(winner => @beats(dignity, winner, chain)))
+
+  // A holder is never displaced, so no descent can be what keeps out someone who has been one.
+  has_held = dignity.past_takers.any(((_, takers)) => takers == [person])
+  is_shut_out = not has_held
+    and @lawful_chains(dignity)
+      .all(chain => end(chain) != person or winners.any(winner => @beats(dignity, winner, chain)))
 
   match relative.reason {
     :died(date) => not is_shut_out and @died.get(person) == date

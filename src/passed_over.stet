@@ -52,6 +52,10 @@ spec fn is_in_descent(family: Family, terms: Terms, person: PersonId, bar: Bar) 
   }
 }
 
+spec fn has_held(title: Title, person: PersonId) -> Bool {
+  any passing in title.history { passing.status == :held(person) }
+}
+
 spec fn is_woman(family: Family, person: PersonId) -> Bool {
   person < family.people.size and family.people[person].sex == :female
 }
@@ -63,6 +67,13 @@ pub fn explain(family: Family, title: Title) -> List<PassedOver> {
   // Nobody whom the terms qualify is told that they can't inherit.
   claim every relative in result {
     if relative.reason is :barred(_) { not title.terms.qualifies(family, relative.person) }
+  }
+
+  // Nobody who has held the title is told that someone's better descent kept them from it.
+  claim every relative in result {
+    if relative.reason is :sons_come_first(_) | :ranks_lower(_) {
+      not has_held(title, relative.person)
+    }
   }
 
   claim every relative in result {
