@@ -36,6 +36,8 @@ SPEC.md is silent on these, and each can change who holds a title. This is what 
 - A nearer relative is anyone on the way from the founder to the holder or a co-heir, or in the
   branch of a sibling of one of these who is older, has a higher priority or would have shared. For
   an extinct title, it's every descendant. The reasons are as of the report's date.
+- A relative whose descent keeps them out is given that reason, even if they've died or renounced.
+  A past holder is always given their death or renunciation.
 - Someone whose nearer descent is barred, and who is qualified by a later one, keeps that later place
   in the line. They're also listed as passed over, as ranking lower.
 - A history shows a suspension once, with the co-heirs that it began with.

@@ -38,6 +38,7 @@ spec fn is_true_of(family: Family, title: Title, person: PersonId, reason: Reaso
     :sons_come_first(at) => title.terms.rule is :sons_first | :daughters_share
       and is_woman(family, at)
       and family.is_in_branch(person, at)
+      and title.terms.qualifies(family, person)
   }
 }
 
@@ -87,6 +88,7 @@ pub fn explain(family: Family, title: Title) -> List<PassedOver> {
 
   terms = title.terms
   qualified = Set.of(descent.qualified(family, terms))
+  holders = everyone_who_has_held(title)
   takers = Set.of(title.takers(family))
   to_takers = routes.follow(family, terms, person => takers.has(person))
   ahead = routes.ranked_ahead(family, terms, to_takers)
@@ -105,7 +107,11 @@ pub fn explain(family: Family, title: Title) -> List<PassedOver> {
         and not takers.has(relative.person)
         and family.is_in_branch(relative.person, terms.founder)
         and is_true_of(family, title, relative.person, relative.reason)
-        and if relative.reason is :barred(_) { not qualified.has(relative.person) }
+        and match relative.reason {
+          :barred(_) => not qualified.has(relative.person)
+          :sons_come_first(_) | :ranks_lower(_) => not holders.has(relative.person)
+          else => true
+        }
     }
 
     invariant every later in 0..relatives.size {
@@ -117,9 +123,10 @@ pub fn explain(family: Family, title: Title) -> List<PassedOver> {
 
     obstacle = if ahead.has(person) { none } else { found_with }
     reason: Reason = match obstacle {
-      none => own_reason(family, title, person)
-      some(:barred(bar)) if qualified.has(person) => :ranks_lower(bar)
-      some(other) => other
+      some(:barred(bar)) if not qualified.has(person) => :barred(bar)
+      some(:barred(bar)) if not holders.has(person) => :ranks_lower(bar)
+      some(:sons_come_first(at)) if not holders.has(person) => :sons_come_first(at)
+      else => own_reason(family, title, person)
     }
 
     relatives.push(PassedOver { person, reason })
@@ -150,6 +157,17 @@ pub fn explain(family: Family, title: Title) -> List<PassedOver> {
   relatives
 }
 
+fn everyone_who_has_held(title: Title) -> Set<PersonId> {
+  claim every person: PersonId { result.has(person) == has_held(title, person) }
+
+  var holders = Set<PersonId>()
+  for passing in title.history {
+    if passing.status is :held(holder) { holders.add(holder) }
+  }
+
+  holders
+}
+
 // Returns the children to account for, by age. Off the routes, that's all of them.
 fn nearer_children(
   family: Family,
@@ -178,7 +196,7 @@ fn find_bar(family: Family, terms: Terms, parent: PersonId, child: PersonId) -> 
   none
 }
 
-// The reason for someone whose descent is no obstacle.
+// The reason for someone whose descent is no obstacle, or who held the title in spite of it.
 fn own_reason(family: Family, title: Title, person: PersonId) -> Reason {
   if title.renunciations.get(person) is some(date) { return :renounced(date) }
   if family.people[person].died is some(date) { return :died(date) }
