@@ -41,6 +41,14 @@ test "a line that can't be read is told what to write" {
   expect complaint("1815-06-18 creation Ash for Tom salic").contains("eldest-first, sons-first")
 }
 
+test "a comment doesn't swallow the events after a line break that isn't LF or CR LF" {
+  reason = "a line that has a comment has to end with LF or CR LF"
+  expect complaint("# A roll\r1800-01-01 birth Mary female\r") == "line 1: {reason}"
+  expect complaint("\n1800-01-01 birth Mary female # heir\u{2028}1840-01-01 death Mary")
+    == "line 2: {reason}"
+  expect complaint("#\tA roll \u{200f}\r\r\n# The end\r") == "accepted"
+}
+
 test "a refused event is reported at its own line, wherever its date puts it" {
   text = """
     1850-01-01 birth Anne female to Mary
