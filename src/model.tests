@@ -398,6 +398,35 @@ test "a jumbled roll agrees with the model as of the end of any day" (seed: u64)
   }
 }
 
+// The rest of what Unicode counts as the end of a line.
+const odd_endings: List<Text> = ["\r", "\u{b}", "\u{c}", "\u{85}", "\u{2028}", "\u{2029}"]
+
+test "a roll is read in full or refused, whatever its comments and line endings" (seed: u64) {
+  set_time_limit(120s)
+  var rng = random.new(seed)
+  story = random_story(edit rng)
+  notes: List<Text> = ["", " ", " #", "\t# \"see #2", "\n", "\n# 1700-01-01 death p0"]
+  var lines = List<Text>(), endings = List<Text>()
+  for step in story {
+    lines.push(roll_line(step.event) + notes[rng.below(notes.size)])
+    endings.push(if rng.below(2) == 0 { "\n" } else { "\r\n" })
+  }
+
+  whole = roll.replay(story.map(step => roll_line(step.event)).join("\n"))
+  expect roll.replay(with_endings(lines, endings)) == whole
+
+  at = rng.below(lines.size)
+  for ending in odd_endings {
+    endings[at] = ending
+    state = roll.replay(with_endings(lines, endings)) catch _ { continue }
+    expect state == whole
+  }
+}
+
+fn with_endings(lines: [Text], endings: [Text]) -> Text {
+  List.filled_by(lines.size, at => lines[at] + endings[at]).join("")
+}
+
 // Makes up an event without asking whether it could happen. It may name a person or a title that
 // doesn't exist yet. Also returns every true objection to it, in the words of a refusal.
 fn Model.invent_blindly(self, edit rng: random.Rng, date: Date) -> (Occurrence, List<Text>) {
