@@ -1,5 +1,6 @@
 // Reads a roll: the text in which a scribe enters events, one to a line. README.md has the format.
 import time { Date }
+import unicode
 import ./family { Sex, is_printable }
 import ./register { Event, Grant, Occurrence, Register }
 import ./terms { Rule }
@@ -86,8 +87,15 @@ fn split_words(line: Str) -> List<Str> {
     rest = after.trim_start()
   }
 
+  // What follows such a break looks like a line of its own, and would be lost with the comment.
+  if unicode.trim(rest).chars.any(is_line_break) {
+    fail BadLine { reason: "a line that has a comment has to end with LF or CR LF" }
+  }
+
   words
 }
+
+fn is_line_break(c: Char) -> Bool { c is '\n'..='\r' | '\u{85}' | '\u{2028}' | '\u{2029}' }
 
 // Returns the first word, without its quotes, and the text after it.
 fn cut_word(text: Str) -> (Str, Str) {
