@@ -102,3 +102,15 @@ test "a name that could forge a line of a report is refused, even if it's not fr
   expect register.apply(in_year(1750, :creation(grant))) fails FamilyError.unprintable_name
   expect register == before
 }
+
+fn complaint(take occurrence: Occurrence) -> Text {
+  _ = replay(house(:sons_first) + [in_year(1750, occurrence)]) catch e { return e.reason }
+  "accepted"
+}
+
+test "a person or a title can't have a blank name" {
+  name = each("", " ", "\u{a0}", "\u{200b}")
+  expect complaint(:birth(name, :male, ["Henry"])) == "a name can't be blank"
+  expect complaint(:creation(Grant { title: name, founder: "Anne", rule: :sons_first }))
+    == "a name can't be blank"
+}

@@ -31,6 +31,7 @@ test complaint {
   "1815-06-18 renunciation Tom"   => "line 1: expected renunciation NAME of TITLE"
   `1815-06-18 death "Tom`         => "line 1: expected a closing quote"
   `1815-06-18 death " "`          => "line 1: expected a name between the quotes"
+  "1815-06-18 birth \u{a0} male"  => "line 1: a name can't be blank"
   "1815-06-18 death Tom\u{1b}[2J" => "line 1: there's a control character in a word"
 }
 
