@@ -15,6 +15,8 @@ pub type Person {
   pub readonly children: List<PersonId> = [],
   pub readonly adopted: List<PersonId> = [],  // Those of `children` that this person adopted.
 }
+  claim is_legible(@name)
+
   // The children are in order of age.
   claim every later in 0..@children.size {
     every earlier in 0..later { @children[earlier] <= @children[later] }
@@ -60,6 +62,11 @@ FamilyError is Shown {
 
 // Names are printed, and a control character in one could forge a line of a report.
 pub fn is_printable(name: Str) -> Bool { not name.chars.any(c => c.is_unsafe_to_print()) }
+
+// The name shows up in a report, and can't disturb the rest of it.
+pub spec fn is_legible(name: Str) -> Bool {
+  not name.is_blank() and not name.chars.any(c => c.is_unsafe_to_print())
+}
 
 // Each method that's refused leaves the family as it was.
 pub type Family {

@@ -3,7 +3,7 @@ part proofs/title
 
 import time { Date }
 import ./descent
-import ./family { Family, PersonId }
+import ./family { Family, PersonId, is_legible }
 import ./routes
 import ./shares { Share }
 import ./terms { Terms }
@@ -28,9 +28,12 @@ pub type Title {
   known_co_heirs: Set<PersonId> = Set(),
   known_ahead: Set<PersonId> = Set(),
 }
+  claim is_legible(@name)
   claim @holder is none or @known_co_heirs.is_empty() and @known_ahead.is_empty()
 
 pub fn Title.new(date: Date, name: Str, terms: Terms) -> Title {
+  proved require is_legible(name)
+
   creation = Passing { date, status: :held(terms.founder) }
   Title { name, terms, holder: terms.founder, history: [creation] }
 }
