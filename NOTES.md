@@ -46,7 +46,8 @@ SPEC.md is silent on these, and each can change who holds a title. This is what 
 - A roll names at most two parents in an event. A caller of the library may name any number.
 - Legitimacy isn't recorded. To keep a child out of a parent's line, leave that parent off the birth.
 - Anyone alive may renounce a title that exists, once, even if they aren't in its line.
-- Names of people and titles match regardless of case. They can't hold control characters.
+- Names of people and titles match regardless of case. They can't be blank or hold control
+  characters.
 - A roll's lines end with LF or CR LF. Any other line break in the middle of a comment is a mistake.
 - Dates are whole Gregorian dates, in the years 0000 to 9999.
 - A mistake anywhere in a roll stops the report, even if it's dated after `--on`.

@@ -43,6 +43,7 @@ pub type FamilyError =
   | unknown_person(Text)
   | name_is_taken(Text)
   | unprintable_name
+  | blank_name
   | is_dead(Text)
   | already_a_parent(parent: Text, child: Text)
   | adopter_is_not_older(parent: Text, child: Text)
@@ -53,6 +54,7 @@ FamilyError is Shown {
       :unknown_person(name) => "{name} hasn't been born by then"
       :name_is_taken(name) => "there's already someone named {name}"
       :unprintable_name => "there's a control character in a name"
+      :blank_name => "a name can't be blank"
       :is_dead(name) => "{name} is dead by then"
       :already_a_parent(parent, child) => "{parent} is already a parent of {child}"
       :adopter_is_not_older(parent, child) => "{parent} has to be older than {child} to adopt them"
@@ -66,6 +68,14 @@ pub fn is_printable(name: Str) -> Bool { not name.chars.any(c => c.is_unsafe_to_
 // The name shows up in a report, and can't disturb the rest of it.
 pub spec fn is_legible(name: Str) -> Bool {
   not name.is_blank() and not name.chars.any(c => c.is_unsafe_to_print())
+}
+
+// Refuses a name that a person or a title can't be given.
+pub fn check_name(name: Str) {
+  claim succeeds == is_legible(name)
+
+  if not is_printable(name) { fail FamilyError.unprintable_name }
+  if name.is_blank() { fail FamilyError.blank_name }
 }
 
 // Each method that's refused leaves the family as it was.
@@ -208,7 +218,7 @@ pub fn Family.record_birth(
 
   claim if fails { identical(self, old self) }
 
-  if not is_printable(name) { fail FamilyError.unprintable_name }
+  check_name(name)
 
   key = unicode.name_key(name)
   if @ids.has(key) { fail FamilyError.name_is_taken(name) }

@@ -2,7 +2,7 @@
 // down as they happen.
 import time { Date }
 import unicode
-import ./family { Family, FamilyError, PersonId, Sex, is_printable, is_same_name, key_of }
+import ./family { Family, PersonId, Sex, check_name, is_same_name, key_of }
 import ./terms { Rule, Terms }
 import ./title { Passing, Title, awaits_change }
 
@@ -219,7 +219,7 @@ fn Register.record_creation(edit self, date: Date, grant: Grant) {
   claim if succeeds { @follows_from(old self, date) } else { identical(self, old self) }
   claim if succeeds { @is_after_creation(old self, date, grant) }
 
-  if not is_printable(grant.title) { fail FamilyError.unprintable_name }
+  check_name(grant.title)
 
   key = unicode.name_key(grant.title)
   if @title_positions.has(key) { fail RegisterError.title_exists(grant.title) }
