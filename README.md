@@ -50,27 +50,27 @@ A child's whole branch comes before the next child. Adopted children count only 
 NOTES.md has the finer rules, and the questions that were decided without an owner's answer.
 
 ## Using the library
-`roll.replay` takes a roll's text, and `register.replay` a list of events. Both return a Register,
-whose `apply` takes further events one at a time. From a module in src/:
+Add it to another Stet project with `stet add DIR heralds/succession`. succession.stet lists what it
+offers. `replay_roll` takes a roll's text, and `replay` a list of events. Both return a Register,
+whose `apply` takes further events one at a time.
 
 ```stet
-import ./passed_over
-import ./roll
+import heralds/succession
 
 fn print_titles(text: Str) {
-  state = roll.replay(text)
+  state = succession.replay_roll(text)
   family = state.family
   for title in state.titles {
     if title.holder is some(id) { Console.print("{family.people[id].name} holds {title.name}") }
     for id in title.line(family) { Console.print("in line: {family.people[id].name}") }
-    for relative in passed_over.explain(family, title) {
+    for relative in succession.passed_over(family, title) {
       Console.print("passed over: {family.people[relative.person].name}")
     }
   }
 }
 ```
 
-A Title also has `status`, `history`, `heirs` and `shares`, and `report.describe` writes it up.
+A Title also has `status`, `history`, `heirs` and `shares`, and `describe` writes it up.
 
 ## What's proved
 These hold after any events that a Register has been given. They're about calls that return, and

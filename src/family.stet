@@ -106,7 +106,7 @@ pub spec fn Family.is_among(self, id: PersonId, names: [Text]) -> Bool {
 
 pub type Link = by_birth | by_adoption
 
-pub spec fn Family.link(self, parent: PersonId, child: PersonId) -> Link? {
+internal spec fn Family.link(self, parent: PersonId, child: PersonId) -> Link? {
   if parent >= @people.size or not @people[parent].children.has(child) { return none }
   if @people[parent].adopted.has(child) { :by_adoption } else { :by_birth }
 }
@@ -121,7 +121,7 @@ pub spec fn Family.is_in_branch(self, person: PersonId, ancestor: PersonId) -> B
 }
 
 // Since `earlier`, the child has gained this link to each parent named, and no other has changed.
-pub spec fn Family.has_new_links(
+internal spec fn Family.has_new_links(
   self,
   earlier: Family,
   parent_names: [Text],
@@ -166,15 +166,15 @@ pub spec fn Family.has_changed_only(
   }
 }
 
-pub fn Family.new() -> Family { Family {} }
+internal fn Family.new() -> Family { Family {} }
 
-pub fn Family.find(self, name: Str) -> PersonId {
+pub fn Family.find(self, name: Str) -> PersonId fails FamilyError {
   claim every id: PersonId { @is_called(id, name) == (succeeds and id == result) }
 
   @ids.get(unicode.name_key(name)) else fail FamilyError.unknown_person(name)
 }
 
-pub fn Family.find_living(self, name: Str) -> PersonId {
+internal fn Family.find_living(self, name: Str) -> PersonId {
   claim if succeeds {
     every id: PersonId { @is_called(id, name) == (id == result) }
   }
@@ -203,7 +203,7 @@ pub spec fn Family.is_after_birth(
 }
 
 // Births have to be recorded in the order that they happened. Returns the parents' ids.
-pub fn Family.record_birth(
+internal fn Family.record_birth(
   edit self,
   date: Date,
   name: Str,
@@ -296,7 +296,7 @@ pub spec fn Family.is_after_adoption(
 }
 
 // Returns the adopters' ids.
-pub fn Family.record_adoption(edit self, name: Str, parent_names: [Text]) -> List<PersonId> {
+internal fn Family.record_adoption(edit self, name: Str, parent_names: [Text]) -> List<PersonId> {
   claim @keeps_descents_of(old self) and @has_same_deaths_as(old self)
   claim if succeeds {
     @is_after_adoption(old self, name, parent_names)
@@ -335,7 +335,7 @@ pub spec fn Family.is_after_death(self, earlier: Family, date: Date, name: Str) 
 }
 
 // Returns the id of the person who died.
-pub fn Family.record_death(edit self, date: Date, name: Str) -> PersonId {
+internal fn Family.record_death(edit self, date: Date, name: Str) -> PersonId {
   claim @keeps_descents_of(old self)
   claim if succeeds { @is_after_death(old self, date, name) }
   claim if succeeds {

@@ -1,8 +1,7 @@
-// The library's entry point. A Register takes a family's events in order, and passes each title
-// down as they happen.
+// A Register takes a family's events in order, and passes each title down as they happen.
 import time { Date }
 import unicode
-import ./family { Family, PersonId, Sex, check_name, is_same_name, key_of }
+import ./family { Family, FamilyError, PersonId, Sex, check_name, is_same_name, key_of }
 import ./terms { Rule, Terms }
 import ./title { Passing, Title, awaits_change }
 
@@ -63,7 +62,7 @@ pub type Register {
 pub fn Register.new() -> Register { Register { family: Family() } }
 
 // Returns the title's position in `titles`.
-pub fn Register.find_title(self, name: Str) -> Size {
+pub fn Register.find_title(self, name: Str) -> Size fails RegisterError {
   claim every position, title in @titles {
     is_same_name(title.name, name) == (succeeds and position == result)
   }
@@ -142,9 +141,8 @@ spec fn Register.has_recorded(self, earlier: Register, event: Event) -> Bool {
   }
 }
 
-// Records an event, and fills any vacancy that it makes. An event that's refused, with a
-// FamilyError or a RegisterError, changes nothing.
-pub fn Register.apply(edit self, event: Event) {
+// Records an event, and fills any vacancy that it makes. An event that's refused changes nothing.
+pub fn Register.apply(edit self, event: Event) fails FamilyError | RegisterError {
   claim if succeeds { @follows_from(old self, event.date) } else { identical(self, old self) }
   claim if succeeds { @has_recorded(old self, event) }
 

@@ -67,7 +67,7 @@ pub spec fn Terms.ranking(self, family: Family, parent: PersonId) -> [PersonId] 
 }
 
 // Returns the children that the title can pass to or through, in the order of their claims.
-pub fn Terms.ranked_children(self, family: Family, parent: PersonId) -> List<PersonId> {
+internal fn Terms.ranked_children(self, family: Family, parent: PersonId) -> List<PersonId> {
   claim result == @ranking(family, parent)
 
   person = family.people[parent]

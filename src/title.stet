@@ -31,7 +31,7 @@ pub type Title {
   claim is_legible(@name)
   claim @holder is none or @known_co_heirs.is_empty() and @known_ahead.is_empty()
 
-pub fn Title.new(date: Date, name: Str, terms: Terms) -> Title {
+internal fn Title.new(date: Date, name: Str, terms: Terms) -> Title {
   proved require is_legible(name)
 
   creation = Passing { date, status: :held(terms.founder) }
@@ -251,7 +251,7 @@ pub spec fn Title.awaits_child_of(self, family: Family, parents: [PersonId]) -> 
     and (@is_settled(family) or any parent in parents { @known_ahead.has(parent) })
 }
 
-pub fn Title.record_renunciation(edit self, family: Family, date: Date, person: PersonId) {
+internal fn Title.record_renunciation(edit self, family: Family, date: Date, person: PersonId) {
   proved require @is_settled(family)
   claim @is_rightly_held(family) and @is_rightly_vacant(family) and @is_settled(family)
   claim @has_passed_rightly(family, old @holder)
@@ -266,7 +266,7 @@ pub fn Title.record_renunciation(edit self, family: Family, date: Date, person: 
 }
 
 // Call this when someone has died or renounced the title.
-pub fn Title.note_departure(edit self, family: Family, date: Date, person: PersonId) {
+internal fn Title.note_departure(edit self, family: Family, date: Date, person: PersonId) {
   proved require @awaits(family, person)
   claim @is_rightly_held(family) and @is_rightly_vacant(family) and @is_settled(family)
   claim @has_passed_rightly(family, old @holder)
@@ -281,7 +281,7 @@ pub fn Title.note_departure(edit self, family: Family, date: Date, person: Perso
 }
 
 // Call this when a child has been born to `parents`, or adopted by them.
-pub fn Title.note_arrival(edit self, family: Family, date: Date, parents: [PersonId]) {
+internal fn Title.note_arrival(edit self, family: Family, date: Date, parents: [PersonId]) {
   proved require @awaits_child_of(family, parents)
   claim @is_rightly_held(family) and @is_rightly_vacant(family) and @is_settled(family)
   claim @has_passed_rightly(family, old @holder)

@@ -1,6 +1,6 @@
 // These tests see only what another project would, after `stet add`.
-import time { Date }
 import succession { Event, FamilyError, Grant, RefusedEvent, Register, RollError }
+import time { Date }
 
 const barony = """
   1700-01-01 birth Henry male
