@@ -37,7 +37,7 @@ spec fn is_true_of(family: Family, title: Title, person: PersonId, reason: Reaso
       is_in_descent(family, title.terms, person, bar) and title.terms.qualifies(family, person)
     :sons_come_first(at) => title.terms.rule is :sons_first | :daughters_share
       and is_woman(family, at)
-      and family.is_in_branch(person, at)
+      and claims_through(family, title.terms, person, at)
       and title.terms.qualifies(family, person)
   }
 }
@@ -45,12 +45,20 @@ spec fn is_true_of(family: Family, title: Title, person: PersonId, reason: Reaso
 // The terms have this bar, and the person is, or descends from, the one that it names.
 spec fn is_in_descent(family: Family, terms: Terms, person: PersonId, bar: Bar) -> Bool {
   match bar {
-    :woman(at) =>
-      terms.rule == :males_only and is_woman(family, at) and family.is_in_branch(person, at)
+    :woman(at) => terms.rule == :males_only
+      and is_woman(family, at)
+      and claims_through(family, terms, person, at)
     :adopted(at) => not terms.admits_adopted
-      and (any parent in 0..at { family.link(parent, at) == :by_adoption })
-      and family.is_in_branch(person, at)
+      and claims_through(family, terms, person, at)
+      and any parent in 0..at {
+        family.link(parent, at) == :by_adoption and family.is_in_branch(parent, terms.founder)
+      }
   }
+}
+
+// One of the person's descents from the founder goes through `at`, who isn't the founder.
+spec fn claims_through(family: Family, terms: Terms, person: PersonId, at: PersonId) -> Bool {
+  at != terms.founder and family.is_in_branch(at, terms.founder) and family.is_in_branch(person, at)
 }
 
 spec fn has_held(title: Title, person: PersonId) -> Bool {
