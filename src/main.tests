@@ -63,6 +63,8 @@ test "a report can be for one title, on an earlier day" with scenarios {
     """
   with_tool(() => {
     expect run_command(`roll --on 1749-12-31 --title "baron elm"`) == printed(expected)
+    (first, _) = run_command("roll").stdout.cut_text("\n\n")
+    expect run_command(`roll --title "Earl of Ash"`) == printed(first)
     expect run_command("roll --on 1719-12-31") == printed("No title has been created.")
   })
 }
@@ -93,6 +95,26 @@ test "a suspended title shows each co-heir's share" with scenarios {
       Passed over:
         Henry: died on 1750-01-01
         Anne: died on 1760-01-01
+    """
+  with_tool(() => { expect run_command("", input: barony) == printed(expected) })
+}
+
+test "a held title shows the shares that a vacancy would give" with scenarios {
+  barony = """
+    1700-01-01 birth Henry male
+    1720-01-01 creation Ash for Henry daughters-share
+    1721-01-01 birth Anne female to Henry
+    1722-01-01 birth Beth female to Henry
+    """
+  expected = """
+    Ash (daughters-share)
+      Held by Henry since 1720-01-01
+      History:
+        1720-01-01 Henry
+      Line of succession:
+        1. Anne (co-heir to 1/2)
+        2. Beth (co-heir to 1/2)
+      Passed over: nobody
     """
   with_tool(() => { expect run_command("", input: barony) == printed(expected) })
 }
