@@ -12,6 +12,15 @@ SPEC.md is silent on these, and each can change who holds a title. This is what 
 - **How does a suspension end?** Only by itself, when one heir is left or a nearer one arrives.
   No event awards the title to one of the co-heirs.
 - **Can an extinct title revive?** Yes, if a qualified heir is born or adopted later.
+- **Does a sister who is born late share a title that already has a holder?** No. Of twin girls born
+  after their father's death, the first takes the whole title, and the second heads the line. The
+  alternative is to settle titles only at the end of each day, or to suspend them again.
+- **How long after a father's death can his child be born?** Any time. So a mistyped year is
+  accepted, and can revive a title centuries later. The alternative is a limit, such as a year.
+- **Who can be a child's parents?** Anyone born earlier, even on the same day, and of either sex. A
+  roll names at most two in an event. A caller of the library may name any number, and an adoption
+  by nobody is accepted and makes no link. The alternative is to refuse all but one father and one
+  mother at a birth, and one or two adopters.
 
 ## Rules that must always hold
 1. A title has at most one holder, who is alive, is qualified under its terms and hasn't renounced
@@ -41,9 +50,8 @@ SPEC.md is silent on these, and each can change who holds a title. This is what 
 - Someone whose nearer descent is barred, and who is qualified by a later one, keeps that later place
   in the line. They're also listed as passed over, as ranking lower.
 - A history shows a suspension once, with the co-heirs that it began with.
-- A child may be born any time after the father's death, but not after the day of the mother's.
+- A child can't be born after the day of the mother's death.
 - An adopter has to be older than the child, and not already their parent. Both have to be alive.
-- A roll names at most two parents in an event. A caller of the library may name any number.
 - Legitimacy isn't recorded. To keep a child out of a parent's line, leave that parent off the birth.
 - Anyone alive may renounce a title that exists, once, even if they aren't in its line.
 - Names of people and titles match regardless of case. They can't be blank or hold control

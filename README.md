@@ -24,7 +24,8 @@ The first report begins:
         Thomas: claims through Jane, a woman, and only men inherit
 
 With no file, the command reads standard input. It exits with 1 for a mistake in the roll, and gives
-the line. It exits with 2 for a bad option, file or title, and with 3 if output was lost.
+the line. It exits with 2 for a bad option, file or title, and with 3 if output was lost. If its
+reader goes away, as with `| head`, it ends quietly with 141.
 
 ## Writing a roll
 Each line is a date, as YYYY-MM-DD, and an event. Put a name in double quotes if it has spaces. A `#`
@@ -78,6 +79,7 @@ don't rule out a panic.
 - An event that's accepted is recorded as given, against the people and the title that it names. A
   birth or an adoption makes just the links that it names, and of its own kind. An event that's
   refused changes nothing.
+- No person or title has a name that's blank or holds a control character.
 - A title has at most one holder, who is alive, is qualified under its terms and hasn't renounced it.
 - A line has exactly the living, qualified people who haven't renounced, apart from the holder.
 - Nobody is in a line twice. A line goes through each branch in full before the next, with children
@@ -93,8 +95,10 @@ don't rule out a panic.
   entries never change.
 - Whoever is listed as passed over is the founder or a descendant, isn't the holder or a co-heir, and
   is listed once. The facts in their reason are true: the date of a death or a renunciation, or that
-  they are, or descend from, a woman or an adopted child whom the terms bar or put later. Someone who
-  is said to have come later is alive, is qualified and hasn't renounced.
+  they are, or descend from, a woman or an adopted child in the founder's branch whom the terms bar
+  or put later. Someone who is said to have come later is alive, is qualified and hasn't renounced.
+- Whoever is given a bar as their reason is unqualified. Whoever is said to rank lower, or to come
+  after sons, is qualified and has never held the title.
 
 The proofs begin at `Register.apply`, and end at the values that the library returns. They take
 people's ages from the order in which their births were recorded, and trust `unicode.name_key` to say
@@ -105,11 +109,12 @@ These are compared with a slow, independent model, on random families (src/model
 - Which events are refused, and why. The proofs would allow a register that refused them all.
 - The size of each co-heir's share.
 - That the passed-over list has every nearer relative and no others, that each reason is the one that
-  keeps them out, and that someone who is said to have come later did.
-- Reading a well-formed roll, putting its events in order, and stopping at the end of an earlier day.
+  keeps them out, and that someone who is said to have come later, or to rank lower, did or does.
+- Reading a well-formed roll, with its comments and line endings, putting its events in order, and
+  stopping at the end of an earlier day.
 
-Examples test the mistakes in a roll, control characters in names, the order of the passed-over list,
-the printed report, and the command's options and exit codes. No rule is left to a check at run time.
+Examples test the mistakes in a roll, the order of the passed-over list, the printed report, and the
+command's options and exit codes. No rule is left to a check at run time.
 
-A roll of 10,000 people and 100 titles takes about a second, and one of 100,000 about 15 seconds.
+A roll of 10,000 people and 100 titles takes about a second, and one of 100,000 15 to 25 seconds.
 Each vacancy searches all of the founder's descendants, so the time grows with both.
