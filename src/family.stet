@@ -234,7 +234,6 @@ internal fn Family.record_birth(
     if parents.has(parent) { fail FamilyError.already_a_parent(parent_name, name) }
     if not can_have_child(@people[parent], date) { fail FamilyError.is_dead(parent_name) }
     prove parent_names[..done + 1] == parent_names[..done] + [parent_name]
-    prove every id: PersonId { @is_called(id, parent_name) == (id == parent) }
     parents.push(parent)
   }
 

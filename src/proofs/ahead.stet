@@ -347,7 +347,6 @@ pub proof fn ahead_are_qualified(
   }
 
   routes_start_at_founder(family, terms, can_take, routes)
-  prove if not routes.is_empty() { routes.has(terms.founder) }
 }
 
 // If a parent is ahead and a child isn't, then the title went on to a sibling who comes first.

@@ -91,8 +91,6 @@ spec fn first_taker(family: Family, terms: Terms, can_take: CanTake, head: Perso
 
 proof fn first_of_joined(one: [PersonId], other: [PersonId], can_take: CanTake) {
   claim first_of(one + other, can_take) == (first_of(one, can_take) else first_of(other, can_take))
-
-  filter_join(one, other, id => can_take(id))
 }
 
 proof fn first_place_is_first(people: [PersonId], can_take: CanTake) {
