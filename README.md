@@ -97,8 +97,8 @@ don't rule out a panic.
   is listed once. The facts in their reason are true: the date of a death or a renunciation, or that
   they are, or descend from, a woman or an adopted child in the founder's branch whom the terms bar
   or put later. Someone who is said to have come later is alive, is qualified and hasn't renounced.
-- Whoever is given a bar as their reason is unqualified. Whoever is said to rank lower, or to come
-  after sons, is qualified and has never held the title.
+- Nobody who is qualified is told that they can't inherit. Whoever is said to rank lower, or to come
+  after sons, is qualified and isn't a holder in the title's history.
 
 The proofs begin at `Register.apply`, and end at the values that the library returns. They take
 people's ages from the order in which their births were recorded, and trust `unicode.name_key` to say
@@ -109,7 +109,7 @@ These are compared with a slow, independent model, on random families (src/model
 - Which events are refused, and why. The proofs would allow a register that refused them all.
 - The size of each co-heir's share.
 - That the passed-over list has every nearer relative and no others, that each reason is the one that
-  keeps them out, and that someone who is said to have come later, or to rank lower, did or does.
+  keeps them out, and that it's so when someone is said to have come later or to rank lower.
 - Reading a well-formed roll, with its comments and line endings, putting its events in order, and
   stopping at the end of an earlier day.
 
