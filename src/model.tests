@@ -353,6 +353,40 @@ test "every title agrees with the model after every event" (seed: u64) {
   }
 }
 
+// Someone descends from the first person twice, by births alone.
+fn has_double_descent(story: [Step]) -> Bool {
+  descendants = story[story.size - 1].model.chains(0, link => not link.is_adoption).map(end)
+  without_repeats(descendants).size < descendants.size
+}
+
+// The event is a birth, on a later day than the father's death.
+fn Step.is_posthumous_birth(self) -> Bool {
+  child = @model.is_male.size - 1
+  @event.occurrence is :birth(_, _, _)
+    and @model.links.any(
+      link => link.child == child
+        and @model.died.get(link.parent) is some(died)
+        and died < @event.date
+    )
+}
+
+// The event has just given heirs to an extinct title.
+fn Step.revives_title(self) -> Bool {
+  @model.dignities.any(each => each.past_takers is [.., (_, []), (_, [_, ..])])
+}
+
+test "double descents, posthumous births and revived titles are each in most random families" {
+  set_time_limit(120s)
+  stories = List.filled_by(100, seed => {
+    var rng = random.new(u64(seed))
+    random_story(edit rng)
+  })
+
+  expect stories.count(story => has_double_descent(story)) >= 50
+  expect stories.count(story => story.any(step => step.is_posthumous_birth())) >= 50
+  expect stories.count(story => story.any(step => step.revives_title())) >= 50
+}
+
 fn roll_line(event: Event) -> Text {
   words: Text = match event.occurrence {
     :birth(name, sex, []) => "birth {name} {sex}"
