@@ -211,6 +211,46 @@ test "a bad roll exits with 1, and a bad request with 2" with scenarios {
   })
 }
 
+test "a son born a year after his father's death inherits, but not a century" with scenarios {
+  start = """
+    1800-01-01 birth Hugh male
+    1830-01-01 creation Oak for Hugh males-only
+    1855-01-01 death Hugh
+    """
+  expected = """
+    Oak (males-only)
+      Held by Piers since 1856-01-01
+      History:
+        1830-01-01 Hugh
+        1855-01-01 (extinct)
+        1856-01-01 Piers
+      Line of succession: nobody
+      Passed over:
+        Hugh: died on 1855-01-01
+    """
+  with_tool(() => {
+    expect run_command("", input: "{start}\n1856-01-01 birth Piers male to Hugh")
+      == printed(expected)
+    expect run_command("", input: "{start}\n1955-05-01 birth Piers male to Hugh")
+      == refused(1, "line 4: Hugh died on 1855-01-01, more than 365 days before this birth")
+  })
+}
+
+test "a late birth is refused, even after --on and if no title is affected" with scenarios {
+  text = """
+    1856-01-02 birth Piers male to Maud and Ralph
+    1800-01-01 birth Hugh male
+    1802-01-01 birth Ralph male
+    1825-01-01 birth Maud female
+    1830-01-01 creation Oak for Hugh males-only
+    1855-01-01 death Ralph
+    """
+  with_tool(() => {
+    expect run_command("--on 1840-01-01", input: text)
+      == refused(1, "line 1: Ralph died on 1855-01-01, more than 365 days before this birth")
+  })
+}
+
 test "a reader that goes away ends the tool with 141" with scenarios {
   with_tool(() => {
     process = start_command("roll")

@@ -78,3 +78,26 @@ test "an impossible event is refused in a scribe's words" {
 
   expect complaint("{start}\n1840-01-01 {event}") == "line 5: {reason}"
 }
+
+test "a child is born at most 365 days after the father's death, and a leap day counts" {
+  (died, last_day, too_late) = each(
+    ("1855-01-01", "1856-01-01", "1856-01-02"),
+    ("1856-01-01", "1856-12-31", "1857-01-01"),
+    ("1900-01-01", "1901-01-01", "1901-01-02"),
+    ("9998-12-30", "9999-12-30", "9999-12-31"),
+  )
+  parents = each("Hugh", "Hugh and Maud", "Maud and Hugh")
+  start = "1800-01-01 birth Hugh male\n1825-01-01 birth Maud female\n{died} death Hugh"
+  expect complaint("{start}\n{last_day} birth Piers male to {parents}") == "accepted"
+  expect complaint("{start}\n{too_late} birth Piers male to {parents}")
+    == "line 4: Hugh died on {died}, more than 365 days before this birth"
+}
+
+test "a child may be born after a father's death in the calendar's last year" {
+  text = """
+    9950-01-01 birth Hugh male
+    9999-06-01 death Hugh
+    9999-12-31 birth Piers male to Hugh
+    """
+  expect complaint(text) == "accepted"
+}
