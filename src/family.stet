@@ -1,5 +1,5 @@
 // The people in a register, and who is whose child. This module knows nothing about titles.
-import time { Date }
+import time { Date, days_between }
 import unicode
 
 // A person's position in `Family.people`. People are added as they're born, so of two people the
@@ -11,6 +11,7 @@ pub type Sex = male | female
 pub type Person {
   pub readonly name: Text,
   pub readonly sex: Sex,
+  pub readonly born: Date,
   pub readonly died: Date? = none,
   pub readonly children: List<PersonId> = [],
   pub readonly adopted: List<PersonId> = [],  // Those of `children` that this person adopted.
@@ -26,7 +27,7 @@ pub type Person {
 pub fn Person.is_alive(self) -> Bool { @died is none }
 
 fn Person.add_child(edit self, child: PersonId, is_adopted: Bool) {
-  claim @name == old @name and @sex == old @sex and @died == old @died
+  claim @name == old @name and @sex == old @sex and @born == old @born and @died == old @died
   claim every id: PersonId {
     @children.has(id) == (id == child or (old @children).has(id))
   }
@@ -87,6 +88,14 @@ pub type Family {
   claim every parent, person in @people {
     every child in person.children { parent < child < @people.size }
   }
+  // Nobody was born more than 365 days after their father's death.
+  claim every parent in @people {
+    every child in parent.children {
+      if parent.sex == :male and not parent.adopted.has(child) and parent.died is some(died) {
+        days_between(died, @people[child].born) <= 365
+      }
+    }
+  }
   // A name finds the person who has it, and nobody else.
   claim every key, id in @ids { id < @people.size and key_of(@people[id].name) == key }
   claim every id, person in @people { key_of(person.name) is some(key) and @ids.get(key) == id }
@@ -142,9 +151,12 @@ internal spec fn Family.has_new_links(
 // Nobody has left the family or lost a child since `earlier`.
 pub spec fn Family.keeps_descents_of(self, earlier: Family) -> Bool {
   earlier.people.size <= @people.size and every id, was in earlier.people {
-    @people[id].name == was.name and @people[id].sex == was.sex and every child in was.children {
-      @people[id].children.has(child) and @people[id].adopted.has(child) == was.adopted.has(child)
-    }
+    @people[id].name == was.name
+      and @people[id].sex == was.sex
+      and @people[id].born == was.born
+      and every child in was.children {
+        @people[id].children.has(child) and @people[id].adopted.has(child) == was.adopted.has(child)
+      }
   }
 }
 
@@ -189,6 +201,7 @@ internal fn Family.find_living(self, name: Str) -> PersonId {
 pub spec fn Family.is_after_birth(
   self,
   earlier: Family,
+  date: Date,
   name: Str,
   sex: Sex,
   parent_names: [Text],
@@ -197,6 +210,7 @@ pub spec fn Family.is_after_birth(
   @people.size == child + 1
     and @people[child].name == name
     and @people[child].sex == sex
+    and @people[child].born == date
     and @people[child].died is none
     and @has_same_deaths_as(earlier)
     and @has_new_links(earlier, parent_names, child, :by_birth)
@@ -212,7 +226,7 @@ internal fn Family.record_birth(
 ) -> List<PersonId> {
   claim @keeps_descents_of(old self) and @has_same_deaths_as(old self)
   claim if succeeds {
-    @is_after_birth(old self, name, sex, parent_names)
+    @is_after_birth(old self, date, name, sex, parent_names)
       and every id: PersonId { result.has(id) == (old self).is_among(id, parent_names) }
   }
 
@@ -238,7 +252,7 @@ internal fn Family.record_birth(
   }
 
   child = @people.size
-  @people.push(Person { name, sex })
+  @people.push(Person { name, sex, born: date })
   @ids[key] = child
   @add_links(parents, child, :by_birth)
 
@@ -248,6 +262,10 @@ internal fn Family.record_birth(
 fn Family.add_links(edit self, parents: [PersonId], child: PersonId, link: Link) {
   proved require child < @people.size
   proved require every parent in parents { parent < child and @link(parent, child) is none }
+  proved require if link == :by_birth {
+    every parent in parents { can_have_child(@people[parent], @people[child].born) }
+  }
+
   claim @people.size == (old @people).size and identical(@ids, old @ids)
   claim @keeps_descents_of(old self) and @has_same_deaths_as(old self)
   claim every parent: PersonId {
@@ -335,6 +353,7 @@ pub spec fn Family.is_after_death(self, earlier: Family, date: Date, name: Str) 
 
 // Returns the id of the person who died.
 internal fn Family.record_death(edit self, date: Date, name: Str) -> PersonId {
+  proved require every person in @people { person.born <= date }
   claim @keeps_descents_of(old self)
   claim if succeeds { @is_after_death(old self, date, name) }
   claim if succeeds {

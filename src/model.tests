@@ -219,6 +219,10 @@ fn Model.descends(self, person: Int, ancestor: Int) -> Bool {
   @chains(ancestor, _ => true).any(chain => end(chain) == person)
 }
 
+fn Model.is_long_dead(self, person: Int, date: Date) -> Bool {
+  @died.get(person) is some(died) and date > days_after(died, 365)
+}
+
 // Makes up an event, and records it in the model. Returns none if it picked an impossible one.
 fn Model.invent(edit self, edit rng: random.Rng, date: Date) -> Occurrence? {
   population = @is_male.size
@@ -228,7 +232,13 @@ fn Model.invent(edit self, edit rng: random.Rng, date: Date) -> Occurrence? {
     0..=4 => {
       parents = without_repeats(
         List.filled_by(rng.below(4).clamp(0, 2), _ => rng.below(population))
-      ).filter(parent => @is_male[parent] or not @died.has(parent))
+      )
+        .filter(parent => if @is_male[parent] {
+          not @is_long_dead(parent, date)
+        } else {
+          not @died.has(parent)
+        })
+
       @is_male.push(rng.below(5) < 2)
       for parent in parents {
         @add_link(Link { parent, child: population, is_adoption: false })
@@ -476,7 +486,11 @@ fn Model.invent_blindly(self, edit rng: random.Rng, date: Date) -> (Occurrence, 
       if person < population { objections.push("there's already someone named {name}") }
       for parent in parents {
         can_be_dead = @died.get(parent) is some(died) and (@is_male[parent] or died == date)
-        if not can_be_dead { objections.append(@absence(parent)) }
+        if not can_be_dead {
+          objections.append(@absence(parent))
+        } else if @is_long_dead(parent, date) {
+          objections.push("P{parent} died on {@died[parent]}, more than 365 days before this birth")
+        }
       }
 
       objections.append(@second_links(parents, person))
@@ -540,10 +554,12 @@ test "an event is refused just when the model objects to it, and for a true reas
   for step in random_story(edit rng) {
     state.apply(step.event)
     latest = step.event.date
-    for offset in [-1, 0, 0, 1, 1] {
-      date = days_after(latest, offset)
+    death = rng.choice(step.model.died.values()) else latest
+    dates = [-1, 0, 0, 1, 1].map(days => days_after(latest, days))
+      + [365, 366].map(days => days_after(death, days))
+    for date in dates {
       (occurrence, objections) = step.model.invent_blindly(edit rng, date)
-      is_late = offset < 0
+      is_late = date < latest
 
       var trial = copy state
       if refusal(edit trial, Event { date, occurrence }) is some(reason) {

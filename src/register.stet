@@ -39,6 +39,9 @@ pub type Register {
   pub readonly latest: Date? = none,
   title_positions: Map<Text, Size> = Map(),  // The keys come from `unicode.name_key`.
 }
+  // Nobody was born after the latest event, so no death can be dated before a recorded birth.
+  claim every person in @family.people { @latest is some(latest) and person.born <= latest }
+
   // Every holder is alive, is qualified under the title's terms, and hasn't renounced it.
   claim every title in @titles { title.is_rightly_held(@family) }
 
@@ -70,8 +73,9 @@ pub fn Register.find_title(self, name: Str) -> Size fails RegisterError {
   @title_positions.get(unicode.name_key(name)) else fail RegisterError.unknown_title(name)
 }
 
-// Nobody has changed name or sex since `earlier`. Every title that it had keeps its name and terms,
-// has stayed or passed as they say, and has any change in its history under this date.
+// Nobody has changed name, sex or date of birth since `earlier`. Every title that it had keeps its
+// name and terms, has stayed or passed as they say, and has any change in its history under this
+// date.
 spec fn Register.follows_from(self, earlier: Register, date: Date) -> Bool {
   @family.keeps_descents_of(earlier.family)
     and earlier.titles.size <= @titles.size
@@ -130,8 +134,9 @@ spec fn Register.is_after_renunciation(
 // The facts are those that `earlier` had, with what the event says and no more.
 spec fn Register.has_recorded(self, earlier: Register, event: Event) -> Bool {
   match event.occurrence {
-    :birth(name, sex, parents) =>
-      @family.is_after_birth(earlier.family, name, sex, parents) and @has_same_grants_as(earlier)
+    :birth(name, sex, parents) => @family.is_after_birth(
+      earlier.family, event.date, name, sex, parents,
+    ) and @has_same_grants_as(earlier)
     :adoption(name, parents) =>
       @family.is_after_adoption(earlier.family, name, parents) and @has_same_grants_as(earlier)
     :death(name) =>
@@ -161,12 +166,15 @@ pub fn Register.apply(edit self, event: Event) fails FamilyError | RegisterError
 }
 
 fn Register.record_birth(edit self, date: Date, name: Str, sex: Sex, parent_names: [Text]) {
+  proved require if @latest is some(latest) { latest <= date }
   claim if succeeds { @follows_from(old self, date) } else { identical(self, old self) }
   claim if succeeds {
-    @family.is_after_birth(old @family, name, sex, parent_names) and @has_same_grants_as(old self)
+    @family.is_after_birth(old @family, date, name, sex, parent_names)
+      and @has_same_grants_as(old self)
   }
 
   parents = @family.record_birth(date, name, sex, parent_names)
+  @latest = date  // The claim on dates of birth has to hold before this returns to `apply`.
   proof titles_await(@titles, old @family, @family, parents, none)
   for edit title in @titles { title.note_arrival(@family, date, parents) }
 }
@@ -183,6 +191,7 @@ fn Register.record_adoption(edit self, date: Date, name: Str, parent_names: [Tex
 }
 
 fn Register.record_death(edit self, date: Date, name: Str) {
+  proved require if @latest is some(latest) { latest <= date }
   claim if succeeds { @follows_from(old self, date) } else { identical(self, old self) }
   claim if succeeds {
     @family.is_after_death(old @family, date, name) and @has_same_grants_as(old self)
