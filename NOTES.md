@@ -15,8 +15,6 @@ SPEC.md is silent on these, and each can change who holds a title. This is what 
 - **Does a sister who is born late share a title that already has a holder?** No. Of twin girls born
   after their father's death, the first takes the whole title, and the second heads the line. The
   alternative is to settle titles only at the end of each day, or to suspend them again.
-- **How long after a father's death can his child be born?** Any time. So a mistyped year is
-  accepted, and can revive a title centuries later. The alternative is a limit, such as a year.
 - **Who can be a child's parents?** Anyone born earlier, even on the same day, and of either sex. A
   roll names at most two in an event. A caller of the library may name any number, and an adoption
   by nobody is accepted and makes no link. The alternative is to refuse all but one father and one
@@ -33,6 +31,8 @@ SPEC.md is silent on these, and each can change who holds a title. This is what 
 6. Nobody loses a title except by dying or renouncing it.
 7. Every nearer relative who was passed over is given a true reason. Nobody who is qualified is told
    that they can't inherit.
+8. Nobody in a register was born more than 365 days after their father's death. A leap day counts.
+9. A refused event changes nothing.
 
 ## Other rules
 - The founder is qualified whatever the rule, and has to be alive at the creation. Children born

@@ -8,6 +8,8 @@ pub type PersonId = Size
 
 pub type Sex = male | female
 
+const max_days_after_fathers_death = 365
+
 pub type Person {
   pub readonly name: Text,
   pub readonly sex: Sex,
@@ -25,6 +27,15 @@ pub type Person {
   claim every child in @adopted { @children.has(child) }
 
 pub fn Person.is_alive(self) -> Bool { @died is none }
+
+spec fn Person.has_child_by_birth(self, child: PersonId) -> Bool {
+  @children.has(child) and not @adopted.has(child)
+}
+
+// If this is a man who has died, it was no more than 365 days before the date.
+spec fn Person.allows_birth_on(self, date: Date) -> Bool {
+  if @sex == :male and @died is some(died) { days_between(died, date) <= 365 }
+}
 
 fn Person.add_child(edit self, child: PersonId, is_adopted: Bool) {
   claim @name == old @name and @sex == old @sex and @born == old @born and @died == old @died
@@ -48,6 +59,7 @@ pub type FamilyError =
   | is_dead(Text)
   | already_a_parent(parent: Text, child: Text)
   | adopter_is_not_older(parent: Text, child: Text)
+  | father_died_too_early(father: Text, died: Date)
 
 FamilyError is Shown {
   fn text(self) -> Text {
@@ -59,6 +71,8 @@ FamilyError is Shown {
       :is_dead(name) => "{name} is dead by then"
       :already_a_parent(parent, child) => "{parent} is already a parent of {child}"
       :adopter_is_not_older(parent, child) => "{parent} has to be older than {child} to adopt them"
+      :father_died_too_early(father, died) =>
+        "{father} died on {died}, more than {max_days_after_fathers_death} days before this birth"
     }
   }
 }
@@ -88,17 +102,21 @@ pub type Family {
   claim every parent, person in @people {
     every child in person.children { parent < child < @people.size }
   }
-  // Nobody was born more than 365 days after their father's death.
-  claim every parent in @people {
-    every child in parent.children {
-      if parent.sex == :male and not parent.adopted.has(child) and parent.died is some(died) {
-        days_between(died, @people[child].born) <= 365
-      }
-    }
-  }
+  claim has_no_late_birth(@people)
   // A name finds the person who has it, and nobody else.
   claim every key, id in @ids { id < @people.size and key_of(@people[id].name) == key }
   claim every id, person in @people { key_of(person.name) is some(key) and @ids.get(key) == id }
+
+// Nobody was born more than 365 days after their father's death.
+spec fn has_no_late_birth(people: [Person]) -> Bool {
+  opaque
+
+  every parent in people {
+    every id, child in people {
+      if parent.has_child_by_birth(id) { parent.allows_birth_on(child.born) }
+    }
+  }
+}
 
 // This is optional only so that a type's claim can call it.
 pub fn key_of(name: Str) -> Text? { unicode.name_key(name) }
@@ -242,11 +260,11 @@ internal fn Family.record_birth(
     invariant every id: PersonId { parents.has(id) == @is_among(id, parent_names[..done]) }
 
     // The parents are already in the family, and so are older than the child.
-    invariant every id in parents { id < @people.size }
+    invariant every id in parents { id < @people.size and @people[id].allows_birth_on(date) }
 
     parent = @find(parent_name)
     if parents.has(parent) { fail FamilyError.already_a_parent(parent_name, name) }
-    if not can_have_child(@people[parent], date) { fail FamilyError.is_dead(parent_name) }
+    check_birth_date(date, @people[parent], parent_name)
     prove parent_names[..done + 1] == parent_names[..done] + [parent_name]
     parents.push(parent)
   }
@@ -263,7 +281,7 @@ fn Family.add_links(edit self, parents: [PersonId], child: PersonId, link: Link)
   proved require child < @people.size
   proved require every parent in parents { parent < child and @link(parent, child) is none }
   proved require if link == :by_birth {
-    every parent in parents { can_have_child(@people[parent], @people[child].born) }
+    every parent in parents { @people[parent].allows_birth_on(@people[child].born) }
   }
 
   claim @people.size == (old @people).size and identical(@ids, old @ids)
@@ -293,10 +311,15 @@ fn Family.add_links(edit self, parents: [PersonId], child: PersonId, link: Link)
   }
 }
 
-// A child may be born after the father's death, or on the day of the mother's.
-fn can_have_child(parent: Person, date: Date) -> Bool {
-  died = parent.died else return true
-  parent.sex == :male or date <= died
+// A child may be born for a time after the father's death, or on the day of the mother's.
+fn check_birth_date(date: Date, parent: Person, parent_name: Str) {
+  died = parent.died else return
+  match parent.sex {
+    :male if days_between(died, date) > max_days_after_fathers_death =>
+      fail FamilyError.father_died_too_early(parent_name, died)
+    :female if date > died => fail FamilyError.is_dead(parent_name)
+    else => {}
+  }
 }
 
 pub spec fn Family.is_after_adoption(
