@@ -251,6 +251,54 @@ test "a late birth is refused, even after --on and if no title is affected" with
   })
 }
 
+test "two fathers or two mothers stop the report" with scenarios {
+  fathers = """
+    1800-01-01 birth Hugh male
+    1802-01-01 birth Ralph male
+    1830-01-01 creation Oak for Hugh males-only
+    1835-05-01 birth Piers male to Ralph and Hugh
+    1855-01-01 death Hugh
+    """
+  mothers = """
+    1800-01-01 birth Maud female
+    1802-01-01 birth Joan female
+    1830-01-01 creation Elm for Maud eldest-first
+    1835-05-01 birth Ann female to Maud and Joan
+    """
+  options = each("", "--on 1830-01-01")
+  with_tool(() => {
+    expect run_command(options, input: fathers)
+      == refused(1, "line 4: Ralph and Hugh can't both be the father")
+    expect run_command(options, input: mothers)
+      == refused(1, "line 4: Maud and Joan can't both be the mother")
+  })
+}
+
+test "two men may adopt a child who has a father by birth" with scenarios {
+  text = """
+    1800-01-01 birth Hugh male
+    1801-01-01 birth Giles male
+    1802-01-01 birth Ralph male
+    1810-01-01 birth Maud female
+    1830-01-01 creation Oak for Hugh males-only with-adopted
+    1835-01-01 death Ralph
+    1835-05-01 birth Piers male to Maud and Ralph
+    1840-01-01 adoption Piers by Hugh and Giles
+    1855-01-01 death Hugh
+    """
+  expected = """
+    Oak (males-only, with-adopted)
+      Held by Piers since 1855-01-01
+      History:
+        1830-01-01 Hugh
+        1855-01-01 Piers
+      Line of succession: nobody
+      Passed over:
+        Hugh: died on 1855-01-01
+    """
+  with_tool(() => { expect run_command("", input: text) == printed(expected) })
+}
+
 test "a reader that goes away ends the tool with 141" with scenarios {
   with_tool(() => {
     process = start_command("roll")

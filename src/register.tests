@@ -114,3 +114,10 @@ test "a person or a title can't have a blank name" {
   expect complaint(:creation(Grant { title: name, founder: "Anne", rule: :sons_first }))
     == "a name can't be blank"
 }
+
+test "a birth with three parents or more is refused" {
+  expect complaint(:birth("Carl", :male, ["Henry", "Anne", "Ben"]))
+    == "Henry and Ben can't both be the father"
+  expect complaint(:birth("Carl", :male, ["Anne", "Ben", "Henry", "Nobody"]))
+    == "Ben and Henry can't both be the father"
+}

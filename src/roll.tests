@@ -101,3 +101,24 @@ test "a child may be born after a father's death in the calendar's last year" {
     """
   expect complaint(text) == "accepted"
 }
+
+const two_couples = """
+  1800-01-01 birth Hugh male
+  1802-01-01 birth Ralph male
+  1803-01-01 birth Maud female
+  1804-01-01 birth Joan female
+  """
+
+fn complaint_of_birth(parents: Str) -> Text {
+  complaint("{two_couples}\n1835-05-01 birth Piers male to {parents}")
+}
+
+test complaint_of_birth {
+  "Hugh"           => "accepted"
+  "Maud"           => "accepted"
+  "Hugh and Maud"  => "accepted"
+  "Maud and Hugh"  => "accepted"
+  "Ralph and Hugh" => "line 5: Ralph and Hugh can't both be the father"
+  "Maud and Joan"  => "line 5: Maud and Joan can't both be the mother"
+  "Hugh and Hugh"  => "line 5: Hugh is already a parent of Piers"
+}
