@@ -103,6 +103,7 @@ pub type Family {
     every child in person.children { parent < child < @people.size }
   }
   claim has_no_late_birth(@people)
+  claim has_no_rival_parents(@people)
   // A name finds the person who has it, and nobody else.
   claim every key, id in @ids { id < @people.size and key_of(@people[id].name) == key }
   claim every id, person in @people { key_of(person.name) is some(key) and @ids.get(key) == id }
@@ -114,6 +115,21 @@ spec fn has_no_late_birth(people: [Person]) -> Bool {
   every parent in people {
     every id, child in people {
       if parent.has_child_by_birth(id) { parent.allows_birth_on(child.born) }
+    }
+  }
+}
+
+// Nobody has more than one father or more than one mother by birth.
+spec fn has_no_rival_parents(people: [Person]) -> Bool {
+  opaque
+
+  every id, one in people {
+    every other_id, other in people {
+      every child: PersonId {
+        if one.has_child_by_birth(child) and other.has_child_by_birth(child) {
+          id == other_id or one.sex != other.sex
+        }
+      }
     }
   }
 }

@@ -230,15 +230,12 @@ fn Model.invent(edit self, edit rng: random.Rng, date: Date) -> Occurrence? {
   is_dead = @died.has(person)
   match rng.below(12) {
     0..=4 => {
-      parents = without_repeats(
-        List.filled_by(rng.below(4).clamp(0, 2), _ => rng.below(population))
-      )
-        .filter(parent => if @is_male[parent] {
-          not @is_long_dead(parent, date)
-        } else {
-          not @died.has(parent)
-        })
-
+      everyone = List.filled_by(population, id => id)
+      fathers = everyone.filter(id => @is_male[id] and not @is_long_dead(id, date))
+      mothers = everyone.filter(id => not @is_male[id] and not @died.has(id))
+      var parents = rng.sample(fathers, 1) + rng.sample(mothers, 1)
+      rng.shuffle(edit parents)
+      parents.truncate(rng.below(4))
       @is_male.push(rng.below(5) < 2)
       for parent in parents {
         @add_link(Link { parent, child: population, is_adoption: false })
@@ -477,7 +474,7 @@ fn Model.invent_blindly(self, edit rng: random.Rng, date: Date) -> (Occurrence, 
   (population, title_count) = (@is_male.size, @dignities.size)
   person = if rng.below(3) == 0 { population } else { rng.below(population) }
   position = if rng.below(3) == 0 { title_count } else { rng.below(title_count + 1) }
-  parents = List.filled_by(rng.between(1, 2), _ => rng.below(population + 1))
+  parents = List.filled_by(rng.between(1, 3), _ => rng.below(population + 1))
   (name, title, parent_names) = ("P{person}", "T{position}", parents.map(parent => "P{parent}"))
 
   var objections = List<Text>()
@@ -494,6 +491,7 @@ fn Model.invent_blindly(self, edit rng: random.Rng, date: Date) -> (Occurrence, 
       }
 
       objections.append(@second_links(parents, person))
+      objections.append(@rivalries(parents))
       :birth(name, :female, parent_names)
     }
     1 => {
@@ -541,6 +539,16 @@ fn Model.second_links(self, parents: [Int], child: Int) -> List<Text> {
         or @links.any(link => link.parent == parent and link.child == child)
     )
     .map(parent => "P{parent} is already a parent of P{child}")
+}
+
+fn Model.rivalries(self, parents: [Int]) -> List<Text> {
+  known = without_repeats(parents).filter(parent => parent < @is_male.size)
+  known.flat_map(one => {
+    role = if @is_male[one] { "father" } else { "mother" }
+    known
+      .filter(other => other != one and @is_male[other] == @is_male[one])
+      .map(other => "P{one} and P{other} can't both be the {role}")
+  })
 }
 
 fn refusal(edit state: Register, event: Event) -> Text? {
