@@ -15,10 +15,7 @@ SPEC.md is silent on these, and each can change who holds a title. This is what 
 - **Does a sister who is born late share a title that already has a holder?** No. Of twin girls born
   after their father's death, the first takes the whole title, and the second heads the line. The
   alternative is to settle titles only at the end of each day, or to suspend them again.
-- **Who can be a child's parents?** Anyone born earlier, even on the same day, and of either sex. A
-  roll names at most two in an event. A caller of the library may name any number, and an adoption
-  by nobody is accepted and makes no link. The alternative is to refuse all but one father and one
-  mother at a birth, and one or two adopters.
+- **Who can be a child's parents?** Anyone born earlier, even on the same day.
 
 ## Rules that must always hold
 1. A title has at most one holder, who is alive, is qualified under its terms and hasn't renounced
@@ -32,7 +29,8 @@ SPEC.md is silent on these, and each can change who holds a title. This is what 
 7. Every nearer relative who was passed over is given a true reason. Nobody who is qualified is told
    that they can't inherit.
 8. Nobody in a register was born more than 365 days after their father's death. A leap day counts.
-9. A refused event changes nothing.
+9. Nobody in a register has more than one father or more than one mother by birth.
+10. A refused event changes nothing.
 
 ## Other rules
 - The founder is qualified whatever the rule, and has to be alive at the creation. Children born
@@ -50,6 +48,7 @@ SPEC.md is silent on these, and each can change who holds a title. This is what 
 - Someone whose nearer descent is barred, and who is qualified by a later one, keeps that later place
   in the line. They're also listed as passed over, as ranking lower.
 - A history shows a suspension once, with the co-heirs that it began with.
+- A birth names at most one father and at most one mother, in either order.
 - A child can't be born after the day of the mother's death.
 - An adopter has to be older than the child, and not already their parent. Both have to be alive.
 - Legitimacy isn't recorded. To keep a child out of a parent's line, leave that parent off the birth.

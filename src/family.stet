@@ -60,6 +60,8 @@ pub type FamilyError =
   | already_a_parent(parent: Text, child: Text)
   | adopter_is_not_older(parent: Text, child: Text)
   | father_died_too_early(father: Text, died: Date)
+  | two_fathers(one: Text, other: Text)
+  | two_mothers(one: Text, other: Text)
 
 FamilyError is Shown {
   fn text(self) -> Text {
@@ -73,6 +75,8 @@ FamilyError is Shown {
       :adopter_is_not_older(parent, child) => "{parent} has to be older than {child} to adopt them"
       :father_died_too_early(father, died) =>
         "{father} died on {died}, more than {max_days_after_fathers_death} days before this birth"
+      :two_fathers(one, other) => "{one} and {other} can't both be the father"
+      :two_mothers(one, other) => "{one} and {other} can't both be the mother"
     }
   }
 }
@@ -277,9 +281,20 @@ internal fn Family.record_birth(
 
     // The parents are already in the family, and so are older than the child.
     invariant every id in parents { id < @people.size and @people[id].allows_birth_on(date) }
+    invariant parents.size == done and @differ_in_sex(parents)
 
     parent = @find(parent_name)
     if parents.has(parent) { fail FamilyError.already_a_parent(parent_name, name) }
+
+    // This also refuses any third parent.
+    role = @people[parent].sex
+    if parents.find_where(other => @people[other].sex == role) is some(at) {
+      fail match role {
+        :male => FamilyError.two_fathers(parent_names[at], parent_name)
+        :female => FamilyError.two_mothers(parent_names[at], parent_name)
+      }
+    }
+
     check_birth_date(date, @people[parent], parent_name)
     prove parent_names[..done + 1] == parent_names[..done] + [parent_name]
     parents.push(parent)
@@ -293,11 +308,21 @@ internal fn Family.record_birth(
   parents
 }
 
+spec fn Family.differ_in_sex(self, ids: [PersonId]) -> Bool {
+  every one in ids {
+    one < @people.size and every other in ids {
+      one == other or other < @people.size and @people[one].sex != @people[other].sex
+    }
+  }
+}
+
 fn Family.add_links(edit self, parents: [PersonId], child: PersonId, link: Link) {
   proved require child < @people.size
   proved require every parent in parents { parent < child and @link(parent, child) is none }
   proved require if link == :by_birth {
-    every parent in parents { @people[parent].allows_birth_on(@people[child].born) }
+    @differ_in_sex(parents)
+      and (every person in @people { not person.children.has(child) })
+      and every parent in parents { @people[parent].allows_birth_on(@people[child].born) }
   }
 
   claim @people.size == (old @people).size and identical(@ids, old @ids)
