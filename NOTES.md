@@ -50,6 +50,7 @@ SPEC.md is silent on these, and each can change who holds a title. This is what 
 - A history shows a suspension once, with the co-heirs that it began with.
 - A birth names at most one father and at most one mother, in either order.
 - A child can't be born after the day of the mother's death.
+- An adoption names one or two adopters, of either sex. A child may be adopted again later.
 - An adopter has to be older than the child, and not already their parent. Both have to be alive.
 - Legitimacy isn't recorded. To keep a child out of a parent's line, leave that parent off the birth.
 - Anyone alive may renounce a title that exists, once, even if they aren't in its line.

@@ -62,6 +62,7 @@ pub type FamilyError =
   | father_died_too_early(father: Text, died: Date)
   | two_fathers(one: Text, other: Text)
   | two_mothers(one: Text, other: Text)
+  | wrong_adopter_count(Size)
 
 FamilyError is Shown {
   fn text(self) -> Text {
@@ -77,6 +78,7 @@ FamilyError is Shown {
         "{father} died on {died}, more than {max_days_after_fathers_death} days before this birth"
       :two_fathers(one, other) => "{one} and {other} can't both be the father"
       :two_mothers(one, other) => "{one} and {other} can't both be the mother"
+      :wrong_adopter_count(count) => "an adoption needs one or two adopters, but this has {count}"
     }
   }
 }
@@ -369,7 +371,8 @@ pub spec fn Family.is_after_adoption(
   name: Str,
   parent_names: [Text],
 ) -> Bool {
-  @people.size == earlier.people.size
+  1 <= parent_names.size <= 2
+    and @people.size == earlier.people.size
     and @has_same_deaths_as(earlier)
     and any child in 0..@people.size {
       earlier.is_called(child, name) and @has_new_links(earlier, parent_names, child, :by_adoption)
@@ -385,6 +388,8 @@ internal fn Family.record_adoption(edit self, name: Str, parent_names: [Text]) -
   }
 
   claim if fails { identical(self, old self) }
+
+  if parent_names.size is not 1 | 2 { fail FamilyError.wrong_adopter_count(parent_names.size) }
 
   child = @find_living(name)
 

@@ -27,6 +27,16 @@ test "a child with two adopters is adopted by both" {
   expect family.people.map(person => person.adopted) == [[3], [3], [], []]
 }
 
+test "an adoption has one or two adopters of either sex, and can be followed by another" {
+  var family = household()
+  _ = family.record_birth(day(4), "Sue", :female, [])
+  _ = family.record_birth(day(4), "Tom", :male, [])
+  expect family.record_adoption("Tom", []) fails :wrong_adopter_count(0)
+  expect family.record_adoption("Tom", ["Henry", "Mary", "Anne"]) fails :wrong_adopter_count(3)
+  expect family.record_adoption("Tom", ["Mary", "Anne"]) == [1, 2]
+  expect family.record_adoption("Tom", ["Sue", "Henry"]) == [3, 0]
+}
+
 test "a name is the same in any case, and however its accents were typed" {
   var family = household()
   _ = family.record_birth(day(4), "Zoë", :female, [])

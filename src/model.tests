@@ -474,7 +474,7 @@ fn Model.invent_blindly(self, edit rng: random.Rng, date: Date) -> (Occurrence, 
   (population, title_count) = (@is_male.size, @dignities.size)
   person = if rng.below(3) == 0 { population } else { rng.below(population) }
   position = if rng.below(3) == 0 { title_count } else { rng.below(title_count + 1) }
-  parents = List.filled_by(rng.between(1, 3), _ => rng.below(population + 1))
+  parents = List.filled_by([0, 1, 1, 2, 2, 3][rng.below(6)], _ => rng.below(population + 1))
   (name, title, parent_names) = ("P{person}", "T{position}", parents.map(parent => "P{parent}"))
 
   var objections = List<Text>()
@@ -495,6 +495,10 @@ fn Model.invent_blindly(self, edit rng: random.Rng, date: Date) -> (Occurrence, 
       :birth(name, :female, parent_names)
     }
     1 => {
+      if parents.is_empty() or parents.size >= 3 {
+        objections.push("an adoption needs one or two adopters, but this has {parents.size}")
+      }
+
       for id in parents + [person] { objections.append(@absence(id)) }
       for parent in parents.filter(each => each >= person) {
         objections.push("P{parent} has to be older than {name} to adopt them")
