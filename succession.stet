@@ -39,6 +39,7 @@ pub type Bar = relatives.Bar
 // What can be refused.
 pub type FamilyError = families.FamilyError
 pub type RegisterError = register.RegisterError
+pub type Refusal = register.Refusal
 pub type RefusedEvent = register.RefusedEvent
 pub type RollError = roll.RollError
 

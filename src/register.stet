@@ -250,8 +250,12 @@ fn Register.record_renunciation(edit self, date: Date, name: Str, title_name: St
   @titles[position].record_renunciation(@family, date, person)
 }
 
-// `position` is the event's place in the list that `replay` was given.
-pub data RefusedEvent { position: Size, reason: Text }
+// What `Register.apply` failed with.
+pub type Refusal = family(FamilyError) | register(RegisterError)
+
+// `position` is the event's place in the list that `replay` was given. `reason` is `cause` in
+// words.
+pub data RefusedEvent { position: Size, reason: Text, cause: Refusal }
 
 // Applies the events by date, and those of one day in the order given. Returns the register as it
 // stood at the end of the day `until`, or after the last event. Later events are still checked,
@@ -265,7 +269,14 @@ pub fn replay(events: [Event], until: Date? = none) -> Register {
       snapshot = register
     }
 
-    register.apply(event) catch e { fail RefusedEvent { position, reason: "{e}" } }
+    register.apply(event) catch e {
+      cause: Refusal = match e {
+        FamilyError(error) => :family(error)
+        RegisterError(error) => :register(error)
+      }
+
+      fail RefusedEvent { position, reason: "{e}", cause }
+    }
   }
 
   snapshot else register

@@ -75,6 +75,7 @@ test "events are replayed by date, as far as the end of the day asked for" {
   expect replay(events + [in_year(1760, :death("Henry"))], Date.of(1730, 1, 1)) fails RefusedEvent {
     position: 5,
     reason: "Henry is dead by then",
+    cause: :family(:is_dead("Henry")),
   }
 }
 

@@ -2,10 +2,11 @@
 import time { Date }
 import unicode
 import ./family { Sex, is_printable }
-import ./register { Event, Grant, Occurrence, Register }
+import ./register { Event, Grant, Occurrence, Refusal, Register }
 import ./terms { Rule }
 
-pub data RollError { line: Int, reason: Text }
+// `cause` is why the line's event was refused, or none if the line couldn't be read.
+pub data RollError { line: Int, reason: Text, cause: Refusal? = none }
 
 RollError is Shown {
   fn text(self) -> Text { "line {@line}: {@reason}" }
@@ -25,7 +26,7 @@ pub fn replay(text: Str, until: Date? = none) -> Register {
   }
 
   register.replay(events, until) catch e {
-    fail RollError { line: line_numbers[e.position], reason: e.reason }
+    fail RollError { line: line_numbers[e.position], reason: e.reason, cause: e.cause }
   }
 }
 

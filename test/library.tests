@@ -1,5 +1,5 @@
 // These tests see only what another project would, after `stet add`.
-import succession { Event, FamilyError, Grant, RefusedEvent, Register, RollError }
+import succession { Event, FamilyError, Grant, Occurrence, RefusedEvent, Register, RollError }
 import time { Date }
 
 const barony = """
@@ -40,4 +40,46 @@ test "another project can give events as a list, or one at a time" {
   expect succession.replay([creation, birth]).titles[0].history == state.titles[0].history
   expect succession.replay([creation, birth], in_year(1719)).titles.is_empty()
   expect succession.replay([birth, birth]) fails RefusedEvent { position: 1, .. }
+}
+
+test "another project can tell refusals apart without their words, however it gives events" {
+  start: List<Occurrence> = [
+    :birth("Hugh", :male, []),
+    :birth("Ralph", :male, []),
+    :birth("Maud", :female, []),
+    :birth("Joan", :female, []),
+    :birth("Ward", :male, []),
+    :birth("Giles", :male, []),
+    :death("Giles"),
+  ]
+  cases: List<(Occurrence, FamilyError)> = [
+    (:birth("Piers", :male, ["Giles"]), :father_died_too_early("Giles", in_year(1800))),
+    (:birth("Piers", :male, ["Hugh", "Ralph"]), :two_fathers("Hugh", "Ralph")),
+    (:birth("Piers", :male, ["Maud", "Joan"]), :two_mothers("Maud", "Joan")),
+    (:birth("Piers", :male, ["Maud", "Hugh", "Joan"]), :two_mothers("Maud", "Joan")),
+    (:adoption("Ward", []), :wrong_adopter_count(0)),
+    (:adoption("Ward", ["Hugh", "Maud", "Joan"]), :wrong_adopter_count(3)),
+    (:death("Giles"), :is_dead("Giles")),
+  ]
+  (occurrence, error) = each(cases)
+  earlier = start.map(early => Event { date: in_year(1800), occurrence: early })
+  event = Event { date: in_year(1850), occurrence }
+
+  var state = succession.replay(earlier)
+  expect state.apply(event) fails FamilyError(given) and given == error
+  expect succession.replay(earlier + [event]) fails RefusedEvent { cause, .. }
+    and cause == :family(error)
+}
+
+test "another project can tell why a roll was refused" {
+  expect succession.replay_roll(
+    "{barony}\n1760-01-01 birth Cora female to Anne and Beth"
+  ) fails RollError { line: 6, cause: some(:family(:two_mothers("Anne", "Beth"))), .. }
+  expect succession.replay_roll("{barony}\n1760-01-01 renunciation Anne of Elm") fails RollError {
+    line: 6,
+    cause: some(:register(:unknown_title("Elm"))),
+    ..,
+  }
+
+  expect succession.replay_roll("nonsense") fails RollError { cause: none, .. }
 }
