@@ -1,21 +1,7 @@
 # Notes
 
 ## Open questions
-SPEC.md is silent on these, and each can change who holds a title. This is what was decided.
-- **Does a nearer heir who is born or adopted late displace the holder?** No. They head the line,
-  which is always traced from the founder, and they succeed at the next vacancy.
-- **Does a renunciation bind descendants?** No. It's personal and final, it covers one title, and
-  the title passes as if the person had died.
-- **Where does an adopted child stand?** Nowhere, unless the terms admit adopted children. Then they
-  rank by date of birth among the adopter's children. They always keep their place in their birth
-  family.
-- **How does a suspension end?** Only by itself, when one heir is left or a nearer one arrives.
-  No event awards the title to one of the co-heirs.
-- **Can an extinct title revive?** Yes, if a qualified heir is born or adopted later.
-- **Does a sister who is born late share a title that already has a holder?** No. Of twin girls born
-  after their father's death, the first takes the whole title, and the second heads the line. The
-  alternative is to settle titles only at the end of each day, or to suspend them again.
-- **Who can be a child's parents?** Anyone born earlier, even on the same day.
+None.
 
 ## Rules that must always hold
 1. A title has at most one holder, who is alive, is qualified under its terms and hasn't renounced
@@ -33,6 +19,18 @@ SPEC.md is silent on these, and each can change who holds a title. This is what 
 10. A refused event changes nothing.
 
 ## Other rules
+- A holder isn't displaced by anyone who is born or adopted later, even by a twin. A nearer heir who
+  comes late heads the line, which is always traced from the founder, and succeeds at the next
+  vacancy.
+- A title doesn't wait for an unborn child. Of twin girls born after their father's death, the first
+  takes the whole of a title that daughters share, and the second heads the line.
+- A renunciation binds only the person who makes it. It's final, it covers one title, and the title
+  passes as if the person had died.
+- An adopted child whom the terms admit ranks by date of birth among the adopter's children. Admitted
+  or not, they keep their place in their birth family.
+- A suspension ends only by itself, when one heir is left or a nearer one arrives. No event awards
+  the title to one of the co-heirs.
+- An extinct title revives if a qualified heir is born or adopted later.
 - The founder is qualified whatever the rule, and has to be alive at the creation. Children born
   before the creation count.
 - Someone with several descents is qualified if any one of them is, and gets the sum of the shares
@@ -48,9 +46,9 @@ SPEC.md is silent on these, and each can change who holds a title. This is what 
 - Someone whose nearer descent is barred, and who is qualified by a later one, keeps that later place
   in the line. They're also listed as passed over, as ranking lower.
 - A history shows a suspension once, with the co-heirs that it began with.
-- A birth names at most one father and at most one mother, in either order.
+- A parent has no least age, as scribes often have to guess at dates of birth. They only have to be
+  born before the child, even on the same day.
 - A child can't be born after the day of the mother's death.
-- An adoption names one or two adopters, of either sex. A child may be adopted again later.
 - An adopter has to be older than the child, and not already their parent. Both have to be alive.
 - Legitimacy isn't recorded. To keep a child out of a parent's line, leave that parent off the birth.
 - Anyone alive may renounce a title that exists, once, even if they aren't in its line.

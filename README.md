@@ -40,6 +40,10 @@ at the start of a word begins a comment.
 Lines may come in any order, but those of one day count in the order written, so enter the elder
 twin first. Everyone needs a birth and a name of their own. Leave out parents who don't matter.
 
+A birth names at most one father and one mother, in either order. It can be at most 365 days after
+the day of the father's death, and a leap day counts. An adoption names one or two adopters, of
+either sex, and a child may be adopted again later.
+
 | Rule | Who inherits |
 |-|-|
 | `eldest-first` | The eldest child, of either sex |
@@ -48,7 +52,10 @@ twin first. Everyone needs a birth and a name of their own. Leave out parents wh
 | `daughters-share` | Sons by age, and then all daughters equally. The title is suspended until one heir is left |
 
 A child's whole branch comes before the next child. Adopted children count only `with-adopted`.
-NOTES.md has the finer rules, and the questions that were decided without an owner's answer.
+NOTES.md has the finer rules.
+
+One limit is that a title doesn't wait for an unborn child. It passes at once among those who are
+alive, and whoever then holds it keeps it, even if a nearer heir or a twin is born afterward.
 
 ## Using the library
 Add it to another Stet project with `stet add DIR heralds/succession`. succession.stet lists what it
@@ -73,12 +80,19 @@ fn print_titles(text: Str) {
 
 A Title also has `status`, `history`, `heirs` and `shares`, and `describe` writes it up.
 
+The library refuses the same events as the command. `apply` fails with a FamilyError or a
+RegisterError, which has a case for each kind of mistake. `replay` and `replay_roll` put that in
+their failure's `cause`, as in `:family(:two_fathers("Ralph", "Hugh"))`. A birth with three parents
+or more is refused as having two fathers or two mothers.
+
 ## What's proved
 These hold after any events that a Register has been given. They're about calls that return, and
 don't rule out a panic.
 - An event that's accepted is recorded as given, against the people and the title that it names. A
   birth or an adoption makes just the links that it names, and of its own kind. An event that's
   refused changes nothing.
+- Nobody has more than one father or more than one mother by birth, and nobody was born more than
+  365 days after their father's death. An adoption that's accepted names one or two adopters.
 - No person or title has a name that's blank or holds a control character.
 - A title has at most one holder, who is alive, is qualified under its terms and hasn't renounced it.
 - A line has exactly the living, qualified people who haven't renounced, apart from the holder.
@@ -105,16 +119,18 @@ people's ages from the order in which their births were recorded, and trust `uni
 which names are the same.
 
 ## What's only tested
-These are compared with a slow, independent model, on random families (src/model.tests).
-- Which events are refused, and why. The proofs would allow a register that refused them all.
+These are compared with a slow, independent model, on random families (src/model.tests). Double
+descents, births after a father's death and revived titles each occur in most of them.
+- Which events are refused, and why. The proofs would allow a register that refused them all, so
+  it's only tested that a birth on the 365th day is accepted.
 - The size of each co-heir's share.
 - That the passed-over list has every nearer relative and no others, that each reason is the one that
   keeps them out, and that it's so when someone is said to have come later or to rank lower.
 - Reading a well-formed roll, with its comments and line endings, putting its events in order, and
   stopping at the end of an earlier day.
 
-Examples test the mistakes in a roll, the order of the passed-over list, the printed report, and the
-command's options and exit codes. No rule is left to a check at run time.
+Examples test the mistakes in a roll, a failure's `cause`, the order of the passed-over list, the
+printed report, and the command's options and exit codes. No rule is left to a check at run time.
 
 A roll of 10,000 people and 100 titles takes about a second, and one of 100,000 15 to 25 seconds.
 Each vacancy searches all of the founder's descendants, so the time grows with both.
