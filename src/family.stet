@@ -298,7 +298,6 @@ internal fn Family.record_birth(
     }
 
     check_birth_date(date, @people[parent], parent_name)
-    prove parent_names[..done + 1] == parent_names[..done] + [parent_name]
     parents.push(parent)
   }
 
@@ -396,6 +395,8 @@ internal fn Family.record_adoption(edit self, name: Str, parent_names: [Text]) -
   var parents = List<PersonId>()
   for done, parent_name in parent_names {
     invariant every id: PersonId { parents.has(id) == @is_among(id, parent_names[..done]) }
+
+    // Each adopter is older than the child, and isn't yet their parent.
     invariant every id in parents { id < child and not @people[id].children.has(child) }
 
     parent = @find_living(parent_name)
