@@ -13,7 +13,6 @@ const max_days_after_fathers_death = 365
 pub type Person {
   pub readonly name: Text,
   pub readonly sex: Sex,
-  pub readonly born: Date,
   pub readonly died: Date? = none,
   pub readonly children: List<PersonId> = [],
   pub readonly adopted: List<PersonId> = [],  // Those of `children` that this person adopted.
@@ -38,7 +37,7 @@ spec fn Person.allows_birth_on(self, date: Date) -> Bool {
 }
 
 fn Person.add_child(edit self, child: PersonId, is_adopted: Bool) {
-  claim @name == old @name and @sex == old @sex and @born == old @born and @died == old @died
+  claim @name == old @name and @sex == old @sex and @died == old @died
   claim every id: PersonId {
     @children.has(id) == (id == child or (old @children).has(id))
   }
@@ -102,25 +101,29 @@ pub fn check_name(name: Str) {
 // Each method that's refused leaves the family as it was.
 pub type Family {
   pub readonly people: List<Person> = [],
+
+  // These are by id. Only claims read them, and inside a Person they'd slow every search.
+  birth_dates: List<Date> = [],
+
   ids: Map<Text, PersonId> = Map(),  // The keys come from `unicode.name_key`.
 }
   // Every child is younger than their parent, so nobody is their own ancestor.
   claim every parent, person in @people {
     every child in person.children { parent < child < @people.size }
   }
-  claim has_no_late_birth(@people)
+  claim @birth_dates.size == @people.size and has_no_late_birth(@people, @birth_dates)
   claim has_no_rival_parents(@people)
   // A name finds the person who has it, and nobody else.
   claim every key, id in @ids { id < @people.size and key_of(@people[id].name) == key }
   claim every id, person in @people { key_of(person.name) is some(key) and @ids.get(key) == id }
 
 // Nobody was born more than 365 days after their father's death.
-spec fn has_no_late_birth(people: [Person]) -> Bool {
+spec fn has_no_late_birth(people: [Person], birth_dates: [Date]) -> Bool {
   opaque
 
   every parent in people {
-    every id, child in people {
-      if parent.has_child_by_birth(id) { parent.allows_birth_on(child.born) }
+    every child, born in birth_dates {
+      if parent.has_child_by_birth(child) { parent.allows_birth_on(born) }
     }
   }
 }
@@ -151,6 +154,10 @@ pub spec fn Family.is_called(self, id: PersonId, name: Str) -> Bool {
 
 pub spec fn Family.is_among(self, id: PersonId, names: [Text]) -> Bool {
   any name in names { @is_called(id, name) }
+}
+
+internal spec fn Family.is_all_born_by(self, date: Date) -> Bool {
+  every born in @birth_dates { born <= date }
 }
 
 pub type Link = by_birth | by_adoption
@@ -193,7 +200,7 @@ pub spec fn Family.keeps_descents_of(self, earlier: Family) -> Bool {
   earlier.people.size <= @people.size and every id, was in earlier.people {
     @people[id].name == was.name
       and @people[id].sex == was.sex
-      and @people[id].born == was.born
+      and @birth_dates[id] == earlier.birth_dates[id]
       and every child in was.children {
         @people[id].children.has(child) and @people[id].adopted.has(child) == was.adopted.has(child)
       }
@@ -250,7 +257,7 @@ pub spec fn Family.is_after_birth(
   @people.size == child + 1
     and @people[child].name == name
     and @people[child].sex == sex
-    and @people[child].born == date
+    and @birth_dates[child] == date
     and @people[child].died is none
     and @has_same_deaths_as(earlier)
     and @has_new_links(earlier, parent_names, child, :by_birth)
@@ -302,7 +309,8 @@ internal fn Family.record_birth(
   }
 
   child = @people.size
-  @people.push(Person { name, sex, born: date })
+  @people.push(Person { name, sex })
+  @birth_dates.push(date)
   @ids[key] = child
   @add_links(parents, child, :by_birth)
 
@@ -323,7 +331,7 @@ fn Family.add_links(edit self, parents: [PersonId], child: PersonId, link: Link)
   proved require if link == :by_birth {
     @differ_in_sex(parents)
       and (every person in @people { not person.children.has(child) })
-      and every parent in parents { @people[parent].allows_birth_on(@people[child].born) }
+      and every parent in parents { @people[parent].allows_birth_on(@birth_dates[child]) }
   }
 
   claim @people.size == (old @people).size and identical(@ids, old @ids)
@@ -423,7 +431,7 @@ pub spec fn Family.is_after_death(self, earlier: Family, date: Date, name: Str) 
 
 // Returns the id of the person who died.
 internal fn Family.record_death(edit self, date: Date, name: Str) -> PersonId {
-  proved require every person in @people { person.born <= date }
+  proved require @is_all_born_by(date)
   claim @keeps_descents_of(old self)
   claim if succeeds { @is_after_death(old self, date, name) }
   claim if succeeds {

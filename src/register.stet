@@ -40,7 +40,11 @@ pub type Register {
   title_positions: Map<Text, Size> = Map(),  // The keys come from `unicode.name_key`.
 }
   // Nobody was born after the latest event, so no death can be dated before a recorded birth.
-  claim every person in @family.people { @latest is some(latest) and person.born <= latest }
+  claim if @latest is some(latest) {
+    @family.is_all_born_by(latest)
+  } else {
+    @family.people.is_empty()
+  }
 
   // Every holder is alive, is qualified under the title's terms, and hasn't renounced it.
   claim every title in @titles { title.is_rightly_held(@family) }
