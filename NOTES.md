@@ -1,7 +1,13 @@
 # Notes
 
 ## Open questions
-None.
+1. Should "sons come first" stay for someone whom an award puts ahead? Say Beth is awarded a title,
+   her branch dies out, and her late-born brother takes it. A child whom she has afterward heads the
+   line, so that reason would be untrue (rule 7), and they're told that they came nearer. A child of
+   hers who has died or renounced is still told that sons come first, as the ticket on awards asks,
+   though their death or renunciation is what kept them out.
+2. Should someone be listed as passed over who is nearer only by an award, and not from the founder?
+   They aren't. This takes a holder with a second, better descent, or an award's branch that revives.
 
 ## Rules that must always hold
 1. A title has at most one holder, who is alive, is qualified under its terms and hasn't renounced
@@ -17,10 +23,14 @@ None.
 8. Nobody in a register was born more than 365 days after their father's death. A leap day counts.
 9. Nobody in a register has more than one father or more than one mother by birth.
 10. A refused event changes nothing.
+11. An award goes only to a co-heir of a suspended title, so it never displaces a holder.
+12. While anyone in the latest award's branch could inherit, a vacant title neither passes to nor is
+    suspended among anyone outside it.
+13. An award adds nobody to a line, takes only the new holder out of it, and puts nobody in it twice.
 
 ## Other rules
 - A holder isn't displaced by anyone who is born or adopted later, even by a twin. A nearer heir who
-  comes late heads the line, which is always traced from the founder, and succeeds at the next
+  comes late heads the line, unless an award's branch is ahead of them, and succeeds at the next
   vacancy.
 - A title doesn't wait for an unborn child. Of twin girls born after their father's death, the first
   takes the whole of a title that daughters share, and the second heads the line.
@@ -28,8 +38,17 @@ None.
   passes as if the person had died.
 - An adopted child whom the terms admit ranks by date of birth among the adopter's children. Admitted
   or not, they keep their place in their birth family.
-- A suspension ends only by itself, when one heir is left or a nearer one arrives. No event awards
-  the title to one of the co-heirs.
+- A suspension ends when one heir is left, when a nearer one arrives, or by an award to a co-heir of
+  any age or share.
+- An award's branch is the chosen person and their descendants under the title's terms. It has the
+  highest priority, even over a nearer heir who arrives later, and the title goes down it as if the
+  chosen person had founded it.
+- While nobody in an award's branch could inherit, the previous award's is used, and so on back to
+  the founder's. An award never lapses, so an heir who arrives in its branch ends a suspension
+  outside it, or heads the line if the title is held.
+- A line has the latest award's branch, then each earlier award's, and then the founder's.
+- An award is checked for its title first, and then for its person. One to someone who has died or
+  renounced is refused as to anyone else who isn't a co-heir.
 - An extinct title revives if a qualified heir is born or adopted later.
 - The founder is qualified whatever the rule, and has to be alive at the creation. Children born
   before the creation count.
@@ -41,6 +60,12 @@ None.
 - A nearer relative is anyone on the way from the founder to the holder or a co-heir, or in the
   branch of a sibling of one of these who is older, has a higher priority or would have shared. For
   an extinct title, it's every descendant. The reasons are as of the report's date.
+- The award's branch that has the title is the latest with the holder or a co-heir in it. A nearer
+  relative in that branch is listed only if they're also nearer within it, and is told that they
+  came nearer only if that's so within it, or by a later award.
+- An award puts a relative behind if its branch has the holder or a co-heir, and the relative is
+  neither in that branch nor in a later award's. They're told of the earliest such award, where
+  they'd otherwise be told that they came nearer.
 - A relative whose descent keeps them out is given that reason, even if they've died or renounced.
   A past holder is always given their death or renunciation.
 - Someone whose nearer descent is barred, and who is qualified by a later one, keeps that later place
