@@ -1,5 +1,5 @@
-// Replays births, deaths, adoptions and renunciations under each title's own rule, and names its
-// holder, its line of succession and the nearer relatives who were passed over.
+// Replays births, deaths, adoptions, renunciations and awards under each title's own rule, and
+// names its holder, its line of succession and the nearer relatives who were passed over.
 //
 // This is all that another project can import. The code is in src/.
 
@@ -31,6 +31,7 @@ pub type Title = titles.Title
 pub type Terms = terms.Terms
 pub type Status = titles.Status
 pub type Passing = titles.Passing
+pub type Award = titles.Award
 pub type Share = shares.Share
 pub type PassedOver = relatives.PassedOver
 pub type Reason = relatives.Reason

@@ -299,6 +299,26 @@ test "two men may adopt a child who has a father by birth" with scenarios {
   with_tool(() => { expect run_command("", input: text) == printed(expected) })
 }
 
+const three_sisters = """
+  1800-01-01 birth Hugh male
+  1825-01-01 birth Ann female to Hugh
+  1827-01-01 birth Beth female to Hugh
+  1829-01-01 birth Cora female to Hugh
+  1830-01-01 creation Oak for Hugh daughters-share
+  1850-01-01 birth Tom male to Ann
+  """
+
+test "an award to anyone but a co-heir stops the report, even after --on" with scenarios {
+  start = "{three_sisters}\n1860-01-01 death Hugh"
+  twice = "{start}\n1862-03-01 award Oak to Beth\n1862-03-01 award Oak to Ann"
+  with_tool(() => {
+    expect run_command("", input: "{start}\n1862-03-01 award Oak to Tom")
+      == refused(1, "line 8: Tom isn't a co-heir to Oak, which is suspended among Ann; Beth; Cora")
+    expect run_command("--on 1840-01-01", input: twice)
+      == refused(1, "line 9: Oak can't be awarded, since Beth holds it")
+  })
+}
+
 test "a reader that goes away ends the tool with 141" with scenarios {
   with_tool(() => {
     process = start_command("roll")

@@ -405,6 +405,7 @@ fn roll_line(event: Event) -> Text {
       "creation {grant.title} for {grant.founder} {grant.rule.name.replace("_", "-")}{option}"
     }
     :renunciation(name, title) => "renunciation {name} of {title}"
+    :award(title, name) => "award {title} to {name}"
   }
 
   "{event.date} {words}"

@@ -13,6 +13,7 @@ pub type Occurrence =
   | death(name: Text)
   | creation(Grant)
   | renunciation(name: Text, title: Text)
+  | award(title: Text, name: Text)
 
 pub data Event { date: Date, occurrence: Occurrence }
 
@@ -21,6 +22,9 @@ pub type RegisterError =
   | unknown_title(Text)
   | title_exists(Text)
   | already_renounced(name: Text, title: Text)
+  | title_is_held(title: Text, holder: Text)
+  | title_is_extinct(Text)
+  | not_a_co_heir(name: Text, title: Text, co_heirs: List<Text>)
 
 RegisterError is Shown {
   fn text(self) -> Text {
@@ -29,6 +33,10 @@ RegisterError is Shown {
       :unknown_title(title) => "no title named {title} has been created by then"
       :title_exists(title) => "there's already a title named {title}"
       :already_renounced(name, title) => "{name} has already renounced {title}"
+      :title_is_held(title, holder) => "{title} can't be awarded, since {holder} holds it"
+      :title_is_extinct(title) => "{title} can't be awarded, since it's extinct"
+      :not_a_co_heir(name, title, co_heirs) =>
+        "{name} isn't a co-heir to {title}, which is suspended among {co_heirs.join("; ")}"
     }
   }
 }
@@ -135,6 +143,30 @@ spec fn Register.is_after_renunciation(
     }
 }
 
+// The named title was suspended, and now one of its co-heirs holds it. Nothing else has changed.
+spec fn Register.is_after_award(
+  self,
+  earlier: Register,
+  date: Date,
+  title_name: Str,
+  name: Str,
+) -> Bool {
+  identical(@family, earlier.family)
+    and @titles.size == earlier.titles.size
+    and (any was in earlier.titles { is_same_name(was.name, title_name) })
+    and every position, was in earlier.titles {
+      title = @titles[position]
+      if is_same_name(was.name, title_name) {
+        title.holder is some(person)
+          and @family.is_called(person, name)
+          and was.has_co_heir(@family, person)
+          and title.is_after_award(was, date, person)
+      } else {
+        identical(title, was)
+      }
+    }
+}
+
 // The facts are those that `earlier` had, with what the event says and no more.
 spec fn Register.has_recorded(self, earlier: Register, event: Event) -> Bool {
   match event.occurrence {
@@ -147,6 +179,7 @@ spec fn Register.has_recorded(self, earlier: Register, event: Event) -> Bool {
       @family.is_after_death(earlier.family, event.date, name) and @has_same_grants_as(earlier)
     :creation(grant) => @is_after_creation(earlier, event.date, grant)
     :renunciation(name, title) => @is_after_renunciation(earlier, event.date, name, title)
+    :award(title, name) => @is_after_award(earlier, event.date, title, name)
   }
 }
 
@@ -164,6 +197,7 @@ pub fn Register.apply(edit self, event: Event) fails FamilyError | RegisterError
     :death(name) => @record_death(date, name)
     :creation(grant) => @record_creation(date, grant)
     :renunciation(name, title) => @record_renunciation(date, name, title)
+    :award(title, name) => @record_award(date, title, name)
   }
 
   @latest = date
@@ -252,6 +286,26 @@ fn Register.record_renunciation(edit self, date: Date, name: Str, title_name: St
   }
 
   @titles[position].record_renunciation(@family, date, person)
+}
+
+fn Register.record_award(edit self, date: Date, title_name: Str, name: Str) {
+  claim if succeeds { @follows_from(old self, date) } else { identical(self, old self) }
+  claim if succeeds { @is_after_award(old self, date, title_name, name) }
+
+  position = @find_title(title_name)
+  co_heirs = match @titles[position].status(@family) {
+    :held(holder) => fail RegisterError.title_is_held(title_name, @family.people[holder].name)
+    :extinct => fail RegisterError.title_is_extinct(title_name)
+    :suspended(among) => among
+  }
+
+  person = @family.find(name)
+  if not co_heirs.has(person) {
+    names = co_heirs.map(heir => @family.people[heir].name)
+    fail RegisterError.not_a_co_heir(name, title_name, names)
+  }
+
+  @titles[position].record_award(date, person)
 }
 
 // What `Register.apply` failed with.

@@ -1,7 +1,7 @@
 // Writes up a title for a scribe to read.
 import ./family { Family, PersonId }
 import ./passed_over { Bar, PassedOver }
-import ./title { Status, Title }
+import ./title { Passing, Title }
 
 pub fn describe(family: Family, title: Title) -> Text {
   var text = "{title.name} ({terms_text(title)})\n"
@@ -35,11 +35,12 @@ fn status_text(family: Family, title: Title) -> Text {
 }
 
 fn history_rows(family: Family, title: Title) -> List<Text> {
-  title.history.map(passing => "{passing.date} {passing_text(family, passing.status)}")
+  title.history.map(passing => "{passing.date} {passing_text(family, passing)}")
 }
 
-fn passing_text(family: Family, status: Status) -> Text {
-  match status {
+fn passing_text(family: Family, passing: Passing) -> Text {
+  match passing.status {
+    :held(holder) if passing.is_by_award => "{family.people[holder].name} (by award)"
     :held(holder) => family.people[holder].name
     :suspended(co_heirs) => "(suspended among {names(family, co_heirs)})"
     :extinct => "(extinct)"

@@ -56,7 +56,9 @@ fn parse_occurrence(words: [Str]) -> Occurrence {
     ["creation", ..] => fail expected("creation TITLE for FOUNDER RULE [with-adopted]")
     ["renunciation", name, "of", title] => :renunciation(name, title)
     ["renunciation", ..] => fail expected("renunciation NAME of TITLE")
-    else => fail expected("birth, adoption, death, creation or renunciation after the date")
+    ["award", title, "to", name] => :award(title, name)
+    ["award", ..] => fail expected("award TITLE to NAME")
+    else => fail expected("birth, adoption, death, award, creation or renunciation after the date")
   }
 }
 

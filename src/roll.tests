@@ -8,6 +8,7 @@ test occurrence {
   "adoption Tom by Anne and Zoë"         => :adoption("Tom", ["Anne", "Zoë"])
   "death O'Neill"                        => :death("O'Neill")
   `renunciation Tom of "Earl of Ash"`    => :renunciation("Tom", "Earl of Ash")
+  `award "Baron Elm" to Anne`            => :award("Baron Elm", "Anne")
 }
 
 expect occurrence("creation Ash for Henry males-only")
@@ -29,6 +30,7 @@ test complaint {
   "1815-06-18 birth Tom boy"      => "line 1: expected male or female, but found boy"
   "1815-06-18 adoption Tom"       => "line 1: expected adoption NAME by PARENT [and PARENT]"
   "1815-06-18 renunciation Tom"   => "line 1: expected renunciation NAME of TITLE"
+  "1815-06-18 award Ash Tom"      => "line 1: expected award TITLE to NAME"
   `1815-06-18 death "Tom`         => "line 1: expected a closing quote"
   `1815-06-18 death " "`          => "line 1: expected a name between the quotes"
   "1815-06-18 birth \u{a0} male"  => "line 1: a name can't be blank"

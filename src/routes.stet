@@ -149,6 +149,16 @@ pub fn follow(family: Family, terms: Terms, can_take: CanTake) -> Routes {
   routes
 }
 
+// Returns how many of `heads` come before the first whose branch has someone who `can_take` the
+// title. That's all of them if none has.
+pub fn count_exhausted(family: Family, terms: Terms, can_take: CanTake, heads: [PersonId]) -> Size {
+  if heads.is_empty() { return 0 }
+
+  by_age = descent.branches(family, terms, heads).sorted()
+  has_taker = mark_branches(family, terms, can_take, by_age)
+  heads.find_where(head => has_taker[head]) else heads.size
+}
+
 fn qualified_by_age(family: Family, terms: Terms) -> List<PersonId> {
   claim lists_qualified_by_age(family, terms, result)
 

@@ -35,7 +35,7 @@ fn Share.plus(self, other: Share) -> Share {
 pub fn of_heirs(routes: Routes) -> Map<PersonId, Share> {
   var shares = Map<PersonId, Share>()
   for person, next in routes {
-    if shares.is_empty() { shares[person] = Share.whole() }  // The first is the founder.
+    if shares.is_empty() { shares[person] = Share.whole() }  // The first heads the branch.
     if next.is_empty() { continue }
 
     share = shares.swap_remove(person) else panic("parents come before their children")

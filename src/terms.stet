@@ -11,6 +11,9 @@ pub table Rule    | word: Str         | admits_women: Bool | prefers_sons: Bool 
 // The founder is qualified whatever the rule, so a woman may found a title that passes only to men.
 pub data Terms { founder: PersonId, rule: Rule, admits_adopted: Bool = false }
 
+// The terms as if this person had founded the title, which is how it goes down an award's branch.
+pub fn Terms.founded_by(self, person: PersonId) -> Terms { Terms { ..self, founder: person } }
+
 // Says whether a child of this sex comes after every brother, whatever their ages.
 pub fn Rule.defers(self, sex: Sex) -> Bool { @prefers_sons and sex == :female }
 

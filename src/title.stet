@@ -2,6 +2,7 @@
 part proofs/title
 
 import time { Date }
+import ./awards
 import ./descent
 import ./family { Family, PersonId, is_legible }
 import ./routes
@@ -11,13 +12,17 @@ import ./terms { Terms }
 pub type Status = held(PersonId) | suspended(co_heirs: List<PersonId>) | extinct
 
 // A title's status from this date on.
-pub data Passing { date: Date, status: Status }
+pub data Passing { date: Date, status: Status, is_by_award: Bool = false }
+
+// On this date, the suspended title was given to this co-heir.
+pub data Award { date: Date, person: PersonId }
 
 pub type Title {
   pub readonly name: Text,
   pub readonly terms: Terms,
   pub readonly holder: PersonId?,
   pub readonly renunciations: Map<PersonId, Date> = Map(),
+  pub readonly awards: List<Award> = [],  // The earliest is first.
 
   // This begins with the creation. A suspension has one entry, with its first co-heirs.
   pub readonly history: List<Passing>,
@@ -87,13 +92,16 @@ spec fn Title.is_free(self, family: Family, person: PersonId) -> Bool {
     and not @renunciations.has(person)
 }
 
-// The founder's descendants, a whole branch at a time, and each at the first of their places.
+// Returns everyone that the title has been awarded to, with the latest first.
+fn Title.chosen(self) -> List<PersonId> { @awards.reversed().map(award => award.person) }
+
+// Each award's branch and then the founder's, with everyone at the first of their places.
 spec fn Title.order_of_descent(self, family: Family) -> [PersonId] {
-  descent.first_places(descent.whole_branch(family, @terms, @terms.founder))
+  descent.first_places(descent.whole_branches(family, @terms, @chosen() + [@terms.founder]))
 }
 
-// Returns everyone but the holder who could inherit, nearest first. The branches of sisters who
-// share are listed by age.
+// Returns everyone but the holder who could inherit, nearest first. The latest award's branch comes
+// first, and the founder's last. The branches of sisters who share are listed by age.
 pub fn Title.line(self, family: Family) -> List<PersonId> {
   claim result
     == @order_of_descent(family).filter(person => @is_free(family, person) and @holder != person)
@@ -104,13 +112,13 @@ pub fn Title.line(self, family: Family) -> List<PersonId> {
     descent.founders_branch(family, @terms, person)
   }
 
-  descent.branches(family, @terms, [@terms.founder])
+  descent.branches(family, @terms, @chosen() + [@terms.founder])
     .filter(person => @could_succeed(family, person))
 }
 
 // The title would fall to the person at the next vacancy, or has if it's vacant now.
 pub spec fn Title.has_heir(self, family: Family, person: PersonId) -> Bool {
-  routes.falls_to(family, @terms, id => @is_free(family, id) and @holder != id, person)
+  awards.falls_to(family, @terms, @chosen(), id => @is_free(family, id) and @holder != id, person)
 }
 
 // Returns those that the title would fall to if it were vacant: the first in line, and any
@@ -127,25 +135,37 @@ pub fn Title.heirs(self, family: Family) -> List<PersonId> {
   [first, ..] = line else return []
   if not @terms.rule.shares { return [first] }
 
-  to_heirs = @routes_to_heirs(family)
+  to_heirs = @routes_to_heirs(family, @terms_in_force(family))
   [first] + line[1..].filter(person => routes.ends_at(to_heirs, person))
 }
 
 // Returns the part of the title that each of its `heirs` stands to get.
 pub fn Title.shares(self, family: Family) -> Map<PersonId, Share> {
-  shares.of_heirs(@routes_to_heirs(family))
+  shares.of_heirs(@routes_to_heirs(family, @terms_in_force(family)))
 }
 
-fn Title.routes_to_heirs(self, family: Family) -> routes.Routes {
-  claim routes.are_routes(family, @terms, id => @is_free(family, id) and @holder != id, result)
+// Returns the latest of the `chosen`, as far as the first whose branch has someone to succeed.
+fn Title.exhausted_heads(self, family: Family) -> List<PersonId> {
+  chosen = @chosen()
+  count = routes.count_exhausted(family, @terms, person => @could_succeed(family, person), chosen)
+  chosen[..count]
+}
+
+// Returns the terms with, as their founder, the head of the branch that a vacancy would go down.
+fn Title.terms_in_force(self, family: Family) -> Terms {
+  @terms.founded_by(@chosen().get(@exhausted_heads(family).size) else @terms.founder)
+}
+
+fn Title.routes_to_heirs(self, family: Family, in_force: Terms) -> routes.Routes {
+  claim routes.are_routes(family, in_force, id => @is_free(family, id) and @holder != id, result)
 
   spec takers =
     range_list(0, family.people.size).filter(id => @is_free(family, id) and @holder != id)
-  found = routes.follow(family, @terms, person => @could_succeed(family, person))
-  prove routes.are_routes_to(family, @terms, takers, found)
+  found = routes.follow(family, in_force, person => @could_succeed(family, person))
+  prove routes.are_routes_to(family, in_force, takers, found)
   proof routes.routes_to_listed(
     family,
-    @terms,
+    in_force,
     id => @is_free(family, id) and @holder != id,
     takers,
     found,
@@ -172,7 +192,7 @@ pub spec fn Title.is_rightly_vacant(self, family: Family) -> Bool {
 
 // If the title were filled afresh, this person would get all or part of it.
 pub spec fn Title.falls_to(self, family: Family, person: PersonId) -> Bool {
-  routes.falls_to(family, @terms, id => @is_free(family, id), person)
+  awards.falls_to(family, @terms, @chosen(), id => @is_free(family, id), person)
 }
 
 // What one event may do to a title that `previous` held, or that nobody did. A holder keeps it
@@ -265,6 +285,32 @@ internal fn Title.record_renunciation(edit self, family: Family, date: Date, per
   @note_departure(family, date, person)
 }
 
+// The title is suspended, and the person is one of those that it's suspended among.
+pub spec fn Title.has_co_heir(self, family: Family, person: PersonId) -> Bool {
+  @holder is none
+    and @has_heir(family, person)
+    and any other: PersonId { other != person and @has_heir(family, other) }
+}
+
+pub spec fn Title.is_after_award(self, earlier: Title, date: Date, person: PersonId) -> Bool {
+  @holder == person
+    and @awards == earlier.awards + [Award { date, person }]
+    and @history == earlier.history + [Passing { date, status: :held(person), is_by_award: true }]
+    and @name == earlier.name
+    and @terms == earlier.terms
+    and identical(@renunciations, earlier.renunciations)
+}
+
+internal fn Title.record_award(edit self, date: Date, person: PersonId) {
+  claim @is_after_award(old self, date, person)
+
+  @awards.push(Award { date, person })
+  @history.push(Passing { date, status: :held(person), is_by_award: true })
+  @holder = person
+  @known_co_heirs = Set()
+  @known_ahead = Set()
+}
+
 // Call this when someone has died or renounced the title.
 internal fn Title.note_departure(edit self, family: Family, date: Date, person: PersonId) {
   proved require @awaits(family, person)
@@ -320,8 +366,12 @@ fn Title.fill_vacancy(edit self, family: Family, date: Date) {
   } else {
     @holder = none
     @known_co_heirs = Set.of(heirs)
-    to_heirs = @routes_to_heirs(family)
-    ahead = routes.ranked_ahead(family, @terms, to_heirs)
+    in_force = @terms_in_force(family)
+    to_heirs = @routes_to_heirs(family, in_force)
+    var ahead = routes.ranked_ahead(family, in_force, to_heirs)
+
+    // An award never lapses, so a child in a later award's branch would end the suspension too.
+    ahead.extend(descent.branches(family, @terms, @exhausted_heads(family)))
     proof search_is_right(self, family, to_heirs, ahead)
     proof same_heirs(self, old self, family)
     prove every heir in heirs {

@@ -89,3 +89,80 @@ test "a nearer heir ends a suspension, whichever of two parents they claim throu
   expect state.titles[0].history.map(passing => passing.status)
     == [:held(0), :suspended([1, 2, 3]), :held(5)]
 }
+
+test "a suspended title can be awarded to any co-heir, even one who came to be so later" {
+  events = ["death Henry", "birth Dora female to Anne", "birth Eve female to Anne", "death Anne"]
+  name = each("Dora", "Eve", "Beth", "Cora")
+  award = "award ash to {name.lower_ascii()}"
+  awarded = events[..] + [award[..]]
+  expect status_after(awarded) == "held by {name}"
+  expect after(awarded).titles[0].history.map(passing => passing.is_by_award)
+    == [false, false, true]
+}
+
+fn line_after(events: [Str]) -> Text {
+  state = after(events)
+  shares = state.titles[0].shares(state.family)
+  state.titles[0].line(state.family)
+    .map(heir => {
+      name = state.family.people[heir].name
+      if shares.get(heir) is some(share) { "{name} {share}" } else { name }
+    })
+    .join(", ")
+}
+
+test "an award's branch comes first, even before a nearer heir who arrives later" {
+  events = [
+    "birth Ed male to Beth",
+    "death Henry",
+    "award Ash to Beth",
+    "birth Dan male to Henry",
+    "death Beth",
+    "death Ed",
+  ]
+
+  expect line_after(events[..4]) == "Ed 1/1, Dan, Anne, Cora"
+  expect status_after(events[..5]) == "held by Ed"
+  expect status_after(events) == "held by Dan"
+}
+
+test "a second award comes before the first, which comes before the founder's branch" {
+  events = [
+    "birth Dora female to Cora",
+    "birth Eve female to Cora",
+    "birth Fay female to Cora",
+    "birth Guy male to Fay",
+    "death Henry",
+    "award Ash to Cora",
+    "death Cora",
+    "award Ash to Fay",
+    "death Guy",
+    "death Fay",
+    "death Dora",
+    "death Eve",
+  ]
+
+  expect line_after(events[..7]) == "Dora 1/3, Eve 1/3, Fay 1/3, Guy, Anne, Beth"
+  expect line_after(events[..8]) == "Guy 1/1, Dora, Eve, Anne, Beth"
+  expect line_after(events[..9]) == "Dora 1/2, Eve 1/2, Anne, Beth"
+  expect status_after(events[..10]) == "Dora = Eve"
+  expect status_after(events) == "Anne = Beth"
+}
+
+test "an award never lapses, even if its branch wouldn't have had a share" {
+  events = [
+    "renunciation Henry of Ash",
+    "award Ash to Beth",
+    "birth Dan male to Henry",
+    "birth Eve female to Dan",
+    "birth Fay female to Dan",
+    "death Dan",
+    "renunciation Beth of Ash",
+  ]
+
+  expect status_after(events) == "Eve = Fay"
+  expect status_after(events[..] + ["birth Guy male to Beth"]) == "held by Guy"
+
+  late = events[..] + ["death Eve", "birth Guy male to Beth"]
+  expect status_after(late) == "held by Fay" and line_after(late) == "Guy 1/1, Anne, Cora"
+}

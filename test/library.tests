@@ -1,5 +1,7 @@
 // These tests see only what another project would, after `stet add`.
-import succession { Event, FamilyError, Grant, Occurrence, RefusedEvent, Register, RollError }
+import succession {
+  Event, FamilyError, Grant, Occurrence, Refusal, RefusedEvent, Register, RegisterError, RollError,
+}
 import time { Date }
 
 const barony = """
@@ -82,4 +84,38 @@ test "another project can tell why a roll was refused" {
   }
 
   expect succession.replay_roll("nonsense") fails RollError { cause: none, .. }
+}
+
+test "another project can award a title, and tell why an award was refused" {
+  before = succession.replay_roll("""
+    {barony}
+    1720-01-01 creation Elm for Henry eldest-first
+    1720-01-01 creation Oak for Henry males-only
+    1745-01-01 birth Cora female to Anne
+    """)
+  cases: List<(Occurrence, Refusal)> = [
+    (:award("Yew", "Anne"), :register(:unknown_title("Yew"))),
+    (:award("Elm", "Beth"), :register(:title_is_held("Elm", "Anne"))),
+    (:award("Oak", "Anne"), :register(:title_is_extinct("Oak"))),
+    (:award("Ash", "Dora"), :family(:unknown_person("Dora"))),
+    (:award("Ash", "Cora"), :register(:not_a_co_heir("Cora", "Ash", ["Anne", "Beth"]))),
+    (:award("Ash", "Henry"), :register(:not_a_co_heir("Henry", "Ash", ["Anne", "Beth"]))),
+  ]
+  (occurrence, refusal) = each(cases)
+  date = in_year(1760)
+
+  var state = copy before
+  match refusal {
+    :family(error) =>
+      expect state.apply(Event { date, occurrence }) fails FamilyError(given) and given == error
+    :register(error) =>
+      expect state.apply(Event { date, occurrence }) fails RegisterError(given) and given == error
+  }
+
+  expect state == before
+
+  state.apply(Event { date, occurrence: :award("Ash", "Beth") })
+  expect state.titles[0].awards == [succession.Award { date, person: state.family.find("Beth") }]
+  expect succession.describe(state.family, state.titles[0]).contains("1760-01-01 Beth (by award)")
+  expect state.titles[1..] == before.titles[1..]
 }

@@ -1,0 +1,28 @@
+// Which branch a title comes down once it has been awarded. Throughout, `chosen` is everyone that
+// it has been awarded to, with the latest first.
+import ./family { Family, PersonId }
+import ./routes { CanTake, leads_to_taker }
+import ./terms { Terms }
+
+// The terms as if the title had been founded by the latest of the chosen whose branch has someone
+// to take it. If there's no such branch, they're the title's own.
+pub spec fn terms_in_force(
+  family: Family,
+  terms: Terms,
+  chosen: [PersonId],
+  can_take: CanTake,
+) -> Terms {
+  head = chosen.first_where(person => leads_to_taker(family, terms, can_take, person))
+  terms.founded_by(head else terms.founder)
+}
+
+// The title falls to the person, alone or with co-heirs.
+pub spec fn falls_to(
+  family: Family,
+  terms: Terms,
+  chosen: [PersonId],
+  can_take: CanTake,
+  person: PersonId,
+) -> Bool {
+  routes.falls_to(family, terms_in_force(family, terms, chosen, can_take), can_take, person)
+}
