@@ -308,6 +308,221 @@ const three_sisters = """
   1850-01-01 birth Tom male to Ann
   """
 
+test "an award goes to one co-heir, and leaves other titles alone" with scenarios {
+  text = """
+    {three_sisters}
+    1831-01-01 creation Elm for Hugh daughters-share
+    1852-01-01 birth Will male to Beth
+    1860-01-01 death Hugh
+    1862-03-01 award Oak to Beth
+    """
+  expected = """
+    Oak (daughters-share)
+      Held by Beth since 1862-03-01
+      History:
+        1830-01-01 Hugh
+        1860-01-01 (suspended among Ann; Beth; Cora)
+        1862-03-01 Beth (by award)
+      Line of succession:
+        1. Will
+        2. Ann
+        3. Tom
+        4. Cora
+      Passed over:
+        Hugh: died on 1860-01-01
+        Ann: the title was awarded to Beth on 1862-03-01
+        Tom: the title was awarded to Beth on 1862-03-01
+        Cora: the title was awarded to Beth on 1862-03-01
+
+    Elm (daughters-share)
+      Suspended since 1860-01-01, now among Ann; Beth; Cora
+      History:
+        1831-01-01 Hugh
+        1860-01-01 (suspended among Ann; Beth; Cora)
+      Line of succession:
+        1. Ann (co-heir to 1/3)
+        2. Tom
+        3. Beth (co-heir to 1/3)
+        4. Will
+        5. Cora (co-heir to 1/3)
+      Passed over:
+        Hugh: died on 1860-01-01
+    """
+  with_tool(() => { expect run_command("", input: text) == printed(expected) })
+}
+
+test "a title is suspended again within an award's branch" with scenarios {
+  text = """
+    {three_sisters}
+    1852-01-01 birth Eve female to Beth
+    1854-01-01 birth Fay female to Beth
+    1860-01-01 death Hugh
+    1862-03-01 award Oak to Beth
+    1880-01-01 death Beth
+    1885-07-01 award Oak to Fay
+    """
+  expected = """
+    Oak (daughters-share)
+      Suspended since 1880-01-01, now among Eve; Fay
+      History:
+        1830-01-01 Hugh
+        1860-01-01 (suspended among Ann; Beth; Cora)
+        1862-03-01 Beth (by award)
+        1880-01-01 (suspended among Eve; Fay)
+      Line of succession:
+        1. Eve (co-heir to 1/2)
+        2. Fay (co-heir to 1/2)
+        3. Ann
+        4. Tom
+        5. Cora
+      Passed over:
+        Hugh: died on 1860-01-01
+        Ann: the title was awarded to Beth on 1862-03-01
+        Tom: the title was awarded to Beth on 1862-03-01
+        Beth: died on 1880-01-01
+        Cora: the title was awarded to Beth on 1862-03-01
+    """
+  with_tool(() => {
+    expect run_command("--on 1885-06-30", input: text) == printed(expected)
+  })
+}
+
+test "a relative is told of the earliest award that puts them behind" with scenarios {
+  text = """
+    {three_sisters}
+    1852-01-01 birth Eve female to Beth
+    1854-01-01 birth Fay female to Beth
+    1860-01-01 death Hugh
+    1862-03-01 award Oak to Beth
+    1880-01-01 death Beth
+    1885-07-01 award Oak to Fay
+    1886-01-01 birth Guy male to Fay
+    1890-01-01 renunciation Fay of Oak
+    1891-01-01 death Ann
+    """
+  expected = """
+    Oak (daughters-share)
+      Held by Guy since 1890-01-01
+      History:
+        1830-01-01 Hugh
+        1860-01-01 (suspended among Ann; Beth; Cora)
+        1862-03-01 Beth (by award)
+        1880-01-01 (suspended among Eve; Fay)
+        1885-07-01 Fay (by award)
+        1890-01-01 Guy
+      Line of succession:
+        1. Eve
+        2. Tom
+        3. Cora
+      Passed over:
+        Hugh: died on 1860-01-01
+        Ann: died on 1891-01-01
+        Tom: the title was awarded to Beth on 1862-03-01
+        Beth: died on 1880-01-01
+        Eve: the title was awarded to Fay on 1885-07-01
+        Fay: renounced on 1890-01-01
+        Cora: the title was awarded to Beth on 1862-03-01
+    """
+  with_tool(() => { expect run_command("", input: text) == printed(expected) })
+}
+
+test "a title goes back to the founder's branch when an award's dies out" with scenarios {
+  text = """
+    {three_sisters}
+    1853-01-01 birth Ned male to Ann
+    1860-01-01 death Hugh
+    1861-01-01 death Ann
+    1862-03-01 award Oak to Tom
+    1875-01-01 death Tom
+    """
+  expected = """
+    Oak (daughters-share)
+      Suspended since 1875-01-01, now among Ned; Beth; Cora
+      History:
+        1830-01-01 Hugh
+        1860-01-01 (suspended among Ann; Beth; Cora)
+        1862-03-01 Tom (by award)
+        1875-01-01 (suspended among Ned; Beth; Cora)
+      Line of succession:
+        1. Ned (co-heir to 1/3)
+        2. Beth (co-heir to 1/3)
+        3. Cora (co-heir to 1/3)
+      Passed over:
+        Hugh: died on 1860-01-01
+        Ann: died on 1861-01-01
+        Tom: died on 1875-01-01
+    """
+  with_tool(() => { expect run_command("", input: text) == printed(expected) })
+}
+
+test "the holder's child isn't passed over, whatever other descent he has" with scenarios {
+  text = """
+    {three_sisters}
+    1852-01-01 birth Eve female to Beth
+    1860-01-01 death Hugh
+    1870-01-01 death Beth
+    1875-01-01 birth Kit male to Tom and Eve
+    1876-05-01 award Oak to Eve
+    """
+  expected = """
+    Oak (daughters-share)
+      Held by Eve since 1876-05-01
+      History:
+        1830-01-01 Hugh
+        1860-01-01 (suspended among Ann; Beth; Cora)
+        1876-05-01 Eve (by award)
+      Line of succession:
+        1. Kit
+        2. Ann
+        3. Tom
+        4. Cora
+      Passed over:
+        Hugh: died on 1860-01-01
+        Ann: the title was awarded to Eve on 1876-05-01
+        Tom: the title was awarded to Eve on 1876-05-01
+        Beth: died on 1870-01-01
+        Cora: the title was awarded to Eve on 1876-05-01
+    """
+  with_tool(() => { expect run_command("", input: text) == printed(expected) })
+}
+
+test "an award outranks a son who is born later, and other reasons stay" with scenarios {
+  text = """
+    1770-01-01 birth Giles male
+    1798-01-01 birth Maud female to Giles
+    1800-01-01 birth Hugh male to Giles
+    1810-01-01 creation Oak for Giles daughters-share
+    1825-01-01 birth Ann female to Hugh
+    1827-01-01 birth Beth female to Hugh
+    1840-01-01 death Giles
+    1852-01-01 birth Will male to Beth
+    1862-01-01 death Hugh
+    1862-03-01 award Oak to Beth
+    1862-08-01 birth Piers male to Hugh
+    """
+  expected = """
+    Oak (daughters-share)
+      Held by Beth since 1862-03-01
+      History:
+        1810-01-01 Giles
+        1840-01-01 Hugh
+        1862-01-01 (suspended among Ann; Beth)
+        1862-03-01 Beth (by award)
+      Line of succession:
+        1. Will
+        2. Piers
+        3. Ann
+        4. Maud
+      Passed over:
+        Giles: died on 1840-01-01
+        Maud: a daughter, and sons come first
+        Hugh: died on 1862-01-01
+        Ann: the title was awarded to Beth on 1862-03-01
+        Piers: the title was awarded to Beth on 1862-03-01
+    """
+  with_tool(() => { expect run_command("", input: text) == printed(expected) })
+}
+
 test "an award to anyone but a co-heir stops the report, even after --on" with scenarios {
   start = "{three_sisters}\n1860-01-01 death Hugh"
   twice = "{start}\n1862-03-01 award Oak to Beth\n1862-03-01 award Oak to Ann"

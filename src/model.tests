@@ -199,6 +199,7 @@ fn Model.is_true(self, dignity: Dignity, relative: PassedOver) -> Bool {
       and @descends(person, at)
       and not @is_male[at]
       and dignity.rule is :sons_first | :daughters_share
+    :awarded(_) => false  // The random families have no awards.
   }
 }
 

@@ -3,6 +3,7 @@
 // Follow the title down from its founder to the holder, or to each co-heir. The nearer relatives
 // are everyone on the way, and the whole branch of any sibling of theirs who is older, has a higher
 // priority or would have shared. If the title is extinct, they're all of the founder's descendants.
+// Someone in the award's branch that has the title has to be nearer within that branch too.
 part proofs/passed_over
 
 import time { Date }
@@ -10,7 +11,7 @@ import ./descent
 import ./family { Family, PersonId }
 import ./routes { Routes }
 import ./terms { Terms }
-import ./title { Title }
+import ./title { Award, Title }
 
 // Why the terms don't allow a descent. The id here, and in `sons_come_first`, is of the person at
 // whom the claim fails. That's either the relative or an ancestor that they claim through.
@@ -23,22 +24,38 @@ pub type Reason =
   | barred(Bar)
   | ranks_lower(Bar)  // A nearer descent is barred, and another qualifies them but comes later.
   | sons_come_first(PersonId)
+  | awarded(Award)  // This is the earliest award that puts them behind.
 
 pub data PassedOver { person: PersonId, reason: Reason }
 
-// What the reason says about the person is so.
-spec fn is_true_of(family: Family, title: Title, person: PersonId, reason: Reason) -> Bool {
+// What the reason says about the person is so, tracing their descent by these terms.
+spec fn is_true_of(
+  family: Family,
+  title: Title,
+  terms: Terms,
+  person: PersonId,
+  reason: Reason,
+) -> Bool {
   match reason {
     :died(date) => person < family.people.size and family.people[person].died == date
     :renounced(date) => title.renunciations.get(person) == date
-    :came_later => title.is_open_to(family, person)
-    :barred(bar) => is_in_descent(family, title.terms, person, bar)
+    :came_later => title.is_free(family, person) and terms.qualifies(family, person)
+    :barred(bar) => is_in_descent(family, terms, person, bar)
     :ranks_lower(bar) =>
-      is_in_descent(family, title.terms, person, bar) and title.terms.qualifies(family, person)
-    :sons_come_first(at) => title.terms.rule is :sons_first | :daughters_share
+      is_in_descent(family, terms, person, bar) and terms.qualifies(family, person)
+    :sons_come_first(at) => terms.rule is :sons_first | :daughters_share
       and is_woman(family, at)
-      and claims_through(family, title.terms, person, at)
-      and title.terms.qualifies(family, person)
+      and claims_through(family, terms, person, at)
+      and terms.qualifies(family, person)
+    :awarded(award) => title.is_open_to(family, person) and keeps_out(family, title, award, person)
+  }
+}
+
+// The award was made, and its branch has the holder or a co-heir, but not this person.
+spec fn keeps_out(family: Family, title: Title, award: Award, person: PersonId) -> Bool {
+  branch = title.terms.founded_by(award.person)
+  title.awards.has(award) and not branch.qualifies(family, person) and any taker: PersonId {
+    title.is_taken_by(family, taker) and branch.qualifies(family, taker)
   }
 }
 
@@ -71,11 +88,74 @@ spec fn is_woman(family: Family, person: PersonId) -> Bool {
 
 // Returns each nearer relative once, branch by branch and eldest first.
 pub fn explain(family: Family, title: Title) -> List<PassedOver> {
-  claim every relative in result { is_true_of(family, title, relative.person, relative.reason) }
+  from_founder = by_descent(family, title, title.terms)
+  if title.awards.is_empty() { return from_founder }
+
+  (standings, head) = weigh_awards(family, title)
+  in_force = title.terms.founded_by(head)
+  branch = Set.of(descent.qualified(family, in_force))
+  from_head = Map.of(by_descent(family, title, in_force), each => (each.person, each.reason))
+
+  var relatives = List<PassedOver>()
+  for relative in from_founder {
+    person = relative.person
+    var reason = relative.reason
+
+    // Within the branch that has the title, no other descent makes anyone nearer or less near.
+    if branch.has(person) {
+      within = from_head.get(person) else continue
+      if reason is :came_later or within is :came_later { reason = within }
+    }
+
+    match standings[person] {
+      :behind(award) if reason is :came_later => reason = :awarded(award)
+      :ahead if title.is_available(family, person) => reason = :came_later
+      else => {}
+    }
+
+    relatives.push(PassedOver { person, reason })
+  }
+
+  relatives
+}
+
+// Where the awards put someone, against the holder or the co-heirs. Those who are ahead are in a
+// later award's branch, which had nobody to take the title when it last passed.
+type Standing = ahead | level | behind(Award)
+
+// Returns everyone's standing, by id, and the head of the branch that has the title. That's the
+// founder if no award's branch has it.
+fn weigh_awards(family: Family, title: Title) -> (List<Standing>, PersonId) {
+  takers = Set.of(title.takers(family))
+  var standings = List.filled(family.people.size, Standing.level), head = title.terms.founder
+  for award in title.awards {
+    branch = descent.qualified(family, title.terms.founded_by(award.person))
+    has_title = branch.any(person => takers.has(person))
+    if has_title {
+      head = award.person
+      for edit standing in standings {
+        if standing is not :behind(_) { standing = :behind(award) }
+      }
+    }
+
+    for person in branch {
+      standings[person] = if has_title { :level } else { :ahead }
+    }
+  }
+
+  (standings, head)
+}
+
+// Returns the nearer relatives, counted from the founder in `terms`, and takes no account of
+// awards.
+fn by_descent(family: Family, title: Title, terms: Terms) -> List<PassedOver> {
+  claim every relative in result {
+    is_true_of(family, title, terms, relative.person, relative.reason)
+  }
 
   // Nobody whom the terms qualify is told that they can't inherit.
   claim every relative in result {
-    if relative.reason is :barred(_) { not title.terms.qualifies(family, relative.person) }
+    if relative.reason is :barred(_) { not terms.qualifies(family, relative.person) }
   }
 
   // Nobody who has held the title is told that someone's better descent kept them from it.
@@ -86,7 +166,7 @@ pub fn explain(family: Family, title: Title) -> List<PassedOver> {
   }
 
   claim every relative in result {
-    family.is_in_branch(relative.person, title.terms.founder)
+    family.is_in_branch(relative.person, terms.founder)
       and not title.is_taken_by(family, relative.person)
   }
 
@@ -94,7 +174,6 @@ pub fn explain(family: Family, title: Title) -> List<PassedOver> {
     every earlier in 0..later { result[earlier].person != result[later].person }
   }
 
-  terms = title.terms
   qualified = Set.of(descent.qualified(family, terms))
   holders = everyone_who_has_held(title)
   takers = Set.of(title.takers(family))
@@ -109,12 +188,15 @@ pub fn explain(family: Family, title: Title) -> List<PassedOver> {
   var waiting: List<(PersonId, Reason?)> = [(terms.founder, none)]
   var relatives = List<PassedOver>(), seen = Set<PersonId>()
   while waiting.pop() is some((person, found_with)) {
-    invariant every entry in waiting { can_wait(family, title, takers, ahead, entry.0, entry.1) }
+    invariant every entry in waiting {
+      can_wait(family, title, terms, takers, ahead, entry.0, entry.1)
+    }
+
     invariant every relative in relatives {
       seen.has(relative.person)
         and not takers.has(relative.person)
         and family.is_in_branch(relative.person, terms.founder)
-        and is_true_of(family, title, relative.person, relative.reason)
+        and is_true_of(family, title, terms, relative.person, relative.reason)
         and match relative.reason {
           :barred(_) => not qualified.has(relative.person)
           :sons_come_first(_) | :ranks_lower(_) => not holders.has(relative.person)
@@ -126,7 +208,7 @@ pub fn explain(family: Family, title: Title) -> List<PassedOver> {
       every earlier in 0..later { relatives[earlier].person != relatives[later].person }
     }
 
-    prove can_wait(family, title, takers, ahead, person, found_with)
+    prove can_wait(family, title, terms, takers, ahead, person, found_with)
     if takers.has(person) or not seen.add(person) { continue }
 
     obstacle = if ahead.has(person) { none } else { found_with }
@@ -139,7 +221,9 @@ pub fn explain(family: Family, title: Title) -> List<PassedOver> {
 
     relatives.push(PassedOver { person, reason })
     for child in reverse nearer_children(family, terms, to_takers, person) {
-      invariant every entry in waiting { can_wait(family, title, takers, ahead, entry.0, entry.1) }
+      invariant every entry in waiting {
+        can_wait(family, title, terms, takers, ahead, entry.0, entry.1)
+      }
 
       in_the_way: Reason = match find_bar(family, terms, person, child) {
         some(bar) => :barred(bar)
@@ -157,7 +241,7 @@ pub fn explain(family: Family, title: Title) -> List<PassedOver> {
         routes.child_is_behind(family, terms, id => takers.has(id), to_takers, ahead, person, child)
       }
 
-      prove can_wait(family, title, takers, ahead, child, in_the_way)
+      prove can_wait(family, title, terms, takers, ahead, child, in_the_way)
       waiting.push((child, in_the_way))
     }
   }

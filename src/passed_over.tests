@@ -20,6 +20,7 @@ fn brief(reason: Reason) -> Text {
   match reason {
     :died(_) => "died"
     :renounced(_) => "renounced"
+    :awarded(award) => "awarded({award.person})"
     :barred(bar) => "{bar}"
     else => "{reason}"
   }
@@ -108,4 +109,44 @@ test "a title's own founder and descendants are accounted for, and no other rela
   expect explain(state.family, state.titles[0])
       .map(relative => "{relative.person} {brief(relative.reason)}")
     == ["2 renounced", "3 sons_come_first(3)"]
+}
+
+// The reasons once Anne (1) and Dora (4) are co-heirs, and these events have followed.
+fn reasons_after_suspension(events: [Str]) -> Text {
+  start = ["birth Dora female to Henry", "death Ben", "death Carl", "death Henry"]
+  reasons("daughters-share", start[..] + events).replace(", Ben died, Carl died", "")
+}
+
+test "an award whose branch has died out puts nobody behind" {
+  events = ["birth Eve female to Henry", "award Ash to Anne", "death Anne", "award Ash to Eve"]
+
+  expect reasons_after_suspension(events) == "Henry died, Anne died, Dora awarded(5)"
+}
+
+test "someone who is nearer within an award's branch is given their reason within it" {
+  events = [
+    "birth Tom male to Anne",
+    "birth Eve female to Dora",
+    "birth Will male to Dora",
+    "birth Kit male to Tom and Eve",
+    "award Ash to Dora",
+    "death Dora",
+  ]
+
+  expect reasons_after_suspension(events)
+    == "Henry died, Anne awarded(4), Tom awarded(4), Kit sons_come_first(6), Dora died, "
+      + "Eve sons_come_first(6)"
+}
+
+test "an heir whom an award puts first in line isn't told that sons come first" {
+  events = [
+    "award Ash to Dora",
+    "birth Late male to Henry",
+    "renunciation Dora of Ash",
+    "birth Will male to Dora",
+  ]
+
+  expect reasons_after_suspension(events)
+    == "Henry died, Anne sons_come_first(1), Dora renounced, Will came_later"
+  expect reasons_after_suspension(events[..] + ["death Will"]).ends_with("Will sons_come_first(4)")
 }

@@ -75,6 +75,7 @@ fn reason_text(family: Family, relative: PassedOver) -> Text {
     :ranks_lower(bar) =>
       "ranks lower, since a nearer descent {barred_descent(family, bar)} doesn't count"
     :sons_come_first(at) => "{claiming(family, relative, at)}a daughter, and sons come first"
+    :awarded(award) => "the title was awarded to {family.people[award.person].name} on {award.date}"
   }
 }
 

@@ -86,7 +86,7 @@ pub spec fn Title.is_open_to(self, family: Family, person: PersonId) -> Bool {
   @is_free(family, person) and @terms.qualifies(family, person)
 }
 
-spec fn Title.is_free(self, family: Family, person: PersonId) -> Bool {
+pub spec fn Title.is_free(self, family: Family, person: PersonId) -> Bool {
   person < family.people.size
     and family.people[person].died is none
     and not @renunciations.has(person)
