@@ -8,7 +8,7 @@ import ./passed_over { Bar, PassedOver }
 import ./register { Event, Grant, Occurrence, Register }
 import ./roll
 import ./terms { Rule }
-import ./title { Passing, Status, Title }
+import ./title { Award, Passing, Status, Title }
 
 data Link { parent: Int, child: Int, is_adoption: Bool }
 
@@ -19,6 +19,7 @@ data Dignity {
   takers: List<Int>,
   past_takers: List<(Date, List<Int>)>,  // These are from the creation, and after every event.
   renounced: Map<Int, Date> = Map(),
+  awards: List<Award> = [],
   has_grown: Bool = false,  // Someone has been born or adopted since the takers were chosen.
 }
 
@@ -30,7 +31,17 @@ fn Dignity.new(date: Date, founder: Int, rule: Rule, admits_adopted: Bool) -> Di
 fn Dignity.history(self) -> List<Passing> {
   var periods = copy @past_takers
   periods.dedup_by(((_, takers)) => (min(takers.size, 2), if takers is [one] { one } else { 0 }))
-  periods.map(((date, takers)) => Passing { date, status: status_of(takers) })
+  periods.map(((date, takers)) => {
+    is_by_award = @awards.any(award => takers == [Int(award.person)])
+    Passing { date, status: status_of(takers), is_by_award }
+  })
+}
+
+// The title as if each of those that it was awarded to had founded it, latest first, and then as
+// it is.
+fn Dignity.branches(self) -> List<Dignity> {
+  heads = @awards.reversed().map(award => Int(award.person)) + [@founder]
+  heads.map(founder => Dignity { ..self, founder })
 }
 
 fn status_of(takers: [Int]) -> Status {
@@ -88,7 +99,14 @@ fn Model.is_free(self, dignity: Dignity, person: Int) -> Bool {
 fn without_repeats(people: [Int]) -> List<Int> { Set.of(people).keys() }
 
 fn Model.line(self, dignity: Dignity) -> List<Int> {
-  without_repeats(@lawful_chains(dignity).map(end)).filter(person => @is_free(dignity, person))
+  everyone = dignity.branches().flat_map(branch => @lawful_chains(branch).map(end))
+  without_repeats(everyone).filter(person => @is_free(dignity, person))
+}
+
+// Returns the first branch that has any of these people, or else the founder's.
+fn Model.branch_of(self, dignity: Dignity, people: [Int]) -> Dignity {
+  dignity.branches().first_where(branch => people.any(person => @is_qualified(branch, person)))
+    else dignity
 }
 
 fn Model.share_alike(self, dignity: Dignity, one: Int, other: Int) -> Bool {
@@ -114,7 +132,7 @@ fn Model.winners(self, dignity: Dignity, candidates: [Int]) -> List<Chain> {
 
 fn Model.heirs(self, dignity: Dignity) -> List<Int> {
   line = @line(dignity)
-  ends = @winners(dignity, line).map(end)
+  ends = @winners(@branch_of(dignity, line), line).map(end)
   line.filter(person => ends.has(person))
 }
 
@@ -149,6 +167,13 @@ fn Model.settle(edit self, date: Date) {
   for edit dignity in @dignities { dignity.past_takers.push((date, dignity.takers)) }
 }
 
+fn Model.passed_over(self, dignity: Dignity) -> List<Int> {
+  branch = @branch_of(dignity, dignity.takers)
+  within = @nearer_relatives(branch)
+  @nearer_relatives(dignity)
+    .filter(person => within.has(person) or not @is_qualified(branch, person))
+}
+
 fn Model.nearer_relatives(self, dignity: Dignity) -> List<Int> {
   if dignity.takers.is_empty() {
     return without_repeats(@chains(dignity.founder, _ => true).map(end))
@@ -174,32 +199,55 @@ fn Model.nearer_relatives(self, dignity: Dignity) -> List<Int> {
   without_repeats(nearer)
 }
 
-fn Model.is_true(self, dignity: Dignity, relative: PassedOver) -> Bool {
-  person = relative.person
+// Says whether the person's descent from this founder keeps them out, if awards are left aside.
+fn Model.is_shut_out(self, dignity: Dignity, person: Int) -> Bool {
   winners = @winners(dignity, dignity.takers)
 
   // A holder is never displaced, so no descent can be what keeps out someone who has been one.
   has_held = dignity.past_takers.any(((_, takers)) => takers == [person])
-  is_shut_out = not has_held
+  not has_held
     and @lawful_chains(dignity)
       .all(chain => end(chain) != person or winners.any(winner => @beats(dignity, winner, chain)))
+}
+
+// Returns the awards that put the person behind the takers, earliest first.
+fn Model.awards_against(self, dignity: Dignity, person: Int) -> List<Award> {
+  var against = List<Award>()
+  for award in reverse dignity.awards {
+    branch = Dignity { ..dignity, founder: award.person }
+    if @is_qualified(branch, person) { break }
+    if dignity.takers.any(taker => @is_qualified(branch, taker)) { against.insert(0, award) }
+  }
+
+  against
+}
+
+fn Model.is_true(self, dignity: Dignity, relative: PassedOver) -> Bool {
+  person = relative.person
+  is_shut_out = @is_shut_out(dignity, person)
+  is_in_line = @line(dignity).has(person)
+  against = @awards_against(dignity, person)
+
+  // An heir would lose to the takers if the title were filled afresh from among them.
+  would_lose = @is_shut_out(@branch_of(dignity, dignity.takers + [person]), person)
+  is_outranked = if is_in_line and against.is_empty() { would_lose } else { is_shut_out }
 
   match relative.reason {
     :died(date) => not is_shut_out and @died.get(person) == date
     :renounced(date) => not is_shut_out and dignity.renounced.get(person) == date
-    :came_later => not is_shut_out and dignity.has_grown and @line(dignity).has(person)
+    :came_later => not would_lose and dignity.has_grown and is_in_line
     :barred(bar) => @has_bar(dignity, person, bar)
       and not @is_qualified(dignity, person)
       and bar is :woman(at) | :adopted(at)
       and not @is_qualified(dignity, at)
     :ranks_lower(bar) =>
-      is_shut_out and @has_bar(dignity, person, bar) and @is_qualified(dignity, person)
-    :sons_come_first(at) => is_shut_out
+      is_outranked and @has_bar(dignity, person, bar) and @is_qualified(dignity, person)
+    :sons_come_first(at) => is_outranked
       and @is_qualified(dignity, person)
       and @descends(person, at)
       and not @is_male[at]
       and dignity.rule is :sons_first | :daughters_share
-    :awarded(_) => false  // The random families have no awards.
+    :awarded(award) => not is_shut_out and is_in_line and against.first() == award
   }
 }
 
@@ -225,7 +273,7 @@ fn Model.is_long_dead(self, person: Int, date: Date) -> Bool {
 }
 
 // Makes up an event, and records it in the model. Returns none if it picked an impossible one.
-fn Model.invent(edit self, edit rng: random.Rng, date: Date) -> Occurrence? {
+fn Model.invent(edit self, edit rng: random.Rng, house: House, date: Date) -> Occurrence? {
   population = @is_male.size
   person = rng.below(population)
   is_dead = @died.has(person)
@@ -237,7 +285,7 @@ fn Model.invent(edit self, edit rng: random.Rng, date: Date) -> Occurrence? {
       var parents = rng.sample(fathers, 1) + rng.sample(mothers, 1)
       rng.shuffle(edit parents)
       parents.truncate(rng.below(4))
-      @is_male.push(rng.below(5) < 2)
+      @is_male.push(rng.below(10) < house.sons_in_ten)
       for parent in parents {
         @add_link(Link { parent, child: population, is_adoption: false })
       }
@@ -289,6 +337,18 @@ fn Model.invent(edit self, edit rng: random.Rng, date: Date) -> Occurrence? {
   }
 }
 
+// Awards one of the suspended titles to any of its co-heirs. Returns none if there isn't one.
+fn Model.invent_award(edit self, edit rng: random.Rng, date: Date) -> Occurrence? {
+  positions = List.filled_by(@dignities.size, position => position)
+  position = try rng.choice(positions.filter(at => @dignities[at].takers.size > 1))
+  edit dignity = @dignities[position]
+  person = try rng.choice(dignity.takers)
+  dignity.awards.push(Award { date, person: Size(person) })
+  dignity.takers = [person]
+  dignity.has_grown = false
+  :award("t{position}", "p{person}")
+}
+
 fn Model.add_link(edit self, link: Link) {
   @links.push(link)
   for edit dignity in @dignities { dignity.has_grown = true }
@@ -298,18 +358,17 @@ fn expect_agreement(model: Model, dignity: Dignity, state: Register, title: Titl
   expect title.takers(state.family) == dignity.takers
   expect (title.holder is not none) == (dignity.takers.size == 1)
   expect title.status(state.family) == status_of(dignity.takers)
-  expect title.history == dignity.history()
+  expect title.history == dignity.history() and title.awards == dignity.awards
   expect title.line(state.family) == model.line(dignity)
 
   heirs = model.heirs(dignity)
-  winners = model.winners(dignity, heirs)
+  winners = model.winners(model.branch_of(dignity, heirs), heirs)
   shares = title.shares(state.family)
   expect title.heirs(state.family) == heirs and shares.size == heirs.size
   for heir in heirs { expect "{shares[heir]}" == share_text(winners, heir) }
 
   relatives = passed_over.explain(state.family, title)
-  expect relatives.map(relative => relative.person).sorted()
-    == model.nearer_relatives(dignity).sorted()
+  expect relatives.map(relative => relative.person).sorted() == model.passed_over(dignity).sorted()
   for relative in relatives { expect model.is_true(dignity, relative) }
 }
 
@@ -328,13 +387,19 @@ const first_day = Date { year: 1700, month: 1, day: 1 }
 
 fn days_after(date: Date, days: Int) -> Date { date.plus_days(days) else panic("that's a date") }
 
-// The first person founds a title of each kind, and then anything may happen. About half of the
+// In a family of `daughters`, titles are suspended and awarded far more often.
+table House | rules: List<Rule>  | sons_in_ten: Int | award_odds: Int | tries: Int {
+  mixed     | copy Rule.all      | 4                | 8               | 55
+  daughters | [:daughters_share] | 1                | 2               | 110
+}
+
+// The first person founds the house's titles, and then anything may happen. About half of the
 // events are on the same day as the one before.
-fn random_story(edit rng: random.Rng) -> List<Step> {
+fn random_story(edit rng: random.Rng, house: House) -> List<Step> {
   var model = Model { is_male: [rng.below(2) == 0] }, date = first_day
   sex: Sex = if model.is_male[0] { :male } else { :female }
   var story: List<Step> = [Step { event: Event { date, occurrence: :birth("p0", sex, []) }, model }]
-  for rule in Rule.all {
+  for rule in house.rules {
     for admits_adopted in [false, true] {
       grant = Grant { title: "t{model.dignities.size}", founder: "p0", rule, admits_adopted }
       model.dignities.push(Dignity(date, 0, rule, admits_adopted))
@@ -342,11 +407,16 @@ fn random_story(edit rng: random.Rng) -> List<Step> {
     }
   }
 
-  for _ in 0..55 {
+  for _ in 0..house.tries {
     date = days_after(date, rng.below(2) * rng.between(1, 40))
-    occurrence = model.invent(edit rng, date) else continue
+    occurrence = model.invent(edit rng, house, date) else continue
     model.settle(date)
     story.push(Step { event: Event { date, occurrence }, model })
+
+    if rng.below(house.award_odds) == 0 and model.invent_award(edit rng, date) is some(award) {
+      model.settle(date)
+      story.push(Step { event: Event { date, occurrence: award }, model })
+    }
   }
 
   story
@@ -355,7 +425,7 @@ fn random_story(edit rng: random.Rng) -> List<Step> {
 test "every title agrees with the model after every event" (seed: u64) {
   set_time_limit(120s)
   var rng = random.new(seed), state = Register()
-  for step in random_story(edit rng) {
+  for step in random_story(edit rng, each(House.all)) {
     state.apply(step.event)
     expect_all_agree(step.model, state)
   }
@@ -387,12 +457,46 @@ test "double descents, posthumous births and revived titles are each in most ran
   set_time_limit(120s)
   stories = List.filled_by(100, seed => {
     var rng = random.new(u64(seed))
-    random_story(edit rng)
+    random_story(edit rng, :mixed)
   })
 
   expect stories.count(story => has_double_descent(story)) >= 50
   expect stories.count(story => story.any(step => step.is_posthumous_birth())) >= 50
   expect stories.count(story => story.any(step => step.revives_title())) >= 50
+}
+
+// Says whether a title meets the condition at any time in the story.
+fn ever(story: [Step], holds: fn(Model, Dignity) -> Bool) -> Bool {
+  story.any(step => step.model.dignities.any(dignity => holds(step.model, dignity)))
+}
+
+// The title is held or suspended, but not in its latest award's branch.
+fn Model.has_fallen_back(self, dignity: Dignity) -> Bool {
+  dignity.awards.last() is some(latest)
+    and not dignity.takers.is_empty()
+    and @branch_of(dignity, dignity.takers).founder != latest.person
+}
+
+fn Model.has_revived_award(self, dignity: Dignity) -> Bool {
+  @has_fallen_back(dignity)
+    and @branch_of(dignity, @line(dignity)).founder == dignity.branches()[0].founder
+}
+
+fn Model.has_nested_awards(self, dignity: Dignity) -> Bool {
+  dignity.branches() is [latest, previous, _, ..] and @is_qualified(previous, latest.founder)
+}
+
+test "random families reach second awards, and awards' branches that die out and revive" {
+  set_time_limit(120s)
+  stories = List.filled_by(100, seed => {
+    var rng = random.new(u64(seed))
+    random_story(edit rng, :daughters)
+  })
+
+  expect stories.count(story => ever(story, (_, each) => each.awards.size >= 2)) >= 50
+  expect stories.count(story => ever(story, (model, each) => model.has_nested_awards(each))) >= 50
+  expect stories.count(story => ever(story, (model, each) => model.has_fallen_back(each))) >= 50
+  expect stories.count(story => ever(story, (model, each) => model.has_revived_award(each))) >= 5
 }
 
 fn roll_line(event: Event) -> Text {
@@ -428,7 +532,7 @@ fn jumbled(edit rng: random.Rng, events: [Event]) -> List<Event> {
 test "a jumbled roll agrees with the model as of the end of any day" (seed: u64) {
   set_time_limit(120s)
   var rng = random.new(seed)
-  story = random_story(edit rng)
+  story = random_story(edit rng, each(House.all))
   text = jumbled(edit rng, story.map(step => step.event)).map(roll_line).join("\n")
   expect_all_agree(story[story.size - 1].model, roll.replay(text))
 
@@ -447,7 +551,7 @@ const odd_endings: List<Text> = ["\r", "\u{b}", "\u{c}", "\u{85}", "\u{2028}", "
 test "a roll is read in full or refused, whatever its comments and line endings" (seed: u64) {
   set_time_limit(120s)
   var rng = random.new(seed)
-  story = random_story(edit rng)
+  story = random_story(edit rng, each(House.all))
   notes: List<Text> = ["", " ", " #", "\t# \"see #2", "\n", "\n# 1700-01-01 death p0"]
   var lines = List<Text>(), endings = List<Text>()
   for step in story {
@@ -480,7 +584,7 @@ fn Model.invent_blindly(self, edit rng: random.Rng, date: Date) -> (Occurrence, 
   (name, title, parent_names) = ("P{person}", "T{position}", parents.map(parent => "P{parent}"))
 
   var objections = List<Text>()
-  occurrence: Occurrence = match rng.below(5) {
+  occurrence: Occurrence = match rng.below(7) {
     0 => {
       if person < population { objections.push("there's already someone named {name}") }
       for parent in parents {
@@ -518,6 +622,10 @@ fn Model.invent_blindly(self, edit rng: random.Rng, date: Date) -> (Occurrence, 
       if position < title_count { objections.push("there's already a title named {title}") }
       :creation(Grant { title, founder: name, rule: :males_only })
     }
+    4 | 5 => {
+      objections.append(@objections_to_award(position, person))
+      :award(title, name)
+    }
     else => {
       objections.append(@absence(person))
       if position == title_count {
@@ -536,6 +644,21 @@ fn Model.invent_blindly(self, edit rng: random.Rng, date: Date) -> (Occurrence, 
 fn Model.absence(self, person: Int) -> List<Text> {
   if person >= @is_male.size { return ["P{person} hasn't been born by then"] }
   if @died.has(person) { ["P{person} is dead by then"] } else { [] }
+}
+
+fn Model.objections_to_award(self, position: Int, person: Int) -> List<Text> {
+  title = "T{position}"
+  dignity = @dignities.get(position) else return ["no title named {title} has been created by then"]
+  match dignity.takers {
+    [] => ["{title} can't be awarded, since it's extinct"]
+    [holder] => ["{title} can't be awarded, since p{holder} holds it"]
+    _ if person >= @is_male.size => @absence(person)
+    _ if dignity.takers.has(person) => []
+    else => {
+      among = dignity.takers.map(heir => "p{heir}").join("; ")
+      ["P{person} isn't a co-heir to {title}, which is suspended among {among}"]
+    }
+  }
 }
 
 fn Model.second_links(self, parents: [Int], child: Int) -> List<Text> {
@@ -565,7 +688,7 @@ fn refusal(edit state: Register, event: Event) -> Text? {
 test "an event is refused just when the model objects to it, and for a true reason" (seed: u64) {
   set_time_limit(120s)
   var rng = random.new(seed), state = Register()
-  for step in random_story(edit rng) {
+  for step in random_story(edit rng, each(House.all)) {
     state.apply(step.event)
     latest = step.event.date
     death = rng.choice(step.model.died.values()) else latest
