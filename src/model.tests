@@ -180,7 +180,9 @@ fn Model.nearer_relatives(self, dignity: Dignity) -> List<Int> {
   }
 
   winners = @winners(dignity, dignity.takers)
-  on_the_way = winners.flat_map(chain => chain)
+
+  // After an award, one co-heir's descent from the founder may beat another's.
+  on_the_way = winners.flat_map(chain => chain) + dignity.takers
   var nearer = on_the_way.filter(person => not dignity.takers.has(person))
   for chain in winners {
     for at in 1..chain.size {

@@ -150,3 +150,18 @@ test "an heir whom an award puts first in line isn't told that sons come first" 
     == "Henry died, Anne sons_come_first(1), Dora renounced, Will came_later"
   expect reasons_after_suspension(events[..] + ["death Will"]).ends_with("Will sons_come_first(4)")
 }
+
+test "a co-heir's child isn't passed over, even if another co-heir has a better descent" {
+  events = [
+    "award Ash to Dora",
+    "birth Late male to Henry",
+    "birth Eve female to Dora",
+    "birth Fay female to Dora and Late",
+    "birth Ward male",
+    "adoption Ward by Eve",
+    "death Dora",
+  ]
+
+  expect reasons_after_suspension(events)
+    == "Henry died, Anne sons_come_first(1), Dora died, Late awarded(4)"
+}
