@@ -231,7 +231,7 @@ fn Model.is_true(self, dignity: Dignity, relative: PassedOver) -> Bool {
   against = @awards_against(dignity, person)
 
   // An heir would lose to the takers if the title were filled afresh from among them.
-  would_lose = @is_shut_out(@branch_of(dignity, dignity.takers + [person]), person)
+  would_lose = is_in_line and @is_shut_out(@branch_of(dignity, dignity.takers + [person]), person)
   is_outranked = if is_in_line and against.is_empty() { would_lose } else { is_shut_out }
 
   match relative.reason {
@@ -410,6 +410,9 @@ fn random_story(edit rng: random.Rng, house: House) -> List<Step> {
   }
 
   for _ in 0..house.tries {
+    // The model's time grows as the square of this, which a long story can take into the thousands.
+    if house == :daughters and model.chains(0, _ => true).size > 220 { break }
+
     date = days_after(date, rng.below(2) * rng.between(1, 40))
     occurrence = model.invent(edit rng, house, date) else continue
     model.settle(date)
