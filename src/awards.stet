@@ -1,8 +1,16 @@
 // Which branch a title comes down once it has been awarded. Throughout, `chosen` is everyone that
 // it has been awarded to, with the latest first.
+part proofs/awards
+
+import ./descent
 import ./family { Family, PersonId }
 import ./routes { CanTake, leads_to_taker }
 import ./terms { Terms }
+
+// The chosen all descend from the founder, as they do in any Register.
+pub spec fn are_qualified(family: Family, terms: Terms, chosen: [PersonId]) -> Bool {
+  every person in chosen { terms.qualifies(family, person) }
+}
 
 // The terms as if the title had been founded by the latest of the chosen whose branch has someone
 // to take it. If there's no such branch, they're the title's own.

@@ -10,7 +10,7 @@ import time { Date }
 import ./descent
 import ./family { Family, PersonId }
 import ./routes { Routes }
-import ./terms { Terms }
+import ./terms { Terms, qualifies_through }
 import ./title { Award, Title }
 
 // Why the terms don't allow a descent. The id here, and in `sons_come_first`, is of the person at
@@ -88,18 +88,54 @@ spec fn is_woman(family: Family, person: PersonId) -> Bool {
 
 // Returns each nearer relative once, branch by branch and eldest first.
 pub fn explain(family: Family, title: Title) -> List<PassedOver> {
+  claim every relative in result {
+    if title.has_qualified_awards(family) {
+      is_true_of(family, title, title.terms, relative.person, relative.reason)
+    }
+  }
+
+  // Nobody whom the terms qualify is told that they can't inherit.
+  claim every relative in result {
+    if relative.reason is :barred(_) { not title.terms.qualifies(family, relative.person) }
+  }
+
+  // Nobody who has held the title is told that someone's better descent kept them from it.
+  claim every relative in result {
+    if relative.reason is :sons_come_first(_) | :ranks_lower(_) {
+      not has_held(title, relative.person)
+    }
+  }
+
+  claim every relative in result {
+    family.is_in_branch(relative.person, title.terms.founder)
+      and not title.is_taken_by(family, relative.person)
+  }
+
+  claim every later in 0..result.size {
+    every earlier in 0..later { result[earlier].person != result[later].person }
+  }
+
   from_founder = by_descent(family, title, title.terms)
   if title.awards.is_empty() { return from_founder }
 
   (standings, head) = weigh_awards(family, title)
-  in_force = title.terms.founded_by(head)
-  branch = Set.of(descent.qualified(family, in_force))
-  from_head = Map.of(by_descent(family, title, in_force), each => (each.person, each.reason))
+  branch = Set.of(descent.qualified(family, title.terms.founded_by(head)))
+  from_head = reasons_within(family, title, head)
 
   var relatives = List<PassedOver>()
-  for relative in from_founder {
+  for done, relative in from_founder {
+    invariant every each in relatives { is_fair(family, title, each.person, each.reason) }
+    invariant every each in relatives {
+      any at in 0..done { from_founder[at].person == each.person }
+    }
+
+    invariant every later in 0..relatives.size {
+      every earlier in 0..later { relatives[earlier].person != relatives[later].person }
+    }
+
     person = relative.person
     var reason = relative.reason
+    prove is_fair(family, title, person, reason)
 
     // Within the branch that has the title, no other descent makes anyone nearer or less near.
     if branch.has(person) {
@@ -107,16 +143,41 @@ pub fn explain(family: Family, title: Title) -> List<PassedOver> {
       if reason is :came_later or within is :came_later { reason = within }
     }
 
+    prove is_fair(family, title, person, reason)
     match standings[person] {
       :behind(award) if reason is :came_later => reason = :awarded(award)
       :ahead if title.is_available(family, person) => reason = :came_later
       else => {}
     }
 
+    prove is_fair(family, title, person, reason)
     relatives.push(PassedOver { person, reason })
   }
 
   relatives
+}
+
+// Returns the reason of each nearer relative, counting from this person.
+fn reasons_within(family: Family, title: Title, head: PersonId) -> Map<PersonId, Reason> {
+  proved require if title.has_qualified_awards(family) { title.terms.qualifies(family, head) }
+  claim every person, reason in result {
+    if title.terms.founded_by(head).qualifies(family, person) {
+      is_fair(family, title, person, reason)
+    }
+  }
+
+  relatives = by_descent(family, title, title.terms.founded_by(head))
+  prove every relative in relatives {
+    if title.terms.founded_by(head).qualifies(family, relative.person) {
+      is_fair(family, title, relative.person, relative.reason)
+    }
+  } by {
+    if title.has_qualified_awards(family) {
+      true_from_founder(family, title, head, relative.person, relative.reason)
+    }
+  }
+
+  Map.of(relatives, relative => (relative.person, relative.reason))
 }
 
 // Where the awards put someone, against the holder or the co-heirs. Those who are ahead are in a
@@ -126,11 +187,27 @@ type Standing = ahead | level | behind(Award)
 // Returns everyone's standing, by id, and the head of the branch that has the title. That's the
 // founder if no award's branch has it.
 fn weigh_awards(family: Family, title: Title) -> (List<Standing>, PersonId) {
+  claim every person, standing in result.0 { is_true_standing(family, title, person, standing) }
+  claim if title.has_qualified_awards(family) { title.terms.qualifies(family, result.1) }
+
   takers = Set.of(title.takers(family))
   var standings = List.filled(family.people.size, Standing.level), head = title.terms.founder
   for award in title.awards {
+    invariant every id, standing in standings { is_true_standing(family, title, id, standing) }
+    invariant if title.has_qualified_awards(family) { title.terms.qualifies(family, head) }
+
     branch = descent.qualified(family, title.terms.founded_by(award.person))
     has_title = branch.any(person => takers.has(person))
+    prove every id in branch { is_true_standing(family, title, id, :ahead) } by {
+      if title.has_qualified_awards(family) {
+        qualifies_through(title.terms, family, award.person, id)
+      }
+    }
+
+    prove every id: PersonId {
+      if has_title and not branch.has(id) { keeps_out(family, title, award, id) }
+    }
+
     if has_title {
       head = award.person
       for edit standing in standings {
@@ -138,7 +215,11 @@ fn weigh_awards(family: Family, title: Title) -> (List<Standing>, PersonId) {
       }
     }
 
-    for person in branch {
+    for done, person in branch {
+      invariant every id, standing in standings {
+        branch[done..].has(id) or is_true_standing(family, title, id, standing)
+      }
+
       standings[person] = if has_title { :level } else { :ahead }
     }
   }
@@ -153,12 +234,10 @@ fn by_descent(family: Family, title: Title, terms: Terms) -> List<PassedOver> {
     is_true_of(family, title, terms, relative.person, relative.reason)
   }
 
-  // Nobody whom the terms qualify is told that they can't inherit.
   claim every relative in result {
     if relative.reason is :barred(_) { not terms.qualifies(family, relative.person) }
   }
 
-  // Nobody who has held the title is told that someone's better descent kept them from it.
   claim every relative in result {
     if relative.reason is :sons_come_first(_) | :ranks_lower(_) {
       not has_held(title, relative.person)

@@ -3,7 +3,9 @@ import time { Date }
 import unicode
 import ./family { Family, FamilyError, PersonId, Sex, check_name, is_same_name, key_of }
 import ./terms { Rule, Terms }
-import ./title { Passing, Title, awaits_change }
+import ./title {
+  Award, Passing, Title, awaits_change, award_is_right, is_one_of_several, stays_in_branch,
+}
 
 pub data Grant { title: Text, founder: Text, rule: Rule, admits_adopted: Bool = false }
 
@@ -63,7 +65,8 @@ pub type Register {
   // The last entry in each history says how the title stands now.
   claim every title in @titles { title.has_current_history(@family) }
 
-  // What each title remembers of its last search is still true.
+  // Each award went to someone qualified, and what each title remembers of its last search is still
+  // true.
   claim every title in @titles { title.is_settled(@family) }
 
   // A name finds the title that has it, and no other.
@@ -95,18 +98,20 @@ spec fn Register.follows_from(self, earlier: Register, date: Date) -> Bool {
       @titles[position].name == was.name
         and @titles[position].terms == was.terms
         and @titles[position].has_passed_rightly(@family, was.holder)
-        and @titles[position].continues_history(@family, was.history, date)
+        and @titles[position].continues_history(@family, was, date)
     }
 }
 
-// Since `earlier`, no title has been created or renounced.
+// Since `earlier`, no title has been created, renounced or awarded.
 spec fn Register.has_same_grants_as(self, earlier: Register) -> Bool {
-  @titles.size == earlier.titles.size and @has_same_renunciations_as(earlier)
+  @titles.size == earlier.titles.size and @has_same_acts_as(earlier)
 }
 
-spec fn Register.has_same_renunciations_as(self, earlier: Register) -> Bool {
+// Each title that `earlier` had has the same renunciations and awards.
+spec fn Register.has_same_acts_as(self, earlier: Register) -> Bool {
   earlier.titles.size <= @titles.size and every position, was in earlier.titles {
     identical(@titles[position].renunciations, was.renunciations)
+      and @titles[position].awards == was.awards
   }
 }
 
@@ -121,7 +126,8 @@ spec fn Register.is_after_creation(self, earlier: Register, date: Date, grant: G
     and title.holder == title.terms.founder
     and title.history == [Passing { date, status: :held(title.terms.founder) }]
     and title.renunciations.is_empty()
-    and @has_same_renunciations_as(earlier)
+    and title.awards.is_empty()
+    and @has_same_acts_as(earlier)
     and identical(@family, earlier.family)
 }
 
@@ -135,7 +141,7 @@ spec fn Register.is_after_renunciation(
   identical(@family, earlier.family)
     and @titles.size == earlier.titles.size
     and every position, was in earlier.titles {
-      every id: PersonId {
+      @titles[position].awards == was.awards and every id: PersonId {
         is_named = is_same_name(was.name, title_name) and @family.is_called(id, name)
         @titles[position].renunciations.get(id)
           == if is_named { date } else { was.renunciations.get(id) }
@@ -305,7 +311,65 @@ fn Register.record_award(edit self, date: Date, title_name: Str, name: Str) {
     fail RegisterError.not_a_co_heir(name, title_name, names)
   }
 
+  spec was = @titles[position]
+  proof is_one_of_several(was, @family, person)
+  prove @family.is_called(person, name)
   @titles[position].record_award(date, person)
+  proof award_is_right(@titles[position], was, @family, date, person)
+  prove every at, title in old @titles { is_same_name(title.name, title_name) == (at == position) }
+}
+
+// An award adds nobody to a line, takes only the new holder out of it, and puts nobody in it twice.
+pub proof fn award_keeps_lines(earlier: Register, later: Register, event: Event, position: Size) {
+  require event.occurrence is :award(_, _),
+    later.has_recorded(earlier, event),
+    position < earlier.titles.size
+
+  spec was = earlier.titles[position]
+  spec title = later.titles[position]
+  claim if was.line(earlier.family) returns before {
+    if title.line(later.family) returns after {
+      every person: PersonId {
+        after.has(person) == (before.has(person) and title.holder != person)
+          and after.count_of(person) <= 1
+      }
+    }
+  }
+
+  prove was.has_qualified_awards(later.family) and title.has_qualified_awards(later.family)
+  prove was.holder is none or title.holder == was.holder
+  prove every person: PersonId {
+    title.is_open_to(later.family, person) == was.is_open_to(earlier.family, person)
+  }
+}
+
+// While anyone in the latest award's branch could inherit, a vacant title neither passes to nor is
+// suspended among anyone outside it.
+pub proof fn latest_award_prevails(
+  earlier: Register,
+  later: Register,
+  date: Date,
+  position: Size,
+  latest: Award,
+  heir: PersonId,
+) {
+  require later.follows_from(earlier, date), position < earlier.titles.size
+
+  spec title = later.titles[position]
+  spec branch = title.terms.founded_by(latest.person)
+
+  require if earlier.titles[position].holder is some(holder) {
+    not title.is_free(later.family, holder)
+  }
+
+  require title.awards.last() == latest
+  require title.is_free(later.family, heir), branch.qualifies(later.family, heir)
+
+  claim every person: PersonId {
+    if title.is_taken_by(later.family, person) { branch.qualifies(later.family, person) }
+  }
+
+  stays_in_branch(title, later.family, latest, heir)
 }
 
 // What `Register.apply` failed with.

@@ -98,6 +98,7 @@ pub fn follow(family: Family, terms: Terms, can_take: CanTake) -> Routes {
 
   by_age = qualified_by_age(family, terms)
   has_taker = mark_branches(family, terms, can_take, by_age)
+  prove marks_branches(family, terms, can_take, has_taker)
 
   var routes = Routes(), is_reached = List.filled(family.people.size, false)
   is_reached[terms.founder] = has_taker[terms.founder]
@@ -149,31 +150,76 @@ pub fn follow(family: Family, terms: Terms, can_take: CanTake) -> Routes {
   routes
 }
 
+// The first `count` heads have no taker in their branches, and the next one has, if there is one.
+pub spec fn counts_exhausted(
+  family: Family,
+  terms: Terms,
+  can_take: CanTake,
+  heads: [PersonId],
+  count: Int,
+) -> Bool {
+  0 <= count <= heads.size
+    and (every at in 0..count { not leads_to_taker(family, terms, can_take, heads[at]) })
+    and (count == heads.size or leads_to_taker(family, terms, can_take, heads[count]))
+}
+
+// The same, given a list of everyone who can take the title.
+pub spec fn counts_exhausted_of(
+  family: Family,
+  terms: Terms,
+  takers: [Int],
+  heads: [PersonId],
+  count: Int,
+) -> Bool {
+  counts_exhausted(family, terms, id => takers.has(id), heads, count)
+}
+
 // Returns how many of `heads` come before the first whose branch has someone who `can_take` the
 // title. That's all of them if none has.
 pub fn count_exhausted(family: Family, terms: Terms, can_take: CanTake, heads: [PersonId]) -> Size {
+  spec takers = range_list(0, family.people.size).filter(id => can_take(id))
+  claim counts_exhausted_of(family, terms, takers, heads, result)
+
   if heads.is_empty() { return 0 }
 
-  by_age = descent.branches(family, terms, heads).sorted()
+  by_age = branches_by_age(family, terms, heads)
   has_taker = mark_branches(family, terms, can_take, by_age)
-  heads.find_where(head => has_taker[head]) else heads.size
+  prove every head in heads {
+    has_taker[head] == leads_to_taker(family, terms, can_take, head)
+  }
+
+  count = heads.find_where(head => has_taker[head]) else heads.size
+  prove counts_exhausted(family, terms, can_take, heads, count)
+  proof count_of_listed(family, terms, can_take, takers, heads, count)
+  count
+}
+
+fn branches_by_age(family: Family, terms: Terms, heads: [PersonId]) -> List<PersonId> {
+  claim lists_branches_by_age(family, terms, result) and every head in heads { result.has(head) }
+
+  proof descent.branches_are_whole(family, terms, heads)
+  descent.branches(family, terms, heads).sorted()
 }
 
 fn qualified_by_age(family: Family, terms: Terms) -> List<PersonId> {
   claim lists_qualified_by_age(family, terms, result)
+    and lists_branches_by_age(family, terms, result)
 
   descent.qualified(family, terms).sorted()
 }
 
-// Says of each qualified person whether they, or anyone in their branch, can take the title.
+// Says of each person in `by_age` whether they, or anyone in their branch, can take the title.
 fn mark_branches(
   family: Family,
   terms: Terms,
   can_take: CanTake,
   by_age: [PersonId],
 ) -> List<Bool> {
-  proved require lists_qualified_by_age(family, terms, by_age)
-  claim marks_branches(family, terms, can_take, result)
+  proved require lists_branches_by_age(family, terms, by_age)
+  claim result.size == family.people.size
+  claim every id in by_age {
+    id < result.size and result[id] == leads_to_taker(family, terms, can_take, id)
+  }
 
   var has_taker = List.filled(family.people.size, false)
   for at, person in reverse by_age {
@@ -186,7 +232,7 @@ fn mark_branches(
         has_taker[child] == leads_to_taker(family, terms, can_take, child)
       }
     } by {
-      prove terms.qualifies(family, child)
+      prove by_age.has(child)
     }
 
     proof leads_by_ranking(family, terms, can_take, person)

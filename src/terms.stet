@@ -109,3 +109,16 @@ pub proof fn ranking_is_ordered(terms: Terms, family: Family, parent: PersonId) 
     }
   }
 }
+
+// Whoever is in the branch of someone who is qualified is qualified too.
+pub proof fn qualifies_through(terms: Terms, family: Family, head: PersonId, person: PersonId) {
+  require terms.qualifies(family, head), terms.founded_by(head).qualifies(family, person)
+  claim terms.qualifies(family, person)
+  decreases person
+
+  prove every parent in 0..person {
+    if terms.founded_by(head).qualifies(family, parent) { terms.qualifies(family, parent) }
+  } by {
+    qualifies_through(terms, family, head, parent)
+  }
+}

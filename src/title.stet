@@ -44,9 +44,12 @@ internal fn Title.new(date: Date, name: Str, terms: Terms) -> Title {
 }
 
 pub fn Title.status(self, family: Family) -> Status {
-  claim (result is :extinct)
-    == (@holder is none and every person: PersonId { not @is_open_to(family, person) })
-  claim if result is :suspended(co_heirs) {
+  claim if @has_qualified_awards(family) {
+    (result is :extinct)
+      == (@holder is none and every person: PersonId { not @is_open_to(family, person) })
+  }
+
+  claim if @has_qualified_awards(family) and result is :suspended(co_heirs) {
     every heir in co_heirs { @is_open_to(family, heir) }
   }
 
@@ -92,8 +95,30 @@ pub spec fn Title.is_free(self, family: Family, person: PersonId) -> Bool {
     and not @renunciations.has(person)
 }
 
-// Returns everyone that the title has been awarded to, with the latest first.
-fn Title.chosen(self) -> List<PersonId> { @awards.reversed().map(award => award.person) }
+// Everyone that the title has been awarded to, with the latest first.
+spec fn Title.chosen(self) -> [PersonId] {
+  claim result.size == @awards.size
+  claim every at in 0..result.size { result[at] == @awards[@awards.size - 1 - at].person }
+
+  @awards.reversed().map(award => award.person)
+}
+
+fn Title.list_chosen(self) -> List<PersonId> {
+  claim result == @chosen()
+
+  @awards.reversed().map(award => award.person)
+}
+
+// This holds whenever the title and the family come from the same Register.
+pub spec fn Title.has_qualified_awards(self, family: Family) -> Bool {
+  claim if result {
+    every award in @awards { @terms.qualifies(family, award.person) }
+  }
+
+  prove every at, award in @awards { @chosen()[@awards.size - 1 - at] == award.person }
+
+  awards.are_qualified(family, @terms, @chosen())
+}
 
 // Each award's branch and then the founder's, with everyone at the first of their places.
 spec fn Title.order_of_descent(self, family: Family) -> [PersonId] {
@@ -107,12 +132,14 @@ pub fn Title.line(self, family: Family) -> List<PersonId> {
     == @order_of_descent(family).filter(person => @is_free(family, person) and @holder != person)
   claim every person: PersonId { result.count_of(person) <= 1 }
   claim every person: PersonId {
-    result.has(person) == (@is_open_to(family, person) and @holder != person)
+    if @has_qualified_awards(family) {
+      result.has(person) == (@is_open_to(family, person) and @holder != person)
+    }
   } by {
-    descent.founders_branch(family, @terms, person)
+    awards.branches_are_qualified(family, @terms, @chosen(), person)
   }
 
-  descent.branches(family, @terms, @chosen() + [@terms.founder])
+  descent.branches(family, @terms, @list_chosen() + [@terms.founder])
     .filter(person => @could_succeed(family, person))
 }
 
@@ -131,7 +158,12 @@ pub fn Title.heirs(self, family: Family) -> List<PersonId> {
   claim every person: PersonId { result.count_of(person) <= 1 }
 
   line = @line(family)
-  proof routes.falls_to_first(family, @terms, id => @is_free(family, id) and @holder != id)
+  proof awards.falls_to_first(
+    family,
+    @terms,
+    @chosen(),
+    id => @is_free(family, id) and @holder != id,
+  )
   [first, ..] = line else return []
   if not @terms.rule.shares { return [first] }
 
@@ -146,14 +178,49 @@ pub fn Title.shares(self, family: Family) -> Map<PersonId, Share> {
 
 // Returns the latest of the `chosen`, as far as the first whose branch has someone to succeed.
 fn Title.exhausted_heads(self, family: Family) -> List<PersonId> {
-  chosen = @chosen()
+  claim routes.counts_exhausted(
+    family,
+    @terms,
+    id => @is_free(family, id) and @holder != id,
+    @chosen(),
+    result.size,
+  )
+  claim result == @chosen()[..result.size]
+
+  spec takers =
+    range_list(0, family.people.size).filter(id => @is_free(family, id) and @holder != id)
+  chosen = @list_chosen()
   count = routes.count_exhausted(family, @terms, person => @could_succeed(family, person), chosen)
+  prove routes.counts_exhausted_of(family, @terms, takers, chosen, count)
+  proof routes.count_of_listed(
+    family,
+    @terms,
+    id => @is_free(family, id) and @holder != id,
+    takers,
+    chosen,
+    count,
+  )
   chosen[..count]
 }
 
 // Returns the terms with, as their founder, the head of the branch that a vacancy would go down.
 fn Title.terms_in_force(self, family: Family) -> Terms {
-  @terms.founded_by(@chosen().get(@exhausted_heads(family).size) else @terms.founder)
+  claim result == awards.terms_in_force(
+    family,
+    @terms,
+    @chosen(),
+    id => @is_free(family, id) and @holder != id,
+  )
+
+  count = @exhausted_heads(family).size
+  proof awards.in_force_after(
+    family,
+    @terms,
+    @chosen(),
+    id => @is_free(family, id) and @holder != id,
+    count,
+  )
+  @terms.founded_by(@list_chosen().get(count) else @terms.founder)
 }
 
 fn Title.routes_to_heirs(self, family: Family, in_force: Terms) -> routes.Routes {
@@ -222,14 +289,15 @@ pub spec fn Title.has_current_history(self, family: Family) -> Bool {
 }
 
 // What an event on this date does to a history. If the last entry no longer holds, it adds one.
-pub spec fn Title.continues_history(self, family: Family, earlier: [Passing], date: Date) -> Bool {
-  if earlier.last() is some(previous) and @is_still(family, previous.status) {
-    return @history == earlier
+pub spec fn Title.continues_history(self, family: Family, earlier: Title, date: Date) -> Bool {
+  if earlier.history.last() is some(previous) and @is_still(family, previous.status) {
+    return @history == earlier.history
   }
 
   latest = @history.last() else return false
-  @history[..@history.size - 1] == earlier
+  @history[..@history.size - 1] == earlier.history
     and latest.date == date
+    and latest.is_by_award == (@awards.size > earlier.awards.size)
     and if latest.status is :suspended(co_heirs) {
       every person: PersonId { co_heirs.has(person) == @falls_to(family, person) }
     }
@@ -248,6 +316,7 @@ spec fn Title.has_noted_search(self) -> Bool {
 // The title needs nothing done, except about `leaving`, who has just died or renounced it.
 pub spec fn Title.awaits(self, family: Family, leaving: PersonId?) -> Bool {
   @terms.founder < family.people.size
+    and @has_qualified_awards(family)
     and @has_noted_search()
     and if @holder is some(holder) {
       @terms.qualifies(family, holder) and @is_free(family, holder) == (leaving != holder)
@@ -255,7 +324,7 @@ pub spec fn Title.awaits(self, family: Family, leaving: PersonId?) -> Bool {
       (@known_co_heirs.size >= 2
           or @known_co_heirs.is_empty() and routes.is_all_within(family, @terms, @known_ahead))
         and (every heir in @known_co_heirs {
-          routes.is_sure_heir(family, @terms, @known_ahead, heir)
+          awards.is_sure_heir(family, @terms, @chosen(), @known_ahead, heir)
             and (@is_free(family, heir) or leaving == heir)
         })
         and every id in @known_ahead { id < family.people.size and not @is_free(family, id) }
@@ -268,6 +337,7 @@ pub spec fn Title.is_settled(self, family: Family) -> Bool { @awaits(family, non
 // The title needs nothing done, unless one of these new parents is ahead of its heirs.
 pub spec fn Title.awaits_child_of(self, family: Family, parents: [PersonId]) -> Bool {
   @terms.founder < family.people.size
+    and @has_qualified_awards(family)
     and (@is_settled(family) or any parent in parents { @known_ahead.has(parent) })
 }
 
@@ -275,8 +345,8 @@ internal fn Title.record_renunciation(edit self, family: Family, date: Date, per
   proved require @is_settled(family)
   claim @is_rightly_held(family) and @is_rightly_vacant(family) and @is_settled(family)
   claim @has_passed_rightly(family, old @holder)
-  claim @has_current_history(family) and @continues_history(family, old @history, date)
-  claim @name == old @name and @terms == old @terms
+  claim @has_current_history(family) and @continues_history(family, old self, date)
+  claim @name == old @name and @terms == old @terms and @awards == old @awards
   claim every id: PersonId {
     @renunciations.get(id) == if id == person { date } else { (old @renunciations).get(id) }
   }
@@ -316,9 +386,10 @@ internal fn Title.note_departure(edit self, family: Family, date: Date, person: 
   proved require @awaits(family, person)
   claim @is_rightly_held(family) and @is_rightly_vacant(family) and @is_settled(family)
   claim @has_passed_rightly(family, old @holder)
-  claim @has_current_history(family) and @continues_history(family, old @history, date)
+  claim @has_current_history(family) and @continues_history(family, old self, date)
   claim @name == old @name
     and @terms == old @terms
+    and @awards == old @awards
     and identical(@renunciations, old @renunciations)
 
   was_co_heir = @known_co_heirs.swap_remove(person)
@@ -331,9 +402,10 @@ internal fn Title.note_arrival(edit self, family: Family, date: Date, parents: [
   proved require @awaits_child_of(family, parents)
   claim @is_rightly_held(family) and @is_rightly_vacant(family) and @is_settled(family)
   claim @has_passed_rightly(family, old @holder)
-  claim @has_current_history(family) and @continues_history(family, old @history, date)
+  claim @has_current_history(family) and @continues_history(family, old self, date)
   claim @name == old @name
     and @terms == old @terms
+    and @awards == old @awards
     and identical(@renunciations, old @renunciations)
 
   if parents.any(parent => @known_ahead.has(parent)) { @fill_vacancy(family, date) }
@@ -341,13 +413,14 @@ internal fn Title.note_arrival(edit self, family: Family, date: Date, parents: [
 }
 
 fn Title.fill_vacancy(edit self, family: Family, date: Date) {
-  proved require @terms.founder < family.people.size
+  proved require @terms.founder < family.people.size and @has_qualified_awards(family)
   proved require if @holder is some(holder) { not @is_free(family, holder) }
   claim @is_rightly_held(family) and @is_rightly_vacant(family) and @is_settled(family)
   claim @has_passed_rightly(family, old @holder)
-  claim @has_current_history(family) and @continues_history(family, old @history, date)
+  claim @has_current_history(family) and @continues_history(family, old self, date)
   claim @name == old @name
     and @terms == old @terms
+    and @awards == old @awards
     and identical(@renunciations, old @renunciations)
 
   heirs = @heirs(family)
@@ -369,13 +442,15 @@ fn Title.fill_vacancy(edit self, family: Family, date: Date) {
     in_force = @terms_in_force(family)
     to_heirs = @routes_to_heirs(family, in_force)
     var ahead = routes.ranked_ahead(family, in_force, to_heirs)
+    spec nearer = ahead
 
     // An award never lapses, so a child in a later award's branch would end the suspension too.
-    ahead.extend(descent.branches(family, @terms, @exhausted_heads(family)))
-    proof search_is_right(self, family, to_heirs, ahead)
+    exhausted = @exhausted_heads(family)
+    ahead.extend(descent.branches(family, @terms, exhausted))
+    proof search_is_right(self, family, exhausted.size, to_heirs, nearer, ahead)
     proof same_heirs(self, old self, family)
     prove every heir in heirs {
-      @falls_to(family, heir) and routes.is_sure_heir(family, @terms, ahead, heir)
+      @falls_to(family, heir) and awards.is_sure_heir(family, @terms, @chosen(), ahead, heir)
     }
 
     prove if heirs.is_empty() {

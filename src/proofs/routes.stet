@@ -8,6 +8,18 @@ spec fn lists_qualified_by_age(family: Family, terms: Terms, people: [PersonId])
     }
 }
 
+// The people are in order of age, and whoever the title can pass to from one of them is among them.
+spec fn lists_branches_by_age(family: Family, terms: Terms, people: [PersonId]) -> Bool {
+  (every parent in people {
+    every child: PersonId {
+      if terms.passes(family, parent, child) { people.has(child) }
+    }
+  })
+    and every later in 0..people.size {
+      every earlier in 0..later { people[earlier] <= people[later] }
+    }
+}
+
 spec fn marks_branches(family: Family, terms: Terms, can_take: CanTake, marks: [Bool]) -> Bool {
   marks.size == family.people.size and every id in 0..marks.size {
     if terms.qualifies(family, id) { marks[id] == leads_to_taker(family, terms, can_take, id) }
@@ -57,7 +69,7 @@ proof fn step_from(family: Family, terms: Terms, can_take: CanTake, parent: Pers
   }
 }
 
-proof fn leads_to_more(
+pub proof fn leads_to_more(
   family: Family,
   terms: Terms,
   fewer: CanTake,
@@ -155,6 +167,41 @@ proof fn first_taker_unfolds(family: Family, terms: Terms, can_take: CanTake, he
   first_of_branches(family, terms, can_take, children)
   first_of_joined([head], descent.whole_branches(family, terms, children), can_take)
   leads_by_ranking(family, terms, can_take, head)
+}
+
+// If the branches before `heads[at]` have no taker, then the first of them all is in that one,
+// unless it has none either and there are more to come.
+pub proof fn first_of_heads(
+  family: Family,
+  terms: Terms,
+  can_take: CanTake,
+  heads: [PersonId],
+  at: Int,
+) {
+  require every id: PersonId {
+    if can_take(id) { id < family.people.size }
+  }
+
+  require 0 <= at < heads.size
+  require every earlier in 0..at { not leads_to_taker(family, terms, can_take, heads[earlier]) }
+  require at == heads.size - 1 or leads_to_taker(family, terms, can_take, heads[at])
+  claim descent.first_places(descent.whole_branches(family, terms, heads))
+      .filter(id => can_take(id))
+      .first()
+    == descent.first_places(descent.whole_branch(family, terms, heads[at]))
+      .filter(id => can_take(id))
+      .first()
+
+  prove every head in heads {
+    (first_taker(family, terms, can_take, head) is not none)
+      == leads_to_taker(family, terms, can_take, head)
+  } by {
+    first_taker_unfolds(family, terms, can_take, head)
+  }
+
+  first_of_branches(family, terms, can_take, heads)
+  first_place_is_first(descent.whole_branches(family, terms, heads), can_take)
+  first_place_is_first(descent.whole_branch(family, terms, heads[at]), can_take)
 }
 
 proof fn first_taker_is_reached(family: Family, terms: Terms, can_take: CanTake, head: PersonId) {
@@ -262,7 +309,22 @@ pub proof fn routes_to_listed(
   with_same_takers(family, terms, can_take, id => takers.has(id))
 }
 
-proof fn taker_in_branch(family: Family, terms: Terms, can_take: CanTake, head: PersonId) {
+pub proof fn count_of_listed(
+  family: Family,
+  terms: Terms,
+  can_take: CanTake,
+  takers: [Int],
+  heads: [PersonId],
+  count: Int,
+) {
+  require every id in 0..family.people.size { can_take(id) == takers.has(id) }
+  claim counts_exhausted_of(family, terms, takers, heads, count)
+    == counts_exhausted(family, terms, can_take, heads, count)
+
+  with_same_takers(family, terms, can_take, id => takers.has(id))
+}
+
+pub proof fn taker_in_branch(family: Family, terms: Terms, can_take: CanTake, head: PersonId) {
   claim leads_to_taker(family, terms, can_take, head)
     == any id in descent.whole_branch(family, terms, head) {
       id < family.people.size and can_take(id)
@@ -272,7 +334,12 @@ proof fn taker_in_branch(family: Family, terms: Terms, can_take: CanTake, head: 
   first_taker_unfolds(family, terms, id => id < family.people.size and can_take(id), head)
 }
 
-proof fn comes_through_founder(family: Family, terms: Terms, can_take: CanTake, person: PersonId) {
+pub proof fn comes_through_founder(
+  family: Family,
+  terms: Terms,
+  can_take: CanTake,
+  person: PersonId,
+) {
   claim if comes_to(family, terms, can_take, person) {
     leads_to_taker(family, terms, can_take, terms.founder)
   }
@@ -295,5 +362,27 @@ proof fn routes_start_at_founder(family: Family, terms: Terms, can_take: CanTake
   if not routes.is_empty() {
     spec first = routes.keys()[0]
     comes_through_founder(family, terms, can_take, first)
+  }
+}
+
+// A founder who can take the title takes the whole of it.
+pub proof fn founder_takes_all(family: Family, terms: Terms, can_take: CanTake) {
+  require terms.founder < family.people.size, can_take(terms.founder)
+  claim every person: PersonId {
+    falls_to(family, terms, can_take, person) == (person == terms.founder)
+  } by {
+    stops_at_founder(family, terms, can_take, person)
+  }
+}
+
+proof fn stops_at_founder(family: Family, terms: Terms, can_take: CanTake, person: PersonId) {
+  require can_take(terms.founder)
+  claim if comes_to(family, terms, can_take, person) { person == terms.founder }
+  decreases person
+
+  prove every parent in 0..person {
+    if comes_to(family, terms, can_take, parent) { parent == terms.founder }
+  } by {
+    stops_at_founder(family, terms, can_take, parent)
   }
 }

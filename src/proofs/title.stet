@@ -7,23 +7,27 @@ proof fn heirs_at_vacancy(title: Title, family: Family) {
     title.has_heir(family, person) == title.falls_to(family, person)
   }
 
-  routes.with_same_takers(
+  awards.with_same_takers(
     family,
     title.terms,
+    title.chosen(),
     id => title.is_free(family, id) and title.holder != id,
     id => title.is_free(family, id),
   )
 }
 
 proof fn same_heirs(one: Title, other: Title, family: Family) {
-  require one.terms == other.terms, identical(one.renunciations, other.renunciations)
+  require one.terms == other.terms,
+    one.awards == other.awards,
+    identical(one.renunciations, other.renunciations)
   claim every person: PersonId {
     one.falls_to(family, person) == other.falls_to(family, person)
   }
 
-  routes.with_same_takers(
+  awards.with_same_takers(
     family,
     one.terms,
+    one.chosen(),
     id => one.is_free(family, id),
     id => other.is_free(family, id),
   )
@@ -32,34 +36,62 @@ proof fn same_heirs(one: Title, other: Title, family: Family) {
 proof fn search_is_right(
   title: Title,
   family: Family,
+  count: Int,
   to_heirs: routes.Routes,
+  nearer: Set<PersonId>,
   ahead: Set<PersonId>,
 ) {
-  require title.holder is none, title.terms.founder < family.people.size
-  require routes.are_routes(
+  spec in_force = awards.terms_in_force(
+    family,
+    title.terms,
+    title.chosen(),
+    id => title.is_free(family, id) and title.holder != id,
+  )
+
+  require title.holder is none,
+    title.terms.founder < family.people.size,
+    title.has_qualified_awards(family)
+  require routes.counts_exhausted(
     family,
     title.terms,
     id => title.is_free(family, id) and title.holder != id,
+    title.chosen(),
+    count,
+  )
+  require routes.are_routes(
+    family,
+    in_force,
+    id => title.is_free(family, id) and title.holder != id,
     to_heirs,
   )
-  require routes.is_all_ahead(family, title.terms, to_heirs, ahead)
+  require routes.is_all_ahead(family, in_force, to_heirs, nearer)
+  require every id: PersonId {
+    ahead.has(id)
+      == (nearer.has(id)
+        or descent.whole_branches(family, title.terms, title.chosen()[..count]).has(id))
+  }
+
   claim every id in ahead { id < family.people.size and not title.is_free(family, id) }
   claim every person: PersonId {
-    if title.falls_to(family, person) { routes.is_sure_heir(family, title.terms, ahead, person) }
+    if title.falls_to(family, person) {
+      awards.is_sure_heir(family, title.terms, title.chosen(), ahead, person)
+    }
   }
 
   claim routes.is_all_within(family, title.terms, ahead)
     or any person: PersonId { title.falls_to(family, person) }
 
   heirs_at_vacancy(title, family)
-  routes.only_those_ahead_matter(
+  awards.only_those_ahead_matter(
     family,
     title.terms,
+    title.chosen(),
     id => title.is_free(family, id) and title.holder != id,
+    count,
     to_heirs,
+    nearer,
     ahead,
   )
-  routes.falls_to_first(family, title.terms, id => title.is_free(family, id) and title.holder != id)
 }
 
 // `later` differs by a child of these parents, or by the death of `leaving`.
@@ -72,12 +104,17 @@ pub proof fn awaits_change(
 ) {
   require title.is_settled(earlier), later.keeps_descents_of(earlier)
   require later.has_changed_only(earlier, parents, leaving)
+  claim title.has_qualified_awards(later)
   claim title.awaits(later, leaving) or any parent in parents { title.known_ahead.has(parent) }
+
+  prove every person in title.chosen() { title.terms.qualifies(later, person) } by {
+    terms.stays_qualified(title.terms, earlier, later, person)
+  }
 
   if title.holder is some(holder) {
     terms.stays_qualified(title.terms, earlier, later, holder)
   } else if not parents.any(parent => title.known_ahead.has(parent)) {
-    routes.heirs_stay_sure(earlier, later, title.terms, title.known_ahead)
+    awards.heirs_stay_sure(earlier, later, title.terms, title.chosen(), title.known_ahead)
   }
 }
 
@@ -95,6 +132,21 @@ pub proof fn settled_is_right(title: Title, family: Family) {
       title.known_ahead,
     )
     routes.falls_to_first(family, title.terms, id => title.is_free(family, id))
+    awards.falls_to_first(family, title.terms, title.chosen(), id => title.is_free(family, id))
+    prove every heir in title.known_co_heirs {
+      title.falls_to(family, heir) and title.is_open_to(family, heir)
+    } by {
+      awards.sure_heir_inherits(
+        family,
+        title.terms,
+        title.chosen(),
+        id => title.is_free(family, id),
+        title.known_ahead,
+        heir,
+      )
+      awards.branches_are_qualified(family, title.terms, title.chosen(), heir)
+    }
+
     if title.known_co_heirs.size >= 2 {
       spec (one, other) = (title.known_co_heirs.keys()[0], title.known_co_heirs.keys()[1])
       prove one != other and title.known_co_heirs.has(one) and title.known_co_heirs.has(other)
@@ -105,4 +157,71 @@ pub proof fn settled_is_right(title: Title, family: Family) {
       }
     }
   }
+}
+
+// An heir to a title that nobody holds isn't the only one.
+pub proof fn is_one_of_several(title: Title, family: Family, person: PersonId) {
+  require title.is_rightly_vacant(family), title.holder is none
+  require title.has_heir(family, person), title.is_open_to(family, person)
+  claim title.has_co_heir(family, person)
+
+  heirs_at_vacancy(title, family)
+}
+
+// An award to a co-heir passes the title as a vacancy would, now that their branch comes first.
+pub proof fn award_is_right(
+  title: Title,
+  earlier: Title,
+  family: Family,
+  date: Date,
+  person: PersonId,
+) {
+  require earlier.is_settled(family), earlier.holder is none, earlier.is_open_to(family, person)
+  require title.is_after_award(earlier, date, person)
+  claim title.is_rightly_held(family)
+    and title.is_rightly_vacant(family)
+    and title.is_settled(family)
+  claim title.has_passed_rightly(family, none)
+  claim title.has_current_history(family) and title.continues_history(family, earlier, date)
+
+  spec branch = title.terms.founded_by(person)
+  prove title.chosen() == [person] + earlier.chosen()
+  prove title.is_settled(family)
+  settled_is_right(title, family)
+  awards.latest_is_in_force(
+    family,
+    title.terms,
+    title.chosen(),
+    id => title.is_free(family, id),
+    person,
+  )
+  awards.falls_to_first(family, title.terms, title.chosen(), id => title.is_free(family, id))
+  routes.founder_takes_all(family, branch, id => title.is_free(family, id))
+  prove every other: PersonId { title.falls_to(family, other) == (other == person) }
+}
+
+// A vacant title stays in the latest award's branch, if `heir` is there to inherit it.
+pub proof fn stays_in_branch(title: Title, family: Family, latest: Award, heir: PersonId) {
+  spec branch = title.terms.founded_by(latest.person)
+
+  require title.awards.last() == latest, title.is_free(family, heir), branch.qualifies(family, heir)
+
+  claim every person: PersonId {
+    if title.falls_to(family, person) { branch.qualifies(family, person) }
+  }
+
+  claim if title.holder is none {
+    every person: PersonId {
+      title.has_heir(family, person) == title.falls_to(family, person)
+    }
+  }
+
+  awards.latest_is_in_force(
+    family,
+    title.terms,
+    title.chosen(),
+    id => title.is_free(family, id),
+    heir,
+  )
+  if title.holder is none { heirs_at_vacancy(title, family) }
 }

@@ -1,0 +1,289 @@
+// What's known of a founder's branch, carried over to the branch that's in force.
+part of awards
+
+// Whether a branch has a taker doesn't depend on who founded the title.
+proof fn leads_alike(
+  family: Family,
+  terms: Terms,
+  head: PersonId,
+  can_take: CanTake,
+  person: PersonId,
+) {
+  claim leads_to_taker(family, terms.founded_by(head), can_take, person)
+    == leads_to_taker(family, terms, can_take, person)
+  decreases max(family.people.size - person, 0)
+
+  prove every child in person + 1..family.people.size {
+    leads_to_taker(family, terms.founded_by(head), can_take, child)
+      == leads_to_taker(family, terms, can_take, child)
+  } by {
+    leads_alike(family, terms, head, can_take, child)
+  }
+}
+
+pub proof fn in_force_after(
+  family: Family,
+  terms: Terms,
+  chosen: [PersonId],
+  can_take: CanTake,
+  count: Int,
+) {
+  require routes.counts_exhausted(family, terms, can_take, chosen, count)
+  claim terms_in_force(family, terms, chosen, can_take)
+    == terms.founded_by(chosen.get(count) else terms.founder)
+}
+
+spec fn exhausted_count(
+  family: Family,
+  terms: Terms,
+  chosen: [PersonId],
+  can_take: CanTake,
+) -> Int {
+  claim routes.counts_exhausted(family, terms, can_take, chosen, result)
+
+  chosen.find_where(person => leads_to_taker(family, terms, can_take, person)) else chosen.size
+}
+
+// The awards' branches add nobody to the founder's.
+pub proof fn branches_are_qualified(
+  family: Family,
+  terms: Terms,
+  chosen: [PersonId],
+  person: PersonId,
+) {
+  require are_qualified(family, terms, chosen)
+  claim descent.whole_branches(family, terms, chosen + [terms.founder]).has(person)
+    == terms.qualifies(family, person)
+
+  descent.branches_members(family, terms, chosen + [terms.founder], person)
+  descent.founders_branch(family, terms, person)
+  prove every head in chosen {
+    if descent.whole_branch(family, terms, head).has(person) { terms.qualifies(family, person) }
+  } by {
+    descent.branch_is_qualified(family, terms, head, person)
+  }
+}
+
+// The title falls to the first in order of descent who can take it, and only to those in that
+// order. Unless daughters share, it falls to nobody else.
+pub proof fn falls_to_first(family: Family, terms: Terms, chosen: [PersonId], can_take: CanTake) {
+  require every id: PersonId {
+    if can_take(id) { id < family.people.size }
+  }
+
+  spec heads = chosen + [terms.founder]
+  spec order = descent.first_places(descent.whole_branches(family, terms, heads))
+  spec first = order.filter(id => can_take(id)).first()
+  claim if first is some(person) { falls_to(family, terms, chosen, can_take, person) }
+  claim every person: PersonId {
+    if terms.rule != :daughters_share and falls_to(family, terms, chosen, can_take, person) {
+      first == person
+    }
+  }
+
+  claim every person: PersonId {
+    if falls_to(family, terms, chosen, can_take, person) { order.has(person) }
+  }
+
+  spec count = exhausted_count(family, terms, chosen, can_take)
+  spec in_force = terms_in_force(family, terms, chosen, can_take)
+  in_force_after(family, terms, chosen, can_take, count)
+  prove in_force.founder == heads[count]
+  routes.first_of_heads(family, terms, can_take, heads, count)
+  descent.branch_alike(family, terms, heads[count], heads[count])
+  routes.falls_to_first(family, in_force, can_take)
+  prove every person: PersonId {
+    if falls_to(family, terms, chosen, can_take, person) { order.has(person) }
+  } by {
+    descent.founders_branch(family, in_force, person)
+    descent.branches_members(family, terms, heads, person)
+  }
+}
+
+// Two ways of saying who can take the title give the same heirs.
+pub proof fn with_same_takers(
+  family: Family,
+  terms: Terms,
+  chosen: [PersonId],
+  one: CanTake,
+  other: CanTake,
+) {
+  require every id in 0..family.people.size { one(id) == other(id) }
+  claim every person: PersonId {
+    falls_to(family, terms, chosen, one, person) == falls_to(family, terms, chosen, other, person)
+  }
+
+  spec count = exhausted_count(family, terms, chosen, one)
+  routes.with_same_takers(family, terms, one, other)
+  in_force_after(family, terms, chosen, one, count)
+  in_force_after(family, terms, chosen, other, count)
+  routes.with_same_takers(family, terms_in_force(family, terms, chosen, one), one, other)
+}
+
+// If anyone in the latest award's branch can take the title, then that branch is in force.
+pub proof fn latest_is_in_force(
+  family: Family,
+  terms: Terms,
+  chosen: [PersonId],
+  can_take: CanTake,
+  heir: PersonId,
+) {
+  require chosen.size > 0, heir < family.people.size, can_take(heir)
+  require terms.founded_by(chosen[0]).qualifies(family, heir)
+  claim terms_in_force(family, terms, chosen, can_take) == terms.founded_by(chosen[0])
+
+  descent.founders_branch(family, terms.founded_by(chosen[0]), heir)
+  routes.taker_in_branch(family, terms.founded_by(chosen[0]), can_take, chosen[0])
+  leads_alike(family, terms, chosen[0], can_take, chosen[0])
+  in_force_after(family, terms, chosen, can_take, 0)
+}
+
+// The title would fall to the person even if everyone who isn't `ahead` could take it.
+pub spec fn is_sure_heir(
+  family: Family,
+  terms: Terms,
+  chosen: [PersonId],
+  ahead: Set<PersonId>,
+  person: PersonId,
+) -> Bool {
+  falls_to(family, terms, chosen, id => not ahead.has(id), person)
+}
+
+// `ahead` is those who are `nearer` in the branch in force, and the branches that come before it.
+// None of them can take the title, and nobody else can stand in an heir's way.
+pub proof fn only_those_ahead_matter(
+  family: Family,
+  terms: Terms,
+  chosen: [PersonId],
+  can_take: CanTake,
+  count: Int,
+  to_heirs: routes.Routes,
+  nearer: Set<PersonId>,
+  ahead: Set<PersonId>,
+) {
+  spec in_force = terms_in_force(family, terms, chosen, can_take)
+
+  require every id: PersonId {
+    if can_take(id) { id < family.people.size }
+  }
+
+  require terms.founder < family.people.size, are_qualified(family, terms, chosen)
+  require routes.counts_exhausted(family, terms, can_take, chosen, count)
+  require routes.are_routes(family, in_force, can_take, to_heirs)
+  require routes.is_all_ahead(family, in_force, to_heirs, nearer)
+  require every id: PersonId {
+    ahead.has(id)
+      == (nearer.has(id) or descent.whole_branches(family, terms, chosen[..count]).has(id))
+  }
+
+  claim every id in ahead { id < family.people.size and not can_take(id) }
+  claim every id: PersonId {
+    if falls_to(family, terms, chosen, can_take, id) {
+      is_sure_heir(family, terms, chosen, ahead, id)
+    }
+  }
+
+  claim routes.is_all_within(family, terms, ahead)
+    or any id: PersonId { falls_to(family, terms, chosen, can_take, id) }
+
+  in_force_after(family, terms, chosen, can_take, count)
+  routes.only_those_ahead_matter(family, in_force, can_take, to_heirs, nearer)
+  prove every id in ahead { id < family.people.size and not can_take(id) } by {
+    descent.branches_members(family, terms, chosen[..count], id)
+    prove every head in chosen[..count] {
+      if descent.whole_branch(family, terms, head).has(id) {
+        id < family.people.size and not can_take(id)
+      }
+    } by {
+      descent.branch_is_qualified(family, terms, head, id)
+      routes.taker_in_branch(family, terms, can_take, head)
+    }
+  }
+
+  prove every at in 0..count {
+    not leads_to_taker(family, terms, id => not ahead.has(id), chosen[at])
+  } by {
+    prove every id in descent.whole_branch(family, terms, chosen[at]) { ahead.has(id) } by {
+      descent.branches_members(family, terms, chosen[..count], id)
+    }
+
+    routes.taker_in_branch(family, terms, id => not ahead.has(id), chosen[at])
+  }
+
+  routes.leads_to_more(family, terms, can_take, id => not ahead.has(id), in_force.founder)
+  in_force_after(family, terms, chosen, id => not ahead.has(id), count)
+  routes.sure_heirs_inherit(family, in_force, id => not ahead.has(id), nearer)
+  leads_alike(family, terms, in_force.founder, can_take, in_force.founder)
+  routes.falls_to_first(family, in_force, can_take)
+}
+
+// The family has grown, but nobody who is ahead has gained a child that the title could pass to.
+pub proof fn heirs_stay_sure(
+  earlier: Family,
+  later: Family,
+  terms: Terms,
+  chosen: [PersonId],
+  ahead: Set<PersonId>,
+) {
+  require later.keeps_descents_of(earlier), terms.founder < earlier.people.size
+  require are_qualified(earlier, terms, chosen)
+  require every parent in ahead {
+    every child: PersonId {
+      terms.passes(later, parent, child) == terms.passes(earlier, parent, child)
+    }
+  }
+
+  claim every id: PersonId {
+    if is_sure_heir(earlier, terms, chosen, ahead, id) {
+      is_sure_heir(later, terms, chosen, ahead, id)
+    }
+  }
+
+  claim routes.is_all_within(later, terms, ahead) == routes.is_all_within(earlier, terms, ahead)
+
+  routes.heirs_stay_sure(earlier, later, terms, ahead)
+  prove every head in chosen {
+    leads_to_taker(later, terms, id => not ahead.has(id), head)
+      == leads_to_taker(earlier, terms, id => not ahead.has(id), head)
+  } by {
+    routes.heirs_stay_sure(earlier, later, terms.founded_by(head), ahead)
+    leads_alike(earlier, terms, head, id => not ahead.has(id), head)
+    leads_alike(later, terms, head, id => not ahead.has(id), head)
+  }
+
+  spec count = exhausted_count(earlier, terms, chosen, id => not ahead.has(id))
+  in_force_after(earlier, terms, chosen, id => not ahead.has(id), count)
+  in_force_after(later, terms, chosen, id => not ahead.has(id), count)
+  routes.heirs_stay_sure(
+    earlier,
+    later,
+    terms.founded_by(chosen.get(count) else terms.founder),
+    ahead,
+  )
+}
+
+// So long as nobody who is ahead can take the title, it falls to each sure heir who can.
+pub proof fn sure_heir_inherits(
+  family: Family,
+  terms: Terms,
+  chosen: [PersonId],
+  can_take: CanTake,
+  ahead: Set<PersonId>,
+  person: PersonId,
+) {
+  require every id in ahead { not can_take(id) }
+  require is_sure_heir(family, terms, chosen, ahead, person), can_take(person)
+  claim falls_to(family, terms, chosen, can_take, person)
+
+  spec count = exhausted_count(family, terms, chosen, id => not ahead.has(id))
+  spec in_force = terms_in_force(family, terms, chosen, id => not ahead.has(id))
+  in_force_after(family, terms, chosen, id => not ahead.has(id), count)
+  routes.sure_heirs_inherit(family, in_force, can_take, ahead)
+  routes.comes_through_founder(family, in_force, can_take, person)
+  leads_alike(family, terms, in_force.founder, can_take, in_force.founder)
+  prove every at in 0..count { not leads_to_taker(family, terms, can_take, chosen[at]) } by {
+    routes.leads_to_more(family, terms, can_take, id => not ahead.has(id), chosen[at])
+  }
+
+  in_force_after(family, terms, chosen, can_take, count)
+}
