@@ -313,10 +313,8 @@ fn Register.record_award(edit self, date: Date, title_name: Str, name: Str) {
 
   spec was = @titles[position]
   proof is_one_of_several(was, @family, person)
-  prove @family.is_called(person, name)
   @titles[position].record_award(date, person)
   proof award_is_right(@titles[position], was, @family, date, person)
-  prove every at, title in old @titles { is_same_name(title.name, title_name) == (at == position) }
 }
 
 // An award adds nobody to a line, takes only the new holder out of it, and puts nobody in it twice.
@@ -334,12 +332,6 @@ pub proof fn award_keeps_lines(earlier: Register, later: Register, event: Event,
           and after.count_of(person) <= 1
       }
     }
-  }
-
-  prove was.has_qualified_awards(later.family) and title.has_qualified_awards(later.family)
-  prove was.holder is none or title.holder == was.holder
-  prove every person: PersonId {
-    title.is_open_to(later.family, person) == was.is_open_to(earlier.family, person)
   }
 }
 

@@ -184,12 +184,7 @@ pub fn count_exhausted(family: Family, terms: Terms, can_take: CanTake, heads: [
 
   by_age = branches_by_age(family, terms, heads)
   has_taker = mark_branches(family, terms, can_take, by_age)
-  prove every head in heads {
-    has_taker[head] == leads_to_taker(family, terms, can_take, head)
-  }
-
   count = heads.find_where(head => has_taker[head]) else heads.size
-  prove counts_exhausted(family, terms, can_take, heads, count)
   proof count_of_listed(family, terms, can_take, takers, heads, count)
   count
 }

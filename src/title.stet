@@ -213,13 +213,6 @@ fn Title.terms_in_force(self, family: Family) -> Terms {
   )
 
   count = @exhausted_heads(family).size
-  proof awards.in_force_after(
-    family,
-    @terms,
-    @chosen(),
-    id => @is_free(family, id) and @holder != id,
-    count,
-  )
   @terms.founded_by(@list_chosen().get(count) else @terms.founder)
 }
 

@@ -21,18 +21,6 @@ proof fn leads_alike(
   }
 }
 
-pub proof fn in_force_after(
-  family: Family,
-  terms: Terms,
-  chosen: [PersonId],
-  can_take: CanTake,
-  count: Int,
-) {
-  require routes.counts_exhausted(family, terms, can_take, chosen, count)
-  claim terms_in_force(family, terms, chosen, can_take)
-    == terms.founded_by(chosen.get(count) else terms.founder)
-}
-
 spec fn exhausted_count(
   family: Family,
   terms: Terms,
@@ -87,10 +75,7 @@ pub proof fn falls_to_first(family: Family, terms: Terms, chosen: [PersonId], ca
 
   spec count = exhausted_count(family, terms, chosen, can_take)
   spec in_force = terms_in_force(family, terms, chosen, can_take)
-  in_force_after(family, terms, chosen, can_take, count)
-  prove in_force.founder == heads[count]
   routes.first_of_heads(family, terms, can_take, heads, count)
-  descent.branch_alike(family, terms, heads[count], heads[count])
   routes.falls_to_first(family, in_force, can_take)
   prove every person: PersonId {
     if falls_to(family, terms, chosen, can_take, person) { order.has(person) }
@@ -113,10 +98,7 @@ pub proof fn with_same_takers(
     falls_to(family, terms, chosen, one, person) == falls_to(family, terms, chosen, other, person)
   }
 
-  spec count = exhausted_count(family, terms, chosen, one)
   routes.with_same_takers(family, terms, one, other)
-  in_force_after(family, terms, chosen, one, count)
-  in_force_after(family, terms, chosen, other, count)
   routes.with_same_takers(family, terms_in_force(family, terms, chosen, one), one, other)
 }
 
@@ -134,8 +116,6 @@ pub proof fn latest_is_in_force(
 
   descent.founders_branch(family, terms.founded_by(chosen[0]), heir)
   routes.taker_in_branch(family, terms.founded_by(chosen[0]), can_take, chosen[0])
-  leads_alike(family, terms, chosen[0], can_take, chosen[0])
-  in_force_after(family, terms, chosen, can_take, 0)
 }
 
 // The title would fall to the person even if everyone who isn't `ahead` could take it.
@@ -186,7 +166,6 @@ pub proof fn only_those_ahead_matter(
   claim routes.is_all_within(family, terms, ahead)
     or any id: PersonId { falls_to(family, terms, chosen, can_take, id) }
 
-  in_force_after(family, terms, chosen, can_take, count)
   routes.only_those_ahead_matter(family, in_force, can_take, to_heirs, nearer)
   prove every id in ahead { id < family.people.size and not can_take(id) } by {
     descent.branches_members(family, terms, chosen[..count], id)
@@ -211,7 +190,6 @@ pub proof fn only_those_ahead_matter(
   }
 
   routes.leads_to_more(family, terms, can_take, id => not ahead.has(id), in_force.founder)
-  in_force_after(family, terms, chosen, id => not ahead.has(id), count)
   routes.sure_heirs_inherit(family, in_force, id => not ahead.has(id), nearer)
   leads_alike(family, terms, in_force.founder, can_take, in_force.founder)
   routes.falls_to_first(family, in_force, can_take)
@@ -247,13 +225,9 @@ pub proof fn heirs_stay_sure(
       == leads_to_taker(earlier, terms, id => not ahead.has(id), head)
   } by {
     routes.heirs_stay_sure(earlier, later, terms.founded_by(head), ahead)
-    leads_alike(earlier, terms, head, id => not ahead.has(id), head)
-    leads_alike(later, terms, head, id => not ahead.has(id), head)
   }
 
   spec count = exhausted_count(earlier, terms, chosen, id => not ahead.has(id))
-  in_force_after(earlier, terms, chosen, id => not ahead.has(id), count)
-  in_force_after(later, terms, chosen, id => not ahead.has(id), count)
   routes.heirs_stay_sure(
     earlier,
     later,
@@ -277,13 +251,10 @@ pub proof fn sure_heir_inherits(
 
   spec count = exhausted_count(family, terms, chosen, id => not ahead.has(id))
   spec in_force = terms_in_force(family, terms, chosen, id => not ahead.has(id))
-  in_force_after(family, terms, chosen, id => not ahead.has(id), count)
   routes.sure_heirs_inherit(family, in_force, can_take, ahead)
   routes.comes_through_founder(family, in_force, can_take, person)
   leads_alike(family, terms, in_force.founder, can_take, in_force.founder)
   prove every at in 0..count { not leads_to_taker(family, terms, can_take, chosen[at]) } by {
     routes.leads_to_more(family, terms, can_take, id => not ahead.has(id), chosen[at])
   }
-
-  in_force_after(family, terms, chosen, can_take, count)
 }

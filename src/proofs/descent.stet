@@ -182,53 +182,16 @@ proof fn qualified_are_in_branch(family: Family, terms: Terms, person: PersonId)
   }
 }
 
-// A person's branch doesn't depend on who founded the title.
-pub proof fn branch_alike(family: Family, terms: Terms, head: PersonId, person: PersonId) {
-  claim whole_branch(family, terms.founded_by(head), person) == whole_branch(family, terms, person)
-
-  ranking_alike(family, terms, head, person)
-  branch_alike_through(family, terms, head, person, terms.ranking(family, person).size)
-}
-
-proof fn ranking_alike(family: Family, terms: Terms, head: PersonId, parent: PersonId) {
-  claim terms.founded_by(head).ranking(family, parent) == terms.ranking(family, parent)
-}
-
-proof fn branch_alike_through(
-  family: Family,
-  terms: Terms,
-  head: PersonId,
-  person: PersonId,
-  count: Int,
-) {
-  claim branch_through(family, terms.founded_by(head), person, count)
-    == branch_through(family, terms, person, count)
-  decreases (max(family.people.size - person, 0), max(count, 0))
-
-  ranking_alike(family, terms, head, person)
-  if terms.ranking(family, person).get(count - 1) is some(child) {
-    prove terms.passes(family, person, child)
-    ranking_alike(family, terms, head, child)
-    branch_alike_through(family, terms, head, person, count - 1)
-    branch_alike_through(family, terms, head, child, terms.ranking(family, child).size)
-  }
-}
-
 // Branches have their heads, and the children of everyone in them.
 pub proof fn branches_are_whole(family: Family, terms: Terms, heads: [PersonId]) {
   spec everyone = whole_branches(family, terms, heads)
-  claim every head in heads { everyone.has(head) } by {
-    branch_members(family, terms, head, head)
-    branches_members(family, terms, heads, head)
-  }
+  claim every head in heads { everyone.has(head) } by { branch_members(family, terms, head, head) }
 
   claim every parent in everyone {
     every child: PersonId {
       if terms.passes(family, parent, child) { everyone.has(child) }
     }
   } by {
-    branches_members(family, terms, heads, parent)
-    branches_members(family, terms, heads, child)
     prove every head in heads {
       if whole_branch(family, terms, head).has(parent) {
         whole_branch(family, terms, head).has(child)
