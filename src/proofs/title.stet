@@ -112,6 +112,7 @@ pub proof fn awaits_change(
   }
 
   if title.holder is some(holder) {
+    // A held title remembers no search, and only needs its holder to stay qualified.
     terms.stays_qualified(title.terms, earlier, later, holder)
   } else if not parents.any(parent => title.known_ahead.has(parent)) {
     awards.heirs_stay_sure(earlier, later, title.terms, title.chosen(), title.known_ahead)
