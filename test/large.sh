@@ -45,3 +45,36 @@ awk 'BEGIN {
 expect_line '    1000. p1000'
 "$PROGRAM" roll > out
 expect_line '  Held by p1000 since 1750-01-01'
+
+# Each of 1,000 generations has two daughters, and the younger is awarded the title. The elder ones
+# then die from the youngest up, so that the title falls back through every award.
+awk 'BEGIN {
+  print "1700-01-01 birth p0 female"
+  print "1700-01-01 creation Ash for p0 daughters-share"
+  for (i = 1; i <= 1000; i++) {
+    print "1720-01-01 birth q" i " female to p" (i - 1)
+    print "1720-01-01 birth p" i " female to p" (i - 1)
+    print "1720-01-01 death p" (i - 1)
+    print "1720-01-01 award Ash to p" i
+  }
+  print "1750-01-01 death p1000"
+  for (i = 1000; i > 1; i--) print "1750-01-01 death q" i
+}' > roll
+"$PROGRAM" roll --on 1720-01-01 > out
+expect_line '    1. q1000'
+expect_line '    q500: the title was awarded to p500 on 1720-01-01'
+"$PROGRAM" roll > out
+expect_line '  Held by q1 since 1750-01-01'
+
+# An award's branch has died out, and 50,000 co-heirs die one by one, with no search for each.
+awk 'BEGIN {
+  print "1700-01-01 birth p0 male"
+  print "1700-01-01 creation Ash for p0 daughters-share"
+  for (i = 1; i <= 50001; i++) print "1720-01-01 birth p" i " female to p0"
+  print "1750-01-01 death p0"
+  print "1755-01-01 award Ash to p1"
+  for (i = 1; i <= 50000; i++) print "1760-01-01 death p" i
+}' > roll
+"$PROGRAM" roll > out
+expect_line '    1755-01-01 p1 (by award)'
+expect_line '  Held by p50001 since 1760-01-01'
