@@ -12,7 +12,13 @@ pub table Rule    | word: Str         | admits_women: Bool | prefers_sons: Bool 
 pub data Terms { founder: PersonId, rule: Rule, admits_adopted: Bool = false }
 
 // The terms as if this person had founded the title, which is how it goes down an award's branch.
-pub fn Terms.founded_by(self, person: PersonId) -> Terms { Terms { ..self, founder: person } }
+pub fn Terms.founded_by(self, person: PersonId) -> Terms {
+  // Claims call this too, so a slip here wouldn't otherwise show.
+  claim result.founder == person and result.rule == @rule
+  claim result.admits_adopted == @admits_adopted
+
+  Terms { ..self, founder: person }
+}
 
 // Says whether a child of this sex comes after every brother, whatever their ages.
 pub fn Rule.defers(self, sex: Sex) -> Bool { @prefers_sons and sex == :female }
