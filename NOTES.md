@@ -1,8 +1,8 @@
 # Notes
 
 ## Open questions
-1. Should "sons come first" stay for someone whom an award puts ahead? Say Beth is awarded a title,
-   her branch dies out, and her late-born brother takes it. A child whom she has afterward heads the
+1. Should "sons come first" stay for someone whom an award puts ahead? Say Beth is awarded a title
+   and renounces it, and her late-born brother takes it. A child whom she has afterward heads the
    line, so that reason would be untrue (rule 7), and they're told that they came nearer. A child of
    hers who has died or renounced is still told that sons come first, as the ticket on awards asks,
    though their death or renunciation is what kept them out.
@@ -66,6 +66,8 @@
 - An award puts a relative behind if its branch has the holder or a co-heir, and the relative is
   neither in that branch nor in a later award's. They're told of the earliest such award, where
   they'd otherwise be told that they came nearer.
+- A listed relative who could inherit, and whom an award puts ahead of the holder, is told that they
+  came nearer, whatever their descent from the founder.
 - A relative whose descent keeps them out is given that reason, even if they've died or renounced.
   A past holder is always given their death or renunciation.
 - Someone whose nearer descent is barred, and who is qualified by a later one, keeps that later place

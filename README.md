@@ -1,8 +1,8 @@
 # Succession to hereditary titles
 
-A library and a small command for heraldic scribes. They replay a family's births, deaths, adoptions
-and renunciations, and name each title's holder, its line of succession, and why each nearer
-relative was passed over.
+A library and a small command for heraldic scribes. They replay a family's births, deaths,
+adoptions, renunciations and awards, and name each title's holder, its line of succession, and why
+each nearer relative was passed over.
 
     stet build
     tmp/main examples/grey.roll
@@ -36,6 +36,7 @@ at the start of a word begins a comment.
     DATE death NAME
     DATE creation TITLE for FOUNDER RULE [with-adopted]
     DATE renunciation NAME of TITLE
+    DATE award TITLE to NAME
 
 Lines may come in any order, but those of one day count in the order written, so enter the elder
 twin first. Everyone needs a birth and a name of their own. Leave out parents who don't matter.
@@ -49,13 +50,43 @@ either sex, and a child may be adopted again later.
 | `eldest-first` | The eldest child, of either sex |
 | `sons-first` | Sons by age, and then daughters by age |
 | `males-only` | Sons by age, and never a daughter or anyone through her |
-| `daughters-share` | Sons by age, and then all daughters equally. The title is suspended until one heir is left |
+| `daughters-share` | Sons by age, and then all daughters equally. The title is suspended until one heir is left, or it's awarded |
 
 A child's whole branch comes before the next child. Adopted children count only `with-adopted`.
 NOTES.md has the finer rules.
 
 One limit is that a title doesn't wait for an unborn child. It passes at once among those who are
 alive, and whoever then holds it keeps it, even if a nearer heir or a twin is born afterward.
+
+## Awarding a suspended title
+In examples/grey.roll, Baron Elm is suspended between Mary and her nephew Thomas. If you add
+
+    1801-06-01 award "Baron Elm" to Mary
+
+then its report is:
+
+    Baron Elm (daughters-share)
+      Held by Mary since 1801-06-01
+      History:
+        1730-06-01 Henry
+        1770-10-30 Edward
+        1790-03-14 (suspended among Jane; Mary)
+        1801-06-01 Mary (by award)
+      Line of succession:
+        1. Thomas
+        2. John
+        3. Robert
+        4. Anne
+      Passed over:
+        Henry: died on 1770-10-30
+        Edward: died on 1790-03-14
+        Jane: died on 1799-11-23
+        Thomas: the title was awarded to Mary on 1801-06-01
+
+The title has to be suspended at that moment, and the person has to be one of its co-heirs. From
+then on, their branch comes before everyone else, and the title goes down it as if they had founded
+it. It may be suspended there, and awarded again. While nobody in that branch could inherit, the
+previous award's branch is used, and so on back to the founder's.
 
 ## Using the library
 Add it to another Stet project with `stet add DIR heralds/succession`. succession.stet lists what it
@@ -78,12 +109,13 @@ fn print_titles(text: Str) {
 }
 ```
 
-A Title also has `status`, `history`, `heirs` and `shares`, and `describe` writes it up.
+A Title also has `status`, `history`, `awards`, `heirs` and `shares`, and `describe` writes it up.
 
 The library refuses the same events as the command. `apply` fails with a FamilyError or a
 RegisterError, which has a case for each kind of mistake. `replay` and `replay_roll` put that in
 their failure's `cause`, as in `:family(:two_fathers("Ralph", "Hugh"))`. A birth with three parents
-or more is refused as having two fathers or two mothers.
+or more is refused as having two fathers or two mothers. An award is refused with
+`unknown_title`, `title_is_held`, `title_is_extinct`, `unknown_person` or `not_a_co_heir`.
 
 ## What's proved
 These hold after any events that a Register has been given. They're about calls that return, and
@@ -97,20 +129,28 @@ don't rule out a panic.
 - A title has at most one holder, who is alive, is qualified under its terms and hasn't renounced it.
 - A line has exactly the living, qualified people who haven't renounced, apart from the holder.
 - Nobody is in a line twice. A line goes through each branch in full before the next, with children
-  in the rule's order, and has each person at the first of their places.
-- A title's heirs are exactly those that it would fall to. It comes down from the founder, stops at
-  anyone who can take it, and enters a child's branch only if every branch that outranks it is
-  exhausted. Sisters who share don't outrank each other, and no other rule gives more than one heir.
+  in the rule's order, and has each person at the first of their places. The latest award's branch
+  is first, then each earlier award's, and then the founder's.
+- A title's heirs are exactly those that it would fall to. It comes down from the latest person to be
+  awarded it whose branch has anyone to take it, or else from the founder. It stops at anyone who can
+  take it, and enters a child's branch only if every branch that outranks it is exhausted. Sisters
+  who share don't outrank each other, and no other rule gives more than one heir.
+- An award that's accepted goes to a co-heir of a suspended title, who then holds it. It changes no
+  other title. It adds nobody to a line, takes only the new holder out, and puts nobody in it twice.
+- While anyone in the latest award's branch could inherit, a vacant title neither passes to nor is
+  suspended among anyone outside it.
 - A holder keeps the title until they die or renounce it. Otherwise, after every event, it's held by
   its heir if it has just one, suspended among them if it has several, and extinct if it has none.
-  Whoever gains an existing title was first in line.
+  Whoever gains an existing title, other than by an award, was first in line.
 - A history gains an entry, under the event's date, just when a title gets a new holder, becomes
-  suspended or becomes extinct. The entry names the holder or that moment's co-heirs, and earlier
-  entries never change.
+  suspended or becomes extinct. The entry names the holder or that moment's co-heirs, and says
+  whether it was by an award. Earlier entries never change.
 - Whoever is listed as passed over is the founder or a descendant, isn't the holder or a co-heir, and
   is listed once. The facts in their reason are true: the date of a death or a renunciation, or that
   they are, or descend from, a woman or an adopted child in the founder's branch whom the terms bar
   or put later. Someone who is said to have come later is alive, is qualified and hasn't renounced.
+  So is someone who is told of an award. That award was made, and its branch has the holder or a
+  co-heir, but not them.
 - Nobody who is qualified is told that they can't inherit. Whoever is said to rank lower, or to come
   after sons, is qualified and isn't a holder in the title's history.
 
@@ -120,12 +160,15 @@ which names are the same.
 
 ## What's only tested
 These are compared with a slow, independent model, on random families (src/model.tests). Double
-descents, births after a father's death and revived titles each occur in most of them.
+descents, births after a father's death and revived titles each occur in most of them. So do second
+awards, and awards' branches that die out, in a further set of families that are mostly daughters.
 - Which events are refused, and why. The proofs would allow a register that refused them all, so
-  it's only tested that a birth on the 365th day is accepted.
+  it's only tested that a birth on the 365th day, or an award to a co-heir, is accepted.
 - The size of each co-heir's share.
 - That the passed-over list has every nearer relative and no others, that each reason is the one that
-  keeps them out, and that it's so when someone is said to have come later or to rank lower.
+  keeps them out, and that it's so when someone is said to have come later or to rank lower. An award
+  that's named is the earliest to put them behind. Someone who has died or renounced gets the reason
+  that their descent from the founder gives, whatever the awards.
 - Reading a well-formed roll, with its comments and line endings, putting its events in order, and
   stopping at the end of an earlier day.
 
