@@ -7,7 +7,8 @@
    hers who has died or renounced is still told that sons come first, as the ticket on awards asks,
    though their death or renunciation is what kept them out.
 2. Should someone be listed as passed over who is nearer only by an award, and not from the founder?
-   They aren't. This takes a holder with a second, better descent, or an award's branch that revives.
+   They aren't. This takes a holder with a second, better descent, or an award's branch that
+   revives.
 
 ## Rules that must always hold
 1. A title has at most one holder, who is alive, is qualified under its terms and hasn't renounced
@@ -26,7 +27,8 @@
 11. An award goes only to a co-heir of a suspended title, so it never displaces a holder.
 12. While anyone in the latest award's branch could inherit, a vacant title neither passes to nor is
     suspended among anyone outside it.
-13. An award adds nobody to a line, takes only the new holder out of it, and puts nobody in it twice.
+13. An award adds nobody to a line, takes only the new holder out of it, and puts nobody in it
+    twice.
 
 ## Other rules
 - A holder isn't displaced by anyone who is born or adopted later, even by a twin. A nearer heir who

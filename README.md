@@ -131,10 +131,10 @@ don't rule out a panic.
 - Nobody is in a line twice. A line goes through each branch in full before the next, with children
   in the rule's order, and has each person at the first of their places. The latest award's branch
   is first, then each earlier award's, and then the founder's.
-- A title's heirs are exactly those that it would fall to. It comes down from the latest person to be
-  awarded it whose branch has anyone to take it, or else from the founder. It stops at anyone who can
-  take it, and enters a child's branch only if every branch that outranks it is exhausted. Sisters
-  who share don't outrank each other, and no other rule gives more than one heir.
+- A title's heirs are exactly those that it would fall to. It comes down from the latest person to
+  be awarded it whose branch has anyone to take it, or else from the founder. It stops at anyone who
+  can take it, and enters a child's branch only if every branch that outranks it is exhausted.
+  Sisters who share don't outrank each other, and no other rule gives more than one heir.
 - An award that's accepted goes to a co-heir of a suspended title, who then holds it. It changes no
   other title. It adds nobody to a line, takes only the new holder out, and puts nobody in it twice.
 - While anyone in the latest award's branch could inherit, a vacant title neither passes to nor is
@@ -145,12 +145,12 @@ don't rule out a panic.
 - A history gains an entry, under the event's date, just when a title gets a new holder, becomes
   suspended or becomes extinct. The entry names the holder or that moment's co-heirs, and says
   whether it was by an award. Earlier entries never change.
-- Whoever is listed as passed over is the founder or a descendant, isn't the holder or a co-heir, and
-  is listed once. The facts in their reason are true: the date of a death or a renunciation, or that
-  they are, or descend from, a woman or an adopted child in the founder's branch whom the terms bar
-  or put later. Someone who is said to have come later is alive, is qualified and hasn't renounced.
-  So is someone who is told of an award. That award was made, and its branch has the holder or a
-  co-heir, but not them.
+- Whoever is listed as passed over is the founder or a descendant, isn't the holder or a co-heir,
+  and is listed once. The facts in their reason are true: the date of a death or a renunciation, or
+  that they are, or descend from, a woman or an adopted child in the founder's branch whom the terms
+  bar or put later. Someone who is said to have come later is alive, is qualified and hasn't
+  renounced. So is someone who is told of an award. That award was made, and its branch has the
+  holder or a co-heir, but not them.
 - Nobody who is qualified is told that they can't inherit. Whoever is said to rank lower, or to come
   after sons, is qualified and isn't a holder in the title's history.
 
@@ -165,10 +165,10 @@ awards, and awards' branches that die out, in a further set of families that are
 - Which events are refused, and why. The proofs would allow a register that refused them all, so
   it's only tested that a birth on the 365th day, or an award to a co-heir, is accepted.
 - The size of each co-heir's share.
-- That the passed-over list has every nearer relative and no others, that each reason is the one that
-  keeps them out, and that it's so when someone is said to have come later or to rank lower. An award
-  that's named is the earliest to put them behind. Someone who has died or renounced gets the reason
-  that their descent from the founder gives, whatever the awards.
+- That the passed-over list has every nearer relative and no others, that each reason is the one
+  that keeps them out, and that it's so when someone is said to have come later or to rank lower. An
+  award that's named is the earliest to put them behind. Someone who has died or renounced gets the
+  reason that their descent from the founder gives, whatever the awards.
 - Reading a well-formed roll, with its comments and line endings, putting its events in order, and
   stopping at the end of an earlier day.
 
