@@ -1,14 +1,7 @@
 # Notes
 
 ## Open questions
-1. Should "sons come first" stay for someone whom an award puts ahead? Say Beth is awarded a title
-   and renounces it, and her late-born brother takes it. A child whom she has afterward heads the
-   line, so that reason would be untrue (rule 7), and they're told that they came nearer. A child of
-   hers who has died or renounced is still told that sons come first, as the ticket on awards asks,
-   though their death or renunciation is what kept them out.
-2. Should someone be listed as passed over who is nearer only by an award, and not from the founder?
-   They aren't. This takes a holder with a second, better descent, or an award's branch that
-   revives.
+None.
 
 ## Rules that must always hold
 1. A title has at most one holder, who is alive, is qualified under its terms and hasn't renounced
@@ -62,6 +55,7 @@
 - A nearer relative is anyone on the way from the founder to the holder or a co-heir, or in the
   branch of a sibling of one of these who is older, has a higher priority or would have shared. For
   an extinct title, it's every descendant. The reasons are as of the report's date.
+- Someone who is nearer only by an award, and not from the founder, isn't listed as passed over.
 - The award's branch that has the title is the latest with the holder or a co-heir in it. A nearer
   relative in that branch is listed only if they're also nearer within it, and is told that they
   came nearer only if that's so within it, or by a later award.
@@ -69,7 +63,8 @@
   neither in that branch nor in a later award's. They're told of the earliest such award, where
   they'd otherwise be told that they came nearer.
 - A listed relative who could inherit, and whom an award puts ahead of the holder, is told that they
-  came nearer, whatever their descent from the founder.
+  came nearer, whatever their descent from the founder. One who couldn't inherit gets the reason
+  that their descent from the founder gives, even if it's that sons come first.
 - A relative whose descent keeps them out is given that reason, even if they've died or renounced.
   A past holder is always given their death or renunciation.
 - Someone whose nearer descent is barred, and who is qualified by a later one, keeps that later place
