@@ -1,11 +1,16 @@
 # Notes
 
 ## Open questions
-None.
+1. Should a holder lose the title when someone else renounces it with descendants? Say the holder's
+   mother does, or the holder is adopted into a branch that has been renounced. The ticket says that
+   nobody who is bound can have the title, but rule 6 says that only a holder's own death or
+   renunciation takes it away. Rule 6 is kept: the holder isn't bound, and keeps the title. The rest
+   of the branch is bound, even the holder's children. Afterward, the holder's reason is their own
+   death or renunciation.
 
 ## Rules that must always hold
-1. A title has at most one holder, who is alive, is qualified under its terms and hasn't renounced
-   it.
+1. A title has at most one holder, who is alive, is qualified under its terms, hasn't renounced it
+   and isn't bound.
 2. An elder branch is exhausted before a younger one of equal priority is considered.
 3. Nobody appears twice in a line, even when descended from the founder twice.
 4. Nobody who could inherit is left out of a line, and nobody who couldn't is in it.
@@ -22,6 +27,9 @@ None.
     suspended among anyone outside it.
 13. An award adds nobody to a line, takes only the new holder out of it, and puts nobody in it
     twice.
+14. Nobody who is bound is in that title's line, or afterward gains the title or a share of it.
+15. A plain renunciation binds only the person who makes it, and no renunciation affects another
+    title.
 
 ## Other rules
 - A holder isn't displaced by anyone who is born or adopted later, even by a twin. A nearer heir who
@@ -29,8 +37,16 @@ None.
   vacancy.
 - A title doesn't wait for an unborn child. Of twin girls born after their father's death, the first
   takes the whole of a title that daughters share, and the second heads the line.
-- A renunciation binds only the person who makes it. It's final, it covers one title, and the title
-  passes as if the person had died.
+- A renunciation is final, and the title passes as if the person, and anyone that it binds, had died
+  at that moment.
+- A renunciation with descendants binds the person's branch as if they had founded the title, even
+  if they aren't qualified themselves. So under `males-only`, a woman's binds her sons.
+- An adoption into a renounced branch binds the child's living descendants too, if the terms admit
+  the adoption. If any of them are co-heirs, their shares pass on that day.
+- A bound relative is told of the renunciation that bound them first, which may not be the oldest.
+  If a birth or an adoption brings them under several at once, it's the oldest of those.
+- Someone who dies after they're bound is still told that they're bound. Someone who died before,
+  even earlier on the same day, is told of their death. Their own renunciation comes before either.
 - An adopted child whom the terms admit ranks by date of birth among the adopter's children. Admitted
   or not, they keep their place in their birth family.
 - A suspension ends when one heir is left, when a nearer one arrives, or by an award to a co-heir of
@@ -42,9 +58,9 @@ None.
   the founder's. An award never lapses, so an heir who arrives in its branch ends a suspension
   outside it, or heads the line if the title is held.
 - A line has the latest award's branch, then each earlier award's, and then the founder's.
-- An award is checked for its title first, and then for its person. One to someone who has died or
-  renounced is refused as to anyone else who isn't a co-heir.
-- An extinct title revives if a qualified heir is born or adopted later.
+- An award is checked for its title first, and then for its person. One to someone who has died, has
+  renounced or is bound is refused as to anyone else who isn't a co-heir.
+- An extinct title revives if a qualified heir who isn't bound is born or adopted later.
 - The founder is qualified whatever the rule, and has to be alive at the creation. Children born
   before the creation count.
 - Someone with several descents is qualified if any one of them is, and gets the sum of the shares
@@ -65,8 +81,8 @@ None.
 - A listed relative who could inherit, and whom an award puts ahead of the holder, is told that they
   came nearer, whatever their descent from the founder. One who couldn't inherit gets the reason
   that their descent from the founder gives, even if it's that sons come first.
-- A relative whose descent keeps them out is given that reason, even if they've died or renounced.
-  A past holder is always given their death or renunciation.
+- A relative whose descent keeps them out is given that reason, even if they've died, have
+  renounced or are bound. A past holder is always given their death or renunciation.
 - Someone whose nearer descent is barred, and who is qualified by a later one, keeps that later place
   in the line. They're also listed as passed over, as ranking lower.
 - A history shows a suspension once, with the co-heirs that it began with.
@@ -75,7 +91,8 @@ None.
 - A child can't be born after the day of the mother's death.
 - An adopter has to be older than the child, and not already their parent. Both have to be alive.
 - Legitimacy isn't recorded. To keep a child out of a parent's line, leave that parent off the birth.
-- Anyone alive may renounce a title that exists, once, even if they aren't in its line.
+- Anyone alive may renounce a title that exists, once, even if they aren't in its line or are
+  bound. So a plain renunciation can't be extended to descendants later.
 - Names of people and titles match regardless of case. They can't be blank or hold control
   characters.
 - A roll's lines end with LF or CR LF. Any other line break in the middle of a comment is a mistake.
