@@ -1,5 +1,5 @@
 // A title's terms: where it starts, who may inherit it, and which child comes first.
-import ./family { Family, PersonId, Sex }
+import ./family { Family, Person, PersonId, Sex }
 
 pub table Rule    | word: Str         | admits_women: Bool | prefers_sons: Bool | shares: Bool {
   eldest_first    | "eldest-first"    | true               | false              | false
@@ -75,16 +75,17 @@ pub spec fn Terms.ranking(self, family: Family, parent: PersonId) -> [PersonId] 
     + admitted.filter(child => @follows_brothers(family, child))
 }
 
+// Says whether the title can pass to or through this one of the parent's children.
+internal fn Terms.admits_child(self, family: Family, parent: Person, child: PersonId) -> Bool {
+  @rule.admits(family.people[child].sex) and (@admits_adopted or not parent.adopted.has(child))
+}
+
 // Returns the children that the title can pass to or through, in the order of their claims.
 internal fn Terms.ranked_children(self, family: Family, parent: PersonId) -> List<PersonId> {
   claim result == @ranking(family, parent)
 
   person = family.people[parent]
-  admitted = person.children.filter(
-    child => @rule.admits(family.people[child].sex)
-      and (@admits_adopted or not person.adopted.has(child))
-  )
-
+  admitted = person.children.filter(child => @admits_child(family, person, child))
   admitted.filter(child => not @rule.defers(family.people[child].sex))
     + admitted.filter(child => @rule.defers(family.people[child].sex))
 }
