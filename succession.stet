@@ -9,6 +9,7 @@ import time { Date }
 import ./src/family as families
 import ./src/passed_over as relatives
 import ./src/register
+import ./src/renounced
 import ./src/report
 import ./src/roll
 import ./src/shares
@@ -32,6 +33,8 @@ pub type Terms = terms.Terms
 pub type Status = titles.Status
 pub type Passing = titles.Passing
 pub type Award = titles.Award
+pub type BranchRenunciation = renounced.BranchRenunciation
+pub type RenouncedBranches = renounced.RenouncedBranches
 pub type Share = shares.Share
 pub type PassedOver = relatives.PassedOver
 pub type Reason = relatives.Reason

@@ -386,12 +386,16 @@ pub spec fn Family.is_after_adoption(
     }
 }
 
-// Returns the adopters' ids.
-internal fn Family.record_adoption(edit self, name: Str, parent_names: [Text]) -> List<PersonId> {
+// Returns the child's id, and the adopters'.
+internal fn Family.record_adoption(
+  edit self,
+  name: Str,
+  parent_names: [Text],
+) -> (PersonId, List<PersonId>) {
   claim @keeps_descents_of(old self) and @has_same_deaths_as(old self)
   claim if succeeds {
     @is_after_adoption(old self, name, parent_names)
-      and every id: PersonId { result.has(id) == (old self).is_among(id, parent_names) }
+      and every id: PersonId { result.1.has(id) == (old self).is_among(id, parent_names) }
   }
 
   claim if fails { identical(self, old self) }
@@ -418,7 +422,7 @@ internal fn Family.record_adoption(edit self, name: Str, parent_names: [Text]) -
 
   @add_links(parents, child, :by_adoption)
 
-  parents
+  (child, parents)
 }
 
 pub spec fn Family.is_after_death(self, earlier: Family, date: Date, name: Str) -> Bool {

@@ -14,7 +14,7 @@ fn household() -> Family {
 test "a child belongs to each parent, by birth or by adoption" {
   var family = household()
   _ = family.record_birth(day(4), "Tom", :male, [])
-  expect family.record_adoption("Tom", ["Mary"]) == [1]
+  expect family.record_adoption("Tom", ["Mary"]) == (3, [1])
   expect family.people[0].children == [2]
   expect family.people[1].children == [2, 3] and family.people[1].adopted == [3]
 }
@@ -22,7 +22,7 @@ test "a child belongs to each parent, by birth or by adoption" {
 test "a child with two adopters is adopted by both" {
   var family = household()
   _ = family.record_birth(day(4), "Tom", :male, [])
-  expect family.record_adoption("Tom", ["Mary", "Henry"]) == [1, 0]
+  expect family.record_adoption("Tom", ["Mary", "Henry"]) == (3, [1, 0])
   expect family.people.map(person => person.children) == [[2, 3], [2, 3], [], []]
   expect family.people.map(person => person.adopted) == [[3], [3], [], []]
 }
@@ -33,8 +33,8 @@ test "an adoption has one or two adopters of either sex, and can be followed by 
   _ = family.record_birth(day(4), "Tom", :male, [])
   expect family.record_adoption("Tom", []) fails :wrong_adopter_count(0)
   expect family.record_adoption("Tom", ["Henry", "Mary", "Anne"]) fails :wrong_adopter_count(3)
-  expect family.record_adoption("Tom", ["Mary", "Anne"]) == [1, 2]
-  expect family.record_adoption("Tom", ["Sue", "Henry"]) == [3, 0]
+  expect family.record_adoption("Tom", ["Mary", "Anne"]) == (4, [1, 2])
+  expect family.record_adoption("Tom", ["Sue", "Henry"]) == (4, [3, 0])
 }
 
 test "a name is the same in any case, and however its accents were typed" {

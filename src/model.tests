@@ -237,6 +237,7 @@ fn Model.is_true(self, dignity: Dignity, relative: PassedOver) -> Bool {
   match relative.reason {
     :died(date) => not is_shut_out and @died.get(person) == date
     :renounced(date) => not is_shut_out and dignity.renounced.get(person) == date
+    :bound(_) => false  // These families have only plain renunciations.
     :came_later => not would_lose and dignity.has_grown and is_in_line
     :barred(bar) => @has_bar(dignity, person, bar)
       and not @is_qualified(dignity, person)
@@ -515,6 +516,7 @@ fn roll_line(event: Event) -> Text {
       "creation {grant.title} for {grant.founder} {grant.rule.name.replace("_", "-")}{option}"
     }
     :renunciation(name, title) => "renunciation {name} of {title}"
+    :renunciation_with_descendants(name, title) => "renunciation {name} of {title} with-descendants"
     :award(title, name) => "award {title} to {name}"
   }
 

@@ -9,6 +9,7 @@ part proofs/passed_over
 import time { Date }
 import ./descent
 import ./family { Family, PersonId }
+import ./renounced { BranchRenunciation }
 import ./routes { Routes }
 import ./terms { Terms, qualifies_through }
 import ./title { Award, Title }
@@ -20,7 +21,8 @@ pub type Bar = woman(PersonId) | adopted(PersonId)
 pub type Reason =
   | died(Date)
   | renounced(Date)
-  | came_later  // A birth or an adoption put them ahead after the title had passed.
+  | bound(BranchRenunciation)  // This is the first that bound them.
+  | came_later                 // A birth or an adoption put them ahead after the title had passed.
   | barred(Bar)
   | ranks_lower(Bar)  // A nearer descent is barred, and another qualifies them but comes later.
   | sons_come_first(PersonId)
@@ -39,6 +41,7 @@ spec fn is_true_of(
   match reason {
     :died(date) => person < family.people.size and family.people[person].died == date
     :renounced(date) => title.renunciations.get(person) == date
+    :bound(renunciation) => title.bound.get(person) == renunciation
     :came_later => title.is_free(family, person) and terms.qualifies(family, person)
     :barred(bar) => is_in_descent(family, terms, person, bar)
     :ranks_lower(bar) =>
@@ -370,6 +373,7 @@ fn find_bar(family: Family, terms: Terms, parent: PersonId, child: PersonId) -> 
 // The reason for someone whose descent is no obstacle, or who held the title in spite of it.
 fn own_reason(family: Family, title: Title, person: PersonId) -> Reason {
   if title.renunciations.get(person) is some(date) { return :renounced(date) }
+  if title.bound.get(person) is some(renunciation) { return :bound(renunciation) }
   if family.people[person].died is some(date) { return :died(date) }
   :came_later
 }

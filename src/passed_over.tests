@@ -20,6 +20,7 @@ fn brief(reason: Reason) -> Text {
   match reason {
     :died(_) => "died"
     :renounced(_) => "renounced"
+    :bound(by) => "bound({by.person})"
     :awarded(award) => "awarded({award.person})"
     :barred(bar) => "{bar}"
     else => "{reason}"
@@ -164,4 +165,46 @@ test "a co-heir's child isn't passed over, even if another co-heir has a better 
 
   expect reasons_after_suspension(events)
     == "Henry died, Anne sons_come_first(1), Dora died, Late awarded(4)"
+}
+
+test "a relative is told of the renunciation that bound them first, or else of the oldest" {
+  events = [
+    "birth Dan male to Ben",
+    "renunciation Anne of Ash with-descendants",
+    "renunciation Ben of Ash with-descendants",
+    "adoption Dan by Anne",
+    "birth Ed male to Dan",
+    "death Henry",
+  ]
+
+  expect reasons("eldest-first with-adopted", events)
+    == "Henry died, Anne renounced, Dan bound(2), Ed bound(1), Ben renounced"
+}
+
+test "someone who died before an adoption could bind them is told of their death" {
+  events = [
+    "birth Dan male to Ben",
+    "birth Ed male to Dan",
+    "renunciation Anne of Ash with-descendants",
+    "death Dan",
+    "adoption Ben by Anne",
+    "death Ben",
+    "death Henry",
+  ]
+
+  expect reasons("eldest-first with-adopted", events)
+    == "Henry died, Anne renounced, Ben bound(1), Dan died, Ed bound(1)"
+}
+
+test "a holder in a renounced branch lost the title by their own death" {
+  events = [
+    "birth Dan male to Ben",
+    "death Henry",
+    "adoption Ben by Anne",
+    "renunciation Anne of Ash with-descendants",
+    "death Ben",
+  ]
+
+  expect reasons("sons-first with-adopted", events)
+    == "Henry died, Anne sons_come_first(1), Ben died, Dan bound(1)"
 }

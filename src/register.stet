@@ -15,6 +15,7 @@ pub type Occurrence =
   | death(name: Text)
   | creation(Grant)
   | renunciation(name: Text, title: Text)
+  | renunciation_with_descendants(name: Text, title: Text)
   | award(title: Text, name: Text)
 
 pub data Event { date: Date, occurrence: Occurrence }
@@ -184,7 +185,8 @@ spec fn Register.has_recorded(self, earlier: Register, event: Event) -> Bool {
     :death(name) =>
       @family.is_after_death(earlier.family, event.date, name) and @has_same_grants_as(earlier)
     :creation(grant) => @is_after_creation(earlier, event.date, grant)
-    :renunciation(name, title) => @is_after_renunciation(earlier, event.date, name, title)
+    :renunciation(name, title) | :renunciation_with_descendants(name, title) =>
+      @is_after_renunciation(earlier, event.date, name, title)
     :award(title, name) => @is_after_award(earlier, event.date, title, name)
   }
 }
@@ -202,7 +204,9 @@ pub fn Register.apply(edit self, event: Event) fails FamilyError | RegisterError
     :adoption(name, parents) => @record_adoption(date, name, parents)
     :death(name) => @record_death(date, name)
     :creation(grant) => @record_creation(date, grant)
-    :renunciation(name, title) => @record_renunciation(date, name, title)
+    :renunciation(name, title) => @record_renunciation(date, name, title, with_descendants: false)
+    :renunciation_with_descendants(name, title) =>
+      @record_renunciation(date, name, title, with_descendants: true)
     :award(title, name) => @record_award(date, title, name)
   }
 
@@ -217,10 +221,11 @@ fn Register.record_birth(edit self, date: Date, name: Str, sex: Sex, parent_name
       and @has_same_grants_as(old self)
   }
 
+  child = @family.people.size
   parents = @family.record_birth(date, name, sex, parent_names)
   @latest = date  // The claim on dates of birth has to hold before this returns to `apply`.
   proof titles_await(@titles, old @family, @family, parents, none)
-  for edit title in @titles { title.note_arrival(@family, date, parents) }
+  for edit title in @titles { title.note_arrival(@family, date, child, parents) }
 }
 
 fn Register.record_adoption(edit self, date: Date, name: Str, parent_names: [Text]) {
@@ -229,9 +234,9 @@ fn Register.record_adoption(edit self, date: Date, name: Str, parent_names: [Tex
     @family.is_after_adoption(old @family, name, parent_names) and @has_same_grants_as(old self)
   }
 
-  parents = @family.record_adoption(name, parent_names)
+  (child, parents) = @family.record_adoption(name, parent_names)
   proof titles_await(@titles, old @family, @family, parents, none)
-  for edit title in @titles { title.note_arrival(@family, date, parents) }
+  for edit title in @titles { title.note_arrival(@family, date, child, parents) }
 }
 
 fn Register.record_death(edit self, date: Date, name: Str) {
@@ -281,7 +286,13 @@ fn Register.record_creation(edit self, date: Date, grant: Grant) {
   @titles.push(Title(date, grant.title, terms))
 }
 
-fn Register.record_renunciation(edit self, date: Date, name: Str, title_name: Str) {
+fn Register.record_renunciation(
+  edit self,
+  date: Date,
+  name: Str,
+  title_name: Str,
+  with_descendants: Bool,
+) {
   claim if succeeds { @follows_from(old self, date) } else { identical(self, old self) }
   claim if succeeds { @is_after_renunciation(old self, date, name, title_name) }
 
@@ -291,7 +302,11 @@ fn Register.record_renunciation(edit self, date: Date, name: Str, title_name: St
     fail RegisterError.already_renounced(name, title_name)
   }
 
-  @titles[position].record_renunciation(@family, date, person)
+  if with_descendants {
+    @titles[position].record_branch_renunciation(@family, date, person)
+  } else {
+    @titles[position].record_renunciation(@family, date, person)
+  }
 }
 
 fn Register.record_award(edit self, date: Date, title_name: Str, name: Str) {

@@ -68,6 +68,7 @@ fn reason_text(family: Family, relative: PassedOver) -> Text {
   match relative.reason {
     :died(date) => "died on {date}"
     :renounced(date) => "renounced on {date}"
+    :bound(by) => "bound by the renunciation of {family.people[by.person].name} on {by.date}"
     :came_later => "came nearer by a birth or an adoption after the title had passed"
     :barred(:woman(at)) => "{claiming(family, relative, at)}a woman, and only men inherit"
     :barred(:adopted(at)) =>

@@ -55,7 +55,9 @@ fn parse_occurrence(words: [Str]) -> Occurrence {
       :creation(Grant { title, founder, rule: parse_rule(rule), admits_adopted: true })
     ["creation", ..] => fail expected("creation TITLE for FOUNDER RULE [with-adopted]")
     ["renunciation", name, "of", title] => :renunciation(name, title)
-    ["renunciation", ..] => fail expected("renunciation NAME of TITLE")
+    ["renunciation", name, "of", title, "with-descendants"] =>
+      :renunciation_with_descendants(name, title)
+    ["renunciation", ..] => fail expected("renunciation NAME of TITLE [with-descendants]")
     ["award", title, "to", name] => :award(title, name)
     ["award", ..] => fail expected("award TITLE to NAME")
     else => fail expected("birth, adoption, death, award, creation or renunciation after the date")

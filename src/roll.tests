@@ -11,6 +11,9 @@ test occurrence {
   `award "Baron Elm" to Anne`            => :award("Baron Elm", "Anne")
 }
 
+expect occurrence("renunciation Tom of Ash with-descendants")
+  == :renunciation_with_descendants("Tom", "Ash")
+
 expect occurrence("creation Ash for Henry males-only")
   == :creation(Grant { title: "Ash", founder: "Henry", rule: :males_only })
 
@@ -29,7 +32,7 @@ test complaint {
   "1815-06-18 death Tom Grey"     => "line 1: expected death NAME"
   "1815-06-18 birth Tom boy"      => "line 1: expected male or female, but found boy"
   "1815-06-18 adoption Tom"       => "line 1: expected adoption NAME by PARENT [and PARENT]"
-  "1815-06-18 renunciation Tom"   => "line 1: expected renunciation NAME of TITLE"
+  "1815-06-18 renunciation Tom"   => "line 1: expected renunciation NAME of TITLE [with-descendants]"
   "1815-06-18 award Ash Tom"      => "line 1: expected award TITLE to NAME"
   `1815-06-18 death "Tom`         => "line 1: expected a closing quote"
   `1815-06-18 death " "`          => "line 1: expected a name between the quotes"
@@ -76,6 +79,7 @@ test "an impossible event is refused in a scribe's words" {
     ("adoption Mary by Tom", "Tom has to be older than Mary to adopt them"),
     ("creation Ash for Tom males-only", "there's already a title named Ash"),
     ("renunciation Tom of Ash", "Tom has already renounced Ash"),
+    ("renunciation Tom of Ash with-descendants", "Tom has already renounced Ash"),
   )
 
   expect complaint("{start}\n1840-01-01 {event}") == "line 5: {reason}"

@@ -5,6 +5,7 @@ import time { Date }
 import ./awards
 import ./descent
 import ./family { Family, PersonId, is_legible }
+import ./renounced { BranchRenunciation, RenouncedBranches }
 import ./routes
 import ./shares { Share }
 import ./terms { Terms }
@@ -24,12 +25,17 @@ pub type Title {
   pub readonly renunciations: Map<PersonId, Date> = Map(),
   pub readonly awards: List<Award> = [],  // The earliest is first.
 
+  // Some of `renunciations` are for descendants too. `bound` has each descendant who was alive, and
+  // hadn't yet renounced, when one of those reached them, and names the first that did.
+  pub readonly renounced_branches: RenouncedBranches = RenouncedBranches(),
+  pub readonly bound: Map<PersonId, BranchRenunciation> = Map(),
+
   // This begins with the creation. A suspension has one entry, with its first co-heirs.
   pub readonly history: List<Passing>,
 
   // While there's no holder, these save searching the family after most events. The first is the
-  // co-heirs that the last search found, less those who have since died or renounced. While two are
-  // left, the suspension goes on, unless someone in the second gets a child.
+  // co-heirs that the last search found, less those who have since died, renounced or been bound.
+  // While two are left, the suspension goes on, unless someone in the second gets a child.
   known_co_heirs: Set<PersonId> = Set(),
   known_ahead: Set<PersonId> = Set(),
 }
@@ -77,14 +83,17 @@ pub fn Title.takers(self, family: Family) -> List<PersonId> {
 
 // Says whether the person could take the title, if their descent qualifies them.
 pub fn Title.is_available(self, family: Family, person: PersonId) -> Bool {
-  family.people.get(person) is some(found) and found.is_alive() and not @renunciations.has(person)
+  family.people.get(person) is some(found)
+    and found.is_alive()
+    and not @renunciations.has(person)
+    and not @bound.has(person)
 }
 
 fn Title.could_succeed(self, family: Family, person: PersonId) -> Bool {
   @is_available(family, person) and @holder != person
 }
 
-// The person is alive, is qualified under the terms, and hasn't renounced the title.
+// The person is alive, is qualified under the terms, hasn't renounced the title and isn't bound.
 pub spec fn Title.is_open_to(self, family: Family, person: PersonId) -> Bool {
   @is_free(family, person) and @terms.qualifies(family, person)
 }
@@ -93,6 +102,7 @@ pub spec fn Title.is_free(self, family: Family, person: PersonId) -> Bool {
   person < family.people.size
     and family.people[person].died is none
     and not @renunciations.has(person)
+    and not @bound.has(person)
 }
 
 // Everyone that the title has been awarded to, with the latest first.
@@ -348,6 +358,35 @@ internal fn Title.record_renunciation(edit self, family: Family, date: Date, per
   @note_departure(family, date, person)
 }
 
+internal fn Title.record_branch_renunciation(
+  edit self,
+  family: Family,
+  date: Date,
+  person: PersonId,
+) {
+  @renunciations[person] = date
+  newcomers = @renounced_branches.add(family, @terms, BranchRenunciation { date, person })
+  needs_search = @bind(family, newcomers)
+  if needs_search or @holder == person { @fill_vacancy(family, date) }
+}
+
+// Binds those who have just come into a renounced branch. A holder isn't bound, since only their
+// own death or renunciation takes the title away. Says whether too few known co-heirs are left for
+// a suspension to go on without a search.
+fn Title.bind(edit self, family: Family, newcomers: [PersonId]) -> Bool {
+  var has_lost_co_heir = false
+  for person in newcomers {
+    if @could_succeed(family, person) {
+      @bound[person] =
+        @renounced_branches.oldest_over(person) else panic("a newcomer is in a branch")
+    }
+
+    if @known_co_heirs.swap_remove(person) { has_lost_co_heir = true }
+  }
+
+  has_lost_co_heir and @known_co_heirs.size < 2
+}
+
 // The title is suspended, and the person is one of those that it's suspended among.
 pub spec fn Title.has_co_heir(self, family: Family, person: PersonId) -> Bool {
   @holder is none
@@ -390,8 +429,14 @@ internal fn Title.note_departure(edit self, family: Family, date: Date, person: 
   proof settled_is_right(self, family)
 }
 
-// Call this when a child has been born to `parents`, or adopted by them.
-internal fn Title.note_arrival(edit self, family: Family, date: Date, parents: [PersonId]) {
+// Call this when the child has been born to `parents`, or adopted by them.
+internal fn Title.note_arrival(
+  edit self,
+  family: Family,
+  date: Date,
+  child: PersonId,
+  parents: [PersonId],
+) {
   proved require @awaits_child_of(family, parents)
   claim @is_rightly_held(family) and @is_rightly_vacant(family) and @is_settled(family)
   claim @has_passed_rightly(family, old @holder)
@@ -401,7 +446,9 @@ internal fn Title.note_arrival(edit self, family: Family, date: Date, parents: [
     and @awards == old @awards
     and identical(@renunciations, old @renunciations)
 
-  if parents.any(parent => @known_ahead.has(parent)) { @fill_vacancy(family, date) }
+  newcomers = @renounced_branches.note_child(family, @terms, child, parents)
+  needs_search = @bind(family, newcomers)
+  if needs_search or parents.any(parent => @known_ahead.has(parent)) { @fill_vacancy(family, date) }
   proof settled_is_right(self, family)
 }
 

@@ -166,3 +166,63 @@ test "an award never lapses, even if its branch wouldn't have had a share" {
   late = events[..] + ["death Eve", "birth Guy male to Beth"]
   expect status_after(late) == "held by Fay" and line_after(late) == "Guy 1/1, Anne, Cora"
 }
+
+test "a renounced branch leaves together, so the history gains one entry at most" {
+  events = [
+    "birth Dan male to Henry",
+    "birth Ed male to Dan",
+    "death Henry",
+    "renunciation Dan of Ash with-descendants",
+    "birth Fred male to Ed",
+    "birth Guy male to Anne",
+    "renunciation Anne of Ash with-descendants",
+  ]
+
+  expect status_after(events) == "Beth = Cora"
+  expect after(events).titles[0].history.map(passing => passing.status)
+    == [:held(0), :held(4), :suspended([1, 2, 3])]
+}
+
+test "a suspension ends when the other co-heirs are bound, even by someone outside the line" {
+  events = [
+    "birth Tom male",
+    "birth Dora female to Anne and Tom",
+    "birth Eve female to Beth and Tom",
+    "death Anne",
+    "death Beth",
+    "death Henry",
+    "renunciation Tom of Ash with-descendants",
+  ]
+
+  expect status_after(events[..6]) == "Dora = Eve = Cora"
+  expect status_after(events) == "held by Cora"
+}
+
+test "an adoption into a renounced branch binds a co-heir, but doesn't displace a holder" {
+  text = """
+    1699-01-01 birth Tom male
+    {barony.replace("daughters-share", "daughters-share with-adopted")}
+    1750-01-01 renunciation Tom of Ash with-descendants
+    1751-01-01 death Henry
+    1752-01-01 adoption Anne by Tom
+    1753-01-01 adoption Beth by Tom
+    1754-01-01 adoption Cora by Tom
+    1755-01-01 birth Dan male to Cora
+    1756-01-01 death Cora
+    """
+  expect roll.replay(text).titles[0].history.map(passing => (passing.date.year, passing.status))
+    == [(1720, :held(1)), (1751, :suspended([2, 3, 4])), (1753, :held(4)), (1756, :extinct)]
+}
+
+test "a holder keeps the title when a parent renounces it with descendants" {
+  events = [
+    "birth Wife female",
+    "birth Dan male to Henry and Wife",
+    "birth Ed male to Dan",
+    "death Henry",
+    "renunciation Wife of Ash with-descendants",
+  ]
+
+  expect status_after(events) == "held by Dan"
+  expect line_after(events) == "Anne 1/3, Beth 1/3, Cora 1/3"
+}
