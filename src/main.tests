@@ -534,6 +534,256 @@ test "an award to anyone but a co-heir stops the report, even after --on" with s
   })
 }
 
+test "a renunciation with descendants binds the branch, for that title alone" with scenarios {
+  text = """
+    1800-01-01 birth Hugh male
+    1820-01-01 creation Oak for Hugh eldest-first
+    1820-01-01 creation Elm for Hugh eldest-first
+    1822-01-01 birth Tom male to Hugh
+    1824-01-01 birth Will male to Hugh
+    1845-01-01 birth Ned male to Tom
+    1847-01-01 birth Kate female to Tom
+    1850-01-01 birth Sam male to Will
+    1855-01-01 death Hugh
+    1860-01-01 renunciation Tom of Oak with-descendants
+    1860-01-01 renunciation Tom of Elm
+    1870-01-01 birth Joe male to Ned
+    """
+  expected = """
+    Oak (eldest-first)
+      Held by Will since 1860-01-01
+      History:
+        1820-01-01 Hugh
+        1855-01-01 Tom
+        1860-01-01 Will
+      Line of succession:
+        1. Sam
+      Passed over:
+        Hugh: died on 1855-01-01
+        Tom: renounced on 1860-01-01
+        Ned: bound by the renunciation of Tom on 1860-01-01
+        Joe: bound by the renunciation of Tom on 1860-01-01
+        Kate: bound by the renunciation of Tom on 1860-01-01
+
+    Elm (eldest-first)
+      Held by Ned since 1860-01-01
+      History:
+        1820-01-01 Hugh
+        1855-01-01 Tom
+        1860-01-01 Ned
+      Line of succession:
+        1. Joe
+        2. Kate
+        3. Will
+        4. Sam
+      Passed over:
+        Hugh: died on 1855-01-01
+        Tom: renounced on 1860-01-01
+    """
+  with_tool(() => { expect run_command("", input: text) == printed(expected) })
+}
+
+test "a bound relative is told of the first renunciation that bound them" with scenarios {
+  text = """
+    1800-01-01 birth Hugh male
+    1820-01-01 creation Oak for Hugh males-only
+    1822-01-01 birth Tom male to Hugh
+    1824-01-01 birth Will male to Hugh
+    1842-01-01 birth Adam male to Tom
+    1843-01-01 birth Ben male to Tom
+    1844-01-01 birth Carl male to Tom
+    1845-01-01 birth Dora female to Tom
+    1846-01-01 birth Ned male to Tom
+    1865-01-01 birth Joe male to Adam
+    1866-01-01 birth Kit male to Ned
+    1867-01-01 death Adam
+    1868-01-01 renunciation Ned of Oak with-descendants
+    1870-01-01 renunciation Tom of Oak with-descendants
+    1872-01-01 renunciation Carl of Oak
+    1875-01-01 death Hugh
+    1880-01-01 death Ben
+    """
+  expected = """
+    Oak (males-only)
+      Held by Will since 1875-01-01
+      History:
+        1820-01-01 Hugh
+        1875-01-01 Will
+      Line of succession: nobody
+      Passed over:
+        Hugh: died on 1875-01-01
+        Tom: renounced on 1870-01-01
+        Adam: died on 1867-01-01
+        Joe: bound by the renunciation of Tom on 1870-01-01
+        Ben: bound by the renunciation of Tom on 1870-01-01
+        Carl: renounced on 1872-01-01
+        Dora: a woman, and only men inherit
+        Ned: renounced on 1868-01-01
+        Kit: bound by the renunciation of Ned on 1868-01-01
+    """
+  with_tool(() => { expect run_command("", input: text) == printed(expected) })
+}
+
+test "a bound co-heir's share goes to the other branches" with scenarios {
+  text = """
+    1800-01-01 birth Hugh male
+    1820-01-01 creation Oak for Hugh daughters-share
+    1822-01-01 birth Ann female to Hugh
+    1824-01-01 birth Beth female to Hugh
+    1826-01-01 birth Cora female to Hugh
+    1845-01-01 birth Ned male to Ann
+    1847-01-01 birth Sam male to Beth
+    1855-01-01 death Hugh
+    1860-01-01 renunciation Ann of Oak with-descendants
+    """
+  expected = """
+    Oak (daughters-share)
+      Suspended since 1855-01-01, now among Beth; Cora
+      History:
+        1820-01-01 Hugh
+        1855-01-01 (suspended among Ann; Beth; Cora)
+      Line of succession:
+        1. Beth (co-heir to 1/2)
+        2. Sam
+        3. Cora (co-heir to 1/2)
+      Passed over:
+        Hugh: died on 1855-01-01
+        Ann: renounced on 1860-01-01
+        Ned: bound by the renunciation of Ann on 1860-01-01
+    """
+  with_tool(() => { expect run_command("", input: text) == printed(expected) })
+}
+
+test "someone who is bound is out of the line, whatever other descents they have" with scenarios {
+  text = """
+    1800-01-01 birth Hugh male
+    1820-01-01 creation Oak for Hugh eldest-first
+    1822-01-01 birth Tom male to Hugh
+    1824-01-01 birth Will male to Hugh
+    1845-01-01 birth Ned male to Tom
+    1847-01-01 birth Kate female to Will
+    1849-01-01 birth Sam male to Will
+    1868-01-01 birth Joe male to Ned and Kate
+    1870-01-01 renunciation Will of Oak with-descendants
+    """
+  expected = """
+    Oak (eldest-first)
+      Held by Hugh since 1820-01-01
+      History:
+        1820-01-01 Hugh
+      Line of succession:
+        1. Tom
+        2. Ned
+      Passed over: nobody
+    """
+  with_tool(() => { expect run_command("", input: text) == printed(expected) })
+}
+
+test "an adoption into a renounced branch binds only if the terms admit it" with scenarios {
+  text = """
+    1800-01-01 birth Hugh male
+    1820-01-01 creation Oak for Hugh sons-first with-adopted
+    1820-01-01 creation Elm for Hugh sons-first
+    1822-01-01 birth Tom male to Hugh
+    1824-01-01 birth Will male to Hugh
+    1845-01-01 birth Sam male to Will
+    1850-01-01 renunciation Tom of Oak with-descendants
+    1850-01-01 renunciation Tom of Elm with-descendants
+    1866-01-01 birth Joe male to Sam
+    1870-01-01 adoption Sam by Tom
+    """
+  expected = """
+    Oak (sons-first, with-adopted)
+      Held by Hugh since 1820-01-01
+      History:
+        1820-01-01 Hugh
+      Line of succession:
+        1. Will
+      Passed over: nobody
+
+    Elm (sons-first)
+      Held by Hugh since 1820-01-01
+      History:
+        1820-01-01 Hugh
+      Line of succession:
+        1. Will
+        2. Sam
+        3. Joe
+      Passed over: nobody
+    """
+  with_tool(() => { expect run_command("", input: text) == printed(expected) })
+}
+
+test "a title that its founder renounces with descendants is extinct, and stays so" with scenarios {
+  text = """
+    1800-01-01 birth Hugh male
+    1820-01-01 creation Oak for Hugh sons-first
+    1822-01-01 birth Tom male to Hugh
+    1830-01-01 renunciation Hugh of Oak with-descendants
+    1832-01-01 birth Will male to Hugh
+    """
+  expected = """
+    Oak (sons-first)
+      Extinct since 1830-01-01
+      History:
+        1820-01-01 Hugh
+        1830-01-01 (extinct)
+      Line of succession: nobody
+      Passed over:
+        Hugh: renounced on 1830-01-01
+        Tom: bound by the renunciation of Hugh on 1830-01-01
+        Will: bound by the renunciation of Hugh on 1830-01-01
+    """
+  with_tool(() => { expect run_command("", input: text) == printed(expected) })
+}
+
+test "a title goes back to the founder's branch when an award's is renounced" with scenarios {
+  text = """
+    1800-01-01 birth Hugh male
+    1820-01-01 creation Oak for Hugh daughters-share
+    1822-01-01 birth Ann female to Hugh
+    1824-01-01 birth Beth female to Hugh
+    1826-01-01 birth Cora female to Hugh
+    1847-01-01 birth Sam male to Beth
+    1855-01-01 death Hugh
+    1856-01-01 award Oak to Beth
+    1860-01-01 renunciation Beth of Oak with-descendants
+    1862-01-01 birth Ned male to Beth
+    """
+  expected = """
+    Oak (daughters-share)
+      Suspended since 1860-01-01, now among Ann; Cora
+      History:
+        1820-01-01 Hugh
+        1855-01-01 (suspended among Ann; Beth; Cora)
+        1856-01-01 Beth (by award)
+        1860-01-01 (suspended among Ann; Cora)
+      Line of succession:
+        1. Ann (co-heir to 1/2)
+        2. Cora (co-heir to 1/2)
+      Passed over:
+        Hugh: died on 1855-01-01
+        Beth: renounced on 1860-01-01
+        Sam: bound by the renunciation of Beth on 1860-01-01
+        Ned: bound by the renunciation of Beth on 1860-01-01
+    """
+  with_tool(() => { expect run_command("", input: text) == printed(expected) })
+}
+
+test "renouncing with descendants twice stops the report" with scenarios {
+  text = """
+    1800-01-01 birth Hugh male
+    1820-01-01 creation Oak for Hugh sons-first
+    1822-01-01 birth Tom male to Hugh
+    1845-01-01 birth Ned male to Tom
+    1850-01-01 renunciation Tom of Oak with-descendants
+    1851-01-01 renunciation Tom of Oak with-descendants
+    """
+  with_tool(() => {
+    expect run_command("", input: text) == refused(1, "line 6: Tom has already renounced Oak")
+  })
+}
+
 test "a reader that goes away ends the tool with 141" with scenarios {
   with_tool(() => {
     process = start_command("roll")

@@ -119,3 +119,23 @@ test "another project can award a title, and tell why an award was refused" {
   expect succession.describe(state.family, state.titles[0]).contains("1760-01-01 Beth (by award)")
   expect state.titles[1..] == before.titles[1..]
 }
+
+test "another project can renounce a title with descendants, and see who is bound" {
+  var state = succession.replay_roll("""
+    {barony}
+    1720-01-01 creation Elm for Henry eldest-first
+    1745-01-01 birth Cora female to Anne
+    """)
+  before = copy state
+  date = in_year(1760)
+  state.apply(Event { date, occurrence: :renunciation_with_descendants("Anne", "Ash") })
+
+  (family, title) = (state.family, state.titles[0])
+  renunciation = succession.BranchRenunciation { date, person: family.find("Anne") }
+  expect title.holder == family.find("Beth") and title.line(family).is_empty()
+  expect title.renounced_branches.renunciations == [renunciation]
+  expect title.bound.get(family.find("Cora")) == renunciation
+  expect succession.passed_over(family, title).map(relative => relative.reason)
+    == [:died(in_year(1750)), :renounced(date), :bound(renunciation)]
+  expect state.titles[1] == before.titles[1]
+}
