@@ -6,6 +6,7 @@ import time { Date }
 import ./family { Sex }
 import ./passed_over { Bar, PassedOver }
 import ./register { Event, Grant, Occurrence, Register }
+import ./renounced { BranchRenunciation }
 import ./roll
 import ./terms { Rule }
 import ./title { Award, Passing, Status, Title }
@@ -19,6 +20,8 @@ data Dignity {
   takers: List<Int>,
   past_takers: List<(Date, List<Int>)>,  // These are from the creation, and after every event.
   renounced: Map<Int, Date> = Map(),
+  with_descendants: List<BranchRenunciation> = [],
+  bound: Map<Int, BranchRenunciation> = Map(),
   awards: List<Award> = [],
   has_grown: Bool = false,  // Someone has been born or adopted since the takers were chosen.
 }
@@ -93,7 +96,10 @@ fn Model.lawful_chains(self, dignity: Dignity) -> List<Chain> {
 }
 
 fn Model.is_free(self, dignity: Dignity, person: Int) -> Bool {
-  not @died.has(person) and not dignity.renounced.has(person) and dignity.takers != [person]
+  not @died.has(person)
+    and not dignity.renounced.has(person)
+    and not dignity.bound.has(person)
+    and dignity.takers != [person]
 }
 
 fn without_repeats(people: [Int]) -> List<Int> { Set.of(people).keys() }
@@ -153,8 +159,19 @@ fn share_text(winners: [Chain], heir: Int) -> Text {
   "{numerator}/{denominator}"
 }
 
+// Each renunciation in turn binds everyone in its branch who is still free, which a holder isn't.
+fn Model.bind(edit self, position: Int) {
+  for renunciation in copy @dignities[position].with_descendants {
+    branch = Dignity { ..@dignities[position], founder: renunciation.person }
+    for person in @lawful_chains(branch).map(end) {
+      if @is_free(branch, person) { @dignities[position].bound[person] = renunciation }
+    }
+  }
+}
+
 fn Model.settle(edit self, date: Date) {
   for position in 0..@dignities.size {
+    @bind(position)
     dignity = copy @dignities[position]
     if dignity.takers is [holder] and not @died.has(holder) and not dignity.renounced.has(holder) {
       continue
@@ -235,9 +252,11 @@ fn Model.is_true(self, dignity: Dignity, relative: PassedOver) -> Bool {
   is_outranked = if is_in_line and against.is_empty() { would_lose } else { is_shut_out }
 
   match relative.reason {
-    :died(date) => not is_shut_out and @died.get(person) == date
+    :died(date) => not is_shut_out and @died.get(person) == date and not dignity.bound.has(person)
     :renounced(date) => not is_shut_out and dignity.renounced.get(person) == date
-    :bound(_) => false  // These families have only plain renunciations.
+    :bound(renunciation) => not is_shut_out
+      and dignity.bound.get(person) == renunciation
+      and not dignity.renounced.has(person)
     :came_later => not would_lose and dignity.has_grown and is_in_line
     :barred(bar) => @has_bar(dignity, person, bar)
       and not @is_qualified(dignity, person)
@@ -304,9 +323,13 @@ fn Model.invent(edit self, edit rng: random.Rng, house: House, date: Date) -> Oc
             and not @links.any(link => link.parent == parent and link.child == person)
         )
 
-      // Only someone who has renounced a title that nobody holds can adopt an heir for it.
+      // Only someone who has renounced a title that nobody holds can adopt an heir for it, and
+      // one who has renounced with descendants binds the child.
       renouncers = adopters.filter(
-        parent => @dignities.any(each => each.takers.size != 1 and each.renounced.has(parent))
+        parent => @dignities.any(
+          each => each.takers.size != 1 and each.renounced.has(parent)
+            or each.admits_adopted and each.with_descendants.any(by => by.person == parent)
+        )
       )
       var parents = without_repeats(rng.sample(renouncers, 1) + rng.sample(adopters, 2))
       parents.truncate(rng.below(4).clamp(1, 2))
@@ -330,12 +353,20 @@ fn Model.invent(edit self, edit rng: random.Rng, house: House, date: Date) -> Oc
       :creation(grant)
     }
     else => {
-      position = rng.below(@dignities.size)
+      // A house that binds keeps to its first titles, so that renounced branches meet.
+      position = rng.below(if house.binds { 2 * house.rules.size } else { @dignities.size })
       edit dignity = @dignities[position]
-      leaving = rng.choice(dignity.takers + [person]) else person
+      with_descendants = house.binds and rng.below(3) > 0
+
+      // These are mostly by someone other than a taker, or few titles would last.
+      is_anyone = with_descendants and rng.below(4) > 0
+      leaving = if is_anyone { person } else { rng.choice(dignity.takers + [person]) else person }
       if @died.has(leaving) or dignity.renounced.has(leaving) { return none }
       dignity.renounced[leaving] = date
-      :renunciation("p{leaving}", "t{position}")
+      if not with_descendants { return :renunciation("p{leaving}", "t{position}") }
+
+      dignity.with_descendants.push(BranchRenunciation { date, person: Size(leaving) })
+      :renunciation_with_descendants("p{leaving}", "t{position}")
     }
   }
 }
@@ -363,6 +394,8 @@ fn expect_agreement(model: Model, dignity: Dignity, state: Register, title: Titl
   expect title.status(state.family) == status_of(dignity.takers)
   expect title.history == dignity.history() and title.awards == dignity.awards
   expect title.line(state.family) == model.line(dignity)
+  expect title.bound.size == dignity.bound.size
+  for person, renunciation in title.bound { expect dignity.bound.get(person) == renunciation }
 
   heirs = model.heirs(dignity)
   winners = model.winners(model.branch_of(dignity, heirs), heirs)
@@ -390,10 +423,13 @@ const first_day = Date { year: 1700, month: 1, day: 1 }
 
 fn days_after(date: Date, days: Int) -> Date { date.plus_days(days) else panic("that's a date") }
 
-// In a family of `daughters`, titles are suspended and awarded far more often.
-table House | rules: List<Rule>  | sons_in_ten: Int | award_odds: Int | tries: Int {
-  mixed     | copy Rule.all      | 4                | 8               | 55
-  daughters | [:daughters_share] | 1                | 2               | 110
+// In a family of `daughters`, titles are suspended and awarded far more often. The last two are
+// like the first two, but some of their renunciations are with descendants.
+table House  | rules: List<Rule>  | sons_in_ten: Int | award_odds: Int | tries: Int | binds: Bool {
+  mixed      | copy Rule.all      | 4                | 8               | 55         | false
+  daughters  | [:daughters_share] | 1                | 2               | 110        | false
+  renouncers | copy Rule.all      | 4                | 8               | 55         | true
+  heiresses  | [:daughters_share] | 1                | 6               | 110        | true
 }
 
 // The first person founds the house's titles, and then anything may happen. About half of the
@@ -412,7 +448,7 @@ fn random_story(edit rng: random.Rng, house: House) -> List<Step> {
 
   for _ in 0..house.tries {
     // The model's time grows as the square of this, which a long story can take into the thousands.
-    if house == :daughters and model.chains(0, _ => true).size > 220 { break }
+    if house != :mixed and model.chains(0, _ => true).size > 220 { break }
 
     date = days_after(date, rng.below(2) * rng.between(1, 40))
     occurrence = model.invent(edit rng, house, date) else continue
@@ -503,6 +539,41 @@ test "random families reach second awards, and awards' branches that die out and
   expect stories.count(story => ever(story, (model, each) => model.has_nested_awards(each))) >= 50
   expect stories.count(story => ever(story, (model, each) => model.has_fallen_back(each))) >= 50
   expect stories.count(story => ever(story, (model, each) => model.has_revived_award(each))) >= 5
+}
+
+fn Model.branches_over(self, dignity: Dignity, person: Int) -> List<BranchRenunciation> {
+  dignity.with_descendants.filter(
+    each => @is_qualified(Dignity { ..dignity, founder: each.person }, person)
+  )
+}
+
+fn Model.has_spared_holder(self, dignity: Dignity) -> Bool {
+  dignity.takers is [holder] and not @branches_over(dignity, holder).is_empty()
+}
+
+// Someone is under an older renunciation than the one that bound them.
+fn Model.is_bound_twice(self, dignity: Dignity) -> Bool {
+  dignity.bound.any((person, by) => @branches_over(dignity, person).first() != by)
+}
+
+// The event is an adoption, and has just bound someone who was a co-heir.
+fn Step.binds_co_heir(self) -> Bool {
+  @event.occurrence is :adoption(_, _)
+    and @model.dignities.any(
+      each => each.past_takers is [.., (_, before), _] and before.any(heir => each.bound.has(heir))
+    )
+}
+
+test "random families bind co-heirs by adoption, bind people twice, and spare holders" {
+  set_time_limit(120s)
+  stories = List.filled_by(100, seed => {
+    var rng = random.new(u64(seed))
+    random_story(edit rng, :heiresses)
+  })
+
+  expect stories.count(story => ever(story, (model, each) => model.has_spared_holder(each))) >= 10
+  expect stories.count(story => ever(story, (model, each) => model.is_bound_twice(each))) >= 10
+  expect stories.count(story => story.any(step => step.binds_co_heir())) >= 3
 }
 
 fn roll_line(event: Event) -> Text {
@@ -641,7 +712,11 @@ fn Model.invent_blindly(self, edit rng: random.Rng, date: Date) -> (Occurrence, 
         objections.push("{name} has already renounced {title}")
       }
 
-      :renunciation(name, title)
+      if rng.below(2) == 0 {
+        :renunciation(name, title)
+      } else {
+        :renunciation_with_descendants(name, title)
+      }
     }
   }
 
