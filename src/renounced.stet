@@ -15,6 +15,8 @@ pub type RenouncedBranches {
 
 internal fn RenouncedBranches.new() -> RenouncedBranches { RenouncedBranches {} }
 
+internal fn RenouncedBranches.has(self, person: PersonId) -> Bool { @oldest.has(person) }
+
 // Returns the oldest renunciation whose branch has the person.
 internal fn RenouncedBranches.oldest_over(self, person: PersonId) -> BranchRenunciation? {
   @renunciations[try @oldest.get(person)]

@@ -448,8 +448,17 @@ internal fn Title.note_arrival(
 
   newcomers = @renounced_branches.note_child(family, @terms, child, parents)
   needs_search = @bind(family, newcomers)
-  if needs_search or parents.any(parent => @known_ahead.has(parent)) { @fill_vacancy(family, date) }
+  if needs_search or parents.any(parent => @could_bring_heir(parent)) {
+    @fill_vacancy(family, date)
+  }
+
   proof settled_is_right(self, family)
+}
+
+// Says whether a child of this parent could change who a vacant title falls to. Nobody inherits
+// through a renounced branch, however it grows.
+fn Title.could_bring_heir(self, parent: PersonId) -> Bool {
+  @known_ahead.has(parent) and not @renounced_branches.has(parent)
 }
 
 fn Title.fill_vacancy(edit self, family: Family, date: Date) {

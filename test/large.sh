@@ -78,3 +78,50 @@ awk 'BEGIN {
 "$PROGRAM" roll > out
 expect_line '    1755-01-01 p1 (by award)'
 expect_line '  Held by p50001 since 1760-01-01'
+
+# 50,000 co-heirs renounce with descendants one by one, with no search for each.
+awk 'BEGIN {
+  print "1700-01-01 birth p0 male"
+  print "1700-01-01 creation Ash for p0 daughters-share"
+  for (i = 1; i <= 50000; i++) {
+    print "1720-01-01 birth p" i " female to p0"
+    print "1740-01-01 birth q" i " male to p" i
+    if (i > 1) print "1760-01-01 renunciation p" i " of Ash with-descendants"
+  }
+  print "1750-01-01 death p0"
+}' > roll
+"$PROGRAM" roll > out
+expect_line '  Held by p1 since 1760-01-01'
+expect_line '    q50000: bound by the renunciation of p50000 on 1760-01-01'
+
+# Every other one of 100,000 generations renounces with descendants, from the youngest up.
+awk 'BEGIN {
+  print "1700-01-01 birth p0 male"
+  print "1700-01-01 creation Ash for p0 males-only"
+  for (i = 1; i <= 100000; i++) print "1720-01-01 birth p" i " male to p" (i - 1)
+  for (i = 99998; i >= 0; i -= 2) print "1750-01-01 renunciation p" i " of Ash with-descendants"
+}' > roll
+"$PROGRAM" roll > out
+expect_line '  Extinct since 1750-01-01'
+expect_line '    p501: bound by the renunciation of p500 on 1750-01-01'
+
+# 100,000 people are born into a renounced branch, with no search for each, while one title is
+# extinct and another is suspended.
+awk 'BEGIN {
+  print "1700-01-01 birth p0 male"
+  print "1700-01-01 creation Ash for p0 males-only"
+  print "1700-01-01 creation Elm for p0 daughters-share"
+  print "1720-01-01 birth Anne female to p0"
+  print "1720-01-01 birth Beth female to p0"
+  print "1720-01-01 birth p1 male to p0"
+  print "1730-01-01 death p0"
+  print "1740-01-01 renunciation p1 of Ash with-descendants"
+  print "1740-01-01 renunciation p1 of Elm with-descendants"
+  for (i = 2; i <= 100000; i++) {
+    print "1750-01-01 birth p" i (i % 3 ? " male" : " female") " to p" int(i / 2)
+  }
+}' > roll
+"$PROGRAM" roll > out
+expect_line '  Extinct since 1740-01-01'
+expect_line '  Suspended since 1740-01-01, now among Anne; Beth'
+expect_line '    p100000: bound by the renunciation of p1 on 1740-01-01'
