@@ -430,7 +430,7 @@ internal fn Title.note_departure(edit self, family: Family, date: Date, person: 
 }
 
 // Call this when the child has been born to `parents`, or adopted by them.
-internal fn Title.note_arrival(
+internal inline fn Title.note_arrival(
   edit self,
   family: Family,
   date: Date,
@@ -446,13 +446,20 @@ internal fn Title.note_arrival(
     and @awards == old @awards
     and identical(@renunciations, old @renunciations)
 
-  newcomers = @renounced_branches.note_child(family, @terms, child, parents)
-  needs_search = @bind(family, newcomers)
-  if needs_search or parents.any(parent => @could_bring_heir(parent)) {
+  // This runs for every title at every birth, and few titles have a renounced branch.
+  needs_search =
+    not @renounced_branches.renunciations.is_empty() and @bind_child(family, child, parents)
+  if needs_search or @holder is none and parents.any(parent => @could_bring_heir(parent)) {
     @fill_vacancy(family, date)
   }
 
   proof settled_is_right(self, family)
+}
+
+// Binds the child and their branch, if a parent is in a renounced one. The result is as for `bind`.
+fn Title.bind_child(edit self, family: Family, child: PersonId, parents: [PersonId]) -> Bool {
+  newcomers = @renounced_branches.note_child(family, @terms, child, parents)
+  @bind(family, newcomers)
 }
 
 // Says whether a child of this parent could change who a vacant title falls to. Nobody inherits
