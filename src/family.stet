@@ -225,6 +225,20 @@ pub spec fn Family.has_changed_only(
   }
 }
 
+// The parents have the child, and no other link has changed since `earlier`.
+pub spec fn Family.has_linked_only(
+  self,
+  earlier: Family,
+  child: PersonId,
+  parents: [PersonId],
+) -> Bool {
+  (every parent in parents { @link(parent, child) is not none }) and every parent: PersonId {
+    every other: PersonId {
+      other == child and parents.has(parent) or @link(parent, other) == earlier.link(parent, other)
+    }
+  }
+}
+
 internal fn Family.new() -> Family { Family {} }
 
 pub fn Family.find(self, name: Str) -> PersonId fails FamilyError {
@@ -274,6 +288,7 @@ internal fn Family.record_birth(
   claim @keeps_descents_of(old self) and @has_same_deaths_as(old self)
   claim if succeeds {
     @is_after_birth(old self, date, name, sex, parent_names)
+      and @has_linked_only(old self, (old @people).size, result)
       and every id: PersonId { result.has(id) == (old self).is_among(id, parent_names) }
   }
 
@@ -395,6 +410,7 @@ internal fn Family.record_adoption(
   claim @keeps_descents_of(old self) and @has_same_deaths_as(old self)
   claim if succeeds {
     @is_after_adoption(old self, name, parent_names)
+      and @has_linked_only(old self, result.0, result.1)
       and every id: PersonId { result.1.has(id) == (old self).is_among(id, parent_names) }
   }
 

@@ -41,7 +41,7 @@ spec fn is_true_of(
   match reason {
     :died(date) => person < family.people.size and family.people[person].died == date
     :renounced(date) => title.renunciations.get(person) == date
-    :bound(renunciation) => title.bound.get(person) == renunciation
+    :bound(by) => title.bound.get(person) == by and not title.renunciations.has(person)
     :came_later => title.is_free(family, person) and terms.qualifies(family, person)
     :barred(bar) => is_in_descent(family, terms, person, bar)
     :ranks_lower(bar) =>

@@ -2,9 +2,11 @@
 import time { Date }
 import unicode
 import ./family { Family, FamilyError, PersonId, Sex, check_name, is_same_name, key_of }
+import ./renounced { BranchRenunciation }
 import ./terms { Rule, Terms }
 import ./title {
-  Award, Passing, Title, awaits_change, award_is_right, is_one_of_several, stays_in_branch,
+  Award, Passing, Title, awaits_change, award_is_right, binds_nobody, branch_is_shut_out,
+  is_one_of_several, stays_in_branch,
 }
 
 pub data Grant { title: Text, founder: Text, rule: Rule, admits_adopted: Bool = false }
@@ -57,7 +59,8 @@ pub type Register {
     @family.people.is_empty()
   }
 
-  // Every holder is alive, is qualified under the title's terms, and hasn't renounced it.
+  // Every holder is alive, is qualified under the title's terms, hasn't renounced it and isn't
+  // bound.
   claim every title in @titles { title.is_rightly_held(@family) }
 
   // A title only goes without a holder if it has no heir, or has several equal ones.
@@ -66,8 +69,8 @@ pub type Register {
   // The last entry in each history says how the title stands now.
   claim every title in @titles { title.has_current_history(@family) }
 
-  // Each award went to someone qualified, and what each title remembers of its last search is still
-  // true.
+  // Each award went to someone qualified, everyone who should be bound is, and what each title
+  // remembers of its last search is still true.
   claim every title in @titles { title.is_settled(@family) }
 
   // A name finds the title that has it, and no other.
@@ -90,8 +93,8 @@ pub fn Register.find_title(self, name: Str) -> Size fails RegisterError {
 }
 
 // Nobody has changed name, sex or date of birth since `earlier`. Every title that it had keeps its
-// name and terms, has stayed or passed as they say, and has any change in its history under this
-// date.
+// name and terms, has stayed or passed as they say, has bound just those that it should, and has
+// any change in its history under this date.
 spec fn Register.follows_from(self, earlier: Register, date: Date) -> Bool {
   @family.keeps_descents_of(earlier.family)
     and earlier.titles.size <= @titles.size
@@ -99,6 +102,7 @@ spec fn Register.follows_from(self, earlier: Register, date: Date) -> Bool {
       @titles[position].name == was.name
         and @titles[position].terms == was.terms
         and @titles[position].has_passed_rightly(@family, was.holder)
+        and @titles[position].has_bound_rightly(@family, was)
         and @titles[position].continues_history(@family, was, date)
     }
 }
@@ -112,6 +116,7 @@ spec fn Register.has_same_grants_as(self, earlier: Register) -> Bool {
 spec fn Register.has_same_acts_as(self, earlier: Register) -> Bool {
   earlier.titles.size <= @titles.size and every position, was in earlier.titles {
     identical(@titles[position].renunciations, was.renunciations)
+      and @titles[position].renounced_branches.renunciations == was.renounced_branches.renunciations
       and @titles[position].awards == was.awards
   }
 }
@@ -127,25 +132,47 @@ spec fn Register.is_after_creation(self, earlier: Register, date: Date, grant: G
     and title.holder == title.terms.founder
     and title.history == [Passing { date, status: :held(title.terms.founder) }]
     and title.renunciations.is_empty()
+    and title.renounced_branches.renunciations.is_empty()
+    and title.bound.is_empty()
     and title.awards.is_empty()
     and @has_same_acts_as(earlier)
     and identical(@family, earlier.family)
 }
 
+// The named person has renounced the named title, and no other title has changed. A plain
+// renunciation has bound nobody.
 spec fn Register.is_after_renunciation(
   self,
   earlier: Register,
   date: Date,
   name: Str,
   title_name: Str,
+  with_descendants: Bool,
 ) -> Bool {
   identical(@family, earlier.family)
     and @titles.size == earlier.titles.size
     and every position, was in earlier.titles {
-      @titles[position].awards == was.awards and every id: PersonId {
-        is_named = is_same_name(was.name, title_name) and @family.is_called(id, name)
-        @titles[position].renunciations.get(id)
-          == if is_named { date } else { was.renunciations.get(id) }
+      title = @titles[position]
+      if not is_same_name(was.name, title_name) {
+        identical(title, was)
+      } else {
+        title.awards == was.awards
+          and every id: PersonId {
+            if @family.is_called(id, name) {
+              title.renunciations.get(id) == date
+                and if with_descendants {
+                  title.renounced_branches.renunciations
+                    == was.renounced_branches.renunciations
+                      + [BranchRenunciation { date, person: id }]
+                }
+            } else {
+              title.renunciations.get(id) == was.renunciations.get(id)
+            }
+          }
+          and if not with_descendants {
+            identical(title.renounced_branches, was.renounced_branches)
+              and identical(title.bound, was.bound)
+          }
       }
     }
 }
@@ -185,8 +212,9 @@ spec fn Register.has_recorded(self, earlier: Register, event: Event) -> Bool {
     :death(name) =>
       @family.is_after_death(earlier.family, event.date, name) and @has_same_grants_as(earlier)
     :creation(grant) => @is_after_creation(earlier, event.date, grant)
-    :renunciation(name, title) | :renunciation_with_descendants(name, title) =>
-      @is_after_renunciation(earlier, event.date, name, title)
+    :renunciation(name, title) => @is_after_renunciation(earlier, event.date, name, title, false)
+    :renunciation_with_descendants(name, title) =>
+      @is_after_renunciation(earlier, event.date, name, title, true)
     :award(title, name) => @is_after_award(earlier, event.date, title, name)
   }
 }
@@ -224,7 +252,7 @@ fn Register.record_birth(edit self, date: Date, name: Str, sex: Sex, parent_name
   child = @family.people.size
   parents = @family.record_birth(date, name, sex, parent_names)
   @latest = date  // The claim on dates of birth has to hold before this returns to `apply`.
-  proof titles_await(@titles, old @family, @family, parents, none)
+  proof titles_await(@titles, old @family, @family, child, parents, none)
   for edit title in @titles { title.note_arrival(@family, date, child, parents) }
 }
 
@@ -235,7 +263,7 @@ fn Register.record_adoption(edit self, date: Date, name: Str, parent_names: [Tex
   }
 
   (child, parents) = @family.record_adoption(name, parent_names)
-  proof titles_await(@titles, old @family, @family, parents, none)
+  proof titles_await(@titles, old @family, @family, child, parents, none)
   for edit title in @titles { title.note_arrival(@family, date, child, parents) }
 }
 
@@ -247,7 +275,7 @@ fn Register.record_death(edit self, date: Date, name: Str) {
   }
 
   person = @family.record_death(date, name)
-  proof titles_await(@titles, old @family, @family, [], person)
+  proof titles_await(@titles, old @family, @family, 0, [], person)
   for edit title in @titles { title.note_departure(@family, date, person) }
 }
 
@@ -255,19 +283,29 @@ proof fn titles_await(
   titles: [Title],
   earlier: Family,
   later: Family,
+  child: PersonId,
   parents: [PersonId],
   dying: PersonId?,
 ) {
   require later.keeps_descents_of(earlier), later.has_changed_only(earlier, parents, dying)
+  require later.has_linked_only(earlier, child, parents)
   require every title in titles { title.is_settled(earlier) }
   claim every title in titles {
     if dying is none {
-      title.awaits_child_of(later, parents)
+      title.awaits_child_of(later, child, parents)
     } else {
       not parents.is_empty() or title.awaits(later, dying)
     }
   } by {
-    awaits_change(title, earlier, later, parents, dying)
+    awaits_change(title, earlier, later, child, parents, dying)
+  }
+}
+
+// A title that an event leaves alone has nobody to bind.
+proof fn titles_bind_nobody(titles: [Title], family: Family) {
+  require every title in titles { title.is_settled(family) }
+  claim every title in titles { title.has_bound_rightly(family, title) } by {
+    binds_nobody(title, title, family)
   }
 }
 
@@ -282,6 +320,7 @@ fn Register.record_creation(edit self, date: Date, grant: Grant) {
 
   founder = @family.find_living(grant.founder)
   terms = Terms { founder, rule: grant.rule, admits_adopted: grant.admits_adopted }
+  proof titles_bind_nobody(@titles, @family)
   @title_positions[key] = @titles.size
   @titles.push(Title(date, grant.title, terms))
 }
@@ -294,7 +333,9 @@ fn Register.record_renunciation(
   with_descendants: Bool,
 ) {
   claim if succeeds { @follows_from(old self, date) } else { identical(self, old self) }
-  claim if succeeds { @is_after_renunciation(old self, date, name, title_name) }
+  claim if succeeds {
+    @is_after_renunciation(old self, date, name, title_name, with_descendants)
+  }
 
   person = @family.find_living(name)
   position = @find_title(title_name)
@@ -302,6 +343,7 @@ fn Register.record_renunciation(
     fail RegisterError.already_renounced(name, title_name)
   }
 
+  proof titles_bind_nobody(@titles, @family)
   if with_descendants {
     @titles[position].record_branch_renunciation(@family, date, person)
   } else {
@@ -326,6 +368,7 @@ fn Register.record_award(edit self, date: Date, title_name: Str, name: Str) {
     fail RegisterError.not_a_co_heir(name, title_name, names)
   }
 
+  proof titles_bind_nobody(@titles, @family)
   spec was = @titles[position]
   proof is_one_of_several(was, @family, person)
   @titles[position].record_award(date, person)
@@ -377,6 +420,40 @@ pub proof fn latest_award_prevails(
   }
 
   stays_in_branch(title, later.family, latest, heir)
+}
+
+// Nobody who is bound holds the title, is in its line or is one of its heirs. Nor is anyone else in
+// a renounced branch, apart from a holder.
+pub proof fn bound_are_shut_out(register: Register, position: Size, person: PersonId) {
+  require position < register.titles.size
+
+  spec (family, title) = (register.family, register.titles[position])
+
+  require title.bound.has(person) or title.is_in_renounced_branch(family, person)
+
+  claim if title.bound.has(person) { title.holder != person }
+  claim if title.line(family) returns line { not line.has(person) }
+  claim not title.has_heir(family, person)
+
+  branch_is_shut_out(title, family, person)
+}
+
+// Once someone is bound, they stay so. Nobody in a renounced branch gains the title, even by the
+// event that brings them into it.
+pub proof fn bound_never_gain(
+  earlier: Register,
+  later: Register,
+  date: Date,
+  position: Size,
+  person: PersonId,
+) {
+  require later.follows_from(earlier, date), position < earlier.titles.size
+
+  spec (was, title) = (earlier.titles[position], later.titles[position])
+  claim if was.bound.has(person) { title.bound.get(person) == was.bound.get(person) }
+  claim if title.is_in_renounced_branch(later.family, person) and title.holder == person {
+    was.holder == person
+  }
 }
 
 // What `Register.apply` failed with.

@@ -1,10 +1,31 @@
 // The branches that a title has been renounced for, and who is in them, living or dead.
+part proofs/renounced
+
 import time { Date }
 import ./family { Family, PersonId }
-import ./terms { Terms }
+import ./terms { Terms, stays_qualified }
 
 // On this date, the person renounced a title for themselves and their descendants.
 pub data BranchRenunciation { date: Date, person: PersonId }
+
+// The person made the renunciation, or descends from whoever did under the terms.
+pub spec fn BranchRenunciation.covers(
+  self,
+  family: Family,
+  terms: Terms,
+  person: PersonId,
+) -> Bool {
+  terms.founded_by(@person).qualifies(family, person)
+}
+
+pub spec fn is_covered(
+  family: Family,
+  terms: Terms,
+  renunciations: [BranchRenunciation],
+  person: PersonId,
+) -> Bool {
+  any each in renunciations { each.covers(family, terms, person) }
+}
 
 pub type RenouncedBranches {
   pub readonly renunciations: List<BranchRenunciation> = [],  // The oldest is first.
@@ -14,6 +35,42 @@ pub type RenouncedBranches {
 }
 
 internal fn RenouncedBranches.new() -> RenouncedBranches { RenouncedBranches {} }
+
+// `oldest` is right for this family.
+pub spec fn RenouncedBranches.is_current(self, family: Family, terms: Terms) -> Bool {
+  @awaits_child(family, terms, 0, [])
+}
+
+// The same, except that it may not know that `child` is a child of `parents`.
+pub spec fn RenouncedBranches.awaits_child(
+  self,
+  family: Family,
+  terms: Terms,
+  child: PersonId,
+  parents: [PersonId],
+) -> Bool {
+  @has_only_descendants(family, terms)
+    and (every position, each in @renunciations { @is_under(each.person, position) })
+    and every parent, position in @oldest {
+      every other: PersonId {
+        if terms.passes(family, parent, other) {
+          @is_under(other, position) or other == child and parents.has(parent)
+        }
+      }
+    }
+}
+
+// Since `earlier`, these people have come into a branch, and nobody has left one.
+pub spec fn RenouncedBranches.has_gained(
+  self,
+  earlier: RenouncedBranches,
+  newcomers: [PersonId],
+) -> Bool {
+  every id: PersonId {
+    @has(id) == (earlier.has(id) or newcomers.has(id))
+      and not (earlier.has(id) and newcomers.has(id))
+  }
+}
 
 internal fn RenouncedBranches.has(self, person: PersonId) -> Bool { @oldest.has(person) }
 
@@ -29,6 +86,10 @@ internal fn RenouncedBranches.add(
   terms: Terms,
   renunciation: BranchRenunciation,
 ) -> List<PersonId> {
+  proved require @is_current(family, terms) and renunciation.person < family.people.size
+  claim @is_current(family, terms) and @has_gained(old self, result)
+  claim @renunciations == old @renunciations + [renunciation]
+
   @renunciations.push(renunciation)
   @spread(family, terms, renunciation.person, @renunciations.size - 1)
 }
@@ -42,11 +103,34 @@ internal fn RenouncedBranches.note_child(
   child: PersonId,
   parents: [PersonId],
 ) -> List<PersonId> {
+  proved require @awaits_child(family, terms, child, parents)
+  proved require every parent in parents { family.link(parent, child) is not none }
+  claim @is_current(family, terms) and @has_gained(old self, result)
+  claim @renunciations == old @renunciations and every id in result { child <= id }
+
   var newcomers = List<PersonId>()
-  for parent in parents {
+  for done, parent in parents {
+    invariant @awaits_child(family, terms, child, parents[done..])
+    invariant @has_gained(old self, newcomers) and @renunciations == old @renunciations
+    invariant every id in newcomers { child <= id }
+
+    prove every id in parents[done..] { id == parent or parents[done + 1..].has(id) }
     position = @oldest.get(parent) else continue
+    prove terms.passes(family, parent, child)
+      == terms.admits_child(family, family.people[parent], child)
     if terms.admits_child(family, family.people[parent], child) {
+      spec before = self
       newcomers.append(@spread(family, terms, child, position))
+      proof link_is_known(
+        self,
+        before,
+        family,
+        terms,
+        child,
+        parent,
+        parents[done..],
+        parents[done + 1..],
+      )
     }
   }
 
@@ -62,8 +146,23 @@ fn RenouncedBranches.spread(
   head: PersonId,
   position: Size,
 ) -> List<PersonId> {
+  proved require @has_only_descendants(family, terms) and head < family.people.size
+  proved require position < @renunciations.size
+    and @renunciations[position].covers(family, terms, head)
+  claim @has_only_descendants(family, terms) and @is_under(head, position)
+  claim @has_spread(old self, family, terms, position, []) and every id in result { head <= id }
+  claim @has_gained(old self, result) and @renunciations == old @renunciations
+
   var newcomers = List<PersonId>(), waiting: List<PersonId> = [head]
   while waiting.pop() is some(person) {
+    invariant @has_gained(old self, newcomers) and @renunciations == old @renunciations
+    invariant @has_only_descendants(family, terms) and every id in newcomers { head <= id }
+    invariant @is_under(head, position) or waiting.has(head)
+    invariant @has_spread(old self, family, terms, position, waiting)
+    invariant every id in waiting {
+      head <= id < family.people.size and @renunciations[position].covers(family, terms, id)
+    }
+
     match @oldest.get(person) {
       some(known) if known <= position => continue  // The same goes for their whole branch.
       some(_) => {}

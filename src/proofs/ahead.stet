@@ -126,24 +126,19 @@ pub proof fn only_those_ahead_matter(
   routes_start_at_founder(family, terms, can_take, routes)
 }
 
-// The family has grown, but nobody who is ahead has gained a child that the title could pass to.
-pub proof fn heirs_stay_sure(earlier: Family, later: Family, terms: Terms, ahead: Set<PersonId>) {
-  require later.keeps_descents_of(earlier), terms.founder < earlier.people.size
-  require every parent in ahead {
-    every child: PersonId {
-      terms.passes(later, parent, child) == terms.passes(earlier, parent, child)
-    }
-  }
-
+// The family has grown, but not so as to change where the title goes.
+pub proof fn heirs_stay(earlier: Family, later: Family, terms: Terms, can_take: CanTake) {
+  require grows_behind_takers(earlier, later, terms, can_take), terms.founder < earlier.people.size
   claim every id: PersonId {
-    if is_sure_heir(earlier, terms, ahead, id) { is_sure_heir(later, terms, ahead, id) }
+    if falls_to(earlier, terms, can_take, id) { falls_to(later, terms, can_take, id) }
   } by {
-    routes_stay(earlier, later, terms, other => not ahead.has(other), id)
+    routes_stay(earlier, later, terms, can_take, id)
   }
 
-  claim is_all_within(later, terms, ahead) == is_all_within(earlier, terms, ahead)
+  claim leads_to_taker(later, terms, can_take, terms.founder)
+    == leads_to_taker(earlier, terms, can_take, terms.founder)
 
-  takers_stay(earlier, later, terms, id => not ahead.has(id), terms.founder)
+  takers_stay(earlier, later, terms, can_take, terms.founder)
 }
 
 // So long as nobody who is ahead can take the title, it falls to each sure heir who can.
@@ -264,8 +259,9 @@ proof fn with_more_takers(
   }
 }
 
-// Anyone who has gained a child since `earlier` would take the title ahead of that child.
-spec fn grows_behind_takers(
+// Anyone who has gained a child since `earlier` would take the title ahead of that child, unless
+// nobody in the child's branch could take it.
+pub spec fn grows_behind_takers(
   earlier: Family,
   later: Family,
   terms: Terms,
@@ -274,11 +270,12 @@ spec fn grows_behind_takers(
   later.keeps_descents_of(earlier) and every parent in 0..earlier.people.size {
     can_take(parent) or every child: PersonId {
       terms.passes(later, parent, child) == terms.passes(earlier, parent, child)
+        or not leads_to_taker(later, terms, can_take, child)
     }
   }
 }
 
-proof fn takers_stay(
+pub proof fn takers_stay(
   earlier: Family,
   later: Family,
   terms: Terms,

@@ -195,66 +195,66 @@ pub proof fn only_those_ahead_matter(
   routes.falls_to_first(family, in_force, can_take)
 }
 
-// The family has grown, but nobody who is ahead has gained a child that the title could pass to.
-pub proof fn heirs_stay_sure(
+// The family has grown, but not so as to change where the title goes.
+pub proof fn heirs_stay(
   earlier: Family,
   later: Family,
   terms: Terms,
   chosen: [PersonId],
-  ahead: Set<PersonId>,
+  can_take: CanTake,
 ) {
-  require later.keeps_descents_of(earlier), terms.founder < earlier.people.size
-  require are_qualified(earlier, terms, chosen)
-  require every parent in ahead {
-    every child: PersonId {
-      terms.passes(later, parent, child) == terms.passes(earlier, parent, child)
-    }
-  }
+  require routes.grows_behind_takers(earlier, later, terms, can_take)
+  require terms.founder < earlier.people.size, are_qualified(earlier, terms, chosen)
 
   claim every id: PersonId {
-    if is_sure_heir(earlier, terms, chosen, ahead, id) {
-      is_sure_heir(later, terms, chosen, ahead, id)
+    if falls_to(earlier, terms, chosen, can_take, id) {
+      falls_to(later, terms, chosen, can_take, id)
     }
   }
 
-  claim routes.is_all_within(later, terms, ahead) == routes.is_all_within(earlier, terms, ahead)
+  claim leads_to_taker(later, terms, can_take, terms.founder)
+    == leads_to_taker(earlier, terms, can_take, terms.founder)
 
-  routes.heirs_stay_sure(earlier, later, terms, ahead)
+  routes.heirs_stay(earlier, later, terms, can_take)
   prove every head in chosen {
-    leads_to_taker(later, terms, id => not ahead.has(id), head)
-      == leads_to_taker(earlier, terms, id => not ahead.has(id), head)
+    leads_to_taker(later, terms, can_take, head) == leads_to_taker(earlier, terms, can_take, head)
   } by {
-    routes.heirs_stay_sure(earlier, later, terms.founded_by(head), ahead)
+    routes.takers_stay(earlier, later, terms, can_take, head)
   }
 
-  spec count = exhausted_count(earlier, terms, chosen, id => not ahead.has(id))
-  routes.heirs_stay_sure(
-    earlier,
-    later,
-    terms.founded_by(chosen.get(count) else terms.founder),
-    ahead,
-  )
+  spec head = chosen.get(exhausted_count(earlier, terms, chosen, can_take)) else terms.founder
+  prove every id: PersonId {
+    leads_to_taker(later, terms.founded_by(head), can_take, id)
+      == leads_to_taker(later, terms, can_take, id)
+  } by {
+    leads_alike(later, terms, head, can_take, id)
+  }
+
+  routes.heirs_stay(earlier, later, terms.founded_by(head), can_take)
 }
 
-// So long as nobody who is ahead can take the title, it falls to each sure heir who can.
-pub proof fn sure_heir_inherits(
+// If fewer people can take the title, it still falls to each heir who can.
+pub proof fn with_fewer_takers(
   family: Family,
   terms: Terms,
   chosen: [PersonId],
-  can_take: CanTake,
-  ahead: Set<PersonId>,
+  fewer: CanTake,
+  more: CanTake,
   person: PersonId,
 ) {
-  require every id in ahead { not can_take(id) }
-  require is_sure_heir(family, terms, chosen, ahead, person), can_take(person)
-  claim falls_to(family, terms, chosen, can_take, person)
+  require every id in 0..family.people.size {
+    if fewer(id) { more(id) }
+  }
 
-  spec count = exhausted_count(family, terms, chosen, id => not ahead.has(id))
-  spec in_force = terms_in_force(family, terms, chosen, id => not ahead.has(id))
-  routes.sure_heirs_inherit(family, in_force, can_take, ahead)
-  routes.comes_through_founder(family, in_force, can_take, person)
-  leads_alike(family, terms, in_force.founder, can_take, in_force.founder)
-  prove every at in 0..count { not leads_to_taker(family, terms, can_take, chosen[at]) } by {
-    routes.leads_to_more(family, terms, can_take, id => not ahead.has(id), chosen[at])
+  require falls_to(family, terms, chosen, more, person), fewer(person)
+  claim falls_to(family, terms, chosen, fewer, person)
+
+  spec count = exhausted_count(family, terms, chosen, more)
+  spec in_force = terms_in_force(family, terms, chosen, more)
+  routes.with_fewer_takers(family, in_force, fewer, more, person)
+  routes.comes_through_founder(family, in_force, fewer, person)
+  leads_alike(family, terms, in_force.founder, fewer, in_force.founder)
+  prove every at in 0..count { not leads_to_taker(family, terms, fewer, chosen[at]) } by {
+    routes.leads_to_more(family, terms, fewer, more, chosen[at])
   }
 }

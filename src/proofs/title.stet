@@ -19,7 +19,8 @@ proof fn heirs_at_vacancy(title: Title, family: Family) {
 proof fn same_heirs(one: Title, other: Title, family: Family) {
   require one.terms == other.terms,
     one.awards == other.awards,
-    identical(one.renunciations, other.renunciations)
+    identical(one.renunciations, other.renunciations),
+    identical(one.bound, other.bound)
   claim every person: PersonId {
     one.falls_to(family, person) == other.falls_to(family, person)
   }
@@ -94,29 +95,36 @@ proof fn search_is_right(
   )
 }
 
-// `later` differs by a child of these parents, or by the death of `leaving`.
+// `later` differs by this child of these parents, or by the death of `leaving`.
 pub proof fn awaits_change(
   title: Title,
   earlier: Family,
   later: Family,
+  child: PersonId,
   parents: [PersonId],
   leaving: PersonId?,
 ) {
   require title.is_settled(earlier), later.keeps_descents_of(earlier)
   require later.has_changed_only(earlier, parents, leaving)
-  claim title.has_qualified_awards(later)
-  claim title.awaits(later, leaving) or any parent in parents { title.known_ahead.has(parent) }
+  require later.has_linked_only(earlier, child, parents)
+  claim if leaving is none { title.awaits_child_of(later, child, parents) }
+  claim if parents.is_empty() { title.awaits(later, leaving) }
 
+  renounced.awaits_new_links(title.renounced_branches, earlier, later, title.terms, child, parents)
+  renounced.knows_branches(title.renounced_branches, earlier, title.terms)
   prove every person in title.chosen() { title.terms.qualifies(later, person) } by {
-    terms.stays_qualified(title.terms, earlier, later, person)
+    stays_qualified(title.terms, earlier, later, person)
   }
 
   if title.holder is some(holder) {
     // A held title remembers no search, and only needs its holder to stay qualified.
-    terms.stays_qualified(title.terms, earlier, later, holder)
-  } else if not parents.any(parent => title.known_ahead.has(parent)) {
-    awards.heirs_stay_sure(earlier, later, title.terms, title.chosen(), title.known_ahead)
+    stays_qualified(title.terms, earlier, later, holder)
+  } else if not title.awaits_search(parents) {
+    outlook_holds(title.outlook(), title.outlook(), earlier, later)
   }
+
+  prove title.is_sound(later)
+  prove title.remembers_rightly(later, leaving) or title.awaits_search(parents)
 }
 
 // What a title remembers is enough to show that it's rightly held or rightly vacant.
@@ -126,23 +134,30 @@ pub proof fn settled_is_right(title: Title, family: Family) {
   claim title.has_current_history(family)
 
   if title.holder is none {
-    routes.sure_heirs_inherit(
+    spec outlook = title.outlook()
+    renounced.knows_branches(title.renounced_branches, family, title.terms)
+    prove every id: PersonId {
+      if title.is_free(family, id) { outlook.might_take(family, id) }
+    }
+
+    routes.leads_to_more(
       family,
       title.terms,
       id => title.is_free(family, id),
-      title.known_ahead,
+      id => outlook.might_take(family, id),
+      title.terms.founder,
     )
     routes.falls_to_first(family, title.terms, id => title.is_free(family, id))
     awards.falls_to_first(family, title.terms, title.chosen(), id => title.is_free(family, id))
     prove every heir in title.known_co_heirs {
       title.falls_to(family, heir) and title.is_open_to(family, heir)
     } by {
-      awards.sure_heir_inherits(
+      awards.with_fewer_takers(
         family,
         title.terms,
         title.chosen(),
         id => title.is_free(family, id),
-        title.known_ahead,
+        id => outlook.might_take(family, id),
         heir,
       )
       awards.branches_are_qualified(family, title.terms, title.chosen(), heir)
@@ -158,6 +173,29 @@ pub proof fn settled_is_right(title: Title, family: Family) {
       }
     }
   }
+}
+
+pub proof fn branch_is_shut_out(title: Title, family: Family, person: PersonId) {
+  require title.is_settled(family)
+  claim if title.is_in_renounced_branch(family, person) {
+    title.holder == person or not title.is_free(family, person)
+  }
+
+  renounced.knows_branches(title.renounced_branches, family, title.terms)
+}
+
+// An event that changes no branch binds nobody.
+pub proof fn binds_nobody(title: Title, earlier: Title, family: Family) {
+  require title.is_settled(family), identical(title.bound, earlier.bound)
+  require earlier.has_bound_all_known(family)
+  require identical(title.renounced_branches, earlier.renounced_branches)
+  require every id: PersonId {
+    if earlier.renunciations.has(id) { title.renunciations.has(id) }
+  }
+
+  claim title.has_bound_rightly(family, earlier)
+
+  renounced.knows_branches(title.renounced_branches, family, title.terms)
 }
 
 // An heir to a title that nobody holds isn't the only one.
@@ -184,11 +222,13 @@ pub proof fn award_is_right(
     and title.is_settled(family)
   claim title.has_passed_rightly(family, none)
   claim title.has_current_history(family) and title.continues_history(family, earlier, date)
+  claim title.has_bound_rightly(family, earlier)
 
   spec branch = title.terms.founded_by(person)
   prove title.chosen() == [person] + earlier.chosen()
   prove title.is_settled(family)
   settled_is_right(title, family)
+  binds_nobody(title, earlier, family)
   awards.latest_is_in_force(
     family,
     title.terms,
