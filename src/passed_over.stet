@@ -127,11 +127,13 @@ pub fn explain(family: Family, title: Title) -> List<PassedOver> {
 
   var relatives = List<PassedOver>()
   for done, relative in from_founder {
+    // Every reason stays fair, though an award may change it.
     invariant every each in relatives { is_fair(family, title, each.person, each.reason) }
     invariant every each in relatives {
       any at in 0..done { from_founder[at].person == each.person }
     }
 
+    // Nobody is listed twice, since each comes from a different place in `from_founder`.
     invariant every later in 0..relatives.size {
       every earlier in 0..later { relatives[earlier].person != relatives[later].person }
     }

@@ -112,9 +112,7 @@ internal fn RenouncedBranches.note_child(
   for done, parent in parents {
     invariant @awaits_child(family, terms, child, parents[done..])
     invariant @has_gained(old self, newcomers) and @renunciations == old @renunciations
-    invariant every id in newcomers { child <= id }
 
-    prove every id in parents[done..] { id == parent or parents[done + 1..].has(id) }
     position = @oldest.get(parent) else continue
     prove terms.passes(family, parent, child)
       == terms.admits_child(family, family.people[parent], child)

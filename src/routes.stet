@@ -98,7 +98,6 @@ pub fn follow(family: Family, terms: Terms, can_take: CanTake) -> Routes {
 
   by_age = qualified_by_age(family, terms)
   has_taker = mark_branches(family, terms, can_take, by_age)
-  prove marks_branches(family, terms, can_take, has_taker)
 
   var routes = Routes(), is_reached = List.filled(family.people.size, false)
   is_reached[terms.founder] = has_taker[terms.founder]

@@ -80,12 +80,6 @@ proof fn covered_branch_is_exhausted(outlook: Outlook, family: Family, person: P
   } by {
     covered_branch_is_exhausted(outlook, family, child)
   }
-
-  prove every child: PersonId {
-    if outlook.covers(family, person) and outlook.terms.passes(family, person, child) {
-      outlook.covers(family, child)
-    }
-  }
 }
 
 // There may be more renunciations, and more children, though not of anyone who is ahead and isn't

@@ -136,6 +136,8 @@ pub proof fn settled_is_right(title: Title, family: Family) {
   if title.holder is none {
     spec outlook = title.outlook()
     renounced.knows_branches(title.renounced_branches, family, title.terms)
+
+    // This is why the outlook can stand in for a search.
     prove every id: PersonId {
       if title.is_free(family, id) { outlook.might_take(family, id) }
     }
@@ -165,7 +167,6 @@ pub proof fn settled_is_right(title: Title, family: Family) {
 
     if title.known_co_heirs.size >= 2 {
       spec (one, other) = (title.known_co_heirs.keys()[0], title.known_co_heirs.keys()[1])
-      prove one != other and title.known_co_heirs.has(one) and title.known_co_heirs.has(other)
       prove title.falls_to(family, one) and title.falls_to(family, other)
     } else {
       prove every person: PersonId { not title.is_open_to(family, person) } by {
