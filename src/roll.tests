@@ -32,7 +32,6 @@ test complaint {
   "1815-06-18 death Tom Grey"     => "line 1: expected death NAME"
   "1815-06-18 birth Tom boy"      => "line 1: expected male or female, but found boy"
   "1815-06-18 adoption Tom"       => "line 1: expected adoption NAME by PARENT [and PARENT]"
-  "1815-06-18 renunciation Tom"   => "line 1: expected renunciation NAME of TITLE [with-descendants]"
   "1815-06-18 award Ash Tom"      => "line 1: expected award TITLE to NAME"
   `1815-06-18 death "Tom`         => "line 1: expected a closing quote"
   `1815-06-18 death " "`          => "line 1: expected a name between the quotes"
@@ -43,6 +42,8 @@ test complaint {
 test "a line that can't be read is told what to write" {
   expect complaint("1815-06-18").ends_with("creation or renunciation after the date")
   expect complaint("1815-06-18 birth Tom").ends_with("birth NAME SEX [to PARENT [and PARENT]]")
+  expect complaint("1815-06-18 renunciation Tom")
+    == "line 1: expected renunciation NAME of TITLE [with-descendants]"
   expect complaint("1815-06-18 creation Ash").ends_with("for FOUNDER RULE [with-adopted]")
   expect complaint("1815-06-18 creation Ash for Tom salic").contains("eldest-first, sons-first")
 }

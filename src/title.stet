@@ -25,8 +25,8 @@ pub type Title {
   pub readonly renunciations: Map<PersonId, Date> = Map(),
   pub readonly awards: List<Award> = [],  // The earliest is first.
 
-  // Some of `renunciations` are for descendants too. `bound` has each descendant who was alive, and
-  // hadn't yet renounced, when one of those reached them, and names the first that did.
+  // Some of `renunciations` are for descendants too. `bound` has each descendant who was alive,
+  // hadn't renounced and wasn't the holder when one of those reached them. It names the first.
   pub readonly renounced_branches: RenouncedBranches = RenouncedBranches(),
   pub readonly bound: Map<PersonId, BranchRenunciation> = Map(),
 
@@ -35,7 +35,8 @@ pub type Title {
 
   // While there's no holder, these save searching the family after most events. The first is the
   // co-heirs that the last search found, less those who have since died, renounced or been bound.
-  // While two are left, the suspension goes on, unless someone in the second gets a child.
+  // While two are left, the suspension goes on, unless someone in the second gets a child, and
+  // isn't in a renounced branch.
   known_co_heirs: Set<PersonId> = Set(),
   known_ahead: Set<PersonId> = Set(),
 }
