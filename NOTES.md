@@ -47,8 +47,8 @@
   If a birth or an adoption brings them under several at once, it's the oldest of those.
 - Someone who dies after they're bound is still told that they're bound. Someone who died before,
   even earlier on the same day, is told of their death. Their own renunciation comes before either.
-- An adopted child whom the terms admit ranks by date of birth among the adopter's children. Admitted
-  or not, they keep their place in their birth family.
+- An adopted child whom the terms admit ranks by date of birth among the adopter's children.
+  Admitted or not, they keep their place in their birth family.
 - A suspension ends when one heir is left, when a nearer one arrives, or by an award to a co-heir of
   any age or share.
 - An award's branch is the chosen person and their descendants under the title's terms. It has the
@@ -83,14 +83,15 @@
   that their descent from the founder gives, even if it's that sons come first.
 - A relative whose descent keeps them out is given that reason, even if they've died, have
   renounced or are bound. A past holder is always given their death or renunciation.
-- Someone whose nearer descent is barred, and who is qualified by a later one, keeps that later place
-  in the line. They're also listed as passed over, as ranking lower.
+- Someone whose nearer descent is barred, and who is qualified by a later one, keeps that later
+  place in the line. They're also listed as passed over, as ranking lower.
 - A history shows a suspension once, with the co-heirs that it began with.
 - A parent has no least age, as scribes often have to guess at dates of birth. They only have to be
   born before the child, even on the same day.
 - A child can't be born after the day of the mother's death.
 - An adopter has to be older than the child, and not already their parent. Both have to be alive.
-- Legitimacy isn't recorded. To keep a child out of a parent's line, leave that parent off the birth.
+- Legitimacy isn't recorded. To keep a child out of a parent's line, leave that parent off the
+  birth.
 - Anyone alive may renounce a title that exists, once, even if they aren't in its line or are
   bound. So a plain renunciation can't be extended to descendants later.
 - Names of people and titles match regardless of case. They can't be blank or hold control

@@ -35,7 +35,7 @@ at the start of a word begins a comment.
     DATE adoption NAME by PARENT [and PARENT]
     DATE death NAME
     DATE creation TITLE for FOUNDER RULE [with-adopted]
-    DATE renunciation NAME of TITLE
+    DATE renunciation NAME of TITLE [with-descendants]
     DATE award TITLE to NAME
 
 Lines may come in any order, but those of one day count in the order written, so enter the elder
@@ -57,6 +57,39 @@ NOTES.md has the finer rules.
 
 One limit is that a title doesn't wait for an unborn child. It passes at once among those who are
 alive, and whoever then holds it keeps it, even if a nearer heir or a twin is born afterward.
+
+## Renouncing for one's descendants
+A plain renunciation binds only the person who makes it. In examples/grey.roll, John renounces the
+earldom, and his son Robert later inherits it. If you change that line to
+
+    1775-08-08 renunciation John of "Earl of Ash" with-descendants
+
+then its report is:
+
+    Earl of Ash (males-only)
+      Extinct since 1790-03-14
+      History:
+        1730-06-01 Henry
+        1770-10-30 Edward
+        1790-03-14 (extinct)
+      Line of succession: nobody
+      Passed over:
+        Henry: died on 1770-10-30
+        Edward: died on 1790-03-14
+        Jane: a woman, and only men inherit
+        Thomas: claims through Jane, a woman, and only men inherit
+        Mary: a woman, and only men inherit
+        Anne: a woman, and only men inherit
+        John: renounced on 1775-08-08
+        Robert: bound by the renunciation of John on 1775-08-08
+
+This binds everyone who descends from John under the title's terms, even if they're born or adopted
+later, and whatever other descents they have. They leave the line together, and the title or a
+co-heir's share passes as if the whole branch had died. A bound relative is told of the first
+renunciation that bound them, and may still renounce for themselves.
+
+The one exception is someone who already holds the title. They aren't bound by another person's
+renunciation, and keep the title until they die or renounce it, though their descendants are bound.
 
 ## Awarding a suspended title
 In examples/grey.roll, Baron Elm is suspended between Mary and her nephew Thomas. If you add
@@ -110,6 +143,8 @@ fn print_titles(text: Str) {
 ```
 
 A Title also has `status`, `history`, `awards`, `heirs` and `shares`, and `describe` writes it up.
+The event `:renunciation_with_descendants(name, title)` is listed in the title's
+`renounced_branches.renunciations`, and its `bound` says who is bound, and by which.
 
 The library refuses the same events as the command. `apply` fails with a FamilyError or a
 RegisterError, which has a case for each kind of mistake. `replay` and `replay_roll` put that in
@@ -126,8 +161,10 @@ don't rule out a panic.
 - Nobody has more than one father or more than one mother by birth, and nobody was born more than
   365 days after their father's death. An adoption that's accepted names one or two adopters.
 - No person or title has a name that's blank or holds a control character.
-- A title has at most one holder, who is alive, is qualified under its terms and hasn't renounced it.
-- A line has exactly the living, qualified people who haven't renounced, apart from the holder.
+- A title has at most one holder, who is alive, is qualified under its terms, hasn't renounced it
+  and isn't bound.
+- A line has exactly the living, qualified people who haven't renounced and aren't bound, apart from
+  the holder.
 - Nobody is in a line twice. A line goes through each branch in full before the next, with children
   in the rule's order, and has each person at the first of their places. The latest award's branch
   is first, then each earlier award's, and then the founder's.
@@ -139,6 +176,11 @@ don't rule out a panic.
   other title. It adds nobody to a line, takes only the new holder out, and puts nobody in it twice.
 - While anyone in the latest award's branch could inherit, a vacant title neither passes to nor is
   suspended among anyone outside it.
+- After every event, everyone in a branch that has been renounced with descendants is bound, unless
+  they had died or renounced first, or hold the title. Nobody else is. A binding names the oldest
+  renunciation whose branch had the person when they were first bound, and it never changes.
+- Nobody who is bound is in that title's line, is one of its heirs or co-heirs, or ever gains it.
+- A plain renunciation binds nobody else, and no renunciation changes another title.
 - A holder keeps the title until they die or renounce it. Otherwise, after every event, it's held by
   its heir if it has just one, suspended among them if it has several, and extinct if it has none.
   Whoever gains an existing title, other than by an award, was first in line.
@@ -146,11 +188,11 @@ don't rule out a panic.
   suspended or becomes extinct. The entry names the holder or that moment's co-heirs, and says
   whether it was by an award. Earlier entries never change.
 - Whoever is listed as passed over is the founder or a descendant, isn't the holder or a co-heir,
-  and is listed once. The facts in their reason are true: the date of a death or a renunciation, or
-  that they are, or descend from, a woman or an adopted child in the founder's branch whom the terms
-  bar or put later. Someone who is said to have come later is alive, is qualified and hasn't
-  renounced. So is someone who is told of an award. That award was made, and its branch has the
-  holder or a co-heir, but not them.
+  and is listed once. The facts in their reason are true: the date of a death or a renunciation, the
+  renunciation that bound them, or that they are, or descend from, a woman or an adopted child in
+  the founder's branch whom the terms bar or put later. Someone who is said to have come later is
+  alive, is qualified, hasn't renounced and isn't bound. So is someone who is told of an award. That
+  award was made, and its branch has the holder or a co-heir, but not them.
 - Nobody who is qualified is told that they can't inherit. Whoever is said to rank lower, or to come
   after sons, is qualified and isn't a holder in the title's history.
 
@@ -162,18 +204,21 @@ which names are the same.
 These are compared with a slow, independent model, on random families (src/model.tests). Double
 descents, births after a father's death and revived titles each occur in most of them. So do second
 awards, and awards' branches that die out, in a further set of families that are mostly daughters.
+Two more sets have renunciations with descendants. A few of those families bind a co-heir by an
+adoption, put someone under two renunciations, or have a holder in a renounced branch.
 - Which events are refused, and why. The proofs would allow a register that refused them all, so
   it's only tested that a birth on the 365th day, or an award to a co-heir, is accepted.
 - The size of each co-heir's share.
 - That the passed-over list has every nearer relative and no others, that each reason is the one
   that keeps them out, and that it's so when someone is said to have come later or to rank lower. An
-  award that's named is the earliest to put them behind. Someone who has died or renounced gets the
-  reason that their descent from the founder gives, whatever the awards.
+  award that's named is the earliest to put them behind. Someone who has died, has renounced or is
+  bound gets the reason that their descent from the founder gives, whatever the awards. Someone who
+  died after they were bound is told that they're bound.
 - Reading a well-formed roll, with its comments and line endings, putting its events in order, and
   stopping at the end of an earlier day.
 
 Examples test the mistakes in a roll, a failure's `cause`, the order of the passed-over list, the
 printed report, and the command's options and exit codes. No rule is left to a check at run time.
 
-A roll of 10,000 people and 100 titles takes about a second, and one of 100,000 15 to 25 seconds.
+A roll of 10,000 people and 100 titles takes about a second, and one of 100,000 15 to 30 seconds.
 Each vacancy searches all of the founder's descendants, so the time grows with both.
