@@ -153,52 +153,70 @@ or more is refused as having two fathers or two mothers. An award is refused wit
 `unknown_title`, `title_is_held`, `title_is_extinct`, `unknown_person` or `not_a_co_heir`.
 
 ## What's proved
-These hold after any events that a Register has been given. They're about calls that return, and
-don't rule out a panic.
-- An event that's accepted is recorded as given, against the people and the title that it names. A
-  birth or an adoption makes just the links that it names, and of its own kind. An event that's
-  refused changes nothing.
+These hold after any events that a Register has been given by `apply`. Reading a roll, putting
+events in order (`replay` and `replay_roll`) and writing the report (`describe`) are only tested.
+
+The proofs don't rule out a panic. They take people's ages from the order in which their births were
+recorded, and trust `unicode.name_key` to say which names are the same.
+
+Below, someone *could inherit* if they're alive, are qualified under the title's terms, haven't
+renounced it and aren't bound.
+
+**Events**
+- An event that's accepted is recorded as given, against the people and the title that it names, and
+  nothing else is recorded. An event that's refused changes nothing. It's only tested that an event
+  is refused for naming an unknown title, or someone who is unknown or dead.
 - Nobody has more than one father or more than one mother by birth, and nobody was born more than
-  365 days after their father's death. An adoption that's accepted names one or two adopters.
+  365 days after their father's death. An adoption names one or two adopters.
 - No person or title has a name that's blank or holds a control character.
-- A title has at most one holder, who is alive, is qualified under its terms, hasn't renounced it
-  and isn't bound.
-- A line has exactly the living, qualified people who haven't renounced and aren't bound, apart from
-  the holder.
-- Nobody is in a line twice. A line goes through each branch in full before the next, with children
-  in the rule's order, and has each person at the first of their places. The latest award's branch
-  is first, then each earlier award's, and then the founder's.
-- A title's heirs are exactly those that it would fall to. It comes down from the latest person to
-  be awarded it whose branch has anyone to take it, or else from the founder. It stops at anyone who
-  can take it, and enters a child's branch only if every branch that outranks it is exhausted.
-  Sisters who share don't outrank each other, and no other rule gives more than one heir.
-- An award that's accepted goes to a co-heir of a suspended title, who then holds it. It changes no
-  other title. It adds nobody to a line, takes only the new holder out, and puts nobody in it twice.
-- While anyone in the latest award's branch could inherit, a vacant title neither passes to nor is
-  suspended among anyone outside it.
-- After every event, everyone in a branch that has been renounced with descendants is bound, unless
-  they had died or renounced first, or hold the title. Nobody else is. A binding names the oldest
-  renunciation whose branch had the person when they were first bound, and it never changes.
-- Nobody who is bound is in that title's line, is one of its heirs or co-heirs, or ever gains it.
-- A plain renunciation binds nobody else, and no renunciation changes another title.
-- A holder keeps the title until they die or renounce it. Otherwise, after every event, it's held by
-  its heir if it has just one, suspended among them if it has several, and extinct if it has none.
-  Whoever gains an existing title, other than by an award, was first in line.
+
+**Holders and lines**
+- A title has at most one holder, who is someone that could inherit it. They keep it until they die
+  or renounce it.
+- A line has everyone who could inherit, apart from the holder, and nobody else. Nobody is in it
+  twice.
+- A line goes through each branch in full before the next, with children in the rule's order, and
+  has each person at the first of their places. The latest award's branch is first, then each
+  earlier award's, and then the founder's.
+- A title's heirs are exactly those that it would fall to if it were vacant. It comes down the
+  latest award's branch that has anyone in the line, or else the founder's. It stops at anyone who
+  is in the line, and enters a child's branch only if every branch that outranks it is exhausted.
+  Only `daughters-share` gives more than one heir, as sisters who share don't outrank each other.
+- A vacant title with just one heir passes to them at once, and they're the first of those left in
+  line. It's suspended if it has several heirs, and extinct if it has none.
 - A history gains an entry, under the event's date, just when a title gets a new holder, becomes
   suspended or becomes extinct. The entry names the holder or that moment's co-heirs, and says
   whether it was by an award. Earlier entries never change.
-- Whoever is listed as passed over is the founder or a descendant, isn't the holder or a co-heir,
-  and is listed once. The facts in their reason are true: the date of a death or a renunciation, the
-  renunciation that bound them, or that they are, or descend from, a woman or an adopted child in
-  the founder's branch whom the terms bar or put later. Someone who is said to have come later is
-  alive, is qualified, hasn't renounced and isn't bound. So is someone who is told of an award. That
-  award was made, and its branch has the holder or a co-heir, but not them.
-- Nobody who is qualified is told that they can't inherit. Whoever is said to rank lower, or to come
-  after sons, is qualified and isn't a holder in the title's history.
 
-The proofs begin at `Register.apply`, and end at the values that the library returns. They take
-people's ages from the order in which their births were recorded, and trust `unicode.name_key` to say
-which names are the same.
+**Awards**
+- An award goes only to a co-heir of a suspended title, who then holds it. It changes no other
+  title. It adds nobody to the line, and takes only the new holder out.
+- While anyone in the latest award's branch could inherit, a vacant title neither passes to nor is
+  suspended among anyone outside it.
+
+**Renunciations**
+- A renunciation with descendants binds everyone in that branch, including those who join it later,
+  and nobody else. It doesn't bind the holder, or anyone who has already died or renounced.
+- A binding names the first renunciation to reach the person, or the oldest if several reach them
+  at once. It never changes.
+- Nobody who is bound is in that title's line, is one of its heirs or co-heirs, or ever gains it.
+- A plain renunciation binds nobody else, and no renunciation changes another title.
+
+**Relatives who were passed over**
+
+These rules keep certain false statements out of the list. It's only tested that the list has the
+right people, and that each is given the reason that really keeps them out.
+- Whoever is listed is the founder or a descendant, isn't the holder or a co-heir, and is listed
+  once.
+- A death, a renunciation or a binding that's given as a reason is the person's own, with its date.
+- If a reason names a woman or an adopted child, the terms do bar such a person or put them later,
+  and the relative is that person or descends from them.
+- Someone who is told of an award could inherit, and is outside that award's branch. The holder or a
+  co-heir is inside it.
+- Someone who is told that they "came nearer" could inherit. It's only tested that they are nearer,
+  and that they came after the title had passed.
+- Nobody who is qualified is told that the terms bar them. Whoever is told that they rank lower, or
+  that sons come first, is qualified and has never held the title.
 
 ## What's only tested
 These are compared with a slow, independent model, on random families (src/model.tests). Double
@@ -208,9 +226,9 @@ Two more sets have renunciations with descendants. A few of those families bind 
 adoption, put someone under two renunciations, or have a holder in a renounced branch.
 - Which events are refused, and why. The proofs would allow a register that refused them all, so
   it's only tested that a birth on the 365th day, or an award to a co-heir, is accepted.
-- The size of each co-heir's share.
+- Who is marked as a co-heir in a line, and the size of each share.
 - That the passed-over list has every nearer relative and no others, that each reason is the one
-  that keeps them out, and that it's so when someone is said to have come later or to rank lower. An
+  that keeps them out, and that it's so when someone is said to come nearer or to rank lower. An
   award that's named is the earliest to put them behind. Someone who has died, has renounced or is
   bound gets the reason that their descent from the founder gives, whatever the awards. Someone who
   died after they were bound is told that they're bound.
