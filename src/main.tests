@@ -784,6 +784,50 @@ test "renouncing with descendants twice stops the report" with scenarios {
   })
 }
 
+test "a wife with no claim can't renounce for her descendants" with scenarios {
+  text = """
+    1800-01-01 birth Hugh male
+    1802-01-01 birth Maud female
+    1820-01-01 creation Oak for Hugh males-only
+    1825-01-01 birth Tom male to Hugh and Maud
+    1830-01-01 renunciation Maud of Oak with-descendants
+    1850-01-01 death Hugh
+    """
+  reason = "Maud can't renounce Oak with descendants, since its terms don't qualify them"
+  options = each("", "--on 1825-01-01")
+  with_tool(() => {
+    expect run_command(options, input: text) == refused(1, "line 5: {reason}")
+  })
+}
+
+test "anyone may make a plain renunciation, and a bound heir one with descendants" with scenarios {
+  text = """
+    1800-01-01 birth Hugh male
+    1802-01-01 birth Maud female
+    1820-01-01 creation Oak for Hugh sons-first
+    1825-01-01 birth Tom male to Hugh and Maud
+    1827-01-01 birth Ann female to Hugh and Maud
+    1829-01-01 birth Beth female to Hugh and Maud
+    1830-01-01 renunciation Maud of Oak
+    1846-01-01 birth Ned male to Ann
+    1847-01-01 renunciation Ann of Oak with-descendants
+    1850-01-01 death Hugh
+    1868-01-01 renunciation Ned of Oak with-descendants
+    """
+  expected = """
+    Oak (sons-first)
+      Held by Tom since 1850-01-01
+      History:
+        1820-01-01 Hugh
+        1850-01-01 Tom
+      Line of succession:
+        1. Beth
+      Passed over:
+        Hugh: died on 1850-01-01
+    """
+  with_tool(() => { expect run_command("", input: text) == printed(expected) })
+}
+
 test "a reader that goes away ends the tool with 141" with scenarios {
   with_tool(() => {
     process = start_command("roll")
