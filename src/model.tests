@@ -712,11 +712,16 @@ fn Model.invent_blindly(self, edit rng: random.Rng, date: Date) -> (Occurrence, 
         objections.push("{name} has already renounced {title}")
       }
 
-      if rng.below(2) == 0 {
-        :renunciation(name, title)
-      } else {
-        :renunciation_with_descendants(name, title)
+      if rng.below(2) == 0 { return (:renunciation(name, title), objections) }
+
+      // Any other objection comes first.
+      if objections.is_empty() and not @is_qualified(@dignities[position], person) {
+        objections.push(
+          "{name} can't renounce {title} with descendants, since its terms don't qualify them"
+        )
       }
+
+      :renunciation_with_descendants(name, title)
     }
   }
 

@@ -63,6 +63,11 @@ pub type Register {
   // bound.
   claim every title in @titles { title.is_rightly_held(@family) }
 
+  // Nobody is bound by someone whom the title's terms don't qualify.
+  claim every title in @titles {
+    every _, renunciation in title.bound { title.terms.qualifies(@family, renunciation.person) }
+  }
+
   // A title only goes without a holder if it has no heir, or has several equal ones.
   claim every title in @titles { title.is_rightly_vacant(@family) }
 
