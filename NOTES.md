@@ -30,6 +30,7 @@
 14. Nobody who is bound is in that title's line, or afterward gains the title or a share of it.
 15. A plain renunciation binds only the person who makes it, and no renunciation affects another
     title.
+16. Nobody is bound by someone whom the title's terms don't qualify.
 
 ## Other rules
 - A holder isn't displaced by anyone who is born or adopted later, even by a twin. A nearer heir who
@@ -39,8 +40,8 @@
   takes the whole of a title that daughters share, and the second heads the line.
 - A renunciation is final, and the title passes as if the person, and anyone that it binds, had died
   at that moment.
-- A renunciation with descendants binds the person's branch as if they had founded the title, even
-  if they aren't qualified themselves. So under `males-only`, a woman's binds her sons.
+- A renunciation with descendants binds the person's branch as if they had founded the title. It's
+  refused if they aren't qualified at that moment, but any other reason to refuse it comes first.
 - An adoption into a renounced branch binds the child's living descendants too, if the terms admit
   the adoption. If any of them are co-heirs, their shares pass on that day.
 - A bound relative is told of the renunciation that bound them first, which may not be the oldest.
@@ -92,8 +93,8 @@
 - An adopter has to be older than the child, and not already their parent. Both have to be alive.
 - Legitimacy isn't recorded. To keep a child out of a parent's line, leave that parent off the
   birth.
-- Anyone alive may renounce a title that exists, once, even if they aren't in its line or are
-  bound. So a plain renunciation can't be extended to descendants later.
+- Anyone alive may make a plain renunciation of a title that exists, even if they aren't in its line
+  or are bound. Nobody may renounce it twice, so a plain one can't be extended to descendants later.
 - Names of people and titles match regardless of case. They can't be blank or hold control
   characters.
 - A roll's lines end with LF or CR LF. Any other line break in the middle of a comment is a mistake.

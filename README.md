@@ -88,8 +88,11 @@ later, and whatever other descents they have. They leave the line together, and 
 co-heir's share passes as if the whole branch had died. A bound relative is told of the first
 renunciation that bound them, and may still renounce for themselves.
 
-The one exception is someone who already holds the title. They aren't bound by another person's
-renunciation, and keep the title until they die or renounce it, though their descendants are bound.
+Only someone whom the title's terms qualify at that moment may renounce it with descendants, even if
+they're bound. For anyone else, such as a wife from outside the family, it's a mistake in the roll.
+
+Someone who already holds the title isn't bound by another person's renunciation. They keep the
+title until they die or renounce it, though their descendants are bound.
 
 ## Awarding a suspended title
 In examples/grey.roll, Baron Elm is suspended between Mary and her nephew Thomas. If you add
@@ -150,7 +153,8 @@ The library refuses the same events as the command. `apply` fails with a FamilyE
 RegisterError, which has a case for each kind of mistake. `replay` and `replay_roll` put that in
 their failure's `cause`, as in `:family(:two_fathers("Ralph", "Hugh"))`. A birth with three parents
 or more is refused as having two fathers or two mothers. An award is refused with
-`unknown_title`, `title_is_held`, `title_is_extinct`, `unknown_person` or `not_a_co_heir`.
+`unknown_title`, `title_is_held`, `title_is_extinct`, `unknown_person` or `not_a_co_heir`. A
+renunciation with descendants by someone who isn't qualified is refused with `not_qualified`.
 
 ## What's proved
 These hold after any events that a Register has been given by `apply`. Reading a roll, putting

@@ -316,11 +316,14 @@ fn Model.invent(edit self, edit rng: random.Rng, house: House, date: Date) -> Oc
       :birth("p{population}", sex, parents.map(parent => "p{parent}"))
     }
     5 | 9 => {
+      // In a house that binds, some adoptions are of a taker, who may then be bound.
+      takers = @dignities[1].takers
+      child = if house.binds and rng.below(3) == 0 { try rng.choice(takers) } else { person }
       adopters = List
-        .filled_by(person, id => id)
+        .filled_by(child, id => id)
         .filter(
           parent => not @died.has(parent)
-            and not @links.any(link => link.parent == parent and link.child == person)
+            and not @links.any(link => link.parent == parent and link.child == child)
         )
 
       // Only someone who has renounced a title that nobody holds can adopt an heir for it, and
@@ -334,9 +337,9 @@ fn Model.invent(edit self, edit rng: random.Rng, house: House, date: Date) -> Oc
       var parents = without_repeats(rng.sample(renouncers, 1) + rng.sample(adopters, 2))
       parents.truncate(rng.below(4).clamp(1, 2))
       rng.shuffle(edit parents)
-      if is_dead or parents.is_empty() { return none }
-      for parent in parents { @add_link(Link { parent, child: person, is_adoption: true }) }
-      :adoption("p{person}", parents.map(parent => "p{parent}"))
+      if @died.has(child) or parents.is_empty() { return none }
+      for parent in parents { @add_link(Link { parent, child, is_adoption: true }) }
+      :adoption("p{child}", parents.map(parent => "p{parent}"))
     }
     6 | 7 => {
       // Deaths favor the old, so that titles fall vacant.
@@ -355,13 +358,16 @@ fn Model.invent(edit self, edit rng: random.Rng, house: House, date: Date) -> Oc
     else => {
       // A house that binds keeps to its first titles, so that renounced branches meet.
       position = rng.below(if house.binds { 2 * house.rules.size } else { @dignities.size })
+      qualified = without_repeats(@lawful_chains(@dignities[position]).map(end))
+        .filter(id => not @died.has(id))
       edit dignity = @dignities[position]
       with_descendants = house.binds and rng.below(3) > 0
 
       // These are mostly by someone other than a taker, or few titles would last.
       is_anyone = with_descendants and rng.below(4) > 0
-      leaving = if is_anyone { person } else { rng.choice(dignity.takers + [person]) else person }
+      leaving = try rng.choice(if is_anyone { qualified } else { dignity.takers + [person] })
       if @died.has(leaving) or dignity.renounced.has(leaving) { return none }
+      if with_descendants and not qualified.has(leaving) { return none }
       dignity.renounced[leaving] = date
       if not with_descendants { return :renunciation("p{leaving}", "t{position}") }
 

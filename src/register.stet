@@ -27,6 +27,7 @@ pub type RegisterError =
   | unknown_title(Text)
   | title_exists(Text)
   | already_renounced(name: Text, title: Text)
+  | not_qualified(name: Text, title: Text)
   | title_is_held(title: Text, holder: Text)
   | title_is_extinct(Text)
   | not_a_co_heir(name: Text, title: Text, co_heirs: List<Text>)
@@ -38,6 +39,8 @@ RegisterError is Shown {
       :unknown_title(title) => "no title named {title} has been created by then"
       :title_exists(title) => "there's already a title named {title}"
       :already_renounced(name, title) => "{name} has already renounced {title}"
+      :not_qualified(name, title) =>
+        "{name} can't renounce {title} with descendants, since its terms don't qualify them"
       :title_is_held(title, holder) => "{title} can't be awarded, since {holder} holds it"
       :title_is_extinct(title) => "{title} can't be awarded, since it's extinct"
       :not_a_co_heir(name, title, co_heirs) =>
@@ -346,6 +349,10 @@ fn Register.record_renunciation(
   position = @find_title(title_name)
   if @titles[position].renunciations.has(person) {
     fail RegisterError.already_renounced(name, title_name)
+  }
+
+  if with_descendants and not @titles[position].is_qualified(@family, person) {
+    fail RegisterError.not_qualified(name, title_name)
   }
 
   proof titles_bind_nobody(@titles, @family)

@@ -32,6 +32,10 @@ pub type RenouncedBranches {
 
   // For everyone in a branch, this has the position of the oldest renunciation that they're under.
   oldest: Map<PersonId, Size> = Map(),
+
+  // Only someone who is qualified may renounce a branch. From the first renunciation on, this has
+  // those who are, which saves searching the family for each of the others.
+  qualified: Set<PersonId> = Set(),
 }
 
 internal fn RenouncedBranches.new() -> RenouncedBranches { RenouncedBranches {} }
@@ -74,6 +78,10 @@ pub spec fn RenouncedBranches.has_gained(
 
 internal fn RenouncedBranches.has(self, person: PersonId) -> Bool { @oldest.has(person) }
 
+internal fn RenouncedBranches.is_known_to_qualify(self, person: PersonId) -> Bool {
+  @qualified.has(person)
+}
+
 // Returns the oldest renunciation whose branch has the person.
 internal fn RenouncedBranches.oldest_over(self, person: PersonId) -> BranchRenunciation? {
   @renunciations[try @oldest.get(person)]
@@ -90,6 +98,7 @@ internal fn RenouncedBranches.add(
   claim @is_current(family, terms) and @has_gained(old self, result)
   claim @renunciations == old @renunciations + [renunciation]
 
+  add_branch(edit @qualified, family, terms, terms.founder)
   @renunciations.push(renunciation)
   @spread(family, terms, renunciation.person, @renunciations.size - 1)
 }
@@ -107,6 +116,12 @@ internal fn RenouncedBranches.note_child(
   proved require every parent in parents { family.link(parent, child) is not none }
   claim @is_current(family, terms) and @has_gained(old self, result)
   claim @renunciations == old @renunciations and every id in result { child <= id }
+
+  for parent in parents {
+    if @qualified.has(parent) and terms.admits_child(family, family.people[parent], child) {
+      add_branch(edit @qualified, family, terms, child)
+    }
+  }
 
   var newcomers = List<PersonId>()
   for done, parent in parents {
@@ -172,4 +187,12 @@ fn RenouncedBranches.spread(
   }
 
   newcomers
+}
+
+// Adds the head's whole branch. If someone is there already, then so is theirs.
+fn add_branch(edit qualified: Set<PersonId>, family: Family, terms: Terms, head: PersonId) {
+  var waiting: List<PersonId> = [head]
+  while waiting.pop() is some(person) {
+    if qualified.add(person) { waiting.append(terms.ranked_children(family, person)) }
+  }
 }

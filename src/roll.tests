@@ -86,6 +86,33 @@ test "an impossible event is refused in a scribe's words" {
   expect complaint("{start}\n1840-01-01 {event}") == "line 5: {reason}"
 }
 
+// Hugh holds Ash, and the events follow on one day.
+fn complaint_after(terms: Str, events: [Str]) -> Text {
+  start = """
+    1800-01-01 birth Hugh male
+    1820-01-01 creation Ash for Hugh {terms}
+    1821-01-01 birth Ann female to Hugh
+    1822-01-01 birth Ward male
+    """
+  complaint(start + events.map(event => "\n1850-01-01 {event}").join(""))
+}
+
+test "only someone who is qualified at that moment may renounce with descendants" {
+  (ann, ward) =
+    ("renunciation Ann of Ash with-descendants", "renunciation Ward of Ash with-descendants")
+  adoption = "adoption Ward by Ann"
+  reason = "can't renounce Ash with descendants, since its terms don't qualify them"
+  expect complaint_after("males-only", [ann]) == "line 5: Ann {reason}"
+  expect complaint_after("sons-first", [adoption, ward]) == "line 6: Ward {reason}"
+  expect complaint_after("sons-first with-adopted", [ward, adoption]) == "line 5: Ward {reason}"
+  expect complaint_after("sons-first with-adopted", [ann, adoption, ward]) == "accepted"
+
+  // Every other refusal comes first.
+  expect complaint_after("males-only", ["death Ann", ann]) == "line 6: Ann is dead by then"
+  expect complaint_after("males-only", ["renunciation Ann of Ash", ann])
+    == "line 6: Ann has already renounced Ash"
+}
+
 test "a child is born at most 365 days after the father's death, and a leap day counts" {
   (died, last_day, too_late) = each(
     ("1855-01-01", "1856-01-01", "1856-01-02"),

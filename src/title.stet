@@ -90,6 +90,14 @@ pub fn Title.is_available(self, family: Family, person: PersonId) -> Bool {
     and not @bound.has(person)
 }
 
+// Says whether the terms qualify the person, even if they've died, have renounced or are bound.
+internal fn Title.is_qualified(self, family: Family, person: PersonId) -> Bool {
+  proved require @is_settled(family)
+  claim result == @terms.qualifies(family, person)
+
+  @renounced_branches.is_known_to_qualify(person) or descent.qualified(family, @terms).has(person)
+}
+
 fn Title.could_succeed(self, family: Family, person: PersonId) -> Bool {
   @is_available(family, person) and @holder != person
 }
@@ -445,6 +453,7 @@ internal fn Title.record_branch_renunciation(
   person: PersonId,
 ) {
   proved require @is_settled(family) and person < family.people.size
+  proved require @terms.qualifies(family, person)
   claim @is_rightly_held(family) and @is_rightly_vacant(family) and @is_settled(family)
   claim @has_passed_rightly(family, old @holder) and @has_bound_rightly(family, old self)
   claim @has_current_history(family) and @continues_history(family, old self, date)

@@ -183,9 +183,9 @@ test "a renounced branch leaves together, so the history gains one entry at most
     == [:held(0), :held(4), :suspended([1, 2, 3])]
 }
 
-test "a suspension ends when the other co-heirs are bound, even by someone outside the line" {
+test "a suspension ends when the other co-heirs are bound, even by someone who isn't one" {
   events = [
-    "birth Tom male",
+    "birth Tom male to Cora",
     "birth Dora female to Anne and Tom",
     "birth Eve female to Beth and Tom",
     "death Anne",
@@ -200,8 +200,8 @@ test "a suspension ends when the other co-heirs are bound, even by someone outsi
 
 test "an adoption into a renounced branch binds a co-heir, but doesn't displace a holder" {
   text = """
-    1699-01-01 birth Tom male
     {barony.replace("daughters-share", "daughters-share with-adopted")}
+    1720-06-01 birth Tom male to Henry
     1750-01-01 renunciation Tom of Ash with-descendants
     1751-01-01 death Henry
     1752-01-01 adoption Anne by Tom
@@ -211,14 +211,16 @@ test "an adoption into a renounced branch binds a co-heir, but doesn't displace 
     1756-01-01 death Cora
     """
   expect roll.replay(text).titles[0].history.map(passing => (passing.date.year, passing.status))
-    == [(1720, :held(1)), (1751, :suspended([2, 3, 4])), (1753, :held(4)), (1756, :extinct)]
+    == [(1720, :held(0)), (1751, :suspended([2, 3, 4])), (1753, :held(4)), (1756, :extinct)]
 }
 
 test "a holder keeps the title when a parent renounces it with descendants" {
   events = [
-    "birth Wife female",
-    "birth Dan male to Henry and Wife",
+    "birth Al male to Henry",
+    "birth Wife female to Cora",
+    "birth Dan male to Al and Wife",
     "birth Ed male to Dan",
+    "death Al",
     "death Henry",
     "renunciation Wife of Ash with-descendants",
   ]

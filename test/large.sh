@@ -125,3 +125,18 @@ awk 'BEGIN {
 expect_line '  Extinct since 1740-01-01'
 expect_line '  Suspended since 1740-01-01, now among Anne; Beth'
 expect_line '    p100000: bound by the renunciation of p1 on 1740-01-01'
+
+# Each of 30,000 outsiders has a son and is adopted, and the son at once renounces with descendants.
+# He's found to be qualified, with no search for each.
+awk 'BEGIN {
+  print "1700-01-01 birth p0 male"
+  print "1700-01-01 creation Ash for p0 males-only with-adopted"
+  for (i = 1; i <= 30000; i++) {
+    print "1720-01-01 birth p" i " male"
+    print "1720-01-01 birth q" i " male to p" i
+    print "1720-01-01 adoption p" i " by p" (i - 1)
+    print "1720-01-01 renunciation q" i " of Ash with-descendants"
+  }
+}' > roll
+"$PROGRAM" roll > out
+expect_line '    30000. p30000'

@@ -139,3 +139,11 @@ test "another project can renounce a title with descendants, and see who is boun
     == [:died(in_year(1750)), :renounced(date), :bound(renunciation)]
   expect state.titles[1] == before.titles[1]
 }
+
+test "another project is refused a renunciation with descendants by someone who isn't qualified" {
+  before = succession.replay_roll("{barony}\n1730-01-01 birth Maud female")
+  event = Event { date: in_year(1760), occurrence: :renunciation_with_descendants("Maud", "Ash") }
+  var state = copy before
+  expect state.apply(event) fails RegisterError.not_qualified("Maud", "Ash")
+  expect state == before
+}
