@@ -828,6 +828,43 @@ test "anyone may make a plain renunciation, and a bound heir one with descendant
   with_tool(() => { expect run_command("", input: text) == printed(expected) })
 }
 
+test "a name's number isn't taken for a comment" with scenarios {
+  text = """
+    1800-01-01 birth Hugh male
+    1820-01-01 creation Oak for Hugh males-only
+    1822-01-01 birth "Hugh #2" male to Hugh
+    1824-01-01 birth Will male to Hugh
+    1830-01-01 death Hugh #2
+    """
+  reason = "a name with # and a digit needs quotes, or a comment needs a space after its #"
+  options = each("", "--on 1825-01-01")
+  with_tool(() => {
+    expect run_command(options, input: text) == refused(1, "line 5: {reason}")
+  })
+}
+
+test "a comment may have a number after a space, or on a line of its own" with scenarios {
+  text = """
+    1800-01-01 birth Hugh male
+    #1 of the county's rolls
+    1820-01-01 creation Oak for Hugh males-only # 1st creation
+    1822-01-01 birth "Hugh #2" male to Hugh #heir
+    1824-01-01 birth Will male to Hugh # see roll #2
+    #1829-01-01 death Will
+    1830-01-01 death "Hugh #2"
+    """
+  expected = """
+    Oak (males-only)
+      Held by Hugh since 1820-01-01
+      History:
+        1820-01-01 Hugh
+      Line of succession:
+        1. Will
+      Passed over: nobody
+    """
+  with_tool(() => { expect run_command("", input: text) == printed(expected) })
+}
+
 test "a reader that goes away ends the tool with 141" with scenarios {
   with_tool(() => {
     process = start_command("roll")
