@@ -56,6 +56,33 @@ test "a comment doesn't swallow the events after a line break that isn't LF or C
   expect complaint("#\tA roll \u{200f}\r\r\n# The end\r") == "accepted"
 }
 
+// Each of these ends with a name, which could have a number after it.
+const events_ending_in_names: List<Text> = [
+  "birth Tom male to Hugh",
+  "birth Tom male to Maud and Hugh",
+  `adoption Tom by "Hugh"`,
+  "death Hugh",
+  "renunciation Hugh of Ash",
+  "award Ash to Hugh",
+]
+
+test "what follows an event is dropped as a comment just if it can't be a name's number" {
+  line = "1815-06-18 {each(events_ending_in_names)}"
+  gap = each(" ", "\t", "  ")
+  firsts = List.filled_by(95, at => "{Char(u8(32 + at))}") + ["\t", "é", "²", "٢"]
+  for first in firsts {
+    for rest in ["", "nd", " #3"] {
+      comment = "{gap}#{first}{rest}"
+      expect parse_line(comment) is none
+      if "0123456789".contains(first) {
+        expect parse_line(line + comment) fails BadLine { .. }
+      } else {
+        expect parse_line(line + comment) == parse_line(line)
+      }
+    }
+  }
+}
+
 test "a refused event is reported at its own line, wherever its date puts it" {
   text = """
     1850-01-01 birth Anne female to Mary
