@@ -29,7 +29,9 @@ reader goes away, as with `| head`, it ends quietly with 141.
 
 ## Writing a roll
 Each line is a date, as YYYY-MM-DD, and an event. Put a name in double quotes if it has spaces. A `#`
-at the start of a word begins a comment.
+at the start of a word begins a comment. On a line that has an event, it's a mistake to follow that
+`#` at once with a digit, 0 to 9. Write `death "Hugh #2"` for a name, or `death Hugh # 2` for a
+comment.
 
     DATE birth NAME male|female [to PARENT [and PARENT]]
     DATE adoption NAME by PARENT [and PARENT]

@@ -97,6 +97,13 @@ fn split_words(line: Str) -> List<Str> {
     fail BadLine { reason: "a line that has a comment has to end with LF or CR LF" }
   }
 
+  // Otherwise `death Hugh #2` would record the death of Hugh.
+  if not words.is_empty() and rest.get(1) is some(first) and first.is_digit() {
+    fail BadLine {
+      reason: "a name with # and a digit needs quotes, or a comment needs a space after its #",
+    }
+  }
+
   words
 }
 
