@@ -865,6 +865,63 @@ test "a comment may have a number after a space, or on a line of its own" with s
   with_tool(() => { expect run_command("", input: text) == printed(expected) })
 }
 
+test "after cousins marry, the holder's younger brother isn't passed over" with scenarios {
+  text = """
+    1800-01-01 birth Hugh male
+    1820-01-01 creation Oak for Hugh males-only
+    1820-01-01 creation Elm for Hugh sons-first
+    1822-01-01 birth Ann female to Hugh
+    1824-01-01 birth Will male to Hugh
+    1845-01-01 birth Kate female to Ann
+    1846-01-01 birth Sam male to Will
+    1868-01-01 birth Dora female to Sam and Kate
+    1870-01-01 birth Joe male to Sam and Kate
+    1872-01-01 birth Bob male to Sam and Kate
+    1875-01-01 death Hugh
+    1880-01-01 death Will
+    1890-01-01 death Sam
+    """
+  expected = """
+    Oak (males-only)
+      Held by Joe since 1890-01-01
+      History:
+        1820-01-01 Hugh
+        1875-01-01 Will
+        1880-01-01 Sam
+        1890-01-01 Joe
+      Line of succession:
+        1. Bob
+      Passed over:
+        Hugh: died on 1875-01-01
+        Ann: a woman, and only men inherit
+        Kate: a woman, and only men inherit
+        Dora: a woman, and only men inherit
+        Will: died on 1880-01-01
+        Sam: died on 1890-01-01
+
+    Elm (sons-first)
+      Held by Joe since 1890-01-01
+      History:
+        1820-01-01 Hugh
+        1875-01-01 Will
+        1880-01-01 Sam
+        1890-01-01 Joe
+      Line of succession:
+        1. Bob
+        2. Dora
+        3. Ann
+        4. Kate
+      Passed over:
+        Hugh: died on 1875-01-01
+        Ann: a daughter, and sons come first
+        Kate: claims through Ann, a daughter, and sons come first
+        Dora: claims through Ann, a daughter, and sons come first
+        Will: died on 1880-01-01
+        Sam: died on 1890-01-01
+    """
+  with_tool(() => { expect run_command("", input: text) == printed(expected) })
+}
+
 test "a reader that goes away ends the tool with 141" with scenarios {
   with_tool(() => {
     process = start_command("roll")
