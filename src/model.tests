@@ -186,9 +186,45 @@ fn Model.settle(edit self, date: Date) {
 
 fn Model.passed_over(self, dignity: Dignity) -> List<Int> {
   branch = @branch_of(dignity, dignity.takers)
-  within = @nearer_relatives(branch)
-  @nearer_relatives(dignity)
+  within = @listed_by_descent(branch)
+  @listed_by_descent(dignity)
     .filter(person => within.has(person) or not @is_qualified(branch, person))
+}
+
+// Someone who is qualified, and whose descent keeps them out, needs a nearer one to be listed.
+fn Model.listed_by_descent(self, dignity: Dignity) -> List<Int> {
+  nearer = @nearer_descents(dignity).map(end)
+  @nearer_relatives(dignity).filter(
+    person => nearer.has(person)
+      or not @is_qualified(dignity, person)
+      or not @is_shut_out(dignity, person)
+  )
+}
+
+// Where they part, `one` has the child who is older, has a higher priority or would have shared.
+fn Model.is_nearer(self, dignity: Dignity, one: Chain, other: Chain) -> Bool {
+  for at in 0..min(one.size, other.size) {
+    if one[at] == other[at] { continue }
+    return one[at] < other[at]
+      or @seniority(dignity, one[at]) < @seniority(dignity, other[at])
+      or @share_alike(dignity, one[at], other[at])
+  }
+
+  one.size < other.size
+}
+
+// Returns the descents that are nearer than every descent of the takers, whether or not any count.
+fn Model.nearer_descents(self, dignity: Dignity) -> List<Chain> {
+  chains = @chains(dignity.founder, _ => true)
+  of_takers = chains.filter(chain => dignity.takers.has(end(chain)))
+  chains.filter(chain => of_takers.all(other => @is_nearer(dignity, chain, other)))
+}
+
+// Returns the person's nearer descents, from the founder and in the branch that has the title.
+fn Model.nearer_descents_of(self, dignity: Dignity, person: Int) -> List<Chain> {
+  (@nearer_descents(dignity) + @nearer_descents(@branch_of(dignity, dignity.takers))).filter(
+    chain => end(chain) == person
+  )
 }
 
 fn Model.nearer_relatives(self, dignity: Dignity) -> List<Int> {
@@ -262,11 +298,16 @@ fn Model.is_true(self, dignity: Dignity, relative: PassedOver) -> Bool {
       and not @is_qualified(dignity, person)
       and bar is :woman(at) | :adopted(at)
       and not @is_qualified(dignity, at)
-    :ranks_lower(bar) =>
-      is_outranked and @has_bar(dignity, person, bar) and @is_qualified(dignity, person)
+    :ranks_lower(bar) => is_outranked
+      and @has_bar(dignity, person, bar)
+      and @is_qualified(dignity, person)
+      and match bar {
+        :woman(at) => @nearer_descents_of(dignity, person).any(chain => chain.has(at))
+        :adopted(at) => @nearer_descents_of(dignity, person).any(chain => @has_adoption(chain, at))
+      }
     :sons_come_first(at) => is_outranked
       and @is_qualified(dignity, person)
-      and @descends(person, at)
+      and @nearer_descents_of(dignity, person).any(chain => chain.has(at))
       and not @is_male[at]
       and dignity.rule is :sons_first | :daughters_share
     :awarded(award) => not is_shut_out and is_in_line and against.first() == award
@@ -284,6 +325,12 @@ fn Model.has_bar(self, dignity: Dignity, person: Int, bar: Bar) -> Bool {
       and not dignity.admits_adopted
       and @links.any(link => link.child == at and link.is_adoption)
   }
+}
+
+fn Model.has_adoption(self, chain: Chain, child: Int) -> Bool {
+  chain.find(child) is some(at)
+    and at > 0
+    and @links.has(Link { parent: chain[at - 1], child, is_adoption: true })
 }
 
 fn Model.descends(self, person: Int, ancestor: Int) -> Bool {

@@ -9,6 +9,7 @@ part proofs/passed_over
 import time { Date }
 import ./descent
 import ./family { Family, PersonId }
+import ./nearer { has_nearer_descent }
 import ./renounced { BranchRenunciation }
 import ./routes { Routes }
 import ./terms { Terms, qualifies_through }
@@ -81,6 +82,22 @@ spec fn claims_through(family: Family, terms: Terms, person: PersonId, at: Perso
   at != terms.founder and family.is_in_branch(at, terms.founder) and family.is_in_branch(person, at)
 }
 
+// The person has a nearer descent from the founder, or from the head of an award's branch that has
+// the holder or a co-heir.
+spec fn is_nearer_somewhere(family: Family, title: Title, person: PersonId) -> Bool {
+  any head: PersonId {
+    can_head(family, title, head)
+      and has_nearer_descent(family, title, title.terms.founded_by(head), person)
+  }
+}
+
+spec fn can_head(family: Family, title: Title, head: PersonId) -> Bool {
+  head == title.terms.founder
+    or (any award in title.awards { award.person == head }) and any taker: PersonId {
+      title.is_taken_by(family, taker) and title.terms.founded_by(head).qualifies(family, taker)
+    }
+}
+
 spec fn has_held(title: Title, person: PersonId) -> Bool {
   any passing in title.history { passing.status == :held(person) }
 }
@@ -106,6 +123,13 @@ pub fn explain(family: Family, title: Title) -> List<PassedOver> {
   claim every relative in result {
     if relative.reason is :sons_come_first(_) | :ranks_lower(_) {
       not has_held(title, relative.person)
+    }
+  }
+
+  // Nobody is told that they rank lower, or that sons come first, without a nearer descent.
+  claim every relative in result {
+    if relative.reason is :sons_come_first(_) | :ranks_lower(_) {
+      is_nearer_somewhere(family, title, relative.person)
     }
   }
 
