@@ -31,6 +31,7 @@
 15. A plain renunciation binds only the person who makes it, and no renunciation affects another
     title.
 16. Nobody is bound by someone whom the title's terms don't qualify.
+17. Nobody is told that they rank lower, or that sons come first, without a nearer descent.
 
 ## Other rules
 - A holder isn't displaced by anyone who is born or adopted later, even by a twin. A nearer heir who
@@ -72,6 +73,11 @@
 - A nearer relative is anyone on the way from the founder to the holder or a co-heir, or in the
   branch of a sibling of one of these who is older, has a higher priority or would have shared. For
   an extinct title, it's every descendant. The reasons are as of the report's date.
+- Someone who is qualified, is kept out by their descent and has never held the title is listed only
+  for a descent that's nearer than every descent of the holder or the co-heirs, whether or not those
+  count. Where two descents part, the nearer has the child who is older, has a higher priority or
+  would have shared. An ancestor on the way is nearer too. Under `males-only`, a son has a higher
+  priority than a daughter.
 - Someone who is nearer only by an award, and not from the founder, isn't listed as passed over.
 - The award's branch that has the title is the latest with the holder or a co-heir in it. A nearer
   relative in that branch is listed only if they're also nearer within it, and is told that they

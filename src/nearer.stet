@@ -1,8 +1,11 @@
-// Which descents are nearer than a title's holder or co-heirs. Here a descent is any chain of births
-// and adoptions from the founder, whether or not the terms count it.
-import ./family { Family, PersonId }
+// Which descents are nearer than a title's holder or co-heirs. Here a descent is any chain of
+// births and adoptions from the founder, whether or not the terms count it.
+import ./family { Family, PersonId, Sex }
 import ./terms { Terms }
 import ./title { Title }
+
+// Maps everyone on some descents to the children that those go on to.
+pub type Descents = Map<PersonId, List<PersonId>>
 
 // Of two siblings, `one` is older, has a higher priority or would have shared.
 spec fn is_nearer(family: Family, terms: Terms, one: PersonId, other: PersonId) -> Bool {
@@ -13,7 +16,9 @@ spec fn is_nearer(family: Family, terms: Terms, one: PersonId, other: PersonId) 
 
 // The person is the holder or a co-heir, or an ancestor of one.
 spec fn is_above_taker(family: Family, title: Title, person: PersonId) -> Bool {
-  any taker: PersonId { title.is_taken_by(family, taker) and family.is_in_branch(taker, person) }
+  any taker: PersonId {
+    title.is_taken_by(family, taker) and family.is_in_branch(taker, person)
+  }
 }
 
 // The person has a descent that's nearer than every descent of the holder or the co-heirs. It goes
@@ -26,15 +31,52 @@ pub spec fn has_nearer_descent(
 ) -> Bool {
   decreases person
 
-  not title.is_taken_by(family, person) and (person == terms.founder or any parent in 0..person {
-    family.link(parent, person) is not none
-      and has_nearer_descent(family, title, terms, parent)
-      and every sibling: PersonId {
-        if sibling != person
-            and family.link(parent, sibling) is not none
-            and is_above_taker(family, title, sibling) {
-          is_nearer(family, terms, person, sibling)
+  not title.is_taken_by(family, person)
+    and (person == terms.founder or any parent in 0..person {
+      family.link(parent, person) is not none
+        and has_nearer_descent(family, title, terms, parent)
+        and every sibling: PersonId {
+          if sibling != person
+              and family.link(parent, sibling) is not none
+              and is_above_taker(family, title, sibling) {
+            is_nearer(family, terms, person, sibling)
+          }
         }
-      }
-  })
+    })
+}
+
+// Returns every descent of the takers, from the founder or from anyone younger.
+pub fn descents_of(family: Family, founder: PersonId, takers: Set<PersonId>) -> Descents {
+  var descents = Descents(), has_taker = List.filled(family.people.size, false)
+  for person in reverse founder..family.people.size {
+    next = family.people[person].children.filter(child => has_taker[child])
+    has_taker[person] = takers.has(person) or not next.is_empty()
+    if has_taker[person] { descents[person] = next }
+  }
+
+  descents
+}
+
+// Returns the parent's children, by age, who are nearer than each sibling that `rivals` go on to.
+// Off those descents, that's all of them.
+pub fn children(
+  family: Family,
+  terms: Terms,
+  rivals: Descents,
+  parent: PersonId,
+) -> List<PersonId> {
+  var nearer = family.people[parent].children
+  next = rivals.get(parent) else return nearer
+
+  // Whoever is nearer than the eldest son, or the eldest daughter, is nearer than the others.
+  for sex in Sex.all {
+    eldest = next.filter(rival => family.people[rival].sex == sex).min() else continue
+    nearer.retain(
+      child => child <= eldest
+        or terms.rule.is_shared_by(sex)
+        or terms.rule.defers(sex) and not terms.rule.defers(family.people[child].sex)
+    )
+  }
+
+  nearer
 }

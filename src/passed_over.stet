@@ -3,15 +3,17 @@
 // Follow the title down from its founder to the holder, or to each co-heir. The nearer relatives
 // are everyone on the way, and the whole branch of any sibling of theirs who is older, has a higher
 // priority or would have shared. If the title is extinct, they're all of the founder's descendants.
-// Someone in the award's branch that has the title has to be nearer within that branch too.
+// Someone who is qualified, and is kept out by their descent, needs one that's nearer than every
+// descent of the holder or the co-heirs. Someone in the award's branch that has the title has to be
+// nearer within that branch too.
 part proofs/passed_over
 
 import time { Date }
 import ./descent
 import ./family { Family, PersonId }
-import ./nearer { has_nearer_descent }
+import ./nearer { Descents, has_nearer_descent }
 import ./renounced { BranchRenunciation }
-import ./routes { Routes }
+import ./routes
 import ./terms { Terms, qualifies_through }
 import ./title { Award, Title }
 
@@ -292,69 +294,64 @@ fn by_descent(family: Family, title: Title, terms: Terms) -> List<PassedOver> {
   proof routes.routes_to_listed(family, terms, id => takers.has(id), listed, to_takers)
   proof routes.ahead_are_qualified(family, terms, id => takers.has(id), to_takers, ahead)
 
-  // Each person waits with whatever stands in the way of the descent by which they were found.
-  var waiting: List<(PersonId, Reason?)> = [(terms.founder, none)]
-  var relatives = List<PassedOver>(), seen = Set<PersonId>()
-  while waiting.pop() is some((person, found_with)) {
-    invariant every entry in waiting {
-      can_wait(family, title, terms, takers, ahead, entry.0, entry.1)
-    }
+  found = find_obstacles(family, terms, takers, ahead, to_takers)
 
-    invariant every relative in relatives {
-      seen.has(relative.person)
-        and not takers.has(relative.person)
-        and family.is_in_branch(relative.person, terms.founder)
-        and is_true_of(family, title, terms, relative.person, relative.reason)
-        and match relative.reason {
-          :barred(_) => not qualified.has(relative.person)
-          :sons_come_first(_) | :ranks_lower(_) => not holders.has(relative.person)
-          else => true
-        }
-    }
+  // Whoever is qualified, and is kept out by their descent, has to be nearer than the takers' other
+  // descents too.
+  is_anyone_lower = found.any((person, obstacle) => obstacle is not none and qualified.has(person))
+  by_nearer_descent = if is_anyone_lower {
+    find_obstacles(family, terms, takers, ahead, nearer.descents_of(family, terms.founder, takers))
+  } else {
+    Obstacles()
+  }
 
-    invariant every later in 0..relatives.size {
-      every earlier in 0..later { relatives[earlier].person != relatives[later].person }
-    }
-
-    prove can_wait(family, title, terms, takers, ahead, person, found_with)
-    if takers.has(person) or not seen.add(person) { continue }
-
-    obstacle = if ahead.has(person) { none } else { found_with }
+  var relatives = List<PassedOver>()
+  for person, found_with in found {
+    is_lower = found_with is not none and qualified.has(person) and not holders.has(person)
+    obstacle = if is_lower { by_nearer_descent.get(person) else continue } else { found_with }
     reason: Reason = match obstacle {
       some(:barred(bar)) if not qualified.has(person) => :barred(bar)
-      some(:barred(bar)) if not holders.has(person) => :ranks_lower(bar)
-      some(:sons_come_first(at)) if not holders.has(person) => :sons_come_first(at)
+      some(:barred(bar)) if is_lower => :ranks_lower(bar)
+      some(:sons_come_first(at)) if is_lower => :sons_come_first(at)
       else => own_reason(family, title, person)
     }
 
     relatives.push(PassedOver { person, reason })
-    for child in reverse nearer_children(family, terms, to_takers, person) {
-      invariant every entry in waiting {
-        can_wait(family, title, terms, takers, ahead, entry.0, entry.1)
-      }
+  }
 
-      in_the_way: Reason = match find_bar(family, terms, person, child) {
+  relatives
+}
+
+// Has each relative with whatever stands in the way of the descent by which they were found.
+type Obstacles = Map<PersonId, Reason?>
+
+// Follows the descents that are nearer than those in `rivals`, branch by branch and eldest first.
+// Nothing stands in the way of those who are `ahead`, however they're found.
+fn find_obstacles(
+  family: Family,
+  terms: Terms,
+  takers: Set<PersonId>,
+  ahead: Set<PersonId>,
+  rivals: Descents,
+) -> Obstacles {
+  var waiting: List<(PersonId, Reason?)> = [(terms.founder, none)], found = Obstacles()
+  while waiting.pop() is some((person, found_with)) {
+    if takers.has(person) or found.has(person) { continue }
+
+    obstacle = if ahead.has(person) { none } else { found_with }
+    found[person] = obstacle
+    for child in reverse nearer.children(family, terms, rivals, person) {
+      in_the_way: Reason? = match find_bar(family, terms, person, child) {
         some(bar) => :barred(bar)
-        none => obstacle else :sons_come_first(child)
+        none if terms.rule.defers(family.people[child].sex) => obstacle else :sons_come_first(child)
+        none => obstacle
       }
 
-      prove person < child and family.link(person, child) is not none
-      prove family.is_in_branch(child, child) and family.is_in_branch(child, terms.founder)
-      prove if ahead.has(person)
-          and terms.passes(family, person, child)
-          and not ahead.has(child)
-          and not takers.has(child) {
-        is_woman(family, child) and terms.rule != :eldest_first
-      } by {
-        routes.child_is_behind(family, terms, id => takers.has(id), to_takers, ahead, person, child)
-      }
-
-      prove can_wait(family, title, terms, takers, ahead, child, in_the_way)
       waiting.push((child, in_the_way))
     }
   }
 
-  relatives
+  found
 }
 
 fn everyone_who_has_held(title: Title) -> Set<PersonId> {
@@ -366,24 +363,6 @@ fn everyone_who_has_held(title: Title) -> Set<PersonId> {
   }
 
   holders
-}
-
-// Returns the children to account for, by age. Off the routes, that's all of them.
-fn nearer_children(
-  family: Family,
-  terms: Terms,
-  to_takers: Routes,
-  parent: PersonId,
-) -> List<PersonId> {
-  children = family.people[parent].children
-  chosen = to_takers.get(parent)?.first() else return children
-  sex = family.people[chosen].sex
-  if terms.rule.is_shared_by(sex) { return children }
-
-  children.filter(
-    child => child <= chosen
-      or terms.rule.defers(sex) and not terms.rule.defers(family.people[child].sex)
-  )
 }
 
 // Returns what keeps the title from ever passing from this parent to this child.

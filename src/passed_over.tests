@@ -59,6 +59,23 @@ test "someone with two descents is judged by the better one" {
   expect reasons("males-only", events) == "Henry died, Anne woman(1), Twice died, Ben died"
 }
 
+test "someone who ranks lower is told of a descent that's nearer, and not of the first one" {
+  events = [
+    "birth Dan male to Henry",
+    "birth Eve female to Ben",
+    "birth Joe male to Carl and Anne",
+    "birth Bob male to Dan and Eve",
+    "adoption Bob by Anne",
+    "death Ben",
+    "death Carl",
+    "death Henry",
+  ]
+
+  // Joe holds the title. Among Anne's children, Bob is behind him.
+  expect reasons("males-only", events)
+    == "Henry died, Anne woman(1), Bob ranks_lower(woman(5)), Ben died, Eve woman(5), Carl died"
+}
+
 test "a daughter who held the title lost it by her own death or renunciation, and not to a son" {
   (leaving, reason) = each(("death Anne", "died"), ("renunciation Anne of Ash", "renounced"))
   events = [
