@@ -922,6 +922,40 @@ test "after cousins marry, the holder's younger brother isn't passed over" with 
   with_tool(() => { expect run_command("", input: text) == printed(expected) })
 }
 
+test "an heir whom an award put ahead is told that he died or is bound" with scenarios {
+  text = """
+    1800-01-01 birth Hugh male
+    1820-01-01 creation Oak for Hugh daughters-share
+    1822-01-01 birth Ann female to Hugh
+    1824-01-01 birth Beth female to Hugh
+    1848-01-01 birth Sam male to Beth
+    1850-01-01 death Hugh
+    1850-03-01 award Oak to Beth
+    1850-06-01 birth Piers male to Hugh
+    1860-01-01 birth Ned male to Beth
+    1865-01-01 death Sam
+    1870-01-01 renunciation Beth of Oak with-descendants
+    """
+  expected = """
+    Oak (daughters-share)
+      Held by Piers since 1870-01-01
+      History:
+        1820-01-01 Hugh
+        1850-01-01 (suspended among Ann; Beth)
+        1850-03-01 Beth (by award)
+        1870-01-01 Piers
+      Line of succession:
+        1. Ann
+      Passed over:
+        Hugh: died on 1850-01-01
+        Ann: a daughter, and sons come first
+        Beth: renounced on 1870-01-01
+        Sam: died on 1865-01-01
+        Ned: bound by the renunciation of Beth on 1870-01-01
+    """
+  with_tool(() => { expect run_command("", input: text) == printed(expected) })
+}
+
 test "a reader that goes away ends the tool with 141" with scenarios {
   with_tool(() => {
     process = start_command("roll")
