@@ -279,12 +279,13 @@ fn Model.awards_against(self, dignity: Dignity, person: Int) -> List<Award> {
 
 fn Model.is_true(self, dignity: Dignity, relative: PassedOver) -> Bool {
   person = relative.person
-  is_shut_out = @is_shut_out(dignity, person)
   is_in_line = @line(dignity).has(person)
   against = @awards_against(dignity, person)
 
-  // An heir would lose to the takers if the title were filled afresh from among them.
-  would_lose = is_in_line and @is_shut_out(@branch_of(dignity, dignity.takers + [person]), person)
+  // Were they free to take it, they'd still lose if the title were filled afresh from among them
+  // and the takers. If not, their descent from the founder is no obstacle, whatever it is.
+  would_lose = @is_shut_out(@branch_of(dignity, dignity.takers + [person]), person)
+  is_shut_out = @is_shut_out(dignity, person) and (would_lose or not against.is_empty())
   is_outranked = if is_in_line and against.is_empty() { would_lose } else { is_shut_out }
 
   match relative.reason {
