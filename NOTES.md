@@ -85,10 +85,10 @@
 - An award puts a relative behind if its branch has the holder or a co-heir, and the relative is
   neither in that branch nor in a later award's. They're told of the earliest such award, where
   they'd otherwise be told that they came nearer.
-- A listed relative who could inherit, and whom an award puts ahead of the holder, is told that they
-  came nearer, whatever their descent from the founder. One who couldn't inherit gets the reason
-  that their descent from the founder gives, even if it's that sons come first.
-- A relative whose descent keeps them out is given that reason, even if they've died, have
+- A listed relative whom an award puts ahead of the holder or the co-heirs, or level with them, is
+  told of their own renunciation, binding or death, whatever their descent from the founder. If they
+  could inherit, they're told that they came nearer.
+- Any other relative whose descent keeps them out is given that reason, even if they've died, have
   renounced or are bound. A past holder is always given their death or renunciation.
 - Someone whose nearer descent is barred, and who is qualified by a later one, keeps that later
   place in the line. They're also listed as passed over, as ranking lower.

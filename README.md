@@ -235,9 +235,9 @@ adoption, put someone under two renunciations, or have a holder in a renounced b
 - Who is marked as a co-heir in a line, and the size of each share.
 - That the passed-over list has every nearer relative and no others, that each reason is the one
   that keeps them out, and that it's so when someone is said to come nearer or to rank lower. An
-  award that's named is the earliest to put them behind. Someone who has died, has renounced or is
-  bound gets the reason that their descent from the founder gives, whatever the awards. Someone who
-  died after they were bound is told that they're bound.
+  award that's named is the earliest to put them behind. Someone whom an award would put ahead,
+  had they not died, renounced or been bound, is given that as the reason. Someone who died after
+  they were bound is told that they're bound.
 - Reading a well-formed roll, with its comments and line endings, putting its events in order, and
   stopping at the end of an earlier day.
 

@@ -165,19 +165,20 @@ pub fn explain(family: Family, title: Title) -> List<PassedOver> {
     }
 
     person = relative.person
+    own = own_reason(family, title, person)
     var reason = relative.reason
     prove is_fair(family, title, person, reason)
 
     // Within the branch that has the title, no other descent makes anyone nearer or less near.
     if branch.has(person) {
       within = from_head.get(person) else continue
-      if reason is :came_later or within is :came_later { reason = within }
+      if reason is :came_later or within == own { reason = within }
     }
 
     prove is_fair(family, title, person, reason)
     match standings[person] {
       :behind(award) if reason is :came_later => reason = :awarded(award)
-      :ahead if title.is_available(family, person) => reason = :came_later
+      :ahead => reason = own
       else => {}
     }
 

@@ -166,7 +166,23 @@ test "an heir whom an award puts first in line isn't told that sons come first" 
 
   expect reasons_after_suspension(events)
     == "Henry died, Anne sons_come_first(1), Dora renounced, Will came_later"
-  expect reasons_after_suspension(events[..] + ["death Will"]).ends_with("Will sons_come_first(4)")
+  expect reasons_after_suspension(events[..] + ["death Will"]).ends_with("Will died")
+}
+
+test "someone who was ahead of the holder within an award's branch is told why they left it" {
+  (leaving, reason) = each(("death Will", "died"), ("renunciation Will of Ash", "renounced"))
+  events = [
+    "award Ash to Dora",
+    "birth Late male to Henry",
+    "birth Will male to Dora",
+    "birth Kit male to Dora and Late",
+    leaving,
+    "death Dora",
+  ]
+
+  // From the founder, Kit's best descent is through a son, and Will's is through a daughter.
+  expect reasons_after_suspension(events)
+    == "Henry died, Anne sons_come_first(1), Dora died, Will {reason}, Late awarded(4)"
 }
 
 test "a co-heir's child isn't passed over, even if another co-heir has a better descent" {
