@@ -956,6 +956,84 @@ test "an heir whom an award put ahead is told that he died or is bound" with sce
   with_tool(() => { expect run_command("", input: text) == printed(expected) })
 }
 
+test "an adoption isn't blamed for a place that it didn't cost" with scenarios {
+  text = """
+    1800-01-01 birth Hugh male
+    1820-01-01 creation Oak for Hugh sons-first
+    1820-01-01 creation Elm for Hugh males-only
+    1822-01-01 birth Ann female to Hugh
+    1824-01-01 birth Will male to Hugh
+    1826-01-01 birth Tom male to Hugh
+    1850-01-01 birth Ned male to Tom
+    1855-01-01 adoption Ned by Ann
+    1860-01-01 death Hugh
+    """
+  expected = """
+    Oak (sons-first)
+      Held by Will since 1860-01-01
+      History:
+        1820-01-01 Hugh
+        1860-01-01 Will
+      Line of succession:
+        1. Tom
+        2. Ned
+        3. Ann
+      Passed over:
+        Hugh: died on 1860-01-01
+        Ann: a daughter, and sons come first
+        Ned: claims through Ann, a daughter, and sons come first
+
+    Elm (males-only)
+      Held by Will since 1860-01-01
+      History:
+        1820-01-01 Hugh
+        1860-01-01 Will
+      Line of succession:
+        1. Tom
+        2. Ned
+      Passed over:
+        Hugh: died on 1860-01-01
+        Ann: a woman, and only men inherit
+        Ned: ranks lower, since a nearer descent through Ann, a woman, doesn't count
+    """
+  with_tool(() => { expect run_command("", input: text) == printed(expected) })
+}
+
+test "an adoption is blamed for a place that it did cost" with scenarios {
+  text = """
+    1800-01-01 birth Hugh male
+    1820-01-01 creation Oak for Hugh sons-first
+    1821-01-01 birth Adam male to Hugh
+    1822-01-01 birth Ann female to Hugh
+    1824-01-01 birth Will male to Hugh
+    1826-01-01 birth Tom male to Hugh
+    1850-01-01 birth Ned male to Tom
+    1851-01-01 birth Kit male
+    1855-01-01 adoption Ned by Adam
+    1855-01-01 adoption Kit by Ann
+    1858-01-01 death Adam
+    1860-01-01 death Hugh
+    """
+  expected = """
+    Oak (sons-first)
+      Held by Will since 1860-01-01
+      History:
+        1820-01-01 Hugh
+        1860-01-01 Will
+      Line of succession:
+        1. Tom
+        2. Ned
+        3. Ann
+      Passed over:
+        Hugh: died on 1860-01-01
+        Adam: died on 1858-01-01
+        Ned: ranks lower, since a nearer descent by the adoption of Ned doesn't count
+        Ann: a daughter, and sons come first
+        Kit: an adopted child, and those don't inherit
+    """
+  with_tool(() => { expect run_command("", input: text) == printed(expected) })
+}
+
 test "a reader that goes away ends the tool with 141" with scenarios {
   with_tool(() => {
     process = start_command("roll")
