@@ -220,10 +220,33 @@ fn Model.nearer_descents(self, dignity: Dignity) -> List<Chain> {
   chains.filter(chain => of_takers.all(other => @is_nearer(dignity, chain, other)))
 }
 
+// Returns the branches that a descent could be ahead in: those of later awards, and then the one
+// that has the title.
+fn Model.leading_branches(self, dignity: Dignity) -> List<Dignity> {
+  (branches, head) = (dignity.branches(), @branch_of(dignity, dignity.takers).founder)
+  branches[..=branches.find_where(branch => branch.founder == head) else panic("it's a branch")]
+}
+
 // Returns the person's nearer descents, from the founder and in the branch that has the title.
 fn Model.nearer_descents_of(self, dignity: Dignity, person: Int) -> List<Chain> {
   (@nearer_descents(dignity) + @nearer_descents(@branch_of(dignity, dignity.takers))).filter(
     chain => end(chain) == person
+  )
+}
+
+// Says whether the descent would still be barred or beaten, if adoptions counted.
+fn Model.would_lose_with_adoptions(self, dignity: Dignity, chain: Chain) -> Bool {
+  counted = Dignity { ..dignity, founder: chain[0], admits_adopted: true }
+  not @lawful_chains(counted).has(chain)
+    or @winners(counted, counted.takers).any(winner => @beats(counted, winner, chain))
+}
+
+// Returns the person's nearer descents in these branches that would be ahead of the takers, or
+// would share, if adoptions counted.
+fn Model.lifting_descents(self, branches: [Dignity], person: Int) -> List<Chain> {
+  branches.flat_map(
+    branch => @nearer_descents(branch)
+      .filter(chain => end(chain) == person and not @would_lose_with_adoptions(branch, chain))
   )
 }
 
@@ -288,12 +311,17 @@ fn Model.is_true(self, dignity: Dignity, relative: PassedOver) -> Bool {
   is_shut_out = @is_shut_out(dignity, person) and (would_lose or not against.is_empty())
   is_outranked = if is_in_line and against.is_empty() { would_lose } else { is_shut_out }
 
+  // If only the awards would keep them out with adoptions counted, their descent needn't be blamed.
+  is_clear = not is_shut_out
+    or @is_qualified(dignity, person)
+      and not @lifting_descents([dignity], person).is_empty()
+      and @lifting_descents(@leading_branches(dignity), person).is_empty()
+
   match relative.reason {
-    :died(date) => not is_shut_out and @died.get(person) == date and not dignity.bound.has(person)
-    :renounced(date) => not is_shut_out and dignity.renounced.get(person) == date
-    :bound(renunciation) => not is_shut_out
-      and dignity.bound.get(person) == renunciation
-      and not dignity.renounced.has(person)
+    :died(date) => is_clear and @died.get(person) == date and not dignity.bound.has(person)
+    :renounced(date) => is_clear and dignity.renounced.get(person) == date
+    :bound(renunciation) =>
+      is_clear and dignity.bound.get(person) == renunciation and not dignity.renounced.has(person)
     :came_later => not would_lose and dignity.has_grown and is_in_line
     :barred(bar) => @has_bar(dignity, person, bar)
       and not @is_qualified(dignity, person)
@@ -304,14 +332,16 @@ fn Model.is_true(self, dignity: Dignity, relative: PassedOver) -> Bool {
       and @is_qualified(dignity, person)
       and match bar {
         :woman(at) => @nearer_descents_of(dignity, person).any(chain => chain.has(at))
-        :adopted(at) => @nearer_descents_of(dignity, person).any(chain => @has_adoption(chain, at))
+        :adopted(at) => @lifting_descents(@leading_branches(dignity), person)
+          .any(chain => @has_adoption(chain, at))
       }
     :sons_come_first(at) => is_outranked
       and @is_qualified(dignity, person)
-      and @nearer_descents_of(dignity, person).any(chain => chain.has(at))
+      and @nearer_descents_of(dignity, person)
+        .any(chain => chain.has(at) and @would_lose_with_adoptions(dignity, chain))
       and not @is_male[at]
       and dignity.rule is :sons_first | :daughters_share
-    :awarded(award) => not is_shut_out and is_in_line and against.first() == award
+    :awarded(award) => is_clear and is_in_line and against.first() == award
   }
 }
 
