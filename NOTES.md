@@ -92,6 +92,12 @@
   renounced or are bound. A past holder is always given their death or renunciation.
 - Someone whose nearer descent is barred, and who is qualified by a later one, keeps that later
   place in the line. They're also listed as passed over, as ranking lower.
+- They rank lower by an adoption only if a descent by it, with adoptions counted, would be ahead of
+  the holder or the co-heirs, or would share. The adoptions of the holder or the co-heirs count then
+  too, and so do the awards, though the title stays in the award's branch that has it. Otherwise
+  they get the reason that they'd have with adoptions counted, which may be an award or their death.
+- Someone with several nearer descents is told of the eldest. If that one is by an adoption that
+  cost them nothing, and another's did, they're told of the other.
 - A history shows a suspension once, with the co-heirs that it began with.
 - A parent has no least age, as scribes often have to guess at dates of birth. They only have to be
   born before the child, even on the same day.

@@ -80,3 +80,30 @@ pub fn children(
 
   nearer
 }
+
+// Returns those with a nearer descent from one of `heads` that would be ahead of the takers, or
+// would share, if adoptions counted. Each has the last adopted child on it, if there is one.
+pub fn ahead_with_adoptions(
+  family: Family,
+  terms: Terms,
+  takers: Set<PersonId>,
+  descents: Descents,
+  heads: [PersonId],
+) -> Map<PersonId, PersonId?> {
+  var waiting = List<(PersonId, PersonId?)>(), found = Map<PersonId, PersonId?>()
+  for head in heads { waiting.push((head, none)) }
+  while waiting.pop() is some((person, adopted)) {
+    if takers.has(person) or found.has(person) { continue }
+
+    found[person] = adopted
+    goes_to_son =
+      descents.get(person) is some(next) and next.any(child => family.people[child].sex == :male)
+    for child in reverse children(family, terms, descents, person) {
+      sex = family.people[child].sex
+      if not terms.rule.admits(sex) or terms.rule.defers(sex) and goes_to_son { continue }
+      waiting.push((child, if family.people[person].adopted.has(child) { child } else { adopted }))
+    }
+  }
+
+  found
+}

@@ -144,10 +144,14 @@ pub fn explain(family: Family, title: Title) -> List<PassedOver> {
     every earlier in 0..later { result[earlier].person != result[later].person }
   }
 
-  from_founder = by_descent(family, title, title.terms)
-  if title.awards.is_empty() { return from_founder }
+  if title.awards.is_empty() {
+    return by_descent(family, title, title.terms, [title.terms.founder])
+  }
 
   (standings, head) = weigh_awards(family, title)
+  later_heads =
+    title.awards.map(award => award.person).filter(person => standings[person] is :ahead)
+  from_founder = by_descent(family, title, title.terms, later_heads + [head])
   branch = Set.of(descent.qualified(family, title.terms.founded_by(head)))
   from_head = reasons_within(family, title, head)
 
@@ -198,7 +202,7 @@ fn reasons_within(family: Family, title: Title, head: PersonId) -> Map<PersonId,
     }
   }
 
-  relatives = by_descent(family, title, title.terms.founded_by(head))
+  relatives = by_descent(family, title, title.terms.founded_by(head), [head])
   prove every relative in relatives {
     if title.terms.founded_by(head).qualifies(family, relative.person) {
       is_fair(family, title, relative.person, relative.reason)
@@ -259,9 +263,9 @@ fn weigh_awards(family: Family, title: Title) -> (List<Standing>, PersonId) {
   (standings, head)
 }
 
-// Returns the nearer relatives, counted from the founder in `terms`, and takes no account of
-// awards.
-fn by_descent(family: Family, title: Title, terms: Terms) -> List<PassedOver> {
+// Returns the nearer relatives, counted from the founder in `terms`. It takes no account of awards,
+// except that an adoption only costs a place in the branch of one of `heads`.
+fn by_descent(family: Family, title: Title, terms: Terms, heads: [PersonId]) -> List<PassedOver> {
   claim every relative in result {
     is_true_of(family, title, terms, relative.person, relative.reason)
   }
@@ -301,7 +305,7 @@ fn by_descent(family: Family, title: Title, terms: Terms) -> List<PassedOver> {
   // descents too.
   is_anyone_lower = found.any((person, obstacle) => obstacle is not none and qualified.has(person))
   by_nearer_descent = if is_anyone_lower {
-    find_obstacles(family, terms, takers, ahead, nearer.descents_of(family, terms.founder, takers))
+    find_nearer_obstacles(family, terms, qualified, takers, ahead, heads)
   } else {
     Obstacles()
   }
@@ -349,6 +353,42 @@ fn find_obstacles(
       }
 
       waiting.push((child, in_the_way))
+    }
+  }
+
+  found
+}
+
+// The same, for the descents that are nearer than every descent of the takers. An adoption is only
+// an obstacle if counting it would put the person ahead, or give them a share. Otherwise they get
+// the obstacle that they'd have with adoptions counted, which is none if it would be an award.
+fn find_nearer_obstacles(
+  family: Family,
+  terms: Terms,
+  qualified: Set<PersonId>,
+  takers: Set<PersonId>,
+  ahead: Set<PersonId>,
+  heads: [PersonId],
+) -> Obstacles {
+  descents = nearer.descents_of(family, terms.founder, takers)
+  var found = find_obstacles(family, terms, takers, ahead, descents)
+  by_adoption = found.filter_map(
+    (person, obstacle) => if obstacle is some(:barred(:adopted(_))) and qualified.has(person) {
+      person
+    } else {
+      none
+    }
+  )
+  if by_adoption.is_empty() { return found }
+
+  lifted = nearer.ahead_with_adoptions(family, terms, takers, descents, heads)
+  clear = nearer.ahead_with_adoptions(family, terms, takers, descents, [terms.founder]).keys()
+  with_adoptions = Terms { ..terms, admits_adopted: true }
+  counted = find_obstacles(family, with_adoptions, takers, Set.of(clear), descents)
+  for person in by_adoption {
+    found[person] = match lifted.get(person) {
+      some(some(at)) => :barred(:adopted(at))
+      else => counted[person]
     }
   }
 

@@ -76,6 +76,22 @@ test "someone who ranks lower is told of a descent that's nearer, and not of the
     == "Henry died, Anne woman(1), Bob ranks_lower(woman(5)), Ben died, Eve woman(5), Carl died"
 }
 
+// Returns the reason of the person who is named Ned.
+fn neds(listed: Str) -> Text {
+  listed.split_text(", ").first_where(entry => entry.starts_with("Ned ")) else "not listed"
+}
+
+test "the adoption that's blamed is one that would put the person ahead" {
+  start = ["birth Dan male to Henry", "birth Tom male to Dan", "birth Ned male to Tom"]
+  events = start[..] + ["adoption Ned by Anne", "death Henry"]
+  terms = each("sons-first", "daughters-share")
+  expect neds(reasons(terms, events)) == "Ned sons_come_first(1)"
+  expect neds(reasons(terms, events + ["adoption Ned by Ben", "death Ben"]))
+    == "Ned ranks_lower(adopted(6))"
+  expect neds(reasons(terms, events + ["adoption Tom by Ben", "death Ben"]))
+    == "Ned ranks_lower(adopted(5))"
+}
+
 test "a daughter who held the title lost it by her own death or renunciation, and not to a son" {
   (leaving, reason) = each(("death Anne", "died"), ("renunciation Anne of Ash", "renounced"))
   events = [
@@ -183,6 +199,38 @@ test "someone who was ahead of the holder within an award's branch is told why t
   // From the founder, Kit's best descent is through a son, and Will's is through a daughter.
   expect reasons_after_suspension(events)
     == "Henry died, Anne sons_come_first(1), Dora died, Will {reason}, Late awarded(4)"
+}
+
+test "an adoption is blamed for a share, but not if an award would keep the person out anyway" {
+  events = ["birth Ned male to Dora", "adoption Ned by Anne", "death Anne"]
+  expect neds(reasons_after_suspension(["birth Eve female to Henry"][..] + events))
+    == "Ned ranks_lower(adopted(6))"
+
+  // Eve and Fay are co-heirs in Ben's branch, and Ned descends from Carl.
+  cousins = [
+    "birth Eve female to Ben",
+    "birth Fay female to Ben",
+    "birth Ned male to Carl",
+    "adoption Ned by Eve",
+    "death Ben",
+    "death Henry",
+    "award Ash to Fay",
+  ]
+
+  expect neds(reasons("daughters-share", cousins)) == "Ned awarded(5)"
+  expect neds(reasons("daughters-share", cousins[..] + ["death Ned"])) == "Ned died"
+}
+
+test "an adoption is blamed if an award would put it ahead of a son" {
+  events = [
+    "award Ash to Dora",
+    "birth Late male to Henry",
+    "birth Ned male to Late",
+    "adoption Ned by Dora",
+    "death Dora",
+  ]
+
+  expect neds(reasons_after_suspension(events)) == "Ned ranks_lower(adopted(6))"
 }
 
 test "a co-heir's child isn't passed over, even if another co-heir has a better descent" {
