@@ -78,6 +78,40 @@ pub fn qualified(family: Family, terms: Terms) -> List<PersonId> {
   branches(family, terms, [terms.founder])
 }
 
+// Returns a descent that qualifies the person, if there is one. It begins with the founder, or with
+// the nearest ancestor who is `known` to be qualified.
+pub fn find(
+  family: Family,
+  terms: Terms,
+  known: Set<PersonId>,
+  person: PersonId,
+) -> List<PersonId>? {
+  // This maps each ancestor to the child from whom they were reached.
+  var child_of = Map.of_pairs([(person, person)]), waiting = Deque<PersonId>()
+  waiting.push_back(person)
+  while waiting.pop_front() is some(ancestor) {
+    if ancestor == terms.founder or known.has(ancestor) {
+      var found: List<PersonId> = [ancestor], at = ancestor
+      while at != person {
+        at = child_of[at]
+        found.push(at)
+      }
+
+      return found
+    }
+
+    for parent in family.parents_of(ancestor) {
+      if parent < terms.founder or child_of.has(parent) { continue }
+      if terms.admits_child(family, family.people[parent], ancestor) {
+        child_of[parent] = ancestor
+        waiting.push_back(parent)
+      }
+    }
+  }
+
+  none
+}
+
 // The founder's branch has everyone who is qualified, and nobody else.
 pub proof fn founders_branch(family: Family, terms: Terms, person: PersonId) {
   claim whole_branch(family, terms, terms.founder).has(person) == terms.qualifies(family, person)

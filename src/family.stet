@@ -102,8 +102,9 @@ pub fn check_name(name: Str) {
 pub type Family {
   pub readonly people: List<Person> = [],
 
-  // These are by id. Only claims read them, and inside a Person they'd slow every search.
+  // These are by id, since inside a Person they'd slow every search. Only claims read the first.
   birth_dates: List<Date> = [],
+  parents: List<List<PersonId>> = [],
 
   ids: Map<Text, PersonId> = Map(),  // The keys come from `unicode.name_key`.
 }
@@ -113,6 +114,7 @@ pub type Family {
   }
   claim @birth_dates.size == @people.size and has_no_late_birth(@people, @birth_dates)
   claim has_no_rival_parents(@people)
+  claim @parents.size == @people.size and lists_parents(@people, @parents)
   // A name finds the person who has it, and nobody else.
   claim every key, id in @ids { id < @people.size and key_of(@people[id].name) == key }
   claim every id, person in @people { key_of(person.name) is some(key) and @ids.get(key) == id }
@@ -139,6 +141,16 @@ spec fn has_no_rival_parents(people: [Person]) -> Bool {
           id == other_id or one.sex != other.sex
         }
       }
+    }
+  }
+}
+
+spec fn lists_parents(people: [Person], parents: [List<PersonId>]) -> Bool {
+  opaque
+
+  every child, listed in parents {
+    every id: PersonId {
+      listed.has(id) == (id < people.size and people[id].children.has(child))
     }
   }
 }
@@ -247,6 +259,13 @@ pub fn Family.find(self, name: Str) -> PersonId fails FamilyError {
   @ids.get(unicode.name_key(name)) else fail FamilyError.unknown_person(name)
 }
 
+// Returns the child's parents, by birth or adoption.
+internal fn Family.parents_of(self, child: PersonId) -> [PersonId] {
+  claim every parent: PersonId { result.has(parent) == (@link(parent, child) is not none) }
+
+  @parents[child]
+}
+
 internal fn Family.find_living(self, name: Str) -> PersonId {
   claim if succeeds {
     every id: PersonId { @is_called(id, name) == (id == result) }
@@ -326,6 +345,7 @@ internal fn Family.record_birth(
   child = @people.size
   @people.push(Person { name, sex })
   @birth_dates.push(date)
+  @parents.push([])
   @ids[key] = child
   @add_links(parents, child, :by_birth)
 
@@ -374,6 +394,8 @@ fn Family.add_links(edit self, parents: [PersonId], child: PersonId, link: Link)
 
     @people[parent].add_child(child, is_adopted: link == :by_adoption)
   }
+
+  @parents[child].extend(parents)
 }
 
 // A child may be born for a time after the father's death, or on the day of the mother's.

@@ -47,11 +47,13 @@ pub spec fn has_nearer_descent(
 
 // Returns every descent of the takers, from the founder or from anyone younger.
 pub fn descents_of(family: Family, founder: PersonId, takers: Set<PersonId>) -> Descents {
-  var descents = Descents(), has_taker = List.filled(family.people.size, false)
-  for person in reverse founder..family.people.size {
-    next = family.people[person].children.filter(child => has_taker[child])
-    has_taker[person] = takers.has(person) or not next.is_empty()
-    if has_taker[person] { descents[person] = next }
+  var descents = Descents(), seen = takers, waiting = takers.keys()
+  while waiting.pop() is some(child) {
+    for parent in family.parents_of(child) {
+      if parent < founder { continue }
+      descents.get_or_insert(parent, []).push(child)
+      if seen.add(parent) { waiting.push(parent) }
+    }
   }
 
   descents

@@ -347,11 +347,9 @@ fn Register.record_renunciation(
 
   person = @family.find_living(name)
   position = @find_title(title_name)
-  if @titles[position].renunciations.has(person) {
-    fail RegisterError.already_renounced(name, title_name)
-  }
-
-  if with_descendants and not @titles[position].is_qualified(@family, person) {
+  title = @titles[position]
+  if title.renunciations.has(person) { fail RegisterError.already_renounced(name, title_name) }
+  if with_descendants and not title.renounced_branches.can_add(@family, title.terms, person) {
     fail RegisterError.not_qualified(name, title_name)
   }
 

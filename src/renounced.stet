@@ -2,6 +2,7 @@
 part proofs/renounced
 
 import time { Date }
+import ./descent
 import ./family { Family, PersonId }
 import ./terms { Terms, stays_qualified }
 
@@ -33,9 +34,9 @@ pub type RenouncedBranches {
   // For everyone in a branch, this has the position of the oldest renunciation that they're under.
   oldest: Map<PersonId, Size> = Map(),
 
-  // Only someone who is qualified may renounce a branch. From the first renunciation on, this has
-  // those who are, which saves searching the family for each of the others.
-  qualified: Set<PersonId> = Set(),
+  // These are on the descents that qualified those who renounced, so the next search can stop
+  // early.
+  known_qualified: Set<PersonId> = Set(),
 }
 
 internal fn RenouncedBranches.new() -> RenouncedBranches { RenouncedBranches {} }
@@ -78,8 +79,9 @@ pub spec fn RenouncedBranches.has_gained(
 
 internal fn RenouncedBranches.has(self, person: PersonId) -> Bool { @oldest.has(person) }
 
-internal fn RenouncedBranches.is_known_to_qualify(self, person: PersonId) -> Bool {
-  @qualified.has(person)
+// Only someone whom the terms qualify may renounce a branch, though they may be bound themselves.
+internal fn RenouncedBranches.can_add(self, family: Family, terms: Terms, head: PersonId) -> Bool {
+  descent.find(family, terms, @known_qualified, head) is not none
 }
 
 // Returns the oldest renunciation whose branch has the person.
@@ -98,7 +100,10 @@ internal fn RenouncedBranches.add(
   claim @is_current(family, terms) and @has_gained(old self, result)
   claim @renunciations == old @renunciations + [renunciation]
 
-  add_branch(edit @qualified, family, terms, terms.founder)
+  if descent.find(family, terms, @known_qualified, renunciation.person) is some(found) {
+    @known_qualified.extend(found)
+  }
+
   @renunciations.push(renunciation)
   @spread(family, terms, renunciation.person, @renunciations.size - 1)
 }
@@ -116,12 +121,6 @@ internal fn RenouncedBranches.note_child(
   proved require every parent in parents { family.link(parent, child) is not none }
   claim @is_current(family, terms) and @has_gained(old self, result)
   claim @renunciations == old @renunciations and every id in result { child <= id }
-
-  for parent in parents {
-    if @qualified.has(parent) and terms.admits_child(family, family.people[parent], child) {
-      add_branch(edit @qualified, family, terms, child)
-    }
-  }
 
   var newcomers = List<PersonId>()
   for done, parent in parents {
@@ -187,12 +186,4 @@ fn RenouncedBranches.spread(
   }
 
   newcomers
-}
-
-// Adds the head's whole branch. If someone is there already, then so is theirs.
-fn add_branch(edit qualified: Set<PersonId>, family: Family, terms: Terms, head: PersonId) {
-  var waiting: List<PersonId> = [head]
-  while waiting.pop() is some(person) {
-    if qualified.add(person) { waiting.append(terms.ranked_children(family, person)) }
-  }
 }

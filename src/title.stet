@@ -90,14 +90,6 @@ pub fn Title.is_available(self, family: Family, person: PersonId) -> Bool {
     and not @bound.has(person)
 }
 
-// Says whether the terms qualify the person, even if they've died, have renounced or are bound.
-internal fn Title.is_qualified(self, family: Family, person: PersonId) -> Bool {
-  proved require @is_settled(family)
-  claim result == @terms.qualifies(family, person)
-
-  @renounced_branches.is_known_to_qualify(person) or descent.qualified(family, @terms).has(person)
-}
-
 fn Title.could_succeed(self, family: Family, person: PersonId) -> Bool {
   @is_available(family, person) and @holder != person
 }
