@@ -59,6 +59,10 @@ pub fn descents_of(family: Family, founder: PersonId, takers: Set<PersonId>) -> 
   descents
 }
 
+pub fn goes_on_to_all(descents: Descents, parent: PersonId, next: [PersonId]) -> Bool {
+  descents.get(parent) is some(known) and Set.of(known).has_all(Set.of(next))
+}
+
 // Returns the parent's children, by age, who are nearer than each sibling that `rivals` go on to.
 // Off those descents, that's all of them.
 pub fn children(

@@ -303,11 +303,21 @@ fn by_descent(family: Family, title: Title, terms: Terms, heads: [PersonId]) -> 
 
   // Whoever is qualified, and is kept out by their descent, has to be nearer than the takers' other
   // descents too.
-  is_anyone_lower = found.any((person, obstacle) => obstacle is not none and qualified.has(person))
-  by_nearer_descent = if is_anyone_lower {
-    find_nearer_obstacles(family, terms, qualified, takers, ahead, heads)
-  } else {
-    Obstacles()
+  var by_nearer_descent = Obstacles()
+  if found.any((person, obstacle) => obstacle is not none and qualified.has(person)) {
+    descents = nearer.descents_of(family, terms.founder, takers)
+    has_others = descents.any(
+      (parent, next) => found.has(parent) and not nearer.goes_on_to_all(to_takers, parent, next)
+    )
+
+    // Most holders have just one descent, and then a second walk would find the same.
+    by_nearer_descent = if has_others {
+      find_obstacles(family, terms, takers, ahead, descents)
+    } else {
+      copy found
+    }
+
+    weigh_adoptions(edit by_nearer_descent, family, terms, qualified, takers, descents, heads)
   }
 
   var relatives = List<PassedOver>()
@@ -359,19 +369,18 @@ fn find_obstacles(
   found
 }
 
-// The same, for the descents that are nearer than every descent of the takers. An adoption is only
-// an obstacle if counting it would put the person ahead, or give them a share. Otherwise they get
-// the obstacle that they'd have with adoptions counted, which is none if it would be an award.
-fn find_nearer_obstacles(
+// An adoption only makes someone rank lower if counting it would put them ahead, or give them a
+// share. Otherwise they get the obstacle that they'd have with adoptions counted, which is none if
+// it would be an award.
+fn weigh_adoptions(
+  edit found: Obstacles,
   family: Family,
   terms: Terms,
   qualified: Set<PersonId>,
   takers: Set<PersonId>,
-  ahead: Set<PersonId>,
+  descents: Descents,
   heads: [PersonId],
-) -> Obstacles {
-  descents = nearer.descents_of(family, terms.founder, takers)
-  var found = find_obstacles(family, terms, takers, ahead, descents)
+) {
   by_adoption = found.filter_map(
     (person, obstacle) => if obstacle is some(:barred(:adopted(_))) and qualified.has(person) {
       person
@@ -379,7 +388,7 @@ fn find_nearer_obstacles(
       none
     }
   )
-  if by_adoption.is_empty() { return found }
+  if by_adoption.is_empty() { return }
 
   lifted = nearer.ahead_with_adoptions(family, terms, takers, descents, heads)
   clear = nearer.ahead_with_adoptions(family, terms, takers, descents, [terms.founder]).keys()
@@ -391,8 +400,6 @@ fn find_nearer_obstacles(
       else => counted[person]
     }
   }
-
-  found
 }
 
 fn everyone_who_has_held(title: Title) -> Set<PersonId> {
