@@ -86,13 +86,24 @@ pub fn find(
   known: Set<PersonId>,
   person: PersonId,
 ) -> List<PersonId>? {
+  proved require every id in known { terms.qualifies(family, id) }
+  claim if result is some(found) {
+    found.has(person) and every id in found { terms.qualifies(family, id) }
+  }
+
   // This maps each ancestor to the child from whom they were reached.
   var child_of = Map.of_pairs([(person, person)]), waiting = Deque<PersonId>()
   waiting.push_back(person)
   while waiting.pop_front() is some(ancestor) {
+    invariant leads_down(family, terms, child_of, person)
+    invariant every id in waiting { child_of.has(id) }
+
     if ancestor == terms.founder or known.has(ancestor) {
       var found: List<PersonId> = [ancestor], at = ancestor
       while at != person {
+        invariant child_of.has(at) and found.has(at)
+        invariant every id in found { terms.qualifies(family, id) }
+
         at = child_of[at]
         found.push(at)
       }
@@ -101,6 +112,9 @@ pub fn find(
     }
 
     for parent in family.parents_of(ancestor) {
+      invariant leads_down(family, terms, child_of, person) and child_of.has(ancestor)
+      invariant every id in waiting { child_of.has(id) }
+
       if parent < terms.founder or child_of.has(parent) { continue }
       if terms.admits_child(family, family.people[parent], ancestor) {
         child_of[parent] = ancestor

@@ -181,6 +181,7 @@ internal spec fn Family.link(self, parent: PersonId, child: PersonId) -> Link? {
 
 // The person is the ancestor, or descends from them by births or adoptions.
 pub spec fn Family.is_in_branch(self, person: PersonId, ancestor: PersonId) -> Bool {
+  claim if result { ancestor <= person }
   decreases person
 
   person == ancestor or any parent in 0..person {

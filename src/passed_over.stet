@@ -49,12 +49,17 @@ spec fn is_true_of(
     :barred(bar) => is_in_descent(family, terms, person, bar)
     :ranks_lower(bar) =>
       is_in_descent(family, terms, person, bar) and terms.qualifies(family, person)
-    :sons_come_first(at) => terms.rule is :sons_first | :daughters_share
-      and is_woman(family, at)
-      and claims_through(family, terms, person, at)
-      and terms.qualifies(family, person)
+    :sons_come_first(at) => comes_after_sons(family, terms, person, at)
     :awarded(award) => title.is_open_to(family, person) and keeps_out(family, title, award, person)
   }
+}
+
+// The person is qualified, and is, or descends from, a daughter whom the rule puts after sons.
+spec fn comes_after_sons(family: Family, terms: Terms, person: PersonId, at: PersonId) -> Bool {
+  terms.rule is :sons_first | :daughters_share
+    and is_woman(family, at)
+    and claims_through(family, terms, person, at)
+    and terms.qualifies(family, person)
 }
 
 // The award was made, and its branch has the holder or a co-heir, but not this person.
@@ -89,7 +94,14 @@ spec fn claims_through(family: Family, terms: Terms, person: PersonId, at: Perso
 spec fn is_nearer_somewhere(family: Family, title: Title, person: PersonId) -> Bool {
   any head: PersonId {
     can_head(family, title, head)
-      and has_nearer_descent(family, title, title.terms.founded_by(head), person)
+      and is_nearer_from(family, title, title.terms.founded_by(head), person)
+  }
+}
+
+spec fn is_nearer_from(family: Family, title: Title, terms: Terms, person: PersonId) -> Bool {
+  any takers: Set<PersonId> {
+    (every id: PersonId { takers.has(id) == title.is_taken_by(family, id) })
+      and has_nearer_descent(family, terms, takers, person)
   }
 }
 
@@ -144,6 +156,8 @@ pub fn explain(family: Family, title: Title) -> List<PassedOver> {
     every earlier in 0..later { result[earlier].person != result[later].person }
   }
 
+  prove can_head(family, title, title.terms.founder)
+  prove title.terms.founded_by(title.terms.founder) == title.terms
   if title.awards.is_empty() {
     return by_descent(family, title, title.terms, [title.terms.founder])
   }
@@ -151,7 +165,14 @@ pub fn explain(family: Family, title: Title) -> List<PassedOver> {
   (standings, head) = weigh_awards(family, title)
   later_heads =
     title.awards.map(award => award.person).filter(person => standings[person] is :ahead)
-  from_founder = by_descent(family, title, title.terms, later_heads + [head])
+  heads = later_heads + [head]
+  prove every each in heads {
+    if title.has_qualified_awards(family) { nearer.is_reached(family, title.terms, each, none) }
+  } by {
+    nearer.qualified_are_reached(family, title.terms, each)
+  }
+
+  from_founder = by_descent(family, title, title.terms, heads)
   branch = Set.of(descent.qualified(family, title.terms.founded_by(head)))
   from_head = reasons_within(family, title, head)
 
@@ -196,6 +217,7 @@ pub fn explain(family: Family, title: Title) -> List<PassedOver> {
 // Returns the reason of each nearer relative, counting from this person.
 fn reasons_within(family: Family, title: Title, head: PersonId) -> Map<PersonId, Reason> {
   proved require if title.has_qualified_awards(family) { title.terms.qualifies(family, head) }
+  proved require can_head(family, title, head)
   claim every person, reason in result {
     if title.terms.founded_by(head).qualifies(family, person) {
       is_fair(family, title, person, reason)
@@ -225,12 +247,14 @@ type Standing = ahead | level | behind(Award)
 fn weigh_awards(family: Family, title: Title) -> (List<Standing>, PersonId) {
   claim every person, standing in result.0 { is_true_standing(family, title, person, standing) }
   claim if title.has_qualified_awards(family) { title.terms.qualifies(family, result.1) }
+  claim can_head(family, title, result.1)
 
   takers = Set.of(title.takers(family))
   var standings = List.filled(family.people.size, Standing.level), head = title.terms.founder
   for award in title.awards {
     invariant every id, standing in standings { is_true_standing(family, title, id, standing) }
     invariant if title.has_qualified_awards(family) { title.terms.qualifies(family, head) }
+    invariant can_head(family, title, head)
 
     branch = descent.qualified(family, title.terms.founded_by(award.person))
     has_title = branch.any(person => takers.has(person))
@@ -266,8 +290,11 @@ fn weigh_awards(family: Family, title: Title) -> (List<Standing>, PersonId) {
 // Returns the nearer relatives, counted from the founder in `terms`. It takes no account of awards,
 // except that an adoption only costs a place in the branch of one of `heads`.
 fn by_descent(family: Family, title: Title, terms: Terms, heads: [PersonId]) -> List<PassedOver> {
+  spec has_true_heads = every head in heads { nearer.is_reached(family, terms, head, none) }
   claim every relative in result {
-    is_true_of(family, title, terms, relative.person, relative.reason)
+    if has_true_heads {
+      is_true_of(family, title, terms, relative.person, relative.reason)
+    }
   }
 
   claim every relative in result {
@@ -276,7 +303,7 @@ fn by_descent(family: Family, title: Title, terms: Terms, heads: [PersonId]) -> 
 
   claim every relative in result {
     if relative.reason is :sons_come_first(_) | :ranks_lower(_) {
-      not has_held(title, relative.person)
+      not has_held(title, relative.person) and is_nearer_from(family, title, terms, relative.person)
     }
   }
 
@@ -310,6 +337,15 @@ fn by_descent(family: Family, title: Title, terms: Terms, heads: [PersonId]) -> 
       (parent, next) => found.has(parent) and not nearer.goes_on_to_all(to_takers, parent, next)
     )
 
+    prove every person, _ in found { nearer.has_all_from(family, takers, descents, person) }
+    prove if not has_others { has_all_rivals(family, takers, to_takers, found) } by {
+      prove every person, _ in found {
+        every child: PersonId {
+          if nearer.goes_on(descents, person, child) { nearer.goes_on(to_takers, person, child) }
+        }
+      }
+    }
+
     // Most holders have just one descent, and then a second walk would find the same.
     by_nearer_descent = if has_others {
       find_obstacles(family, terms, takers, ahead, descents)
@@ -317,11 +353,30 @@ fn by_descent(family: Family, title: Title, terms: Terms, heads: [PersonId]) -> 
       copy found
     }
 
+    prove every person, _ in by_nearer_descent { has_nearer_descent(family, terms, takers, person) }
     weigh_adoptions(edit by_nearer_descent, family, terms, qualified, takers, descents, heads)
   }
 
   var relatives = List<PassedOver>()
   for person, found_with in found {
+    invariant every relative in relatives {
+      found.has(relative.person)
+        and not _rest.has(relative.person)
+        and (if has_true_heads {
+          is_true_of(family, title, terms, relative.person, relative.reason)
+        })
+        and match relative.reason {
+          :barred(_) => not qualified.has(relative.person)
+          :sons_come_first(_) | :ranks_lower(_) =>
+            not holders.has(relative.person) and by_nearer_descent.has(relative.person)
+          else => true
+        }
+    }
+
+    invariant every later in 0..relatives.size {
+      every earlier in 0..later { relatives[earlier].person != relatives[later].person }
+    }
+
     is_lower = found_with is not none and qualified.has(person) and not holders.has(person)
     obstacle = if is_lower { by_nearer_descent.get(person) else continue } else { found_with }
     reason: Reason = match obstacle {
@@ -349,19 +404,50 @@ fn find_obstacles(
   ahead: Set<PersonId>,
   rivals: Descents,
 ) -> Obstacles {
+  proved require every person in ahead { terms.qualifies(family, person) }
+  claim every person, obstacle in result {
+    can_wait(family, terms, person, obstacle) and not takers.has(person)
+  }
+
+  claim if has_all_rivals(family, takers, rivals, result) {
+    every person, _ in result { has_nearer_descent(family, terms, takers, person) }
+  }
+
   var waiting: List<(PersonId, Reason?)> = [(terms.founder, none)], found = Obstacles()
   while waiting.pop() is some((person, found_with)) {
+    invariant every entry in waiting { can_wait(family, terms, entry.0, entry.1) }
+    invariant every id, obstacle in found {
+      can_wait(family, terms, id, obstacle) and not takers.has(id)
+    }
+
+    invariant if has_all_rivals(family, takers, rivals, found) {
+      (every id, _ in found { has_nearer_descent(family, terms, takers, id) })
+        and every entry in waiting {
+          takers.has(entry.0) or has_nearer_descent(family, terms, takers, entry.0)
+        }
+    }
+
     if takers.has(person) or found.has(person) { continue }
 
     obstacle = if ahead.has(person) { none } else { found_with }
     found[person] = obstacle
     for child in reverse nearer.children(family, terms, rivals, person) {
+      invariant every entry in waiting { can_wait(family, terms, entry.0, entry.1) }
+      invariant if has_all_rivals(family, takers, rivals, found) {
+        every entry in waiting {
+          takers.has(entry.0) or has_nearer_descent(family, terms, takers, entry.0)
+        }
+      }
+
       in_the_way: Reason? = match find_bar(family, terms, person, child) {
         some(bar) => :barred(bar)
         none if terms.rule.defers(family.people[child].sex) => obstacle else :sons_come_first(child)
         none => obstacle
       }
 
+      prove person < child and family.link(person, child) is not none
+      prove family.is_in_branch(child, child) and family.is_in_branch(child, terms.founder)
+      prove can_wait(family, terms, child, in_the_way)
       waiting.push((child, in_the_way))
     }
   }
@@ -381,6 +467,13 @@ fn weigh_adoptions(
   descents: Descents,
   heads: [PersonId],
 ) {
+  spec has_true_heads = every head in heads { nearer.is_reached(family, terms, head, none) }
+  proved require every person, obstacle in found { can_wait(family, terms, person, obstacle) }
+  proved require every person in qualified { terms.qualifies(family, person) }
+  claim every person, obstacle in found {
+    (old found).has(person) and if has_true_heads { can_wait(family, terms, person, obstacle) }
+  }
+
   by_adoption = found.filter_map(
     (person, obstacle) => if obstacle is some(:barred(:adopted(_))) and qualified.has(person) {
       person
@@ -395,6 +488,10 @@ fn weigh_adoptions(
   with_adoptions = Terms { ..terms, admits_adopted: true }
   counted = find_obstacles(family, with_adoptions, takers, Set.of(clear), descents)
   for person in by_adoption {
+    invariant every id, obstacle in found {
+      (old found).has(id) and if has_true_heads { can_wait(family, terms, id, obstacle) }
+    }
+
     found[person] = match lifted.get(person) {
       some(some(at)) => :barred(:adopted(at))
       else => counted[person]

@@ -65,6 +65,14 @@ pub spec fn RenouncedBranches.awaits_child(
     }
 }
 
+// Everyone who has renounced a branch is qualified, and `known_qualified` is right.
+pub spec fn RenouncedBranches.has_qualified_heads(self, family: Family, terms: Terms) -> Bool {
+  opaque
+
+  (every each in @renunciations { terms.qualifies(family, each.person) })
+    and every id in @known_qualified { terms.qualifies(family, id) }
+}
+
 // Since `earlier`, these people have come into a branch, and nobody has left one.
 pub spec fn RenouncedBranches.has_gained(
   self,
@@ -81,6 +89,9 @@ internal fn RenouncedBranches.has(self, person: PersonId) -> Bool { @oldest.has(
 
 // Only someone whom the terms qualify may renounce a branch, though they may be bound themselves.
 internal fn RenouncedBranches.can_add(self, family: Family, terms: Terms, head: PersonId) -> Bool {
+  proved require @has_qualified_heads(family, terms)
+  claim if result { terms.qualifies(family, head) }
+
   descent.find(family, terms, @known_qualified, head) is not none
 }
 
@@ -97,6 +108,8 @@ internal fn RenouncedBranches.add(
   renunciation: BranchRenunciation,
 ) -> List<PersonId> {
   proved require @is_current(family, terms) and renunciation.person < family.people.size
+  proved require @has_qualified_heads(family, terms)
+  claim if terms.qualifies(family, renunciation.person) { @has_qualified_heads(family, terms) }
   claim @is_current(family, terms) and @has_gained(old self, result)
   claim @renunciations == old @renunciations + [renunciation]
 
@@ -121,6 +134,7 @@ internal fn RenouncedBranches.note_child(
   proved require every parent in parents { family.link(parent, child) is not none }
   claim @is_current(family, terms) and @has_gained(old self, result)
   claim @renunciations == old @renunciations and every id in result { child <= id }
+  claim if (old self).has_qualified_heads(family, terms) { @has_qualified_heads(family, terms) }
 
   var newcomers = List<PersonId>()
   for done, parent in parents {

@@ -41,6 +41,7 @@ pub type Title {
   known_ahead: Set<PersonId> = Set(),
 }
   claim is_legible(@name)
+  claim every _, by in @bound { @renounced_branches.renunciations.has(by) }
   claim @holder is none or @known_co_heirs.is_empty() and @known_ahead.is_empty()
 
 internal fn Title.new(date: Date, name: Str, terms: Terms) -> Title {
@@ -312,7 +313,9 @@ spec fn Title.has_bound_all_known(self, family: Family) -> Bool {
 }
 
 spec fn Title.has_bound_all(self, family: Family) -> Bool {
-  @renounced_branches.is_current(family, @terms) and @has_bound_all_known(family)
+  @renounced_branches.is_current(family, @terms)
+    and @renounced_branches.has_qualified_heads(family, @terms)
+    and @has_bound_all_known(family)
 }
 
 // Nothing has changed since `earlier` but who the title has passed to.
@@ -389,6 +392,7 @@ spec fn Title.is_sound(self, family: Family) -> Bool {
   @terms.founder < family.people.size
     and @has_qualified_awards(family)
     and @has_bound_all_known(family)
+    and @renounced_branches.has_qualified_heads(family, @terms)
     and every heir in @known_co_heirs { not @renounced_branches.has(heir) }
 }
 

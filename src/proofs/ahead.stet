@@ -345,35 +345,3 @@ pub proof fn ahead_are_qualified(
 
   routes_start_at_founder(family, terms, can_take, routes)
 }
-
-// If a parent is ahead and a child isn't, then the title went on to a sibling who comes first.
-pub proof fn child_is_behind(
-  family: Family,
-  terms: Terms,
-  can_take: CanTake,
-  routes: Routes,
-  ahead: Set<PersonId>,
-  parent: PersonId,
-  child: PersonId,
-) {
-  require are_routes(family, terms, can_take, routes), is_all_ahead(family, terms, routes, ahead)
-  require ahead.has(parent),
-    terms.passes(family, parent, child),
-    not ahead.has(child),
-    not can_take(child)
-  claim routes.get(parent) is some(next)
-    and next.first() is some(chosen)
-    and not terms.is_sharer(family, chosen)
-    and terms.outranks(family, chosen, child)
-
-  prove every head: PersonId {
-    if heads_tried_branch(family, terms, routes, head)
-        and descent.whole_branch(family, terms, head).has(parent) {
-      ahead.has(child)
-    }
-  } by {
-    descent.branch_has_children(family, terms, head, parent, child)
-  }
-
-  prove not heads_tried_branch(family, terms, routes, child)
-}

@@ -148,7 +148,7 @@ pub proof fn branch_is_qualified(family: Family, terms: Terms, head: PersonId, p
   }
 }
 
-pub proof fn branch_has_children(
+proof fn branch_has_children(
   family: Family,
   terms: Terms,
   head: PersonId,
@@ -199,5 +199,17 @@ pub proof fn branches_are_whole(family: Family, terms: Terms, heads: [PersonId])
     } by {
       branch_has_children(family, terms, head, parent, child)
     }
+  }
+}
+
+// From anyone in `child_of`, the terms let the title pass down to the person.
+spec fn leads_down(
+  family: Family,
+  terms: Terms,
+  child_of: Map<PersonId, PersonId>,
+  person: PersonId,
+) -> Bool {
+  every parent, child in child_of {
+    parent == person or terms.passes(family, parent, child) and child_of.has(child)
   }
 }

@@ -2,30 +2,30 @@
 part of passed_over
 
 // The reason is true of the person, and is about their descent, so it's true of their children too.
-spec fn is_obstacle(
-  family: Family,
-  title: Title,
-  terms: Terms,
-  person: PersonId,
-  reason: Reason,
-) -> Bool {
-  reason is :barred(_) | :sons_come_first(_) and is_true_of(family, title, terms, person, reason)
+spec fn is_obstacle(family: Family, terms: Terms, person: PersonId, reason: Reason) -> Bool {
+  match reason {
+    :barred(bar) => is_in_descent(family, terms, person, bar)
+    :sons_come_first(at) => comes_after_sons(family, terms, person, at)
+    else => false
+  }
 }
 
-// The person descends from the founder, and has an obstacle unless they won't need one.
-spec fn can_wait(
+// The person descends from the founder, and has an obstacle unless they're qualified.
+spec fn can_wait(family: Family, terms: Terms, person: PersonId, found_with: Reason?) -> Bool {
+  family.is_in_branch(person, terms.founder) and match found_with {
+    some(reason) => is_obstacle(family, terms, person, reason)
+    none => terms.qualifies(family, person)
+  }
+}
+
+// Wherever a descent of the takers goes on from someone who was found, `rivals` has that step.
+spec fn has_all_rivals(
   family: Family,
-  title: Title,
-  terms: Terms,
   takers: Set<PersonId>,
-  ahead: Set<PersonId>,
-  person: PersonId,
-  found_with: Reason?,
+  rivals: Descents,
+  found: Obstacles,
 ) -> Bool {
-  family.is_in_branch(person, terms.founder)
-    and (takers.has(person)
-      or ahead.has(person)
-      or found_with is some(reason) and is_obstacle(family, title, terms, person, reason))
+  every person, _ in found { nearer.has_all_from(family, takers, rivals, person) }
 }
 
 // All that `explain` claims of one reason.
@@ -33,7 +33,8 @@ spec fn is_fair(family: Family, title: Title, person: PersonId, reason: Reason) 
   (if title.has_qualified_awards(family) { is_true_of(family, title, title.terms, person, reason) })
     and match reason {
       :barred(_) => not title.terms.qualifies(family, person)
-      :sons_come_first(_) | :ranks_lower(_) => not has_held(title, person)
+      :sons_come_first(_) | :ranks_lower(_) =>
+        not has_held(title, person) and is_nearer_somewhere(family, title, person)
       else => true
     }
 }

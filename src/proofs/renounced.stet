@@ -123,3 +123,19 @@ pub proof fn awaits_new_links(
     )
   }
 }
+
+pub proof fn heads_stay_qualified(
+  branches: RenouncedBranches,
+  earlier: Family,
+  later: Family,
+  terms: Terms,
+) {
+  require branches.has_qualified_heads(earlier, terms), later.keeps_descents_of(earlier)
+  claim branches.has_qualified_heads(later, terms)
+
+  prove every id: PersonId {
+    if terms.qualifies(earlier, id) { terms.qualifies(later, id) }
+  } by {
+    stays_qualified(terms, earlier, later, id)
+  }
+}

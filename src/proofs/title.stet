@@ -112,6 +112,7 @@ pub proof fn awaits_change(
 
   renounced.awaits_new_links(title.renounced_branches, earlier, later, title.terms, child, parents)
   renounced.knows_branches(title.renounced_branches, earlier, title.terms)
+  renounced.heads_stay_qualified(title.renounced_branches, earlier, later, title.terms)
   prove every person in title.chosen() { title.terms.qualifies(later, person) } by {
     stays_qualified(title.terms, earlier, later, person)
   }
