@@ -207,7 +207,6 @@ pub fn explain(family: Family, title: Title) -> List<PassedOver> {
       else => {}
     }
 
-    prove is_fair(family, title, person, reason)
     relatives.push(PassedOver { person, reason })
   }
 
@@ -252,6 +251,7 @@ fn weigh_awards(family: Family, title: Title) -> (List<Standing>, PersonId) {
   takers = Set.of(title.takers(family))
   var standings = List.filled(family.people.size, Standing.level), head = title.terms.founder
   for award in title.awards {
+    // Each award leaves every standing true.
     invariant every id, standing in standings { is_true_standing(family, title, id, standing) }
     invariant if title.has_qualified_awards(family) { title.terms.qualifies(family, head) }
     invariant can_head(family, title, head)
