@@ -140,3 +140,21 @@ awk 'BEGIN {
 }' > roll
 "$PROGRAM" roll > out
 expect_line '    30000. p30000'
+
+# In each of 30,000 generations, the heir's elder sister adopts his son and his younger brother. So
+# the holder's descents are past counting, and each brother's adoption has to be weighed.
+awk 'BEGIN {
+  print "1700-01-01 birth p0 male"
+  print "1700-01-01 creation Ash for p0 sons-first"
+  for (i = 1; i <= 30000; i++) {
+    print "1720-01-01 birth s" i " female to p" (i - 1)
+    print "1720-01-01 birth p" i " male to p" (i - 1)
+    print "1720-01-01 birth n" i " male to p" (i - 1)
+    print "1720-01-01 adoption n" i " by s" i
+    if (i > 1) print "1720-01-01 adoption p" i " by s" (i - 1)
+  }
+  for (i = 29999; i >= 0; i--) print "1750-01-01 death p" i
+}' > roll
+"$PROGRAM" roll > out
+expect_line '  Held by p30000 since 1750-01-01'
+expect_line '    n500: claims through s500, a daughter, and sons come first'
