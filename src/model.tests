@@ -193,8 +193,9 @@ fn Model.passed_over(self, dignity: Dignity) -> List<Int> {
 
 // Someone who is qualified, and whose descent keeps them out, needs a nearer one to be listed.
 fn Model.listed_by_descent(self, dignity: Dignity) -> List<Int> {
-  nearer = @nearer_descents(dignity).map(end)
-  @nearer_relatives(dignity).filter(
+  relatives = @nearer_relatives(dignity)
+  nearer = @nearer_descents(dignity, relatives).map(end)
+  relatives.filter(
     person => nearer.has(person)
       or not @is_qualified(dignity, person)
       or not @is_shut_out(dignity, person)
@@ -213,11 +214,14 @@ fn Model.is_nearer(self, dignity: Dignity, one: Chain, other: Chain) -> Bool {
   one.size < other.size
 }
 
-// Returns the descents that are nearer than every descent of the takers, whether or not any count.
-fn Model.nearer_descents(self, dignity: Dignity) -> List<Chain> {
+// Returns these people's descents that are nearer than every descent of the takers, whether or not
+// any of them count.
+fn Model.nearer_descents(self, dignity: Dignity, people: [Int]) -> List<Chain> {
   chains = @chains(dignity.founder, _ => true)
   of_takers = chains.filter(chain => dignity.takers.has(end(chain)))
-  chains.filter(chain => of_takers.all(other => @is_nearer(dignity, chain, other)))
+  chains.filter(
+    chain => people.has(end(chain)) and of_takers.all(other => @is_nearer(dignity, chain, other))
+  )
 }
 
 // Returns the branches that a descent could be ahead in: those of later awards, and then the one
@@ -229,25 +233,29 @@ fn Model.leading_branches(self, dignity: Dignity) -> List<Dignity> {
 
 // Returns the person's nearer descents, from the founder and in the branch that has the title.
 fn Model.nearer_descents_of(self, dignity: Dignity, person: Int) -> List<Chain> {
-  (@nearer_descents(dignity) + @nearer_descents(@branch_of(dignity, dignity.takers))).filter(
-    chain => end(chain) == person
+  branch = @branch_of(dignity, dignity.takers)
+  @nearer_descents(dignity, [person]) + @nearer_descents(branch, [person])
+}
+
+// Returns those of the chains that the terms allow, and that no descent of a taker beats.
+fn Model.unbeaten(self, dignity: Dignity, chains: [Chain]) -> List<Chain> {
+  (lawful, winners) = (@lawful_chains(dignity), @winners(dignity, dignity.takers))
+  chains.filter(
+    chain => lawful.has(chain) and not winners.any(winner => @beats(dignity, winner, chain))
   )
 }
 
-// Says whether the descent would still be barred or beaten, if adoptions counted.
 fn Model.would_lose_with_adoptions(self, dignity: Dignity, chain: Chain) -> Bool {
-  counted = Dignity { ..dignity, founder: chain[0], admits_adopted: true }
-  not @lawful_chains(counted).has(chain)
-    or @winners(counted, counted.takers).any(winner => @beats(counted, winner, chain))
+  @unbeaten(Dignity { ..dignity, founder: chain[0], admits_adopted: true }, [chain]).is_empty()
 }
 
 // Returns the person's nearer descents in these branches that would be ahead of the takers, or
 // would share, if adoptions counted.
 fn Model.lifting_descents(self, branches: [Dignity], person: Int) -> List<Chain> {
-  branches.flat_map(
-    branch => @nearer_descents(branch)
-      .filter(chain => end(chain) == person and not @would_lose_with_adoptions(branch, chain))
-  )
+  branches.flat_map(branch => {
+    counted = Dignity { ..branch, admits_adopted: true }
+    @unbeaten(counted, @nearer_descents(branch, [person]))
+  })
 }
 
 fn Model.nearer_relatives(self, dignity: Dignity) -> List<Int> {
