@@ -1,12 +1,10 @@
 # Notes
 
 ## Open questions
-1. Should a holder lose the title when someone else renounces it with descendants? Say the holder's
-   mother does, or the holder is adopted into a branch that has been renounced. The ticket says that
-   nobody who is bound can have the title, but rule 6 says that only a holder's own death or
-   renunciation takes it away. Rule 6 is kept: the holder isn't bound, and keeps the title. The rest
-   of the branch is bound, even the holder's children. Afterward, the holder's reason is their own
-   death or renunciation.
+1. Is an adoption to blame if, with adoptions counted, the descent would be ahead of one co-heir,
+   but behind another who has an adoption in their own descent? The ticket's "ahead of the holder or
+   a co-heir" could say so. But the first would then be no co-heir, and the relative would still get
+   nothing. So the program gives the reason that `with-adopted` would, which is that sons come first.
 
 ## Rules that must always hold
 1. A title has at most one holder, who is alive, is qualified under its terms, hasn't renounced it
@@ -43,6 +41,9 @@
   at that moment.
 - A renunciation with descendants binds the person's branch as if they had founded the title. It's
   refused if they aren't qualified at that moment, but any other reason to refuse it comes first.
+- A holder isn't bound by someone else's renunciation with descendants, even a parent's or an
+  adopter's, and keeps the title. The rest of the branch is bound, even the holder's children.
+  Afterward, the holder's reason is their own death or renunciation.
 - An adoption into a renounced branch binds the child's living descendants too, if the terms admit
   the adoption. If any of them are co-heirs, their shares pass on that day.
 - A bound relative is told of the renunciation that bound them first, which may not be the oldest.
