@@ -4,7 +4,7 @@
 1. Is an adoption to blame if, with adoptions counted, the descent would be ahead of one co-heir,
    but behind another who has an adoption in their own descent? The ticket's "ahead of the holder or
    a co-heir" could say so. But the first would then be no co-heir, and the relative would still get
-   nothing. So the program gives the reason that `with-adopted` would, which is that sons come first.
+   nothing. So the program gives the reason that `with-adopted` would: that sons come first.
 
 ## Rules that must always hold
 1. A title has at most one holder, who is alive, is qualified under its terms, hasn't renounced it

@@ -203,6 +203,7 @@ renounced it and aren't bound.
 **Renunciations**
 - A renunciation with descendants binds everyone in that branch, including those who join it later,
   and nobody else. It doesn't bind the holder, or anyone who has already died or renounced.
+- Nobody is bound by someone whom the title's terms don't qualify.
 - A binding names the first renunciation to reach the person, or the oldest if several reach them
   at once. It never changes.
 - Nobody who is bound is in that title's line, is one of its heirs or co-heirs, or ever gains it.
@@ -223,6 +224,9 @@ right people, and that each is given the reason that really keeps them out.
   and that they came after the title had passed.
 - Nobody who is qualified is told that the terms bar them. Whoever is told that they rank lower, or
   that sons come first, is qualified and has never held the title.
+- Whoever is told one of those two has a descent that's nearer than every descent of the holder or
+  the co-heirs, whether or not those count. It's from the founder, or within an award's branch that
+  has the title. It's only tested that the woman or the adoption that's named is on such a descent.
 
 ## What's only tested
 These are compared with a slow, independent model, on random families (src/model.tests). Double
@@ -231,13 +235,15 @@ awards, and awards' branches that die out, in a further set of families that are
 Two more sets have renunciations with descendants. A few of those families bind a co-heir by an
 adoption, put someone under two renunciations, or have a holder in a renounced branch.
 - Which events are refused, and why. The proofs would allow a register that refused them all, so
-  it's only tested that a birth on the 365th day, or an award to a co-heir, is accepted.
+  it's only tested that a birth on the 365th day, an award to a co-heir, or a qualified person's
+  renunciation with descendants is accepted.
 - Who is marked as a co-heir in a line, and the size of each share.
 - That the passed-over list has every nearer relative and no others, that each reason is the one
   that keeps them out, and that it's so when someone is said to come nearer or to rank lower. An
-  award that's named is the earliest to put them behind. Someone whom an award would put ahead,
-  had they not died, renounced or been bound, is given that as the reason. Someone who died after
-  they were bound is told that they're bound.
+  adoption is only blamed if counting it would put them ahead or give them a share. An award that's
+  named is the earliest to put them behind. Someone whom an award would put ahead, had they not
+  died, renounced or been bound, is given that as the reason. Someone who died after they were bound
+  is told that they're bound.
 - Reading a well-formed roll, with its comments and line endings, putting its events in order, and
   stopping at the end of an earlier day.
 
