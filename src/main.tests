@@ -21,6 +21,20 @@ fn refused(exit_code: u8, message: Str) -> CommandResult {
   CommandResult { exit_code, stderr: "succession: {message}\n" }
 }
 
+// Expects the command to print this report, given the roll on standard input.
+fn expect_report(text: Str, report: Str, options: Str = "") {
+  with_tool(() => { expect run_command(options, input: text) == printed(report) })
+}
+
+// Expects the command to refuse the roll with this message.
+fn expect_mistake(text: Str, message: Str, options: Str = "") {
+  with_tool(() => {
+    expect run_command(options, input: text) == refused(1, message)
+  })
+}
+
+// --- The command line, its streams and its exit codes ---
+
 test "each title is reported, from a file or from standard input" with scenarios {
   expected = """
     Earl of Ash (males-only)
@@ -69,6 +83,150 @@ test "a report can be for one title, on an earlier day" with scenarios {
   })
 }
 
+test "a bad roll exits with 1, and a bad request with 2" with scenarios {
+  with_tool(() => {
+    expect run_command("", input: "1800-01-01 death Tom")
+      == refused(1, "line 1: Tom hasn't been born by then")
+    write_file("latin", [u8(0xe9)])
+    expect run_command("latin") == refused(1, "the roll isn't UTF-8 text")
+    expect run_command("x") == refused(2, `"x": no such file or folder`)
+    expect run_command("roll --title Oak")
+      == refused(2, "no title named Oak has been created by then")
+    expect run_command("roll --on yesterday").exit_code == 2
+    expect run_command("--help").stdout.contains("usage")
+  })
+}
+
+test "a reader that goes away ends the tool with 141" with scenarios {
+  with_tool(() => {
+    process = start_command("roll")
+    process.close_output()
+    expect process.wait_for_exit(1m) == 141
+  })
+}
+
+// --- Comments in a roll ---
+
+test "a name's number isn't taken for a comment" with scenarios {
+  text = """
+    1800-01-01 birth Hugh male
+    1820-01-01 creation Oak for Hugh males-only
+    1822-01-01 birth "Hugh #2" male to Hugh
+    1824-01-01 birth Will male to Hugh
+    1830-01-01 death Hugh #2
+    """
+  reason = "a name with # and a digit needs quotes, or a comment needs a space after its #"
+  options = each("", "--on 1825-01-01")
+  expect_mistake(text, "line 5: {reason}", options)
+}
+
+test "a comment may have a number after a space, or on a line of its own" with scenarios {
+  text = """
+    1800-01-01 birth Hugh male
+    #1 of the county's rolls
+    1820-01-01 creation Oak for Hugh males-only # 1st creation
+    1822-01-01 birth "Hugh #2" male to Hugh #heir
+    1824-01-01 birth Will male to Hugh # see roll #2
+    #1829-01-01 death Will
+    1830-01-01 death "Hugh #2"
+    """
+  expected = """
+    Oak (males-only)
+      Held by Hugh since 1820-01-01
+      History:
+        1820-01-01 Hugh
+      Line of succession:
+        1. Will
+      Passed over: nobody
+    """
+  expect_report(text, expected)
+}
+
+// --- Births and adoptions ---
+
+test "a son born a year after his father's death inherits, but not a century" with scenarios {
+  start = """
+    1800-01-01 birth Hugh male
+    1830-01-01 creation Oak for Hugh males-only
+    1855-01-01 death Hugh
+    """
+  expected = """
+    Oak (males-only)
+      Held by Piers since 1856-01-01
+      History:
+        1830-01-01 Hugh
+        1855-01-01 (extinct)
+        1856-01-01 Piers
+      Line of succession: nobody
+      Passed over:
+        Hugh: died on 1855-01-01
+    """
+  expect_report("{start}\n1856-01-01 birth Piers male to Hugh", expected)
+  expect_mistake(
+    "{start}\n1955-05-01 birth Piers male to Hugh",
+    "line 4: Hugh died on 1855-01-01, more than 365 days before this birth",
+  )
+}
+
+test "a late birth is refused, even after --on and if no title is affected" with scenarios {
+  text = """
+    1856-01-02 birth Piers male to Maud and Ralph
+    1800-01-01 birth Hugh male
+    1802-01-01 birth Ralph male
+    1825-01-01 birth Maud female
+    1830-01-01 creation Oak for Hugh males-only
+    1855-01-01 death Ralph
+    """
+  mistake = "line 1: Ralph died on 1855-01-01, more than 365 days before this birth"
+  expect_mistake(text, mistake, options: "--on 1840-01-01")
+}
+
+test "two fathers or two mothers stop the report" with scenarios {
+  fathers = """
+    1800-01-01 birth Hugh male
+    1802-01-01 birth Ralph male
+    1830-01-01 creation Oak for Hugh males-only
+    1835-05-01 birth Piers male to Ralph and Hugh
+    1855-01-01 death Hugh
+    """
+  mothers = """
+    1800-01-01 birth Maud female
+    1802-01-01 birth Joan female
+    1830-01-01 creation Elm for Maud eldest-first
+    1835-05-01 birth Ann female to Maud and Joan
+    """
+  options = each("", "--on 1830-01-01")
+  expect_mistake(fathers, "line 4: Ralph and Hugh can't both be the father", options)
+  expect_mistake(mothers, "line 4: Maud and Joan can't both be the mother", options)
+}
+
+test "two men may adopt a child who has a father by birth" with scenarios {
+  text = """
+    1800-01-01 birth Hugh male
+    1801-01-01 birth Giles male
+    1802-01-01 birth Ralph male
+    1810-01-01 birth Maud female
+    1830-01-01 creation Oak for Hugh males-only with-adopted
+    1835-01-01 death Ralph
+    1835-05-01 birth Piers male to Maud and Ralph
+    1840-01-01 adoption Piers by Hugh and Giles
+    1855-01-01 death Hugh
+    """
+  expected = """
+    Oak (males-only, with-adopted)
+      Held by Piers since 1855-01-01
+      History:
+        1830-01-01 Hugh
+        1855-01-01 Piers
+      Line of succession: nobody
+      Passed over:
+        Hugh: died on 1855-01-01
+    """
+  expect_report(text, expected)
+}
+
+// --- Shares ---
+
 test "a suspended title shows each co-heir's share" with scenarios {
   barony = """
     1700-01-01 birth Henry male
@@ -96,7 +254,7 @@ test "a suspended title shows each co-heir's share" with scenarios {
         Henry: died on 1750-01-01
         Anne: died on 1760-01-01
     """
-  with_tool(() => { expect run_command("", input: barony) == printed(expected) })
+  expect_report(barony, expected)
 }
 
 test "a held title shows the shares that a vacancy would give" with scenarios {
@@ -116,188 +274,10 @@ test "a held title shows the shares that a vacancy would give" with scenarios {
         2. Beth (co-heir to 1/2)
       Passed over: nobody
     """
-  with_tool(() => { expect run_command("", input: barony) == printed(expected) })
+  expect_report(barony, expected)
 }
 
-test "each reason is put in words" with scenarios {
-  earldom = """
-    1700-01-01 birth Henry male
-    1720-01-01 creation Ash for Henry sons-first
-    1721-01-01 birth Anne female to Henry
-    1722-01-01 birth Ben male to Henry
-    1723-01-01 birth Carl male to Henry
-    1745-01-01 birth Dan male to Anne
-    1745-01-01 birth Ward male
-    1746-01-01 adoption Ward by Ben
-    1749-01-01 renunciation Ben of Ash
-    1750-01-01 death Henry
-    1751-01-01 birth Late female to Ben
-    """
-  expected = """
-    Ash (sons-first)
-      Held by Carl since 1750-01-01
-      History:
-        1720-01-01 Henry
-        1750-01-01 Carl
-      Line of succession:
-        1. Late
-        2. Anne
-        3. Dan
-      Passed over:
-        Henry: died on 1750-01-01
-        Anne: a daughter, and sons come first
-        Dan: claims through Anne, a daughter, and sons come first
-        Ben: renounced on 1749-01-01
-        Ward: an adopted child, and those don't inherit
-        Late: came nearer by a birth or an adoption after the title had passed
-    """
-  with_tool(() => { expect run_command("", input: earldom) == printed(expected) })
-}
-
-test "an heir whose nearer descent is barred isn't told that he can't inherit" with scenarios {
-  earldom = """
-    1700-01-01 birth Henry male
-    1720-01-01 creation Ash for Henry males-only
-    1721-01-01 birth Anne female to Henry
-    1722-01-01 birth Al male to Henry
-    1723-01-01 birth Ben male to Henry
-    1724-01-01 birth Carl male to Henry
-    1745-01-01 birth Ward male to Ben
-    1746-01-01 adoption Ward by Al
-    1747-01-01 birth Dan male to Anne
-    1749-01-01 death Al
-    1750-01-01 death Henry
-    1752-01-01 birth Fred male to Carl
-    1770-01-01 birth Will male to Ward
-    1770-01-01 birth Gail female to Dan
-    1790-01-01 birth Twice male to Fred and Gail
-    """
-  expected = """
-    Ash (males-only)
-      Held by Ben since 1750-01-01
-      History:
-        1720-01-01 Henry
-        1750-01-01 Ben
-      Line of succession:
-        1. Ward
-        2. Will
-        3. Carl
-        4. Fred
-        5. Twice
-      Passed over:
-        Henry: died on 1750-01-01
-        Anne: a woman, and only men inherit
-        Dan: claims through Anne, a woman, and only men inherit
-        Gail: a woman, and only men inherit
-        Twice: ranks lower, since a nearer descent through Gail, a woman, doesn't count
-        Al: died on 1749-01-01
-        Ward: ranks lower, since a nearer descent by the adoption of Ward doesn't count
-        Will: ranks lower, since a nearer descent by the adoption of Ward doesn't count
-    """
-  with_tool(() => { expect run_command("", input: earldom) == printed(expected) })
-}
-
-test "a bad roll exits with 1, and a bad request with 2" with scenarios {
-  with_tool(() => {
-    expect run_command("", input: "1800-01-01 death Tom")
-      == refused(1, "line 1: Tom hasn't been born by then")
-    write_file("latin", [u8(0xe9)])
-    expect run_command("latin") == refused(1, "the roll isn't UTF-8 text")
-    expect run_command("x") == refused(2, `"x": no such file or folder`)
-    expect run_command("roll --title Oak")
-      == refused(2, "no title named Oak has been created by then")
-    expect run_command("roll --on yesterday").exit_code == 2
-    expect run_command("--help").stdout.contains("usage")
-  })
-}
-
-test "a son born a year after his father's death inherits, but not a century" with scenarios {
-  start = """
-    1800-01-01 birth Hugh male
-    1830-01-01 creation Oak for Hugh males-only
-    1855-01-01 death Hugh
-    """
-  expected = """
-    Oak (males-only)
-      Held by Piers since 1856-01-01
-      History:
-        1830-01-01 Hugh
-        1855-01-01 (extinct)
-        1856-01-01 Piers
-      Line of succession: nobody
-      Passed over:
-        Hugh: died on 1855-01-01
-    """
-  with_tool(() => {
-    expect run_command("", input: "{start}\n1856-01-01 birth Piers male to Hugh")
-      == printed(expected)
-    expect run_command("", input: "{start}\n1955-05-01 birth Piers male to Hugh")
-      == refused(1, "line 4: Hugh died on 1855-01-01, more than 365 days before this birth")
-  })
-}
-
-test "a late birth is refused, even after --on and if no title is affected" with scenarios {
-  text = """
-    1856-01-02 birth Piers male to Maud and Ralph
-    1800-01-01 birth Hugh male
-    1802-01-01 birth Ralph male
-    1825-01-01 birth Maud female
-    1830-01-01 creation Oak for Hugh males-only
-    1855-01-01 death Ralph
-    """
-  with_tool(() => {
-    expect run_command("--on 1840-01-01", input: text)
-      == refused(1, "line 1: Ralph died on 1855-01-01, more than 365 days before this birth")
-  })
-}
-
-test "two fathers or two mothers stop the report" with scenarios {
-  fathers = """
-    1800-01-01 birth Hugh male
-    1802-01-01 birth Ralph male
-    1830-01-01 creation Oak for Hugh males-only
-    1835-05-01 birth Piers male to Ralph and Hugh
-    1855-01-01 death Hugh
-    """
-  mothers = """
-    1800-01-01 birth Maud female
-    1802-01-01 birth Joan female
-    1830-01-01 creation Elm for Maud eldest-first
-    1835-05-01 birth Ann female to Maud and Joan
-    """
-  options = each("", "--on 1830-01-01")
-  with_tool(() => {
-    expect run_command(options, input: fathers)
-      == refused(1, "line 4: Ralph and Hugh can't both be the father")
-    expect run_command(options, input: mothers)
-      == refused(1, "line 4: Maud and Joan can't both be the mother")
-  })
-}
-
-test "two men may adopt a child who has a father by birth" with scenarios {
-  text = """
-    1800-01-01 birth Hugh male
-    1801-01-01 birth Giles male
-    1802-01-01 birth Ralph male
-    1810-01-01 birth Maud female
-    1830-01-01 creation Oak for Hugh males-only with-adopted
-    1835-01-01 death Ralph
-    1835-05-01 birth Piers male to Maud and Ralph
-    1840-01-01 adoption Piers by Hugh and Giles
-    1855-01-01 death Hugh
-    """
-  expected = """
-    Oak (males-only, with-adopted)
-      Held by Piers since 1855-01-01
-      History:
-        1830-01-01 Hugh
-        1855-01-01 Piers
-      Line of succession: nobody
-      Passed over:
-        Hugh: died on 1855-01-01
-    """
-  with_tool(() => { expect run_command("", input: text) == printed(expected) })
-}
+// --- Awards ---
 
 const three_sisters = """
   1800-01-01 birth Hugh male
@@ -348,7 +328,17 @@ test "an award goes to one co-heir, and leaves other titles alone" with scenario
       Passed over:
         Hugh: died on 1860-01-01
     """
-  with_tool(() => { expect run_command("", input: text) == printed(expected) })
+  expect_report(text, expected)
+}
+
+test "an award to anyone but a co-heir stops the report, even after --on" with scenarios {
+  start = "{three_sisters}\n1860-01-01 death Hugh"
+  twice = "{start}\n1862-03-01 award Oak to Beth\n1862-03-01 award Oak to Ann"
+  expect_mistake(
+    "{start}\n1862-03-01 award Oak to Tom",
+    "line 8: Tom isn't a co-heir to Oak, which is suspended among Ann; Beth; Cora",
+  )
+  expect_mistake(twice, "line 9: Oak can't be awarded, since Beth holds it", "--on 1840-01-01")
 }
 
 test "a title is suspended again within an award's branch" with scenarios {
@@ -382,48 +372,7 @@ test "a title is suspended again within an award's branch" with scenarios {
         Beth: died on 1880-01-01
         Cora: the title was awarded to Beth on 1862-03-01
     """
-  with_tool(() => {
-    expect run_command("--on 1885-06-30", input: text) == printed(expected)
-  })
-}
-
-test "a relative is told of the earliest award that puts them behind" with scenarios {
-  text = """
-    {three_sisters}
-    1852-01-01 birth Eve female to Beth
-    1854-01-01 birth Fay female to Beth
-    1860-01-01 death Hugh
-    1862-03-01 award Oak to Beth
-    1880-01-01 death Beth
-    1885-07-01 award Oak to Fay
-    1886-01-01 birth Guy male to Fay
-    1890-01-01 renunciation Fay of Oak
-    1891-01-01 death Ann
-    """
-  expected = """
-    Oak (daughters-share)
-      Held by Guy since 1890-01-01
-      History:
-        1830-01-01 Hugh
-        1860-01-01 (suspended among Ann; Beth; Cora)
-        1862-03-01 Beth (by award)
-        1880-01-01 (suspended among Eve; Fay)
-        1885-07-01 Fay (by award)
-        1890-01-01 Guy
-      Line of succession:
-        1. Eve
-        2. Tom
-        3. Cora
-      Passed over:
-        Hugh: died on 1860-01-01
-        Ann: died on 1891-01-01
-        Tom: the title was awarded to Beth on 1862-03-01
-        Beth: died on 1880-01-01
-        Eve: the title was awarded to Fay on 1885-07-01
-        Fay: renounced on 1890-01-01
-        Cora: the title was awarded to Beth on 1862-03-01
-    """
-  with_tool(() => { expect run_command("", input: text) == printed(expected) })
+  expect_report(text, expected, options: "--on 1885-06-30")
 }
 
 test "a title goes back to the founder's branch when an award's dies out" with scenarios {
@@ -452,87 +401,43 @@ test "a title goes back to the founder's branch when an award's dies out" with s
         Ann: died on 1861-01-01
         Tom: died on 1875-01-01
     """
-  with_tool(() => { expect run_command("", input: text) == printed(expected) })
+  expect_report(text, expected)
 }
 
-test "the holder's child isn't passed over, whatever other descent he has" with scenarios {
+test "a title goes back to the founder's branch when an award's is renounced" with scenarios {
   text = """
-    {three_sisters}
-    1852-01-01 birth Eve female to Beth
-    1860-01-01 death Hugh
-    1870-01-01 death Beth
-    1875-01-01 birth Kit male to Tom and Eve
-    1876-05-01 award Oak to Eve
+    1800-01-01 birth Hugh male
+    1820-01-01 creation Oak for Hugh daughters-share
+    1822-01-01 birth Ann female to Hugh
+    1824-01-01 birth Beth female to Hugh
+    1826-01-01 birth Cora female to Hugh
+    1847-01-01 birth Sam male to Beth
+    1855-01-01 death Hugh
+    1856-01-01 award Oak to Beth
+    1860-01-01 renunciation Beth of Oak with-descendants
+    1862-01-01 birth Ned male to Beth
     """
   expected = """
     Oak (daughters-share)
-      Held by Eve since 1876-05-01
+      Suspended since 1860-01-01, now among Ann; Cora
       History:
-        1830-01-01 Hugh
-        1860-01-01 (suspended among Ann; Beth; Cora)
-        1876-05-01 Eve (by award)
+        1820-01-01 Hugh
+        1855-01-01 (suspended among Ann; Beth; Cora)
+        1856-01-01 Beth (by award)
+        1860-01-01 (suspended among Ann; Cora)
       Line of succession:
-        1. Kit
-        2. Ann
-        3. Tom
-        4. Cora
+        1. Ann (co-heir to 1/2)
+        2. Cora (co-heir to 1/2)
       Passed over:
-        Hugh: died on 1860-01-01
-        Ann: the title was awarded to Eve on 1876-05-01
-        Tom: the title was awarded to Eve on 1876-05-01
-        Beth: died on 1870-01-01
-        Cora: the title was awarded to Eve on 1876-05-01
+        Hugh: died on 1855-01-01
+        Beth: renounced on 1860-01-01
+        Sam: bound by the renunciation of Beth on 1860-01-01
+        Ned: bound by the renunciation of Beth on 1860-01-01
     """
-  with_tool(() => { expect run_command("", input: text) == printed(expected) })
+  expect_report(text, expected)
 }
 
-test "an award outranks a son who is born later, and other reasons stay" with scenarios {
-  text = """
-    1770-01-01 birth Giles male
-    1798-01-01 birth Maud female to Giles
-    1800-01-01 birth Hugh male to Giles
-    1810-01-01 creation Oak for Giles daughters-share
-    1825-01-01 birth Ann female to Hugh
-    1827-01-01 birth Beth female to Hugh
-    1840-01-01 death Giles
-    1852-01-01 birth Will male to Beth
-    1862-01-01 death Hugh
-    1862-03-01 award Oak to Beth
-    1862-08-01 birth Piers male to Hugh
-    """
-  expected = """
-    Oak (daughters-share)
-      Held by Beth since 1862-03-01
-      History:
-        1810-01-01 Giles
-        1840-01-01 Hugh
-        1862-01-01 (suspended among Ann; Beth)
-        1862-03-01 Beth (by award)
-      Line of succession:
-        1. Will
-        2. Piers
-        3. Ann
-        4. Maud
-      Passed over:
-        Giles: died on 1840-01-01
-        Maud: a daughter, and sons come first
-        Hugh: died on 1862-01-01
-        Ann: the title was awarded to Beth on 1862-03-01
-        Piers: the title was awarded to Beth on 1862-03-01
-    """
-  with_tool(() => { expect run_command("", input: text) == printed(expected) })
-}
-
-test "an award to anyone but a co-heir stops the report, even after --on" with scenarios {
-  start = "{three_sisters}\n1860-01-01 death Hugh"
-  twice = "{start}\n1862-03-01 award Oak to Beth\n1862-03-01 award Oak to Ann"
-  with_tool(() => {
-    expect run_command("", input: "{start}\n1862-03-01 award Oak to Tom")
-      == refused(1, "line 8: Tom isn't a co-heir to Oak, which is suspended among Ann; Beth; Cora")
-    expect run_command("--on 1840-01-01", input: twice)
-      == refused(1, "line 9: Oak can't be awarded, since Beth holds it")
-  })
-}
+// --- Renunciations ---
 
 test "a renunciation with descendants binds the branch, for that title alone" with scenarios {
   text = """
@@ -580,48 +485,7 @@ test "a renunciation with descendants binds the branch, for that title alone" wi
         Hugh: died on 1855-01-01
         Tom: renounced on 1860-01-01
     """
-  with_tool(() => { expect run_command("", input: text) == printed(expected) })
-}
-
-test "a bound relative is told of the first renunciation that bound them" with scenarios {
-  text = """
-    1800-01-01 birth Hugh male
-    1820-01-01 creation Oak for Hugh males-only
-    1822-01-01 birth Tom male to Hugh
-    1824-01-01 birth Will male to Hugh
-    1842-01-01 birth Adam male to Tom
-    1843-01-01 birth Ben male to Tom
-    1844-01-01 birth Carl male to Tom
-    1845-01-01 birth Dora female to Tom
-    1846-01-01 birth Ned male to Tom
-    1865-01-01 birth Joe male to Adam
-    1866-01-01 birth Kit male to Ned
-    1867-01-01 death Adam
-    1868-01-01 renunciation Ned of Oak with-descendants
-    1870-01-01 renunciation Tom of Oak with-descendants
-    1872-01-01 renunciation Carl of Oak
-    1875-01-01 death Hugh
-    1880-01-01 death Ben
-    """
-  expected = """
-    Oak (males-only)
-      Held by Will since 1875-01-01
-      History:
-        1820-01-01 Hugh
-        1875-01-01 Will
-      Line of succession: nobody
-      Passed over:
-        Hugh: died on 1875-01-01
-        Tom: renounced on 1870-01-01
-        Adam: died on 1867-01-01
-        Joe: bound by the renunciation of Tom on 1870-01-01
-        Ben: bound by the renunciation of Tom on 1870-01-01
-        Carl: renounced on 1872-01-01
-        Dora: a woman, and only men inherit
-        Ned: renounced on 1868-01-01
-        Kit: bound by the renunciation of Ned on 1868-01-01
-    """
-  with_tool(() => { expect run_command("", input: text) == printed(expected) })
+  expect_report(text, expected)
 }
 
 test "a bound co-heir's share goes to the other branches" with scenarios {
@@ -651,7 +515,7 @@ test "a bound co-heir's share goes to the other branches" with scenarios {
         Ann: renounced on 1860-01-01
         Ned: bound by the renunciation of Ann on 1860-01-01
     """
-  with_tool(() => { expect run_command("", input: text) == printed(expected) })
+  expect_report(text, expected)
 }
 
 test "someone who is bound is out of the line, whatever other descents they have" with scenarios {
@@ -676,7 +540,7 @@ test "someone who is bound is out of the line, whatever other descents they have
         2. Ned
       Passed over: nobody
     """
-  with_tool(() => { expect run_command("", input: text) == printed(expected) })
+  expect_report(text, expected)
 }
 
 test "an adoption into a renounced branch binds only if the terms admit it" with scenarios {
@@ -711,7 +575,7 @@ test "an adoption into a renounced branch binds only if the terms admit it" with
         3. Joe
       Passed over: nobody
     """
-  with_tool(() => { expect run_command("", input: text) == printed(expected) })
+  expect_report(text, expected)
 }
 
 test "a title that its founder renounces with descendants is extinct, and stays so" with scenarios {
@@ -734,70 +598,7 @@ test "a title that its founder renounces with descendants is extinct, and stays 
         Tom: bound by the renunciation of Hugh on 1830-01-01
         Will: bound by the renunciation of Hugh on 1830-01-01
     """
-  with_tool(() => { expect run_command("", input: text) == printed(expected) })
-}
-
-test "a title goes back to the founder's branch when an award's is renounced" with scenarios {
-  text = """
-    1800-01-01 birth Hugh male
-    1820-01-01 creation Oak for Hugh daughters-share
-    1822-01-01 birth Ann female to Hugh
-    1824-01-01 birth Beth female to Hugh
-    1826-01-01 birth Cora female to Hugh
-    1847-01-01 birth Sam male to Beth
-    1855-01-01 death Hugh
-    1856-01-01 award Oak to Beth
-    1860-01-01 renunciation Beth of Oak with-descendants
-    1862-01-01 birth Ned male to Beth
-    """
-  expected = """
-    Oak (daughters-share)
-      Suspended since 1860-01-01, now among Ann; Cora
-      History:
-        1820-01-01 Hugh
-        1855-01-01 (suspended among Ann; Beth; Cora)
-        1856-01-01 Beth (by award)
-        1860-01-01 (suspended among Ann; Cora)
-      Line of succession:
-        1. Ann (co-heir to 1/2)
-        2. Cora (co-heir to 1/2)
-      Passed over:
-        Hugh: died on 1855-01-01
-        Beth: renounced on 1860-01-01
-        Sam: bound by the renunciation of Beth on 1860-01-01
-        Ned: bound by the renunciation of Beth on 1860-01-01
-    """
-  with_tool(() => { expect run_command("", input: text) == printed(expected) })
-}
-
-test "renouncing with descendants twice stops the report" with scenarios {
-  text = """
-    1800-01-01 birth Hugh male
-    1820-01-01 creation Oak for Hugh sons-first
-    1822-01-01 birth Tom male to Hugh
-    1845-01-01 birth Ned male to Tom
-    1850-01-01 renunciation Tom of Oak with-descendants
-    1851-01-01 renunciation Tom of Oak with-descendants
-    """
-  with_tool(() => {
-    expect run_command("", input: text) == refused(1, "line 6: Tom has already renounced Oak")
-  })
-}
-
-test "a wife with no claim can't renounce for her descendants" with scenarios {
-  text = """
-    1800-01-01 birth Hugh male
-    1802-01-01 birth Maud female
-    1820-01-01 creation Oak for Hugh males-only
-    1825-01-01 birth Tom male to Hugh and Maud
-    1830-01-01 renunciation Maud of Oak with-descendants
-    1850-01-01 death Hugh
-    """
-  reason = "Maud can't renounce Oak with descendants, since its terms don't qualify them"
-  options = each("", "--on 1825-01-01")
-  with_tool(() => {
-    expect run_command(options, input: text) == refused(1, "line 5: {reason}")
-  })
+  expect_report(text, expected)
 }
 
 test "anyone may make a plain renunciation, and a bound heir one with descendants" with scenarios {
@@ -825,44 +626,113 @@ test "anyone may make a plain renunciation, and a bound heir one with descendant
       Passed over:
         Hugh: died on 1850-01-01
     """
-  with_tool(() => { expect run_command("", input: text) == printed(expected) })
+  expect_report(text, expected)
 }
 
-test "a name's number isn't taken for a comment" with scenarios {
+test "a wife with no claim can't renounce for her descendants" with scenarios {
   text = """
     1800-01-01 birth Hugh male
+    1802-01-01 birth Maud female
     1820-01-01 creation Oak for Hugh males-only
-    1822-01-01 birth "Hugh #2" male to Hugh
-    1824-01-01 birth Will male to Hugh
-    1830-01-01 death Hugh #2
+    1825-01-01 birth Tom male to Hugh and Maud
+    1830-01-01 renunciation Maud of Oak with-descendants
+    1850-01-01 death Hugh
     """
-  reason = "a name with # and a digit needs quotes, or a comment needs a space after its #"
+  reason = "Maud can't renounce Oak with descendants, since its terms don't qualify them"
   options = each("", "--on 1825-01-01")
-  with_tool(() => {
-    expect run_command(options, input: text) == refused(1, "line 5: {reason}")
-  })
+  expect_mistake(text, "line 5: {reason}", options)
 }
 
-test "a comment may have a number after a space, or on a line of its own" with scenarios {
+test "renouncing with descendants twice stops the report" with scenarios {
   text = """
     1800-01-01 birth Hugh male
-    #1 of the county's rolls
-    1820-01-01 creation Oak for Hugh males-only # 1st creation
-    1822-01-01 birth "Hugh #2" male to Hugh #heir
-    1824-01-01 birth Will male to Hugh # see roll #2
-    #1829-01-01 death Will
-    1830-01-01 death "Hugh #2"
+    1820-01-01 creation Oak for Hugh sons-first
+    1822-01-01 birth Tom male to Hugh
+    1845-01-01 birth Ned male to Tom
+    1850-01-01 renunciation Tom of Oak with-descendants
+    1851-01-01 renunciation Tom of Oak with-descendants
+    """
+  expect_mistake(text, "line 6: Tom has already renounced Oak")
+}
+
+// --- Who is passed over, and why ---
+
+test "each reason is put in words" with scenarios {
+  earldom = """
+    1700-01-01 birth Henry male
+    1720-01-01 creation Ash for Henry sons-first
+    1721-01-01 birth Anne female to Henry
+    1722-01-01 birth Ben male to Henry
+    1723-01-01 birth Carl male to Henry
+    1745-01-01 birth Dan male to Anne
+    1745-01-01 birth Ward male
+    1746-01-01 adoption Ward by Ben
+    1749-01-01 renunciation Ben of Ash
+    1750-01-01 death Henry
+    1751-01-01 birth Late female to Ben
     """
   expected = """
-    Oak (males-only)
-      Held by Hugh since 1820-01-01
+    Ash (sons-first)
+      Held by Carl since 1750-01-01
       History:
-        1820-01-01 Hugh
+        1720-01-01 Henry
+        1750-01-01 Carl
       Line of succession:
-        1. Will
-      Passed over: nobody
+        1. Late
+        2. Anne
+        3. Dan
+      Passed over:
+        Henry: died on 1750-01-01
+        Anne: a daughter, and sons come first
+        Dan: claims through Anne, a daughter, and sons come first
+        Ben: renounced on 1749-01-01
+        Ward: an adopted child, and those don't inherit
+        Late: came nearer by a birth or an adoption after the title had passed
     """
-  with_tool(() => { expect run_command("", input: text) == printed(expected) })
+  expect_report(earldom, expected)
+}
+
+test "an heir whose nearer descent is barred isn't told that he can't inherit" with scenarios {
+  earldom = """
+    1700-01-01 birth Henry male
+    1720-01-01 creation Ash for Henry males-only
+    1721-01-01 birth Anne female to Henry
+    1722-01-01 birth Al male to Henry
+    1723-01-01 birth Ben male to Henry
+    1724-01-01 birth Carl male to Henry
+    1745-01-01 birth Ward male to Ben
+    1746-01-01 adoption Ward by Al
+    1747-01-01 birth Dan male to Anne
+    1749-01-01 death Al
+    1750-01-01 death Henry
+    1752-01-01 birth Fred male to Carl
+    1770-01-01 birth Will male to Ward
+    1770-01-01 birth Gail female to Dan
+    1790-01-01 birth Twice male to Fred and Gail
+    """
+  expected = """
+    Ash (males-only)
+      Held by Ben since 1750-01-01
+      History:
+        1720-01-01 Henry
+        1750-01-01 Ben
+      Line of succession:
+        1. Ward
+        2. Will
+        3. Carl
+        4. Fred
+        5. Twice
+      Passed over:
+        Henry: died on 1750-01-01
+        Anne: a woman, and only men inherit
+        Dan: claims through Anne, a woman, and only men inherit
+        Gail: a woman, and only men inherit
+        Twice: ranks lower, since a nearer descent through Gail, a woman, doesn't count
+        Al: died on 1749-01-01
+        Ward: ranks lower, since a nearer descent by the adoption of Ward doesn't count
+        Will: ranks lower, since a nearer descent by the adoption of Ward doesn't count
+    """
+  expect_report(earldom, expected)
 }
 
 test "after cousins marry, the holder's younger brother isn't passed over" with scenarios {
@@ -919,41 +789,7 @@ test "after cousins marry, the holder's younger brother isn't passed over" with 
         Will: died on 1880-01-01
         Sam: died on 1890-01-01
     """
-  with_tool(() => { expect run_command("", input: text) == printed(expected) })
-}
-
-test "an heir whom an award put ahead is told that he died or is bound" with scenarios {
-  text = """
-    1800-01-01 birth Hugh male
-    1820-01-01 creation Oak for Hugh daughters-share
-    1822-01-01 birth Ann female to Hugh
-    1824-01-01 birth Beth female to Hugh
-    1848-01-01 birth Sam male to Beth
-    1850-01-01 death Hugh
-    1850-03-01 award Oak to Beth
-    1850-06-01 birth Piers male to Hugh
-    1860-01-01 birth Ned male to Beth
-    1865-01-01 death Sam
-    1870-01-01 renunciation Beth of Oak with-descendants
-    """
-  expected = """
-    Oak (daughters-share)
-      Held by Piers since 1870-01-01
-      History:
-        1820-01-01 Hugh
-        1850-01-01 (suspended among Ann; Beth)
-        1850-03-01 Beth (by award)
-        1870-01-01 Piers
-      Line of succession:
-        1. Ann
-      Passed over:
-        Hugh: died on 1850-01-01
-        Ann: a daughter, and sons come first
-        Beth: renounced on 1870-01-01
-        Sam: died on 1865-01-01
-        Ned: bound by the renunciation of Beth on 1870-01-01
-    """
-  with_tool(() => { expect run_command("", input: text) == printed(expected) })
+  expect_report(text, expected)
 }
 
 test "an adoption isn't blamed for a place that it didn't cost" with scenarios {
@@ -996,7 +832,7 @@ test "an adoption isn't blamed for a place that it didn't cost" with scenarios {
         Ann: a woman, and only men inherit
         Ned: ranks lower, since a nearer descent through Ann, a woman, doesn't count
     """
-  with_tool(() => { expect run_command("", input: text) == printed(expected) })
+  expect_report(text, expected)
 }
 
 test "an adoption is blamed for a place that it did cost" with scenarios {
@@ -1031,13 +867,189 @@ test "an adoption is blamed for a place that it did cost" with scenarios {
         Ann: a daughter, and sons come first
         Kit: an adopted child, and those don't inherit
     """
-  with_tool(() => { expect run_command("", input: text) == printed(expected) })
+  expect_report(text, expected)
 }
 
-test "a reader that goes away ends the tool with 141" with scenarios {
-  with_tool(() => {
-    process = start_command("roll")
-    process.close_output()
-    expect process.wait_for_exit(1m) == 141
-  })
+test "a bound relative is told of the first renunciation that bound them" with scenarios {
+  text = """
+    1800-01-01 birth Hugh male
+    1820-01-01 creation Oak for Hugh males-only
+    1822-01-01 birth Tom male to Hugh
+    1824-01-01 birth Will male to Hugh
+    1842-01-01 birth Adam male to Tom
+    1843-01-01 birth Ben male to Tom
+    1844-01-01 birth Carl male to Tom
+    1845-01-01 birth Dora female to Tom
+    1846-01-01 birth Ned male to Tom
+    1865-01-01 birth Joe male to Adam
+    1866-01-01 birth Kit male to Ned
+    1867-01-01 death Adam
+    1868-01-01 renunciation Ned of Oak with-descendants
+    1870-01-01 renunciation Tom of Oak with-descendants
+    1872-01-01 renunciation Carl of Oak
+    1875-01-01 death Hugh
+    1880-01-01 death Ben
+    """
+  expected = """
+    Oak (males-only)
+      Held by Will since 1875-01-01
+      History:
+        1820-01-01 Hugh
+        1875-01-01 Will
+      Line of succession: nobody
+      Passed over:
+        Hugh: died on 1875-01-01
+        Tom: renounced on 1870-01-01
+        Adam: died on 1867-01-01
+        Joe: bound by the renunciation of Tom on 1870-01-01
+        Ben: bound by the renunciation of Tom on 1870-01-01
+        Carl: renounced on 1872-01-01
+        Dora: a woman, and only men inherit
+        Ned: renounced on 1868-01-01
+        Kit: bound by the renunciation of Ned on 1868-01-01
+    """
+  expect_report(text, expected)
+}
+
+// --- Who is passed over after an award, and why ---
+
+test "a relative is told of the earliest award that puts them behind" with scenarios {
+  text = """
+    {three_sisters}
+    1852-01-01 birth Eve female to Beth
+    1854-01-01 birth Fay female to Beth
+    1860-01-01 death Hugh
+    1862-03-01 award Oak to Beth
+    1880-01-01 death Beth
+    1885-07-01 award Oak to Fay
+    1886-01-01 birth Guy male to Fay
+    1890-01-01 renunciation Fay of Oak
+    1891-01-01 death Ann
+    """
+  expected = """
+    Oak (daughters-share)
+      Held by Guy since 1890-01-01
+      History:
+        1830-01-01 Hugh
+        1860-01-01 (suspended among Ann; Beth; Cora)
+        1862-03-01 Beth (by award)
+        1880-01-01 (suspended among Eve; Fay)
+        1885-07-01 Fay (by award)
+        1890-01-01 Guy
+      Line of succession:
+        1. Eve
+        2. Tom
+        3. Cora
+      Passed over:
+        Hugh: died on 1860-01-01
+        Ann: died on 1891-01-01
+        Tom: the title was awarded to Beth on 1862-03-01
+        Beth: died on 1880-01-01
+        Eve: the title was awarded to Fay on 1885-07-01
+        Fay: renounced on 1890-01-01
+        Cora: the title was awarded to Beth on 1862-03-01
+    """
+  expect_report(text, expected)
+}
+
+test "the holder's child isn't passed over, whatever other descent he has" with scenarios {
+  text = """
+    {three_sisters}
+    1852-01-01 birth Eve female to Beth
+    1860-01-01 death Hugh
+    1870-01-01 death Beth
+    1875-01-01 birth Kit male to Tom and Eve
+    1876-05-01 award Oak to Eve
+    """
+  expected = """
+    Oak (daughters-share)
+      Held by Eve since 1876-05-01
+      History:
+        1830-01-01 Hugh
+        1860-01-01 (suspended among Ann; Beth; Cora)
+        1876-05-01 Eve (by award)
+      Line of succession:
+        1. Kit
+        2. Ann
+        3. Tom
+        4. Cora
+      Passed over:
+        Hugh: died on 1860-01-01
+        Ann: the title was awarded to Eve on 1876-05-01
+        Tom: the title was awarded to Eve on 1876-05-01
+        Beth: died on 1870-01-01
+        Cora: the title was awarded to Eve on 1876-05-01
+    """
+  expect_report(text, expected)
+}
+
+test "an award outranks a son who is born later, and other reasons stay" with scenarios {
+  text = """
+    1770-01-01 birth Giles male
+    1798-01-01 birth Maud female to Giles
+    1800-01-01 birth Hugh male to Giles
+    1810-01-01 creation Oak for Giles daughters-share
+    1825-01-01 birth Ann female to Hugh
+    1827-01-01 birth Beth female to Hugh
+    1840-01-01 death Giles
+    1852-01-01 birth Will male to Beth
+    1862-01-01 death Hugh
+    1862-03-01 award Oak to Beth
+    1862-08-01 birth Piers male to Hugh
+    """
+  expected = """
+    Oak (daughters-share)
+      Held by Beth since 1862-03-01
+      History:
+        1810-01-01 Giles
+        1840-01-01 Hugh
+        1862-01-01 (suspended among Ann; Beth)
+        1862-03-01 Beth (by award)
+      Line of succession:
+        1. Will
+        2. Piers
+        3. Ann
+        4. Maud
+      Passed over:
+        Giles: died on 1840-01-01
+        Maud: a daughter, and sons come first
+        Hugh: died on 1862-01-01
+        Ann: the title was awarded to Beth on 1862-03-01
+        Piers: the title was awarded to Beth on 1862-03-01
+    """
+  expect_report(text, expected)
+}
+
+test "an heir whom an award put ahead is told that he died or is bound" with scenarios {
+  text = """
+    1800-01-01 birth Hugh male
+    1820-01-01 creation Oak for Hugh daughters-share
+    1822-01-01 birth Ann female to Hugh
+    1824-01-01 birth Beth female to Hugh
+    1848-01-01 birth Sam male to Beth
+    1850-01-01 death Hugh
+    1850-03-01 award Oak to Beth
+    1850-06-01 birth Piers male to Hugh
+    1860-01-01 birth Ned male to Beth
+    1865-01-01 death Sam
+    1870-01-01 renunciation Beth of Oak with-descendants
+    """
+  expected = """
+    Oak (daughters-share)
+      Held by Piers since 1870-01-01
+      History:
+        1820-01-01 Hugh
+        1850-01-01 (suspended among Ann; Beth)
+        1850-03-01 Beth (by award)
+        1870-01-01 Piers
+      Line of succession:
+        1. Ann
+      Passed over:
+        Hugh: died on 1850-01-01
+        Ann: a daughter, and sons come first
+        Beth: renounced on 1870-01-01
+        Sam: died on 1865-01-01
+        Ned: bound by the renunciation of Beth on 1870-01-01
+    """
+  expect_report(text, expected)
 }
