@@ -83,6 +83,38 @@ test "a report can be for one title, on an earlier day" with scenarios {
   })
 }
 
+test "the last --title or --on counts, and the title has to exist on that day" with scenarios {
+  text = """
+    1800-01-01 birth Hugh male
+    1820-01-01 creation Oak for Hugh males-only
+    1822-01-01 birth Ann female to Hugh
+    1824-01-01 birth Will male to Hugh
+    1830-01-01 creation "Baron Elm" for Hugh eldest-first
+    1850-01-01 death Hugh
+    1860-01-01 death Ann
+    """
+  expected = """
+    Baron Elm (eldest-first)
+      Held by Ann since 1850-01-01
+      History:
+        1830-01-01 Hugh
+        1850-01-01 Ann
+      Line of succession:
+        1. Will
+      Passed over:
+        Hugh: died on 1850-01-01
+    """
+  with_tool(() => {
+    write_file("house.roll", text)
+    expect run_command(`house.roll --title Oak --title "baron elm" --on 1850-01-01`)
+      == printed(expected)
+    expect run_command(`house.roll --title "Baron Elm" --on 1829-12-31 --on 1850-01-01`)
+      == printed(expected)
+    expect run_command(`--on 1829-12-31 --title "Baron Elm"`, input: text)
+      == refused(2, "no title named Baron Elm has been created by then")
+  })
+}
+
 test "a bad roll exits with 1, and a bad request with 2" with scenarios {
   with_tool(() => {
     expect run_command("", input: "1800-01-01 death Tom")
@@ -277,6 +309,65 @@ test "a held title shows the shares that a vacancy would give" with scenarios {
   expect_report(barony, expected)
 }
 
+test "the first of posthumous twin girls takes the whole title" with scenarios {
+  text = """
+    1800-01-01 birth Hugh male
+    1820-01-01 creation Oak for Hugh daughters-share
+    1850-01-01 death Hugh
+    1850-06-01 birth Ann female to Hugh
+    1850-06-01 birth Beth female to Hugh
+    """
+  expected = """
+    Oak (daughters-share)
+      Held by Ann since 1850-06-01
+      History:
+        1820-01-01 Hugh
+        1850-01-01 (extinct)
+        1850-06-01 Ann
+      Line of succession:
+        1. Beth
+      Passed over:
+        Hugh: died on 1850-01-01
+        Beth: came nearer by a birth or an adoption after the title had passed
+    """
+  expect_report(text, expected)
+}
+
+test "a co-heir who descends from two sisters gets the sum of their shares" with scenarios {
+  text = """
+    1800-01-01 birth Hugh male
+    1820-01-01 creation Oak for Hugh daughters-share
+    1822-01-01 birth Ann female to Hugh
+    1824-01-01 birth Beth female to Hugh
+    1845-01-01 birth Tom male to Ann
+    1846-01-01 birth Eve female to Beth
+    1848-01-01 birth Fay female to Beth
+    1870-01-01 birth Kit male to Tom and Eve
+    1875-01-01 death Ann
+    1876-01-01 death Beth
+    1877-01-01 death Tom
+    1878-01-01 death Eve
+    1880-01-01 death Hugh
+    """
+  expected = """
+    Oak (daughters-share)
+      Suspended since 1880-01-01, now among Kit; Fay
+      History:
+        1820-01-01 Hugh
+        1880-01-01 (suspended among Kit; Fay)
+      Line of succession:
+        1. Kit (co-heir to 3/4)
+        2. Fay (co-heir to 1/4)
+      Passed over:
+        Hugh: died on 1880-01-01
+        Ann: died on 1875-01-01
+        Tom: died on 1877-01-01
+        Beth: died on 1876-01-01
+        Eve: died on 1878-01-01
+    """
+  expect_report(text, expected)
+}
+
 // --- Awards ---
 
 const three_sisters = """
@@ -400,6 +491,39 @@ test "a title goes back to the founder's branch when an award's dies out" with s
         Hugh: died on 1860-01-01
         Ann: died on 1861-01-01
         Tom: died on 1875-01-01
+    """
+  expect_report(text, expected)
+}
+
+test "a birth in an award's branch ends a suspension outside it" with scenarios {
+  text = """
+    1800-01-01 birth Hugh male
+    1820-01-01 creation Oak for Hugh daughters-share
+    1822-01-01 birth Ann female to Hugh
+    1824-01-01 birth Beth female to Hugh
+    1826-01-01 birth Cora female to Hugh
+    1850-01-01 death Hugh
+    1851-01-01 award Oak to Beth
+    1852-01-01 renunciation Beth of Oak
+    1855-01-01 birth Ned male to Beth
+    """
+  expected = """
+    Oak (daughters-share)
+      Held by Ned since 1855-01-01
+      History:
+        1820-01-01 Hugh
+        1850-01-01 (suspended among Ann; Beth; Cora)
+        1851-01-01 Beth (by award)
+        1852-01-01 (suspended among Ann; Cora)
+        1855-01-01 Ned
+      Line of succession:
+        1. Ann (co-heir to 1/2)
+        2. Cora (co-heir to 1/2)
+      Passed over:
+        Hugh: died on 1850-01-01
+        Ann: the title was awarded to Beth on 1851-01-01
+        Beth: renounced on 1852-01-01
+        Cora: the title was awarded to Beth on 1851-01-01
     """
   expect_report(text, expected)
 }
@@ -539,6 +663,40 @@ test "someone who is bound is out of the line, whatever other descents they have
         1. Tom
         2. Ned
       Passed over: nobody
+    """
+  expect_report(text, expected)
+}
+
+test "a holder outlasts his mother's renunciation, but his son is bound" with scenarios {
+  text = """
+    1800-01-01 birth Hugh male
+    1820-01-01 creation Oak for Hugh sons-first
+    1822-01-01 birth Tom male to Hugh
+    1824-01-01 birth Will male to Hugh
+    1845-01-01 birth Sam male to Tom
+    1847-01-01 birth Kate female to Will
+    1868-01-01 birth Joe male to Sam and Kate
+    1870-01-01 death Tom
+    1871-01-01 death Sam
+    1875-01-01 death Hugh
+    1890-01-01 birth Ned male to Joe
+    1892-01-01 renunciation Kate of Oak with-descendants
+    1900-01-01 death Joe
+    """
+  expected = """
+    Oak (sons-first)
+      Held by Will since 1900-01-01
+      History:
+        1820-01-01 Hugh
+        1875-01-01 Joe
+        1900-01-01 Will
+      Line of succession: nobody
+      Passed over:
+        Hugh: died on 1875-01-01
+        Tom: died on 1870-01-01
+        Sam: died on 1871-01-01
+        Joe: died on 1900-01-01
+        Ned: bound by the renunciation of Kate on 1892-01-01
     """
   expect_report(text, expected)
 }
@@ -870,6 +1028,43 @@ test "an adoption is blamed for a place that it did cost" with scenarios {
   expect_report(text, expected)
 }
 
+test "an adoption isn't blamed if a co-heir's adoption would still come first" with scenarios {
+  text = """
+    1800-01-01 birth Hugh male
+    1820-01-01 creation Oak for Hugh daughters-share
+    1821-01-01 birth Ann female to Hugh
+    1822-01-01 birth Adam male to Hugh
+    1824-01-01 birth Beth female to Hugh
+    1826-01-01 birth Cora female to Hugh
+    1845-01-01 birth Eve female to Beth
+    1847-01-01 birth Ned male to Cora
+    1848-01-01 death Beth
+    1849-01-01 adoption Eve by Adam
+    1850-01-01 adoption Ned by Ann
+    1855-01-01 death Adam
+    1856-01-01 death Ann
+    1860-01-01 death Hugh
+    """
+  expected = """
+    Oak (daughters-share)
+      Suspended since 1860-01-01, now among Eve; Cora
+      History:
+        1820-01-01 Hugh
+        1860-01-01 (suspended among Eve; Cora)
+      Line of succession:
+        1. Eve (co-heir to 1/2)
+        2. Cora (co-heir to 1/2)
+        3. Ned
+      Passed over:
+        Hugh: died on 1860-01-01
+        Ann: died on 1856-01-01
+        Ned: claims through Ann, a daughter, and sons come first
+        Adam: died on 1855-01-01
+        Beth: died on 1848-01-01
+    """
+  expect_report(text, expected)
+}
+
 test "a bound relative is told of the first renunciation that bound them" with scenarios {
   text = """
     1800-01-01 birth Hugh male
@@ -1050,6 +1245,39 @@ test "an heir whom an award put ahead is told that he died or is bound" with sce
         Beth: renounced on 1870-01-01
         Sam: died on 1865-01-01
         Ned: bound by the renunciation of Beth on 1870-01-01
+    """
+  expect_report(text, expected)
+}
+
+test "an adoption into an award's branch is blamed for the title" with scenarios {
+  text = """
+    1800-01-01 birth Hugh male
+    1820-01-01 creation Oak for Hugh daughters-share
+    1822-01-01 birth Ann female to Hugh
+    1824-01-01 birth Beth female to Hugh
+    1850-01-01 death Hugh
+    1850-03-01 award Oak to Beth
+    1850-06-01 birth Piers male to Hugh
+    1875-01-01 birth Ned male to Piers
+    1880-01-01 adoption Ned by Beth
+    1890-01-01 death Beth
+    """
+  expected = """
+    Oak (daughters-share)
+      Held by Piers since 1890-01-01
+      History:
+        1820-01-01 Hugh
+        1850-01-01 (suspended among Ann; Beth)
+        1850-03-01 Beth (by award)
+        1890-01-01 Piers
+      Line of succession:
+        1. Ned
+        2. Ann
+      Passed over:
+        Hugh: died on 1850-01-01
+        Ann: a daughter, and sons come first
+        Beth: died on 1890-01-01
+        Ned: ranks lower, since a nearer descent by the adoption of Ned doesn't count
     """
   expect_report(text, expected)
 }
