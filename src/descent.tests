@@ -1,17 +1,5 @@
-import time { Date }
-import ./family { Sex }
+import ./helpers { family_of }
 import ./terms { Rule }
-
-// Each row is a name, a sex and the parents' names, in order of birth.
-fn family_of(births: [(Str, Sex, Str)]) -> Family {
-  date = Date.of(1800, 1, 1) else panic("that's a date")
-  var family = Family()
-  for (name, sex, parents) in births {
-    _ = family.record_birth(date, name, sex, parents.words().map(parent => "{parent}"))
-  }
-
-  family
-}
 
 fn order_of(family: Family, rule: Rule, admits_adopted: Bool = false) -> Text {
   order = branches(family, Terms { founder: 0, rule, admits_adopted }, [0])

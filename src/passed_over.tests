@@ -1,3 +1,4 @@
+import ./helpers { followed_by }
 import ./roll
 
 // Henry (0) holds Ash. His children are Anne (1), Ben (2) and Carl (3), and then come the events,
@@ -10,7 +11,7 @@ fn reasons(terms: Str, events: [Str]) -> Text {
     1722-01-01 birth Ben male to Henry
     1723-01-01 birth Carl male to Henry
     """
-  state = roll.replay(house + events.map(event => "\n1750-01-01 {event}").join(""))
+  state = roll.replay(followed_by(house, events))
   explain(state.family, state.titles[0])
     .map(relative => "{state.family.people[relative.person].name} {brief(relative.reason)}")
     .join(", ")

@@ -1,25 +1,18 @@
-import ./family { Sex }
+import ./helpers { family_of }
 import ./terms { Rule }
 
 const day = Date { year: 1800, month: 1, day: 1 }
 
 // Henry (0) has Anne (1) and Ben (2). Their children, Carl (3) and Dora (4), have Ed (5).
 fn cousins() -> Family {
-  births: List<(Str, Sex, Str)> = [
+  family_of([
     ("Henry", :male, ""),
     ("Anne", :female, "Henry"),
     ("Ben", :male, "Henry"),
     ("Carl", :male, "Anne"),
     ("Dora", :female, "Ben"),
     ("Ed", :male, "Carl Dora"),
-  ]
-
-  var family = Family()
-  for (name, sex, parents) in births {
-    _ = family.record_birth(day, name, sex, parents.words().map(parent => "{parent}"))
-  }
-
-  family
+  ])
 }
 
 fn by(person: PersonId) -> BranchRenunciation { BranchRenunciation { date: day, person } }

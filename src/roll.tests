@@ -1,3 +1,5 @@
+import ./helpers { followed_by }
+
 fn occurrence(words: Str) -> Occurrence? { parse_line("1815-06-18 {words}")?.occurrence }
 
 test occurrence {
@@ -121,7 +123,7 @@ fn complaint_after(terms: Str, events: [Str]) -> Text {
     1821-01-01 birth Ann female to Hugh
     1822-01-01 birth Ward male
     """
-  complaint(start + events.map(event => "\n1850-01-01 {event}").join(""))
+  complaint(followed_by(start, events))
 }
 
 test "only someone who is qualified at that moment may renounce with descendants" {

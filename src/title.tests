@@ -1,3 +1,4 @@
+import ./helpers { followed_by }
 import ./register { Register }
 import ./roll
 
@@ -10,10 +11,11 @@ const barony = """
   1723-01-01 birth Cora female to Henry
   """
 
-// Replays the barony, and then these events, which are all on one day.
-fn after(events: [Str]) -> Register {
-  roll.replay(barony + events.map(event => "\n1750-01-01 {event}").join(""))
+fn barony_with_adopted() -> Text {
+  barony.replace("daughters-share", "daughters-share with-adopted")
 }
+
+fn after(events: [Str]) -> Register { roll.replay(followed_by(barony, events)) }
 
 fn status_after(events: [Str]) -> Text {
   state = after(events)
@@ -65,10 +67,8 @@ test "a suspension ends when every share meets in one person" {
 }
 
 test "co-heirs are listed in the order of the line, even after an adoption has changed it" {
-  state = roll.replay(
-    barony.replace("daughters-share", "daughters-share with-adopted")
-      + "\n1750-01-01 death Henry\n1751-01-01 adoption Cora by Anne"
-  )
+  state =
+    roll.replay("{barony_with_adopted()}\n1750-01-01 death Henry\n1751-01-01 adoption Cora by Anne")
   expect state.titles[0].status(state.family) == :suspended([1, 3, 2])
 }
 
@@ -82,10 +82,7 @@ test "a nearer heir ends a suspension, whichever of two parents they claim throu
     events.append(["birth Dan male", "adoption Dan by {parents}"])
   }
 
-  state = roll.replay(
-    barony.replace("daughters-share", "daughters-share with-adopted")
-      + events.map(event => "\n1750-01-01 {event}").join("")
-  )
+  state = roll.replay(followed_by(barony_with_adopted(), events))
   expect state.titles[0].history.map(passing => passing.status)
     == [:held(0), :suspended([1, 2, 3]), :held(5)]
 }
@@ -200,7 +197,7 @@ test "a suspension ends when the other co-heirs are bound, even by someone who i
 
 test "an adoption into a renounced branch binds a co-heir, but doesn't displace a holder" {
   text = """
-    {barony.replace("daughters-share", "daughters-share with-adopted")}
+    {barony_with_adopted()}
     1720-06-01 birth Tom male to Henry
     1750-01-01 renunciation Tom of Ash with-descendants
     1751-01-01 death Henry
