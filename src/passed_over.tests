@@ -1,8 +1,8 @@
 import ./helpers { followed_by }
+import ./register { Register }
 import ./roll
 
-// Henry (0) holds Ash. His children are Anne (1), Ben (2) and Carl (3), and then come the events,
-// which are all on one day.
+// Henry holds Ash, and his children are Anne, Ben and Carl. Returns the reasons after these events.
 fn reasons(terms: Str, events: [Str]) -> Text {
   house = """
     1700-01-01 birth Henry male
@@ -11,20 +11,28 @@ fn reasons(terms: Str, events: [Str]) -> Text {
     1722-01-01 birth Ben male to Henry
     1723-01-01 birth Carl male to Henry
     """
-  state = roll.replay(followed_by(house, events))
-  explain(state.family, state.titles[0])
-    .map(relative => "{state.family.people[relative.person].name} {brief(relative.reason)}")
+  reasons_in(roll.replay(followed_by(house, events)))
+}
+
+fn reasons_in(state: Register) -> Text {
+  family = state.family
+  explain(family, state.titles[0])
+    .map(relative => "{family.people[relative.person].name} {brief(family, relative.reason)}")
     .join(", ")
 }
 
-fn brief(reason: Reason) -> Text {
+// Gives the reason with no date, and with the name of anyone that it mentions.
+fn brief(family: Family, reason: Reason) -> Text {
   match reason {
     :died(_) => "died"
     :renounced(_) => "renounced"
-    :bound(by) => "bound({by.person})"
-    :awarded(award) => "awarded({award.person})"
-    :barred(bar) => "{bar}"
-    else => "{reason}"
+    :bound(by) => "bound({family.people[by.person].name})"
+    :came_later => "came_later"
+    :barred(:woman(at)) => "woman({family.people[at].name})"
+    :barred(:adopted(at)) => "adopted({family.people[at].name})"
+    :ranks_lower(bar) => "ranks_lower({brief(family, :barred(bar))})"
+    :sons_come_first(at) => "sons_come_first({family.people[at].name})"
+    :awarded(award) => "awarded({family.people[award.person].name})"
   }
 }
 
@@ -36,8 +44,8 @@ test "nobody is nearer than the founder, and juniors aren't passed over" {
 test "an elder sister's branch is passed over as the rule says" {
   events = ["birth Dan male to Anne", "death Henry"]
   expect reasons("sons-first", events)
-    == "Henry died, Anne sons_come_first(1), Dan sons_come_first(1)"
-  expect reasons("males-only", events) == "Henry died, Anne woman(1), Dan woman(1)"
+    == "Henry died, Anne sons_come_first(Anne), Dan sons_come_first(Anne)"
+  expect reasons("males-only", events) == "Henry died, Anne woman(Anne), Dan woman(Anne)"
 }
 
 test "younger brothers' branches are accounted for when a sister inherits" {
@@ -52,12 +60,12 @@ test "younger brothers' branches are accounted for when a sister inherits" {
   ]
 
   expect reasons("sons-first", events)
-    == "Henry died, Ben renounced, Ward adopted(4), Carl died, Late came_later"
+    == "Henry died, Ben renounced, Ward adopted(Ward), Carl died, Late came_later"
 }
 
 test "someone with two descents is judged by the better one" {
   events = ["birth Twice male to Anne and Ben", "death Twice", "death Ben", "death Henry"]
-  expect reasons("males-only", events) == "Henry died, Anne woman(1), Twice died, Ben died"
+  expect reasons("males-only", events) == "Henry died, Anne woman(Anne), Twice died, Ben died"
 }
 
 test "someone who ranks lower is told of a descent that's nearer, and not of the first one" {
@@ -74,7 +82,8 @@ test "someone who ranks lower is told of a descent that's nearer, and not of the
 
   // Joe holds the title. Among Anne's children, Bob is behind him.
   expect reasons("males-only", events)
-    == "Henry died, Anne woman(1), Bob ranks_lower(woman(5)), Ben died, Eve woman(5), Carl died"
+    == "Henry died, Anne woman(Anne), Bob ranks_lower(woman(Eve)), Ben died, Eve woman(Eve), "
+      + "Carl died"
 }
 
 // Returns the reason of the person who is named Ned.
@@ -86,11 +95,11 @@ test "the adoption that's blamed is one that would put the person ahead" {
   start = ["birth Dan male to Henry", "birth Tom male to Dan", "birth Ned male to Tom"]
   events = start[..] + ["adoption Ned by Anne", "death Henry"]
   terms = each("sons-first", "daughters-share")
-  expect neds(reasons(terms, events)) == "Ned sons_come_first(1)"
+  expect neds(reasons(terms, events)) == "Ned sons_come_first(Anne)"
   expect neds(reasons(terms, events + ["adoption Ned by Ben", "death Ben"]))
-    == "Ned ranks_lower(adopted(6))"
+    == "Ned ranks_lower(adopted(Ned))"
   expect neds(reasons(terms, events + ["adoption Tom by Ben", "death Ben"]))
-    == "Ned ranks_lower(adopted(5))"
+    == "Ned ranks_lower(adopted(Tom))"
 }
 
 test "a daughter who held the title lost it by her own death or renunciation, and not to a son" {
@@ -105,7 +114,7 @@ test "a daughter who held the title lost it by her own death or renunciation, an
   ]
 
   expect reasons("sons-first", events)
-    == "Henry died, Anne {reason}, Dan sons_come_first(1), Ben died, Carl died"
+    == "Henry died, Anne {reason}, Dan sons_come_first(Anne), Ben died, Carl died"
 }
 
 test "co-heirs and those behind them aren't passed over, but a sister whose share lapsed is" {
@@ -128,7 +137,7 @@ test "an extinct title accounts for every descendant" {
     "death Ben",
     "death Carl",
     "death Henry",
-  ]) == "Henry died, Anne woman(1), Ben died, Carl died, Dora woman(4)"
+  ]) == "Henry died, Anne woman(Anne), Ben died, Carl died, Dora woman(Dora)"
 }
 
 test "a title's own founder and descendants are accounted for, and no other relatives" {
@@ -141,12 +150,10 @@ test "a title's own founder and descendants are accounted for, and no other rela
     1750-01-01 creation Ash for Ben sons-first
     1760-01-01 renunciation Ben of Ash
     """)
-  expect explain(state.family, state.titles[0])
-      .map(relative => "{relative.person} {brief(relative.reason)}")
-    == ["2 renounced", "3 sons_come_first(3)"]
+  expect reasons_in(state) == "Ben renounced, Cora sons_come_first(Cora)"
 }
 
-// The reasons once Anne (1) and Dora (4) are co-heirs, and these events have followed.
+// The reasons once Anne and Dora are co-heirs, and these events have followed.
 fn reasons_after_suspension(events: [Str]) -> Text {
   start = ["birth Dora female to Henry", "death Ben", "death Carl", "death Henry"]
   reasons("daughters-share", start[..] + events).replace(", Ben died, Carl died", "")
@@ -155,7 +162,7 @@ fn reasons_after_suspension(events: [Str]) -> Text {
 test "an award whose branch has died out puts nobody behind" {
   events = ["birth Eve female to Henry", "award Ash to Anne", "death Anne", "award Ash to Eve"]
 
-  expect reasons_after_suspension(events) == "Henry died, Anne died, Dora awarded(5)"
+  expect reasons_after_suspension(events) == "Henry died, Anne died, Dora awarded(Eve)"
 }
 
 test "someone who is nearer within an award's branch is given their reason within it" {
@@ -169,8 +176,8 @@ test "someone who is nearer within an award's branch is given their reason withi
   ]
 
   expect reasons_after_suspension(events)
-    == "Henry died, Anne awarded(4), Tom awarded(4), Kit sons_come_first(6), Dora died, "
-      + "Eve sons_come_first(6)"
+    == "Henry died, Anne awarded(Dora), Tom awarded(Dora), Kit sons_come_first(Eve), "
+      + "Dora died, Eve sons_come_first(Eve)"
 }
 
 test "an heir whom an award puts first in line isn't told that sons come first" {
@@ -182,7 +189,7 @@ test "an heir whom an award puts first in line isn't told that sons come first" 
   ]
 
   expect reasons_after_suspension(events)
-    == "Henry died, Anne sons_come_first(1), Dora renounced, Will came_later"
+    == "Henry died, Anne sons_come_first(Anne), Dora renounced, Will came_later"
   expect reasons_after_suspension(events[..] + ["death Will"]).ends_with("Will died")
 }
 
@@ -199,13 +206,13 @@ test "someone who was ahead of the holder within an award's branch is told why t
 
   // From the founder, Kit's best descent is through a son, and Will's is through a daughter.
   expect reasons_after_suspension(events)
-    == "Henry died, Anne sons_come_first(1), Dora died, Will {reason}, Late awarded(4)"
+    == "Henry died, Anne sons_come_first(Anne), Dora died, Will {reason}, Late awarded(Dora)"
 }
 
 test "an adoption is blamed for a share, but not if an award would keep the person out anyway" {
   events = ["birth Ned male to Dora", "adoption Ned by Anne", "death Anne"]
   expect neds(reasons_after_suspension(["birth Eve female to Henry"][..] + events))
-    == "Ned ranks_lower(adopted(6))"
+    == "Ned ranks_lower(adopted(Ned))"
 
   // Eve and Fay are co-heirs in Ben's branch, and Ned descends from Carl.
   cousins = [
@@ -218,7 +225,7 @@ test "an adoption is blamed for a share, but not if an award would keep the pers
     "award Ash to Fay",
   ]
 
-  expect neds(reasons("daughters-share", cousins)) == "Ned awarded(5)"
+  expect neds(reasons("daughters-share", cousins)) == "Ned awarded(Fay)"
   expect neds(reasons("daughters-share", cousins[..] + ["death Ned"])) == "Ned died"
 }
 
@@ -231,7 +238,7 @@ test "an adoption is blamed if an award would put it ahead of a son" {
     "death Dora",
   ]
 
-  expect neds(reasons_after_suspension(events)) == "Ned ranks_lower(adopted(6))"
+  expect neds(reasons_after_suspension(events)) == "Ned ranks_lower(adopted(Ned))"
 }
 
 test "a co-heir's child isn't passed over, even if another co-heir has a better descent" {
@@ -246,7 +253,7 @@ test "a co-heir's child isn't passed over, even if another co-heir has a better 
   ]
 
   expect reasons_after_suspension(events)
-    == "Henry died, Anne sons_come_first(1), Dora died, Late awarded(4)"
+    == "Henry died, Anne sons_come_first(Anne), Dora died, Late awarded(Dora)"
 }
 
 test "a relative is told of the renunciation that bound them first, or else of the oldest" {
@@ -260,7 +267,7 @@ test "a relative is told of the renunciation that bound them first, or else of t
   ]
 
   expect reasons("eldest-first with-adopted", events)
-    == "Henry died, Anne renounced, Dan bound(2), Ed bound(1), Ben renounced"
+    == "Henry died, Anne renounced, Dan bound(Ben), Ed bound(Anne), Ben renounced"
 }
 
 test "someone who died before an adoption could bind them is told of their death" {
@@ -275,7 +282,7 @@ test "someone who died before an adoption could bind them is told of their death
   ]
 
   expect reasons("eldest-first with-adopted", events)
-    == "Henry died, Anne renounced, Ben bound(1), Dan died, Ed bound(1)"
+    == "Henry died, Anne renounced, Ben bound(Anne), Dan died, Ed bound(Anne)"
 }
 
 test "a holder in a renounced branch lost the title by their own death" {
@@ -288,5 +295,5 @@ test "a holder in a renounced branch lost the title by their own death" {
   ]
 
   expect reasons("sons-first with-adopted", events)
-    == "Henry died, Anne sons_come_first(1), Ben died, Dan bound(1)"
+    == "Henry died, Anne sons_come_first(Anne), Ben died, Dan bound(Anne)"
 }
