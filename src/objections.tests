@@ -4,6 +4,11 @@ import time { Date }
 import ./model { Model, without_repeats }
 import ./register { Grant, Occurrence }
 
+type Kind = birth | adoption | death | creation | award | renunciation
+
+// Awards are tried twice as often as the others.
+const kinds: List<Kind> = [:birth, :adoption, :death, :creation, :award, :award, :renunciation]
+
 // Makes up an event without asking whether it could happen. It may name a person or a title that
 // doesn't exist yet. Also returns every true objection to it, in the words of a refusal.
 pub fn invent_blindly(model: Model, edit rng: random.Rng, date: Date) -> (Occurrence, List<Text>) {
@@ -14,8 +19,8 @@ pub fn invent_blindly(model: Model, edit rng: random.Rng, date: Date) -> (Occurr
   (name, title, parent_names) = ("P{person}", "T{position}", parents.map(parent => "P{parent}"))
 
   var objections = List<Text>()
-  occurrence: Occurrence = match rng.below(7) {
-    0 => {
+  occurrence: Occurrence = match kinds[rng.below(kinds.size)] {
+    :birth => {
       if person < population { objections.push("there's already someone named {name}") }
       for parent in parents {
         can_be_dead =
@@ -33,7 +38,7 @@ pub fn invent_blindly(model: Model, edit rng: random.Rng, date: Date) -> (Occurr
       objections.append(model.rivalries(parents))
       :birth(name, :female, parent_names)
     }
-    1 => {
+    :adoption => {
       if parents.is_empty() or parents.size >= 3 {
         objections.push("an adoption needs one or two adopters, but this has {parents.size}")
       }
@@ -46,20 +51,20 @@ pub fn invent_blindly(model: Model, edit rng: random.Rng, date: Date) -> (Occurr
       objections.append(model.second_links(parents, person))
       :adoption(name, parent_names)
     }
-    2 => {
+    :death => {
       objections.append(model.absence(person))
       :death(name)
     }
-    3 => {
+    :creation => {
       objections.append(model.absence(person))
       if position < title_count { objections.push("there's already a title named {title}") }
       :creation(Grant { title, founder: name, rule: :males_only })
     }
-    4 | 5 => {
+    :award => {
       objections.append(model.objections_to_award(position, person))
       :award(title, name)
     }
-    else => {
+    :renunciation => {
       objections.append(model.absence(person))
       if position == title_count {
         objections.push("no title named {title} has been created by then")

@@ -56,87 +56,125 @@ pub fn random_story(edit rng: random.Rng, house: House) -> List<Step> {
   story
 }
 
+type Kind = birth | adoption | death | creation | renunciation
+
+// Each event's kind is drawn from these, apart from awards. Reordering them changes the story that
+// each seed gives, and so the counts in the tests below.
+const kinds: List<Kind> = [
+  :birth,
+  :birth,
+  :birth,
+  :birth,
+  :birth,
+  :adoption,
+  :death,
+  :death,
+  :creation,
+  :adoption,
+  :renunciation,
+  :renunciation,
+]
+
 // Makes up an event, and records it in the model. Returns none if it picked an impossible one.
 fn Model.invent(edit self, edit rng: random.Rng, house: House, date: Date) -> Occurrence? {
-  population = @is_male.size
-  person = rng.below(population)
-  is_dead = @died.has(person)
-  match rng.below(12) {
-    0..=4 => {
-      everyone = List.filled_by(population, id => id)
-      fathers = everyone.filter(id => @is_male[id] and not @is_long_dead(id, date))
-      mothers = everyone.filter(id => not @is_male[id] and not @died.has(id))
-      var parents = rng.sample(fathers, 1) + rng.sample(mothers, 1)
-      rng.shuffle(edit parents)
-      parents.truncate(rng.below(4))
-      @is_male.push(rng.below(10) < house.sons_in_ten)
-      for parent in parents {
-        @add_link(Link { parent, child: population, is_adoption: false })
-      }
-
-      sex: Sex = if @is_male[population] { :male } else { :female }
-      :birth("p{population}", sex, parents.map(parent => "p{parent}"))
-    }
-    5 | 9 => {
-      // In a house that binds, some adoptions are of a taker, who may then be bound.
-      takers = @dignities[1].takers
-      child = if house.binds and rng.below(3) == 0 { try rng.choice(takers) } else { person }
-      adopters = List
-        .filled_by(child, id => id)
-        .filter(
-          parent => not @died.has(parent)
-            and not @links.any(link => link.parent == parent and link.child == child)
-        )
-
-      // Only someone who has renounced a title that nobody holds can adopt an heir for it, and
-      // one who has renounced with descendants binds the child.
-      renouncers = adopters.filter(
-        parent => @dignities.any(
-          each => each.takers.size != 1 and each.renounced.has(parent)
-            or each.admits_adopted and each.with_descendants.any(by => by.person == parent)
-        )
-      )
-      var parents = without_repeats(rng.sample(renouncers, 1) + rng.sample(adopters, 2))
-      parents.truncate(rng.below(4).clamp(1, 2))
-      rng.shuffle(edit parents)
-      if @died.has(child) or parents.is_empty() { return none }
-      for parent in parents { @add_link(Link { parent, child, is_adoption: true }) }
-      :adoption("p{child}", parents.map(parent => "p{parent}"))
-    }
-    6 | 7 => {
-      // Deaths favor the old, so that titles fall vacant.
-      eldest = try List.filled_by(population, id => id).find_where(id => not @died.has(id))
-      dying = if is_dead or rng.below(2) == 0 { eldest } else { person }
-      @died[dying] = date
-      :death("p{dying}")
-    }
-    8 => {
-      if is_dead { return none }
-      (rule, admits_adopted) = (Rule.all[rng.below(Rule.all.size)], rng.below(2) == 0)
-      grant = Grant { title: "t{@dignities.size}", founder: "p{person}", rule, admits_adopted }
-      @dignities.push(Dignity(date, person, rule, admits_adopted))
-      :creation(grant)
-    }
-    else => {
-      // A house that binds keeps to its first titles, so that renounced branches meet.
-      position = rng.below(if house.binds { 2 * house.rules.size } else { @dignities.size })
-      qualified = without_repeats(@lawful_chains(@dignities[position]).map(end))
-        .filter(id => not @died.has(id))
-      edit dignity = @dignities[position]
-      with_descendants = house.binds and rng.below(3) > 0
-
-      // These are mostly by someone other than a taker, or few titles would last.
-      is_anyone = with_descendants and rng.below(4) > 0
-      leaving = try rng.choice(if is_anyone { qualified } else { dignity.takers + [person] })
-      if @died.has(leaving) or dignity.renounced.has(leaving) { return none }
-      if with_descendants and not qualified.has(leaving) { return none }
-      dignity.renounced[leaving] = date
-      if not with_descendants { return :renunciation("p{leaving}", "t{position}") }
-
-      dignity.with_descendants.push(BranchRenunciation { date, person: Size(leaving) })
-      :renunciation_with_descendants("p{leaving}", "t{position}")
-    }
+  anyone = rng.below(@is_male.size)
+  match kinds[rng.below(kinds.size)] {
+    :birth => @invent_birth(edit rng, house, date)
+    :adoption => @invent_adoption(edit rng, house, anyone)
+    :death => @invent_death(edit rng, date, anyone)
+    :creation => @invent_creation(edit rng, date, anyone)
+    :renunciation => @invent_renunciation(edit rng, house, date, anyone)
   }
+}
+
+fn Model.invent_birth(edit self, edit rng: random.Rng, house: House, date: Date) -> Occurrence {
+  child = @is_male.size
+  everyone = List.filled_by(child, id => id)
+  fathers = everyone.filter(id => @is_male[id] and not @is_long_dead(id, date))
+  mothers = everyone.filter(id => not @is_male[id] and not @died.has(id))
+  var parents = rng.sample(fathers, 1) + rng.sample(mothers, 1)
+  rng.shuffle(edit parents)
+  parents.truncate(rng.below(4))
+  @is_male.push(rng.below(10) < house.sons_in_ten)
+  for parent in parents { @add_link(Link { parent, child, is_adoption: false }) }
+
+  sex: Sex = if @is_male[child] { :male } else { :female }
+  :birth("p{child}", sex, parents.map(parent => "p{parent}"))
+}
+
+fn Model.invent_adoption(
+  edit self,
+  edit rng: random.Rng,
+  house: House,
+  anyone: Int,
+) -> Occurrence? {
+  // In a house that binds, some adoptions are of a taker, who may then be bound.
+  takers = @dignities[1].takers
+  child = if house.binds and rng.below(3) == 0 { try rng.choice(takers) } else { anyone }
+  adopters = List
+    .filled_by(child, id => id)
+    .filter(
+      parent => not @died.has(parent)
+        and not @links.any(link => link.parent == parent and link.child == child)
+    )
+
+  // Only someone who has renounced a title that nobody holds can adopt an heir for it, and one who
+  // has renounced with descendants binds the child.
+  renouncers = adopters.filter(
+    parent => @dignities.any(
+      each => each.takers.size != 1 and each.renounced.has(parent)
+        or each.admits_adopted and each.with_descendants.any(by => by.person == parent)
+    )
+  )
+  var parents = without_repeats(rng.sample(renouncers, 1) + rng.sample(adopters, 2))
+  parents.truncate(rng.below(4).clamp(1, 2))
+  rng.shuffle(edit parents)
+  if @died.has(child) or parents.is_empty() { return none }
+  for parent in parents { @add_link(Link { parent, child, is_adoption: true }) }
+  :adoption("p{child}", parents.map(parent => "p{parent}"))
+}
+
+// Deaths favor the old, so that titles fall vacant.
+fn Model.invent_death(edit self, edit rng: random.Rng, date: Date, anyone: Int) -> Occurrence? {
+  eldest = try List.filled_by(@is_male.size, id => id).find_where(id => not @died.has(id))
+  dying = if @died.has(anyone) or rng.below(2) == 0 { eldest } else { anyone }
+  @died[dying] = date
+  :death("p{dying}")
+}
+
+fn Model.invent_creation(edit self, edit rng: random.Rng, date: Date, founder: Int) -> Occurrence? {
+  if @died.has(founder) { return none }
+
+  (rule, admits_adopted) = (Rule.all[rng.below(Rule.all.size)], rng.below(2) == 0)
+  grant = Grant { title: "t{@dignities.size}", founder: "p{founder}", rule, admits_adopted }
+  @dignities.push(Dignity(date, founder, rule, admits_adopted))
+  :creation(grant)
+}
+
+fn Model.invent_renunciation(
+  edit self,
+  edit rng: random.Rng,
+  house: House,
+  date: Date,
+  anyone: Int,
+) -> Occurrence? {
+  // A house that binds keeps to its first titles, so that renounced branches meet.
+  position = rng.below(if house.binds { 2 * house.rules.size } else { @dignities.size })
+  qualified =
+    without_repeats(@lawful_chains(@dignities[position]).map(end)).filter(id => not @died.has(id))
+  edit dignity = @dignities[position]
+  with_descendants = house.binds and rng.below(3) > 0
+
+  // These are mostly by someone other than a taker, or few titles would last.
+  is_by_any_qualified = with_descendants and rng.below(4) > 0
+  leaving = try rng.choice(if is_by_any_qualified { qualified } else { dignity.takers + [anyone] })
+  if @died.has(leaving) or dignity.renounced.has(leaving) { return none }
+  if with_descendants and not qualified.has(leaving) { return none }
+  dignity.renounced[leaving] = date
+  if not with_descendants { return :renunciation("p{leaving}", "t{position}") }
+
+  dignity.with_descendants.push(BranchRenunciation { date, person: Size(leaving) })
+  :renunciation_with_descendants("p{leaving}", "t{position}")
 }
 
 // Awards one of the suspended titles to any of its co-heirs. Returns none if there isn't one.
