@@ -50,6 +50,38 @@ fn Person.add_child(edit self, child: PersonId, is_adopted: Bool) {
   if is_adopted { @adopted.push(child) }
 }
 
+// Someone's parents, by birth or adoption. The first two are kept in place. A list for each person
+// would be allocated among the lists of children, and spreading those out slows every search.
+type Parents = unknown | one([PersonId; 1]) | two([PersonId; 2]) | more(List<PersonId>)
+
+fn Parents.ids(self) -> [PersonId] {
+  match self {
+    :unknown => []
+    :one(ids) => ids[..]
+    :two(ids) => ids[..]
+    :more(ids) => ids[..]
+  }
+}
+
+fn Parents.extend(edit self, added: [PersonId]) {
+  claim every id: PersonId {
+    @ids().has(id) == (added.has(id) or (old self).ids().has(id))
+  }
+
+  for done, parent in added {
+    invariant every id: PersonId {
+      @ids().has(id) == (added[..done].has(id) or (old self).ids().has(id))
+    }
+
+    match edit self {
+      :unknown => self = :one([parent])
+      :one(ids) => self = :two([ids[0], parent])
+      :two(ids) => self = :more([ids[0], ids[1], parent])
+      :more(ids) => ids.push(parent)
+    }
+  }
+}
+
 pub type FamilyError =
   | unknown_person(Text)
   | name_is_taken(Text)
@@ -104,7 +136,7 @@ pub type Family {
 
   // These are by id, since inside a Person they'd slow every search. Only claims read the first.
   birth_dates: List<Date> = [],
-  parents: List<List<PersonId>> = [],
+  parents: List<Parents> = [],
 
   ids: Map<Text, PersonId> = Map(),  // The keys come from `unicode.name_key`.
 }
@@ -145,12 +177,12 @@ spec fn has_no_rival_parents(people: [Person]) -> Bool {
   }
 }
 
-spec fn lists_parents(people: [Person], parents: [List<PersonId>]) -> Bool {
+spec fn lists_parents(people: [Person], parents: [Parents]) -> Bool {
   opaque
 
   every child, listed in parents {
     every id: PersonId {
-      listed.has(id) == (id < people.size and people[id].children.has(child))
+      listed.ids().has(id) == (id < people.size and people[id].children.has(child))
     }
   }
 }
@@ -264,7 +296,7 @@ pub fn Family.find(self, name: Str) -> PersonId fails FamilyError {
 internal fn Family.parents_of(self, child: PersonId) -> [PersonId] {
   claim every parent: PersonId { result.has(parent) == (@link(parent, child) is not none) }
 
-  @parents[child]
+  @parents[child].ids()
 }
 
 internal fn Family.find_living(self, name: Str) -> PersonId {
@@ -346,7 +378,7 @@ internal fn Family.record_birth(
   child = @people.size
   @people.push(Person { name, sex })
   @birth_dates.push(date)
-  @parents.push([])
+  @parents.push(:unknown)
   @ids[key] = child
   @add_links(parents, child, :by_birth)
 

@@ -37,6 +37,19 @@ test "an adoption has one or two adopters of either sex, and can be followed by 
   expect family.record_adoption("Tom", ["Sue", "Henry"]) == (4, [3, 0])
 }
 
+test "a child's parents are listed in the order that they came, however many there are" {
+  var family = household()
+  _ = family.record_birth(day(4), "Sue", :female, ["Mary"])
+  _ = family.record_birth(day(4), "Tom", :male, ["Sue"])
+  expect family.parents_of(0).is_empty() and family.parents_of(2) == [0, 1]
+  expect family.parents_of(4) == [3]
+
+  _ = family.record_adoption("Tom", ["Mary", "Henry"])
+  expect family.parents_of(4) == [3, 1, 0]
+  _ = family.record_adoption("Tom", ["Anne"])
+  expect family.parents_of(4) == [3, 1, 0, 2]
+}
+
 test "a name is the same in any case, and however its accents were typed" {
   var family = household()
   _ = family.record_birth(day(4), "Zoë", :female, [])
