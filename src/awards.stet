@@ -4,7 +4,7 @@ part proofs/awards
 
 import ./descent
 import ./family { Family, PersonId }
-import ./routes { CanTake, leads_to_taker }
+import ./routes { CanTake, leads_to_candidate }
 import ./terms { Terms }
 
 // The chosen all descend from the founder, as they do in any Register.
@@ -20,7 +20,7 @@ pub spec fn terms_in_force(
   chosen: [PersonId],
   can_take: CanTake,
 ) -> Terms {
-  head = chosen.first_where(person => leads_to_taker(family, terms, can_take, person))
+  head = chosen.first_where(person => leads_to_candidate(family, terms, can_take, person))
   terms.founded_by(head else terms.founder)
 }
 

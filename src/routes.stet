@@ -1,5 +1,5 @@
 // The routes by which a title comes down from its founder. There's one, unless it divides among
-// daughters.
+// daughters. A candidate is anyone who could take the title if it came to them.
 part proofs/ahead, proofs/routes
 
 import ./descent
@@ -10,11 +10,11 @@ import ./terms { Terms, ranking_is_ordered }
 // Parents come before their children.
 pub type Routes = Map<PersonId, List<PersonId>>
 
-// Says whether someone could take the title if it came to them. Claims call it, so it can't panic.
+// Says whether someone is a candidate. Claims call it, so it can't panic.
 pub type CanTake = fn(PersonId) -> Bool
 
 // The person, or someone in their branch, can take the title.
-pub spec fn leads_to_taker(
+pub spec fn leads_to_candidate(
   family: Family,
   terms: Terms,
   can_take: CanTake,
@@ -24,7 +24,7 @@ pub spec fn leads_to_taker(
 
   person < family.people.size
     and (can_take(person) or any child in person + 1..family.people.size {
-      terms.passes(family, person, child) and leads_to_taker(family, terms, can_take, child)
+      terms.passes(family, person, child) and leads_to_candidate(family, terms, can_take, child)
     })
 }
 
@@ -38,10 +38,10 @@ pub spec fn goes_on(
 ) -> Bool {
   terms.passes(family, parent, child)
     and not can_take(parent)
-    and leads_to_taker(family, terms, can_take, child)
+    and leads_to_candidate(family, terms, can_take, child)
     and every sibling: PersonId {
       if terms.passes(family, parent, sibling) and terms.outranks(family, sibling, child) {
-        not leads_to_taker(family, terms, can_take, sibling)
+        not leads_to_candidate(family, terms, can_take, sibling)
       }
     }
 }
@@ -49,12 +49,12 @@ pub spec fn goes_on(
 // All or part of the title comes down to the person, who takes it if they can.
 pub spec fn comes_to(family: Family, terms: Terms, can_take: CanTake, person: PersonId) -> Bool {
   claim if result {
-    terms.qualifies(family, person) and leads_to_taker(family, terms, can_take, person)
+    terms.qualifies(family, person) and leads_to_candidate(family, terms, can_take, person)
   }
 
   decreases person
 
-  if person == terms.founder { return leads_to_taker(family, terms, can_take, person) }
+  if person == terms.founder { return leads_to_candidate(family, terms, can_take, person) }
   any parent in 0..person {
     comes_to(family, terms, can_take, parent) and goes_on(family, terms, can_take, parent, person)
   }
@@ -86,27 +86,27 @@ pub spec fn are_routes(family: Family, terms: Terms, can_take: CanTake, routes: 
 
 // The same, given a list of everyone who can take the title. A caller's proof can name a list, but
 // not the closure that its code passed.
-pub spec fn are_routes_to(family: Family, terms: Terms, takers: [Int], routes: Routes) -> Bool {
-  are_routes(family, terms, id => takers.has(id), routes)
+pub spec fn are_routes_to(family: Family, terms: Terms, candidates: [Int], routes: Routes) -> Bool {
+  are_routes(family, terms, id => candidates.has(id), routes)
 }
 
 // Follows the title down from the founder, and stops on each route at the first person who
 // `can_take` it. There are no routes if nobody can.
 pub fn follow(family: Family, terms: Terms, can_take: CanTake) -> Routes {
-  spec takers = range_list(0, family.people.size).filter(id => can_take(id))
-  claim are_routes_to(family, terms, takers, result)
+  spec candidates = range_list(0, family.people.size).filter(id => can_take(id))
+  claim are_routes_to(family, terms, candidates, result)
 
   by_age = qualified_by_age(family, terms)
-  has_taker = mark_branches(family, terms, can_take, by_age)
+  has_candidate = mark_branches(family, terms, can_take, by_age)
 
   var routes = Routes(), is_reached = List.filled(family.people.size, false)
-  is_reached[terms.founder] = has_taker[terms.founder]
+  is_reached[terms.founder] = has_candidate[terms.founder]
   for at, person in by_age {
     invariant every id in 0..is_reached.size {
       if is_reached[id] { comes_to(family, terms, can_take, id) }
     }
 
-    invariant if has_taker[terms.founder] { is_reached[terms.founder] }
+    invariant if has_candidate[terms.founder] { is_reached[terms.founder] }
     invariant every id in by_age[..at] {
       if comes_to(family, terms, can_take, id) { routes.has(id) }
     }
@@ -130,7 +130,7 @@ pub fn follow(family: Family, terms: Terms, can_take: CanTake) -> Routes {
 
     if not is_reached[person] { continue }
 
-    next = next_on_route(family, terms, can_take, has_taker, person)
+    next = next_on_route(family, terms, can_take, has_candidate, person)
     prove every child in next { comes_to(family, terms, can_take, child) }
     spec was_reached = is_reached
     for done, child in next {
@@ -145,11 +145,12 @@ pub fn follow(family: Family, terms: Terms, can_take: CanTake) -> Routes {
   }
 
   prove are_routes(family, terms, can_take, routes)
-  proof routes_to_listed(family, terms, can_take, takers, routes)
+  proof routes_to_listed(family, terms, can_take, candidates, routes)
   routes
 }
 
-// The first `count` heads have no taker in their branches, and the next one has, if there is one.
+// The first `count` heads have no candidate in their branches, and the next one has, if there is
+// one.
 pub spec fn counts_exhausted(
   family: Family,
   terms: Terms,
@@ -158,33 +159,33 @@ pub spec fn counts_exhausted(
   count: Int,
 ) -> Bool {
   0 <= count <= heads.size
-    and (every at in 0..count { not leads_to_taker(family, terms, can_take, heads[at]) })
-    and (count == heads.size or leads_to_taker(family, terms, can_take, heads[count]))
+    and (every at in 0..count { not leads_to_candidate(family, terms, can_take, heads[at]) })
+    and (count == heads.size or leads_to_candidate(family, terms, can_take, heads[count]))
 }
 
 // The same, given a list of everyone who can take the title.
 pub spec fn counts_exhausted_of(
   family: Family,
   terms: Terms,
-  takers: [Int],
+  candidates: [Int],
   heads: [PersonId],
   count: Int,
 ) -> Bool {
-  counts_exhausted(family, terms, id => takers.has(id), heads, count)
+  counts_exhausted(family, terms, id => candidates.has(id), heads, count)
 }
 
 // Returns how many of `heads` come before the first whose branch has someone who `can_take` the
 // title. That's all of them if none has.
 pub fn count_exhausted(family: Family, terms: Terms, can_take: CanTake, heads: [PersonId]) -> Size {
-  spec takers = range_list(0, family.people.size).filter(id => can_take(id))
-  claim counts_exhausted_of(family, terms, takers, heads, result)
+  spec candidates = range_list(0, family.people.size).filter(id => can_take(id))
+  claim counts_exhausted_of(family, terms, candidates, heads, result)
 
   if heads.is_empty() { return 0 }
 
   by_age = branches_by_age(family, terms, heads)
-  has_taker = mark_branches(family, terms, can_take, by_age)
-  count = heads.find_where(head => has_taker[head]) else heads.size
-  proof count_of_listed(family, terms, can_take, takers, heads, count)
+  has_candidate = mark_branches(family, terms, can_take, by_age)
+  count = heads.find_where(head => has_candidate[head]) else heads.size
+  proof count_of_listed(family, terms, can_take, candidates, heads, count)
   count
 }
 
@@ -212,49 +213,50 @@ fn mark_branches(
   proved require lists_branches_by_age(family, terms, by_age)
   claim result.size == family.people.size
   claim every id in by_age {
-    id < result.size and result[id] == leads_to_taker(family, terms, can_take, id)
+    id < result.size and result[id] == leads_to_candidate(family, terms, can_take, id)
   }
 
-  var has_taker = List.filled(family.people.size, false)
+  var has_candidate = List.filled(family.people.size, false)
   for at, person in reverse by_age {
     invariant every id in by_age[at..] {
-      id < has_taker.size and has_taker[id] == leads_to_taker(family, terms, can_take, id)
+      id < has_candidate.size
+        and has_candidate[id] == leads_to_candidate(family, terms, can_take, id)
     }
 
     prove every child: PersonId {
       if terms.passes(family, person, child) {
-        has_taker[child] == leads_to_taker(family, terms, can_take, child)
+        has_candidate[child] == leads_to_candidate(family, terms, can_take, child)
       }
     } by {
       prove by_age.has(child)
     }
 
     proof leads_by_ranking(family, terms, can_take, person)
-    has_taker[person] =
-      can_take(person) or terms.ranked_children(family, person).any(child => has_taker[child])
+    has_candidate[person] =
+      can_take(person) or terms.ranked_children(family, person).any(child => has_candidate[child])
   }
 
-  has_taker
+  has_candidate
 }
 
 fn next_on_route(
   family: Family,
   terms: Terms,
   can_take: CanTake,
-  has_taker: [Bool],
+  has_candidate: [Bool],
   person: PersonId,
 ) -> List<PersonId> {
-  proved require marks_branches(family, terms, can_take, has_taker)
+  proved require marks_branches(family, terms, can_take, has_candidate)
   proved require comes_to(family, terms, can_take, person)
   claim is_step(family, terms, can_take, person, result)
 
   if can_take(person) { return [] }
 
   prove every child in terms.ranking(family, person) {
-    has_taker[child] == leads_to_taker(family, terms, can_take, child)
+    has_candidate[child] == leads_to_candidate(family, terms, can_take, child)
   }
 
-  var next = terms.ranked_children(family, person).filter(child => has_taker[child])
+  var next = terms.ranked_children(family, person).filter(child => has_candidate[child])
   prove next == leading_children(family, terms, can_take, person)
   proof step_from(family, terms, can_take, person)
   if not terms.rule.is_shared_by(family.people[next[0]].sex) { next.truncate(1) }
@@ -342,7 +344,7 @@ pub proof fn falls_to_first(family: Family, terms: Terms, can_take: CanTake) {
 
   spec branch = descent.whole_branch(family, terms, terms.founder)
   spec first = descent.first_places(branch).filter(id => can_take(id)).first()
-  claim (first is not none) == leads_to_taker(family, terms, can_take, terms.founder)
+  claim (first is not none) == leads_to_candidate(family, terms, can_take, terms.founder)
   claim if first is some(person) { falls_to(family, terms, can_take, person) }
   claim every person: PersonId {
     if terms.rule != :daughters_share and falls_to(family, terms, can_take, person) {
@@ -350,12 +352,12 @@ pub proof fn falls_to_first(family: Family, terms: Terms, can_take: CanTake) {
     }
   } by {
     one_route(family, terms, can_take, person)
-    first_taker_unfolds(family, terms, can_take, person)
+    first_candidate_unfolds(family, terms, can_take, person)
   }
 
   first_place_is_first(branch, can_take)
-  first_taker_unfolds(family, terms, can_take, terms.founder)
+  first_candidate_unfolds(family, terms, can_take, terms.founder)
   if first is not none {
-    first_taker_is_reached(family, terms, can_take, terms.founder)
+    first_candidate_is_reached(family, terms, can_take, terms.founder)
   }
 }

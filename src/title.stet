@@ -203,16 +203,16 @@ fn Title.exhausted_heads(self, family: Family) -> List<PersonId> {
   )
   claim result == @chosen()[..result.size]
 
-  spec takers =
+  spec candidates =
     range_list(0, family.people.size).filter(id => @is_free(family, id) and @holder != id)
   chosen = @list_chosen()
   count = routes.count_exhausted(family, @terms, person => @could_succeed(family, person), chosen)
-  prove routes.counts_exhausted_of(family, @terms, takers, chosen, count)
+  prove routes.counts_exhausted_of(family, @terms, candidates, chosen, count)
   proof routes.count_of_listed(
     family,
     @terms,
     id => @is_free(family, id) and @holder != id,
-    takers,
+    candidates,
     chosen,
     count,
   )
@@ -235,15 +235,15 @@ fn Title.terms_in_force(self, family: Family) -> Terms {
 fn Title.routes_to_heirs(self, family: Family, in_force: Terms) -> routes.Routes {
   claim routes.are_routes(family, in_force, id => @is_free(family, id) and @holder != id, result)
 
-  spec takers =
+  spec candidates =
     range_list(0, family.people.size).filter(id => @is_free(family, id) and @holder != id)
   found = routes.follow(family, in_force, person => @could_succeed(family, person))
-  prove routes.are_routes_to(family, in_force, takers, found)
+  prove routes.are_routes_to(family, in_force, candidates, found)
   proof routes.routes_to_listed(
     family,
     in_force,
     id => @is_free(family, id) and @holder != id,
-    takers,
+    candidates,
     found,
   )
   found

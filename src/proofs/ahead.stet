@@ -58,7 +58,7 @@ pub spec fn is_sure_heir(
 
 // Everyone who is qualified is `ahead`.
 pub spec fn is_all_within(family: Family, terms: Terms, ahead: Set<PersonId>) -> Bool {
-  not leads_to_taker(family, terms, id => not ahead.has(id), terms.founder)
+  not leads_to_candidate(family, terms, id => not ahead.has(id), terms.founder)
 }
 
 // Nobody ahead can take the title. And it would come down the same routes even if everyone else
@@ -81,7 +81,7 @@ pub proof fn only_those_ahead_matter(
     if falls_to(family, terms, can_take, id) { is_sure_heir(family, terms, ahead, id) }
   }
 
-  claim leads_to_taker(family, terms, can_take, terms.founder)
+  claim leads_to_candidate(family, terms, can_take, terms.founder)
     or is_all_within(family, terms, ahead)
 
   prove every id in ahead { id < family.people.size and not can_take(id) } by {
@@ -90,10 +90,10 @@ pub proof fn only_those_ahead_matter(
 
   prove every head: PersonId {
     if heads_tried_branch(family, terms, routes, head) {
-      not leads_to_taker(family, terms, id => not ahead.has(id), head)
+      not leads_to_candidate(family, terms, id => not ahead.has(id), head)
     }
   } by {
-    taker_in_branch(family, terms, id => not ahead.has(id), head)
+    candidate_in_branch(family, terms, id => not ahead.has(id), head)
   }
 
   prove every parent: PersonId {
@@ -120,7 +120,7 @@ pub proof fn only_those_ahead_matter(
       comes_to(family, terms, id => not ahead.has(id), person)
     }
   } by {
-    with_more_takers(family, terms, can_take, id => not ahead.has(id), person)
+    with_more_candidates(family, terms, can_take, id => not ahead.has(id), person)
   }
 
   routes_start_at_founder(family, terms, can_take, routes)
@@ -128,17 +128,18 @@ pub proof fn only_those_ahead_matter(
 
 // The family has grown, but not so as to change where the title goes.
 pub proof fn heirs_stay(earlier: Family, later: Family, terms: Terms, can_take: CanTake) {
-  require grows_behind_takers(earlier, later, terms, can_take), terms.founder < earlier.people.size
+  require grows_behind_candidates(earlier, later, terms, can_take),
+    terms.founder < earlier.people.size
   claim every id: PersonId {
     if falls_to(earlier, terms, can_take, id) { falls_to(later, terms, can_take, id) }
   } by {
     routes_stay(earlier, later, terms, can_take, id)
   }
 
-  claim leads_to_taker(later, terms, can_take, terms.founder)
-    == leads_to_taker(earlier, terms, can_take, terms.founder)
+  claim leads_to_candidate(later, terms, can_take, terms.founder)
+    == leads_to_candidate(earlier, terms, can_take, terms.founder)
 
-  takers_stay(earlier, later, terms, can_take, terms.founder)
+  candidates_stay(earlier, later, terms, can_take, terms.founder)
 }
 
 // So long as nobody who is ahead can take the title, it falls to each sure heir who can.
@@ -154,17 +155,17 @@ pub proof fn sure_heirs_inherit(
       falls_to(family, terms, can_take, person)
     }
   } by {
-    with_fewer_takers(family, terms, can_take, id => not ahead.has(id), person)
+    with_fewer_candidates(family, terms, can_take, id => not ahead.has(id), person)
   }
 
   claim if is_all_within(family, terms, ahead) {
-    not leads_to_taker(family, terms, can_take, terms.founder)
+    not leads_to_candidate(family, terms, can_take, terms.founder)
   }
 
   leads_to_more(family, terms, can_take, id => not ahead.has(id), terms.founder)
 }
 
-proof fn tried_has_no_taker(
+proof fn tried_has_no_candidate(
   family: Family,
   terms: Terms,
   can_take: CanTake,
@@ -174,7 +175,7 @@ proof fn tried_has_no_taker(
 ) {
   require are_routes(family, terms, can_take, routes),
     is_tried(family, terms, routes, parent, child)
-  claim not leads_to_taker(family, terms, can_take, child)
+  claim not leads_to_candidate(family, terms, can_take, child)
 }
 
 proof fn ahead_cannot_take(
@@ -196,14 +197,14 @@ proof fn ahead_cannot_take(
   } by {
     prove every parent: PersonId {
       if is_tried(family, terms, routes, parent, head) {
-        terms.qualifies(family, head) and not leads_to_taker(family, terms, can_take, head)
+        terms.qualifies(family, head) and not leads_to_candidate(family, terms, can_take, head)
       }
     } by {
-      tried_has_no_taker(family, terms, can_take, routes, parent, head)
+      tried_has_no_candidate(family, terms, can_take, routes, parent, head)
     }
 
     descent.branch_is_qualified(family, terms, head, person)
-    taker_in_branch(family, terms, can_take, head)
+    candidate_in_branch(family, terms, can_take, head)
   }
 }
 
@@ -223,7 +224,7 @@ proof fn outranker_is_tried(
 }
 
 // More people can take the title, but none of them is on a route or in a branch that outranks one.
-proof fn with_more_takers(
+proof fn with_more_candidates(
   family: Family,
   terms: Terms,
   fewer: CanTake,
@@ -239,7 +240,7 @@ proof fn with_more_takers(
       if comes_to(family, terms, fewer, parent) and goes_on(family, terms, fewer, parent, child) {
         not more(parent) and every sibling: PersonId {
           if terms.passes(family, parent, sibling) and terms.outranks(family, sibling, child) {
-            not leads_to_taker(family, terms, more, sibling)
+            not leads_to_candidate(family, terms, more, sibling)
           }
         }
       }
@@ -255,13 +256,13 @@ proof fn with_more_takers(
       comes_to(family, terms, more, parent) and goes_on(family, terms, more, parent, person)
     }
   } by {
-    with_more_takers(family, terms, fewer, more, parent)
+    with_more_candidates(family, terms, fewer, more, parent)
   }
 }
 
 // Anyone who has gained a child since `earlier` would take the title ahead of that child, unless
 // nobody in the child's branch could take it.
-pub spec fn grows_behind_takers(
+pub spec fn grows_behind_candidates(
   earlier: Family,
   later: Family,
   terms: Terms,
@@ -270,27 +271,28 @@ pub spec fn grows_behind_takers(
   later.keeps_descents_of(earlier) and every parent in 0..earlier.people.size {
     can_take(parent) or every child: PersonId {
       terms.passes(later, parent, child) == terms.passes(earlier, parent, child)
-        or not leads_to_taker(later, terms, can_take, child)
+        or not leads_to_candidate(later, terms, can_take, child)
     }
   }
 }
 
-pub proof fn takers_stay(
+pub proof fn candidates_stay(
   earlier: Family,
   later: Family,
   terms: Terms,
   can_take: CanTake,
   person: PersonId,
 ) {
-  require grows_behind_takers(earlier, later, terms, can_take), person < earlier.people.size
-  claim leads_to_taker(later, terms, can_take, person)
-    == leads_to_taker(earlier, terms, can_take, person)
+  require grows_behind_candidates(earlier, later, terms, can_take), person < earlier.people.size
+  claim leads_to_candidate(later, terms, can_take, person)
+    == leads_to_candidate(earlier, terms, can_take, person)
   decreases max(earlier.people.size - person, 0)
 
   prove every child in person + 1..earlier.people.size {
-    leads_to_taker(later, terms, can_take, child) == leads_to_taker(earlier, terms, can_take, child)
+    leads_to_candidate(later, terms, can_take, child)
+      == leads_to_candidate(earlier, terms, can_take, child)
   } by {
-    takers_stay(earlier, later, terms, can_take, child)
+    candidates_stay(earlier, later, terms, can_take, child)
   }
 }
 
@@ -301,15 +303,16 @@ proof fn routes_stay(
   can_take: CanTake,
   person: PersonId,
 ) {
-  require grows_behind_takers(earlier, later, terms, can_take),
+  require grows_behind_candidates(earlier, later, terms, can_take),
     comes_to(earlier, terms, can_take, person)
   claim comes_to(later, terms, can_take, person)
   decreases person
 
   prove every id in 0..earlier.people.size {
-    leads_to_taker(later, terms, can_take, id) == leads_to_taker(earlier, terms, can_take, id)
+    leads_to_candidate(later, terms, can_take, id)
+      == leads_to_candidate(earlier, terms, can_take, id)
   } by {
-    takers_stay(earlier, later, terms, can_take, id)
+    candidates_stay(earlier, later, terms, can_take, id)
   }
 
   prove every parent in 0..person {

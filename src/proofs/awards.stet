@@ -1,7 +1,7 @@
 // What's known of a founder's branch, carried over to the branch that's in force.
 part of awards
 
-// Whether a branch has a taker doesn't depend on who founded the title.
+// Whether a branch has a candidate doesn't depend on who founded the title.
 proof fn leads_alike(
   family: Family,
   terms: Terms,
@@ -9,13 +9,13 @@ proof fn leads_alike(
   can_take: CanTake,
   person: PersonId,
 ) {
-  claim leads_to_taker(family, terms.founded_by(head), can_take, person)
-    == leads_to_taker(family, terms, can_take, person)
+  claim leads_to_candidate(family, terms.founded_by(head), can_take, person)
+    == leads_to_candidate(family, terms, can_take, person)
   decreases max(family.people.size - person, 0)
 
   prove every child in person + 1..family.people.size {
-    leads_to_taker(family, terms.founded_by(head), can_take, child)
-      == leads_to_taker(family, terms, can_take, child)
+    leads_to_candidate(family, terms.founded_by(head), can_take, child)
+      == leads_to_candidate(family, terms, can_take, child)
   } by {
     leads_alike(family, terms, head, can_take, child)
   }
@@ -29,7 +29,7 @@ spec fn exhausted_count(
 ) -> Int {
   claim routes.counts_exhausted(family, terms, can_take, chosen, result)
 
-  chosen.find_where(person => leads_to_taker(family, terms, can_take, person)) else chosen.size
+  chosen.find_where(person => leads_to_candidate(family, terms, can_take, person)) else chosen.size
 }
 
 // The awards' branches add nobody to the founder's.
@@ -86,7 +86,7 @@ pub proof fn falls_to_first(family: Family, terms: Terms, chosen: [PersonId], ca
 }
 
 // Two ways of saying who can take the title give the same heirs.
-pub proof fn with_same_takers(
+pub proof fn with_same_candidates(
   family: Family,
   terms: Terms,
   chosen: [PersonId],
@@ -98,8 +98,8 @@ pub proof fn with_same_takers(
     falls_to(family, terms, chosen, one, person) == falls_to(family, terms, chosen, other, person)
   }
 
-  routes.with_same_takers(family, terms, one, other)
-  routes.with_same_takers(family, terms_in_force(family, terms, chosen, one), one, other)
+  routes.with_same_candidates(family, terms, one, other)
+  routes.with_same_candidates(family, terms_in_force(family, terms, chosen, one), one, other)
 }
 
 // If anyone in the latest award's branch can take the title, then that branch is in force.
@@ -115,7 +115,7 @@ pub proof fn latest_is_in_force(
   claim terms_in_force(family, terms, chosen, can_take) == terms.founded_by(chosen[0])
 
   descent.founders_branch(family, terms.founded_by(chosen[0]), heir)
-  routes.taker_in_branch(family, terms.founded_by(chosen[0]), can_take, chosen[0])
+  routes.candidate_in_branch(family, terms.founded_by(chosen[0]), can_take, chosen[0])
 }
 
 // The title would fall to the person even if everyone who isn't `ahead` could take it.
@@ -175,18 +175,18 @@ pub proof fn only_those_ahead_matter(
       }
     } by {
       descent.branch_is_qualified(family, terms, head, id)
-      routes.taker_in_branch(family, terms, can_take, head)
+      routes.candidate_in_branch(family, terms, can_take, head)
     }
   }
 
   prove every at in 0..count {
-    not leads_to_taker(family, terms, id => not ahead.has(id), chosen[at])
+    not leads_to_candidate(family, terms, id => not ahead.has(id), chosen[at])
   } by {
     prove every id in descent.whole_branch(family, terms, chosen[at]) { ahead.has(id) } by {
       descent.branches_members(family, terms, chosen[..count], id)
     }
 
-    routes.taker_in_branch(family, terms, id => not ahead.has(id), chosen[at])
+    routes.candidate_in_branch(family, terms, id => not ahead.has(id), chosen[at])
   }
 
   routes.leads_to_more(family, terms, can_take, id => not ahead.has(id), in_force.founder)
@@ -203,7 +203,7 @@ pub proof fn heirs_stay(
   chosen: [PersonId],
   can_take: CanTake,
 ) {
-  require routes.grows_behind_takers(earlier, later, terms, can_take)
+  require routes.grows_behind_candidates(earlier, later, terms, can_take)
   require terms.founder < earlier.people.size, are_qualified(earlier, terms, chosen)
 
   claim every id: PersonId {
@@ -212,20 +212,21 @@ pub proof fn heirs_stay(
     }
   }
 
-  claim leads_to_taker(later, terms, can_take, terms.founder)
-    == leads_to_taker(earlier, terms, can_take, terms.founder)
+  claim leads_to_candidate(later, terms, can_take, terms.founder)
+    == leads_to_candidate(earlier, terms, can_take, terms.founder)
 
   routes.heirs_stay(earlier, later, terms, can_take)
   prove every head in chosen {
-    leads_to_taker(later, terms, can_take, head) == leads_to_taker(earlier, terms, can_take, head)
+    leads_to_candidate(later, terms, can_take, head)
+      == leads_to_candidate(earlier, terms, can_take, head)
   } by {
-    routes.takers_stay(earlier, later, terms, can_take, head)
+    routes.candidates_stay(earlier, later, terms, can_take, head)
   }
 
   spec head = chosen.get(exhausted_count(earlier, terms, chosen, can_take)) else terms.founder
   prove every id: PersonId {
-    leads_to_taker(later, terms.founded_by(head), can_take, id)
-      == leads_to_taker(later, terms, can_take, id)
+    leads_to_candidate(later, terms.founded_by(head), can_take, id)
+      == leads_to_candidate(later, terms, can_take, id)
   } by {
     leads_alike(later, terms, head, can_take, id)
   }
@@ -234,7 +235,7 @@ pub proof fn heirs_stay(
 }
 
 // If fewer people can take the title, it still falls to each heir who can.
-pub proof fn with_fewer_takers(
+pub proof fn with_fewer_candidates(
   family: Family,
   terms: Terms,
   chosen: [PersonId],
@@ -251,10 +252,10 @@ pub proof fn with_fewer_takers(
 
   spec count = exhausted_count(family, terms, chosen, more)
   spec in_force = terms_in_force(family, terms, chosen, more)
-  routes.with_fewer_takers(family, in_force, fewer, more, person)
+  routes.with_fewer_candidates(family, in_force, fewer, more, person)
   routes.comes_through_founder(family, in_force, fewer, person)
   leads_alike(family, terms, in_force.founder, fewer, in_force.founder)
-  prove every at in 0..count { not leads_to_taker(family, terms, fewer, chosen[at]) } by {
+  prove every at in 0..count { not leads_to_candidate(family, terms, fewer, chosen[at]) } by {
     routes.leads_to_more(family, terms, fewer, more, chosen[at])
   }
 }

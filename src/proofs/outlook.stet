@@ -32,7 +32,7 @@ spec fn Outlook.is_sure_of(self, family: Family, person: PersonId) -> Bool {
 }
 
 spec fn Outlook.is_hopeless(self, family: Family) -> Bool {
-  not routes.leads_to_taker(family, @terms, id => @might_take(family, id), @terms.founder)
+  not routes.leads_to_candidate(family, @terms, id => @might_take(family, id), @terms.founder)
 }
 
 // What a search finds still holds once the renounced branches are ruled out.
@@ -44,7 +44,7 @@ proof fn outlook_after_search(outlook: Outlook, family: Family) {
       outlook.is_sure_of(family, heir)
     }
   } by {
-    awards.with_fewer_takers(
+    awards.with_fewer_candidates(
       family,
       terms,
       outlook.chosen,
@@ -68,14 +68,24 @@ proof fn outlook_after_search(outlook: Outlook, family: Family) {
 // Nobody in the branch of someone who is covered might take the title.
 proof fn covered_branch_is_exhausted(outlook: Outlook, family: Family, person: PersonId) {
   claim if outlook.covers(family, person) {
-    not routes.leads_to_taker(family, outlook.terms, id => outlook.might_take(family, id), person)
+    not routes.leads_to_candidate(
+      family,
+      outlook.terms,
+      id => outlook.might_take(family, id),
+      person,
+    )
   }
 
   decreases max(family.people.size - person, 0)
 
   prove every child in person + 1..family.people.size {
     if outlook.covers(family, child) {
-      not routes.leads_to_taker(family, outlook.terms, id => outlook.might_take(family, id), child)
+      not routes.leads_to_candidate(
+        family,
+        outlook.terms,
+        id => outlook.might_take(family, id),
+        child,
+      )
     }
   } by {
     covered_branch_is_exhausted(outlook, family, child)
@@ -120,7 +130,7 @@ proof fn outlook_holds(was: Outlook, outlook: Outlook, earlier: Family, later: F
       awards.falls_to(earlier, terms, chosen, id => outlook.might_take(later, id), heir)
     }
   } by {
-    awards.with_fewer_takers(
+    awards.with_fewer_candidates(
       earlier,
       terms,
       chosen,
@@ -140,7 +150,7 @@ proof fn outlook_holds(was: Outlook, outlook: Outlook, earlier: Family, later: F
   prove every parent: PersonId {
     every child: PersonId {
       if outlook.covers(later, parent) and terms.passes(later, parent, child) {
-        not routes.leads_to_taker(later, terms, id => outlook.might_take(later, id), child)
+        not routes.leads_to_candidate(later, terms, id => outlook.might_take(later, id), child)
       }
     }
   } by {

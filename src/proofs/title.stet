@@ -7,7 +7,7 @@ proof fn heirs_at_vacancy(title: Title, family: Family) {
     title.has_heir(family, person) == title.falls_to(family, person)
   }
 
-  awards.with_same_takers(
+  awards.with_same_candidates(
     family,
     title.terms,
     title.chosen(),
@@ -25,7 +25,7 @@ proof fn same_heirs(one: Title, other: Title, family: Family) {
     one.falls_to(family, person) == other.falls_to(family, person)
   }
 
-  awards.with_same_takers(
+  awards.with_same_candidates(
     family,
     one.terms,
     one.chosen(),
@@ -155,7 +155,7 @@ pub proof fn settled_is_right(title: Title, family: Family) {
     prove every heir in title.known_co_heirs {
       title.falls_to(family, heir) and title.is_open_to(family, heir)
     } by {
-      awards.with_fewer_takers(
+      awards.with_fewer_candidates(
         family,
         title.terms,
         title.chosen(),
