@@ -211,14 +211,20 @@ internal spec fn Family.link(self, parent: PersonId, child: PersonId) -> Link? {
   if @people[parent].adopted.has(child) { :by_adoption } else { :by_birth }
 }
 
-// The person is the ancestor, or descends from them by births or adoptions.
-pub spec fn Family.is_in_branch(self, person: PersonId, ancestor: PersonId) -> Bool {
+// The person is the ancestor, or descends from them by any births or adoptions. A title's branches
+// are narrower, since they follow only the links that its terms allow.
+pub spec fn Family.descends_from(self, person: PersonId, ancestor: PersonId) -> Bool {
   claim if result { ancestor <= person }
   decreases person
 
   person == ancestor or any parent in 0..person {
-    @link(parent, person) is not none and @is_in_branch(parent, ancestor)
+    @link(parent, person) is not none and @descends_from(parent, ancestor)
   }
+}
+
+// This is only here for other projects' claims, which may use the older name.
+pub spec fn Family.is_in_branch(self, person: PersonId, ancestor: PersonId) -> Bool {
+  @descends_from(person, ancestor)
 }
 
 // Since `earlier`, the child has gained this link to each parent named, and no other has changed.

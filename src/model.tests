@@ -267,11 +267,11 @@ fn Model.nearer_relatives(self, dignity: Dignity) -> List<Int> {
   for chain in winners {
     for at in 1..chain.size {
       for link in @links {
-        (sibling, chosen) = (link.child, chain[at])
+        (sibling, on_route) = (link.child, chain[at])
         if link.parent != chain[at - 1] or on_the_way.has(sibling) { continue }
-        if sibling < chosen
-            or @seniority(dignity, sibling) < @seniority(dignity, chosen)
-            or @share_alike(dignity, sibling, chosen) {
+        if sibling < on_route
+            or @seniority(dignity, sibling) < @seniority(dignity, on_route)
+            or @share_alike(dignity, sibling, on_route) {
           nearer.append(@chains(sibling, next => not on_the_way.has(next.child)).map(end))
         }
       }

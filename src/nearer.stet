@@ -32,7 +32,7 @@ pub spec fn has_nearer_descent(
         and every sibling: PersonId {
           if sibling != person
               and family.link(parent, sibling) is not none
-              and any taker in takers { family.is_in_branch(taker, sibling) } {
+              and any taker in takers { family.descends_from(taker, sibling) } {
             is_nearer(family, terms, person, sibling)
           }
         }
@@ -60,7 +60,7 @@ pub fn descents_of(family: Family, founder: PersonId, takers: Set<PersonId>) -> 
       }
 
       invariant every id in parents[..done] {
-        id < founder or seen.has(id) and goes_on(descents, id, child)
+        id < founder or seen.has(id) and has_step(descents, id, child)
       }
 
       if parent < founder { continue }
@@ -71,7 +71,7 @@ pub fn descents_of(family: Family, founder: PersonId, takers: Set<PersonId>) -> 
 
   prove every taker in takers {
     every id: PersonId {
-      if founder <= id and family.is_in_branch(taker, id) { seen.has(id) }
+      if founder <= id and family.descends_from(taker, id) { seen.has(id) }
     }
   } by {
     ancestors_are_seen(family, founder, descents, seen, taker)
@@ -80,9 +80,9 @@ pub fn descents_of(family: Family, founder: PersonId, takers: Set<PersonId>) -> 
   descents
 }
 
-pub fn goes_on_to_all(descents: Descents, parent: PersonId, next: [PersonId]) -> Bool {
+pub fn has_steps(descents: Descents, parent: PersonId, next: [PersonId]) -> Bool {
   claim if result {
-    every child in next { goes_on(descents, parent, child) }
+    every child in next { has_step(descents, parent, child) }
   }
 
   descents.get(parent) is some(known) and Set.of(known).has_all(Set.of(next))
@@ -98,7 +98,7 @@ pub fn children(
 ) -> List<PersonId> {
   claim every child in result {
     family.link(parent, child) is not none and every rival: PersonId {
-      if goes_on(rivals, parent, rival) and rival != child {
+      if has_step(rivals, parent, rival) and rival != child {
         is_nearer(family, terms, child, rival)
       }
     }

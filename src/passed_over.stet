@@ -79,14 +79,16 @@ spec fn is_in_descent(family: Family, terms: Terms, person: PersonId, bar: Bar) 
     :adopted(at) => not terms.admits_adopted
       and claims_through(family, terms, person, at)
       and any parent in 0..at {
-        family.link(parent, at) == :by_adoption and family.is_in_branch(parent, terms.founder)
+        family.link(parent, at) == :by_adoption and family.descends_from(parent, terms.founder)
       }
   }
 }
 
 // One of the person's descents from the founder goes through `at`, who isn't the founder.
 spec fn claims_through(family: Family, terms: Terms, person: PersonId, at: PersonId) -> Bool {
-  at != terms.founder and family.is_in_branch(at, terms.founder) and family.is_in_branch(person, at)
+  at != terms.founder
+    and family.descends_from(at, terms.founder)
+    and family.descends_from(person, at)
 }
 
 // The person has a nearer descent from the founder, or from the head of an award's branch that has
@@ -148,7 +150,7 @@ pub fn explain(family: Family, title: Title) -> List<PassedOver> {
   }
 
   claim every relative in result {
-    family.is_in_branch(relative.person, title.terms.founder)
+    family.descends_from(relative.person, title.terms.founder)
       and not title.is_taken_by(family, relative.person)
   }
 
@@ -308,7 +310,7 @@ fn by_descent(family: Family, title: Title, terms: Terms, heads: [PersonId]) -> 
   }
 
   claim every relative in result {
-    family.is_in_branch(relative.person, terms.founder)
+    family.descends_from(relative.person, terms.founder)
       and not title.is_taken_by(family, relative.person)
   }
 
@@ -334,14 +336,14 @@ fn by_descent(family: Family, title: Title, terms: Terms, heads: [PersonId]) -> 
   if found.any((person, obstacle) => obstacle is not none and qualified.has(person)) {
     descents = nearer.descents_of(family, terms.founder, takers)
     has_others = descents.any(
-      (parent, next) => found.has(parent) and not nearer.goes_on_to_all(to_takers, parent, next)
+      (parent, next) => found.has(parent) and not nearer.has_steps(to_takers, parent, next)
     )
 
     prove every person, _ in found { nearer.has_all_from(family, takers, descents, person) }
     prove if not has_others { has_all_rivals(family, takers, to_takers, found) } by {
       prove every person, _ in found {
         every child: PersonId {
-          if nearer.goes_on(descents, person, child) { nearer.goes_on(to_takers, person, child) }
+          if nearer.has_step(descents, person, child) { nearer.has_step(to_takers, person, child) }
         }
       }
     }
@@ -446,7 +448,7 @@ fn find_obstacles(
       }
 
       prove person < child and family.link(person, child) is not none
-      prove family.is_in_branch(child, child) and family.is_in_branch(child, terms.founder)
+      prove family.descends_from(child, child) and family.descends_from(child, terms.founder)
       prove can_wait(family, terms, child, in_the_way)
       waiting.push((child, in_the_way))
     }

@@ -286,9 +286,9 @@ pub fn ranked_ahead(family: Family, terms: Terms, routes: Routes) -> Set<PersonI
         })
     }
 
-    chosen = next.first() else continue
+    on_route = next.first() else continue
     ahead.add(person)
-    tried = tried_children(family, terms, routes, person, chosen)
+    tried = tried_children(family, terms, routes, person, on_route)
 
     heads.append(tried)
   }
@@ -308,31 +308,32 @@ pub fn ranked_ahead(family: Family, terms: Terms, routes: Routes) -> Set<PersonI
   ahead
 }
 
-// Returns the parent's children who were tried before `chosen`, or would have shared with her.
+// Returns the parent's children who were tried before the child `on_route`, or would have shared
+// with her.
 fn tried_children(
   family: Family,
   terms: Terms,
   routes: Routes,
   parent: PersonId,
-  chosen: PersonId,
+  on_route: PersonId,
 ) -> List<PersonId> {
   claim every child: PersonId {
     result.has(child)
       == (terms.passes(family, parent, child)
-        and if terms.is_sharer(family, chosen) {
+        and if terms.is_sharer(family, on_route) {
           not routes.has(child)
         } else {
-          terms.outranks(family, child, chosen)
+          terms.outranks(family, child, on_route)
         })
   }
 
   ranked = terms.ranked_children(family, parent)
-  if terms.rule.is_shared_by(family.people[chosen].sex) {
+  if terms.rule.is_shared_by(family.people[on_route].sex) {
     return ranked.filter(child => not routes.has(child))
   }
 
   proof ranking_is_ordered(terms, family, parent)
-  ranked[..ranked.find(chosen) else panic("a route goes to a ranked child")]
+  ranked[..ranked.find(on_route) else panic("a route goes to a ranked child")]
 }
 
 // The title falls to the first in order of descent who can take it. Unless daughters share, it

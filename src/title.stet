@@ -112,15 +112,15 @@ pub spec fn Title.has_not_left(self, family: Family, person: PersonId) -> Bool {
 }
 
 // Everyone that the title has been awarded to, with the latest first.
-spec fn Title.chosen(self) -> [PersonId] {
+spec fn Title.awardees(self) -> [PersonId] {
   claim result.size == @awards.size
   claim every at in 0..result.size { result[at] == @awards[@awards.size - 1 - at].person }
 
   @awards.reversed().map(award => award.person)
 }
 
-fn Title.list_chosen(self) -> List<PersonId> {
-  claim result == @chosen()
+fn Title.list_awardees(self) -> List<PersonId> {
+  claim result == @awardees()
 
   @awards.reversed().map(award => award.person)
 }
@@ -131,14 +131,14 @@ pub spec fn Title.has_qualified_awards(self, family: Family) -> Bool {
     every award in @awards { @terms.qualifies(family, award.person) }
   }
 
-  prove every at, award in @awards { @chosen()[@awards.size - 1 - at] == award.person }
+  prove every at, award in @awards { @awardees()[@awards.size - 1 - at] == award.person }
 
-  awards.are_qualified(family, @terms, @chosen())
+  awards.are_qualified(family, @terms, @awardees())
 }
 
 // Each award's branch and then the founder's, with everyone at the first of their places.
 spec fn Title.order_of_descent(self, family: Family) -> [PersonId] {
-  descent.first_places(descent.whole_branches(family, @terms, @chosen() + [@terms.founder]))
+  descent.first_places(descent.whole_branches(family, @terms, @awardees() + [@terms.founder]))
 }
 
 // Returns everyone but the holder who could inherit, nearest first. The latest award's branch comes
@@ -152,16 +152,16 @@ pub fn Title.line(self, family: Family) -> List<PersonId> {
       result.has(person) == (@is_open_to(family, person) and @holder != person)
     }
   } by {
-    awards.branches_are_qualified(family, @terms, @chosen(), person)
+    awards.branches_are_qualified(family, @terms, @awardees(), person)
   }
 
-  descent.branches(family, @terms, @list_chosen() + [@terms.founder])
+  descent.branches(family, @terms, @list_awardees() + [@terms.founder])
     .filter(person => @could_succeed(family, person))
 }
 
 // The title would fall to the person at the next vacancy, or has if it's vacant now.
 pub spec fn Title.has_heir(self, family: Family, person: PersonId) -> Bool {
-  awards.falls_to(family, @terms, @chosen(), id => @is_free(family, id) and @holder != id, person)
+  awards.falls_to(family, @terms, @awardees(), id => @is_free(family, id) and @holder != id, person)
 }
 
 // Returns those that the title would fall to if it were vacant: the first in line, and any
@@ -177,7 +177,7 @@ pub fn Title.heirs(self, family: Family) -> List<PersonId> {
   proof awards.falls_to_first(
     family,
     @terms,
-    @chosen(),
+    @awardees(),
     id => @is_free(family, id) and @holder != id,
   )
   [first, ..] = line else return []
@@ -192,31 +192,31 @@ pub fn Title.shares(self, family: Family) -> Map<PersonId, Share> {
   shares.of_heirs(@routes_to_heirs(family, @terms_in_force(family)))
 }
 
-// Returns the latest of the `chosen`, as far as the first whose branch has someone to succeed.
+// Returns the latest of the `awardees`, as far as the first whose branch has someone to succeed.
 fn Title.exhausted_heads(self, family: Family) -> List<PersonId> {
   claim routes.counts_exhausted(
     family,
     @terms,
     id => @is_free(family, id) and @holder != id,
-    @chosen(),
+    @awardees(),
     result.size,
   )
-  claim result == @chosen()[..result.size]
+  claim result == @awardees()[..result.size]
 
   spec candidates =
     range_list(0, family.people.size).filter(id => @is_free(family, id) and @holder != id)
-  chosen = @list_chosen()
-  count = routes.count_exhausted(family, @terms, person => @could_succeed(family, person), chosen)
-  prove routes.counts_exhausted_of(family, @terms, candidates, chosen, count)
+  awardees = @list_awardees()
+  count = routes.count_exhausted(family, @terms, person => @could_succeed(family, person), awardees)
+  prove routes.counts_exhausted_of(family, @terms, candidates, awardees, count)
   proof routes.count_of_listed(
     family,
     @terms,
     id => @is_free(family, id) and @holder != id,
     candidates,
-    chosen,
+    awardees,
     count,
   )
-  chosen[..count]
+  awardees[..count]
 }
 
 // Returns the terms with, as their founder, the head of the branch that a vacancy would go down.
@@ -224,12 +224,12 @@ fn Title.terms_in_force(self, family: Family) -> Terms {
   claim result == awards.terms_in_force(
     family,
     @terms,
-    @chosen(),
+    @awardees(),
     id => @is_free(family, id) and @holder != id,
   )
 
   count = @exhausted_heads(family).size
-  @terms.founded_by(@list_chosen().get(count) else @terms.founder)
+  @terms.founded_by(@list_awardees().get(count) else @terms.founder)
 }
 
 fn Title.routes_to_heirs(self, family: Family, in_force: Terms) -> routes.Routes {
@@ -268,7 +268,7 @@ pub spec fn Title.is_rightly_vacant(self, family: Family) -> Bool {
 
 // If the title were filled afresh, this person would get all or part of it.
 pub spec fn Title.falls_to(self, family: Family, person: PersonId) -> Bool {
-  awards.falls_to(family, @terms, @chosen(), id => @is_free(family, id), person)
+  awards.falls_to(family, @terms, @awardees(), id => @is_free(family, id), person)
 }
 
 // What one event may do to a title that `previous` held, or that nobody did. A holder keeps it
@@ -669,7 +669,7 @@ fn Title.fill_vacancy(edit self, family: Family, date: Date) {
     proof search_is_right(self, family, exhausted.size, to_heirs, nearer, ahead)
     proof same_heirs(self, old self, family)
     prove every heir in heirs {
-      @falls_to(family, heir) and awards.is_sure_heir(family, @terms, @chosen(), ahead, heir)
+      @falls_to(family, heir) and awards.is_sure_heir(family, @terms, @awardees(), ahead, heir)
     }
 
     prove if heirs.is_empty() {

@@ -14,12 +14,12 @@ spec fn is_tried(
   child: PersonId,
 ) -> Bool {
   next = routes.get(parent) else return false
-  chosen = next.first() else return false
+  on_route = next.first() else return false
   terms.passes(family, parent, child)
-    and if terms.is_sharer(family, chosen) {
+    and if terms.is_sharer(family, on_route) {
       not routes.has(child)
     } else {
-      terms.outranks(family, child, chosen)
+      terms.outranks(family, child, on_route)
     }
 }
 

@@ -1,7 +1,7 @@
 // What's known of descents while they're being followed.
 part of nearer
 
-pub spec fn goes_on(descents: Descents, parent: PersonId, child: PersonId) -> Bool {
+pub spec fn has_step(descents: Descents, parent: PersonId, child: PersonId) -> Bool {
   descents.get(parent) is some(next) and next.has(child)
 }
 
@@ -14,8 +14,8 @@ pub spec fn has_all_from(
 ) -> Bool {
   every child: PersonId {
     every taker in takers {
-      if family.link(parent, child) is not none and family.is_in_branch(taker, child) {
-        goes_on(descents, parent, child)
+      if family.link(parent, child) is not none and family.descends_from(taker, child) {
+        has_step(descents, parent, child)
       }
     }
   }
@@ -31,7 +31,7 @@ spec fn has_parents(
 ) -> Bool {
   every parent: PersonId {
     if founder <= parent and family.link(parent, child) is not none {
-      seen.has(parent) and goes_on(descents, parent, child)
+      seen.has(parent) and has_step(descents, parent, child)
     }
   }
 }
@@ -45,7 +45,7 @@ proof fn ancestors_are_seen(
 ) {
   require seen.has(person), every id in seen { has_parents(family, founder, descents, seen, id) }
   claim every id: PersonId {
-    if founder <= id and family.is_in_branch(person, id) { seen.has(id) }
+    if founder <= id and family.descends_from(person, id) { seen.has(id) }
   }
 
   decreases person
@@ -53,7 +53,7 @@ proof fn ancestors_are_seen(
   prove every parent in 0..person {
     if seen.has(parent) {
       every id: PersonId {
-        if founder <= id and family.is_in_branch(parent, id) { seen.has(id) }
+        if founder <= id and family.descends_from(parent, id) { seen.has(id) }
       }
     }
   } by {
@@ -64,11 +64,11 @@ proof fn ancestors_are_seen(
 // The person would be qualified if adoptions counted, and descends by way of this adopted child if
 // there is one.
 pub spec fn is_reached(family: Family, terms: Terms, person: PersonId, adopted: PersonId?) -> Bool {
-  family.is_in_branch(person, terms.founder)
+  family.descends_from(person, terms.founder)
     and Terms { ..terms, admits_adopted: true }.qualifies(family, person)
     and if adopted is some(at) {
-      family.is_in_branch(person, at) and any parent in 0..at {
-        family.link(parent, at) == :by_adoption and family.is_in_branch(parent, terms.founder)
+      family.descends_from(person, at) and any parent in 0..at {
+        family.link(parent, at) == :by_adoption and family.descends_from(parent, terms.founder)
       }
     }
 }

@@ -4,7 +4,7 @@ part of title
 // What a vacant title knows of who could ever take it.
 spec data Outlook {
   terms: Terms,
-  chosen: [PersonId],
+  awardees: [PersonId],
   ahead: Set<PersonId>,
   renunciations: [BranchRenunciation],
 }
@@ -12,7 +12,7 @@ spec data Outlook {
 spec fn Title.outlook(self) -> Outlook {
   Outlook {
     terms: @terms,
-    chosen: @chosen(),
+    awardees: @awardees(),
     ahead: @known_ahead,
     renunciations: @renounced_branches.renunciations,
   }
@@ -28,7 +28,7 @@ spec fn Outlook.might_take(self, family: Family, person: PersonId) -> Bool {
 
 // The title would fall to the person even if everyone who might take it could.
 spec fn Outlook.is_sure_of(self, family: Family, person: PersonId) -> Bool {
-  awards.falls_to(family, @terms, @chosen, id => @might_take(family, id), person)
+  awards.falls_to(family, @terms, @awardees, id => @might_take(family, id), person)
 }
 
 spec fn Outlook.is_hopeless(self, family: Family) -> Bool {
@@ -39,7 +39,7 @@ spec fn Outlook.is_hopeless(self, family: Family) -> Bool {
 proof fn outlook_after_search(outlook: Outlook, family: Family) {
   spec (terms, ahead) = (outlook.terms, outlook.ahead)
   claim every heir: PersonId {
-    if awards.is_sure_heir(family, terms, outlook.chosen, ahead, heir)
+    if awards.is_sure_heir(family, terms, outlook.awardees, ahead, heir)
         and not outlook.covers(family, heir) {
       outlook.is_sure_of(family, heir)
     }
@@ -47,7 +47,7 @@ proof fn outlook_after_search(outlook: Outlook, family: Family) {
     awards.with_fewer_candidates(
       family,
       terms,
-      outlook.chosen,
+      outlook.awardees,
       id => outlook.might_take(family, id),
       id => not ahead.has(id),
       heir,
@@ -95,12 +95,12 @@ proof fn covered_branch_is_exhausted(outlook: Outlook, family: Family, person: P
 // There may be more renunciations, and more children, though not of anyone who is ahead and isn't
 // covered. An heir who isn't covered is then as sure as before.
 proof fn outlook_holds(was: Outlook, outlook: Outlook, earlier: Family, later: Family) {
-  spec (terms, chosen) = (was.terms, was.chosen)
+  spec (terms, awardees) = (was.terms, was.awardees)
 
-  require outlook.terms == terms, outlook.chosen == chosen, identical(outlook.ahead, was.ahead)
+  require outlook.terms == terms, outlook.awardees == awardees, identical(outlook.ahead, was.ahead)
   require every each in was.renunciations { outlook.renunciations.has(each) }
   require later.keeps_descents_of(earlier), terms.founder < earlier.people.size
-  require awards.are_qualified(earlier, terms, chosen)
+  require awards.are_qualified(earlier, terms, awardees)
   require every parent in was.ahead {
     was.covers(earlier, parent) or every child: PersonId {
       terms.passes(later, parent, child) == terms.passes(earlier, parent, child)
@@ -127,13 +127,13 @@ proof fn outlook_holds(was: Outlook, outlook: Outlook, earlier: Family, later: F
 
   prove every heir: PersonId {
     if was.is_sure_of(earlier, heir) and not outlook.covers(later, heir) {
-      awards.falls_to(earlier, terms, chosen, id => outlook.might_take(later, id), heir)
+      awards.falls_to(earlier, terms, awardees, id => outlook.might_take(later, id), heir)
     }
   } by {
     awards.with_fewer_candidates(
       earlier,
       terms,
-      chosen,
+      awardees,
       id => outlook.might_take(later, id),
       id => was.might_take(earlier, id),
       heir,
@@ -157,5 +157,5 @@ proof fn outlook_holds(was: Outlook, outlook: Outlook, earlier: Family, later: F
     covered_branch_is_exhausted(outlook, later, parent)
   }
 
-  awards.heirs_stay(earlier, later, terms, chosen, id => outlook.might_take(later, id))
+  awards.heirs_stay(earlier, later, terms, awardees, id => outlook.might_take(later, id))
 }

@@ -12,7 +12,7 @@ spec fn is_obstacle(family: Family, terms: Terms, person: PersonId, reason: Reas
 
 // The person descends from the founder, and has an obstacle unless they're qualified.
 spec fn can_wait(family: Family, terms: Terms, person: PersonId, found_with: Reason?) -> Bool {
-  family.is_in_branch(person, terms.founder) and match found_with {
+  family.descends_from(person, terms.founder) and match found_with {
     some(reason) => is_obstacle(family, terms, person, reason)
     none => terms.qualifies(family, person)
   }
@@ -69,8 +69,8 @@ proof fn true_from_founder(
 
   qualifies_through(title.terms, family, head, person)
   prove every id: PersonId {
-    if family.is_in_branch(id, head) {
-      family.is_in_branch(id, title.terms.founder) and (id == head or id != title.terms.founder)
+    if family.descends_from(id, head) {
+      family.descends_from(id, title.terms.founder) and (id == head or id != title.terms.founder)
     }
   } by {
     descends_from_founder(family, title.terms, head, id)
@@ -78,23 +78,23 @@ proof fn true_from_founder(
 }
 
 proof fn descends_from_founder(family: Family, terms: Terms, head: PersonId, person: PersonId) {
-  require terms.qualifies(family, head), family.is_in_branch(person, head)
-  claim family.is_in_branch(person, terms.founder)
+  require terms.qualifies(family, head), family.descends_from(person, head)
+  claim family.descends_from(person, terms.founder)
   claim terms.founder <= head <= person
   decreases person
 
   if person == head {
     prove every parent in 0..person {
       if terms.qualifies(family, parent) {
-        family.is_in_branch(parent, terms.founder) and terms.founder <= parent
+        family.descends_from(parent, terms.founder) and terms.founder <= parent
       }
     } by {
       descends_from_founder(family, terms, parent, parent)
     }
   } else {
     prove every parent in 0..person {
-      if family.is_in_branch(parent, head) {
-        family.is_in_branch(parent, terms.founder) and terms.founder <= head <= parent
+      if family.descends_from(parent, head) {
+        family.descends_from(parent, terms.founder) and terms.founder <= head <= parent
       }
     } by {
       descends_from_founder(family, terms, head, parent)

@@ -10,7 +10,7 @@ proof fn heirs_at_vacancy(title: Title, family: Family) {
   awards.with_same_candidates(
     family,
     title.terms,
-    title.chosen(),
+    title.awardees(),
     id => title.is_free(family, id) and title.holder != id,
     id => title.is_free(family, id),
   )
@@ -28,7 +28,7 @@ proof fn same_heirs(one: Title, other: Title, family: Family) {
   awards.with_same_candidates(
     family,
     one.terms,
-    one.chosen(),
+    one.awardees(),
     id => one.is_free(family, id),
     id => other.is_free(family, id),
   )
@@ -45,7 +45,7 @@ proof fn search_is_right(
   spec in_force = awards.terms_in_force(
     family,
     title.terms,
-    title.chosen(),
+    title.awardees(),
     id => title.is_free(family, id) and title.holder != id,
   )
 
@@ -56,7 +56,7 @@ proof fn search_is_right(
     family,
     title.terms,
     id => title.is_free(family, id) and title.holder != id,
-    title.chosen(),
+    title.awardees(),
     count,
   )
   require routes.are_routes(
@@ -69,13 +69,13 @@ proof fn search_is_right(
   require every id: PersonId {
     ahead.has(id)
       == (nearer.has(id)
-        or descent.whole_branches(family, title.terms, title.chosen()[..count]).has(id))
+        or descent.whole_branches(family, title.terms, title.awardees()[..count]).has(id))
   }
 
   claim every id in ahead { id < family.people.size and not title.is_free(family, id) }
   claim every person: PersonId {
     if title.falls_to(family, person) {
-      awards.is_sure_heir(family, title.terms, title.chosen(), ahead, person)
+      awards.is_sure_heir(family, title.terms, title.awardees(), ahead, person)
     }
   }
 
@@ -86,7 +86,7 @@ proof fn search_is_right(
   awards.only_those_ahead_matter(
     family,
     title.terms,
-    title.chosen(),
+    title.awardees(),
     id => title.is_free(family, id) and title.holder != id,
     count,
     to_heirs,
@@ -113,7 +113,7 @@ pub proof fn awaits_change(
   renounced.awaits_new_links(title.renounced_branches, earlier, later, title.terms, child, parents)
   renounced.knows_branches(title.renounced_branches, earlier, title.terms)
   renounced.heads_stay_qualified(title.renounced_branches, earlier, later, title.terms)
-  prove every person in title.chosen() { title.terms.qualifies(later, person) } by {
+  prove every person in title.awardees() { title.terms.qualifies(later, person) } by {
     stays_qualified(title.terms, earlier, later, person)
   }
 
@@ -151,19 +151,19 @@ pub proof fn settled_is_right(title: Title, family: Family) {
       title.terms.founder,
     )
     routes.falls_to_first(family, title.terms, id => title.is_free(family, id))
-    awards.falls_to_first(family, title.terms, title.chosen(), id => title.is_free(family, id))
+    awards.falls_to_first(family, title.terms, title.awardees(), id => title.is_free(family, id))
     prove every heir in title.known_co_heirs {
       title.falls_to(family, heir) and title.is_open_to(family, heir)
     } by {
       awards.with_fewer_candidates(
         family,
         title.terms,
-        title.chosen(),
+        title.awardees(),
         id => title.is_free(family, id),
         id => outlook.might_take(family, id),
         heir,
       )
-      awards.branches_are_qualified(family, title.terms, title.chosen(), heir)
+      awards.branches_are_qualified(family, title.terms, title.awardees(), heir)
     }
 
     if title.known_co_heirs.size >= 2 {
@@ -227,18 +227,18 @@ pub proof fn award_is_right(
   claim title.has_bound_rightly(family, earlier)
 
   spec branch = title.terms.founded_by(person)
-  prove title.chosen() == [person] + earlier.chosen()
+  prove title.awardees() == [person] + earlier.awardees()
   prove title.is_settled(family)
   settled_is_right(title, family)
   binds_nobody(title, earlier, family)
   awards.latest_is_in_force(
     family,
     title.terms,
-    title.chosen(),
+    title.awardees(),
     id => title.is_free(family, id),
     person,
   )
-  awards.falls_to_first(family, title.terms, title.chosen(), id => title.is_free(family, id))
+  awards.falls_to_first(family, title.terms, title.awardees(), id => title.is_free(family, id))
   routes.founder_takes_all(family, branch, id => title.is_free(family, id))
   prove every other: PersonId { title.falls_to(family, other) == (other == person) }
 }
@@ -262,7 +262,7 @@ pub proof fn stays_in_branch(title: Title, family: Family, latest: Award, heir: 
   awards.latest_is_in_force(
     family,
     title.terms,
-    title.chosen(),
+    title.awardees(),
     id => title.is_free(family, id),
     heir,
   )
