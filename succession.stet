@@ -7,6 +7,7 @@ pub module
 
 import time { Date }
 import ./src/family as families
+import ./src/obstacles
 import ./src/passed_over as relatives
 import ./src/register
 import ./src/renounced
@@ -38,7 +39,7 @@ pub type RenouncedBranches = renounced.RenouncedBranches
 pub type Share = shares.Share
 pub type PassedOver = relatives.PassedOver
 pub type Reason = relatives.Reason
-pub type Bar = relatives.Bar
+pub type Bar = obstacles.Bar
 
 // What can be refused.
 pub type FamilyError = families.FamilyError

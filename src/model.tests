@@ -2,7 +2,8 @@
 // of descent, and reconsiders every title after every event. It shares no logic with the code, and
 // has to stay that way.
 import time { Date }
-import ./passed_over { Bar, PassedOver }
+import ./obstacles { Bar }
+import ./passed_over { PassedOver }
 import ./renounced { BranchRenunciation }
 import ./terms { Rule }
 import ./title { Award, Passing, Status }

@@ -12,14 +12,13 @@ import time { Date }
 import ./descent
 import ./family { Family, PersonId }
 import ./nearer { Descents, has_nearer_descent }
+import ./obstacles {
+  Bar, Obstacles, comes_after_sons, has_all_rivals, is_in_descent, is_true_obstacle,
+}
 import ./renounced { BranchRenunciation }
 import ./routes
 import ./terms { Terms, qualifies_through }
 import ./title { Award, Title }
-
-// Why the terms don't allow a descent. The id here, and in `sons_come_first`, is of the person at
-// whom the claim fails. That's either the relative or an ancestor that they claim through.
-pub type Bar = woman(PersonId) | adopted(PersonId)
 
 pub type Reason =
   | died(Date)
@@ -54,41 +53,12 @@ spec fn is_true_of(
   }
 }
 
-// The person is qualified, and is, or descends from, a daughter whom the rule puts after sons.
-spec fn comes_after_sons(family: Family, terms: Terms, person: PersonId, at: PersonId) -> Bool {
-  terms.rule is :sons_first | :daughters_share
-    and is_woman(family, at)
-    and claims_through(family, terms, person, at)
-    and terms.qualifies(family, person)
-}
-
 // The award was made, and its branch has the holder or a co-heir, but not this person.
 spec fn keeps_out(family: Family, title: Title, award: Award, person: PersonId) -> Bool {
   branch = title.terms.founded_by(award.person)
   title.awards.has(award) and not branch.qualifies(family, person) and any taker: PersonId {
     title.is_taken_by(family, taker) and branch.qualifies(family, taker)
   }
-}
-
-// The terms have this bar, and the person is, or descends from, the one that it names.
-spec fn is_in_descent(family: Family, terms: Terms, person: PersonId, bar: Bar) -> Bool {
-  match bar {
-    :woman(at) => terms.rule == :males_only
-      and is_woman(family, at)
-      and claims_through(family, terms, person, at)
-    :adopted(at) => not terms.admits_adopted
-      and claims_through(family, terms, person, at)
-      and any parent in 0..at {
-        family.link(parent, at) == :by_adoption and family.descends_from(parent, terms.founder)
-      }
-  }
-}
-
-// One of the person's descents from the founder goes through `at`, who isn't the founder.
-spec fn claims_through(family: Family, terms: Terms, person: PersonId, at: PersonId) -> Bool {
-  at != terms.founder
-    and family.descends_from(at, terms.founder)
-    and family.descends_from(person, at)
 }
 
 // The person has a nearer descent from the founder, or from the head of an award's branch that has
@@ -116,10 +86,6 @@ spec fn can_head(family: Family, title: Title, head: PersonId) -> Bool {
 
 spec fn has_held(title: Title, person: PersonId) -> Bool {
   any passing in title.history { passing.status == :held(person) }
-}
-
-spec fn is_woman(family: Family, person: PersonId) -> Bool {
-  person < family.people.size and family.people[person].sex == :female
 }
 
 // Returns each nearer relative once, branch by branch and eldest first.
@@ -328,7 +294,7 @@ fn by_descent(family: Family, title: Title, terms: Terms, heads: [PersonId]) -> 
   proof routes.routes_to_listed(family, terms, id => takers.has(id), listed, to_takers)
   proof routes.ahead_are_qualified(family, terms, id => takers.has(id), to_takers, ahead)
 
-  found = find_obstacles(family, terms, takers, ahead, to_takers)
+  found = obstacles.find(family, terms, takers, ahead, to_takers)
 
   // Whoever is qualified, and is kept out by their descent, has to be nearer than the takers' other
   // descents too.
@@ -350,7 +316,7 @@ fn by_descent(family: Family, title: Title, terms: Terms, heads: [PersonId]) -> 
 
     // Most holders have just one descent, and then a second walk would find the same.
     by_nearer_descent = if has_others {
-      find_obstacles(family, terms, takers, ahead, descents)
+      obstacles.find(family, terms, takers, ahead, descents)
     } else {
       copy found
     }
@@ -394,69 +360,6 @@ fn by_descent(family: Family, title: Title, terms: Terms, heads: [PersonId]) -> 
   relatives
 }
 
-// Has each relative with whatever stands in the way of the descent by which they were found.
-type Obstacles = Map<PersonId, Reason?>
-
-// Follows the descents that are nearer than those in `rivals`, branch by branch and eldest first.
-// Nothing stands in the way of those who are `ahead`, however they're found.
-fn find_obstacles(
-  family: Family,
-  terms: Terms,
-  takers: Set<PersonId>,
-  ahead: Set<PersonId>,
-  rivals: Descents,
-) -> Obstacles {
-  proved require every person in ahead { terms.qualifies(family, person) }
-  claim every person, obstacle in result {
-    can_wait(family, terms, person, obstacle) and not takers.has(person)
-  }
-
-  claim if has_all_rivals(family, takers, rivals, result) {
-    every person, _ in result { has_nearer_descent(family, terms, takers, person) }
-  }
-
-  var waiting: List<(PersonId, Reason?)> = [(terms.founder, none)], found = Obstacles()
-  while waiting.pop() is some((person, found_with)) {
-    invariant every entry in waiting { can_wait(family, terms, entry.0, entry.1) }
-    invariant every id, obstacle in found {
-      can_wait(family, terms, id, obstacle) and not takers.has(id)
-    }
-
-    invariant if has_all_rivals(family, takers, rivals, found) {
-      (every id, _ in found { has_nearer_descent(family, terms, takers, id) })
-        and every entry in waiting {
-          takers.has(entry.0) or has_nearer_descent(family, terms, takers, entry.0)
-        }
-    }
-
-    if takers.has(person) or found.has(person) { continue }
-
-    obstacle = if ahead.has(person) { none } else { found_with }
-    found[person] = obstacle
-    for child in reverse nearer.children(family, terms, rivals, person) {
-      invariant every entry in waiting { can_wait(family, terms, entry.0, entry.1) }
-      invariant if has_all_rivals(family, takers, rivals, found) {
-        every entry in waiting {
-          takers.has(entry.0) or has_nearer_descent(family, terms, takers, entry.0)
-        }
-      }
-
-      in_the_way: Reason? = match find_bar(family, terms, person, child) {
-        some(bar) => :barred(bar)
-        none if terms.rule.defers(family.people[child].sex) => obstacle else :sons_come_first(child)
-        none => obstacle
-      }
-
-      prove person < child and family.link(person, child) is not none
-      prove family.descends_from(child, child) and family.descends_from(child, terms.founder)
-      prove can_wait(family, terms, child, in_the_way)
-      waiting.push((child, in_the_way))
-    }
-  }
-
-  found
-}
-
 // An adoption only makes someone rank lower if counting it would put them ahead, or give them a
 // share. Otherwise they get the obstacle that they'd have with adoptions counted, which is none if
 // it would be an award.
@@ -470,10 +373,14 @@ fn weigh_adoptions(
   heads: [PersonId],
 ) {
   spec has_true_heads = every head in heads { nearer.is_reached(family, terms, head, none) }
-  proved require every person, obstacle in found { can_wait(family, terms, person, obstacle) }
+  proved require every person, obstacle in found {
+    is_true_obstacle(family, terms, person, obstacle)
+  }
+
   proved require every person in qualified { terms.qualifies(family, person) }
   claim every person, obstacle in found {
-    (old found).has(person) and if has_true_heads { can_wait(family, terms, person, obstacle) }
+    (old found).has(person)
+      and if has_true_heads { is_true_obstacle(family, terms, person, obstacle) }
   }
 
   by_adoption = found.filter_map(
@@ -488,10 +395,10 @@ fn weigh_adoptions(
   lifted = nearer.ahead_with_adoptions(family, terms, takers, descents, heads)
   clear = nearer.ahead_with_adoptions(family, terms, takers, descents, [terms.founder]).keys()
   with_adoptions = Terms { ..terms, admits_adopted: true }
-  counted = find_obstacles(family, with_adoptions, takers, Set.of(clear), descents)
+  counted = obstacles.find(family, with_adoptions, takers, Set.of(clear), descents)
   for person in by_adoption {
     invariant every id, obstacle in found {
-      (old found).has(id) and if has_true_heads { can_wait(family, terms, id, obstacle) }
+      (old found).has(id) and if has_true_heads { is_true_obstacle(family, terms, id, obstacle) }
     }
 
     found[person] = match lifted.get(person) {
@@ -510,16 +417,6 @@ fn everyone_who_has_held(title: Title) -> Set<PersonId> {
   }
 
   holders
-}
-
-// Returns what keeps the title from ever passing from this parent to this child.
-fn find_bar(family: Family, terms: Terms, parent: PersonId, child: PersonId) -> Bar? {
-  if not terms.rule.admits(family.people[child].sex) { return :woman(child) }
-  if not terms.admits_adopted and family.people[parent].adopted.has(child) {
-    return :adopted(child)
-  }
-
-  none
 }
 
 // The reason for someone whose descent is no obstacle, or who held the title in spite of it.

@@ -1,6 +1,7 @@
 // Writes up a title for a scribe to read.
 import ./family { Family, PersonId }
-import ./passed_over { Bar, PassedOver }
+import ./obstacles { Bar }
+import ./passed_over { PassedOver }
 import ./title { Passing, Title }
 
 pub fn describe(family: Family, title: Title) -> Text {

@@ -1,33 +1,6 @@
 // What's known of the reasons while they're being worked out.
 part of passed_over
 
-// The reason is true of the person, and is about their descent, so it's true of their children too.
-spec fn is_obstacle(family: Family, terms: Terms, person: PersonId, reason: Reason) -> Bool {
-  match reason {
-    :barred(bar) => is_in_descent(family, terms, person, bar)
-    :sons_come_first(at) => comes_after_sons(family, terms, person, at)
-    else => false
-  }
-}
-
-// The person descends from the founder, and has an obstacle unless they're qualified.
-spec fn can_wait(family: Family, terms: Terms, person: PersonId, found_with: Reason?) -> Bool {
-  family.descends_from(person, terms.founder) and match found_with {
-    some(reason) => is_obstacle(family, terms, person, reason)
-    none => terms.qualifies(family, person)
-  }
-}
-
-// Wherever a descent of the takers goes on from someone who was found, `rivals` has that step.
-spec fn has_all_rivals(
-  family: Family,
-  takers: Set<PersonId>,
-  rivals: Descents,
-  found: Obstacles,
-) -> Bool {
-  every person, _ in found { nearer.has_all_from(family, takers, rivals, person) }
-}
-
 // All that `explain` claims of one reason.
 spec fn is_fair(family: Family, title: Title, person: PersonId, reason: Reason) -> Bool {
   (if title.has_qualified_awards(family) { is_true_of(family, title, title.terms, person, reason) })
