@@ -129,39 +129,42 @@ pub fn children(
   nearer
 }
 
+// How someone descends from the head of a branch. If it's by adoptions, this has the last child.
+pub type Lineage = by_birth | by_adoption_of(PersonId)
+
 // Returns those with a nearer descent from one of `heads` that would be ahead of the takers, or
-// would share, if adoptions counted. Each has the last adopted child on it, if there is one.
+// would share, if adoptions counted.
 pub fn ahead_with_adoptions(
   family: Family,
   terms: Terms,
   takers: Set<PersonId>,
   descents: Descents,
   heads: [PersonId],
-) -> Map<PersonId, PersonId?> {
-  spec has_true_heads = every head in heads { is_reached(family, terms, head, none) }
+) -> Map<PersonId, Lineage> {
+  spec has_true_heads = every head in heads { is_reached(family, terms, head, :by_birth) }
   claim if has_true_heads {
-    every person, adopted in result { is_reached(family, terms, person, adopted) }
+    every person, lineage in result { is_reached(family, terms, person, lineage) }
   }
 
-  var waiting = List<(PersonId, PersonId?)>(), found = Map<PersonId, PersonId?>()
+  var waiting = List<(PersonId, Lineage)>(), found = Map<PersonId, Lineage>()
   for head in heads {
-    invariant every entry in waiting { heads.has(entry.0) and entry.1 is none }
+    invariant every entry in waiting { heads.has(entry.0) and entry.1 is :by_birth }
 
-    waiting.push((head, none))
+    waiting.push((head, :by_birth))
   }
 
-  while waiting.pop() is some((person, adopted)) {
+  while waiting.pop() is some((person, lineage)) {
     invariant if has_true_heads {
       every entry in waiting { is_reached(family, terms, entry.0, entry.1) }
     }
 
     invariant if has_true_heads {
-      every id, last in found { is_reached(family, terms, id, last) }
+      every id, known in found { is_reached(family, terms, id, known) }
     }
 
     if takers.has(person) or found.has(person) { continue }
 
-    found[person] = adopted
+    found[person] = lineage
     goes_to_son =
       descents.get(person) is some(next) and next.any(child => family.people[child].sex == :male)
     for child in reverse children(family, terms, descents, person) {
@@ -171,7 +174,8 @@ pub fn ahead_with_adoptions(
 
       sex = family.people[child].sex
       if not terms.rule.admits(sex) or terms.rule.defers(sex) and goes_to_son { continue }
-      waiting.push((child, if family.people[person].adopted.has(child) { child } else { adopted }))
+      is_adopted = family.people[person].adopted.has(child)
+      waiting.push((child, if is_adopted { :by_adoption_of(child) } else { lineage }))
     }
   }
 

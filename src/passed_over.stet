@@ -1,22 +1,17 @@
 // Explains why each nearer relative doesn't hold a title.
 //
-// Follow the title down from its founder to the holder, or to each co-heir. The nearer relatives
-// are everyone on the way, and the whole branch of any sibling of theirs who is older, has a higher
-// priority or would have shared. If the title is extinct, they're all of the founder's descendants.
-// Someone who is qualified, and is kept out by their descent, needs one that's nearer than every
-// descent of the holder or the co-heirs. Someone in the award's branch that has the title has to be
-// nearer within that branch too.
+// A Survey says who the nearer relatives are, and judges their descents. Someone in the award's
+// branch that has the title has to be nearer within that branch too. `choose_reason` says which
+// reason wins.
 part proofs/passed_over
 
 import time { Date }
 import ./descent
 import ./family { Family, PersonId }
-import ./nearer { Descents, has_nearer_descent }
-import ./obstacles {
-  Bar, Obstacles, comes_after_sons, has_all_rivals, is_in_descent, is_true_obstacle,
-}
+import ./nearer
+import ./obstacles { Bar, comes_after_sons, is_in_descent }
 import ./renounced { BranchRenunciation }
-import ./routes
+import ./survey { Survey, Verdict, has_held, is_nearer_from }
 import ./terms { Terms, qualifies_through }
 import ./title { Award, Title }
 
@@ -70,22 +65,11 @@ spec fn is_nearer_somewhere(family: Family, title: Title, person: PersonId) -> B
   }
 }
 
-spec fn is_nearer_from(family: Family, title: Title, terms: Terms, person: PersonId) -> Bool {
-  any takers: Set<PersonId> {
-    (every id: PersonId { takers.has(id) == title.is_taken_by(family, id) })
-      and has_nearer_descent(family, terms, takers, person)
-  }
-}
-
 spec fn can_head(family: Family, title: Title, head: PersonId) -> Bool {
   head == title.terms.founder
     or (any award in title.awards { award.person == head }) and any taker: PersonId {
       title.is_taken_by(family, taker) and title.terms.founded_by(head).qualifies(family, taker)
     }
-}
-
-spec fn has_held(title: Title, person: PersonId) -> Bool {
-  any passing in title.history { passing.status == :held(person) }
 }
 
 // Returns each nearer relative once, branch by branch and eldest first.
@@ -124,85 +108,115 @@ pub fn explain(family: Family, title: Title) -> List<PassedOver> {
     every earlier in 0..later { result[earlier].person != result[later].person }
   }
 
-  prove can_head(family, title, title.terms.founder)
-  prove title.terms.founded_by(title.terms.founder) == title.terms
   if title.awards.is_empty() {
-    return by_descent(family, title, title.terms, [title.terms.founder])
+    explain_without_awards(family, title)
+  } else {
+    explain_after_awards(family, title)
   }
+}
 
-  (standings, head) = weigh_awards(family, title)
-  later_heads =
-    title.awards.map(award => award.person).filter(person => standings[person] is :ahead)
-  heads = later_heads + [head]
-  prove every each in heads {
-    if title.has_qualified_awards(family) { nearer.is_reached(family, title.terms, each, none) }
-  } by {
-    nearer.qualified_are_reached(family, title.terms, each)
-  }
+fn explain_without_awards(family: Family, title: Title) -> List<PassedOver> {
+  claim is_fair_list(family, title, result)
 
-  from_founder = by_descent(family, title, title.terms, heads)
-  branch = Set.of(descent.qualified(family, title.terms.founded_by(head)))
-  from_head = reasons_within(family, title, head)
-
+  from_founder = Survey(family, title, title.terms, [title.terms.founder])
+  listed = from_founder.listed()
   var relatives = List<PassedOver>()
-  for done, relative in from_founder {
-    // Every reason stays fair, though an award may change it.
-    invariant every each in relatives { is_fair(family, title, each.person, each.reason) }
-    invariant every each in relatives {
-      any at in 0..done { from_founder[at].person == each.person }
-    }
+  for done, person in listed {
+    invariant relatives.size == done and every at, each in relatives { each.person == listed[at] }
+    invariant every each in relatives { is_fair_entry(family, title, each) }
 
-    // Nobody is listed twice, since each comes from a different place in `from_founder`.
-    invariant every later in 0..relatives.size {
-      every earlier in 0..later { relatives[earlier].person != relatives[later].person }
-    }
-
-    person = relative.person
-    own = own_reason(family, title, person)
-    var reason = relative.reason
-    prove is_fair(family, title, person, reason)
-
-    // Within the branch that has the title, no other descent makes anyone nearer or less near.
-    if branch.has(person) {
-      within = from_head.get(person) else continue
-      if reason is :came_later or within == own { reason = within }
-    }
-
-    prove is_fair(family, title, person, reason)
-    match standings[person] {
-      :behind(award) if reason is :came_later => reason = :awarded(award)
-      :ahead => reason = own
-      else => {}
-    }
-
+    verdict = from_founder.verdict(person)
+    proof verdict_is_fair(family, title, title.terms.founder, from_founder, person, verdict)
+    reason = choose_reason(family, title, person, :level, verdict, verdict)
     relatives.push(PassedOver { person, reason })
   }
 
   relatives
 }
 
-// Returns the reason of each nearer relative, counting from this person.
-fn reasons_within(family: Family, title: Title, head: PersonId) -> Map<PersonId, Reason> {
-  proved require if title.has_qualified_awards(family) { title.terms.qualifies(family, head) }
-  proved require can_head(family, title, head)
-  claim every person, reason in result {
-    if title.terms.founded_by(head).qualifies(family, person) {
-      is_fair(family, title, person, reason)
-    }
-  }
+fn explain_after_awards(family: Family, title: Title) -> List<PassedOver> {
+  claim is_fair_list(family, title, result)
 
-  relatives = by_descent(family, title, title.terms.founded_by(head), [head])
-  prove every relative in relatives {
-    if title.terms.founded_by(head).qualifies(family, relative.person) {
-      is_fair(family, title, relative.person, relative.reason)
+  (standings, head) = weigh_awards(family, title)
+  later_heads =
+    title.awards.map(award => award.person).filter(person => standings[person] is :ahead)
+  heads = later_heads + [head]
+  prove every each in heads {
+    if title.has_qualified_awards(family) {
+      nearer.is_reached(family, title.terms, each, :by_birth)
     }
   } by {
-    if title.has_qualified_awards(family) {
-      true_from_founder(family, title, head, relative.person, relative.reason)
-    }
+    nearer.qualified_are_reached(family, title.terms, each)
   }
 
-  Map.of(relatives, relative => (relative.person, relative.reason))
+  from_founder = Survey(family, title, title.terms, heads)
+  from_head = Survey(family, title, title.terms.founded_by(head), [head])
+
+  // Within the branch that has the title, no other descent makes anyone nearer.
+  listed = from_founder.listed()
+    .filter(person => not from_head.qualifies(person) or from_head.lists(person))
+  prove every later in 0..listed.size {
+    every earlier in 0..later { listed[earlier] != listed[later] }
+  }
+
+  var relatives = List<PassedOver>()
+  for done, person in listed {
+    invariant relatives.size == done and every at, each in relatives { each.person == listed[at] }
+    invariant every each in relatives { is_fair_entry(family, title, each) }
+
+    verdict = from_founder.verdict(person)
+    in_branch = if from_head.qualifies(person) { from_head.verdict(person) } else { verdict }
+    proof verdict_is_fair(family, title, title.terms.founder, from_founder, person, verdict)
+    proof if from_head.qualifies(person) {
+      verdict_is_fair(family, title, head, from_head, person, in_branch)
+    }
+
+    reason = choose_reason(family, title, person, standings[person], verdict, in_branch)
+    relatives.push(PassedOver { person, reason })
+  }
+
+  relatives
+}
+
+// Of the reasons on each line, the first that the person has wins. `in_branch` is the verdict
+// within the branch that has the title. For anyone outside it, that's the one from the founder.
+fn choose_reason(
+  family: Family,
+  title: Title,
+  person: PersonId,
+  standing: Standing,
+  from_founder: Verdict,
+  in_branch: Verdict,
+) -> Reason {
+  proved require is_true_standing(family, title, person, standing)
+  proved require is_fair_verdict(family, title, person, from_founder)
+  proved require is_fair_verdict(family, title, person, in_branch)
+  claim is_fair(family, title, person, result)
+
+  departure = find_departure(family, title, person)
+  match (standing, reason_of(in_branch)) {
+    (:ahead, _) | (:level, none) => departure else :came_later
+    (:level, some(within)) => reason_of(from_founder) else departure else within
+    (:behind(award), _) => reason_of(from_founder) else departure else :awarded(award)
+  }
+}
+
+// Returns none if the person's descent isn't what keeps them out.
+fn reason_of(verdict: Verdict) -> Reason? {
+  match verdict {
+    :ahead | :has_held | :left_to_awards => none
+    :unqualified(bar) => :barred(bar)
+    :outranked(:barred(bar)) => :ranks_lower(bar)
+    :outranked(:sons_come_first(at)) => :sons_come_first(at)
+  }
+}
+
+// Returns what took the person out of the line, or none if they could still take the title.
+fn find_departure(family: Family, title: Title, person: PersonId) -> Reason? {
+  if title.renunciations.get(person) is some(date) { return :renounced(date) }
+  if title.bound.get(person) is some(renunciation) { return :bound(renunciation) }
+  if family.people[person].died is some(date) { return :died(date) }
+  none
 }
 
 // Where the awards put someone, against the holder or the co-heirs. Those who are ahead are in a
@@ -253,176 +267,4 @@ fn weigh_awards(family: Family, title: Title) -> (List<Standing>, PersonId) {
   }
 
   (standings, head)
-}
-
-// Returns the nearer relatives, counted from the founder in `terms`. It takes no account of awards,
-// except that an adoption only costs a place in the branch of one of `heads`.
-fn by_descent(family: Family, title: Title, terms: Terms, heads: [PersonId]) -> List<PassedOver> {
-  spec has_true_heads = every head in heads { nearer.is_reached(family, terms, head, none) }
-  claim every relative in result {
-    if has_true_heads {
-      is_true_of(family, title, terms, relative.person, relative.reason)
-    }
-  }
-
-  claim every relative in result {
-    if relative.reason is :barred(_) { not terms.qualifies(family, relative.person) }
-  }
-
-  claim every relative in result {
-    if relative.reason is :sons_come_first(_) | :ranks_lower(_) {
-      not has_held(title, relative.person) and is_nearer_from(family, title, terms, relative.person)
-    }
-  }
-
-  claim every relative in result {
-    family.descends_from(relative.person, terms.founder)
-      and not title.is_taken_by(family, relative.person)
-  }
-
-  claim every later in 0..result.size {
-    every earlier in 0..later { result[earlier].person != result[later].person }
-  }
-
-  qualified = Set.of(descent.qualified(family, terms))
-  holders = everyone_who_has_held(title)
-  takers = Set.of(title.takers(family))
-  to_takers = routes.follow(family, terms, person => takers.has(person))
-  ahead = routes.ranked_ahead(family, terms, to_takers)
-  spec listed = range_list(0, family.people.size).filter(id => takers.has(id))
-  prove routes.are_routes_to(family, terms, listed, to_takers)
-  proof routes.routes_to_listed(family, terms, id => takers.has(id), listed, to_takers)
-  proof routes.ahead_are_qualified(family, terms, id => takers.has(id), to_takers, ahead)
-
-  found = obstacles.find(family, terms, takers, ahead, to_takers)
-
-  // Whoever is qualified, and is kept out by their descent, has to be nearer than the takers' other
-  // descents too.
-  var by_nearer_descent = Obstacles()
-  if found.any((person, obstacle) => obstacle is not none and qualified.has(person)) {
-    descents = nearer.descents_of(family, terms.founder, takers)
-    has_others = descents.any(
-      (parent, next) => found.has(parent) and not nearer.has_steps(to_takers, parent, next)
-    )
-
-    prove every person, _ in found { nearer.has_all_from(family, takers, descents, person) }
-    prove if not has_others { has_all_rivals(family, takers, to_takers, found) } by {
-      prove every person, _ in found {
-        every child: PersonId {
-          if nearer.has_step(descents, person, child) { nearer.has_step(to_takers, person, child) }
-        }
-      }
-    }
-
-    // Most holders have just one descent, and then a second walk would find the same.
-    by_nearer_descent = if has_others {
-      obstacles.find(family, terms, takers, ahead, descents)
-    } else {
-      copy found
-    }
-
-    prove every person, _ in by_nearer_descent { has_nearer_descent(family, terms, takers, person) }
-    weigh_adoptions(edit by_nearer_descent, family, terms, qualified, takers, descents, heads)
-  }
-
-  var relatives = List<PassedOver>()
-  for person, found_with in found {
-    invariant every relative in relatives {
-      found.has(relative.person)
-        and not _rest.has(relative.person)
-        and (if has_true_heads {
-          is_true_of(family, title, terms, relative.person, relative.reason)
-        })
-        and match relative.reason {
-          :barred(_) => not qualified.has(relative.person)
-          :sons_come_first(_) | :ranks_lower(_) =>
-            not holders.has(relative.person) and by_nearer_descent.has(relative.person)
-          else => true
-        }
-    }
-
-    invariant every later in 0..relatives.size {
-      every earlier in 0..later { relatives[earlier].person != relatives[later].person }
-    }
-
-    is_lower = found_with is not none and qualified.has(person) and not holders.has(person)
-    obstacle = if is_lower { by_nearer_descent.get(person) else continue } else { found_with }
-    reason: Reason = match obstacle {
-      some(:barred(bar)) if not qualified.has(person) => :barred(bar)
-      some(:barred(bar)) if is_lower => :ranks_lower(bar)
-      some(:sons_come_first(at)) if is_lower => :sons_come_first(at)
-      else => own_reason(family, title, person)
-    }
-
-    relatives.push(PassedOver { person, reason })
-  }
-
-  relatives
-}
-
-// An adoption only makes someone rank lower if counting it would put them ahead, or give them a
-// share. Otherwise they get the obstacle that they'd have with adoptions counted, which is none if
-// it would be an award.
-fn weigh_adoptions(
-  edit found: Obstacles,
-  family: Family,
-  terms: Terms,
-  qualified: Set<PersonId>,
-  takers: Set<PersonId>,
-  descents: Descents,
-  heads: [PersonId],
-) {
-  spec has_true_heads = every head in heads { nearer.is_reached(family, terms, head, none) }
-  proved require every person, obstacle in found {
-    is_true_obstacle(family, terms, person, obstacle)
-  }
-
-  proved require every person in qualified { terms.qualifies(family, person) }
-  claim every person, obstacle in found {
-    (old found).has(person)
-      and if has_true_heads { is_true_obstacle(family, terms, person, obstacle) }
-  }
-
-  by_adoption = found.filter_map(
-    (person, obstacle) => if obstacle is some(:barred(:adopted(_))) and qualified.has(person) {
-      person
-    } else {
-      none
-    }
-  )
-  if by_adoption.is_empty() { return }
-
-  lifted = nearer.ahead_with_adoptions(family, terms, takers, descents, heads)
-  clear = nearer.ahead_with_adoptions(family, terms, takers, descents, [terms.founder]).keys()
-  with_adoptions = Terms { ..terms, admits_adopted: true }
-  counted = obstacles.find(family, with_adoptions, takers, Set.of(clear), descents)
-  for person in by_adoption {
-    invariant every id, obstacle in found {
-      (old found).has(id) and if has_true_heads { is_true_obstacle(family, terms, id, obstacle) }
-    }
-
-    found[person] = match lifted.get(person) {
-      some(some(at)) => :barred(:adopted(at))
-      else => counted[person]
-    }
-  }
-}
-
-fn everyone_who_has_held(title: Title) -> Set<PersonId> {
-  claim every person: PersonId { result.has(person) == has_held(title, person) }
-
-  var holders = Set<PersonId>()
-  for passing in title.history {
-    if passing.status is :held(holder) { holders.add(holder) }
-  }
-
-  holders
-}
-
-// The reason for someone whose descent is no obstacle, or who held the title in spite of it.
-fn own_reason(family: Family, title: Title, person: PersonId) -> Reason {
-  if title.renunciations.get(person) is some(date) { return :renounced(date) }
-  if title.bound.get(person) is some(renunciation) { return :bound(renunciation) }
-  if family.people[person].died is some(date) { return :died(date) }
-  :came_later
 }

@@ -61,12 +61,12 @@ proof fn ancestors_are_seen(
   }
 }
 
-// The person would be qualified if adoptions counted, and descends by way of this adopted child if
-// there is one.
-pub spec fn is_reached(family: Family, terms: Terms, person: PersonId, adopted: PersonId?) -> Bool {
+// The person would be qualified if adoptions counted, and descends by way of any adopted child
+// that the lineage names.
+pub spec fn is_reached(family: Family, terms: Terms, person: PersonId, lineage: Lineage) -> Bool {
   family.descends_from(person, terms.founder)
     and Terms { ..terms, admits_adopted: true }.qualifies(family, person)
-    and if adopted is some(at) {
+    and if lineage is :by_adoption_of(at) {
       family.descends_from(person, at) and any parent in 0..at {
         family.link(parent, at) == :by_adoption and family.descends_from(parent, terms.founder)
       }
@@ -75,11 +75,11 @@ pub spec fn is_reached(family: Family, terms: Terms, person: PersonId, adopted: 
 
 pub proof fn qualified_are_reached(family: Family, terms: Terms, person: PersonId) {
   require terms.qualifies(family, person)
-  claim is_reached(family, terms, person, none)
+  claim is_reached(family, terms, person, :by_birth)
   decreases person
 
   prove every parent in 0..person {
-    if terms.qualifies(family, parent) { is_reached(family, terms, parent, none) }
+    if terms.qualifies(family, parent) { is_reached(family, terms, parent, :by_birth) }
   } by {
     qualified_are_reached(family, terms, parent)
   }
