@@ -1,0 +1,274 @@
+// How each kind of event changes a title. Only the Register calls these.
+part of title
+
+// Nothing has changed since `earlier` but who the title has passed to.
+spec fn Title.has_only_passed(self, earlier: Title) -> Bool {
+  @name == earlier.name
+    and @terms == earlier.terms
+    and @awards == earlier.awards
+    and identical(@renunciations, earlier.renunciations)
+    and identical(@renounced_branches, earlier.renounced_branches)
+    and identical(@bound, earlier.bound)
+}
+
+internal fn Title.record_renunciation(edit self, family: Family, date: Date, person: PersonId) {
+  proved require @is_settled(family)
+  claim @is_rightly_held(family) and @is_rightly_vacant(family) and @is_settled(family)
+  claim @has_passed_rightly(family, old @holder) and @has_bound_rightly(family, old self)
+  claim @has_current_history(family) and @continues_history(family, old self, date)
+  claim @name == old @name and @terms == old @terms and @awards == old @awards
+  claim identical(@renounced_branches, old @renounced_branches) and identical(@bound, old @bound)
+  claim every id: PersonId {
+    @renunciations.get(id) == if id == person { date } else { (old @renunciations).get(id) }
+  }
+
+  @renunciations[person] = date
+  @note_departure(family, date, person)
+}
+
+internal fn Title.record_branch_renunciation(
+  edit self,
+  family: Family,
+  date: Date,
+  person: PersonId,
+) {
+  proved require @is_settled(family) and person < family.people.size
+  proved require @terms.qualifies(family, person)
+  claim @is_rightly_held(family) and @is_rightly_vacant(family) and @is_settled(family)
+  claim @has_passed_rightly(family, old @holder) and @has_bound_rightly(family, old self)
+  claim @has_current_history(family) and @continues_history(family, old self, date)
+  claim @name == old @name and @terms == old @terms and @awards == old @awards
+  claim @renounced_branches.renunciations
+    == old @renounced_branches.renunciations + [BranchRenunciation { date, person }]
+  claim every id: PersonId {
+    @renunciations.get(id) == if id == person { date } else { (old @renunciations).get(id) }
+  }
+
+  spec was = @outlook()
+  proof renounced.knows_branches(@renounced_branches, family, @terms)
+  prove every heir in @known_co_heirs { was.is_sure_of(family, heir) and @is_free(family, heir) }
+  prove if @holder is none and @known_co_heirs.is_empty() { was.is_hopeless(family) }
+
+  @renunciations[person] = date
+  newcomers = @renounced_branches.add(family, @terms, BranchRenunciation { date, person })
+  needs_search = @bind(family, newcomers)
+  proof renounced.knows_branches(@renounced_branches, family, @terms)
+  proof outlook_holds(was, @outlook(), family, family)
+  prove @has_bound_rightly(family, old self)
+  prove @renounced_branches.has(person)
+  prove every heir in @known_co_heirs { not @outlook().covers(family, heir) }
+  prove every heir in @known_co_heirs {
+    @outlook().is_sure_of(family, heir) and @is_free(family, heir)
+  }
+
+  prove if not needs_search {
+    @known_co_heirs.is_empty() == (old @known_co_heirs).is_empty()
+  }
+
+  prove needs_search or @holder == person or @is_settled(family)
+  if needs_search or @holder == person { @fill_vacancy(family, date) }
+  proof settled_is_right(self, family)
+}
+
+spec fn Title.is_after_binding(
+  self,
+  earlier: Title,
+  family: Family,
+  newcomers: [PersonId],
+) -> Bool {
+  identical(self, Title { ..earlier, bound: @bound, known_co_heirs: @known_co_heirs })
+    and @known_co_heirs.size <= earlier.known_co_heirs.size
+    and every id: PersonId {
+      is_new = newcomers.has(id) and earlier.is_free(family, id) and @holder != id
+      @bound.get(id)
+          == (if is_new { @renounced_branches.oldest_over(id) } else { earlier.bound.get(id) })
+        and @known_co_heirs.has(id) == (earlier.known_co_heirs.has(id) and not newcomers.has(id))
+    }
+}
+
+// Binds those who have just come into a renounced branch. A holder isn't bound, since only their
+// own death or renunciation takes the title away. Says whether too few known co-heirs are left for
+// a suspension to go on without a search.
+fn Title.bind(edit self, family: Family, newcomers: [PersonId]) -> Bool {
+  proved require every person in newcomers { @renounced_branches.has(person) }
+  claim @is_after_binding(old self, family, newcomers)
+  claim result == (@known_co_heirs.size < min((old @known_co_heirs).size, 2))
+
+  var has_lost_co_heir = false
+  for done, person in newcomers {
+    invariant @is_after_binding(old self, family, newcomers[..done])
+    invariant has_lost_co_heir == (@known_co_heirs.size < (old @known_co_heirs).size)
+
+    if @could_succeed(family, person) {
+      @bound[person] =
+        @renounced_branches.oldest_over(person) else panic("a newcomer is in a branch")
+    }
+
+    if @known_co_heirs.swap_remove(person) { has_lost_co_heir = true }
+  }
+
+  has_lost_co_heir and @known_co_heirs.size < 2
+}
+
+// The title is suspended, and the person is one of those that it's suspended among.
+pub spec fn Title.has_co_heir(self, family: Family, person: PersonId) -> Bool {
+  @holder is none
+    and @has_heir(family, person)
+    and any other: PersonId { other != person and @has_heir(family, other) }
+}
+
+pub spec fn Title.is_after_award(self, earlier: Title, date: Date, person: PersonId) -> Bool {
+  @holder == person
+    and @awards == earlier.awards + [Award { date, person }]
+    and @history == earlier.history + [Passing { date, status: :held(person), is_by_award: true }]
+    and @name == earlier.name
+    and @terms == earlier.terms
+    and identical(@renunciations, earlier.renunciations)
+    and identical(@renounced_branches, earlier.renounced_branches)
+    and identical(@bound, earlier.bound)
+}
+
+internal fn Title.record_award(edit self, date: Date, person: PersonId) {
+  claim @is_after_award(old self, date, person)
+
+  @awards.push(Award { date, person })
+  @history.push(Passing { date, status: :held(person), is_by_award: true })
+  @holder = person
+  @known_co_heirs = Set()
+  @known_ahead = Set()
+}
+
+// Call this when someone has died or renounced the title.
+internal fn Title.note_departure(edit self, family: Family, date: Date, person: PersonId) {
+  proved require @awaits(family, person)
+  claim @is_rightly_held(family) and @is_rightly_vacant(family) and @is_settled(family)
+  claim @has_passed_rightly(family, old @holder)
+  claim @has_current_history(family) and @continues_history(family, old self, date)
+  claim @has_only_passed(old self) and @has_bound_rightly(family, old self)
+
+  was_co_heir = @known_co_heirs.swap_remove(person)
+  if @holder == person or was_co_heir and @known_co_heirs.size < 2 { @fill_vacancy(family, date) }
+  proof settled_is_right(self, family)
+  proof binds_nobody(self, old self, family)
+}
+
+// Call this when the child has been born to `parents`, or adopted by them.
+internal inline fn Title.note_arrival(
+  edit self,
+  family: Family,
+  date: Date,
+  child: PersonId,
+  parents: [PersonId],
+) {
+  proved require @awaits_child_of(family, child, parents)
+  claim @is_rightly_held(family) and @is_rightly_vacant(family) and @is_settled(family)
+  claim @has_passed_rightly(family, old @holder)
+  claim @has_current_history(family) and @continues_history(family, old self, date)
+  claim @name == old @name
+    and @terms == old @terms
+    and @awards == old @awards
+    and identical(@renunciations, old @renunciations)
+  claim @renounced_branches.renunciations == old @renounced_branches.renunciations
+  claim @has_bound_rightly(family, old self)
+
+  // This runs for every title at every birth, and few titles have a renounced branch.
+  needs_search =
+    not @renounced_branches.renunciations.is_empty() and @bind_child(family, child, parents)
+  if needs_search or @holder is none and parents.any(parent => @could_bring_heir(parent)) {
+    @fill_vacancy(family, date)
+  }
+
+  proof settled_is_right(self, family)
+}
+
+// Binds the child and their branch, if a parent is in a renounced one. The result is as for `bind`.
+fn Title.bind_child(edit self, family: Family, child: PersonId, parents: [PersonId]) -> Bool {
+  proved require @awaits_child_of(family, child, parents)
+  claim @has_bound_all(family) and @has_bound_rightly(family, old self)
+  claim @name == old @name and @terms == old @terms and @awards == old @awards
+  claim @holder == old @holder and @history == old @history
+  claim identical(@renunciations, old @renunciations)
+  claim @renounced_branches.renunciations == old @renounced_branches.renunciations
+  claim if result { @holder is none } else { @is_settled(family) or @awaits_search(parents) }
+
+  newcomers = @renounced_branches.note_child(family, @terms, child, parents)
+  proof renounced.knows_branches(@renounced_branches, family, @terms)
+  needs_search = @bind(family, newcomers)
+  prove if (old self).awaits_search(parents) { @awaits_search(parents) }
+  prove identical(@outlook(), (old self).outlook())
+  prove every heir in @known_co_heirs {
+    not @renounced_branches.has(heir) and not @outlook().covers(family, heir)
+  }
+
+  prove if not needs_search {
+    @known_co_heirs.is_empty() == (old @known_co_heirs).is_empty()
+  }
+
+  prove if not needs_search and (old self).remembers_rightly(family, none) {
+    @remembers_rightly(family, none)
+  }
+
+  needs_search
+}
+
+fn Title.fill_vacancy(edit self, family: Family, date: Date) {
+  proved require @terms.founder < family.people.size and @has_qualified_awards(family)
+  proved require if @holder is some(holder) { not @has_not_left(family, holder) }
+  proved require @has_bound_all(family)
+  claim @is_rightly_held(family) and @is_rightly_vacant(family) and @is_settled(family)
+  claim @has_passed_rightly(family, old @holder)
+  claim @has_current_history(family) and @continues_history(family, old self, date)
+  claim @has_only_passed(old self)
+
+  heirs = @heirs(family)
+  proof heirs_at_vacancy(self, family)
+  prove every person: PersonId { heirs.has(person) == @falls_to(family, person) }
+  status: Status = match heirs {
+    [] => :extinct
+    [heir] => :held(heir)
+    else => :suspended(heirs)
+  }
+
+  if status is :held(heir) {
+    @holder = heir
+    @known_co_heirs = Set()
+    @known_ahead = Set()
+  } else {
+    @holder = none
+    @known_co_heirs = Set.of(heirs)
+    in_force = @terms_in_force(family)
+    to_heirs = @routes_to_heirs(family, in_force)
+    var ahead = routes.ranked_ahead(family, in_force, to_heirs)
+    spec nearer = ahead
+
+    // An award never lapses, so a child in a later award's branch would end the suspension too.
+    exhausted = @exhausted_heads(family)
+    ahead.extend(descent.branches(family, @terms, exhausted))
+    proof search_is_right(self, family, exhausted.size, to_heirs, nearer, ahead)
+    proof same_heirs(self, old self, family)
+    prove every heir in heirs {
+      @falls_to(family, heir) and awards.is_sure_heir(family, @terms, @awardees(), ahead, heir)
+    }
+
+    prove if heirs.is_empty() {
+      routes.is_all_within(family, @terms, ahead) and @known_co_heirs.is_empty()
+    }
+
+    prove if heirs.size >= 2 { heirs[0] != heirs[1] }
+    prove if heirs.size >= 2 {
+      @known_co_heirs.has(heirs[0]) and @known_co_heirs.has(heirs[1])
+    }
+
+    prove if heirs.size >= 2 { @known_co_heirs.size >= 2 }
+    @known_ahead = ahead
+    proof outlook_after_search(@outlook(), family)
+    proof renounced.knows_branches(@renounced_branches, family, @terms)
+  }
+
+  previous = @latest_passing().status
+  stays_suspended = status is :suspended(_) and previous is :suspended(_)
+  if status != previous and not stays_suspended { @history.push(Passing { date, status }) }
+  proof same_heirs(self, old self, family)
+  prove @is_settled(family)
+  proof settled_is_right(self, family)
+}
