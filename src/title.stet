@@ -112,6 +112,11 @@ pub spec fn Title.is_free(self, family: Family, person: PersonId) -> Bool {
   @has_not_left(family, person) and not @bound.has(person)
 }
 
+// The person could take the title at the next vacancy, if their descent brought it to them.
+spec fn Title.is_candidate(self, family: Family, person: PersonId) -> Bool {
+  @is_free(family, person) and @holder != person
+}
+
 // The person is alive, and hasn't renounced the title for themselves.
 pub spec fn Title.has_not_left(self, family: Family, person: PersonId) -> Bool {
   person < family.people.size
@@ -152,8 +157,7 @@ spec fn Title.order_of_descent(self, family: Family) -> [PersonId] {
 // Returns everyone but the holder who could inherit, nearest first. The latest award's branch comes
 // first, and the founder's last. The branches of sisters who share are listed by age.
 pub fn Title.line(self, family: Family) -> List<PersonId> {
-  claim result
-    == @order_of_descent(family).filter(person => @is_free(family, person) and @holder != person)
+  claim result == @order_of_descent(family).filter(person => @is_candidate(family, person))
   claim every person: PersonId { result.count_of(person) <= 1 }
   claim every person: PersonId {
     if @has_qualified_awards(family) {
@@ -169,7 +173,7 @@ pub fn Title.line(self, family: Family) -> List<PersonId> {
 
 // The title would fall to the person at the next vacancy, or has if it's vacant now.
 pub spec fn Title.has_heir(self, family: Family, person: PersonId) -> Bool {
-  awards.falls_to(family, @terms, @awardees(), id => @is_free(family, id) and @holder != id, person)
+  awards.falls_to(family, @terms, @awardees(), id => @is_candidate(family, id), person)
 }
 
 // Returns those that the title would fall to if it were vacant: the first in line, and any
@@ -182,12 +186,7 @@ pub fn Title.heirs(self, family: Family) -> List<PersonId> {
   claim every person: PersonId { result.count_of(person) <= 1 }
 
   line = @line(family)
-  proof awards.falls_to_first(
-    family,
-    @terms,
-    @awardees(),
-    id => @is_free(family, id) and @holder != id,
-  )
+  proof awards.falls_to_first(family, @terms, @awardees(), id => @is_candidate(family, id))
   [first, ..] = line else return []
   if not @terms.rule.shares { return [first] }
 
@@ -200,59 +199,28 @@ pub fn Title.shares(self, family: Family) -> Map<PersonId, Share> {
   shares.of_heirs(@routes_to_heirs(family, @terms_in_force(family)))
 }
 
-// Returns the latest of the `awardees`, as far as the first whose branch has someone to succeed.
+// Returns the latest of the `awardees`, as far as the first whose branch has a candidate.
 fn Title.exhausted_heads(self, family: Family) -> List<PersonId> {
-  claim routes.counts_exhausted(
-    family,
-    @terms,
-    id => @is_free(family, id) and @holder != id,
-    @awardees(),
-    result.size,
-  )
-  claim result == @awardees()[..result.size]
+  claim @counts_exhausted(family, result.size) and result == @awardees()[..result.size]
 
-  spec candidates =
-    range_list(0, family.people.size).filter(id => @is_free(family, id) and @holder != id)
   awardees = @list_awardees()
   count = routes.count_exhausted(family, @terms, person => @could_succeed(family, person), awardees)
-  prove routes.counts_exhausted_of(family, @terms, candidates, awardees, count)
-  proof routes.count_of_listed(
-    family,
-    @terms,
-    id => @is_free(family, id) and @holder != id,
-    candidates,
-    awardees,
-    count,
-  )
+  proof count_is_of_candidates(self, family, count)
   awardees[..count]
 }
 
 // Returns the terms with, as their founder, the head of the branch that a vacancy would go down.
 fn Title.terms_in_force(self, family: Family) -> Terms {
-  claim result == awards.terms_in_force(
-    family,
-    @terms,
-    @awardees(),
-    id => @is_free(family, id) and @holder != id,
-  )
+  claim result == @terms_at_vacancy(family)
 
   count = @exhausted_heads(family).size
   @terms.founded_by(@list_awardees().get(count) else @terms.founder)
 }
 
 fn Title.routes_to_heirs(self, family: Family, in_force: Terms) -> routes.Routes {
-  claim routes.are_routes(family, in_force, id => @is_free(family, id) and @holder != id, result)
+  claim @are_routes_to_heirs(family, in_force, result)
 
-  spec candidates =
-    range_list(0, family.people.size).filter(id => @is_free(family, id) and @holder != id)
   found = routes.follow(family, in_force, person => @could_succeed(family, person))
-  prove routes.are_routes_to(family, in_force, candidates, found)
-  proof routes.routes_to_listed(
-    family,
-    in_force,
-    id => @is_free(family, id) and @holder != id,
-    candidates,
-    found,
-  )
+  proof routes_are_to_candidates(self, family, in_force, found)
   found
 }

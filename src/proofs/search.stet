@@ -9,29 +9,13 @@ proof fn search_is_right(
   nearer: Set<PersonId>,
   ahead: Set<PersonId>,
 ) {
-  spec in_force = awards.terms_in_force(
-    family,
-    title.terms,
-    title.awardees(),
-    id => title.is_free(family, id) and title.holder != id,
-  )
+  spec in_force = title.terms_at_vacancy(family)
 
   require title.holder is none,
     title.terms.founder < family.people.size,
     title.has_qualified_awards(family)
-  require routes.counts_exhausted(
-    family,
-    title.terms,
-    id => title.is_free(family, id) and title.holder != id,
-    title.awardees(),
-    count,
-  )
-  require routes.are_routes(
-    family,
-    in_force,
-    id => title.is_free(family, id) and title.holder != id,
-    to_heirs,
-  )
+  require title.counts_exhausted(family, count),
+    title.are_routes_to_heirs(family, in_force, to_heirs)
   require routes.is_all_ahead(family, in_force, to_heirs, nearer)
   require every id: PersonId {
     ahead.has(id)
@@ -54,7 +38,7 @@ proof fn search_is_right(
     family,
     title.terms,
     title.awardees(),
-    id => title.is_free(family, id) and title.holder != id,
+    id => title.is_candidate(family, id),
     count,
     to_heirs,
     nearer,

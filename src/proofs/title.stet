@@ -1,6 +1,55 @@
-// Lemmas about a title's heirs at a vacancy, who is bound, and awards. Those about what it
+// What's known of a title's candidates and heirs, who is bound, and awards. Those about what it
 // remembers of a search are in search.stet.
 part of title
+
+// These apply the rules of routes.stet and awards.stet to the title's own candidates.
+
+spec fn Title.candidates(self, family: Family) -> [Int] {
+  range_list(0, family.people.size).filter(id => @is_candidate(family, id))
+}
+
+spec fn Title.counts_exhausted(self, family: Family, count: Int) -> Bool {
+  routes.counts_exhausted(family, @terms, id => @is_candidate(family, id), @awardees(), count)
+}
+
+spec fn Title.terms_at_vacancy(self, family: Family) -> Terms {
+  awards.terms_in_force(family, @terms, @awardees(), id => @is_candidate(family, id))
+}
+
+spec fn Title.are_routes_to_heirs(
+  self,
+  family: Family,
+  in_force: Terms,
+  found: routes.Routes,
+) -> Bool {
+  routes.are_routes(family, in_force, id => @is_candidate(family, id), found)
+}
+
+// routes.stet makes its claims about a list of candidates. These two carry them over to the title.
+proof fn count_is_of_candidates(title: Title, family: Family, count: Int) {
+  spec (terms, listed, heads) = (title.terms, title.candidates(family), title.awardees())
+
+  require routes.counts_exhausted_of(family, terms, listed, heads, count)
+
+  claim title.counts_exhausted(family, count)
+
+  routes.count_of_listed(family, terms, id => title.is_candidate(family, id), listed, heads, count)
+}
+
+proof fn routes_are_to_candidates(
+  title: Title,
+  family: Family,
+  in_force: Terms,
+  found: routes.Routes,
+) {
+  spec listed = title.candidates(family)
+
+  require routes.are_routes_to(family, in_force, listed, found)
+
+  claim title.are_routes_to_heirs(family, in_force, found)
+
+  routes.routes_to_listed(family, in_force, id => title.is_candidate(family, id), listed, found)
+}
 
 proof fn heirs_at_vacancy(title: Title, family: Family) {
   require if title.holder is some(holder) { not title.is_free(family, holder) }
@@ -12,7 +61,7 @@ proof fn heirs_at_vacancy(title: Title, family: Family) {
     family,
     title.terms,
     title.awardees(),
-    id => title.is_free(family, id) and title.holder != id,
+    id => title.is_candidate(family, id),
     id => title.is_free(family, id),
   )
 }
