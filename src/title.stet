@@ -37,16 +37,11 @@ pub type Title {
   // This begins with the creation. A suspension has one entry, with its first co-heirs.
   pub readonly history: List<Passing>,
 
-  // While there's no holder, these save searching the family after most events. The first is the
-  // co-heirs that the last search found, less those who have since died, renounced or been bound.
-  // While two are left, the suspension goes on, unless someone in the second gets a child, and
-  // isn't in a renounced branch.
-  known_co_heirs: Set<PersonId> = Set(),
-  known_ahead: Set<PersonId> = Set(),
+  last_search: Search = Search {},
 }
   claim is_legible(@name)
   claim every _, by in @bound { @renounced_branches.renunciations.has(by) }
-  claim @holder is none or @known_co_heirs.is_empty() and @known_ahead.is_empty()
+  claim @holder is none or @last_search.co_heirs.is_empty() and @last_search.ahead.is_empty()
 
 internal fn Title.new(date: Date, name: Str, terms: Terms) -> Title {
   proved require is_legible(name)

@@ -13,7 +13,7 @@ spec fn Title.outlook(self) -> Outlook {
   Outlook {
     terms: @terms,
     awardees: @awardees(),
-    ahead: @known_ahead,
+    ahead: @last_search.ahead,
     renunciations: @renounced_branches.renunciations,
   }
 }

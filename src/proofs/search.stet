@@ -1,4 +1,4 @@
-// Why `known_co_heirs` and `known_ahead` stay right, though most events don't search the family.
+// Why a title's last search stays right, though most events don't search the family.
 part of title
 
 proof fn search_is_right(
@@ -103,7 +103,7 @@ pub proof fn settled_is_right(title: Title, family: Family) {
     )
     routes.falls_to_first(family, title.terms, id => title.is_free(family, id))
     awards.falls_to_first(family, title.terms, title.awardees(), id => title.is_free(family, id))
-    prove every heir in title.known_co_heirs {
+    prove every heir in title.last_search.co_heirs {
       title.falls_to(family, heir) and title.is_open_to(family, heir)
     } by {
       awards.with_fewer_candidates(
@@ -117,8 +117,9 @@ pub proof fn settled_is_right(title: Title, family: Family) {
       awards.branches_are_qualified(family, title.terms, title.awardees(), heir)
     }
 
-    if title.known_co_heirs.size >= 2 {
-      spec (one, other) = (title.known_co_heirs.keys()[0], title.known_co_heirs.keys()[1])
+    if title.last_search.co_heirs.size >= 2 {
+      spec (one, other) =
+        (title.last_search.co_heirs.keys()[0], title.last_search.co_heirs.keys()[1])
       prove title.falls_to(family, one) and title.falls_to(family, other)
     } else {
       prove every person: PersonId { not title.is_open_to(family, person) } by {

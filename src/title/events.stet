@@ -46,8 +46,11 @@ internal fn Title.record_branch_renunciation(
 
   spec was = @outlook()
   proof renounced.knows_branches(@renounced_branches, family, @terms)
-  prove every heir in @known_co_heirs { was.is_sure_of(family, heir) and @is_free(family, heir) }
-  prove if @holder is none and @known_co_heirs.is_empty() { was.is_hopeless(family) }
+  prove every heir in @last_search.co_heirs {
+    was.is_sure_of(family, heir) and @is_free(family, heir)
+  }
+
+  prove if @holder is none and @last_search.co_heirs.is_empty() { was.is_hopeless(family) }
 
   @renunciations[person] = date
   newcomers = @renounced_branches.add(family, @terms, BranchRenunciation { date, person })
@@ -56,13 +59,13 @@ internal fn Title.record_branch_renunciation(
   proof outlook_holds(was, @outlook(), family, family)
   prove @has_bound_rightly(family, old self)
   prove @renounced_branches.has(person)
-  prove every heir in @known_co_heirs { not @outlook().covers(family, heir) }
-  prove every heir in @known_co_heirs {
+  prove every heir in @last_search.co_heirs { not @outlook().covers(family, heir) }
+  prove every heir in @last_search.co_heirs {
     @outlook().is_sure_of(family, heir) and @is_free(family, heir)
   }
 
   prove if not needs_search {
-    @known_co_heirs.is_empty() == (old @known_co_heirs).is_empty()
+    @last_search.co_heirs.is_empty() == (old @last_search.co_heirs).is_empty()
   }
 
   prove needs_search or @holder == person or @is_settled(family)
@@ -76,13 +79,15 @@ spec fn Title.is_after_binding(
   family: Family,
   newcomers: [PersonId],
 ) -> Bool {
-  identical(self, Title { ..earlier, bound: @bound, known_co_heirs: @known_co_heirs })
-    and @known_co_heirs.size <= earlier.known_co_heirs.size
+  identical(self, Title { ..earlier, bound: @bound, last_search: @last_search })
+    and identical(@last_search.ahead, earlier.last_search.ahead)
+    and @last_search.co_heirs.size <= earlier.last_search.co_heirs.size
     and every id: PersonId {
       is_new = newcomers.has(id) and earlier.is_free(family, id) and @holder != id
       @bound.get(id)
           == (if is_new { @renounced_branches.oldest_over(id) } else { earlier.bound.get(id) })
-        and @known_co_heirs.has(id) == (earlier.known_co_heirs.has(id) and not newcomers.has(id))
+        and @last_search.co_heirs.has(id)
+          == (earlier.last_search.co_heirs.has(id) and not newcomers.has(id))
     }
 }
 
@@ -92,22 +97,22 @@ spec fn Title.is_after_binding(
 fn Title.bind(edit self, family: Family, newcomers: [PersonId]) -> Bool {
   proved require every person in newcomers { @renounced_branches.has(person) }
   claim @is_after_binding(old self, family, newcomers)
-  claim result == (@known_co_heirs.size < min((old @known_co_heirs).size, 2))
+  claim result == (@last_search.co_heirs.size < min((old @last_search.co_heirs).size, 2))
 
   var has_lost_co_heir = false
   for done, person in newcomers {
     invariant @is_after_binding(old self, family, newcomers[..done])
-    invariant has_lost_co_heir == (@known_co_heirs.size < (old @known_co_heirs).size)
+    invariant has_lost_co_heir == (@last_search.co_heirs.size < (old @last_search.co_heirs).size)
 
     if @could_succeed(family, person) {
       @bound[person] =
         @renounced_branches.oldest_over(person) else panic("a newcomer is in a branch")
     }
 
-    if @known_co_heirs.swap_remove(person) { has_lost_co_heir = true }
+    if @last_search.co_heirs.swap_remove(person) { has_lost_co_heir = true }
   }
 
-  has_lost_co_heir and @known_co_heirs.size < 2
+  has_lost_co_heir and @last_search.co_heirs.size < 2
 }
 
 // The title is suspended, and the person is one of those that it's suspended among.
@@ -134,8 +139,7 @@ internal fn Title.record_award(edit self, date: Date, person: PersonId) {
   @awards.push(Award { date, person })
   @history.push(Passing { date, status: :held(person), is_by_award: true })
   @holder = person
-  @known_co_heirs = Set()
-  @known_ahead = Set()
+  @last_search = Search {}
 }
 
 // Call this when someone has died or renounced the title.
@@ -146,8 +150,11 @@ internal fn Title.note_departure(edit self, family: Family, date: Date, person: 
   claim @has_current_history(family) and @continues_history(family, old self, date)
   claim @has_only_passed(old self) and @has_bound_rightly(family, old self)
 
-  was_co_heir = @known_co_heirs.swap_remove(person)
-  if @holder == person or was_co_heir and @known_co_heirs.size < 2 { @fill_vacancy(family, date) }
+  was_co_heir = @last_search.co_heirs.swap_remove(person)
+  if @holder == person or was_co_heir and @last_search.co_heirs.size < 2 {
+    @fill_vacancy(family, date)
+  }
+
   proof settled_is_right(self, family)
   proof binds_nobody(self, old self, family)
 }
@@ -196,12 +203,12 @@ fn Title.bind_child(edit self, family: Family, child: PersonId, parents: [Person
   needs_search = @bind(family, newcomers)
   prove if (old self).awaits_search(parents) { @awaits_search(parents) }
   prove identical(@outlook(), (old self).outlook())
-  prove every heir in @known_co_heirs {
+  prove every heir in @last_search.co_heirs {
     not @renounced_branches.has(heir) and not @outlook().covers(family, heir)
   }
 
   prove if not needs_search {
-    @known_co_heirs.is_empty() == (old @known_co_heirs).is_empty()
+    @last_search.co_heirs.is_empty() == (old @last_search.co_heirs).is_empty()
   }
 
   prove if not needs_search and (old self).remembers_rightly(family, none) {
@@ -211,6 +218,7 @@ fn Title.bind_child(edit self, family: Family, child: PersonId, parents: [Person
   needs_search
 }
 
+// Passes the title to its heir, or else leaves it suspended or extinct.
 fn Title.fill_vacancy(edit self, family: Family, date: Date) {
   proved require @terms.founder < family.people.size and @has_qualified_awards(family)
   proved require if @holder is some(holder) { not @has_not_left(family, holder) }
@@ -223,52 +231,34 @@ fn Title.fill_vacancy(edit self, family: Family, date: Date) {
   heirs = @heirs(family)
   proof heirs_at_vacancy(self, family)
   prove every person: PersonId { heirs.has(person) == @falls_to(family, person) }
-  status: Status = match heirs {
+  status = status_among(heirs)
+  if status is :held(heir) {
+    @holder = heir
+    @last_search = Search {}
+  } else {
+    @holder = none
+    proof same_heirs(self, old self, family)
+    @remember_search(family, heirs)
+  }
+
+  @note_in_history(date, status)
+  proof same_heirs(self, old self, family)
+  prove @is_settled(family)
+  proof settled_is_right(self, family)
+}
+
+// Returns the status of a vacant title that falls to these heirs.
+fn status_among(heirs: [PersonId]) -> Status {
+  match heirs {
     [] => :extinct
     [heir] => :held(heir)
     else => :suspended(heirs)
   }
+}
 
-  if status is :held(heir) {
-    @holder = heir
-    @known_co_heirs = Set()
-    @known_ahead = Set()
-  } else {
-    @holder = none
-    @known_co_heirs = Set.of(heirs)
-    in_force = @terms_in_force(family)
-    to_heirs = @routes_to_heirs(family, in_force)
-    var ahead = routes.ranked_ahead(family, in_force, to_heirs)
-    spec nearer = ahead
-
-    // An award never lapses, so a child in a later award's branch would end the suspension too.
-    exhausted = @exhausted_heads(family)
-    ahead.extend(descent.branches(family, @terms, exhausted))
-    proof search_is_right(self, family, exhausted.size, to_heirs, nearer, ahead)
-    proof same_heirs(self, old self, family)
-    prove every heir in heirs {
-      @falls_to(family, heir) and awards.is_sure_heir(family, @terms, @awardees(), ahead, heir)
-    }
-
-    prove if heirs.is_empty() {
-      routes.is_all_within(family, @terms, ahead) and @known_co_heirs.is_empty()
-    }
-
-    prove if heirs.size >= 2 { heirs[0] != heirs[1] }
-    prove if heirs.size >= 2 {
-      @known_co_heirs.has(heirs[0]) and @known_co_heirs.has(heirs[1])
-    }
-
-    prove if heirs.size >= 2 { @known_co_heirs.size >= 2 }
-    @known_ahead = ahead
-    proof outlook_after_search(@outlook(), family)
-    proof renounced.knows_branches(@renounced_branches, family, @terms)
-  }
-
+// Adds an entry if the status has changed. A suspension has just one, whoever its co-heirs become.
+fn Title.note_in_history(edit self, date: Date, take status: Status) {
   previous = @latest_passing().status
   stays_suspended = status is :suspended(_) and previous is :suspended(_)
   if status != previous and not stays_suspended { @history.push(Passing { date, status }) }
-  proof same_heirs(self, old self, family)
-  prove @is_settled(family)
-  proof settled_is_right(self, family)
 }

@@ -106,7 +106,7 @@ spec fn Title.is_sound(self, family: Family) -> Bool {
     and @has_qualified_awards(family)
     and @has_bound_all_known(family)
     and @renounced_branches.has_qualified_heads(family, @terms)
-    and every heir in @known_co_heirs { not @renounced_branches.has(heir) }
+    and every heir in @last_search.co_heirs { not @renounced_branches.has(heir) }
 }
 
 // The title needs nothing done, except about `leaving`, who has just died or renounced it.
@@ -116,8 +116,8 @@ pub spec fn Title.awaits(self, family: Family, leaving: PersonId?) -> Bool {
     and @remembers_rightly(family, leaving)
 }
 
-// The title has a rightful holder, or else `known_co_heirs` and `known_ahead` are right. Everyone
-// that it should have bound is bound.
+// The title has a rightful holder, or else its last search is right. Everyone that it should
+// have bound is bound.
 pub spec fn Title.is_settled(self, family: Family) -> Bool { @awaits(family, none) }
 
 // The title needs nothing done, unless one of these new parents is ahead of its heirs, or is in a
