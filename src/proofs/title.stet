@@ -126,12 +126,7 @@ pub proof fn award_is_right(
 ) {
   require earlier.is_settled(family), earlier.holder is none, earlier.is_open_to(family, person)
   require title.is_after_award(earlier, date, person)
-  claim title.is_rightly_held(family)
-    and title.is_rightly_vacant(family)
-    and title.is_settled(family)
-  claim title.has_passed_rightly(family, none)
-  claim title.has_current_history(family) and title.continues_history(family, earlier, date)
-  claim title.has_bound_rightly(family, earlier)
+  claim title.follows_from(family, earlier, date) and title.has_bound_rightly(family, earlier)
 
   spec branch = title.terms.founded_by(person)
   prove title.awardees() == [person] + earlier.awardees()

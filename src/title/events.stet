@@ -1,23 +1,35 @@
 // How each kind of event changes a title. Only the Register calls these.
 part of title
 
-// Nothing has changed since `earlier` but who the title has passed to.
+// The title has stayed or passed as it should since `earlier`, and is ready for the next event.
+spec fn Title.follows_from(self, family: Family, earlier: Title, date: Date) -> Bool {
+  @is_rightly_held(family)
+    and @is_rightly_vacant(family)
+    and @is_settled(family)
+    and @has_passed_rightly(family, earlier.holder)
+    and @has_current_history(family)
+    and @continues_history(family, earlier, date)
+}
+
+// Nothing has changed since `earlier` but who the title has passed to. An event that changes more
+// gives an `earlier` that has those changes, so every field that it doesn't name stays as it was.
 spec fn Title.has_only_passed(self, earlier: Title) -> Bool {
-  @name == earlier.name
-    and @terms == earlier.terms
-    and @awards == earlier.awards
-    and identical(@renunciations, earlier.renunciations)
-    and identical(@renounced_branches, earlier.renounced_branches)
-    and identical(@bound, earlier.bound)
+  identical(self, Title {
+    ..earlier,
+    holder: @holder,
+    history: @history,
+    last_search: @last_search,
+  })
+}
+
+spec fn Title.with_bindings_of(self, later: Title) -> Title {
+  Title { ..self, renounced_branches: later.renounced_branches, bound: later.bound }
 }
 
 internal fn Title.record_renunciation(edit self, family: Family, date: Date, person: PersonId) {
   proved require @is_settled(family)
-  claim @is_rightly_held(family) and @is_rightly_vacant(family) and @is_settled(family)
-  claim @has_passed_rightly(family, old @holder) and @has_bound_rightly(family, old self)
-  claim @has_current_history(family) and @continues_history(family, old self, date)
-  claim @name == old @name and @terms == old @terms and @awards == old @awards
-  claim identical(@renounced_branches, old @renounced_branches) and identical(@bound, old @bound)
+  claim @follows_from(family, old self, date) and @has_bound_rightly(family, old self)
+  claim @has_only_passed(Title { ..old self, renunciations: @renunciations })
   claim every id: PersonId {
     @renunciations.get(id) == if id == person { date } else { (old @renunciations).get(id) }
   }
@@ -34,10 +46,12 @@ internal fn Title.record_branch_renunciation(
 ) {
   proved require @is_settled(family) and person < family.people.size
   proved require @terms.qualifies(family, person)
-  claim @is_rightly_held(family) and @is_rightly_vacant(family) and @is_settled(family)
-  claim @has_passed_rightly(family, old @holder) and @has_bound_rightly(family, old self)
-  claim @has_current_history(family) and @continues_history(family, old self, date)
-  claim @name == old @name and @terms == old @terms and @awards == old @awards
+  claim @follows_from(family, old self, date) and @has_bound_rightly(family, old self)
+  claim @has_only_passed(Title {
+    ..(old self).with_bindings_of(self),
+    renunciations: @renunciations,
+  })
+
   claim @renounced_branches.renunciations
     == old @renounced_branches.renunciations + [BranchRenunciation { date, person }]
   claim every id: PersonId {
@@ -126,11 +140,7 @@ pub spec fn Title.is_after_award(self, earlier: Title, date: Date, person: Perso
   @holder == person
     and @awards == earlier.awards + [Award { date, person }]
     and @history == earlier.history + [Passing { date, status: :held(person), is_by_award: true }]
-    and @name == earlier.name
-    and @terms == earlier.terms
-    and identical(@renunciations, earlier.renunciations)
-    and identical(@renounced_branches, earlier.renounced_branches)
-    and identical(@bound, earlier.bound)
+    and @has_only_passed(Title { ..earlier, awards: @awards })
 }
 
 internal fn Title.record_award(edit self, date: Date, person: PersonId) {
@@ -145,10 +155,8 @@ internal fn Title.record_award(edit self, date: Date, person: PersonId) {
 // Call this when someone has died or renounced the title.
 internal fn Title.note_departure(edit self, family: Family, date: Date, person: PersonId) {
   proved require @awaits(family, person)
-  claim @is_rightly_held(family) and @is_rightly_vacant(family) and @is_settled(family)
-  claim @has_passed_rightly(family, old @holder)
-  claim @has_current_history(family) and @continues_history(family, old self, date)
-  claim @has_only_passed(old self) and @has_bound_rightly(family, old self)
+  claim @follows_from(family, old self, date) and @has_bound_rightly(family, old self)
+  claim @has_only_passed(old self)
 
   was_co_heir = @last_search.co_heirs.swap_remove(person)
   if @holder == person or was_co_heir and @last_search.co_heirs.size < 2 {
@@ -168,15 +176,9 @@ internal inline fn Title.note_arrival(
   parents: [PersonId],
 ) {
   proved require @awaits_child_of(family, child, parents)
-  claim @is_rightly_held(family) and @is_rightly_vacant(family) and @is_settled(family)
-  claim @has_passed_rightly(family, old @holder)
-  claim @has_current_history(family) and @continues_history(family, old self, date)
-  claim @name == old @name
-    and @terms == old @terms
-    and @awards == old @awards
-    and identical(@renunciations, old @renunciations)
+  claim @follows_from(family, old self, date) and @has_bound_rightly(family, old self)
+  claim @has_only_passed((old self).with_bindings_of(self))
   claim @renounced_branches.renunciations == old @renounced_branches.renunciations
-  claim @has_bound_rightly(family, old self)
 
   // This runs for every title at every birth, and few titles have a renounced branch.
   needs_search =
@@ -192,9 +194,7 @@ internal inline fn Title.note_arrival(
 fn Title.bind_child(edit self, family: Family, child: PersonId, parents: [PersonId]) -> Bool {
   proved require @awaits_child_of(family, child, parents)
   claim @has_bound_all(family) and @has_bound_rightly(family, old self)
-  claim @name == old @name and @terms == old @terms and @awards == old @awards
-  claim @holder == old @holder and @history == old @history
-  claim identical(@renunciations, old @renunciations)
+  claim identical(self, Title { ..(old self).with_bindings_of(self), last_search: @last_search })
   claim @renounced_branches.renunciations == old @renounced_branches.renunciations
   claim if result { @holder is none } else { @is_settled(family) or @awaits_search(parents) }
 
@@ -223,10 +223,7 @@ fn Title.fill_vacancy(edit self, family: Family, date: Date) {
   proved require @terms.founder < family.people.size and @has_qualified_awards(family)
   proved require if @holder is some(holder) { not @has_not_left(family, holder) }
   proved require @has_bound_all(family)
-  claim @is_rightly_held(family) and @is_rightly_vacant(family) and @is_settled(family)
-  claim @has_passed_rightly(family, old @holder)
-  claim @has_current_history(family) and @continues_history(family, old self, date)
-  claim @has_only_passed(old self)
+  claim @follows_from(family, old self, date) and @has_only_passed(old self)
 
   heirs = @heirs(family)
   proof heirs_at_vacancy(self, family)
@@ -245,6 +242,10 @@ fn Title.fill_vacancy(edit self, family: Family, date: Date) {
   proof same_heirs(self, old self, family)
   prove @is_settled(family)
   proof settled_is_right(self, family)
+
+  // Taking these apart keeps the proof quick.
+  prove @has_passed_rightly(family, old @holder)
+  prove @continues_history(family, old self, date)
 }
 
 // Returns the status of a vacant title that falls to these heirs.
