@@ -1,4 +1,9 @@
 // A Register takes a family's events in order, and passes each title down as they happen.
+//
+// The claims on `Register` and `Register.apply` give what's proved of every event. theorems.stet
+// has what follows from them about awards and renunciations.
+part theorems, proofs/register
+
 import time { Date }
 import unicode
 import ./family { Family, FamilyError, PersonId, Sex, check_name, is_same_name, key_of }
@@ -116,12 +121,12 @@ spec fn Register.follows_from(self, earlier: Register, date: Date) -> Bool {
 }
 
 // Since `earlier`, no title has been created, renounced or awarded.
-spec fn Register.has_same_grants_as(self, earlier: Register) -> Bool {
-  @titles.size == earlier.titles.size and @has_same_acts_as(earlier)
+spec fn Register.has_no_title_event_since(self, earlier: Register) -> Bool {
+  @titles.size == earlier.titles.size and @keeps_renunciations_and_awards_of(earlier)
 }
 
 // Each title that `earlier` had has the same renunciations and awards.
-spec fn Register.has_same_acts_as(self, earlier: Register) -> Bool {
+spec fn Register.keeps_renunciations_and_awards_of(self, earlier: Register) -> Bool {
   earlier.titles.size <= @titles.size and every position, was in earlier.titles {
     identical(@titles[position].renunciations, was.renunciations)
       and @titles[position].renounced_branches.renunciations == was.renounced_branches.renunciations
@@ -143,7 +148,7 @@ spec fn Register.is_after_creation(self, earlier: Register, date: Date, grant: G
     and title.renounced_branches.renunciations.is_empty()
     and title.bound.is_empty()
     and title.awards.is_empty()
-    and @has_same_acts_as(earlier)
+    and @keeps_renunciations_and_awards_of(earlier)
     and identical(@family, earlier.family)
 }
 
@@ -214,11 +219,11 @@ spec fn Register.has_recorded(self, earlier: Register, event: Event) -> Bool {
   match event.occurrence {
     :birth(name, sex, parents) => @family.is_after_birth(
       earlier.family, event.date, name, sex, parents,
-    ) and @has_same_grants_as(earlier)
-    :adoption(name, parents) =>
-      @family.is_after_adoption(earlier.family, name, parents) and @has_same_grants_as(earlier)
-    :death(name) =>
-      @family.is_after_death(earlier.family, event.date, name) and @has_same_grants_as(earlier)
+    ) and @has_no_title_event_since(earlier)
+    :adoption(name, parents) => @family.is_after_adoption(earlier.family, name, parents)
+      and @has_no_title_event_since(earlier)
+    :death(name) => @family.is_after_death(earlier.family, event.date, name)
+      and @has_no_title_event_since(earlier)
     :creation(grant) => @is_after_creation(earlier, event.date, grant)
     :renunciation(name, title) => @is_after_renunciation(earlier, event.date, name, title, false)
     :renunciation_with_descendants(name, title) =>
@@ -254,24 +259,25 @@ fn Register.record_birth(edit self, date: Date, name: Str, sex: Sex, parent_name
   claim if succeeds { @follows_from(old self, date) } else { identical(self, old self) }
   claim if succeeds {
     @family.is_after_birth(old @family, date, name, sex, parent_names)
-      and @has_same_grants_as(old self)
+      and @has_no_title_event_since(old self)
   }
 
   child = @family.people.size
   parents = @family.record_birth(date, name, sex, parent_names)
   @latest = date  // The claim on dates of birth has to hold before this returns to `apply`.
-  proof titles_await(@titles, old @family, @family, child, parents, none)
+  proof titles_await_child(@titles, old @family, @family, child, parents)
   for edit title in @titles { title.note_arrival(@family, date, child, parents) }
 }
 
 fn Register.record_adoption(edit self, date: Date, name: Str, parent_names: [Text]) {
   claim if succeeds { @follows_from(old self, date) } else { identical(self, old self) }
   claim if succeeds {
-    @family.is_after_adoption(old @family, name, parent_names) and @has_same_grants_as(old self)
+    @family.is_after_adoption(old @family, name, parent_names)
+      and @has_no_title_event_since(old self)
   }
 
   (child, parents) = @family.record_adoption(name, parent_names)
-  proof titles_await(@titles, old @family, @family, child, parents, none)
+  proof titles_await_child(@titles, old @family, @family, child, parents)
   for edit title in @titles { title.note_arrival(@family, date, child, parents) }
 }
 
@@ -279,42 +285,12 @@ fn Register.record_death(edit self, date: Date, name: Str) {
   proved require if @latest is some(latest) { latest <= date }
   claim if succeeds { @follows_from(old self, date) } else { identical(self, old self) }
   claim if succeeds {
-    @family.is_after_death(old @family, date, name) and @has_same_grants_as(old self)
+    @family.is_after_death(old @family, date, name) and @has_no_title_event_since(old self)
   }
 
   person = @family.record_death(date, name)
-  proof titles_await(@titles, old @family, @family, 0, [], person)
+  proof titles_await_death(@titles, old @family, @family, person)
   for edit title in @titles { title.note_departure(@family, date, person) }
-}
-
-proof fn titles_await(
-  titles: [Title],
-  earlier: Family,
-  later: Family,
-  child: PersonId,
-  parents: [PersonId],
-  dying: PersonId?,
-) {
-  require later.keeps_descents_of(earlier), later.has_changed_only(earlier, parents, dying)
-  require later.has_linked_only(earlier, child, parents)
-  require every title in titles { title.is_settled(earlier) }
-  claim every title in titles {
-    if dying is none {
-      title.awaits_child_of(later, child, parents)
-    } else {
-      not parents.is_empty() or title.awaits(later, dying)
-    }
-  } by {
-    awaits_change(title, earlier, later, child, parents, dying)
-  }
-}
-
-// A title that an event leaves alone has nobody to bind.
-proof fn titles_bind_nobody(titles: [Title], family: Family) {
-  require every title in titles { title.is_settled(family) }
-  claim every title in titles { title.has_bound_rightly(family, title) } by {
-    binds_nobody(title, title, family)
-  }
 }
 
 fn Register.record_creation(edit self, date: Date, grant: Grant) {
@@ -383,87 +359,6 @@ fn Register.record_award(edit self, date: Date, title_name: Str, name: Str) {
   proof is_one_of_several(was, @family, person)
   @titles[position].record_award(date, person)
   proof award_is_right(@titles[position], was, @family, date, person)
-}
-
-// An award adds nobody to a line, takes only the new holder out of it, and puts nobody in it twice.
-pub proof fn award_keeps_lines(earlier: Register, later: Register, event: Event, position: Size) {
-  require event.occurrence is :award(_, _),
-    later.has_recorded(earlier, event),
-    position < earlier.titles.size
-
-  spec was = earlier.titles[position]
-  spec title = later.titles[position]
-  claim if was.line(earlier.family) returns before {
-    if title.line(later.family) returns after {
-      every person: PersonId {
-        after.has(person) == (before.has(person) and title.holder != person)
-          and after.count_of(person) <= 1
-      }
-    }
-  }
-}
-
-// While anyone in the latest award's branch could inherit, a vacant title neither passes to nor is
-// suspended among anyone outside it.
-pub proof fn latest_award_prevails(
-  earlier: Register,
-  later: Register,
-  date: Date,
-  position: Size,
-  latest: Award,
-  heir: PersonId,
-) {
-  require later.follows_from(earlier, date), position < earlier.titles.size
-
-  spec title = later.titles[position]
-  spec branch = title.terms.founded_by(latest.person)
-
-  require if earlier.titles[position].holder is some(holder) {
-    not title.is_free(later.family, holder)
-  }
-
-  require title.awards.last() == latest
-  require title.is_free(later.family, heir), branch.qualifies(later.family, heir)
-
-  claim every person: PersonId {
-    if title.is_taken_by(later.family, person) { branch.qualifies(later.family, person) }
-  }
-
-  stays_in_branch(title, later.family, latest, heir)
-}
-
-// Nobody who is bound holds the title, is in its line or is one of its heirs. Nor is anyone else in
-// a renounced branch, apart from a holder.
-pub proof fn bound_are_shut_out(register: Register, position: Size, person: PersonId) {
-  require position < register.titles.size
-
-  spec (family, title) = (register.family, register.titles[position])
-
-  require title.bound.has(person) or title.is_in_renounced_branch(family, person)
-
-  claim if title.bound.has(person) { title.holder != person }
-  claim if title.line(family) returns line { not line.has(person) }
-  claim not title.has_heir(family, person)
-
-  branch_is_shut_out(title, family, person)
-}
-
-// Once someone is bound, they stay so. Nobody in a renounced branch gains the title, even by the
-// event that brings them into it.
-pub proof fn bound_never_gain(
-  earlier: Register,
-  later: Register,
-  date: Date,
-  position: Size,
-  person: PersonId,
-) {
-  require later.follows_from(earlier, date), position < earlier.titles.size
-
-  spec (was, title) = (earlier.titles[position], later.titles[position])
-  claim if was.bound.has(person) { title.bound.get(person) == was.bound.get(person) }
-  claim if title.is_in_renounced_branch(later.family, person) and title.holder == person {
-    was.holder == person
-  }
 }
 
 // What `Register.apply` failed with.

@@ -43,15 +43,15 @@ internal fn RenouncedBranches.new() -> RenouncedBranches { RenouncedBranches {} 
 
 // `oldest` is right for this family.
 pub spec fn RenouncedBranches.is_current(self, family: Family, terms: Terms) -> Bool {
-  @awaits_child(family, terms, 0, [])
+  @awaits_child(family, terms, child: none, parents: [])
 }
 
-// The same, except that it may not know that `child` is a child of `parents`.
+// The same, except that it may not know that `child`, if there is one, is a child of `parents`.
 pub spec fn RenouncedBranches.awaits_child(
   self,
   family: Family,
   terms: Terms,
-  child: PersonId,
+  child: PersonId?,
   parents: [PersonId],
 ) -> Bool {
   @has_only_descendants(family, terms)

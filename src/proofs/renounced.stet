@@ -99,17 +99,23 @@ pub proof fn knows_branches(branches: RenouncedBranches, family: Family, terms: 
   }
 }
 
-// The only links that `later` has gained are from the parents to the child.
+// The only links that `later` has gained are from the parents to the child, if there is one.
 pub proof fn awaits_new_links(
   branches: RenouncedBranches,
   earlier: Family,
   later: Family,
   terms: Terms,
-  child: PersonId,
+  child: PersonId?,
   parents: [PersonId],
 ) {
   require branches.is_current(earlier, terms), later.keeps_descents_of(earlier)
-  require later.has_linked_only(earlier, child, parents)
+  require every parent: PersonId {
+    every other: PersonId {
+      other == child and parents.has(parent)
+        or later.link(parent, other) == earlier.link(parent, other)
+    }
+  }
+
   claim branches.awaits_child(later, terms, child, parents)
 
   prove every person, position in branches.oldest {

@@ -51,14 +51,19 @@ pub proof fn awaits_change(
   title: Title,
   earlier: Family,
   later: Family,
-  child: PersonId,
+  child: PersonId?,
   parents: [PersonId],
   leaving: PersonId?,
 ) {
   require title.is_settled(earlier), later.keeps_descents_of(earlier)
   require later.has_changed_only(earlier, parents, leaving)
-  require later.has_linked_only(earlier, child, parents)
-  claim if leaving is none { title.awaits_child_of(later, child, parents) }
+  require if child is some(id) {
+    later.has_linked_only(earlier, id, parents)
+  } else {
+    parents.is_empty() and later.people.size == earlier.people.size
+  }
+
+  claim if leaving is none and child is some(id) { title.awaits_child_of(later, id, parents) }
   claim if parents.is_empty() { title.awaits(later, leaving) }
 
   renounced.awaits_new_links(title.renounced_branches, earlier, later, title.terms, child, parents)
