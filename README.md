@@ -1,31 +1,46 @@
 # Succession to hereditary titles
 
-A library and a small command for heraldic scribes. They replay a family's births, deaths,
-adoptions, renunciations and awards, and name each title's holder, its line of succession, and why
-each nearer relative was passed over.
+This program tells a heraldic scribe who holds a hereditary title. You write down a family's dated
+events in a text file, which is called a roll. For each title, the program then names the holder,
+lists the line of succession, and says why each nearer relative was passed over.
+
+Here is a short roll, which is in examples/oak.roll:
+
+    1800-01-01 birth Hugh male
+    1820-05-01 creation "Earl of Oak" for Hugh sons-first
+    1822-03-04 birth Ann female to Hugh
+    1824-07-19 birth Tom male to Hugh
+    1826-11-02 birth Will male to Hugh
+    1848-02-10 birth Kate female to Tom
+    1855-09-30 death Tom
+    1860-12-12 death Hugh
+
+Build the command, and give it the roll:
 
     stet build
-    tmp/main examples/grey.roll
-    tmp/main examples/grey.roll --on 1780-01-01 --title "Baron Elm"
+    tmp/main examples/oak.roll
 
-The first report begins:
+It prints this report:
 
-    Earl of Ash (males-only)
-      Held by Robert since 1790-03-14
+    Earl of Oak (sons-first)
+      Held by Kate since 1860-12-12
       History:
-        1730-06-01 Henry
-        1770-10-30 Edward
-        1790-03-14 Robert
-      Line of succession: nobody
+        1820-05-01 Hugh
+        1860-12-12 Kate
+      Line of succession:
+        1. Will
+        2. Ann
       Passed over:
-        Henry: died on 1770-10-30
-        Edward: died on 1790-03-14
-        Jane: a woman, and only men inherit
-        Thomas: claims through Jane, a woman, and only men inherit
+        Hugh: died on 1860-12-12
+        Ann: a daughter, and sons come first
+        Tom: died on 1855-09-30
 
-With no file, the command reads standard input. It exits with 1 for a mistake in the roll, and gives
-the line. It exits with 2 for a bad option, file or title, and with 3 if output was lost. If its
-reader goes away, as with `| head`, it ends quietly with 141.
+Add `--on 1850-01-01` to see how things stood at the end of that day, or `--title "Earl of Oak"` to
+report on one title alone. With no file, the command reads standard input.
+
+The command exits with 1 for a mistake in the roll, and gives the line. It exits with 2 for a bad
+option, file or title, and with 3 if output was lost. If its reader goes away, as with `| head`, it
+ends quietly with 141.
 
 ## Writing a roll
 Each line is a date, as YYYY-MM-DD, and an event. Put a name in double quotes if it has spaces. A `#`
@@ -55,14 +70,12 @@ either sex, and a child may be adopted again later.
 | `daughters-share` | Sons by age, and then all daughters equally. The title is suspended until one heir is left, or it's awarded |
 
 A child's whole branch comes before the next child. Adopted children count only `with-adopted`.
-NOTES.md has the finer rules.
-
-One limit is that a title doesn't wait for an unborn child. It passes at once among those who are
-alive, and whoever then holds it keeps it, even if a nearer heir or a twin is born afterward.
+The founder is *qualified*, and so is anyone who descends from them in a way that these terms allow.
+NOTES.md has the finer rules, and says which reason a relative is given if several apply.
 
 ## Renouncing for one's descendants
-A plain renunciation binds only the person who makes it. In examples/grey.roll, John renounces the
-earldom, and his son Robert later inherits it. If you change that line to
+A plain renunciation binds only the person who makes it. In examples/grey.roll, which is a longer
+roll, John renounces the earldom, and his son Robert later inherits it. If you change that line to
 
     1775-08-08 renunciation John of "Earl of Ash" with-descendants
 
@@ -159,96 +172,60 @@ or more is refused as having two fathers or two mothers. An award is refused wit
 renunciation with descendants by someone who isn't qualified is refused with `not_qualified`.
 
 ## What's proved
-These hold after any events that a Register has been given by `apply`. Reading a roll, putting
-events in order (`replay` and `replay_roll`) and writing the report (`describe`) are only tested.
+The compiler proves these rules for any events that a Register accepts. Someone *could inherit* if
+they're alive, are qualified, haven't renounced the title and aren't bound.
+
+- **Events.** An accepted event is recorded as given, and a refused one changes nothing. Nobody has
+  two fathers or two mothers by birth, or was born more than 365 days after their father's death. No
+  name is blank or holds a control character.
+- **Holders.** A title has at most one holder, who is someone that could inherit it. They keep it
+  until they die or renounce it.
+- **Lines.** A line has everyone else who could inherit, once each, and nobody who couldn't. It goes
+  through each branch in full before the next, in the rule's order, with the latest award's first.
+- **Vacancies.** A vacant title comes down the latest award's branch that has anyone in the line, or
+  else the founder's. It enters a child's branch only if every branch that outranks it is exhausted.
+  It passes at once to a sole heir, is suspended among several, and is extinct if it has none. Only
+  `daughters-share` gives several. The history notes each such change under the event's date.
+- **Awards.** An award goes only to a co-heir of a suspended title. It takes them out of the line,
+  adds nobody to it, and changes no other title. While anyone in the latest award's branch could
+  inherit, a vacancy stays within that branch.
+- **Renunciations.** One with descendants binds everyone who is or comes to be in that branch,
+  except the holder and those who have already died or renounced. Nobody else is ever bound, and
+  nobody is bound by someone who isn't qualified. Whoever is bound stays so, and never gains the
+  title or a share of it. No renunciation changes another title.
+- **Relatives who were passed over.** Each is the founder or a descendant, is listed once, and isn't
+  the holder or a co-heir. A death, a renunciation or a binding that they're told of is their own.
+  Nobody who is qualified is told that the terms bar them. Nobody is told that they rank lower, or
+  that sons come first, unless they have a nearer descent and have never held the title.
 
 The proofs don't rule out a panic. They take people's ages from the order in which their births were
-recorded, and trust `unicode.name_key` to say which names are the same.
-
-Below, someone *could inherit* if they're alive, are qualified under the title's terms, haven't
-renounced it and aren't bound.
-
-**Events**
-- An event that's accepted is recorded as given, against the people and the title that it names, and
-  nothing else is recorded. An event that's refused changes nothing. It's only tested that an event
-  is refused for naming an unknown title, or someone who is unknown or dead.
-- Nobody has more than one father or more than one mother by birth, and nobody was born more than
-  365 days after their father's death. An adoption names one or two adopters.
-- No person or title has a name that's blank or holds a control character.
-
-**Holders and lines**
-- A title has at most one holder, who is someone that could inherit it. They keep it until they die
-  or renounce it.
-- A line has everyone who could inherit, apart from the holder, and nobody else. Nobody is in it
-  twice.
-- A line goes through each branch in full before the next, with children in the rule's order, and
-  has each person at the first of their places. The latest award's branch is first, then each
-  earlier award's, and then the founder's.
-- A title's heirs are exactly those that it would fall to if it were vacant. It comes down the
-  latest award's branch that has anyone in the line, or else the founder's. It stops at anyone who
-  is in the line, and enters a child's branch only if every branch that outranks it is exhausted.
-  Only `daughters-share` gives more than one heir, as sisters who share don't outrank each other.
-- A vacant title with just one heir passes to them at once, and they're the first of those left in
-  line. It's suspended if it has several heirs, and extinct if it has none.
-- A history gains an entry, under the event's date, just when a title gets a new holder, becomes
-  suspended or becomes extinct. The entry names the holder or that moment's co-heirs, and says
-  whether it was by an award. Earlier entries never change.
-
-**Awards**
-- An award goes only to a co-heir of a suspended title, who then holds it. It changes no other
-  title. It adds nobody to the line, and takes only the new holder out.
-- While anyone in the latest award's branch could inherit, a vacant title neither passes to nor is
-  suspended among anyone outside it.
-
-**Renunciations**
-- A renunciation with descendants binds everyone in that branch, including those who join it later,
-  and nobody else. It doesn't bind the holder, or anyone who has already died or renounced.
-- Nobody is bound by someone whom the title's terms don't qualify.
-- A binding names the first renunciation to reach the person, or the oldest if several reach them
-  at once. It never changes.
-- Nobody who is bound is in that title's line, is one of its heirs or co-heirs, or ever gains it.
-- A plain renunciation binds nobody else, and no renunciation changes another title.
-
-**Relatives who were passed over**
-
-These rules keep certain false statements out of the list. It's only tested that the list has the
-right people, and that each is given the reason that really keeps them out.
-- Whoever is listed is the founder or a descendant, isn't the holder or a co-heir, and is listed
-  once.
-- A death, a renunciation or a binding that's given as a reason is the person's own, with its date.
-- If a reason names a woman or an adopted child, the terms do bar such a person or put them later,
-  and the relative is that person or descends from them.
-- Someone who is told of an award could inherit, and is outside that award's branch. The holder or a
-  co-heir is inside it.
-- Someone who is told that they "came nearer" could inherit. It's only tested that they are nearer,
-  and that they came after the title had passed.
-- Nobody who is qualified is told that the terms bar them. Whoever is told that they rank lower, or
-  that sons come first, is qualified and has never held the title.
-- Whoever is told one of those two has a descent that's nearer than every descent of the holder or
-  the co-heirs, whether or not those count. It's from the founder, or within an award's branch that
-  has the title. It's only tested that the woman or the adoption that's named is on such a descent.
+recorded, and trust `unicode.name_key` to say which names are the same. To read the exact claims,
+start with src/register.stet, src/theorems.stet, src/title.stet and src/passed_over.stet.
 
 ## What's only tested
-These are compared with a slow, independent model, on random families (src/model.tests). Double
-descents, births after a father's death and revived titles each occur in most of them. So do second
-awards, and awards' branches that die out, in a further set of families that are mostly daughters.
-Two more sets have renunciations with descendants. A few of those families bind a co-heir by an
-adoption, put someone under two renunciations, or have a holder in a renounced branch.
-- Which events are refused, and why. The proofs would allow a register that refused them all, so
-  it's only tested that a birth on the 365th day, an award to a co-heir, or a qualified person's
-  renunciation with descendants is accepted.
-- Who is marked as a co-heir in a line, and the size of each share.
-- That the passed-over list has every nearer relative and no others, that each reason is the one
-  that keeps them out, and that it's so when someone is said to come nearer or to rank lower. An
-  adoption is only blamed if counting it would put them ahead or give them a share. An award that's
-  named is the earliest to put them behind. Someone whom an award would put ahead, had they not
-  died, renounced or been bound, is given that as the reason. Someone who died after they were bound
-  is told that they're bound.
-- Reading a well-formed roll, with its comments and line endings, putting its events in order, and
-  stopping at the end of an earlier day.
+These are compared with a slow, independent model, on random families that intermarry, adopt,
+renounce and receive awards (src/agreement.tests):
+- The right events are accepted, and the others are refused for a true reason. The proofs alone
+  would allow a register that refused them all.
+- The right people are marked as co-heirs in a line, and each share is the right size.
+- The passed-over list has every nearer relative and no others, and each is given the reason that
+  really keeps them out.
+- A roll is read correctly, its events are put in order, and a report can stop at an earlier day.
 
 Examples test the mistakes in a roll, a failure's `cause`, the order of the passed-over list, the
-printed report, and the command's options and exit codes. No rule is left to a check at run time.
+printed report, and the command's options and exit codes.
 
-A roll of 10,000 people and 100 titles takes about a second, and one of 100,000 15 to 30 seconds.
-Each vacancy searches all of the founder's descendants, so the time grows with both.
+To run all the checks, use `stet prove --thorough` and then `stet test --thorough --scripts`.
+
+## Limits
+- A title doesn't wait for an unborn child. It passes at once among those who are alive, and whoever
+  then holds it keeps it, even if a nearer heir or a twin is born or adopted afterward.
+- A roll that isn't UTF-8 is refused with no line number.
+- A second `--title` or `--on` replaces the first.
+- Names match regardless of case, but the Turkish dotted and dotless i don't match across case. So
+  `IŞIK` isn't the same name as `Işık`.
+- Each vacancy searches all of the founder's descendants, so the time grows with both the people and
+  the titles. With 100 titles, a roll of 10,000 people takes about a second, and one of 100,000
+  takes 15 to 30 seconds.
+- Heavy intermarriage is slower. One such family with 100 titles took 4 seconds for 10,000 people,
+  and 43 seconds for 100,000.

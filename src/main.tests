@@ -64,6 +64,22 @@ test "each title is reported, from a file or from standard input" with scenarios
   })
 }
 
+const readme: [u8] = embed "../README.md"
+const first_example: [u8] = embed "../examples/oak.roll"
+
+// Returns the text as a block of code in README.md.
+fn indented(text: Str) -> Text {
+  "\n\n" + text.lines().map(line => "    {line}\n").join("") + "\n"
+}
+
+test "README.md begins with a roll and its whole report" with scenarios {
+  text = first_example.utf8_lossy()
+  expect readme.contains(indented(text))
+  with_tool(() => {
+    expect readme.contains(indented(run_command("", input: text).stdout))
+  })
+}
+
 test "a report can be for one title, on an earlier day" with scenarios {
   expected = """
     Baron Elm (eldest-first, with-adopted)
