@@ -68,11 +68,7 @@ fn Parents.extend(edit self, added: [PersonId]) {
     @ids().has(id) == (added.has(id) or (old self).ids().has(id))
   }
 
-  for done, parent in added {
-    invariant every id: PersonId {
-      @ids().has(id) == (added[..done].has(id) or (old self).ids().has(id))
-    }
-
+  for parent in added {
     match edit self {
       :unknown => self = :one([parent])
       :one(ids) => self = :two([ids[0], parent])

@@ -123,6 +123,8 @@ fn explain_without_awards(family: Family, title: Title) -> List<PassedOver> {
   var relatives = List<PassedOver>()
   for done, person in listed {
     invariant relatives.size == done and every at, each in relatives { each.person == listed[at] }
+
+    // Every reason so far is fair.
     invariant every each in relatives { is_fair_entry(family, title, each) }
 
     verdict = from_founder.verdict(person)
@@ -162,6 +164,8 @@ fn explain_after_awards(family: Family, title: Title) -> List<PassedOver> {
   var relatives = List<PassedOver>()
   for done, person in listed {
     invariant relatives.size == done and every at, each in relatives { each.person == listed[at] }
+
+    // Every reason so far is fair.
     invariant every each in relatives { is_fair_entry(family, title, each) }
 
     verdict = from_founder.verdict(person)
@@ -246,6 +250,7 @@ fn weigh_awards(family: Family, title: Title) -> (List<Standing>, PersonId) {
       }
     }
 
+    // This is why everyone outside the branch can be put behind.
     prove every id: PersonId {
       if has_title and not branch.has(id) { keeps_out(family, title, award, id) }
     }

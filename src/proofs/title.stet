@@ -130,7 +130,6 @@ pub proof fn award_is_right(
 
   spec branch = title.terms.founded_by(person)
   prove title.awardees() == [person] + earlier.awardees()
-  prove title.is_settled(family)
   settled_is_right(title, family)
   binds_nobody(title, earlier, family)
   awards.latest_is_in_force(
@@ -142,7 +141,6 @@ pub proof fn award_is_right(
   )
   awards.falls_to_first(family, title.terms, title.awardees(), id => title.is_free(family, id))
   routes.founder_takes_all(family, branch, id => title.is_free(family, id))
-  prove every other: PersonId { title.falls_to(family, other) == (other == person) }
 }
 
 // A vacant title stays in the latest award's branch, if `heir` is there to inherit it.

@@ -42,12 +42,9 @@ fn Title.remember_search(edit self, family: Family, heirs: [PersonId]) {
 
   co_heirs = Set.of(heirs)
   prove if heirs.size >= 2 { heirs[0] != heirs[1] }
-  prove if heirs.size >= 2 { co_heirs.has(heirs[0]) and co_heirs.has(heirs[1]) }
-  prove if heirs.size >= 2 { co_heirs.size >= 2 }
 
   @last_search = Search { co_heirs, ahead }
   proof outlook_after_search(@outlook(), family)
-  proof renounced.knows_branches(@renounced_branches, family, @terms)
 }
 
 // The last entry in the history agrees with the holder, or with what the last search found.
